@@ -1,0 +1,2 @@
+# rateaudit
+Judges a rate limiter's recorded admissions and refusals against the limits that were promised.

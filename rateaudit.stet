@@ -1,0 +1,3 @@
+// Audits a rate limiter against the limits that were promised.
+
+pub module
