@@ -1,3 +1,11 @@
 // Audits a rate limiter against the limits that were promised.
 
 pub module
+
+import ./core/rules
+import ./core/spans
+
+pub type Span = spans.Span
+pub type Weight = rules.Weight
+pub type Rate = rules.Rate
+pub type Rule = rules.Rule

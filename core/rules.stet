@@ -1,0 +1,66 @@
+// What a limit allows.
+import ./spans { Span }
+
+// What a request costs, in whatever unit its limits count.
+pub type Weight = Int where it >= 0
+
+pub data Rate { weight: Weight, per: Duration } where per > 0s
+
+pub type Rule =
+  // At most `rate.weight` in any period of length `rate.per`. Two admissions that are exactly that
+  // far apart are in different windows.
+  | window(Rate)
+  // A token bucket that holds this burst allowance, and refills evenly at this sustained rate.
+  | bucket(Rate, Weight)
+
+pub fn Rule.per_window(weight: Weight, per: Duration) -> Rule {
+  require per > 0s
+
+  :window(Rate { weight, per })
+}
+
+pub fn Rule.token_bucket(weight: Weight, per: Duration, burst: Weight) -> Rule {
+  require per > 0s
+
+  :bucket(Rate { weight, per }, burst)
+}
+
+// The most that the rule admits at one instant.
+pub fn Rule.capacity(self) -> Weight {
+  match self {
+    :window(rate) => rate.weight
+    :bucket(_, burst) => burst
+  }
+}
+
+// The same window length or sustained rate, with another capacity.
+pub fn Rule.with_capacity(self, capacity: Weight) -> Rule {
+  match self {
+    :window(rate) => :window(Rate { ..rate, weight: capacity })
+    :bucket(rate, _) => :bucket(rate, capacity)
+  }
+}
+
+// The least capacity with which this rule could admit `weight` during `span`.
+pub fn Rule.capacity_needed(self, weight: Weight, span: Span) -> Weight {
+  match self {
+    :window(rate) => weight.ceil_div(span.length() / rate.per + 1)
+    :bucket(rate, _) => {
+      refill = i128(rate.weight) * span.length().micros() / rate.per.micros()
+      if refill >= weight { 0 } else { weight - Int(refill) }
+    }
+  }
+}
+
+Rate is Shown {
+  fn text(self) -> Text { "{@weight} per {@per}" }
+}
+
+Rule is Shown {
+  fn text(self) -> Text {
+    match self {
+      :window(rate) => "{rate.weight} in any {rate.per}"
+      :bucket(rate, burst) => "{rate} with a burst of {burst}"
+    }
+  }
+}

@@ -1,0 +1,33 @@
+// Stretches of time, which stand both for an uncertain time and for a period of traffic.
+
+// Every microsecond from `from` through `to`, including both.
+pub data Span { from: Moment, to: Moment } where from <= to
+
+// A time that's known exactly.
+pub fn Span.exactly(time: Moment) -> Span { Span { from: time, to: time } }
+
+// A time from a clock that may be off by `uncertainty` in either direction.
+pub fn Span.around(time: Moment, uncertainty: Duration) -> Span {
+  require uncertainty >= 0s
+
+  Span { from: time - uncertainty, to: time + uncertainty }
+}
+
+// A time that was rounded down, as in a log that only keeps whole seconds.
+pub fn Span.truncated(time: Moment, precision: Duration) -> Span {
+  require precision > 0s
+
+  Span { from: time, to: time + (precision - 1us) }
+}
+
+pub fn Span.length(self) -> Duration { @to - @from }
+
+pub fn Span.contains(self, other: Span) -> Bool { @from <= other.from and other.to <= @to }
+
+pub fn Span.overlaps(self, other: Span) -> Bool { @from <= other.to and other.from <= @to }
+
+Span is Shown {
+  fn text(self) -> Text {
+    if @from == @to { "{@from}" } else { "{@from} to {@to}" }
+  }
+}

@@ -1,0 +1,20 @@
+fn at(ms: Int) -> Moment { Moment.from_ms(ms) }
+
+test "an uncertain time reaches equally far each way" {
+  expect Span.around(at(100), 5ms) == Span { from: at(95), to: at(105) }
+  expect Span.around(at(100), 0s) == Span.exactly(at(100))
+}
+
+test "a truncated time stops short of the next tick" {
+  second = Span.truncated(at(1000), 1s)
+  expect second.from == at(1000)
+  expect not second.overlaps(Span.exactly(at(2000)))
+  expect second.contains(Span.exactly(at(2000) - 1us))
+}
+
+test "a span includes both of its ends" {
+  span = Span { from: at(0), to: at(10) }
+  expect span.contains(span)
+  expect span.overlaps(Span.around(at(15), 5ms))
+  expect not span.contains(Span.around(at(10), 1us))
+}
