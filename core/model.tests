@@ -1,0 +1,67 @@
+// A slow model for the tests, and small worlds to try it on. It tries every way that the times can
+// fall, and plays each through a plain limiter. It uses the package's types and none of its logic.
+import ./readings { Charge }
+import ./rules { Rate, Rule }
+import ./spans { Span }
+
+// Times and periods are a few microseconds, so that ties and exact boundaries are common.
+pub type Tick = Int where 0 <= it <= 11
+pub type Small = Int where 0 <= it <= 3
+pub type Period = Int where 1 <= it <= 5
+
+pub data SmallCharge { from: Tick, slack: Small, weight: Small }
+pub data SmallRule { is_bucket: Bool, weight: Small, per: Period, burst: Small }
+pub type SmallCharges = List<SmallCharge> where it.size <= 5
+
+pub fn tick(n: Int) -> Moment { Moment.epoch() + n * 1us }
+
+pub fn ticks(from: Int, to: Int) -> Span { Span { from: tick(from), to: tick(to) } }
+
+pub fn SmallCharge.charge(self) -> Charge {
+  Charge { time: ticks(@from, @from + @slack), weight: @weight }
+}
+
+pub fn SmallRule.rule(self) -> Rule {
+  rate = Rate { weight: @weight, per: @per * 1us }
+  if @is_bucket { :bucket(rate, @burst) } else { :window(rate) }
+}
+
+pub fn SmallRule.capacity(self) -> Int {
+  if @is_bucket { @burst } else { @weight }
+}
+
+pub data Event { at: Int, weight: Int }
+
+pub fn placements(charges: [SmallCharge]) -> List<List<Event>> {
+  var all: List<List<Event>> = [[]]
+  for charge in charges {
+    all = all.flat_map(events => {
+      List.filled_by(charge.slack + 1, late => {
+        events + [Event { at: charge.from + late, weight: charge.weight }]
+      })
+    })
+  }
+
+  all
+}
+
+// How much of the limit is in use after the events at `now`.
+pub fn SmallRule.in_use(self, events: [Event], now: Int) -> Int {
+  if not @is_bucket { return weight_during(events, now - @per + 1, now) }
+
+  // Tokens are counted in parts, of which `weight` come back at each tick.
+  var missing = 0
+  for at in 0..=now {
+    missing = max(missing - @weight, 0) + weight_during(events, at, at) * @per
+  }
+
+  missing.ceil_div(@per)
+}
+
+pub fn SmallRule.most_in_use(self, events: [Event]) -> Int {
+  events.map(event => @in_use(events, event.at)).max() else 0
+}
+
+fn weight_during(events: [Event], from: Int, to: Int) -> Int {
+  events.sum(event => if from <= event.at <= to { event.weight } else { 0 })
+}
