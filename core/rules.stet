@@ -25,6 +25,13 @@ pub fn Rule.token_bucket(weight: Weight, per: Duration, burst: Weight) -> Rule {
   :bucket(Rate { weight, per }, burst)
 }
 
+// What the rule admits in the long run.
+pub fn Rule.rate(self) -> Rate {
+  match self {
+    :window(rate) | :bucket(rate, _) => rate
+  }
+}
+
 // The most that the rule admits at one instant.
 pub fn Rule.capacity(self) -> Weight {
   match self {
