@@ -3,9 +3,12 @@
 pub module
 
 import ./core/decisions
+import ./core/peaks
 import ./core/rules
 import ./core/scopes
 import ./core/spans
+import ./core/tallies
+import ./core/traffic
 
 pub type Span = spans.Span
 pub type Weight = rules.Weight
@@ -14,3 +17,23 @@ pub type Rule = rules.Rule
 pub type Outcome = decisions.Outcome
 pub type Decision = decisions.Decision
 pub type Scope = scopes.Scope
+pub type Burst = traffic.Burst
+pub type Peak = peaks.Peak
+pub type Allowance = peaks.Allowance
+pub type TooHeavy = tallies.TooHeavy
+
+// Finds the heaviest window of this length in each pool that admitted anything, heaviest first. The
+// first one's `possible.needed` is the tightest such limit that all the pools surely obeyed.
+pub fn heaviest_windows(log: [Decision], scope: Scope, length: Duration) -> List<Peak>
+    fails TooHeavy {
+  require length > 0s
+
+  peaks.heaviest_windows(log, scope, length)
+}
+
+// Finds the burst allowance that a token bucket for each pool would have needed, at each of these
+// sustained rates.
+pub fn burst_allowances(log: [Decision], scope: Scope, rates: [Rate]) -> List<Allowance>
+    fails TooHeavy {
+  peaks.burst_allowances(log, scope, rates)
+}

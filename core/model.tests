@@ -1,7 +1,8 @@
 // A slow model for the tests, and small worlds to try it on. It tries every way that the times can
 // fall, and plays each through a plain limiter. It uses the package's types and none of its logic.
+import ./decisions { Decision, Outcome }
 import ./readings { Charge }
-import ./rules { Rate, Rule }
+import ./rules { Rate, Rule, Weight }
 import ./spans { Span }
 
 // Times and periods are a few microseconds, so that ties and exact boundaries are common.
@@ -64,4 +65,23 @@ pub fn SmallRule.most_in_use(self, events: [Event]) -> Int {
 
 fn weight_during(events: [Event], from: Int, to: Int) -> Int {
   events.sum(event => if from <= event.at <= to { event.weight } else { 0 })
+}
+
+pub fn SmallCharge.decision(self, key: Str, outcome: Outcome) -> Decision {
+  Decision { keys: [key], time: @charge().time, weight: @weight, outcome }
+}
+
+// Shorthands for logs that are written by hand, with times in milliseconds.
+
+pub fn during(from: Int, to: Int) -> Span {
+  Span { from: Moment.from_ms(from), to: Moment.from_ms(to) }
+}
+
+pub fn admitted(key: Str, ms: Int, uncertainty: Duration = 0s, weight: Weight = 1) -> Decision {
+  time = Span.around(Moment.from_ms(ms), uncertainty)
+  Decision { keys: [key], time, weight, outcome: :admitted }
+}
+
+pub fn refused(key: Str, ms: Int, uncertainty: Duration = 0s, weight: Weight = 1) -> Decision {
+  Decision { ..admitted(key, ms, uncertainty, weight), outcome: :refused }
 }

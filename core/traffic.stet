@@ -1,0 +1,95 @@
+// The admissions in one pool, and the searches for bursts among them.
+import ./certain
+import ./decisions { Decision }
+import ./gauges { Gauge }
+import ./readings { Charge, Reading }
+import ./rules { Rule, Weight }
+import ./spans { Span }
+import ./tallies { TooHeavy }
+
+// Some admissions that came close together.
+pub data Burst {
+  span: Span,
+  // Their positions in the list of decisions, in increasing order.
+  admissions: List<Size>,
+  // Their total weight.
+  weight: Weight,
+  // The least capacity that admits them all, which is a window's limit or a bucket's burst.
+  needed: Weight,
+}
+
+// Which admissions a reading counted.
+pub type Basis =
+  // All that must fall in its span.
+  | inside
+  // One that fills its span.
+  | alone
+  // All that may fall in its span.
+  | overlapping
+
+pub data Search { basis: Basis, readings: List<Reading> }
+
+// The lists are parallel, and in order of the charges' starts. reaches[i] is the latest end among
+// the charges up to i.
+pub type Traffic {
+  positions: List<Size>,
+  pub readonly charges: List<Charge>,
+  reaches: List<Moment>,
+}
+
+// Collects the admissions among a pool's members.
+pub fn Traffic.new(decisions: [Decision], members: [Size]) -> Traffic {
+  var positions = members.filter(at => decisions[at].outcome is :admitted)
+  positions.sort_by_int(at => decisions[at].time.from.micros())
+  charges = positions.map(at => Charge { time: decisions[at].time, weight: decisions[at].weight })
+
+  var reaches = List<Moment>()
+  for charge in charges {
+    reaches.push(max(charge.time.to, reaches.last() else charge.time.to))
+  }
+
+  Traffic { positions, charges, reaches }
+}
+
+// Runs every search that applies to the rule. Those with the plainest evidence come first.
+pub fn Traffic.search(self, rule: Rule) -> List<Search> fails TooHeavy {
+  // This comes first since it checks the total weight.
+  possible = Search { basis: :overlapping, readings: Gauge(rule, @charges).readings() }
+  sustained = Search { basis: :inside, readings: certain.sustained(rule, @charges) }
+  alone = Search { basis: :alone, readings: certain.single_charges(@charges) }
+  match rule {
+    :window(rate) => {
+      windows = Search { basis: :inside, readings: certain.single_windows(rate, @charges) }
+      [windows, alone, sustained, possible]
+    }
+    :bucket(_, _) => [sustained, alone, possible]
+  }
+}
+
+// Lists the admissions that a reading counted.
+pub fn Traffic.burst(self, basis: Basis, reading: Reading) -> Burst {
+  Reading { span, weight, needed } = reading
+  first = match basis {
+    :inside | :alone => @charges.partition_point(charge => charge.time.from < span.from)
+    :overlapping => @reaches.partition_point(reach => reach < span.from)
+  }
+
+  var admissions = List<Size>()
+  for at in first..@count_started(span.to) {
+    charge = @charges[at]
+    is_counted = match basis {
+      :inside => span.contains(charge.time)
+      :alone => admissions.is_empty() and charge == Charge { time: span, weight }
+      :overlapping => span.overlaps(charge.time)
+    }
+
+    if is_counted { admissions.push(@positions[at]) }
+  }
+
+  admissions.sort()
+  Burst { span, admissions, weight, needed }
+}
+
+fn Traffic.count_started(self, time: Moment) -> Size {
+  @charges.partition_point(charge => charge.time.from <= time)
+}
