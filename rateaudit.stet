@@ -2,6 +2,7 @@
 
 pub module
 
+import ./core/audits
 import ./core/decisions
 import ./core/peaks
 import ./core/rules
@@ -9,6 +10,7 @@ import ./core/scopes
 import ./core/spans
 import ./core/tallies
 import ./core/traffic
+import ./core/violations
 
 pub type Span = spans.Span
 pub type Weight = rules.Weight
@@ -17,10 +19,21 @@ pub type Rule = rules.Rule
 pub type Outcome = decisions.Outcome
 pub type Decision = decisions.Decision
 pub type Scope = scopes.Scope
+pub type Limit = audits.Limit
+pub type Report = audits.Report
+pub type Finding = audits.Finding
+pub type Violation = violations.Violation
+pub type Certainty = violations.Certainty
 pub type Burst = traffic.Burst
 pub type Peak = peaks.Peak
 pub type Allowance = peaks.Allowance
 pub type TooHeavy = tallies.TooHeavy
+
+// Judges a log of decisions, in any order, against the promised limits. The report refers to each
+// decision by its position in the log.
+pub fn audit(log: [Decision], limits: [Limit]) -> Report fails TooHeavy {
+  audits.audit(log, limits)
+}
 
 // Finds the heaviest window of this length in each pool that admitted anything, heaviest first. The
 // first one's `possible.needed` is the tightest such limit that all the pools surely obeyed.

@@ -48,15 +48,31 @@ pub fn Rule.with_capacity(self, capacity: Weight) -> Rule {
   }
 }
 
+// The most that the rule admits during `span`.
+pub fn Rule.allowance(self, span: Span) -> i128 {
+  match self {
+    :window(rate) => i128(rate.weight) * rate.windows_in(span)
+    :bucket(rate, burst) => burst + rate.refill_during(span)
+  }
+}
+
 // The least capacity with which this rule could admit `weight` during `span`.
 pub fn Rule.capacity_needed(self, weight: Weight, span: Span) -> Weight {
   match self {
-    :window(rate) => weight.ceil_div(span.length() / rate.per + 1)
+    :window(rate) => weight.ceil_div(rate.windows_in(span))
     :bucket(rate, _) => {
-      refill = i128(rate.weight) * span.length().micros() / rate.per.micros()
+      refill = rate.refill_during(span)
       if refill >= weight { 0 } else { weight - Int(refill) }
     }
   }
+}
+
+// How many windows, laid end to end, it takes to cover the span.
+fn Rate.windows_in(self, span: Span) -> Int { span.length() / @per + 1 }
+
+// The whole tokens that a bucket gains between the ends of the span.
+fn Rate.refill_during(self, span: Span) -> i128 {
+  i128(@weight) * span.length().micros() / @per.micros()
 }
 
 Rate is Shown {

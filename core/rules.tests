@@ -27,3 +27,11 @@ test "changing the capacity keeps the window's length or the bucket's rate" {
   expect "{Rule.per_window(100, 1m).with_capacity(7)}" == "7 in any 60s"
   expect "{Rule.token_bucket(3, 1s, 5).with_capacity(7)}" == "3 per 1s with a burst of 7"
 }
+
+test "a weight is within the allowance just when the capacity that it needs is" (
+  rule: Rule,
+  weight: Weight,
+  span: Span,
+) {
+  expect (weight <= rule.allowance(span)) == (rule.capacity_needed(weight, span) <= rule.capacity())
+}

@@ -1,0 +1,67 @@
+// Judges a log against all of its limits.
+import ./decisions { Decision }
+import ./peaks { Peak, find_peak, sort_heaviest_first }
+import ./rules { Rule }
+import ./scopes { KeyIndex, Scope }
+import ./tallies { TooHeavy }
+import ./traffic { Traffic }
+import ./violations { Violation, find_violations }
+
+// A promise that each of the scope's pools keeps to the rule. The name is only for the reader.
+pub data Limit { name: Text, scope: Scope, rule: Rule }
+
+// How the traffic measured up to one limit.
+pub data Finding {
+  limit: Limit,
+  // These are in order of time.
+  violations: List<Violation>,
+  // The worst burst in each pool that admitted anything, heaviest first.
+  peaks: List<Peak>,
+  // The promised rule, with the least capacity that every pool obeyed wherever the times fall.
+  tightest: Rule,
+}
+
+pub data Report {
+  // One for each limit, in the order that they were given.
+  findings: List<Finding>,
+  // The positions of the decisions that no limit covers.
+  unlimited: List<Size>,
+}
+
+pub fn audit(log: [Decision], limits: [Limit]) -> Report fails TooHeavy {
+  index = KeyIndex(log)
+  var findings = List<Finding>(), is_limited = List.filled(log.size, false)
+  for limit in limits {
+    pools = index.pools(limit.scope)
+    findings.push(judge(log, limit, pools))
+    for _, members in pools {
+      for at in members { is_limited[at] = true }
+    }
+  }
+
+  Report { findings, unlimited: positions_where(log.size, at => not is_limited[at]) }
+}
+
+fn judge(log: [Decision], limit: Limit, pools: Map<Text, List<Size>>) -> Finding fails TooHeavy {
+  var violations = List<Violation>(), peaks = List<Peak>()
+  for pool, members in pools {
+    traffic = Traffic(log, members)
+    searches = traffic.search(limit.rule)
+    violations.append(find_violations(pool, limit.rule, traffic, searches))
+    if find_peak(pool, traffic, searches) is some(peak) { peaks.push(peak) }
+  }
+
+  violations.sort_by(violation => (violation.period.from, violation.pool[..]))
+  sort_heaviest_first(edit peaks)
+  tightest = limit.rule.with_capacity(peaks.first()?.possible.needed else 0)
+  Finding { limit, violations, peaks, tightest }
+}
+
+fn positions_where(size: Size, is_wanted: fn(Size) -> Bool) -> List<Size> {
+  var positions = List<Size>()
+  for at in 0..size {
+    if is_wanted(at) { positions.push(at) }
+  }
+
+  positions
+}

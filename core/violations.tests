@@ -1,0 +1,120 @@
+import ./audits { Finding, Limit, audit }
+import ./decisions { Decision }
+import ./model { SmallCharge, SmallCharges, SmallRule, admitted, during, placements, refused, tick }
+
+fn judged(log: [Decision], rule: Rule) -> Finding {
+  audit(log, [Limit { name: "each key", scope: :each_key, rule }]).findings[0]
+}
+
+fn verdicts(log: [Decision], rule: Rule) -> List<(Certainty, List<Size>)> {
+  judged(log, rule).violations.map(violation => (violation.certainty, violation.burst.admissions))
+}
+
+test "a limiter that resets on the minute lets twice its limit through" {
+  log = List.filled(100, admitted("ann", 59_000, 5ms))
+    + List.filled(100, admitted("ann", 61_000, 5ms))
+  finding = judged(log, Rule.per_window(100, 1m))
+  span = during(58_995, 61_005)
+  burst = Burst { span, admissions: List.filled_by(200, at => at), weight: 200, needed: 200 }
+  expect finding.violations
+    == [Violation { pool: "ann", certainty: :definite, period: span, burst, allowed: 100 }]
+  expect finding.tightest == Rule.per_window(200, 1m)
+}
+
+test "uncertainty decides whether a violation is definite, possible or absent" {
+  rule = Rule.per_window(1, 1s)
+  expect verdicts([admitted("ann", 0), admitted("ann", 1000)], rule) == []
+  expect verdicts([admitted("ann", 0), admitted("ann", 1000, 1us)], rule) == [(:possible, [0, 1])]
+  expect verdicts([admitted("ann", 0), admitted("ann", 990, 10ms)], rule) == [(:possible, [0, 1])]
+  expect verdicts([admitted("ann", 0), admitted("ann", 990, 9999us)], rule) == [(:definite, [0, 1])]
+}
+
+test "refusals and other pools don't count toward a violation" {
+  log = [admitted("ann", 0), refused("ann", 1), admitted("bob", 2)]
+  expect verdicts(log, Rule.per_window(1, 1s)) == []
+}
+
+test "an admission that's heavier than the limit is a violation whenever it came" {
+  for rule in [Rule.per_window(3, 1s), Rule.token_bucket(1, 1s, 3)] {
+    log = [admitted("ann", 0, 1h, weight: 4), admitted("ann", 0, 1h, weight: 1)]
+    expect verdicts(log, rule) == [(:definite, [0])]
+    expect judged(log, rule).violations[0].allowed == 3
+  }
+}
+
+test "a slow leak is definite even if no one window shows it" {
+  log = List.filled_by(30, n => admitted("ann", n * 950, 100ms))
+  [violation] = judged(log, Rule.per_window(1, 1s)).violations else panic("expected one violation")
+  expect violation.certainty == :definite
+  expect violation.allowed < violation.burst.weight
+}
+
+test "a bucket allows its burst and then its rate" {
+  rule = Rule.token_bucket(10, 1s, 3)
+  steady =
+    List.filled(3, admitted("ann", 0)) + List.filled_by(50, n => admitted("ann", 100 + n * 100))
+  expect verdicts(steady, rule) == []
+
+  [violation] = judged(steady + [admitted("ann", 5050)], rule).violations else panic("expected one")
+  expect (violation.certainty, violation.burst.weight, violation.allowed) == (:definite, 54, 53)
+}
+
+test "a long overload is one violation, and separate ones are listed in order" {
+  overload = List.filled_by(1000, n => admitted("bob", 10_000 + n * 100))
+  log = [admitted("bob", 900_000), admitted("bob", 901_000, 1ms)]
+    + overload
+    + [admitted("cy", 0), admitted("cy", 1)]
+  violations = judged(log, Rule.per_window(1, 1s)).violations
+  expect violations.map(each => (each.certainty, each.period, each.burst.weight)) == [
+    (:definite, during(0, 1), 2),
+    (:definite, during(10_000, 109_900), 10),
+    (:possible, during(900_000, 901_001), 2),
+  ]
+}
+
+test "vague times don't list the same admissions over and over" {
+  log = List.filled_by(1000, n => admitted("ann", n * 2, 100ms))
+  violations = judged(log, Rule.token_bucket(1000, 1s, 10)).violations
+  expect violations.map(violation => violation.certainty) == [:possible]
+}
+
+test "violations agree with every way that the times can fall" (
+  small: SmallRule,
+  charges: SmallCharges,
+) {
+  log = charges.map(charge => charge.decision("ann", :admitted))
+  finding = judged(log, small.rule())
+  needs = placements(charges).map(events => small.most_in_use(events))
+  expect finding.violations.is_empty() == needs.all(needed => needed <= small.capacity())
+  expect finding.tightest.capacity() == needs.max()
+
+  for violation in finding.violations {
+    listed = violation.burst.admissions.map(at => charges[at])
+    expect Set.of(violation.burst.admissions).size == listed.size
+    expect listed.sum(charge => Int(charge.weight)) == violation.burst.weight
+    expect violation.burst.weight > violation.allowed
+    expect violation.period.contains(violation.burst.span)
+
+    // The listed admissions break the limit with no help from the others.
+    breaks = placements(listed).map(events => small.most_in_use(events) > small.capacity())
+    expect breaks.has(true)
+    if violation.certainty is :definite { expect not breaks.has(false) }
+  }
+}
+
+test "with exact times, each moment of overload is in a definite violation" (
+  small: SmallRule,
+  drawn: SmallCharges,
+) {
+  charges = drawn.map(charge => SmallCharge { ..charge, slack: 0 })
+  violations =
+    judged(charges.map(charge => charge.decision("ann", :admitted)), small.rule()).violations
+  expect violations.all(violation => violation.certainty is :definite)
+
+  events = placements(charges)[0]
+  for event in events {
+    if small.in_use(events, event.at) > small.capacity() {
+      expect violations.count(each => each.period.contains(Span.exactly(tick(event.at)))) == 1
+    }
+  }
+}
