@@ -5,6 +5,7 @@ pub module
 import ./core/audits
 import ./core/decisions
 import ./core/peaks
+import ./core/refusals
 import ./core/rules
 import ./core/scopes
 import ./core/spans
@@ -20,6 +21,7 @@ pub type Outcome = decisions.Outcome
 pub type Decision = decisions.Decision
 pub type Scope = scopes.Scope
 pub type Limit = audits.Limit
+pub type Coverage = refusals.Coverage
 pub type Report = audits.Report
 pub type Finding = audits.Finding
 pub type Violation = violations.Violation
@@ -31,8 +33,8 @@ pub type TooHeavy = tallies.TooHeavy
 
 // Judges a log of decisions, in any order, against the promised limits. The report refers to each
 // decision by its position in the log.
-pub fn audit(log: [Decision], limits: [Limit]) -> Report fails TooHeavy {
-  audits.audit(log, limits)
+pub fn audit(log: [Decision], limits: [Limit], coverage: Coverage) -> Report fails TooHeavy {
+  audits.audit(log, limits, coverage)
 }
 
 // Finds the heaviest window of this length in each pool that admitted anything, heaviest first. The

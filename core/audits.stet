@@ -1,6 +1,7 @@
 // Judges a log against all of its limits.
 import ./decisions { Decision }
 import ./peaks { Peak, find_peak, sort_heaviest_first }
+import ./refusals { Coverage, justifiable_refusals }
 import ./rules { Rule }
 import ./scopes { KeyIndex, Scope }
 import ./tallies { TooHeavy }
@@ -19,42 +20,64 @@ pub data Finding {
   peaks: List<Peak>,
   // The promised rule, with the least capacity that every pool obeyed wherever the times fall.
   tightest: Rule,
+  // The positions of the refusals that this limit could justify, in increasing order.
+  justifiable_refusals: List<Size>,
 }
 
 pub data Report {
   // One for each limit, in the order that they were given.
   findings: List<Finding>,
+  // The positions of the refusals that were made while every limit on them had room, wherever the
+  // times fall.
+  needless_refusals: List<Size>,
   // The positions of the decisions that no limit covers.
   unlimited: List<Size>,
 }
 
-pub fn audit(log: [Decision], limits: [Limit]) -> Report fails TooHeavy {
+pub fn audit(log: [Decision], limits: [Limit], coverage: Coverage) -> Report fails TooHeavy {
   index = KeyIndex(log)
   var findings = List<Finding>(), is_limited = List.filled(log.size, false)
   for limit in limits {
     pools = index.pools(limit.scope)
-    findings.push(judge(log, limit, pools))
+    findings.push(judge(log, limit, pools, coverage))
     for _, members in pools {
       for at in members { is_limited[at] = true }
     }
   }
 
-  Report { findings, unlimited: positions_where(log.size, at => not is_limited[at]) }
+  Report {
+    needless_refusals: needless_refusals(log, findings),
+    findings,
+    unlimited: positions_where(log.size, at => not is_limited[at]),
+  }
 }
 
-fn judge(log: [Decision], limit: Limit, pools: Map<Text, List<Size>>) -> Finding fails TooHeavy {
-  var violations = List<Violation>(), peaks = List<Peak>()
+fn needless_refusals(log: [Decision], findings: [Finding]) -> List<Size> {
+  var is_justifiable = List.filled(log.size, false)
+  for finding in findings {
+    for at in finding.justifiable_refusals { is_justifiable[at] = true }
+  }
+
+  positions_where(log.size, at => log[at].outcome is :refused and not is_justifiable[at])
+}
+
+fn judge(log: [Decision], limit: Limit, pools: Map<Text, List<Size>>, coverage: Coverage) -> Finding
+    fails TooHeavy {
+  var violations = List<Violation>(), peaks = List<Peak>(), justifiable = List<Size>()
   for pool, members in pools {
     traffic = Traffic(log, members)
     searches = traffic.search(limit.rule)
     violations.append(find_violations(pool, limit.rule, traffic, searches))
     if find_peak(pool, traffic, searches) is some(peak) { peaks.push(peak) }
+    justifiable.append(justifiable_refusals(log, members, limit.rule, traffic.charges, coverage))
   }
 
   violations.sort_by(violation => (violation.period.from, violation.pool[..]))
   sort_heaviest_first(edit peaks)
+  justifiable.sort()
+  justifiable.dedup()
   tightest = limit.rule.with_capacity(peaks.first()?.possible.needed else 0)
-  Finding { limit, violations, peaks, tightest }
+  Finding { limit, violations, peaks, tightest, justifiable_refusals: justifiable }
 }
 
 fn positions_where(size: Size, is_wanted: fn(Size) -> Bool) -> List<Size> {

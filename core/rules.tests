@@ -17,7 +17,7 @@ test "a bucket needs the weight that its whole refilled tokens don't cover" {
 
 test "the largest rates, weights and spans don't overflow" {
   most = Int.max_value()
-  always = Span.around(Moment.epoch(), Duration.from_seconds(most))
+  always = Span.all_time()
   expect Rule.token_bucket(most, 1us, 0).capacity_needed(most, always) == 0
   expect Rule.token_bucket(0, 1us, 0).capacity_needed(most, always) == most
   expect Rule.per_window(0, 1us).capacity_needed(most, always) == 8

@@ -3,7 +3,7 @@ import ./decisions { Decision }
 import ./model { SmallCharge, SmallCharges, SmallRule, admitted, during, placements, refused, tick }
 
 fn judged(log: [Decision], rule: Rule) -> Finding {
-  audit(log, [Limit { name: "each key", scope: :each_key, rule }]).findings[0]
+  audit(log, [Limit { name: "each key", scope: :each_key, rule }], :complete).findings[0]
 }
 
 fn verdicts(log: [Decision], rule: Rule) -> List<(Certainty, List<Size>)> {
