@@ -1,0 +1,194 @@
+// Tests of whole audits, with several limits and keys at once.
+import random
+import rate_limit
+import ./core/model { SmallCharge, SmallRule, admitted, placements, refused }
+
+type Who = ann | bob | cy | ann_and_cy
+type Sharing = everyone | each_user | each_tenant | acme | bob_and_cy
+
+data Request { who: Who, charge: SmallCharge, outcome: Outcome }
+data Promise { sharing: Sharing, rule: SmallRule }
+
+type Requests = List<Request> where it.size <= 5
+type Promises = List<Promise> where it.size <= 3
+
+table keys_of(who: Who) -> List<Text> {
+  :ann        => ["acme/ann"]
+  :bob        => ["acme/bob"]
+  :cy         => ["zen/cy"]
+  :ann_and_cy => ["acme/ann", "zen/cy"]
+}
+
+table scope_of(sharing: Sharing) -> Scope {
+  :everyone    => :everyone
+  :each_user   => :each_key
+  :each_tenant => :each_under("")
+  :acme        => :key("acme")
+  :bob_and_cy  => :group(["acme/bob", "zen"])
+}
+
+// Who draws on each pool, written out by hand.
+table pools_of(sharing: Sharing) -> List<List<Who>> {
+  :everyone    => [[:ann, :bob, :cy, :ann_and_cy]]
+  :each_user   => [[:ann, :ann_and_cy], [:bob], [:cy, :ann_and_cy]]
+  :each_tenant => [[:ann, :bob, :ann_and_cy], [:cy, :ann_and_cy]]
+  :acme        => [[:ann, :bob, :ann_and_cy]]
+  :bob_and_cy  => [[:bob, :cy, :ann_and_cy]]
+}
+
+fn audit_of(requests: [Request], promises: [Promise]) -> Report {
+  log = requests.map(each => Decision {
+    ..each.charge.decision("", each.outcome),
+    keys: keys_of(each.who),
+  })
+
+  limits =
+    promises.map(each => Limit { name: "", scope: scope_of(each.sharing), rule: each.rule.rule() })
+  audit(log, limits, :complete)
+}
+
+fn admitted_to(pool: [Who], requests: [Request]) -> List<SmallCharge> {
+  requests.filter(each => each.outcome is :admitted and pool.has(each.who)).map(each => each.charge)
+}
+
+fn could_be_full(promise: Promise, refusal: Request, requests: [Request]) -> Bool {
+  SmallCharge { from, slack, weight } = refusal.charge
+  for pool in pools_of(promise.sharing).filter(pool => pool.has(refusal.who)) {
+    for events in placements(admitted_to(pool, requests)) {
+      for now in from..=from + slack {
+        if promise.rule.in_use(events, now) + weight > promise.rule.capacity() { return true }
+      }
+    }
+  }
+
+  false
+}
+
+test "an audit agrees with the model under any mix of limits" (
+  requests: Requests,
+  promises: Promises,
+) {
+  report = audit_of(requests, promises)
+  for at, request in requests {
+    is_needless = request.outcome is :refused
+      and not promises.any(each => could_be_full(each, request, requests))
+    expect report.needless_refusals.has(at) == is_needless
+    expect report.unlimited.has(at)
+      == promises.all(each => not pools_of(each.sharing).flatten().has(request.who))
+  }
+
+  for at, promise in promises {
+    worlds = pools_of(promise.sharing).flat_map(pool => placements(admitted_to(pool, requests)))
+    most = worlds.map(events => promise.rule.most_in_use(events)).max() else 0
+    expect report.findings[at].tightest.capacity() == most
+    expect report.findings[at].violations.is_empty() == (most <= promise.rule.capacity())
+  }
+}
+
+// What a finding says, apart from the positions in the log.
+fn verdicts(finding: Finding) -> Text {
+  violations =
+    finding.violations.map(each => (each.pool, each.certainty, each.period, each.burst.weight))
+  peaks = finding.peaks.map(peak => (peak.pool, peak.certain.needed, peak.possible.needed))
+  "{violations} {peaks} {finding.tightest}"
+}
+
+test "the log's order changes no verdict" (requests: List<Request>, promises: Promises, seed: u32) {
+  var rng = random.new(seed), order = List.filled_by(requests.size, at => at)
+  rng.shuffle(edit order)
+  report = audit_of(requests, promises)
+  shuffled = audit_of(order.map(at => requests[at]), promises)
+  expect shuffled.findings.map(verdicts) == report.findings.map(verdicts)
+  expect shuffled.needless_refusals.map(at => order[at]).sorted() == report.needless_refusals
+}
+
+// Logs what std's own limiters decide about random traffic, by a clock that's off by up to `skew`.
+fn limited_traffic(rule: Rule, skew: Duration, seed: u32) -> List<Decision> {
+  var rng = random.new(seed), elapsed = 0s, log = List<Decision>()
+  start = Clock.monotonic()
+  refill = rate_limit.BucketLimit {
+    n: rule.rate().weight,
+    per: rule.rate().per,
+    burst: rule.capacity(),
+  }
+
+  var bucket = rate_limit.Bucket.full(refill, start), window = rate_limit.Window.new()
+  for _ in 0..400 {
+    elapsed += (1 + rng.below(100)) * 1ms
+    weight = 1 + rng.below(3)
+    answer = match rule {
+      :window(rate) => window.try_take_many(
+        rate_limit.WindowLimit { n: rate.weight, per: rate.per },
+        start + elapsed,
+        weight,
+      )
+      :bucket(_, _) => bucket.try_take_many(refill, start + elapsed, weight)
+    }
+
+    recorded = Moment.epoch() + elapsed + rng.below(2 * skew.micros() + 1) * 1us - skew
+    outcome: Outcome = if answer is :allowed { :admitted } else { :refused }
+    log.push(Decision { keys: ["ann"], time: Span.around(recorded, skew), weight, outcome })
+  }
+
+  log
+}
+
+test "a correct limiter is never accused, however bad its clock is" (seed: u32) {
+  for rule in [Rule.per_window(20, 1s), Rule.token_bucket(17, 1s, 8)] {
+    for skew in [0s, 20ms, 3s] {
+      log = limited_traffic(rule, skew, seed)
+      report = audit(log, [Limit { name: "", scope: :each_key, rule }], :complete)
+      expect log.any(decision => decision.outcome is :refused)
+      expect report.needless_refusals == []
+      expect report.findings[0].violations.all(each => each.certainty is :possible and skew > 0s)
+    }
+  }
+}
+
+test "a limiter that's set too high or too low is caught" (seed: u32) {
+  for rule in [Rule.per_window(20, 1s), Rule.token_bucket(17, 1s, 8)] {
+    log = limited_traffic(rule, 1ms, seed)
+    strict = Limit { name: "", scope: :each_key, rule: rule.with_capacity(rule.capacity() - 3) }
+    expect audit(log, [strict], :complete).findings[0].violations
+      .any(each => each.certainty is :definite)
+    generous = Limit { ..strict, rule: rule.with_capacity(rule.capacity() + 6) }
+    expect not audit(log, [generous], :complete).needless_refusals.is_empty()
+  }
+}
+
+test "an empty log breaks nothing" {
+  report =
+    audit([], [Limit { name: "", scope: :everyone, rule: Rule.per_window(5, 1s) }], :complete)
+  expect report.findings[0].violations == [] and report.findings[0].tightest.capacity() == 0
+}
+
+test "weights that can't be added up are refused" {
+  log = [admitted("ann", 0, weight: Int.max_value()), admitted("bob", 0), refused("ann", 0)]
+  rule = Rule.token_bucket(Int.max_value(), 1us, Int.max_value())
+  expect audit(log, [Limit { name: "", scope: :each_key, rule }], :complete).needless_refusals == []
+  expect audit(log, [Limit { name: "", scope: :everyone, rule }], :complete) fails TooHeavy {}
+  expect heaviest_windows(log, :everyone, 1s) fails TooHeavy {}
+  expect burst_allowances(log, :everyone, [rule.rate()]) fails TooHeavy {}
+}
+
+test "any times, weights and limits give a report with sound arithmetic" (
+  log: List<Decision>,
+  limits: List<Limit>,
+  coverage: Coverage,
+) {
+  report = audit(log, limits, coverage) catch _ {
+    var total = i128(0)
+    for decision in log { total += decision.weight }
+    heaviest = limits.map(limit => i128(limit.rule.capacity())).max() else 0
+    expect total + (if coverage is :complete { 0 } else { 2 * heaviest }) > Int.max_value()
+    return
+  }
+
+  for finding in report.findings {
+    expect finding.peaks.all(peak => peak.certain.needed <= peak.possible.needed)
+    for violation in finding.violations {
+      expect violation.burst.admissions.sum(at => Int(log[at].weight)) == violation.burst.weight
+      expect violation.burst.weight > violation.allowed
+    }
+  }
+}
