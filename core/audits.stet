@@ -1,5 +1,6 @@
 // Judges a log against all of its limits.
 import ./decisions { Decision }
+import ./evidence { is_borne_out, is_sound }
 import ./peaks { Peak, find_peak, sort_heaviest_first }
 import ./refusals { Coverage, justifiable_refusals }
 import ./rules { Rule }
@@ -35,6 +36,14 @@ pub data Report {
 }
 
 pub fn audit(log: [Decision], limits: [Limit], coverage: Coverage) -> Report fails TooHeavy {
+  claim if succeeds { result.findings.map(finding => finding.limit) == limits }
+
+  // Each violation lists admissions that weigh more than its limit allows. If it's definite, they
+  // break the limit wherever their times fall.
+  claim if succeeds {
+    every finding in result.findings { accuses_rightly(finding, log) }
+  }
+
   index = KeyIndex(log)
   var findings = List<Finding>(), is_limited = List.filled(log.size, false)
   for limit in limits {
@@ -63,6 +72,8 @@ fn needless_refusals(log: [Decision], findings: [Finding]) -> List<Size> {
 
 fn judge(log: [Decision], limit: Limit, pools: Map<Text, List<Size>>, coverage: Coverage) -> Finding
     fails TooHeavy {
+  claim if succeeds { result.limit == limit and accuses_rightly(result, log) }
+
   var violations = List<Violation>(), peaks = List<Peak>(), justifiable = List<Size>()
   for pool, members in pools {
     traffic = Traffic(log, members)
@@ -73,6 +84,10 @@ fn judge(log: [Decision], limit: Limit, pools: Map<Text, List<Size>>, coverage: 
   }
 
   violations.sort_by(violation => (violation.period.from, violation.pool[..]))
+  if not violations.all(violation => is_borne_out(violation, log, limit.scope, limit.rule)) {
+    panic("a search reported a violation that the log doesn't bear out")
+  }
+
   sort_heaviest_first(edit peaks)
   justifiable.sort()
   justifiable.dedup()
@@ -87,4 +102,10 @@ fn positions_where(size: Size, is_wanted: fn(Size) -> Bool) -> List<Size> {
   }
 
   positions
+}
+
+spec fn accuses_rightly(finding: Finding, log: [Decision]) -> Bool {
+  every violation in finding.violations {
+    is_sound(violation, log, finding.limit.scope, finding.limit.rule)
+  }
 }

@@ -83,6 +83,6 @@ fn episodes(take readings: List<Reading>, certainty: Certainty, traffic: Traffic
 }
 
 // One admission happens at one instant, however long its span is.
-fn allowance_for(rule: Rule, burst: Burst) -> i128 {
+pub fn allowance_for(rule: Rule, burst: Burst) -> i128 {
   if burst.admissions.size == 1 { rule.capacity() } else { rule.allowance(burst.span) }
 }

@@ -1,0 +1,55 @@
+// What it means to keep a limit. The claims are written in these terms, which are never compiled.
+// Moments and lengths of time are in microseconds here.
+import ./decisions { Decision }
+import ./rules { Rule }
+import ./scopes { Scope }
+
+// Whether `times` gives each decision a time within its uncertainty.
+pub spec fn is_placement(log: [Decision], times: [Int]) -> Bool {
+  times.size == log.size and every at in 0..log.size {
+    log[at].time.from.micros() <= times[at] <= log[at].time.to.micros()
+  }
+}
+
+pub spec fn draws_on(decision: Decision, scope: Scope, pool: Str) -> Bool {
+  any key in decision.keys { scope.pool_of(key) is some(name) and name == pool }
+}
+
+// The weight that the decisions at these positions admitted, at times `from` through `to`.
+pub spec fn admitted_weight(
+  log: [Decision],
+  positions: [Size],
+  times: [Int],
+  from: Int,
+  to: Int,
+) -> Int {
+  positions.sum(at => if at < times.size and from <= times[at] <= to {
+    weight_at(log, at)
+  } else {
+    0
+  })
+}
+
+// A refusal admits no weight.
+pub spec fn weight_at(log: [Decision], at: Int) -> Int {
+  if 0 <= at < log.size and log[at].outcome is :admitted { log[at].weight } else { 0 }
+}
+
+// Whether a rule lets this weight through between two moments that are `length` apart.
+pub spec fn permits(rule: Rule, weight: Int, length: Int) -> Bool {
+  match rule {
+    :window(rate) => length >= rate.per.micros() or weight <= rate.weight
+    :bucket(rate, burst) => (weight - burst) * rate.per.micros() <= rate.weight * length
+  }
+}
+
+// Whether the decisions at these positions kept to the rule in every period.
+pub spec fn is_obeyed(rule: Rule, log: [Decision], positions: [Size], times: [Int]) -> Bool {
+  every from: Int {
+    every to: Int {
+      if from <= to {
+        permits(rule, admitted_weight(log, positions, times, from, to), to - from)
+      }
+    }
+  }
+}
