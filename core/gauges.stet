@@ -3,31 +3,57 @@
 // Each charge's time can fall anywhere in its span, whatever the others do. So the most that a
 // period could hold is the weight of every charge whose span overlaps it, which is the weight that
 // has started by its end, less the weight that ended before its start.
-import ./readings { Charge, Reading }
+import ./meaning { permits }
+import ./readings { Charge, Reading, overlapping_weight }
 import ./rules { Rate, Rule }
 import ./spans { Span }
-import ./tallies { Step, Tally, TooHeavy }
+import ./tallies { Step, Tally, TooHeavy, weight_of }
 
 pub type Gauge {
-  rule: Rule,
+  pub readonly rule: Rule,
   pub readonly starts: Tally,
   ends: Tally,
   // For a bucket, anchors[i] says which of the ends up to i begins the periods that drain it most.
   anchors: List<Size>,
 }
+  claim if @rule is :bucket(rate, _) {
+    @anchors.size == @ends.times.size and are_anchors(@anchors, @ends, rate)
+  }
 
 pub fn Gauge.new(rule: Rule, charges: [Charge]) -> Gauge fails TooHeavy {
+  claim if succeeds { result.rule == rule and result.measures(charges) }
+
   starts = Tally(charges.map(charge => Step { time: charge.time.from, weight: charge.weight }))
   ends = Tally(charges.map(charge => Step { time: charge.time.to, weight: charge.weight }))
   anchors = if rule is :bucket(rate, _) { find_anchors(ends, rate) } else { [] }
-  Gauge { rule, starts, ends, anchors }
+  gauge = Gauge { rule, starts, ends, anchors }
+  prove every from: Int {
+    every to: Int {
+      if from <= to < Int.max_value() {
+        gauge.could_hold(from, to) == overlapping_weight(charges, from, to)
+      }
+    }
+  } by {
+    started_less_ended(charges, from, to)
+  }
+
+  gauge
 }
 
 // Which of two starts drains a bucket more doesn't depend on when the period ends, so one pass
 // finds the best so far. A tie goes to the later start, which gives the shorter period.
 fn find_anchors(ends: Tally, rate: Rate) -> List<Size> {
+  claim result.size == ends.times.size and are_anchors(result, ends, rate)
+
   var anchors = List<Size>(), best: Size = 0
   for at in 0..ends.times.size {
+    invariant anchors.size == at and best <= at and (best < at or at == 0)
+    invariant every i in 0..at {
+      exact_headroom(ends, rate, i) <= exact_headroom(ends, rate, best)
+    }
+
+    invariant are_anchors(anchors, ends, rate)
+
     if headroom(ends, rate, at) >= headroom(ends, rate, best) { best = at }
     anchors.push(best)
   }
@@ -38,12 +64,25 @@ fn find_anchors(ends: Tally, rate: Rate) -> List<Size> {
 // How far the refill is ahead of the traffic at one of the ends, scaled by the rate's period.
 fn headroom(ends: Tally, rate: Rate, at: Size) -> i128 {
   require at < ends.times.size
+  claim result == exact_headroom(ends, rate, at)
 
   i128(rate.weight) * ends.times[at].micros() - i128(ends.totals[at]) * rate.per.micros()
 }
 
 // Of the periods that end at `time`, the one that could need the most capacity.
 pub fn Gauge.read(self, time: Moment) -> Reading {
+  claim @has_room(@rule.capacity() - result.needed, time.micros()) by {
+    prove every from: Int {
+      if from <= time.micros() {
+        @permits_from(@rule.capacity() - result.needed, from, time.micros())
+      }
+    } by {
+      if @rule is :bucket(rate, _) {
+        anchor_is_worst(self, rate, result.needed, from, time.micros())
+      }
+    }
+  }
+
   match @rule {
     :window(rate) => @read_from(@ends.count_before(time - (rate.per - 1us)), time)
     :bucket(_, _) => {
@@ -58,9 +97,98 @@ pub fn Gauge.read(self, time: Moment) -> Reading {
 
 // Leaves out the charges that end first, and reads the shortest period that reaches all the others.
 fn Gauge.read_from(self, left_out: Size, time: Moment) -> Reading {
+  claim left_out < @ends.totals.size and @covers(result.needed, left_out, time.micros())
+
   from = if @ends.times.get(left_out) is some(end) { min(end, time) } else { time }
   Reading(@rule, Span { from, to: time }, @starts.weight_through(time) - @ends.totals[left_out])
 }
 
 // A reading at the start of each charge, in order. The gauge only rises at those moments.
 pub fn Gauge.readings(self) -> List<Reading> { @starts.times.map(time => @read(time)) }
+
+// The most weight that the microseconds `from` through `to` could hold.
+pub spec fn Gauge.could_hold(self, from: Int, to: Int) -> Int {
+  @starts.before(to + 1) - @ends.before(from)
+}
+
+pub spec fn Gauge.measures(self, charges: [Charge]) -> Bool {
+  every from: Int {
+    every to: Int {
+      if from <= to < Int.max_value() {
+        @could_hold(from, to) == overlapping_weight(charges, from, to)
+      }
+    }
+  }
+}
+
+// Whether the rule is sure to permit `extra` more weight at the microsecond `to`.
+pub spec fn Gauge.has_room(self, extra: Int, to: Int) -> Bool {
+  every from: Int {
+    if from <= to { @permits_from(extra, from, to) }
+  }
+}
+
+spec fn Gauge.permits_from(self, extra: Int, from: Int, to: Int) -> Bool {
+  permits(@rule, @could_hold(from, to) + extra, to - from)
+}
+
+// Whether this capacity is enough for the period that `read_from` reads.
+spec fn Gauge.covers(self, capacity: Int, left_out: Int, to: Int) -> Bool {
+  if not 0 <= left_out < @ends.totals.size { return false }
+  from = if left_out < @ends.times.size { min(@ends.times[left_out].micros(), to) } else { to }
+  permits(
+    @rule,
+    @starts.before(to + 1) - @ends.totals[left_out] + @rule.capacity() - capacity,
+    to - from,
+  )
+}
+
+spec fn exact_headroom(ends: Tally, rate: Rate, at: Int) -> Int {
+  if not 0 <= at < ends.times.size { return 0 }
+  rate.weight * ends.times[at].micros() - ends.totals[at] * rate.per.micros()
+}
+
+spec fn are_anchors(anchors: [Size], ends: Tally, rate: Rate) -> Bool {
+  every j in 0..anchors.size {
+    anchors[j] <= j and every i in 0..j + 1 {
+      exact_headroom(ends, rate, i) <= exact_headroom(ends, rate, anchors[j])
+    }
+  }
+}
+
+proof fn started_less_ended(charges: [Charge], from: Int, to: Int) {
+  require from <= to
+  claim overlapping_weight(charges, from, to)
+    == weight_of(
+      charges.map(charge => Step { time: charge.time.from, weight: charge.weight }),
+      to + 1,
+    ) - weight_of(charges.map(charge => Step { time: charge.time.to, weight: charge.weight }), from)
+}
+
+// A capacity that's enough for the instant and for the period from the anchor is enough for any.
+proof fn anchor_is_worst(gauge: Gauge, rate: Rate, capacity: Int, from: Int, to: Int) {
+  require from <= to, gauge.rule is :bucket(its_rate, _) and its_rate == rate
+  require gauge.covers(capacity, gauge.ends.rank(to), to)
+  require if gauge.ends.rank(to) > 0 {
+    gauge.covers(capacity, gauge.anchors[gauge.ends.rank(to) - 1], to)
+  }
+
+  claim gauge.permits_from(gauge.rule.capacity() - capacity, from, to)
+
+  ends = gauge.ends
+  first = ends.rank(from)
+  ended = ends.rank(to)
+  per = rate.per.micros()
+  spare = gauge.starts.before(to + 1) - capacity
+  if first < ended {
+    anchor = gauge.anchors[ended - 1]
+    prove exact_headroom(ends, rate, first) <= exact_headroom(ends, rate, anchor)
+    prove ends.times[anchor].micros() < to
+    prove (spare - ends.totals[anchor]) * per <= rate.weight * (to - ends.times[anchor].micros())
+    prove (spare - ends.totals[first]) * per <= rate.weight * (to - ends.times[first].micros())
+    prove rate.weight * (to - ends.times[first].micros()) <= rate.weight * (to - from)
+  } else {
+    prove first == ended
+    prove (spare - ends.totals[first]) * per <= 0
+  }
+}

@@ -8,6 +8,17 @@ pub data Charge { time: Span, weight: Weight }
 // Some weight during a span, and the capacity that a rule needs in order to admit it.
 pub data Reading { span: Span, weight: Weight, needed: Weight }
 
+// The weight of the charges that could fall at the microseconds `from` through `to`.
+pub spec fn overlapping_weight(charges: [Charge], from: Int, to: Int) -> Int {
+  charges.sum(charge => {
+    if charge.time.from.micros() <= to and from <= charge.time.to.micros() {
+      charge.weight
+    } else {
+      0
+    }
+  })
+}
+
 pub fn Reading.new(rule: Rule, span: Span, weight: Weight) -> Reading {
   Reading { span, weight, needed: rule.capacity_needed(weight, span) }
 }

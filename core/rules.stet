@@ -1,4 +1,5 @@
 // What a limit allows.
+import ./meaning { permits }
 import ./spans { Span }
 
 // What a request costs, in whatever unit its limits count.
@@ -58,6 +59,8 @@ pub fn Rule.allowance(self, span: Span) -> i128 {
 
 // The least capacity with which this rule could admit `weight` during `span`.
 pub fn Rule.capacity_needed(self, weight: Weight, span: Span) -> Weight {
+  claim permits(self, weight + @capacity() - result, span.length().micros())
+
   match self {
     :window(rate) => weight.ceil_div(rate.windows_in(span))
     :bucket(rate, _) => {
