@@ -3,7 +3,7 @@
 // Each charge's time can fall anywhere in its span, whatever the others do. So the most that a
 // period could hold is the weight of every charge whose span overlaps it, which is the weight that
 // has started by its end, less the weight that ended before its start.
-import ./meaning { permits }
+import ./meaning { less_is_permitted, permits }
 import ./readings { Charge, Reading, overlapping_weight }
 import ./rules { Rate, Rule }
 import ./spans { Span }
@@ -190,5 +190,27 @@ proof fn anchor_is_worst(gauge: Gauge, rate: Rate, capacity: Int, from: Int, to:
   } else {
     prove first == ended
     prove (spare - ends.totals[first]) * per <= 0
+  }
+}
+
+// Room that there was at one moment is still there at a later one, if no charge starts in between.
+pub proof fn room_lasts(gauge: Gauge, room: Int, then: Int, extra: Int, now: Int) {
+  require gauge.has_room(room, then), extra <= room, Int.min_value() <= then <= now
+  require gauge.starts.rank(then + 1) == gauge.starts.rank(now + 1)
+  claim gauge.has_room(extra, now)
+
+  prove every from: Int {
+    if from <= now { gauge.permits_from(extra, from, now) }
+  } by {
+    start = min(from, then)
+    prove gauge.permits_from(room, start, then)
+    prove gauge.ends.rank(start) <= gauge.ends.rank(from)
+    less_is_permitted(
+      gauge.rule,
+      gauge.could_hold(start, then) + room,
+      then - start,
+      gauge.could_hold(from, now) + extra,
+      now - from,
+    )
   }
 }

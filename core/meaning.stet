@@ -53,3 +53,24 @@ pub spec fn is_obeyed(rule: Rule, log: [Decision], positions: [Size], times: [In
     }
   }
 }
+
+// Whether the rule had room for the decision at `at`, after what those at `positions` admitted,
+// wherever the times fall.
+pub spec fn had_room(rule: Rule, log: [Decision], positions: [Size], at: Int) -> Bool {
+  0 <= at < log.size and every times: List<Int> {
+    every from: Int {
+      if is_placement(log, times) and from <= times[at] {
+        permits(
+          rule,
+          admitted_weight(log, positions, times, from, times[at]) + log[at].weight,
+          times[at] - from,
+        )
+      }
+    }
+  }
+}
+
+pub proof fn less_is_permitted(rule: Rule, weight: Int, length: Int, less: Int, longer: Int) {
+  require permits(rule, weight, length), less <= weight, longer >= length
+  claim permits(rule, less, longer)
+}

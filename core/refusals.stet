@@ -1,11 +1,13 @@
 // Whether a limit had room for a request that was refused.
 import ./decisions { Decision }
-import ./gauges { Gauge }
+import ./gauges { Gauge, room_lasts }
 import ./maxima { Maxima }
-import ./readings { Charge }
+import ./meaning { admitted_weight, had_room, is_placement, less_is_permitted, permits }
+import ./readings { Charge, overlapping_weight }
 import ./rules { Rule, Weight }
 import ./spans { Span }
 import ./tallies { TooHeavy }
+import ./traffic { charges_cover }
 
 // Which admissions a log is known to have. One that's missing could be the reason for a refusal.
 pub type Coverage =
@@ -22,11 +24,36 @@ pub fn justifiable_refusals(
   charges: [Charge],
   coverage: Coverage,
 ) -> List<Size> fails TooHeavy {
+  proved require charges_cover(charges, log, members)
+  claim if succeeds {
+    every at in members {
+      if at < log.size and log[at].outcome is :refused {
+        result.has(at) or had_room(rule, log, members, at)
+      }
+    }
+  }
+
   refusals = members.filter(at => log[at].outcome is :refused)
   if refusals.is_empty() { return [] }
 
-  usage = Usage(rule, charges + unrecorded(rule, coverage))
-  refusals.filter(at => log[at].weight > rule.capacity() - usage.most_during(log[at].time))
+  all_charges = charges + unrecorded(rule, coverage)
+  prove charges_cover(all_charges, log, members)
+  usage = Usage(rule, all_charges)
+  var justifiable = List<Size>()
+  for done, at in refusals {
+    invariant every each in refusals[..done] {
+      justifiable.has(each) or had_room(rule, log, members, each)
+    }
+
+    room = rule.capacity() - usage.most_during(log[at].time)
+    if log[at].weight > room {
+      justifiable.push(at)
+    } else {
+      proof fits_in_room(usage.gauge, all_charges, log, members, at, room)
+    }
+  }
+
+  justifiable
 }
 
 // Stands in for the traffic outside the log, with a charge on each side that fills the limit.
@@ -42,8 +69,13 @@ fn unrecorded(rule: Rule, coverage: Coverage) -> List<Charge> {
 
 // A gauge, with the capacity that's in use at the start of each of its charges.
 type Usage { gauge: Gauge, at_starts: Maxima }
+  claim @at_starts.size == @gauge.starts.times.size and every i, start in @gauge.starts.times {
+    @gauge.has_room(@gauge.rule.capacity() - @at_starts.at(i), start.micros())
+  }
 
 fn Usage.new(rule: Rule, charges: [Charge]) -> Usage fails TooHeavy {
+  claim if succeeds { result.gauge.rule == rule and result.gauge.measures(charges) }
+
   gauge = Gauge(rule, charges)
   at_starts = Maxima(gauge.starts.times.map(time => gauge.read(time).needed))
   Usage { gauge, at_starts }
@@ -52,7 +84,68 @@ fn Usage.new(rule: Rule, charges: [Charge]) -> Usage fails TooHeavy {
 // The most capacity that could have been in use at any moment of the span. An admission at the very
 // moment of a refusal is counted, since it may have come first.
 fn Usage.most_during(self, span: Span) -> Weight {
+  claim every micros in span.from.micros()..span.to.micros() + 1 {
+    @gauge.has_room(@gauge.rule.capacity() - result, micros)
+  }
+
   first = @gauge.starts.count_through(span.from)
   last = @gauge.starts.count_through(span.to)
-  max(@gauge.read(span.from).needed, @at_starts.largest(first, last))
+  at_first = @gauge.read(span.from).needed
+  most = max(at_first, @at_starts.largest(first, last))
+  spec capacity = @gauge.rule.capacity()
+  prove every micros in span.from.micros()..span.to.micros() + 1 {
+    @gauge.has_room(capacity - most, micros)
+  } by {
+    started = @gauge.starts.rank(micros + 1)
+    prove first <= started <= last
+    if started == first {
+      room_lasts(@gauge, capacity - at_first, span.from.micros(), capacity - most, micros)
+    } else {
+      start = @gauge.starts.times[started - 1].micros()
+      room_lasts(@gauge, capacity - @at_starts.at(started - 1), start, capacity - most, micros)
+    }
+  }
+
+  most
+}
+
+proof fn fits_in_room(
+  gauge: Gauge,
+  charges: [Charge],
+  log: [Decision],
+  members: [Size],
+  at: Int,
+  room: Int,
+) {
+  require gauge.measures(charges), charges_cover(charges, log, members)
+  require 0 <= at < log.size, log[at].weight <= room
+  require every micros in log[at].time.from.micros()..log[at].time.to.micros() + 1 {
+    gauge.has_room(room, micros)
+  }
+
+  claim had_room(gauge.rule, log, members, at)
+
+  prove every times: List<Int> {
+    every from: Int {
+      if is_placement(log, times) and from <= times[at] {
+        permits(
+          gauge.rule,
+          admitted_weight(log, members, times, from, times[at]) + log[at].weight,
+          times[at] - from,
+        )
+      }
+    }
+  } by {
+    to = times[at]
+    prove gauge.has_room(room, to)
+    prove admitted_weight(log, members, times, from, to) <= overlapping_weight(charges, from, to)
+    prove overlapping_weight(charges, from, to) == gauge.could_hold(from, to)
+    less_is_permitted(
+      gauge.rule,
+      gauge.could_hold(from, to) + room,
+      to - from,
+      admitted_weight(log, members, times, from, to) + log[at].weight,
+      to - from,
+    )
+  }
 }

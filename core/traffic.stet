@@ -2,7 +2,8 @@
 import ./certain
 import ./decisions { Decision }
 import ./gauges { Gauge }
-import ./readings { Charge, Reading }
+import ./meaning { admitted_weight, is_placement, weight_at }
+import ./readings { Charge, Reading, overlapping_weight }
 import ./rules { Rule, Weight }
 import ./spans { Span }
 import ./tallies { TooHeavy }
@@ -39,9 +40,28 @@ pub type Traffic {
 
 // Collects the admissions among a pool's members.
 pub fn Traffic.new(decisions: [Decision], members: [Size]) -> Traffic {
+  claim charges_cover(result.charges, decisions, members)
+
   var positions = members.filter(at => decisions[at].outcome is :admitted)
   positions.sort_by_int(at => decisions[at].time.from.micros())
   charges = positions.map(at => Charge { time: decisions[at].time, weight: decisions[at].weight })
+
+  prove charges_cover(charges, decisions, members) by {
+    prove every times: List<Int> {
+      every from: Int {
+        every to: Int {
+          if is_placement(decisions, times) {
+            admitted_weight(decisions, members, times, from, to)
+              <= overlapping_weight(charges, from, to)
+          }
+        }
+      }
+    } by {
+      prove admitted_weight(decisions, members, times, from, to)
+        == admitted_weight(decisions, positions, times, from, to)
+      placed_within(charges, decisions, positions, times, from, to)
+    }
+  }
 
   var reaches = List<Moment>()
   for charge in charges {
@@ -97,4 +117,38 @@ pub fn Traffic.reach(self, time: Moment) -> Moment {
 
 fn Traffic.count_started(self, time: Moment) -> Size {
   @charges.partition_point(charge => charge.time.from <= time)
+}
+
+// Wherever the times fall, the members admit no more in a period than the charges could hold.
+pub spec fn charges_cover(charges: [Charge], log: [Decision], members: [Size]) -> Bool {
+  every times: List<Int> {
+    every from: Int {
+      every to: Int {
+        if is_placement(log, times) {
+          admitted_weight(log, members, times, from, to) <= overlapping_weight(charges, from, to)
+        }
+      }
+    }
+  }
+}
+
+proof fn placed_within(
+  charges: [Charge],
+  log: [Decision],
+  positions: [Size],
+  times: [Int],
+  from: Int,
+  to: Int,
+) {
+  require is_placement(log, times), charges.size == positions.size
+  require every i, at in positions {
+    at < log.size and charges[i].time == log[at].time and charges[i].weight == log[at].weight
+  }
+
+  claim admitted_weight(log, positions, times, from, to) <= overlapping_weight(charges, from, to)
+
+  if positions.size > 0 {
+    last = positions.size - 1
+    placed_within(charges[..last], log, positions[..last], times, from, to)
+  }
 }
