@@ -1,10 +1,11 @@
 // Judges a log against all of its limits.
 import ./decisions { Decision }
 import ./evidence { is_borne_out, is_sound }
+import ./meaning { draws_on, had_room, pool_members }
 import ./peaks { Peak, find_peak, sort_heaviest_first }
 import ./refusals { Coverage, justifiable_refusals }
 import ./rules { Rule }
-import ./scopes { KeyIndex, Scope }
+import ./scopes { KeyIndex, Scope, are_pools, sort_uniquely }
 import ./tallies { TooHeavy }
 import ./traffic { Traffic }
 import ./violations { Violation, find_violations }
@@ -44,9 +45,21 @@ pub fn audit(log: [Decision], limits: [Limit], coverage: Coverage) -> Report fai
     every finding in result.findings { accuses_rightly(finding, log) }
   }
 
+  // A refusal is only called needless if every pool that it draws on, under every limit, had room
+  // for it wherever the times fall.
+  claim if succeeds {
+    every at in result.needless_refusals {
+      is_refusal(log, at) and every limit in limits { had_room_under(limit, log, at) }
+    }
+  }
+
   index = KeyIndex(log)
   var findings = List<Finding>(), is_limited = List.filled(log.size, false)
-  for limit in limits {
+  for done, limit in limits {
+    invariant findings.size == done and every i, finding in findings {
+      finding.limit == limits[i] and accuses_rightly(finding, log) and excuses_enough(finding, log)
+    }
+
     pools = index.pools(limit.scope)
     findings.push(judge(log, limit, pools, coverage))
     for _, members in pools {
@@ -62,9 +75,27 @@ pub fn audit(log: [Decision], limits: [Limit], coverage: Coverage) -> Report fai
 }
 
 fn needless_refusals(log: [Decision], findings: [Finding]) -> List<Size> {
+  claim every at in result {
+    is_refusal(log, at) and every finding in findings { not finding.justifiable_refusals.has(at) }
+  }
+
   var is_justifiable = List.filled(log.size, false)
-  for finding in findings {
-    for at in finding.justifiable_refusals { is_justifiable[at] = true }
+  for done, finding in findings {
+    invariant is_justifiable.size == log.size
+    invariant every each in findings[..done] {
+      are_marked(each.justifiable_refusals, is_justifiable)
+    }
+
+    for marked, at in finding.justifiable_refusals {
+      invariant is_justifiable.size == log.size
+      invariant every each in findings[..done] {
+        are_marked(each.justifiable_refusals, is_justifiable)
+      }
+
+      invariant are_marked(finding.justifiable_refusals[..marked], is_justifiable)
+
+      is_justifiable[at] = true
+    }
   }
 
   positions_where(log.size, at => log[at].outcome is :refused and not is_justifiable[at])
@@ -72,10 +103,22 @@ fn needless_refusals(log: [Decision], findings: [Finding]) -> List<Size> {
 
 fn judge(log: [Decision], limit: Limit, pools: Map<Text, List<Size>>, coverage: Coverage) -> Finding
     fails TooHeavy {
+  proved require are_pools(pools, log, limit.scope)
   claim if succeeds { result.limit == limit and accuses_rightly(result, log) }
+  claim if succeeds { excuses_enough(result, log) }
 
   var violations = List<Violation>(), peaks = List<Peak>(), justifiable = List<Size>()
   for pool, members in pools {
+    invariant every name, positions in pools {
+      if not _rest.has(name) {
+        every at in positions {
+          if is_refusal(log, at) {
+            justifiable.has(at) or had_room(limit.rule, log, positions, at)
+          }
+        }
+      }
+    }
+
     traffic = Traffic(log, members)
     searches = traffic.search(limit.rule)
     violations.append(find_violations(pool, limit.rule, traffic, searches))
@@ -89,13 +132,14 @@ fn judge(log: [Decision], limit: Limit, pools: Map<Text, List<Size>>, coverage: 
   }
 
   sort_heaviest_first(edit peaks)
-  justifiable.sort()
-  justifiable.dedup()
+  sort_uniquely(edit justifiable)
   tightest = limit.rule.with_capacity(peaks.first()?.possible.needed else 0)
   Finding { limit, violations, peaks, tightest, justifiable_refusals: justifiable }
 }
 
-fn positions_where(size: Size, is_wanted: fn(Size) -> Bool) -> List<Size> {
+fn positions_where(size: Size, is_wanted: pure fn(Size) -> Bool) -> List<Size> {
+  claim every at in result { at < size and is_wanted(at) }
+
   var positions = List<Size>()
   for at in 0..size {
     if is_wanted(at) { positions.push(at) }
@@ -108,4 +152,28 @@ spec fn accuses_rightly(finding: Finding, log: [Decision]) -> Bool {
   every violation in finding.violations {
     is_sound(violation, log, finding.limit.scope, finding.limit.rule)
   }
+}
+
+spec fn excuses_enough(finding: Finding, log: [Decision]) -> Bool {
+  every at in 0..log.size {
+    if is_refusal(log, at) {
+      finding.justifiable_refusals.has(at) or had_room_under(finding.limit, log, at)
+    }
+  }
+}
+
+spec fn is_refusal(log: [Decision], at: Int) -> Bool {
+  0 <= at < log.size and log[at].outcome is :refused
+}
+
+spec fn had_room_under(limit: Limit, log: [Decision], at: Int) -> Bool {
+  0 <= at < log.size and every pool: Text {
+    if draws_on(log[at], limit.scope, pool) {
+      had_room(limit.rule, log, pool_members(log, limit.scope, pool, log.size), at)
+    }
+  }
+}
+
+spec fn are_marked(positions: [Size], marks: [Bool]) -> Bool {
+  every at in positions { at < marks.size and marks[at] }
 }

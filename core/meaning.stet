@@ -15,6 +15,28 @@ pub spec fn draws_on(decision: Decision, scope: Scope, pool: Str) -> Bool {
   any key in decision.keys { scope.pool_of(key) is some(name) and name == pool }
 }
 
+// The positions of the decisions that draw on a pool, among the first `count`.
+pub spec fn pool_members(log: [Decision], scope: Scope, pool: Str, count: Int) -> List<Size> {
+  decreases count
+  claim every at in result {
+    at < count and at < log.size and draws_on(log[at], scope, pool)
+  }
+
+  claim every at in 0..min(count, log.size) {
+    if draws_on(log[at], scope, pool) { result.has(at) }
+  }
+
+  claim result.strictly_sorted((a, b) => a < b)
+
+  if count <= 0 { return [] }
+  earlier = pool_members(log, scope, pool, count - 1)
+  if count <= log.size and draws_on(log[count - 1], scope, pool) {
+    earlier + [count - 1]
+  } else {
+    earlier
+  }
+}
+
 // The weight that the decisions at these positions admitted, at times `from` through `to`.
 pub spec fn admitted_weight(
   log: [Decision],

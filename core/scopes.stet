@@ -1,5 +1,6 @@
 // Which decisions a limit covers, and which of them share one allowance.
 import ./decisions { Decision }
+import ./meaning { draws_on, pool_members }
 
 // A scope divides keys into pools, and each pool gets the whole of the limit.
 pub type Scope =
@@ -42,29 +43,117 @@ fn path_below(key: Str, parent: Str) -> Str? {
 
 // The positions of each key's decisions. With this, a limit on one tenant of many only has to look
 // at the distinct keys, and not at every decision.
-pub type KeyIndex { positions: Map<Text, List<Size>> }
+pub type KeyIndex { pub readonly log: ProofOnly<List<Decision>>, positions: Map<Text, List<Size>> }
+  claim @log.size <= Size.max_items()
+  claim has_only_uses(@positions, @log) and has_all_uses(@positions, @log, @log.size)
 
 pub fn KeyIndex.new(decisions: [Decision]) -> KeyIndex {
+  claim result.log == decisions
+
   var positions = Map<Text, List<Size>>()
   for position, decision in decisions {
-    for key in decision.keys { positions.get_or_insert(key, []).push(position) }
+    invariant has_only_uses(positions, decisions) and has_all_uses(positions, decisions, position)
+
+    for done, key in decision.keys {
+      invariant has_only_uses(positions, decisions) and has_all_uses(positions, decisions, position)
+      invariant every each in decision.keys[..done] { lists(positions, each, position) }
+
+      add_positions(edit positions, key, [position])
+    }
   }
 
-  KeyIndex { positions }
+  KeyIndex { log: proof_only(decisions), positions }
 }
 
 // The positions of each pool's decisions, in increasing order. A decision counts once in a pool,
 // however many of its keys lead there.
 pub fn KeyIndex.pools(self, scope: Scope) -> Map<Text, List<Size>> {
+  claim are_pools(result, @log, scope)
+
   var pools = Map<Text, List<Size>>()
   for key, positions in @positions {
-    if scope.pool_of(key) is some(name) { pools.get_or_insert(name, []).extend(positions) }
+    invariant every name: Text {
+      every at: Int {
+        if lists(pools, name, at) { 0 <= at < @log.size and draws_on(@log[at], scope, name) }
+      }
+    }
+
+    invariant every each, uses in @positions {
+      if not _rest.has(each) and scope.pool_of(each) is some(name) {
+        every at in uses { lists(pools, name, at) }
+      }
+    }
+
+    if scope.pool_of(key) is some(name) { add_positions(edit pools, name, positions) }
   }
 
-  for _, edit members in pools {
-    members.sort()
-    members.dedup()
+  spec gathered = pools
+  prove every name: Text {
+    every at in 0..@log.size { lists(gathered, name, at) == draws_on(@log[at], scope, name) }
+  }
+
+  for name, edit members in pools {
+    invariant every each: Text { pools.has(each) == gathered.has(each) }
+    invariant every each, listed in pools {
+      listed
+        == if _rest.has(each) { gathered[each] } else { pool_members(@log, scope, each, @log.size) }
+    }
+
+    spec expected = pool_members(@log, scope, name, @log.size)
+    prove every at in members { lists(gathered, name, at) and expected.has(at) }
+    prove every at in expected { lists(gathered, name, at) and members.has(at) }
+    sort_uniquely(edit members)
+    proof same_members_sorted(members, expected, (a, b) => a < b)
   }
 
   pools
+}
+
+pub fn sort_uniquely(edit positions: List<Size>) {
+  claim positions.strictly_sorted((a, b) => a < b)
+  claim (every at in positions { (old positions).has(at) })
+    and every at in old positions { positions.has(at) }
+
+  positions.sort()
+  positions.dedup()
+}
+
+fn add_positions(edit groups: Map<Text, List<Size>>, name: Str, positions: [Size]) {
+  claim every each: Text {
+    every at: Int {
+      lists(groups, each, at)
+        == (lists(old groups, each, at)
+          or (each == name and any added in positions { added == at }))
+    }
+  }
+
+  groups.get_or_insert(name, []).extend(positions)
+}
+
+// Each of these pools has just the decisions that draw on it, and no pool is missing.
+pub spec fn are_pools(pools: Map<Text, List<Size>>, log: [Decision], scope: Scope) -> Bool {
+  (every name, members in pools { members == pool_members(log, scope, name, log.size) })
+    and every name: Text {
+      every at in 0..log.size {
+        if draws_on(log[at], scope, name) { pools.has(name) }
+      }
+    }
+}
+
+spec fn lists(groups: Map<Text, List<Size>>, name: Str, at: Int) -> Bool {
+  groups.get(name) is some(positions) and any listed in positions { listed == at }
+}
+
+spec fn has_only_uses(positions: Map<Text, List<Size>>, log: [Decision]) -> Bool {
+  every key: Text {
+    every at: Int {
+      if lists(positions, key, at) { 0 <= at < log.size and log[at].keys.has(key) }
+    }
+  }
+}
+
+spec fn has_all_uses(positions: Map<Text, List<Size>>, log: [Decision], count: Int) -> Bool {
+  every at in 0..min(count, log.size) {
+    every key in log[at].keys { lists(positions, key, at) }
+  }
 }
