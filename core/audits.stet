@@ -1,14 +1,17 @@
 // Judges a log against all of its limits.
 import ./decisions { Decision }
 import ./evidence { is_borne_out, is_sound }
-import ./meaning { draws_on, had_room, pool_members }
-import ./peaks { Peak, find_peak, sort_heaviest_first }
-import ./refusals { Coverage, justifiable_refusals }
-import ./rules { Rule }
+import ./meaning {
+  draws_on, had_room, is_always_obeyed, is_refusal, nothing_breaks_no_rule, pool_members,
+  roomier_is_obeyed,
+}
+import ./peaks { Peak, sort_heaviest_first }
+import ./refusals { Coverage }
+import ./rules { Rule, Weight }
 import ./scopes { KeyIndex, Scope, are_pools, sort_uniquely }
 import ./tallies { TooHeavy }
-import ./traffic { Traffic }
-import ./violations { Violation, find_violations }
+import ./verdicts { excuses_pool, judge_pool }
+import ./violations { Violation, is_accused }
 
 // A promise that each of the scope's pools keeps to the rule. The name is only for the reader.
 pub data Limit { name: Text, scope: Scope, rule: Rule }
@@ -45,6 +48,12 @@ pub fn audit(log: [Decision], limits: [Limit], coverage: Coverage) -> Report fai
     every finding in result.findings { accuses_rightly(finding, log) }
   }
 
+  // Wherever the times fall, each pool obeyed the tightest rule, and one with no violation obeyed
+  // the promised rule.
+  claim if succeeds {
+    every finding in result.findings { misses_nothing(finding, log) }
+  }
+
   // A refusal is only called needless if every pool that it draws on, under every limit, had room
   // for it wherever the times fall.
   claim if succeeds {
@@ -57,7 +66,10 @@ pub fn audit(log: [Decision], limits: [Limit], coverage: Coverage) -> Report fai
   var findings = List<Finding>(), is_limited = List.filled(log.size, false)
   for done, limit in limits {
     invariant findings.size == done and every i, finding in findings {
-      finding.limit == limits[i] and accuses_rightly(finding, log) and excuses_enough(finding, log)
+      finding.limit == limits[i]
+        and accuses_rightly(finding, log)
+        and excuses_enough(finding, log)
+        and misses_nothing(finding, log)
     }
 
     pools = index.pools(limit.scope)
@@ -105,25 +117,34 @@ fn judge(log: [Decision], limit: Limit, pools: Map<Text, List<Size>>, coverage: 
     fails TooHeavy {
   proved require are_pools(pools, log, limit.scope)
   claim if succeeds { result.limit == limit and accuses_rightly(result, log) }
-  claim if succeeds { excuses_enough(result, log) }
+  claim if succeeds { excuses_enough(result, log) and misses_nothing(result, log) }
 
   var violations = List<Violation>(), peaks = List<Peak>(), justifiable = List<Size>()
+  var needed: Weight = 0
   for pool, members in pools {
     invariant every name, positions in pools {
       if not _rest.has(name) {
-        every at in positions {
-          if is_refusal(log, at) {
-            justifiable.has(at) or had_room(limit.rule, log, positions, at)
-          }
-        }
+        excuses_pool(justifiable, limit.rule, log, positions)
+          and (is_accused(name, violations) or is_always_obeyed(limit.rule, log, positions))
+          and is_always_obeyed(limit.rule.with_capacity(needed), log, positions)
       }
     }
 
-    traffic = Traffic(log, members)
-    searches = traffic.search(limit.rule)
-    violations.append(find_violations(pool, limit.rule, traffic, searches))
-    if find_peak(pool, traffic, searches) is some(peak) { peaks.push(peak) }
-    justifiable.append(justifiable_refusals(log, members, limit.rule, traffic.charges, coverage))
+    verdict = judge_pool(log, pool, members, limit.rule, coverage)
+    most = max(needed, verdict.needed())
+    proof roomier_is_obeyed(limit.rule, verdict.needed(), most, log, members)
+    prove every _, positions in pools {
+      if is_always_obeyed(limit.rule.with_capacity(needed), log, positions) {
+        is_always_obeyed(limit.rule.with_capacity(most), log, positions)
+      }
+    } by {
+      roomier_is_obeyed(limit.rule, needed, most, log, positions)
+    }
+
+    needed = most
+    violations.append(verdict.violations)
+    justifiable.append(verdict.justifiable_refusals)
+    if verdict.peak is some(peak) { peaks.push(peak) }
   }
 
   violations.sort_by(violation => (violation.period.from, violation.pool[..]))
@@ -133,7 +154,16 @@ fn judge(log: [Decision], limit: Limit, pools: Map<Text, List<Size>>, coverage: 
 
   sort_heaviest_first(edit peaks)
   sort_uniquely(edit justifiable)
-  tightest = limit.rule.with_capacity(peaks.first()?.possible.needed else 0)
+  tightest = limit.rule.with_capacity(needed)
+  prove every pool: Text { accounts_for(pool, limit, violations, tightest, log) } by {
+    if not pools.has(pool) {
+      members = pool_members(log, limit.scope, pool, log.size)
+      prove members.size == 0
+      nothing_breaks_no_rule(limit.rule, log, members)
+      nothing_breaks_no_rule(tightest, log, members)
+    }
+  }
+
   Finding { limit, violations, peaks, tightest, justifiable_refusals: justifiable }
 }
 
@@ -154,16 +184,31 @@ spec fn accuses_rightly(finding: Finding, log: [Decision]) -> Bool {
   }
 }
 
+spec fn misses_nothing(finding: Finding, log: [Decision]) -> Bool {
+  finding.tightest == finding.limit.rule.with_capacity(finding.tightest.capacity())
+    and every pool: Text {
+      accounts_for(pool, finding.limit, finding.violations, finding.tightest, log)
+    }
+}
+
+spec fn accounts_for(
+  pool: Str,
+  limit: Limit,
+  violations: [Violation],
+  tightest: Rule,
+  log: [Decision],
+) -> Bool {
+  members = pool_members(log, limit.scope, pool, log.size)
+  is_always_obeyed(tightest, log, members)
+    and (is_accused(pool, violations) or is_always_obeyed(limit.rule, log, members))
+}
+
 spec fn excuses_enough(finding: Finding, log: [Decision]) -> Bool {
   every at in 0..log.size {
     if is_refusal(log, at) {
       finding.justifiable_refusals.has(at) or had_room_under(finding.limit, log, at)
     }
   }
-}
-
-spec fn is_refusal(log: [Decision], at: Int) -> Bool {
-  0 <= at < log.size and log[at].outcome is :refused
 }
 
 spec fn had_room_under(limit: Limit, log: [Decision], at: Int) -> Bool {

@@ -4,8 +4,8 @@
 // period could hold is the weight of every charge whose span overlaps it, which is the weight that
 // has started by its end, less the weight that ended before its start.
 import ./meaning { less_is_permitted, permits }
-import ./readings { Charge, Reading, overlapping_weight }
-import ./rules { Rate, Rule }
+import ./readings { Charge, Reading, need_at_most, overlapping_weight }
+import ./rules { Rate, Rule, Weight }
 import ./spans { Span }
 import ./tallies { Step, Tally, TooHeavy, weight_of }
 
@@ -22,6 +22,7 @@ pub type Gauge {
 
 pub fn Gauge.new(rule: Rule, charges: [Charge]) -> Gauge fails TooHeavy {
   claim if succeeds { result.rule == rule and result.measures(charges) }
+  claim if succeeds { result.starts.times.size == charges.size }
 
   starts = Tally(charges.map(charge => Step { time: charge.time.from, weight: charge.weight }))
   ends = Tally(charges.map(charge => Step { time: charge.time.to, weight: charge.weight }))
@@ -104,7 +105,23 @@ fn Gauge.read_from(self, left_out: Size, time: Moment) -> Reading {
 }
 
 // A reading at the start of each charge, in order. The gauge only rises at those moments.
-pub fn Gauge.readings(self) -> List<Reading> { @starts.times.map(time => @read(time)) }
+pub fn Gauge.readings(self) -> List<Reading> {
+  claim result.size == @starts.times.size
+  claim every capacity: Weight {
+    every to: Int {
+      if need_at_most(result, capacity) { @has_room(@rule.capacity() - capacity, to) }
+    }
+  } by {
+    started = @starts.rank(to + 1)
+    extra = @rule.capacity() - capacity
+    if started > 0 {
+      start = @starts.times[started - 1].micros()
+      room_lasts(self, @rule.capacity() - result[started - 1].needed, start, extra, to)
+    }
+  }
+
+  @starts.times.map(time => @read(time))
+}
 
 // The most weight that the microseconds `from` through `to` could hold.
 pub spec fn Gauge.could_hold(self, from: Int, to: Int) -> Int {

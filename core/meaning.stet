@@ -1,7 +1,7 @@
 // What it means to keep a limit. The claims are written in these terms, which are never compiled.
 // Moments and lengths of time are in microseconds here.
 import ./decisions { Decision }
-import ./rules { Rule }
+import ./rules { Rule, Weight }
 import ./scopes { Scope }
 
 // Whether `times` gives each decision a time within its uncertainty.
@@ -52,6 +52,10 @@ pub spec fn admitted_weight(
   })
 }
 
+pub spec fn is_refusal(log: [Decision], at: Int) -> Bool {
+  0 <= at < log.size and log[at].outcome is :refused
+}
+
 // A refusal admits no weight.
 pub spec fn weight_at(log: [Decision], at: Int) -> Int {
   if 0 <= at < log.size and log[at].outcome is :admitted { log[at].weight } else { 0 }
@@ -79,6 +83,7 @@ pub spec fn is_obeyed(rule: Rule, log: [Decision], positions: [Size], times: [In
 // Whether the rule had room for the decision at `at`, after what those at `positions` admitted,
 // wherever the times fall.
 pub spec fn had_room(rule: Rule, log: [Decision], positions: [Size], at: Int) -> Bool {
+  opaque
   0 <= at < log.size and every times: List<Int> {
     every from: Int {
       if is_placement(log, times) and from <= times[at] {
@@ -92,7 +97,30 @@ pub spec fn had_room(rule: Rule, log: [Decision], positions: [Size], at: Int) ->
   }
 }
 
+pub spec fn is_always_obeyed(rule: Rule, log: [Decision], positions: [Size]) -> Bool {
+  opaque
+  every times: List<Int> {
+    if is_placement(log, times) { is_obeyed(rule, log, positions, times) }
+  }
+}
+
 pub proof fn less_is_permitted(rule: Rule, weight: Int, length: Int, less: Int, longer: Int) {
   require permits(rule, weight, length), less <= weight, longer >= length
   claim permits(rule, less, longer)
+}
+
+pub proof fn roomier_is_obeyed(
+  rule: Rule,
+  small: Weight,
+  large: Weight,
+  log: [Decision],
+  positions: [Size],
+) {
+  require small <= large, is_always_obeyed(rule.with_capacity(small), log, positions)
+  claim is_always_obeyed(rule.with_capacity(large), log, positions)
+}
+
+pub proof fn nothing_breaks_no_rule(rule: Rule, log: [Decision], positions: [Size]) {
+  require positions.size == 0
+  claim is_always_obeyed(rule, log, positions)
 }

@@ -1,10 +1,10 @@
 // The worst burst in each pool, which gives the tightest limits that the traffic obeyed.
 import ./decisions { Decision }
-import ./readings { Reading }
+import ./readings { Reading, need_at_most }
 import ./rules { Rate, Rule, Weight }
 import ./scopes { KeyIndex, Scope }
 import ./tallies { TooHeavy }
-import ./traffic { Basis, Burst, Search, Traffic }
+import ./traffic { Basis, Burst, Search, Traffic, are_complete }
 
 // Wherever the times fall, the capacity that this pool needed is from `certain.needed` through
 // `possible.needed`. The two are equal if the times are exact.
@@ -29,15 +29,31 @@ pub data Allowance {
 
 // Returns none if the pool admitted nothing.
 pub fn find_peak(pool: Str, traffic: Traffic, searches: [Search]) -> Peak? {
+  claim every rule: Rule {
+    if are_complete(searches, rule, traffic.charges) {
+      need_at_most(searches[searches.size - 1].readings, result?.possible.needed else 0)
+    }
+  }
+
   certain = try worst_burst(traffic, searches, basis => basis is not :overlapping)
   possible = try worst_burst(traffic, searches, basis => basis is :overlapping)
   Peak { pool, certain, possible }
 }
 
 // A tie goes to the earlier search, and then to the earlier reading.
-fn worst_burst(traffic: Traffic, searches: [Search], is_wanted: fn(Basis) -> Bool) -> Burst? {
+fn worst_burst(traffic: Traffic, searches: [Search], is_wanted: pure fn(Basis) -> Bool) -> Burst? {
+  claim every search in searches {
+    if is_wanted(search.basis) { need_at_most(search.readings, result?.needed else -1) }
+  }
+
   var worst: (Basis, Reading)? = none
-  for search in searches {
+  for done, search in searches {
+    invariant every each in searches[..done] {
+      if is_wanted(each.basis) {
+        need_at_most(each.readings, if worst is some((_, best)) { best.needed } else { -1 })
+      }
+    }
+
     if not is_wanted(search.basis) { continue }
     reading = search.readings.max_by(reading => reading.needed) else continue
     if worst is some((_, best)) and best.needed >= reading.needed { continue }

@@ -19,6 +19,10 @@ pub spec fn overlapping_weight(charges: [Charge], from: Int, to: Int) -> Int {
   })
 }
 
+pub spec fn need_at_most(readings: [Reading], capacity: Int) -> Bool {
+  every reading in readings { reading.needed <= capacity }
+}
+
 pub fn Reading.new(rule: Rule, span: Span, weight: Weight) -> Reading {
   Reading { span, weight, needed: rule.capacity_needed(weight, span) }
 }

@@ -24,6 +24,7 @@ pub type Tally { pub readonly times: List<Moment>, pub readonly totals: List<Wei
   claim @totals[0] == 0
 
 pub fn Tally.new(take steps: List<Step>) -> Tally fails TooHeavy {
+  claim if succeeds { result.times.size == old steps.size }
   claim if succeeds {
     every micros: Int { result.before(micros) == weight_of(old steps, micros) }
   }

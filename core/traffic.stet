@@ -2,8 +2,10 @@
 import ./certain
 import ./decisions { Decision }
 import ./gauges { Gauge }
-import ./meaning { admitted_weight, is_placement, weight_at }
-import ./readings { Charge, Reading, overlapping_weight }
+import ./meaning {
+  admitted_weight, is_always_obeyed, is_obeyed, is_placement, less_is_permitted, permits,
+}
+import ./readings { Charge, Reading, need_at_most, overlapping_weight }
 import ./rules { Rule, Weight }
 import ./spans { Span }
 import ./tallies { TooHeavy }
@@ -73,8 +75,26 @@ pub fn Traffic.new(decisions: [Decision], members: [Size]) -> Traffic {
 
 // Runs every search that applies to the rule. Those with the plainest evidence come first.
 pub fn Traffic.search(self, rule: Rule) -> List<Search> fails TooHeavy {
+  claim if succeeds { are_complete(result, rule, @charges) }
+
   // This comes first since it checks the total weight.
-  possible = Search { basis: :overlapping, readings: Gauge(rule, @charges).readings() }
+  gauge = Gauge(rule, @charges)
+  possible = Search { basis: :overlapping, readings: gauge.readings() }
+  prove bound_every_period(possible.readings, rule, @charges) by {
+    prove every capacity: Weight {
+      every from: Int {
+        every to: Int {
+          if need_at_most(possible.readings, capacity) and from <= to < Int.max_value() {
+            permits(rule.with_capacity(capacity), overlapping_weight(@charges, from, to), to - from)
+          }
+        }
+      }
+    } by {
+      prove gauge.has_room(rule.capacity() - capacity, to)
+      prove gauge.could_hold(from, to) == overlapping_weight(@charges, from, to)
+    }
+  }
+
   sustained = Search { basis: :inside, readings: certain.sustained(rule, @charges) }
   alone = Search { basis: :alone, readings: certain.single_charges(@charges) }
   match rule {
@@ -88,6 +108,8 @@ pub fn Traffic.search(self, rule: Rule) -> List<Search> fails TooHeavy {
 
 // Lists the admissions that a reading counted.
 pub fn Traffic.burst(self, basis: Basis, reading: Reading) -> Burst {
+  claim result.needed == reading.needed
+
   Reading { span, weight, needed } = reading
   first = match basis {
     :inside | :alone => @charges.partition_point(charge => charge.time.from < span.from)
@@ -150,5 +172,67 @@ proof fn placed_within(
   if positions.size > 0 {
     last = positions.size - 1
     placed_within(charges[..last], log, positions[..last], times, from, to)
+  }
+}
+
+// A capacity that's enough for each of these readings is enough for every period.
+pub spec fn bound_every_period(readings: [Reading], rule: Rule, charges: [Charge]) -> Bool {
+  every capacity: Weight {
+    every from: Int {
+      every to: Int {
+        if need_at_most(readings, capacity) and from <= to < Int.max_value() {
+          permits(rule.with_capacity(capacity), overlapping_weight(charges, from, to), to - from)
+        }
+      }
+    }
+  }
+}
+
+// The last search is of what's possible, and it bounds every period. The second has a reading of
+// each charge.
+pub spec fn are_complete(searches: [Search], rule: Rule, charges: [Charge]) -> Bool {
+  searches.size > 2
+    and searches[searches.size - 1].basis is :overlapping
+    and bound_every_period(searches[searches.size - 1].readings, rule, charges)
+    and searches[1].basis is :alone
+    and searches[1].readings.size == searches[searches.size - 1].readings.size
+}
+
+pub proof fn obeys_its_bound(
+  readings: [Reading],
+  rule: Rule,
+  charges: [Charge],
+  log: [Decision],
+  members: [Size],
+  capacity: Weight,
+) {
+  require bound_every_period(readings, rule, charges), charges_cover(charges, log, members)
+  require need_at_most(readings, capacity)
+  claim is_always_obeyed(rule.with_capacity(capacity), log, members)
+
+  bound = rule.with_capacity(capacity)
+  prove every times: List<Int> {
+    every from: Int {
+      every to: Int {
+        if is_placement(log, times) and from <= to {
+          permits(bound, admitted_weight(log, members, times, from, to), to - from)
+        }
+      }
+    }
+  } by {
+    // No Moment comes this late.
+    end = min(to, 1 << 60)
+    start = min(from, end)
+    prove admitted_weight(log, members, times, from, to)
+      == admitted_weight(log, members, times, start, end)
+    prove admitted_weight(log, members, times, start, end)
+      <= overlapping_weight(charges, start, end)
+    less_is_permitted(
+      bound,
+      overlapping_weight(charges, start, end),
+      end - start,
+      admitted_weight(log, members, times, from, to),
+      to - from,
+    )
   }
 }

@@ -2,7 +2,7 @@
 //
 // A long overload has a reading at each admission. Listing the admissions of them all would take
 // quadratic space, so readings that run together make one violation, which lists the worst.
-import ./readings { Reading }
+import ./readings { Reading, need_at_most }
 import ./rules { Rule, Weight }
 import ./spans { Span }
 import ./traffic { Burst, Search, Traffic }
@@ -35,8 +35,18 @@ pub fn find_violations(
   traffic: Traffic,
   searches: [Search],
 ) -> List<Violation> {
+  claim every violation in result { violation.pool == pool }
+  claim if result.is_empty() {
+    every search in searches { need_at_most(search.readings, rule.capacity()) }
+  }
+
   var violations = List<Violation>()
-  for search in searches {
+  for done, search in searches {
+    invariant every violation in violations { violation.pool == pool }
+    invariant if violations.is_empty() {
+      every each in searches[..done] { need_at_most(each.readings, rule.capacity()) }
+    }
+
     certainty: Certainty = if search.basis is :overlapping { :possible } else { :definite }
     excesses = search.readings.filter(reading => {
       reading.needed > rule.capacity() and not is_reported(violations, reading.span)
@@ -63,6 +73,8 @@ fn is_reported(violations: [Violation], span: Span) -> Bool {
 
 // Joins the readings that could count the same admission.
 fn episodes(take readings: List<Reading>, certainty: Certainty, traffic: Traffic) -> List<Episode> {
+  claim result.is_empty() == (old readings).is_empty()
+
   readings.sort_by_int(reading => reading.span.from.micros())
   var found = List<Episode>()
   for reading in readings {
@@ -85,4 +97,8 @@ fn episodes(take readings: List<Reading>, certainty: Certainty, traffic: Traffic
 // One admission happens at one instant, however long its span is.
 pub fn allowance_for(rule: Rule, burst: Burst) -> i128 {
   if burst.admissions.size == 1 { rule.capacity() } else { rule.allowance(burst.span) }
+}
+
+pub spec fn is_accused(pool: Str, violations: [Violation]) -> Bool {
+  any violation in violations { violation.pool == pool }
 }

@@ -1,0 +1,62 @@
+// Judges one pool against its rule.
+import ./decisions { Decision }
+import ./meaning { had_room, is_always_obeyed, is_refusal }
+import ./peaks { Peak, find_peak }
+import ./refusals { Coverage, justifiable_refusals }
+import ./rules { Rule, Weight }
+import ./tallies { TooHeavy }
+import ./traffic { Traffic, obeys_its_bound }
+import ./violations { Violation, find_violations, is_accused }
+
+pub data Verdict { violations: List<Violation>, peak: Peak?, justifiable_refusals: List<Size> }
+
+// The least capacity that the pool obeyed wherever the times fall.
+pub fn Verdict.needed(self) -> Weight { @peak?.possible.needed else 0 }
+
+pub fn judge_pool(
+  log: [Decision],
+  pool: Str,
+  members: [Size],
+  rule: Rule,
+  coverage: Coverage,
+) -> Verdict fails TooHeavy {
+  claim if succeeds {
+    is_accused(pool, result.violations) or is_always_obeyed(rule, log, members)
+  }
+
+  claim if succeeds {
+    is_always_obeyed(rule.with_capacity(result.needed()), log, members)
+  }
+
+  claim if succeeds {
+    excuses_pool(result.justifiable_refusals, rule, log, members)
+  }
+
+  traffic = Traffic(log, members)
+  searches = traffic.search(rule)
+  verdict = Verdict {
+    violations: find_violations(pool, rule, traffic, searches),
+    peak: find_peak(pool, traffic, searches),
+    justifiable_refusals: justifiable_refusals(log, members, rule, traffic.charges, coverage),
+  }
+
+  spec possible = searches[searches.size - 1].readings
+  proof obeys_its_bound(possible, rule, traffic.charges, log, members, verdict.needed())
+  prove is_accused(pool, verdict.violations) or is_always_obeyed(rule, log, members) by {
+    if verdict.violations.is_empty() {
+      prove rule.with_capacity(rule.capacity()) == rule
+      obeys_its_bound(possible, rule, traffic.charges, log, members, rule.capacity())
+    } else {
+      prove verdict.violations[0].pool == pool
+    }
+  }
+
+  verdict
+}
+
+// The pool had room for each of its refusals that isn't listed.
+pub spec fn excuses_pool(listed: [Size], rule: Rule, log: [Decision], members: [Size]) -> Bool {
+  every at in members {
+    if is_refusal(log, at) { listed.has(at) or had_room(rule, log, members, at) }
+  }
+}
