@@ -2,8 +2,7 @@
 import ./decisions { Decision }
 import ./evidence { is_borne_out, is_sound }
 import ./meaning {
-  draws_on, had_room, is_always_obeyed, is_refusal, nothing_breaks_no_rule, pool_members,
-  roomier_is_obeyed,
+  draws_on, had_room, is_always_obeyed, is_refusal, pool_members, roomier_is_obeyed,
 }
 import ./peaks { Peak, sort_heaviest_first }
 import ./refusals { Coverage }
@@ -93,21 +92,11 @@ fn needless_refusals(log: [Decision], findings: [Finding]) -> List<Size> {
 
   var is_justifiable = List.filled(log.size, false)
   for done, finding in findings {
-    invariant is_justifiable.size == log.size
     invariant every each in findings[..done] {
       are_marked(each.justifiable_refusals, is_justifiable)
     }
 
-    for marked, at in finding.justifiable_refusals {
-      invariant is_justifiable.size == log.size
-      invariant every each in findings[..done] {
-        are_marked(each.justifiable_refusals, is_justifiable)
-      }
-
-      invariant are_marked(finding.justifiable_refusals[..marked], is_justifiable)
-
-      is_justifiable[at] = true
-    }
+    for at in finding.justifiable_refusals { is_justifiable[at] = true }
   }
 
   positions_where(log.size, at => log[at].outcome is :refused and not is_justifiable[at])
@@ -133,14 +122,6 @@ fn judge(log: [Decision], limit: Limit, pools: Map<Text, List<Size>>, coverage: 
     verdict = judge_pool(log, pool, members, limit.rule, coverage)
     most = max(needed, verdict.needed())
     proof roomier_is_obeyed(limit.rule, verdict.needed(), most, log, members)
-    prove every _, positions in pools {
-      if is_always_obeyed(limit.rule.with_capacity(needed), log, positions) {
-        is_always_obeyed(limit.rule.with_capacity(most), log, positions)
-      }
-    } by {
-      roomier_is_obeyed(limit.rule, needed, most, log, positions)
-    }
-
     needed = most
     violations.append(verdict.violations)
     justifiable.append(verdict.justifiable_refusals)
@@ -155,15 +136,7 @@ fn judge(log: [Decision], limit: Limit, pools: Map<Text, List<Size>>, coverage: 
   sort_heaviest_first(edit peaks)
   sort_uniquely(edit justifiable)
   tightest = limit.rule.with_capacity(needed)
-  prove every pool: Text { accounts_for(pool, limit, violations, tightest, log) } by {
-    if not pools.has(pool) {
-      members = pool_members(log, limit.scope, pool, log.size)
-      prove members.size == 0
-      nothing_breaks_no_rule(limit.rule, log, members)
-      nothing_breaks_no_rule(tightest, log, members)
-    }
-  }
-
+  prove every pool: Text { accounts_for(pool, limit, violations, tightest, log) }
   Finding { limit, violations, peaks, tightest, justifiable_refusals: justifiable }
 }
 

@@ -37,8 +37,6 @@ pub fn is_borne_out(violation: Violation, log: [Decision], scope: Scope, rule: R
   listed = burst.admissions
   var weight = i128(0)
   for i, at in listed {
-    invariant weight == listed[..i].sum(each => weight_at(log, each))
-
     decision = log.get(at) else return false
     is_in_span = match violation.certainty {
       :definite => burst.span.contains(decision.time)
@@ -96,6 +94,7 @@ proof fn too_heavy_for_span(rule: Rule, log: [Decision], listed: [Size], times: 
       windows_add_up(rule, log, listed, times, from, to)
     }
     :bucket(_, _) => {
+      // For a bucket, the whole span is a period that's over the limit.
       prove not permits(rule, admitted_weight(log, listed, times, from, to), to - from)
     }
   }
@@ -117,14 +116,10 @@ proof fn windows_add_up(
     <= rule.rate().weight * ((to - from) / rule.rate().per.micros() + 1)
 
   per = rule.rate().per.micros()
-  if to - from < per {
-    prove permits(rule, admitted_weight(log, listed, times, from, to), to - from)
-  } else {
+  if to - from >= per {
     windows_add_up(rule, log, listed, times, from + per, to)
-    prove permits(rule, admitted_weight(log, listed, times, from, from + per - 1), per - 1)
     prove admitted_weight(log, listed, times, from, to)
       == admitted_weight(log, listed, times, from, from + per - 1)
         + admitted_weight(log, listed, times, from + per, to)
-    prove (to - from) / per == (to - (from + per)) / per + 1
   }
 }

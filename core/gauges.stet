@@ -3,7 +3,7 @@
 // Each charge's time can fall anywhere in its span, whatever the others do. So the most that a
 // period could hold is the weight of every charge whose span overlaps it, which is the weight that
 // has started by its end, less the weight that ended before its start.
-import ./meaning { less_is_permitted, permits }
+import ./meaning { permits }
 import ./readings { Charge, Reading, need_at_most, overlapping_weight }
 import ./rules { Rate, Rule, Weight }
 import ./spans { Span }
@@ -52,8 +52,6 @@ fn find_anchors(ends: Tally, rate: Rate) -> List<Size> {
     invariant every i in 0..at {
       exact_headroom(ends, rate, i) <= exact_headroom(ends, rate, best)
     }
-
-    invariant are_anchors(anchors, ends, rate)
 
     if headroom(ends, rate, at) >= headroom(ends, rate, best) { best = at }
     anchors.push(best)
@@ -195,18 +193,8 @@ proof fn anchor_is_worst(gauge: Gauge, rate: Rate, capacity: Int, from: Int, to:
   ends = gauge.ends
   first = ends.rank(from)
   ended = ends.rank(to)
-  per = rate.per.micros()
-  spare = gauge.starts.before(to + 1) - capacity
   if first < ended {
-    anchor = gauge.anchors[ended - 1]
-    prove exact_headroom(ends, rate, first) <= exact_headroom(ends, rate, anchor)
-    prove ends.times[anchor].micros() < to
-    prove (spare - ends.totals[anchor]) * per <= rate.weight * (to - ends.times[anchor].micros())
-    prove (spare - ends.totals[first]) * per <= rate.weight * (to - ends.times[first].micros())
     prove rate.weight * (to - ends.times[first].micros()) <= rate.weight * (to - from)
-  } else {
-    prove first == ended
-    prove (spare - ends.totals[first]) * per <= 0
   }
 }
 
@@ -221,13 +209,5 @@ pub proof fn room_lasts(gauge: Gauge, room: Int, then: Int, extra: Int, now: Int
   } by {
     start = min(from, then)
     prove gauge.permits_from(room, start, then)
-    prove gauge.ends.rank(start) <= gauge.ends.rank(from)
-    less_is_permitted(
-      gauge.rule,
-      gauge.could_hold(start, then) + room,
-      then - start,
-      gauge.could_hold(from, now) + extra,
-      now - from,
-    )
   }
 }

@@ -11,16 +11,7 @@ pub fn Maxima.new(weights: [Weight]) -> Maxima {
 
   var nodes = List.filled(weights.size, Weight(0))
   nodes.extend(weights)
-  for at in reverse 1..weights.size {
-    invariant nodes.size == 2 * weights.size
-    invariant every i, weight in weights { nodes[weights.size + i] == weight }
-    invariant every i in max(at, 1)..weights.size {
-      nodes[i] == max(nodes[2 * i], nodes[2 * i + 1])
-    }
-
-    nodes[at] = max(nodes[2 * at], nodes[2 * at + 1])
-  }
-
+  for at in reverse 1..weights.size { nodes[at] = max(nodes[2 * at], nodes[2 * at + 1]) }
   Maxima { size: weights.size, nodes }
 }
 
@@ -42,22 +33,11 @@ pub fn Maxima.largest(self, from: Size, to: Size) -> Weight {
 
     decreases high - low
 
-    prove every bound: Int {
-      if @nodes[low] <= bound
-          and @nodes[high - 1] <= bound
-          and @are_at_most((low + 1) / 2, high / 2, bound) {
-        @are_at_most(low, high, bound)
-      }
-    } by {
-      prove every at in low + 1..high - 1 { @nodes[at] <= @nodes[at / 2] <= bound }
-    }
-
     largest = max(largest, max(@nodes[low], @nodes[high - 1]))
     (low, high) = ((low + 1) / 2, high / 2)
   }
 
   prove @are_at_most(low, high, largest)
-  prove @are_at_most(@size + from, @size + to, largest)
   largest
 }
 

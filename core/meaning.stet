@@ -104,11 +104,6 @@ pub spec fn is_always_obeyed(rule: Rule, log: [Decision], positions: [Size]) -> 
   }
 }
 
-pub proof fn less_is_permitted(rule: Rule, weight: Int, length: Int, less: Int, longer: Int) {
-  require permits(rule, weight, length), less <= weight, longer >= length
-  claim permits(rule, less, longer)
-}
-
 pub proof fn roomier_is_obeyed(
   rule: Rule,
   small: Weight,
@@ -118,9 +113,4 @@ pub proof fn roomier_is_obeyed(
 ) {
   require small <= large, is_always_obeyed(rule.with_capacity(small), log, positions)
   claim is_always_obeyed(rule.with_capacity(large), log, positions)
-}
-
-pub proof fn nothing_breaks_no_rule(rule: Rule, log: [Decision], positions: [Size]) {
-  require positions.size == 0
-  claim is_always_obeyed(rule, log, positions)
 }

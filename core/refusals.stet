@@ -2,8 +2,8 @@
 import ./decisions { Decision }
 import ./gauges { Gauge, room_lasts }
 import ./maxima { Maxima }
-import ./meaning { admitted_weight, had_room, is_placement, less_is_permitted, permits }
-import ./readings { Charge, overlapping_weight }
+import ./meaning { had_room }
+import ./readings { Charge }
 import ./rules { Rule, Weight }
 import ./spans { Span }
 import ./tallies { TooHeavy }
@@ -37,7 +37,6 @@ pub fn justifiable_refusals(
   if refusals.is_empty() { return [] }
 
   all_charges = charges + unrecorded(rule, coverage)
-  prove charges_cover(all_charges, log, members)
   usage = Usage(rule, all_charges)
   var justifiable = List<Size>()
   for done, at in refusals {
@@ -109,6 +108,7 @@ fn Usage.most_during(self, span: Span) -> Weight {
   most
 }
 
+// Room in the gauge, throughout a decision's span, is room wherever the times fall.
 proof fn fits_in_room(
   gauge: Gauge,
   charges: [Charge],
@@ -124,28 +124,4 @@ proof fn fits_in_room(
   }
 
   claim had_room(gauge.rule, log, members, at)
-
-  prove every times: List<Int> {
-    every from: Int {
-      if is_placement(log, times) and from <= times[at] {
-        permits(
-          gauge.rule,
-          admitted_weight(log, members, times, from, times[at]) + log[at].weight,
-          times[at] - from,
-        )
-      }
-    }
-  } by {
-    to = times[at]
-    prove gauge.has_room(room, to)
-    prove admitted_weight(log, members, times, from, to) <= overlapping_weight(charges, from, to)
-    prove overlapping_weight(charges, from, to) == gauge.could_hold(from, to)
-    less_is_permitted(
-      gauge.rule,
-      gauge.could_hold(from, to) + room,
-      to - from,
-      admitted_weight(log, members, times, from, to) + log[at].weight,
-      to - from,
-    )
-  }
 }

@@ -55,7 +55,6 @@ pub fn KeyIndex.new(decisions: [Decision]) -> KeyIndex {
     invariant has_only_uses(positions, decisions) and has_all_uses(positions, decisions, position)
 
     for done, key in decision.keys {
-      invariant has_only_uses(positions, decisions) and has_all_uses(positions, decisions, position)
       invariant every each in decision.keys[..done] { lists(positions, each, position) }
 
       add_positions(edit positions, key, [position])

@@ -34,9 +34,6 @@ pub fn Tally.new(take steps: List<Step>) -> Tally fails TooHeavy {
   for at, step in steps {
     invariant totals.size == at + 1 and total == totals[at]
     invariant every i in 0..at + 1 { totals[i] == steps[..i].sum(each => each.weight) }
-    invariant every j in 0..totals.size {
-      every i in 0..j { totals[i] <= totals[j] }
-    }
 
     total = total.checked_add(step.weight) else fail TooHeavy {}
     totals.push(total)
@@ -45,7 +42,6 @@ pub fn Tally.new(take steps: List<Step>) -> Tally fails TooHeavy {
   tally = Tally { times: steps.map(step => step.time), totals }
   prove every micros: Int { tally.before(micros) == weight_of(old steps, micros) } by {
     earliest_steps(steps, tally.rank(micros), micros)
-    prove weight_of(steps, micros) == weight_of(old steps, micros)
   }
 
   tally
@@ -85,7 +81,4 @@ proof fn earliest_steps(steps: [Step], count: Int, micros: Int) {
   require 0 <= count <= steps.size
   require every i in 0..steps.size { (i < count) == (steps[i].time.micros() < micros) }
   claim weight_of(steps, micros) == steps[..count].sum(step => step.weight)
-
-  prove weight_of(steps[..count], micros) == steps[..count].sum(step => step.weight)
-  prove weight_of(steps[count..], micros) == 0
 }

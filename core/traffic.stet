@@ -2,9 +2,7 @@
 import ./certain
 import ./decisions { Decision }
 import ./gauges { Gauge }
-import ./meaning {
-  admitted_weight, is_always_obeyed, is_obeyed, is_placement, less_is_permitted, permits,
-}
+import ./meaning { admitted_weight, is_always_obeyed, is_placement, permits }
 import ./readings { Charge, Reading, need_at_most, overlapping_weight }
 import ./rules { Rule, Weight }
 import ./spans { Span }
@@ -89,9 +87,6 @@ pub fn Traffic.search(self, rule: Rule) -> List<Search> fails TooHeavy {
           }
         }
       }
-    } by {
-      prove gauge.has_room(rule.capacity() - capacity, to)
-      prove gauge.could_hold(from, to) == overlapping_weight(@charges, from, to)
     }
   }
 
@@ -223,16 +218,7 @@ pub proof fn obeys_its_bound(
     // No Moment comes this late.
     end = min(to, 1 << 60)
     start = min(from, end)
-    prove admitted_weight(log, members, times, from, to)
-      == admitted_weight(log, members, times, start, end)
     prove admitted_weight(log, members, times, start, end)
       <= overlapping_weight(charges, start, end)
-    less_is_permitted(
-      bound,
-      overlapping_weight(charges, start, end),
-      end - start,
-      admitted_weight(log, members, times, from, to),
-      to - from,
-    )
   }
 }

@@ -44,7 +44,6 @@ pub fn judge_pool(
   proof obeys_its_bound(possible, rule, traffic.charges, log, members, verdict.needed())
   prove is_accused(pool, verdict.violations) or is_always_obeyed(rule, log, members) by {
     if verdict.violations.is_empty() {
-      prove rule.with_capacity(rule.capacity()) == rule
       obeys_its_bound(possible, rule, traffic.charges, log, members, rule.capacity())
     } else {
       prove verdict.violations[0].pool == pool

@@ -41,11 +41,8 @@ pub fn find_violations(
   }
 
   var violations = List<Violation>()
-  for done, search in searches {
+  for search in searches {
     invariant every violation in violations { violation.pool == pool }
-    invariant if violations.is_empty() {
-      every each in searches[..done] { need_at_most(each.readings, rule.capacity()) }
-    }
 
     certainty: Certainty = if search.basis is :overlapping { :possible } else { :definite }
     excesses = search.readings.filter(reading => {
