@@ -1,4 +1,6 @@
-// Audits a rate limiter against the limits that were promised.
+// Audits a rate limiter against the limits that were promised. It finds violations, needless
+// refusals, the heaviest windows and the tightest limits that the traffic obeyed, from a log whose
+// times are uncertain.
 
 pub module
 
@@ -32,7 +34,8 @@ pub type Allowance = peaks.Allowance
 pub type TooHeavy = tallies.TooHeavy
 
 // Judges a log of decisions, in any order, against the promised limits. The report refers to each
-// decision by its position in the log.
+// decision by its position in the log. `coverage` says whether the log has the limiter's whole
+// history, since a refusal near the edge of an excerpt may have a reason that it doesn't show.
 pub fn audit(log: [Decision], limits: [Limit], coverage: Coverage) -> Report fails TooHeavy {
   audits.audit(log, limits, coverage)
 }

@@ -127,10 +127,9 @@ pub fn Traffic.burst(self, basis: Basis, reading: Reading) -> Burst {
   Burst { span, admissions, weight, needed }
 }
 
-// The latest moment at which an admission that may have come by `time` could have come.
-pub fn Traffic.reach(self, time: Moment) -> Moment {
-  max(time, @reaches[..@count_started(time)].last() else time)
-}
+// The latest moment at which an admission that may have come by `time` could have come. The
+// time has to be the start of a charge.
+pub fn Traffic.reach(self, time: Moment) -> Moment { @reaches[@count_started(time) - 1] }
 
 fn Traffic.count_started(self, time: Moment) -> Size {
   @charges.partition_point(charge => charge.time.from <= time)
