@@ -12,3 +12,14 @@
 4. If the times could fall so that a limit was broken, the report has a violation of that limit.
 5. The traffic obeyed each limit that is reported as the tightest, wherever the times fall, and no smaller allowance would be sure to do.
 6. The order in which the decisions are passed changes no verdict.
+
+## Other rules
+- Two admissions that are exactly a window apart are in different windows.
+- A bucket starts full, and refills continuously. Weight that it admits beyond its burst is a debt, which can justify refusals until it's paid off.
+- An admission that could have come at the very moment of a refusal counts as coming first. A refusal uses up no allowance.
+- A decision counts once in a pool, however many of its keys lead there. Keys are compared byte for byte.
+- A weight or a limit may be 0. A refusal of weight 0 is only justified by a limit that's overdrawn.
+- A violation is definite when its admissions must share one window, or must outrun a bucket, or one of them is heavier than the whole limit, or they're found to be too heavy for all the windows that cover them.
+- Bursts that run together are one violation, which gives the whole period and lists the worst burst. A possible burst that overlaps a definite violation isn't reported again.
+- With `:during(span)`, each limit is taken to be used up just before and just after the span. That only affects refusals. It adds twice the limit's capacity to the total that has to fit in an Int.
+- When times are vague, a peak's `certain` burst may cover several windows. Its `needed` is then the least that the fullest of them held.

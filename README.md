@@ -1,2 +1,92 @@
 # rateaudit
-Judges a rate limiter's recorded admissions and refusals against the limits that were promised.
+A Stet package that judges a rate limiter's recorded admissions and refusals against the limits that were promised, even when the log's times are uncertain. It reports definite and possible violations, needless refusals, the heaviest windows, and the tightest limits that the traffic really obeyed.
+
+Add it to a project with `stet add PATH/TO/THIS/FOLDER ops/rateaudit`, and then:
+
+```stet
+import ops/rateaudit { Decision, Limit, Outcome, Rule, Span }
+
+// This log's clock is good to 5 ms.
+fn logged(key: Str, ms: Int, outcome: Outcome) -> Decision {
+  Decision { keys: [key], time: Span.around(Moment.from_ms(ms), 5ms), outcome, weight: 1 }
+}
+
+fn main() {
+  log = [
+    logged("acme/ann", 0, :admitted),
+    logged("acme/ann", 400, :admitted),
+    logged("acme/ann", 800, :admitted),
+    logged("acme/bob", 900, :refused),  // His tenant was full.
+    logged("zen/cy", 900, :refused),  // Nothing was.
+  ]
+
+  limits = [
+    Limit { name: "user", scope: :each_key, rule: Rule.per_window(2, 1s) },
+    Limit { name: "tenant", scope: :each_under(""), rule: Rule.token_bucket(1, 1m, burst: 3) },
+  ]
+
+  // For an excerpt of a longer log, pass :during(span) in place of :complete.
+  report = rateaudit.audit(log, limits, :complete)
+  for finding in report.findings {
+    Console.print("{finding.limit.name} obeyed {finding.tightest}")
+    for violation in finding.violations {
+      Console.print("  {violation.certainty.name}: {violation.pool} {violation.burst.admissions}")
+    }
+  }
+
+  Console.print("needless: {report.needless_refusals}")
+}
+```
+```text
+user obeyed 3 in any 1s
+  definite: acme/ann [0, 1, 2]
+tenant obeyed 1 per 60s with a burst of 3
+needless: [4]
+```
+demo/main.stet is a longer example, which `stet run demo/main.stet` runs.
+
+## What you pass
+A **Decision** has one or more keys, a time, an outcome and a whole-number weight. The log can be in any order, and a report refers to decisions by their positions in it. A time is a `Span` of whole microseconds: `Span.exactly(t)`, `Span.around(t, 5ms)`, or `Span.truncated(t, 1s)` for a log that drops fractions of a second.
+
+A **Limit** has a rule and a scope. The rule is `Rule.per_window(100, 1m)`, for at most 100 in any minute, or `Rule.token_bucket(5, 1s, burst: 20)`. The scope sorts keys into *pools*, each of which gets the whole limit. A slash separates a key from its parent.
+
+| Scope | Its pools |
+|-|-|
+| `:everyone` | One for all keys |
+| `:each_key` | One for each distinct key |
+| `:key("acme")` | One for acme and all that's under it |
+| `:group(["acme", "zen/cy"])` | One for these keys and all that's under them |
+| `:each_under("acme")` | One for each child of acme, with all that's under the child. `""` gives the top-level keys |
+
+To limit by both user and address, give a decision `keys: ["user/ann", "ip/10.0.0.1"]`, and use `:each_under("user")` and `:each_under("ip")`.
+
+**Coverage** is `:complete` if the log goes back to when the limiter had its whole allowance. Otherwise it's `:during(span)`, and a refusal that traffic outside the span could justify isn't called needless.
+
+## What you get
+| Call | Its answer |
+|-|-|
+| `audit(log, limits, coverage)` | For each limit, its violations, each pool's worst burst, the tightest rule that was obeyed and the refusals that it could justify. Also the needless refusals, and the decisions that no limit covers |
+| `heaviest_windows(log, scope, 1m)` | Each pool's heaviest minute, heaviest first |
+| `burst_allowances(log, scope, rates)` | The burst that was needed at each sustained `Rate { weight, per }` |
+
+A **definite** violation holds wherever the times fall, and a **possible** one holds for some choice of them. Each lists the admissions of its worst burst, with their weight and what was allowed. Measurements are ranges for the same reason: a peak needed at least `certain.needed`, and at most `possible.needed`.
+
+Each call fails with `TooHeavy` if one pool's weights add up to more than an Int holds. Auditing a million decisions against four limits each took about 3 s and 360 MB, and ten million took 42 s and 3.3 GB.
+
+## What's proved
+These hold of every report that `audit` returns. core/meaning.stet defines what it means to keep a limit.
+- A refusal is called needless only if every pool that it draws on, under every limit, had room for it after the log's admissions, wherever the times fall.
+- If the times could fall so that a pool broke its limit, the report has a violation for that pool and limit.
+- Every pool obeyed the rule that's reported as the tightest, wherever the times fall.
+
+The proofs take as given which pool a scope puts each key in, which is only tested.
+
+## What's checked on every call
+`audit` checks each violation against the log, and would panic if a bug had made a false one. It's proved that one which passes lists admissions of its pool, none twice, that weigh more than its `allowed`, and that if it's definite, they break the limit wherever their times fall.
+
+## What's only tested
+Most of this is compared with a model that tries every way that the times can fall in a small log.
+- Every needless refusal is found, each possible violation really is possible, and the tightest rule couldn't be tighter.
+- Which violations are definite, and how they're joined into periods. With exact times, all are definite.
+- The peaks, `heaviest_windows`, `burst_allowances`, and the allowance for traffic outside an excerpt.
+- The log's order changes no verdict, and a log from std's own limiters has no definite violation or needless refusal.

@@ -20,7 +20,7 @@ pub fn Span.truncated(time: Moment, precision: Duration) -> Span {
   Span { from: time, to: time + (precision - 1us) }
 }
 
-// Arithmetic on a Moment stops at the ends of its range, which this uncertainty reaches.
+// Every Moment that there is. Arithmetic on a Moment stops at the ends of its range.
 pub fn Span.all_time() -> Span { Span.around(Moment.epoch(), 1us * Int.max_value()) }
 
 pub fn Span.length(self) -> Duration { @to - @from }
