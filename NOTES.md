@@ -4,6 +4,7 @@
 - **Which kinds of limit are promised?** The spec doesn't say. There are sliding windows and token buckets. "100 a minute" means any minute, so a limiter that resets on the clock's minute is reported when it lets 200 through across the reset. A quota for each calendar period can't be stated.
 - **Must every unavoidable violation be called definite?** The spec says "only if". Deciding it exactly for weighted admissions is as hard as bin packing, so a few violations that no choice of times avoids are reported as possible.
 - **Is a refusal needless if no limit applies to it?** Taken as yes, since every applicable limit had room. The report also lists such decisions, as they usually mean a mistyped key or a missing limit.
+- **What are the top-level keys when keys start with a slash?** An empty part is taken as a name like any other. So `:each_under("")` puts "/api/a" and "/web/b" in one pool, named "", and it takes `:each_under("/")` to give "/api" and "/web" one each.
 
 ## Rules that must always hold
 1. A violation is called definite only if the limit was broken wherever the times fall within their uncertainty.
@@ -17,7 +18,8 @@
 - Two admissions that are exactly a window apart are in different windows.
 - A bucket starts full, and refills continuously. Weight that it admits beyond its burst is a debt, which can justify refusals until it's paid off.
 - An admission that could have come at the very moment of a refusal counts as coming first. A refusal uses up no allowance.
-- A decision counts once in a pool, however many of its keys lead there. Keys are compared byte for byte.
+- A decision counts once in a pool, however many of its keys lead there. Keys are compared byte for byte, so "a//b" is under "a" and not under "a/b".
+- A parent may be written with its final slash. `:key("acme/")` then covers what's under acme, and not "acme" itself.
 - A weight or a limit may be 0. A refusal of weight 0 is only justified by a limit that's overdrawn.
 - A violation is definite when its admissions must share one window, or must outrun a bucket, or one of them is heavier than the whole limit, or they're found to be too heavy for all the windows that cover them.
 - Bursts that run together are one violation, which gives the whole period and lists the worst burst. A possible burst that overlaps a definite violation isn't reported again.

@@ -12,7 +12,39 @@ pub spec fn is_placement(log: [Decision], times: [Int]) -> Bool {
 }
 
 pub spec fn draws_on(decision: Decision, scope: Scope, pool: Str) -> Bool {
-  any key in decision.keys { scope.pool_of(key) is some(name) and name == pool }
+  any key in decision.keys { is_in_pool(key, scope, pool) }
+}
+
+// Which keys each pool has. This mustn't call the code that sorts keys into pools, since it's what
+// that code is held to.
+pub spec fn is_in_pool(key: [u8], scope: Scope, pool: [u8]) -> Bool {
+  opaque
+  match scope {
+    :everyone => pool.is_empty()
+    :each_key => pool == key
+    :key(parent) => pool == parent and is_at_or_under(key, parent)
+    :group(parents) => pool.is_empty() and any parent in parents { is_at_or_under(key, parent) }
+    :each_under(parent) => is_child(pool, parent) and is_in_branch(key, pool)
+  }
+}
+
+// How the keys under a parent start. Every key is under "".
+pub spec fn stem(parent: [u8]) -> [u8] {
+  if parent.is_empty() or parent[parent.size - 1] == '/' { parent } else { parent + ['/'] }
+}
+
+pub spec fn is_at_or_under(key: [u8], parent: [u8]) -> Bool {
+  key == parent or stem(parent).is_prefix_of(key)
+}
+
+// A child's own part of its key has no slash, and may be empty.
+pub spec fn is_child(key: [u8], parent: [u8]) -> Bool {
+  stem(parent).is_prefix_of(key) and every at in stem(parent).size..key.size { key[at] != '/' }
+}
+
+// The key is `top` itself, or goes on from it with a slash.
+pub spec fn is_in_branch(key: [u8], top: [u8]) -> Bool {
+  top.is_prefix_of(key) and (key.size == top.size or key[top.size] == '/')
 }
 
 // The positions of the decisions that draw on a pool, among the first `count`.

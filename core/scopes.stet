@@ -1,6 +1,8 @@
 // Which decisions a limit covers, and which of them share one allowance.
 import ./decisions { Decision }
-import ./meaning { draws_on, pool_members }
+import ./meaning {
+  draws_on, is_at_or_under, is_child, is_in_branch, is_in_pool, pool_members, stem,
+}
 
 // A scope divides keys into pools, and each pool gets the whole of the limit.
 pub type Scope =
@@ -18,6 +20,10 @@ pub type Scope =
 
 // The name of the pool that a key draws on, or none if the scope doesn't cover it.
 pub fn Scope.pool_of(self, key: Str) -> Text? {
+  claim every pool: Text {
+    is_in_pool(key, self, pool) == (result is some(name) and name == pool)
+  }
+
   match self {
     :everyone => ""
     :each_key => key
@@ -27,18 +33,36 @@ pub fn Scope.pool_of(self, key: Str) -> Text? {
   }
 }
 
-fn is_within(key: Str, parent: Str) -> Bool { key == parent or path_below(key, parent) is not none }
+fn is_within(key: Str, parent: Str) -> Bool {
+  claim result == is_at_or_under(key, parent)
+
+  key == parent or path_below(key, parent) is not none
+}
 
 // The child of `parent` that is `key` itself or one of its ancestors.
 fn child_toward(key: Str, parent: Str) -> Text? {
+  claim if result is some(child) { is_child(child, parent) and is_in_branch(key, child) }
+  claim every child: Text {
+    if is_child(child, parent) and is_in_branch(key, child) { result == child }
+  }
+
   (_, deeper) = (try path_below(key, parent)).cut('/')
   if deeper is some(rest) { key.first_bytes(key.size - rest.size - 1) } else { key }
 }
 
 // What follows `parent` in a key that's under it. The parent may be written with its final slash.
 fn path_below(key: Str, parent: Str) -> Str? {
+  claim (result is not none) == stem(parent).is_prefix_of(key)
+  claim if result is some(path) { key == stem(parent) + path }
+
   rest = try key.strip_prefix(parent)
   if parent.is_empty() or parent.ends_with("/") { rest } else { rest.strip_prefix("/") }
+}
+
+// No caller can get out from under a shared or parent limit by adding to its key.
+pub proof fn longer_keys_share_the_pool(scope: Scope, key: [u8], more: [u8], pool: [u8]) {
+  require scope is not :each_key, is_in_pool(key, scope, pool)
+  claim is_in_pool(key + ['/'] + more, scope, pool)
 }
 
 // The positions of each key's decisions. With this, a limit on one tenant of many only has to look
