@@ -1,13 +1,18 @@
 // Tests of whole audits, with several limits and keys at once.
 import random
 import rate_limit
-import ./core/model { SmallCharge, SmallRule, admitted, placements, refused }
+import ./core/model {
+  SmallCharge, SmallRule, Event, Tick, admitted, during, placements, refused, ticks,
+}
 
 type Who = ann | bob | cy | ann_and_cy
 type Sharing = everyone | each_user | each_tenant | acme | bob_and_cy
 
 data Request { who: Who, charge: SmallCharge, outcome: Outcome }
 data Promise { sharing: Sharing, rule: SmallRule }
+
+// The ticks that an excerpt covers. There's always an earlier one, for traffic that it left out.
+data Excerpt { from: Tick, to: Tick } where 1 <= from <= to
 
 type Requests = List<Request> where it.size <= 5
 type Promises = List<Promise> where it.size <= 3
@@ -36,7 +41,7 @@ table pools_of(sharing: Sharing) -> List<List<Who>> {
   :bob_and_cy  => [[:bob, :cy, :ann_and_cy]]
 }
 
-fn audit_of(requests: [Request], promises: [Promise]) -> Report {
+fn audit_of(requests: [Request], promises: [Promise], excerpt: Excerpt? = none) -> Report {
   log = requests.map(each => Decision {
     ..each.charge.decision("", each.outcome),
     keys: keys_of(each.who),
@@ -44,19 +49,37 @@ fn audit_of(requests: [Request], promises: [Promise]) -> Report {
 
   limits =
     promises.map(each => Limit { name: "", scope: scope_of(each.sharing), rule: each.rule.rule() })
-  audit(log, limits, :complete)
+  audit(
+    log,
+    limits,
+    if excerpt is some(part) { :during(ticks(part.from, part.to)) } else { :complete },
+  )
 }
 
 fn admitted_to(pool: [Who], requests: [Request]) -> List<SmallCharge> {
   requests.filter(each => each.outcome is :admitted and pool.has(each.who)).map(each => each.charge)
 }
 
-fn could_be_full(promise: Promise, refusal: Request, requests: [Request]) -> Bool {
+// The traffic outside an excerpt that's worst for a request at `now`. It takes the whole limit, as
+// late as it can on each side.
+fn left_out(excerpt: Excerpt?, capacity: Int, now: Int) -> List<Event> {
+  part = excerpt else return []
+  [min(now, part.from - 1), max(now, part.to + 1)].map(at => Event { at, weight: capacity })
+}
+
+fn could_be_full(
+  promise: Promise,
+  refusal: Request,
+  requests: [Request],
+  excerpt: Excerpt?,
+) -> Bool {
   SmallCharge { from, slack, weight } = refusal.charge
+  capacity = promise.rule.capacity()
   for pool in pools_of(promise.sharing).filter(pool => pool.has(refusal.who)) {
     for events in placements(admitted_to(pool, requests)) {
       for now in from..=from + slack {
-        if promise.rule.in_use(events, now) + weight > promise.rule.capacity() { return true }
+        in_use = promise.rule.in_use(events + left_out(excerpt, capacity, now), now)
+        if in_use + weight > capacity { return true }
       }
     }
   }
@@ -64,15 +87,16 @@ fn could_be_full(promise: Promise, refusal: Request, requests: [Request]) -> Boo
   false
 }
 
-test "an audit agrees with the model under any mix of limits" (
-  requests: Requests,
-  promises: Promises,
-) {
-  report = audit_of(requests, promises)
+fn expect_as_modeled(requests: [Request], promises: [Promise], excerpt: Excerpt?) {
+  report = audit_of(requests, promises, excerpt)
   for at, request in requests {
-    is_needless = request.outcome is :refused
-      and not promises.any(each => could_be_full(each, request, requests))
-    expect report.needless_refusals.has(at) == is_needless
+    excuses = promises.map(each => {
+      request.outcome is :refused and could_be_full(each, request, requests, excerpt)
+    })
+
+    expect report.findings.map(finding => finding.justifiable_refusals.has(at)) == excuses
+    expect report.needless_refusals.has(at)
+      == (request.outcome is :refused and not excuses.has(true))
     expect report.unlimited.has(at)
       == promises.all(each => not pools_of(each.sharing).flatten().has(request.who))
   }
@@ -83,6 +107,44 @@ test "an audit agrees with the model under any mix of limits" (
     expect report.findings[at].tightest.capacity() == most
     expect report.findings[at].violations.is_empty() == (most <= promise.rule.capacity())
   }
+}
+
+test "an audit agrees with the model under any mix of limits" (
+  requests: Requests,
+  promises: Promises,
+) {
+  expect_as_modeled(requests, promises, none)
+}
+
+test "an audit of an excerpt agrees with the model" (
+  requests: Requests,
+  promises: Promises,
+  excerpt: Excerpt,
+) {
+  expect_as_modeled(requests, promises, excerpt)
+}
+
+test "a refusal at each tick in and around an excerpt agrees with the model" {
+  admission = Request {
+    who: :bob,
+    charge: SmallCharge { from: 3, slack: 2, weight: 1 },
+    outcome: :admitted,
+  }
+
+  promises = [
+    Promise {
+      sharing: :each_user,
+      rule: SmallRule { is_bucket: false, weight: 2, per: 2, burst: 0 },
+    },
+    Promise {
+      sharing: :acme,
+      rule: SmallRule { is_bucket: each(false, true), weight: 2, per: 3, burst: 3 },
+    },
+  ]
+
+  charge = SmallCharge { from: each(0..12), slack: each(0, 1), weight: each(0..3) }
+  refusal = Request { who: :ann, charge, outcome: :refused }
+  expect_as_modeled([admission, refusal], promises, Excerpt { from: 2, to: 10 })
 }
 
 // What a finding says, apart from the positions in the log.
@@ -141,6 +203,17 @@ test "a correct limiter is never accused, however bad its clock is" (seed: u32) 
       expect log.any(decision => decision.outcome is :refused)
       expect report.needless_refusals == []
       expect report.findings[0].violations.all(each => each.certainty is :possible and skew > 0s)
+    }
+  }
+}
+
+test "an excerpt doesn't make a correct limiter's refusals look needless" (seed: u32) {
+  recorded = during(5000, 15_000)
+  for rule in [Rule.per_window(20, 1s), Rule.token_bucket(17, 1s, 8)] {
+    for skew in [0s, 20ms] {
+      log = limited_traffic(rule, skew, seed).filter(decision => decision.time.overlaps(recorded))
+      promised = Limit { name: "", scope: :each_key, rule }
+      expect audit(log, [promised], :during(recorded)).needless_refusals == []
     }
   }
 }
