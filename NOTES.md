@@ -9,7 +9,7 @@
 ## Rules that must always hold
 1. A violation is called definite only if the limit was broken wherever the times fall within their uncertainty.
 2. Each violation lists real admissions under that limit, none twice, whose weights add up to more than the limit allows.
-3. A refusal is never called needless when any limit on it, whether its own, a shared one or a parent's, could have been full.
+3. A refusal is never called needless when any limit on it, whether its own, a shared one or a parent's, could have been full. In an excerpt, that includes being filled by traffic that it left out.
 4. If the times could fall so that a limit was broken, the report has a violation of that limit.
 5. The traffic obeyed each limit that is reported as the tightest, wherever the times fall, and no smaller allowance would be sure to do.
 6. The order in which the decisions are passed changes no verdict.
@@ -23,5 +23,5 @@
 - A weight or a limit may be 0. A refusal of weight 0 is only justified by a limit that's overdrawn.
 - A violation is definite when its admissions must share one window, or must outrun a bucket, or one of them is heavier than the whole limit, or they're found to be too heavy for all the windows that cover them.
 - Bursts that run together are one violation, which gives the whole period and lists the worst burst. A possible burst that overlaps a definite violation isn't reported again.
-- With `:during(span)`, each limit is taken to be used up just before and just after the span. That only affects refusals. It adds twice the limit's capacity to the total that has to fit in an Int.
+- With `:during(span)`, each limit is taken to be used up just before and just after the span, but not overdrawn. That only affects refusals. It adds twice the limit's capacity to the total that has to fit in an Int.
 - When times are vague, a peak's `certain` burst may cover several windows. Its `needed` is then the least that the fullest of them held.

@@ -2,7 +2,7 @@
 import ./decisions { Decision }
 import ./evidence { is_borne_out, is_sound }
 import ./meaning {
-  draws_on, had_room, is_always_obeyed, is_refusal, pool_members, roomier_is_obeyed,
+  draws_on, is_always_obeyed, is_refusal, pool_members, roomier_is_obeyed, surely_had_room,
 }
 import ./peaks { Peak, sort_heaviest_first }
 import ./refusals { Coverage }
@@ -54,10 +54,10 @@ pub fn audit(log: [Decision], limits: [Limit], coverage: Coverage) -> Report fai
   }
 
   // A refusal is only called needless if every pool that it draws on, under every limit, had room
-  // for it wherever the times fall.
+  // for it wherever the times fall, and whatever an excerpt left out.
   claim if succeeds {
     every at in result.needless_refusals {
-      is_refusal(log, at) and every limit in limits { had_room_under(limit, log, at) }
+      is_refusal(log, at) and every limit in limits { had_room_under(limit, log, at, coverage) }
     }
   }
 
@@ -67,7 +67,7 @@ pub fn audit(log: [Decision], limits: [Limit], coverage: Coverage) -> Report fai
     invariant findings.size == done and every i, finding in findings {
       finding.limit == limits[i]
         and accuses_rightly(finding, log)
-        and excuses_enough(finding, log)
+        and excuses_enough(finding, log, coverage)
         and misses_nothing(finding, log)
     }
 
@@ -106,14 +106,16 @@ fn judge(log: [Decision], limit: Limit, pools: Map<Text, List<Size>>, coverage: 
     fails TooHeavy {
   proved require are_pools(pools, log, limit.scope)
   claim if succeeds { result.limit == limit and accuses_rightly(result, log) }
-  claim if succeeds { excuses_enough(result, log) and misses_nothing(result, log) }
+  claim if succeeds {
+    excuses_enough(result, log, coverage) and misses_nothing(result, log)
+  }
 
   var violations = List<Violation>(), peaks = List<Peak>(), justifiable = List<Size>()
   var needed: Weight = 0
   for pool, members in pools {
     invariant every name, positions in pools {
       if not _rest.has(name) {
-        excuses_pool(justifiable, limit.rule, log, positions)
+        excuses_pool(justifiable, limit.rule, log, positions, coverage)
           and (is_accused(name, violations) or is_always_obeyed(limit.rule, log, positions))
           and is_always_obeyed(limit.rule.with_capacity(needed), log, positions)
       }
@@ -176,18 +178,18 @@ spec fn accounts_for(
     and (is_accused(pool, violations) or is_always_obeyed(limit.rule, log, members))
 }
 
-spec fn excuses_enough(finding: Finding, log: [Decision]) -> Bool {
+spec fn excuses_enough(finding: Finding, log: [Decision], coverage: Coverage) -> Bool {
   every at in 0..log.size {
     if is_refusal(log, at) {
-      finding.justifiable_refusals.has(at) or had_room_under(finding.limit, log, at)
+      finding.justifiable_refusals.has(at) or had_room_under(finding.limit, log, at, coverage)
     }
   }
 }
 
-spec fn had_room_under(limit: Limit, log: [Decision], at: Int) -> Bool {
+spec fn had_room_under(limit: Limit, log: [Decision], at: Int, coverage: Coverage) -> Bool {
   0 <= at < log.size and every pool: Text {
     if draws_on(log[at], limit.scope, pool) {
-      had_room(limit.rule, log, pool_members(log, limit.scope, pool, log.size), at)
+      surely_had_room(limit.rule, log, pool_members(log, limit.scope, pool, log.size), at, coverage)
     }
   }
 }

@@ -1,8 +1,10 @@
 // What it means to keep a limit. The claims are written in these terms, which are never compiled.
 // Moments and lengths of time are in microseconds here.
 import ./decisions { Decision }
+import ./refusals { Coverage }
 import ./rules { Rule, Weight }
 import ./scopes { Scope }
+import ./spans { Span }
 
 // Whether `times` gives each decision a time within its uncertainty.
 pub spec fn is_placement(log: [Decision], times: [Int]) -> Bool {
@@ -124,6 +126,88 @@ pub spec fn had_room(rule: Rule, log: [Decision], positions: [Size], at: Int) ->
           admitted_weight(log, positions, times, from, times[at]) + log[at].weight,
           times[at] - from,
         )
+      }
+    }
+  }
+}
+
+// Whether the rule had room for the decision at `at`, even after any admissions that the log leaves
+// out. Nothing is known of the traffic outside an excerpt, so only a weight of 0 can have room
+// there.
+pub spec fn surely_had_room(
+  rule: Rule,
+  log: [Decision],
+  positions: [Size],
+  at: Int,
+  coverage: Coverage,
+) -> Bool {
+  opaque
+  0 <= at < log.size
+    and had_room(rule, log, positions, at)
+    and if coverage is :during(recorded) {
+      (log[at].weight == 0 or is_during(log[at].time, recorded))
+        and had_room_in_excerpt(rule, log, positions, at, recorded)
+    }
+}
+
+pub spec fn is_during(time: Span, period: Span) -> Bool {
+  period.from <= time.from and time.to <= period.to
+}
+
+// An admission that isn't in the log.
+pub data Unlogged { time: Moment, weight: Weight }
+
+pub spec fn unlogged_weight(unlogged: [Unlogged], from: Int, to: Int) -> Int {
+  unlogged.sum(each => if from <= each.time.micros() <= to { each.weight } else { 0 })
+}
+
+// Whether an excerpt could have left out these admissions. They're all outside it, and the limit
+// wasn't already overdrawn when it began.
+pub spec fn could_be_left_out(
+  unlogged: [Unlogged],
+  recorded: Span,
+  rule: Rule,
+  log: [Decision],
+  positions: [Size],
+  times: [Int],
+) -> Bool {
+  eve = recorded.from.micros() - 1
+  (every each in unlogged { each.time < recorded.from or recorded.to < each.time })
+    and every from: Int {
+      if from <= eve {
+        permits(
+          rule,
+          admitted_weight(log, positions, times, from, eve) + unlogged_weight(unlogged, from, eve),
+          eve - from,
+        )
+      }
+    }
+}
+
+// If the decision at `at` came during the excerpt, it had room whatever the excerpt left out.
+pub spec fn had_room_in_excerpt(
+  rule: Rule,
+  log: [Decision],
+  positions: [Size],
+  at: Int,
+  recorded: Span,
+) -> Bool {
+  opaque
+  0 <= at < log.size and every times: List<Int> {
+    every unlogged: List<Unlogged> {
+      every from: Int {
+        if is_placement(log, times)
+            and could_be_left_out(unlogged, recorded, rule, log, positions, times)
+            and recorded.from.micros() <= times[at] <= recorded.to.micros()
+            and from <= times[at] {
+          permits(
+            rule,
+            admitted_weight(log, positions, times, from, times[at])
+              + unlogged_weight(unlogged, from, times[at])
+              + log[at].weight,
+            times[at] - from,
+          )
+        }
       }
     }
   }

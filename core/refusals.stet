@@ -2,8 +2,11 @@
 import ./decisions { Decision }
 import ./gauges { Gauge, room_lasts }
 import ./maxima { Maxima }
-import ./meaning { had_room }
-import ./readings { Charge }
+import ./meaning {
+  Unlogged, admitted_weight, could_be_left_out, had_room, had_room_in_excerpt, is_during,
+  is_placement, permits, surely_had_room, unlogged_weight,
+}
+import ./readings { Charge, overlapping_weight }
 import ./rules { Rule, Weight }
 import ./spans { Span }
 import ./tallies { TooHeavy }
@@ -28,7 +31,7 @@ pub fn justifiable_refusals(
   claim if succeeds {
     every at in members {
       if at < log.size and log[at].outcome is :refused {
-        result.has(at) or had_room(rule, log, members, at)
+        result.has(at) or surely_had_room(rule, log, members, at, coverage)
       }
     }
   }
@@ -38,10 +41,11 @@ pub fn justifiable_refusals(
 
   all_charges = charges + unrecorded(rule, coverage)
   usage = Usage(rule, all_charges)
+  prove if coverage is :during(recorded) { adds_stand_ins(all_charges, charges, rule, recorded) }
   var justifiable = List<Size>()
   for done, at in refusals {
     invariant every each in refusals[..done] {
-      justifiable.has(each) or had_room(rule, log, members, each)
+      justifiable.has(each) or surely_had_room(rule, log, members, each, coverage)
     }
 
     room = rule.capacity() - usage.most_during(log[at].time)
@@ -49,6 +53,14 @@ pub fn justifiable_refusals(
       justifiable.push(at)
     } else {
       proof fits_in_room(usage.gauge, all_charges, log, members, at, room)
+      prove if coverage is :during(recorded) {
+        (log[at].weight == 0 or is_during(log[at].time, recorded))
+          and had_room_in_excerpt(rule, log, members, at, recorded)
+      } by {
+        if coverage is :during(recorded) {
+          fits_in_excerpt(usage.gauge, charges, all_charges, log, members, at, room, recorded)
+        }
+      }
     }
   }
 
@@ -124,4 +136,83 @@ proof fn fits_in_room(
   }
 
   claim had_room(gauge.rule, log, members, at)
+}
+
+// Beside the log's own charges, there's the rule's whole capacity for any period that reaches
+// outside the excerpt.
+spec fn adds_stand_ins(all: [Charge], charges: [Charge], rule: Rule, recorded: Span) -> Bool {
+  every from: Int {
+    every to: Int {
+      if from <= to
+          and from <= 1 << 59
+          and -(1 << 59) <= to
+          and (from < recorded.from.micros() or recorded.to.micros() < to) {
+        overlapping_weight(all, from, to) >= overlapping_weight(charges, from, to) + rule.capacity()
+      }
+    }
+  }
+}
+
+// The stand-in before an excerpt is as heavy as anything that it could have left out.
+proof fn fits_in_excerpt(
+  gauge: Gauge,
+  charges: [Charge],
+  all: [Charge],
+  log: [Decision],
+  members: [Size],
+  at: Int,
+  room: Int,
+  recorded: Span,
+) {
+  require gauge.measures(all), charges_cover(charges, log, members)
+  require adds_stand_ins(all, charges, gauge.rule, recorded)
+  require 0 <= at < log.size, log[at].weight <= room, had_room(gauge.rule, log, members, at)
+  require every micros in log[at].time.from.micros()..log[at].time.to.micros() + 1 {
+    gauge.has_room(room, micros)
+  }
+
+  claim log[at].weight == 0 or is_during(log[at].time, recorded)
+  claim had_room_in_excerpt(gauge.rule, log, members, at, recorded)
+
+  rule = gauge.rule
+  first = log[at].time.from.micros()
+  last = log[at].time.to.micros()
+  prove permits(rule, overlapping_weight(all, first, first) + room, 0)
+  prove permits(rule, overlapping_weight(all, last, last) + room, 0)
+
+  eve = recorded.from.micros() - 1
+  prove every times: List<Int> {
+    every unlogged: List<Unlogged> {
+      every from: Int {
+        if is_placement(log, times)
+            and could_be_left_out(unlogged, recorded, rule, log, members, times)
+            and recorded.from.micros() <= times[at] <= recorded.to.micros()
+            and from <= times[at] {
+          permits(
+            rule,
+            admitted_weight(log, members, times, from, times[at])
+              + unlogged_weight(unlogged, from, times[at])
+              + log[at].weight,
+            times[at] - from,
+          )
+        }
+      }
+    }
+  } by {
+    now = times[at]
+    if from <= eve {
+      earlier =
+        admitted_weight(log, members, times, from, eve) + unlogged_weight(unlogged, from, eve)
+      since = admitted_weight(log, members, times, eve + 1, now)
+      prove unlogged_weight(unlogged, from, now) == unlogged_weight(unlogged, from, eve)
+      prove admitted_weight(log, members, times, from, now)
+        == admitted_weight(log, members, times, from, eve) + since
+      prove since <= admitted_weight(log, members, times, eve, now)
+      prove permits(rule, overlapping_weight(all, eve, now) + room, now - eve)
+      prove permits(rule, rule.capacity() + since + log[at].weight, now - eve)
+      prove permits(rule, earlier, eve - from)
+    } else {
+      prove unlogged_weight(unlogged, from, now) == 0
+    }
+  }
 }

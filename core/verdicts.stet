@@ -1,6 +1,6 @@
 // Judges one pool against its rule.
 import ./decisions { Decision }
-import ./meaning { had_room, is_always_obeyed, is_refusal }
+import ./meaning { is_always_obeyed, is_refusal, surely_had_room }
 import ./peaks { Peak, find_peak }
 import ./refusals { Coverage, justifiable_refusals }
 import ./rules { Rule, Weight }
@@ -29,7 +29,7 @@ pub fn judge_pool(
   }
 
   claim if succeeds {
-    excuses_pool(result.justifiable_refusals, rule, log, members)
+    excuses_pool(result.justifiable_refusals, rule, log, members, coverage)
   }
 
   traffic = Traffic(log, members)
@@ -54,8 +54,16 @@ pub fn judge_pool(
 }
 
 // The pool had room for each of its refusals that isn't listed.
-pub spec fn excuses_pool(listed: [Size], rule: Rule, log: [Decision], members: [Size]) -> Bool {
+pub spec fn excuses_pool(
+  listed: [Size],
+  rule: Rule,
+  log: [Decision],
+  members: [Size],
+  coverage: Coverage,
+) -> Bool {
   every at in members {
-    if is_refusal(log, at) { listed.has(at) or had_room(rule, log, members, at) }
+    if is_refusal(log, at) {
+      listed.has(at) or surely_had_room(rule, log, members, at, coverage)
+    }
   }
 }
