@@ -41,16 +41,27 @@ table pools_of(sharing: Sharing) -> List<List<Who>> {
   :bob_and_cy  => [[:bob, :cy, :ann_and_cy]]
 }
 
-fn audit_of(requests: [Request], promises: [Promise], excerpt: Excerpt? = none) -> Report {
-  log = requests.map(each => Decision {
+// The names of those pools, in the same order.
+table names_of(sharing: Sharing) -> List<Text> {
+  :everyone    => [""]
+  :each_user   => ["acme/ann", "acme/bob", "zen/cy"]
+  :each_tenant => ["acme", "zen"]
+  :acme        => ["acme"]
+  :bob_and_cy  => [""]
+}
+
+fn log_of(requests: [Request]) -> List<Decision> {
+  requests.map(each => Decision {
     ..each.charge.decision("", each.outcome),
     keys: keys_of(each.who),
   })
+}
 
+fn audit_of(requests: [Request], promises: [Promise], excerpt: Excerpt? = none) -> Report {
   limits =
     promises.map(each => Limit { name: "", scope: scope_of(each.sharing), rule: each.rule.rule() })
   audit(
-    log,
+    log_of(requests),
     limits,
     if excerpt is some(part) { :during(ticks(part.from, part.to)) } else { :complete },
   )
@@ -87,6 +98,39 @@ fn could_be_full(
   false
 }
 
+// The capacity that a pool needed, for its kindest and its harshest times.
+data Needs { pool: Text, least: Int, most: Int, charges: List<SmallCharge> }
+
+// Leaves out the pools that admitted nothing.
+fn needs_of(promise: Promise, requests: [Request]) -> List<Needs> {
+  var all = List<Needs>()
+  for at, pool in pools_of(promise.sharing) {
+    charges = admitted_to(pool, requests)
+    if charges.is_empty() { continue }
+    needs = placements(charges).map(events => promise.rule.most_in_use(events))
+    all.push(Needs {
+      pool: names_of(promise.sharing)[at],
+      least: needs.min() else 0,
+      most: needs.max() else 0,
+      charges,
+    })
+  }
+
+  all
+}
+
+fn expect_peaks(peaks: [Peak], promise: Promise, requests: [Request]) {
+  modeled = needs_of(promise, requests)
+  expect peaks.map(peak => peak.pool).sorted() == modeled.map(needs => needs.pool)
+  expect peaks.map(peak => peak.possible.needed)
+    == modeled.map(needs => needs.most).sorted().reversed()
+  for needs in modeled {
+    peak = peaks.first_where(peak => peak.pool == needs.pool) else panic("no peak")
+    expect peak.possible.needed == needs.most
+    expect promise.rule.plainly_needed(needs.charges) <= peak.certain.needed <= needs.least
+  }
+}
+
 fn expect_as_modeled(requests: [Request], promises: [Promise], excerpt: Excerpt?) {
   report = audit_of(requests, promises, excerpt)
   for at, request in requests {
@@ -106,6 +150,7 @@ fn expect_as_modeled(requests: [Request], promises: [Promise], excerpt: Excerpt?
     most = worlds.map(events => promise.rule.most_in_use(events)).max() else 0
     expect report.findings[at].tightest.capacity() == most
     expect report.findings[at].violations.is_empty() == (most <= promise.rule.capacity())
+    expect_peaks(report.findings[at].peaks, promise, requests)
   }
 }
 
@@ -147,6 +192,41 @@ test "a refusal at each tick in and around an excerpt agrees with the model" {
   expect_as_modeled([admission, refusal], promises, Excerpt { from: 2, to: 10 })
 }
 
+test "every pool's heaviest window agrees with the model" (requests: Requests, promise: Promise) {
+  rule = SmallRule { ..promise.rule, is_bucket: false }
+  peaks = heaviest_windows(log_of(requests), scope_of(promise.sharing), rule.per * 1us)
+  expect_peaks(peaks, Promise { ..promise, rule }, requests)
+}
+
+test "the allowance at each rate agrees with the model, over all the pools" (
+  requests: Requests,
+  sharing: Sharing,
+  drawn: List<SmallRule>,
+) {
+  rules = drawn.map(rule => SmallRule { ..rule, is_bucket: true })
+  rates = rules.map(rule => rule.rule().rate())
+  allowances = burst_allowances(log_of(requests), scope_of(sharing), rates)
+  expect allowances.map(allowance => allowance.rate) == rates
+  for at, allowance in allowances {
+    modeled = needs_of(Promise { sharing, rule: rules[at] }, requests)
+    expect allowance.at_most == (modeled.map(needs => needs.most).max() else 0)
+    expect allowance.at_least <= (modeled.map(needs => needs.least).max() else 0)
+    expect allowance.at_least
+      == (modeled.map(needs => rules[at].plainly_needed(needs.charges)).max() else 0)
+    expect (allowance.worst is none) == modeled.is_empty()
+    if allowance.worst is some(peak) {
+      expect peak.possible.needed == allowance.at_most
+      expect modeled.any(needs => needs.pool == peak.pool and needs.most == allowance.at_most)
+    }
+  }
+}
+
+test "one pool can set at_least, and another at_most" {
+  log = List.filled(3, admitted("ann", 0)) + List.filled(5, admitted("bob", 0, 10s))
+  allowance = burst_allowances(log, :each_key, [Rate { weight: 1, per: 1s }])[0]
+  expect (allowance.at_least, allowance.at_most, allowance.worst?.pool else "") == (3, 5, "bob")
+}
+
 // What a finding says, apart from the positions in the log.
 fn verdicts(finding: Finding) -> Text {
   violations =
@@ -162,6 +242,25 @@ test "the log's order changes no verdict" (requests: List<Request>, promises: Pr
   shuffled = audit_of(order.map(at => requests[at]), promises)
   expect shuffled.findings.map(verdicts) == report.findings.map(verdicts)
   expect shuffled.needless_refusals.map(at => order[at]).sorted() == report.needless_refusals
+}
+
+test "the log's order changes no measurement" (
+  requests: List<Request>,
+  promise: Promise,
+  seed: u32,
+) {
+  var rng = random.new(seed), shuffled = requests
+  rng.shuffle(edit shuffled)
+  scope = scope_of(promise.sharing)
+  rate = promise.rule.rule().rate()
+  measured = [requests, shuffled].map(order => {
+    peaks = heaviest_windows(log_of(order), scope, rate.per)
+    allowance = burst_allowances(log_of(order), scope, [rate])[0]
+    ranges = peaks.map(peak => (peak.pool, peak.certain.needed, peak.possible.needed))
+    (ranges, allowance.at_least, allowance.at_most, allowance.worst?.pool else "")
+  })
+
+  expect measured[0] == measured[1]
 }
 
 // Logs what std's own limiters decide about random traffic, by a clock that's off by up to `skew`.

@@ -63,6 +63,30 @@ pub fn SmallRule.most_in_use(self, events: [Event]) -> Int {
   events.map(event => @in_use(events, event.at)).max() else 0
 }
 
+// The capacity that it takes to admit one charge, or all those that lie inside one period. The
+// kindest times may need more than this.
+pub fn SmallRule.plainly_needed(self, charges: [SmallCharge]) -> Int {
+  var most = charges.map(charge => Int(charge.weight)).max() else 0
+  for first in charges {
+    for last in charges {
+      length = last.from + last.slack - first.from
+      weight = charges.sum(each => {
+        is_inside = first.from <= each.from and each.from + each.slack <= first.from + length
+        if is_inside { Int(each.weight) } else { 0 }
+      })
+
+      if length < 0 { continue }
+      if @is_bucket {
+        most = max(most, weight - @weight * length / @per)
+      } else if length < @per {
+        most = max(most, weight)
+      }
+    }
+  }
+
+  most
+}
+
 fn weight_during(events: [Event], from: Int, to: Int) -> Int {
   events.sum(event => if from <= event.at <= to { event.weight } else { 0 })
 }
