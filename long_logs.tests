@@ -1,0 +1,132 @@
+// Tests on logs that are too long for the model to try every way that their times can fall. These
+// try one way for each tick, in which every admission comes as near to that tick as it can. That
+// puts all that a period could hold inside it, so the harshest times are among them.
+import random
+import ./rateaudit { Decision, Limit, Rate, Rule, Violation }
+import ./core/model { ticks }
+
+const last_tick = 160
+
+data Admission { from: Int, to: Int, weight: Int }
+
+// Bunches of traffic with lulls between them, from clocks that range from exact to very bad.
+fn draw_admissions(edit rng: random.Rng) -> List<Admission> {
+  var admissions = List<Admission>()
+  vagueness = [1, 2, 5, 20][rng.below(4)]
+  for _ in 0..1 + rng.below(8) {
+    start = rng.below(100)
+    for _ in 0..rng.below(20) {
+      from = start + rng.below(20)
+      slack = rng.below(if rng.below(20) == 0 { 40 } else { vagueness })
+      admissions.push(Admission { from, to: from + slack, weight: rng.below(6) })
+    }
+  }
+
+  rng.shuffle(edit admissions)
+  admissions
+}
+
+fn draw_rule(edit rng: random.Rng) -> Rule {
+  rate = Rate { weight: rng.below(25), per: (1 + rng.below(10)) * 1us }
+  if rng.below(2) == 0 { :window(rate) } else { :bucket(rate, rng.below(25)) }
+}
+
+// Plays the admissions through a plain limiter, and says how much of it is in use at each tick.
+fn usage(rule: Rule, admissions: [Admission], time_of: fn(Admission) -> Int) -> List<Int> {
+  var arrived = List.filled(last_tick, 0), in_use = List<Int>(), missing = 0
+  for admission in admissions { arrived[time_of(admission)] += admission.weight }
+  per = rule.rate().per.micros()
+  for now, weight in arrived {
+    missing = max(missing - rule.rate().weight, 0) + weight * per
+    in_use.push(match rule {
+      :window(_) => arrived[max(now + 1 - per, 0)..now + 1].sum()
+      :bucket(_, _) => missing.ceil_div(per)
+    })
+  }
+
+  in_use
+}
+
+fn usage_near(rule: Rule, admissions: [Admission], tick: Int) -> List<Int> {
+  usage(rule, admissions, each => min(max(tick, each.from), each.to))
+}
+
+// The capacity that's needed when the times gather at each tick, and when they fall at random.
+fn needs(rule: Rule, admissions: [Admission], edit rng: random.Rng) -> List<Int> {
+  var found = List.filled_by(last_tick, tick => usage_near(rule, admissions, tick).max() else 0)
+  for _ in 0..20 {
+    scattered = usage(rule, admissions, each => each.from + rng.below(each.to - each.from + 1))
+    found.push(scattered.max() else 0)
+  }
+
+  found
+}
+
+fn log_of(admissions: [Admission]) -> List<Decision> {
+  admissions.map(each => Decision {
+    keys: ["ann"],
+    time: ticks(each.from, each.to),
+    outcome: :admitted,
+    weight: each.weight,
+  })
+}
+
+fn violations_of(rule: Rule, admissions: [Admission]) -> List<Violation> {
+  limit = Limit { name: "", scope: :everyone, rule }
+  rateaudit.audit(log_of(admissions), [limit], :complete).findings[0].violations
+}
+
+test "each violation in a long log is borne out by the admissions that it lists" (seed: u32) {
+  var rng = random.new(seed)
+  admissions = draw_admissions(edit rng)
+  rule = draw_rule(edit rng)
+  for violation in violations_of(rule, admissions) {
+    listed = violation.burst.admissions.map(at => admissions[at])
+    expect Set.of(violation.burst.admissions).size == listed.size
+    expect listed.sum(each => each.weight) == violation.burst.weight
+    expect violation.burst.weight > violation.allowed
+    expect violation.period.contains(violation.burst.span)
+
+    breaks = needs(rule, listed, edit rng).map(needed => needed > rule.capacity())
+    expect breaks.has(true)
+    if violation.certainty is :definite { expect not breaks.has(false) }
+  }
+}
+
+test "violations are in order, and those of one kind are apart" (seed: u32) {
+  var rng = random.new(seed)
+  admissions = draw_admissions(edit rng)
+  rule = draw_rule(edit rng)
+  violations = violations_of(rule, admissions)
+  for at, violation in violations {
+    for earlier in violations[..at] {
+      expect earlier.period.from <= violation.period.from
+      if earlier.certainty == violation.certainty {
+        expect earlier.period.to < violation.period.from
+      }
+    }
+  }
+}
+
+test "the measurements of a long log bracket what its times need" (seed: u32) {
+  var rng = random.new(seed)
+  admissions = draw_admissions(edit rng)
+  rule = draw_rule(edit rng)
+  log = log_of(admissions)
+  finding =
+    rateaudit.audit(log, [Limit { name: "", scope: :everyone, rule }], :complete).findings[0]
+  found = needs(rule, admissions, edit rng)
+  expect finding.tightest.capacity() == found.max()
+  expect finding.violations.is_empty() == found.all(needed => needed <= rule.capacity())
+
+  measured = match rule {
+    :window(rate) => rateaudit.heaviest_windows(log, :everyone, rate.per).first()
+    :bucket(rate, _) => rateaudit.burst_allowances(log, :everyone, [rate])[0].worst
+  }
+
+  expect (measured is none) == log.is_empty()
+  for peak in finding.peaks + [measured else return] {
+    expect peak.possible.needed == found.max()
+    expect found.all(needed => peak.certain.needed <= needed)
+  }
+}
