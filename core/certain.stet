@@ -1,26 +1,76 @@
 // Periods that were heavy wherever the times fall. A reading here counts just the charges whose
 // whole spans lie inside its own.
-import ./readings { Charge, Reading }
+import ./readings { Charge, Reading, counts_inside, counts_one, inside_weight, total_weight }
 import ./rules { Rate, Rule, Weight }
 import ./spans { Span }
-import ./tallies { Step, Tally, TooHeavy }
+import ./tallies { Step, Tally, TooHeavy, weight_of }
 
 // For each charge that fits in one window, a reading of the window that ends with it.
 pub fn single_windows(rate: Rate, charges: [Charge]) -> List<Reading> fails TooHeavy {
+  claim if fails { total_weight(charges) > Int.max_value() }
+  claim if succeeds {
+    every reading in result { counts_inside(reading, :window(rate), charges) }
+  }
+
   narrow = charges.filter(charge => charge.time.length() < rate.per)
   starts = Tally(narrow.map(charge => Step { time: charge.time.from, weight: charge.weight }))
   ends = Tally(narrow.map(charge => Step { time: charge.time.to, weight: charge.weight }))
   ends.times.map(to => {
     // A narrow charge that starts before the window also ends before the window does.
     too_early = starts.count_before(to - (rate.per - 1us))
+    proof window_weight(charges, narrow, starts, ends, rate.per, to, too_early)
     weight = ends.weight_through(to) - starts.totals[too_early]
     Reading(:window(rate), Span { from: starts.times[too_early], to }, weight)
   })
 }
 
+proof fn window_weight(
+  charges: [Charge],
+  narrow: [Charge],
+  starts: Tally,
+  ends: Tally,
+  per: Duration,
+  to: Moment,
+  too_early: Int,
+) {
+  require per > 0s, narrow == charges.filter(charge => charge.time.length() < per)
+  require any charge in narrow { charge.time.to == to }
+  require every charge in narrow { starts.times.has(charge.time.from) }
+  require too_early == starts.rank((to - (per - 1us)).micros())
+  require every micros: Int {
+    starts.before(micros) == weight_of(
+      narrow.map(charge => Step { time: charge.time.from, weight: charge.weight }),
+      micros,
+    )
+  }
+
+  require ends.before(to.micros() + 1) == weight_of(
+    narrow.map(charge => Step { time: charge.time.to, weight: charge.weight }),
+    to.micros() + 1,
+  )
+  claim too_early < starts.times.size and starts.times[too_early] <= to
+  claim ends.before(to.micros() + 1) - starts.totals[too_early]
+    == inside_weight(charges, starts.times[too_early].micros(), to.micros())
+
+  prove too_early < starts.times.size and starts.times[too_early] <= to
+
+  from = starts.times[too_early].micros()
+  earliest = (to - (per - 1us)).micros()
+  prove ends.before(to.micros() + 1) - starts.before(earliest)
+    == inside_weight(narrow, earliest, to.micros())
+  prove every charge in narrow {
+    (earliest <= charge.time.from.micros()) == (from <= charge.time.from.micros())
+  }
+
+  prove inside_weight(narrow, earliest, to.micros()) == inside_weight(narrow, from, to.micros())
+  prove inside_weight(narrow, from, to.micros()) == inside_weight(charges, from, to.micros())
+}
+
 // For each charge, a reading of it alone. A request can't be split, so the rule needs room for all
 // of it at once, however uncertain its time is.
 pub fn single_charges(charges: [Charge]) -> List<Reading> {
+  claim result.size == charges.size and every reading in result { counts_one(reading, charges) }
+
   charges.map(charge => Reading { span: charge.time, weight: charge.weight, needed: charge.weight })
 }
 

@@ -4,7 +4,10 @@
 // period could hold is the weight of every charge whose span overlaps it, which is the weight that
 // has started by its end, less the weight that ended before its start.
 import ./meaning { permits }
-import ./readings { Charge, Reading, need_at_most, overlapping_weight }
+import ./readings {
+  Charge, Reading, counts_overlapping, is_one_period, need_at_most, overlapping_weight,
+  total_weight,
+}
 import ./rules { Rate, Rule, Weight }
 import ./spans { Span }
 import ./tallies { Step, Tally, TooHeavy, weight_of }
@@ -19,10 +22,17 @@ pub type Gauge {
   claim if @rule is :bucket(rate, _) {
     @anchors.size == @ends.times.size and are_anchors(@anchors, @ends, rate)
   }
+  claim every micros: Int { @ends.before(micros) <= @starts.before(micros) }
 
 pub fn Gauge.new(rule: Rule, charges: [Charge]) -> Gauge fails TooHeavy {
   claim if succeeds { result.rule == rule and result.measures(charges) }
+  claim fails == (total_weight(charges) > Int.max_value())
   claim if succeeds { result.starts.times.size == charges.size }
+  claim if succeeds {
+    every time in result.starts.times {
+      any charge in charges { charge.time.from == time }
+    }
+  }
 
   starts = Tally(charges.map(charge => Step { time: charge.time.from, weight: charge.weight }))
   ends = Tally(charges.map(charge => Step { time: charge.time.to, weight: charge.weight }))
@@ -70,6 +80,7 @@ fn headroom(ends: Tally, rate: Rate, at: Size) -> i128 {
 
 // Of the periods that end at `time`, the one that could need the most capacity.
 pub fn Gauge.read(self, time: Moment) -> Reading {
+  claim @is_reading(result, time)
   claim @has_room(@rule.capacity() - result.needed, time.micros()) by {
     prove every from: Int {
       if from <= time.micros() {
@@ -96,6 +107,7 @@ pub fn Gauge.read(self, time: Moment) -> Reading {
 
 // Leaves out the charges that end first, and reads the shortest period that reaches all the others.
 fn Gauge.read_from(self, left_out: Size, time: Moment) -> Reading {
+  proved require left_out <= @ends.rank(time.micros())
   claim left_out < @ends.totals.size and @covers(result.needed, left_out, time.micros())
 
   from = if @ends.times.get(left_out) is some(end) { min(end, time) } else { time }
@@ -105,6 +117,7 @@ fn Gauge.read_from(self, left_out: Size, time: Moment) -> Reading {
 // A reading at the start of each charge, in order. The gauge only rises at those moments.
 pub fn Gauge.readings(self) -> List<Reading> {
   claim result.size == @starts.times.size
+  claim every at, reading in result { @is_reading(reading, @starts.times[at]) }
   claim every capacity: Weight {
     every to: Int {
       if need_at_most(result, capacity) { @has_room(@rule.capacity() - capacity, to) }
@@ -134,6 +147,14 @@ pub spec fn Gauge.measures(self, charges: [Charge]) -> Bool {
       }
     }
   }
+}
+
+// The reading ends at `time`, and counts all that its span could hold.
+pub spec fn Gauge.is_reading(self, reading: Reading, time: Moment) -> Bool {
+  reading.span.to == time
+    and is_one_period(reading.span, @rule)
+    and reading.weight == @could_hold(reading.span.from.micros(), time.micros())
+    and reading.needed == @rule.capacity_needed(reading.weight, reading.span)
 }
 
 // Whether the rule is sure to permit `extra` more weight at the microsecond `to`.

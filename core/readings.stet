@@ -19,6 +19,43 @@ pub spec fn overlapping_weight(charges: [Charge], from: Int, to: Int) -> Int {
   })
 }
 
+// The weight of the charges that must fall at the microseconds `from` through `to`.
+pub spec fn inside_weight(charges: [Charge], from: Int, to: Int) -> Int {
+  charges.sum(charge => {
+    if from <= charge.time.from.micros() and charge.time.to.micros() <= to {
+      charge.weight
+    } else {
+      0
+    }
+  })
+}
+
+pub spec fn total_weight(charges: [Charge]) -> Int { charges.sum(charge => charge.weight) }
+
+pub spec fn counts_inside(reading: Reading, rule: Rule, charges: [Charge]) -> Bool {
+  reading.weight == inside_weight(charges, reading.span.from.micros(), reading.span.to.micros())
+    and reading.needed == rule.capacity_needed(reading.weight, reading.span)
+}
+
+pub spec fn counts_one(reading: Reading, charges: [Charge]) -> Bool {
+  reading.needed == reading.weight and any charge in charges {
+    charge.time == reading.span and charge.weight == reading.weight
+  }
+}
+
+// Such a reading ends at the start of a charge, and is never of more than one window.
+pub spec fn counts_overlapping(reading: Reading, rule: Rule, charges: [Charge]) -> Bool {
+  reading.weight
+      == overlapping_weight(charges, reading.span.from.micros(), reading.span.to.micros())
+    and reading.needed == rule.capacity_needed(reading.weight, reading.span)
+    and is_one_period(reading.span, rule)
+    and any charge in charges { charge.time.from == reading.span.to }
+}
+
+pub spec fn is_one_period(span: Span, rule: Rule) -> Bool {
+  if rule is :window(rate) { span.to.micros() - span.from.micros() < rate.per.micros() }
+}
+
 pub spec fn need_at_most(readings: [Reading], capacity: Int) -> Bool {
   every reading in readings { reading.needed <= capacity }
 }

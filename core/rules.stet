@@ -60,6 +60,9 @@ pub fn Rule.allowance(self, span: Span) -> i128 {
 // The least capacity with which this rule could admit `weight` during `span`.
 pub fn Rule.capacity_needed(self, weight: Weight, span: Span) -> Weight {
   claim permits(self, weight + @capacity() - result, span.length().micros())
+  claim every capacity: Weight {
+    (capacity < result) == (weight > @with_capacity(capacity).allowance(span))
+  }
 
   match self {
     :window(rate) => weight.ceil_div(rate.windows_in(span))

@@ -24,7 +24,18 @@ pub type Tally { pub readonly times: List<Moment>, pub readonly totals: List<Wei
   claim @totals[0] == 0
 
 pub fn Tally.new(take steps: List<Step>) -> Tally fails TooHeavy {
+  claim fails == ((old steps).sum(step => step.weight) > Int.max_value())
   claim if succeeds { result.times.size == old steps.size }
+  claim if succeeds {
+    every step in old steps { result.times.has(step.time) }
+  }
+
+  claim if succeeds {
+    every time in result.times {
+      any step in old steps { step.time == time }
+    }
+  }
+
   claim if succeeds {
     every micros: Int { result.before(micros) == weight_of(old steps, micros) }
   }
