@@ -1,8 +1,11 @@
 // Periods that were heavy wherever the times fall. A reading here counts just the charges whose
 // whole spans lie inside its own.
-import ./readings { Charge, Reading, counts_inside, counts_one, inside_weight, total_weight }
-import ./rules { Rate, Rule, Weight }
+import ./readings {
+  Charge, Reading, are_in_order, counts_inside, counts_one, inside_weight, total_weight,
+}
+import ./rules { Rate, Rule }
 import ./spans { Span }
+import ./start_trees { StartTree, added_weight }
 import ./tallies { Step, Tally, TooHeavy, weight_of }
 
 // For each charge that fits in one window, a reading of the window that ends with it.
@@ -77,71 +80,34 @@ pub fn single_charges(charges: [Charge]) -> List<Reading> {
 // For each moment at which a charge ends, a reading of the period up to then that's furthest ahead
 // of the rule's sustained rate. That's the worst period for a bucket. For a window, it finds
 // traffic that's too heavy for several windows together, though no one window is sure to hold it.
-// The charges have to be in order of their starts, and their total has to fit in a Weight.
 pub fn sustained(rule: Rule, charges: [Charge]) -> List<Reading> {
-  var by_end = List.filled_by(charges.size, at => at)
-  by_end.sort_by_int(at => charges[at].time.to.micros())
+  proved require are_in_order(charges) and total_weight(charges) <= Int.max_value()
+  claim every reading in result { counts_inside(reading, rule, charges) }
 
-  var tree = StartTree(rule.rate(), charges.size), readings = List<Reading>()
+  var by_end = List.filled_by(charges.size, at => at)
+  spec unsorted = by_end
+  by_end.sort_by_int(at => charges[at].time.to.micros())
+  prove every at in 0..charges.size { unsorted[at] == at and by_end.has(at) }
+
+  var tree = StartTree(rule.rate(), charges), readings = List<Reading>()
   for done, at in by_end {
+    invariant tree.charges == charges
+    invariant every i in 0..charges.size { tree.is_added[i] == by_end[..done].has(i) }
+    invariant every reading in readings { counts_inside(reading, rule, charges) }
+
     worst = tree.add(at, charges[at])
     to = charges[at].time.to
     if by_end.get(done + 1) is some(next) and charges[next].time.to == to { continue }
+    prove every i in 0..charges.size { tree.is_added[i] == (charges[i].time.to <= to) }
+    proof added_by_then(charges, tree.is_added, worst.from.micros(), to.micros())
     readings.push(Reading(rule, Span { from: worst.from, to }, worst.weight))
   }
 
   readings
 }
 
-// Describes some charges that are next to each other in order of their starts. Of their `total`,
-// `weight` starts at `from` or later, and no other start leaves the traffic further ahead.
-data Stretch { total: Weight, from: Moment, weight: Weight }
-
-// A segment tree with a leaf for each charge, which is empty until that charge is added. A charge
-// with a wide span is added late but starts early, so a running maximum wouldn't do.
-type StartTree { rate: Rate, nodes: List<Stretch?> }
-
-fn StartTree.new(rate: Rate, size: Size) -> StartTree {
-  var leaves = 1
-  while leaves < size {
-    decreases size - leaves
-
-    leaves *= 2
-  }
-
-  StartTree { rate, nodes: List.filled(2 * leaves, none) }
-}
-
-// Fills a leaf, and describes all the charges that have been added.
-fn StartTree.add(edit self, leaf: Size, charge: Charge) -> Stretch {
-  var node = @nodes.size / 2 + leaf
-  var stretch = Stretch { total: charge.weight, from: charge.time.from, weight: charge.weight }
-  while node > 1 {
-    decreases node
-
-    @nodes[node] = stretch
-    if @nodes[node ^ 1] is some(other) {
-      stretch = if node % 2 == 0 {
-        join(@rate, stretch, other)
-      } else {
-        join(@rate, other, stretch)
-      }
-    }
-
-    node /= 2
-  }
-
-  stretch
-}
-
-fn join(rate: Rate, early: Stretch, late: Stretch) -> Stretch {
-  total = early.total + late.total
-  weight = early.weight + late.total
-  gained = i128(weight - late.weight) * rate.per.micros()
-  refilled = i128(rate.weight) * (late.from - early.from).micros()
-  if gained > refilled {
-    Stretch { total, from: early.from, weight }
-  } else {
-    Stretch { ..late, total }
-  }
+proof fn added_by_then(charges: [Charge], is_added: [Bool], from: Int, to: Int) {
+  require is_added.size == charges.size
+  require every i, charge in charges { is_added[i] == (charge.time.to.micros() <= to) }
+  claim added_weight(charges, is_added, 0, charges.size, from) == inside_weight(charges, from, to)
 }

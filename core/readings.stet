@@ -30,6 +30,12 @@ pub spec fn inside_weight(charges: [Charge], from: Int, to: Int) -> Int {
   })
 }
 
+pub spec fn are_in_order(charges: [Charge]) -> Bool {
+  every j in 0..charges.size {
+    every i in 0..j { charges[i].time.from <= charges[j].time.from }
+  }
+}
+
 pub spec fn total_weight(charges: [Charge]) -> Int { charges.sum(charge => charge.weight) }
 
 pub spec fn counts_inside(reading: Reading, rule: Rule, charges: [Charge]) -> Bool {

@@ -3,7 +3,7 @@ import ./certain
 import ./decisions { Decision }
 import ./gauges { Gauge }
 import ./meaning { admitted_weight, is_always_obeyed, is_placement, permits }
-import ./readings { Charge, Reading, need_at_most, overlapping_weight }
+import ./readings { Charge, Reading, are_in_order, need_at_most, overlapping_weight }
 import ./rules { Rule, Weight }
 import ./spans { Span }
 import ./tallies { TooHeavy }
@@ -37,6 +37,7 @@ pub type Traffic {
   pub readonly charges: List<Charge>,
   reaches: List<Moment>,
 }
+  claim are_in_order(@charges)
 
 // Collects the admissions among a pool's members.
 pub fn Traffic.new(decisions: [Decision], members: [Size]) -> Traffic {
