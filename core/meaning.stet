@@ -90,6 +90,23 @@ pub spec fn is_refusal(log: [Decision], at: Int) -> Bool {
   0 <= at < log.size and log[at].outcome is :refused
 }
 
+pub spec fn is_admission(log: [Decision], at: Int) -> Bool {
+  0 <= at < log.size and log[at].outcome is :admitted
+}
+
+pub spec fn admits_any(log: [Decision], positions: [Size]) -> Bool {
+  any at in positions { is_admission(log, at) }
+}
+
+// These are positions in the log, in increasing order.
+pub spec fn are_members(positions: [Size], log: [Decision]) -> Bool {
+  positions.strictly_sorted((a, b) => a < b) and every at in positions { at < log.size }
+}
+
+pub spec fn listed_weight(log: [Decision], positions: [Size]) -> Int {
+  positions.sum(at => weight_at(log, at))
+}
+
 // A refusal admits no weight.
 pub spec fn weight_at(log: [Decision], at: Int) -> Int {
   if 0 <= at < log.size and log[at].outcome is :admitted { log[at].weight } else { 0 }
@@ -152,6 +169,10 @@ pub spec fn surely_had_room(
 
 pub spec fn is_during(time: Span, period: Span) -> Bool {
   period.from <= time.from and time.to <= period.to
+}
+
+pub spec fn could_be_during(time: Span, period: Span) -> Bool {
+  period.from <= time.to and time.from <= period.to
 }
 
 // An admission that isn't in the log.

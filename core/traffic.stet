@@ -2,8 +2,14 @@
 import ./certain
 import ./decisions { Decision }
 import ./gauges { Gauge }
-import ./meaning { admitted_weight, is_always_obeyed, is_placement, permits }
-import ./readings { Charge, Reading, are_in_order, need_at_most, overlapping_weight }
+import ./meaning {
+  admits_any, admitted_weight, are_members, could_be_during, is_admission, is_during, listed_weight,
+  is_always_obeyed, is_placement, permits,
+}
+import ./readings {
+  Charge, Reading, are_in_order, counts_inside, counts_one, counts_overlapping, inside_weight,
+  is_one_period, need_at_most, overlapping_weight, total_weight,
+}
 import ./rules { Rule, Weight }
 import ./spans { Span }
 import ./tallies { TooHeavy }
@@ -30,18 +36,26 @@ pub type Basis =
 
 pub data Search { basis: Basis, readings: List<Reading> }
 
-// The lists are parallel, and in order of the charges' starts. reaches[i] is the latest end among
-// the charges up to i.
+// The lists are parallel, and in order of the charges' starts.
 pub type Traffic {
+  pub readonly log: ProofOnly<List<Decision>>,
+  pub readonly members: ProofOnly<List<Size>>,
   positions: List<Size>,
   pub readonly charges: List<Charge>,
   reaches: List<Moment>,
 }
-  claim are_in_order(@charges)
+  claim @log.size <= Size.max_items() and are_members(@members, @log)
+  claim are_charges(@charges, @positions, @log) and are_in_order(@charges)
+  claim @positions.all_distinct(at => at) and every at in @positions { @members.has(at) }
+  claim charges_cover(@charges, @log, @members)
+  claim total_weight(@charges) == listed_weight(@log, @members)
+  claim @charges.is_empty() == not admits_any(@log, @members)
+  claim @reaches.size == @charges.size and are_reaches(@reaches, @charges)
 
 // Collects the admissions among a pool's members.
 pub fn Traffic.new(decisions: [Decision], members: [Size]) -> Traffic {
-  claim charges_cover(result.charges, decisions, members)
+  proved require are_members(members, decisions)
+  claim result.log == decisions and result.members == members
 
   var positions = members.filter(at => decisions[at].outcome is :admitted)
   positions.sort_by_int(at => decisions[at].time.from.micros())
@@ -65,16 +79,21 @@ pub fn Traffic.new(decisions: [Decision], members: [Size]) -> Traffic {
   }
 
   var reaches = List<Moment>()
-  for charge in charges {
+  for done, charge in charges {
+    invariant reaches.size == done and are_reaches(reaches, charges)
+
     reaches.push(max(charge.time.to, reaches.last() else charge.time.to))
   }
 
-  Traffic { positions, charges, reaches }
+  Traffic { log: proof_only(decisions), members: proof_only(members), positions, charges, reaches }
 }
 
 // Runs every search that applies to the rule. Those with the plainest evidence come first.
 pub fn Traffic.search(self, rule: Rule) -> List<Search> fails TooHeavy {
-  claim if succeeds { are_complete(result, rule, @charges) }
+  claim fails == (listed_weight(@log, @members) > Int.max_value())
+  claim if succeeds {
+    are_complete(result, rule, @charges) and are_exact(result, rule, @charges)
+  }
 
   // This comes first since it checks the total weight.
   gauge = Gauge(rule, @charges)
@@ -104,7 +123,10 @@ pub fn Traffic.search(self, rule: Rule) -> List<Search> fails TooHeavy {
 
 // Lists the admissions that a reading counted.
 pub fn Traffic.burst(self, basis: Basis, reading: Reading) -> Burst {
-  claim result.needed == reading.needed
+  claim result.span == reading.span and result.needed == reading.needed
+  claim every rule: Rule {
+    if counts(reading, basis, rule, @charges) { is_burst_of(result, basis, rule, @log, @members) }
+  }
 
   Reading { span, weight, needed } = reading
   first = match basis {
@@ -113,7 +135,39 @@ pub fn Traffic.burst(self, basis: Basis, reading: Reading) -> Burst {
   }
 
   var admissions = List<Size>()
+  spec from = span.from.micros()
+  spec to = span.to.micros()
+  spec end = @count_started(span.to)
+  prove every at in 0..@charges.size {
+    if not first <= at < end { not is_covered(@charges[at], basis, span) }
+  }
+
   for at in first..@count_started(span.to) {
+    invariant admissions.all_distinct(each => each)
+    invariant every each in admissions {
+      any i in 0..at {
+        @positions[i] == each and is_covered(@charges[i], basis, span)
+      }
+    }
+
+    invariant if basis is :inside {
+      listed_weight(@log, admissions) == inside_weight(@charges[..at], from, to)
+    }
+
+    invariant if basis is :overlapping {
+      listed_weight(@log, admissions) == overlapping_weight(@charges[..at], from, to)
+    }
+
+    invariant if basis is :alone {
+      if admissions.is_empty() {
+        every i in 0..at {
+          not (@charges[i].time == span and @charges[i].weight == weight)
+        }
+      } else {
+        admissions.size == 1 and listed_weight(@log, admissions) == weight
+      }
+    }
+
     charge = @charges[at]
     is_counted = match basis {
       :inside => span.contains(charge.time)
@@ -128,12 +182,88 @@ pub fn Traffic.burst(self, basis: Basis, reading: Reading) -> Burst {
   Burst { span, admissions, weight, needed }
 }
 
-// The latest moment at which an admission that may have come by `time` could have come. The
-// time has to be the start of a charge.
-pub fn Traffic.reach(self, time: Moment) -> Moment { @reaches[@count_started(time) - 1] }
+// The latest moment at which an admission that may have come by `time` could have come.
+pub fn Traffic.reach(self, time: Moment) -> Moment {
+  proved require any charge in @charges { charge.time.from <= time }
+  claim every charge in @charges {
+    if charge.time.from <= time { charge.time.to <= result }
+  }
+
+  claim any charge in @charges { charge.time.from <= time and charge.time.to == result }
+
+  @reaches[@count_started(time) - 1]
+}
 
 fn Traffic.count_started(self, time: Moment) -> Size {
   @charges.partition_point(charge => charge.time.from <= time)
+}
+
+spec fn are_charges(charges: [Charge], positions: [Size], log: [Decision]) -> Bool {
+  charges.size == positions.size and every i, at in positions {
+    is_admission(log, at)
+      and charges[i].time == log[at].time
+      and charges[i].weight == log[at].weight
+  }
+}
+
+// reaches[j] is the latest end among the charges up to j.
+spec fn are_reaches(reaches: [Moment], charges: [Charge]) -> Bool {
+  reaches.size <= charges.size and every j, reach in reaches {
+    (every i in 0..j + 1 { charges[i].time.to <= reach and reaches[i] <= reach })
+      and any i in 0..j + 1 { charges[i].time.to == reach }
+  }
+}
+
+spec fn is_covered(charge: Charge, basis: Basis, span: Span) -> Bool {
+  if basis is :overlapping {
+    could_be_during(charge.time, span)
+  } else {
+    is_during(charge.time, span)
+  }
+}
+
+pub spec fn counts(reading: Reading, basis: Basis, rule: Rule, charges: [Charge]) -> Bool {
+  match basis {
+    :inside => counts_inside(reading, rule, charges)
+    :alone => counts_one(reading, charges)
+    :overlapping => counts_overlapping(reading, rule, charges)
+  }
+}
+
+// Each reading counts what its search's basis says, and only the last search is of what's possible.
+pub spec fn are_exact(searches: [Search], rule: Rule, charges: [Charge]) -> Bool {
+  every at, search in searches {
+    (search.basis is :overlapping) == (at == searches.size - 1)
+      and every reading in search.readings { counts(reading, search.basis, rule, charges) }
+  }
+}
+
+// The burst lists admissions of these members, none twice, and gives their weight.
+pub spec fn lists_admissions(burst: Burst, log: [Decision], members: [Size]) -> Bool {
+  are_members(burst.admissions, log)
+    and (every at in burst.admissions { members.has(at) and is_admission(log, at) })
+    and listed_weight(log, burst.admissions) == burst.weight
+}
+
+pub spec fn is_burst_of(
+  burst: Burst,
+  basis: Basis,
+  rule: Rule,
+  log: [Decision],
+  members: [Size],
+) -> Bool {
+  lists_admissions(burst, log, members)
+    and (if basis is :overlapping {
+      is_one_period(burst.span, rule)
+        and every at in burst.admissions { could_be_during(log[at].time, burst.span) }
+    } else {
+      every at in burst.admissions { is_during(log[at].time, burst.span) }
+    })
+    and if basis is :alone {
+      burst.admissions.size == 1 and burst.needed == burst.weight
+    } else {
+      burst.needed == rule.capacity_needed(burst.weight, burst.span)
+    }
 }
 
 // Wherever the times fall, the members admit no more in a period than the charges could hold.
@@ -157,11 +287,7 @@ proof fn placed_within(
   from: Int,
   to: Int,
 ) {
-  require is_placement(log, times), charges.size == positions.size
-  require every i, at in positions {
-    at < log.size and charges[i].time == log[at].time and charges[i].weight == log[at].weight
-  }
-
+  require is_placement(log, times), are_charges(charges, positions, log)
   claim admitted_weight(log, positions, times, from, to) <= overlapping_weight(charges, from, to)
 
   if positions.size > 0 {

@@ -1,6 +1,6 @@
 // Judges one pool against its rule.
 import ./decisions { Decision }
-import ./meaning { is_always_obeyed, is_refusal, surely_had_room }
+import ./meaning { are_members, is_always_obeyed, is_refusal, surely_had_room }
 import ./peaks { Peak, find_peak }
 import ./refusals { Coverage, justifiable_refusals }
 import ./rules { Rule, Weight }
@@ -20,6 +20,7 @@ pub fn judge_pool(
   rule: Rule,
   coverage: Coverage,
 ) -> Verdict fails TooHeavy {
+  proved require are_members(members, log)
   claim if succeeds {
     is_accused(pool, result.violations) or is_always_obeyed(rule, log, members)
   }

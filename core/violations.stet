@@ -5,7 +5,7 @@
 import ./readings { Reading, need_at_most }
 import ./rules { Rule, Weight }
 import ./spans { Span }
-import ./traffic { Burst, Search, Traffic }
+import ./traffic { Burst, Search, Traffic, are_exact }
 
 pub type Certainty =
   // The limit was broken wherever the times fall.
@@ -35,6 +35,7 @@ pub fn find_violations(
   traffic: Traffic,
   searches: [Search],
 ) -> List<Violation> {
+  proved require are_exact(searches, rule, traffic.charges)
   claim every violation in result { violation.pool == pool }
   claim if result.is_empty() {
     every search in searches { need_at_most(search.readings, rule.capacity()) }
@@ -70,6 +71,12 @@ fn is_reported(violations: [Violation], span: Span) -> Bool {
 
 // Joins the readings that could count the same admission.
 fn episodes(take readings: List<Reading>, certainty: Certainty, traffic: Traffic) -> List<Episode> {
+  proved require if certainty is :possible {
+    every reading in readings {
+      any charge in traffic.charges { charge.time.from == reading.span.to }
+    }
+  }
+
   claim result.is_empty() == (old readings).is_empty()
 
   readings.sort_by_int(reading => reading.span.from.micros())
