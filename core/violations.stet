@@ -2,6 +2,7 @@
 //
 // A long overload has a reading at each admission. Listing the admissions of them all would take
 // quadratic space, so readings that run together make one violation, which lists the worst.
+import ./meaning { could_be_during, is_during }
 import ./readings { Reading, need_at_most }
 import ./rules { Rule, Weight }
 import ./spans { Span }
@@ -42,29 +43,59 @@ pub fn find_violations(
   }
 
   var violations = List<Violation>()
-  for search in searches {
+  for done, search in searches {
     invariant every violation in violations { violation.pool == pool }
+    invariant done == searches.size or are_in_turn(violations)
 
     certainty: Certainty = if search.basis is :overlapping { :possible } else { :definite }
-    excesses = search.readings.filter(reading => {
-      reading.needed > rule.capacity() and not is_reported(violations, reading.span)
-    })
+    spec earlier = violations
+    found = episodes(new_excesses(search.readings, rule, violations), certainty, traffic)
+    prove if certainty is :definite {
+      every violation in earlier {
+        every episode in found { not could_be_during(episode.period, violation.period) }
+      }
+    }
 
-    for episode in episodes(excesses, certainty, traffic) {
+    for at, episode in found {
+      invariant every violation in violations { violation.pool == pool }
+      invariant violations.size == earlier.size + at and violations[..earlier.size] == earlier
+      invariant every i in 0..at { violations[earlier.size + i].period == found[i].period }
+
       burst = traffic.burst(search.basis, episode.worst)
       allowed = Weight(allowance_for(rule, burst))
       violations.push(Violation { pool, certainty, period: episode.period, burst, allowed })
     }
 
+    prove if certainty is :definite { are_apart(violations) }
     violations.sort_by_int(violation => violation.period.from.micros())
   }
 
   violations
 }
 
-// The violations have to be in order and apart. Definite ones are, and the search for possible ones
-// comes last.
+fn new_excesses(readings: [Reading], rule: Rule, violations: [Violation]) -> List<Reading> {
+  proved require are_in_turn(violations)
+  claim if result.is_empty() and violations.is_empty() { need_at_most(readings, rule.capacity()) }
+  claim every reading in result {
+    readings.has(reading)
+      and reading.needed > rule.capacity()
+      and every violation in violations { not could_be_during(violation.period, reading.span) }
+  }
+
+  var excesses = List<Reading>()
+  for reading in readings {
+    if reading.needed > rule.capacity() and not is_reported(violations, reading.span) {
+      excesses.push(reading)
+    }
+  }
+
+  excesses
+}
+
 fn is_reported(violations: [Violation], span: Span) -> Bool {
+  proved require are_in_turn(violations)
+  claim result == any violation in violations { could_be_during(violation.period, span) }
+
   next = violations.partition_point(violation => violation.period.to < span.from)
   violations.get(next) is some(violation) and violation.period.overlaps(span)
 }
@@ -78,10 +109,46 @@ fn episodes(take readings: List<Reading>, certainty: Certainty, traffic: Traffic
   }
 
   claim result.is_empty() == (old readings).is_empty()
+  claim every j in 0..result.size {
+    every i in 0..j { result[i].period.to < result[j].period.from }
+  }
+
+  claim every episode in result {
+    (old readings).has(episode.worst) and is_during(episode.worst.span, episode.period)
+  }
+
+  // A definite episode takes up no time but its readings'.
+  claim if certainty is :definite {
+    every span: Span {
+      every episode in result {
+        if could_be_during(episode.period, span) {
+          any reading in old readings { could_be_during(reading.span, span) }
+        }
+      }
+    }
+  }
 
   readings.sort_by_int(reading => reading.span.from.micros())
   var found = List<Episode>()
-  for reading in readings {
+  for done, reading in readings {
+    invariant every j in 0..found.size {
+      every i in 0..j { found[i].period.to < found[j].period.from }
+    }
+
+    invariant every episode in found {
+      readings[..done].has(episode.worst) and is_during(episode.worst.span, episode.period)
+    }
+
+    invariant if certainty is :definite {
+      every span: Span {
+        every episode in found {
+          if could_be_during(episode.period, span) {
+            any each in readings { could_be_during(each.span, span) }
+          }
+        }
+      }
+    }
+
     to = match certainty {
       :definite => reading.span.to
       :possible => traffic.reach(reading.span.to)
@@ -105,4 +172,19 @@ pub fn allowance_for(rule: Rule, burst: Burst) -> i128 {
 
 pub spec fn is_accused(pool: Str, violations: [Violation]) -> Bool {
   any violation in violations { violation.pool == pool }
+}
+
+// Each period ends before the next one starts.
+spec fn are_in_turn(violations: [Violation]) -> Bool {
+  every j in 0..violations.size {
+    every i in 0..j { violations[i].period.to < violations[j].period.from }
+  }
+}
+
+spec fn are_apart(violations: [Violation]) -> Bool {
+  every i in 0..violations.size {
+    every j in 0..violations.size {
+      i == j or not could_be_during(violations[i].period, violations[j].period)
+    }
+  }
 }
