@@ -1,6 +1,7 @@
 // Tests of whole audits, with several limits and keys at once.
 import random
 import rate_limit
+import ./core/evidence { is_borne_out }
 import ./core/model {
   SmallCharge, SmallRule, Event, Tick, admitted, during, placements, refused, ticks,
 }
@@ -131,6 +132,12 @@ fn expect_peaks(peaks: [Peak], promise: Promise, requests: [Request]) {
   }
 }
 
+fn expect_borne_out(finding: Finding, log: [Decision]) {
+  for violation in finding.violations {
+    expect is_borne_out(violation, log, finding.limit.scope, finding.limit.rule)
+  }
+}
+
 fn expect_as_modeled(requests: [Request], promises: [Promise], excerpt: Excerpt?) {
   report = audit_of(requests, promises, excerpt)
   for at, request in requests {
@@ -151,6 +158,7 @@ fn expect_as_modeled(requests: [Request], promises: [Promise], excerpt: Excerpt?
     expect report.findings[at].tightest.capacity() == most
     expect report.findings[at].violations.is_empty() == (most <= promise.rule.capacity())
     expect_peaks(report.findings[at].peaks, promise, requests)
+    expect_borne_out(report.findings[at], log_of(requests))
   }
 }
 
@@ -358,6 +366,7 @@ test "any times, weights and limits give a report with sound arithmetic" (
 
   for finding in report.findings {
     expect finding.peaks.all(peak => peak.certain.needed <= peak.possible.needed)
+    expect_borne_out(finding, log)
     for violation in finding.violations {
       expect violation.burst.admissions.sum(at => Int(log[at].weight)) == violation.burst.weight
       expect violation.burst.weight > violation.allowed

@@ -1,6 +1,5 @@
 // Judges a log against all of its limits.
 import ./decisions { Decision }
-import ./evidence { is_borne_out, is_sound }
 import ./meaning {
   draws_on, is_always_obeyed, is_refusal, pool_members, roomier_is_obeyed, surely_had_room,
 }
@@ -10,7 +9,7 @@ import ./rules { Rule, Weight }
 import ./scopes { KeyIndex, Scope, are_pools, sort_uniquely }
 import ./tallies { TooHeavy }
 import ./verdicts { excuses_pool, judge_pool }
-import ./violations { Violation, is_accused }
+import ./violations { Violation, is_accused, is_sound }
 
 // A promise that each of the scope's pools keeps to the rule. The name is only for the reader.
 pub data Limit { name: Text, scope: Scope, rule: Rule }
@@ -41,8 +40,8 @@ pub data Report {
 pub fn audit(log: [Decision], limits: [Limit], coverage: Coverage) -> Report fails TooHeavy {
   claim if succeeds { result.findings.map(finding => finding.limit) == limits }
 
-  // Each violation lists admissions that weigh more than its limit allows. If it's definite, they
-  // break the limit wherever their times fall.
+  // Each violation lists admissions that weigh more than its limit allows, and that could break it.
+  // If it's definite, they break it wherever their times fall.
   claim if succeeds {
     every finding in result.findings { accuses_rightly(finding, log) }
   }
@@ -113,6 +112,7 @@ fn judge(log: [Decision], limit: Limit, pools: Map<Text, List<Size>>, coverage: 
   var violations = List<Violation>(), peaks = List<Peak>(), justifiable = List<Size>()
   var needed: Weight = 0
   for pool, members in pools {
+    invariant every violation in violations { is_true_of(violation, limit, log) }
     invariant every name, positions in pools {
       if not _rest.has(name) {
         excuses_pool(justifiable, limit.rule, log, positions, coverage)
@@ -131,10 +131,6 @@ fn judge(log: [Decision], limit: Limit, pools: Map<Text, List<Size>>, coverage: 
   }
 
   violations.sort_by(violation => (violation.period.from, violation.pool[..]))
-  if not violations.all(violation => is_borne_out(violation, log, limit.scope, limit.rule)) {
-    panic("a search reported a violation that the log doesn't bear out")
-  }
-
   sort_heaviest_first(edit peaks)
   sort_uniquely(edit justifiable)
   tightest = limit.rule.with_capacity(needed)
@@ -154,9 +150,11 @@ fn positions_where(size: Size, is_wanted: pure fn(Size) -> Bool) -> List<Size> {
 }
 
 spec fn accuses_rightly(finding: Finding, log: [Decision]) -> Bool {
-  every violation in finding.violations {
-    is_sound(violation, log, finding.limit.scope, finding.limit.rule)
-  }
+  every violation in finding.violations { is_true_of(violation, finding.limit, log) }
+}
+
+spec fn is_true_of(violation: Violation, limit: Limit, log: [Decision]) -> Bool {
+  is_sound(violation, limit.rule, log, pool_members(log, limit.scope, violation.pool, log.size))
 }
 
 spec fn misses_nothing(finding: Finding, log: [Decision]) -> Bool {

@@ -1,79 +1,79 @@
-// Checks a violation against the log itself, with no help from the searches that found it.
+// What a burst shows about a rule. These are definitions and lemmas for the claims, with no code.
 import ./decisions { Decision }
-import ./meaning { admitted_weight, draws_on, is_obeyed, is_placement, permits, weight_at }
-import ./rules { Rule }
-import ./scopes { Scope }
+import ./meaning {
+  admitted_weight, always_break, could_break, is_during, is_obeyed, is_placement, listed_weight,
+  permits,
+}
+import ./rules { Rule, Weight }
 import ./spans { Span }
-import ./violations { Violation, allowance_for }
+import ./traffic { Basis, Burst, is_burst_of }
 
-// The violation lists admissions of its pool, none twice, that weigh more than it says is allowed.
-pub spec fn lists_an_excess(violation: Violation, log: [Decision], scope: Scope) -> Bool {
-  listed = violation.burst.admissions
-  (every i in 1..listed.size { listed[i - 1] < listed[i] })
-    and (every at in listed {
-      at < log.size and log[at].outcome is :admitted and draws_on(log[at], scope, violation.pool)
-    })
-    and listed.sum(at => weight_at(log, at)) == violation.burst.weight
-    and violation.burst.weight > violation.allowed
-}
-
-// These admissions break the rule by themselves, wherever their times fall.
-pub spec fn always_break(rule: Rule, log: [Decision], positions: [Size]) -> Bool {
-  every times: List<Int> {
-    if is_placement(log, times) { not is_obeyed(rule, log, positions, times) }
+// With less capacity than the burst needed, its admissions break the rule wherever their times
+// fall.
+pub spec fn must_need(burst: Burst, rule: Rule, log: [Decision]) -> Bool {
+  every capacity: Weight {
+    if capacity < burst.needed {
+      always_break(rule.with_capacity(capacity), log, burst.admissions)
+    }
   }
 }
 
-pub spec fn is_sound(violation: Violation, log: [Decision], scope: Scope, rule: Rule) -> Bool {
-  lists_an_excess(violation, log, scope)
-    and violation.allowed == allowance_for(rule, violation.burst)
-    and if violation.certainty is :definite { always_break(rule, log, violation.burst.admissions) }
+// With less capacity than the burst needed, their times could fall so that they break the rule.
+pub spec fn could_need(burst: Burst, rule: Rule, log: [Decision]) -> Bool {
+  every capacity: Weight {
+    if capacity < burst.needed {
+      could_break(rule.with_capacity(capacity), log, burst.admissions)
+    }
+  }
 }
 
-pub fn is_borne_out(violation: Violation, log: [Decision], scope: Scope, rule: Rule) -> Bool {
-  claim if result { is_sound(violation, log, scope, rule) }
+pub proof fn shows_its_need(
+  burst: Burst,
+  basis: Basis,
+  rule: Rule,
+  log: [Decision],
+  members: [Size],
+) {
+  require is_burst_of(burst, basis, rule, log, members), log.size <= Size.max_items()
+  claim if basis is not :overlapping { must_need(burst, rule, log) }
+  claim could_need(burst, rule, log)
 
-  burst = violation.burst
   listed = burst.admissions
-  var weight = i128(0)
-  for i, at in listed {
-    decision = log.get(at) else return false
-    is_in_span = match violation.certainty {
-      :definite => burst.span.contains(decision.time)
-      :possible => burst.span.overlaps(decision.time)
-    }
-
-    is_in_pool =
-      decision.keys.any(key => scope.pool_of(key) is some(name) and name == violation.pool)
-    is_in_order = i == 0 or listed[i - 1] < at
-    if not (decision.outcome is :admitted and is_in_span and is_in_pool and is_in_order) {
-      return false
-    }
-
-    weight += decision.weight
-  }
-
-  if weight != burst.weight or weight <= violation.allowed { return false }
-  if violation.allowed != allowance_for(rule, burst) { return false }
-
-  prove if violation.certainty is :definite { always_break(rule, log, listed) } by {
-    prove every times: List<Int> {
-      if is_placement(log, times) { not is_obeyed(rule, log, listed, times) }
-    } by {
-      if listed.size == 1 {
-        one_is_too_heavy(rule, log, listed, times)
-      } else {
-        too_heavy_for_span(rule, log, listed, times, burst.span)
+  prove every capacity: Weight {
+    every times: List<Int> {
+      if basis is not :overlapping and capacity < burst.needed and is_placement(log, times) {
+        not is_obeyed(rule.with_capacity(capacity), log, listed, times)
       }
     }
+  } by {
+    if basis is :alone {
+      one_is_too_heavy(rule.with_capacity(capacity), log, listed, times)
+    } else {
+      too_heavy_for_span(rule.with_capacity(capacity), log, listed, times, burst.span)
+    }
   }
 
-  true
+  // These times put every admission that could be in the span inside it.
+  from = burst.span.from.micros()
+  to = burst.span.to.micros()
+  gathered =
+    log.map(decision => min(max(from, decision.time.from.micros()), decision.time.to.micros()))
+  prove is_placement(log, gathered)
+  prove admitted_weight(log, listed, gathered, from, to) == burst.weight
+  prove every capacity: Weight {
+    if capacity < burst.needed {
+      not is_obeyed(rule.with_capacity(capacity), log, listed, gathered)
+    }
+  } by {
+    if basis is :overlapping {
+      prove not permits(rule.with_capacity(capacity), burst.weight, to - from)
+    }
+  }
 }
 
 proof fn one_is_too_heavy(rule: Rule, log: [Decision], listed: [Size], times: [Int]) {
   require is_placement(log, times), listed.size == 1, listed[0] < log.size
-  require listed.sum(at => weight_at(log, at)) > rule.capacity()
+  require listed_weight(log, listed) > rule.capacity()
   claim not is_obeyed(rule, log, listed, times)
 
   time = times[listed[0]]
@@ -82,13 +82,13 @@ proof fn one_is_too_heavy(rule: Rule, log: [Decision], listed: [Size], times: [I
 
 proof fn too_heavy_for_span(rule: Rule, log: [Decision], listed: [Size], times: [Int], span: Span) {
   require is_placement(log, times)
-  require every at in listed { at < log.size and span.contains(log[at].time) }
-  require listed.sum(at => weight_at(log, at)) > rule.allowance(span)
+  require every at in listed { at < log.size and is_during(log[at].time, span) }
+  require listed_weight(log, listed) > rule.allowance(span)
   claim not is_obeyed(rule, log, listed, times)
 
   from = span.from.micros()
   to = span.to.micros()
-  prove admitted_weight(log, listed, times, from, to) == listed.sum(at => weight_at(log, at))
+  prove admitted_weight(log, listed, times, from, to) == listed_weight(log, listed)
   match rule {
     :window(_) => if is_obeyed(rule, log, listed, times) {
       windows_add_up(rule, log, listed, times, from, to)

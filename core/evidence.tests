@@ -1,5 +1,32 @@
 import ./model { admitted, during, refused }
-import ./traffic { Burst }
+import ./scopes { Scope }
+import ./violations { Violation }
+
+// Checks a violation against the log itself, with no help from the searches that found it.
+pub fn is_borne_out(violation: Violation, log: [Decision], scope: Scope, rule: Rule) -> Bool {
+  burst = violation.burst
+  listed = burst.admissions
+  var weight = i128(0)
+  for i, at in listed {
+    decision = log.get(at) else return false
+    is_in_span = match violation.certainty {
+      :definite => burst.span.contains(decision.time)
+      :possible => burst.span.overlaps(decision.time)
+    }
+
+    is_in_pool =
+      decision.keys.any(key => scope.pool_of(key) is some(name) and name == violation.pool)
+    is_in_order = i == 0 or listed[i - 1] < at
+    if not (decision.outcome is :admitted and is_in_span and is_in_pool and is_in_order) {
+      return false
+    }
+
+    weight += decision.weight
+  }
+
+  allowed = if listed.size == 1 { i128(rule.capacity()) } else { rule.allowance(burst.span) }
+  weight == burst.weight and weight > violation.allowed and violation.allowed == allowed
+}
 
 fn holds(violation: Violation) -> Bool {
   log = [admitted("ann", 0), admitted("ann", 500, 10ms), admitted("bob", 0), refused("ann", 0)]

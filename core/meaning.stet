@@ -241,6 +241,22 @@ pub spec fn is_always_obeyed(rule: Rule, log: [Decision], positions: [Size]) -> 
   }
 }
 
+// The admissions at these positions break the rule by themselves, wherever their times fall.
+pub spec fn always_break(rule: Rule, log: [Decision], positions: [Size]) -> Bool {
+  opaque
+  every times: List<Int> {
+    if is_placement(log, times) { not is_obeyed(rule, log, positions, times) }
+  }
+}
+
+// Their times could fall so that they break it by themselves.
+pub spec fn could_break(rule: Rule, log: [Decision], positions: [Size]) -> Bool {
+  opaque
+  any times: List<Int> {
+    is_placement(log, times) and not is_obeyed(rule, log, positions, times)
+  }
+}
+
 pub proof fn roomier_is_obeyed(
   rule: Rule,
   small: Weight,

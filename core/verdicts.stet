@@ -6,7 +6,7 @@ import ./refusals { Coverage, justifiable_refusals }
 import ./rules { Rule, Weight }
 import ./tallies { TooHeavy }
 import ./traffic { Traffic, obeys_its_bound }
-import ./violations { Violation, find_violations, is_accused }
+import ./violations { Violation, find_violations, is_accused, is_sound }
 
 pub data Verdict { violations: List<Violation>, peak: Peak?, justifiable_refusals: List<Size> }
 
@@ -21,6 +21,12 @@ pub fn judge_pool(
   coverage: Coverage,
 ) -> Verdict fails TooHeavy {
   proved require are_members(members, log)
+  claim if succeeds {
+    every violation in result.violations {
+      violation.pool == pool and is_sound(violation, rule, log, members)
+    }
+  }
+
   claim if succeeds {
     is_accused(pool, result.violations) or is_always_obeyed(rule, log, members)
   }

@@ -2,11 +2,13 @@
 //
 // A long overload has a reading at each admission. Listing the admissions of them all would take
 // quadratic space, so readings that run together make one violation, which lists the worst.
-import ./meaning { could_be_during, is_during }
+import ./decisions { Decision }
+import ./evidence { shows_its_need }
+import ./meaning { always_break, could_break, could_be_during, is_during }
 import ./readings { Reading, need_at_most }
 import ./rules { Rule, Weight }
 import ./spans { Span }
-import ./traffic { Burst, Search, Traffic, are_exact }
+import ./traffic { Basis, Burst, Search, Traffic, are_exact, counts, lists_admissions }
 
 pub type Certainty =
   // The limit was broken wherever the times fall.
@@ -38,16 +40,20 @@ pub fn find_violations(
 ) -> List<Violation> {
   proved require are_exact(searches, rule, traffic.charges)
   claim every violation in result { violation.pool == pool }
+  claim every violation in result { is_sound(violation, rule, traffic.log, traffic.members) }
   claim if result.is_empty() {
     every search in searches { need_at_most(search.readings, rule.capacity()) }
   }
 
   var violations = List<Violation>()
   for done, search in searches {
-    invariant every violation in violations { violation.pool == pool }
+    invariant every violation in violations {
+      violation.pool == pool and is_sound(violation, rule, traffic.log, traffic.members)
+    }
+
     invariant done == searches.size or are_in_turn(violations)
 
-    certainty: Certainty = if search.basis is :overlapping { :possible } else { :definite }
+    certainty = certainty_of(search.basis)
     spec earlier = violations
     found = episodes(new_excesses(search.readings, rule, violations), certainty, traffic)
     prove if certainty is :definite {
@@ -57,13 +63,14 @@ pub fn find_violations(
     }
 
     for at, episode in found {
-      invariant every violation in violations { violation.pool == pool }
+      invariant every violation in violations {
+        violation.pool == pool and is_sound(violation, rule, traffic.log, traffic.members)
+      }
+
       invariant violations.size == earlier.size + at and violations[..earlier.size] == earlier
       invariant every i in 0..at { violations[earlier.size + i].period == found[i].period }
 
-      burst = traffic.burst(search.basis, episode.worst)
-      allowed = Weight(allowance_for(rule, burst))
-      violations.push(Violation { pool, certainty, period: episode.period, burst, allowed })
+      violations.push(violation_in(episode, pool, rule, traffic, search.basis))
     }
 
     prove if certainty is :definite { are_apart(violations) }
@@ -71,6 +78,30 @@ pub fn find_violations(
   }
 
   violations
+}
+
+fn certainty_of(basis: Basis) -> Certainty {
+  if basis is :overlapping { :possible } else { :definite }
+}
+
+fn violation_in(
+  episode: Episode,
+  pool: Str,
+  rule: Rule,
+  traffic: Traffic,
+  basis: Basis,
+) -> Violation {
+  proved require counts(episode.worst, basis, rule, traffic.charges)
+  proved require episode.worst.needed > rule.capacity()
+    and is_during(episode.worst.span, episode.period)
+  claim result.pool == pool and result.period == episode.period
+  claim is_sound(result, rule, traffic.log, traffic.members)
+
+  burst = traffic.burst(basis, episode.worst)
+  proof shows_its_need(burst, basis, rule, traffic.log, traffic.members)
+  prove rule.with_capacity(rule.capacity()) == rule
+  allowed = Weight(allowance_for(rule, burst))
+  Violation { pool, certainty: certainty_of(basis), period: episode.period, burst, allowed }
 }
 
 fn new_excesses(readings: [Reading], rule: Rule, violations: [Violation]) -> List<Reading> {
@@ -166,8 +197,22 @@ fn episodes(take readings: List<Reading>, certainty: Certainty, traffic: Traffic
 }
 
 // One admission happens at one instant, however long its span is.
-pub fn allowance_for(rule: Rule, burst: Burst) -> i128 {
+fn allowance_for(rule: Rule, burst: Burst) -> i128 {
   if burst.admissions.size == 1 { rule.capacity() } else { rule.allowance(burst.span) }
+}
+
+// The violation lists admissions of these members that weigh more than it says is allowed. Their
+// times could fall so that they break the rule, and if it's definite, they break it however they
+// fall.
+pub spec fn is_sound(violation: Violation, rule: Rule, log: [Decision], members: [Size]) -> Bool {
+  opaque
+  burst = violation.burst
+  lists_admissions(burst, log, members)
+    and is_during(burst.span, violation.period)
+    and violation.allowed == allowance_for(rule, burst)
+    and burst.weight > violation.allowed
+    and could_break(rule, log, burst.admissions)
+    and if violation.certainty is :definite { always_break(rule, log, burst.admissions) }
 }
 
 pub spec fn is_accused(pool: Str, violations: [Violation]) -> Bool {
