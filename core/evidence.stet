@@ -1,8 +1,8 @@
 // What a burst shows about a rule. These are definitions and lemmas for the claims, with no code.
 import ./decisions { Decision }
 import ./meaning {
-  admitted_weight, always_break, could_break, is_during, is_obeyed, is_placement, listed_weight,
-  permits,
+  admitted_weight, always_break, are_members, is_always_obeyed, could_break, is_during, is_obeyed,
+  is_placement, listed_weight, permits,
 }
 import ./rules { Rule, Weight }
 import ./spans { Span }
@@ -68,6 +68,53 @@ pub proof fn shows_its_need(
     if basis is :overlapping {
       prove not permits(rule.with_capacity(capacity), burst.weight, to - from)
     }
+  }
+}
+
+// Whatever some of a pool's admissions break, the whole pool breaks.
+pub proof fn the_pool_breaks_too(rule: Rule, log: [Decision], listed: [Size], members: [Size]) {
+  require are_members(listed, log),
+    are_members(members, log),
+    every at in listed { members.has(at) }
+  claim if always_break(rule, log, listed) { always_break(rule, log, members) }
+  claim if could_break(rule, log, listed) { not is_always_obeyed(rule, log, members) }
+
+  prove every times: List<Int> {
+    every from: Int {
+      every to: Int {
+        admitted_weight(log, listed, times, from, to)
+          <= admitted_weight(log, members, times, from, to)
+      }
+    }
+  } by {
+    fewer_weigh_less(log, listed, members, times, from, to)
+  }
+
+  prove every times: List<Int> {
+    if is_obeyed(rule, log, members, times) { is_obeyed(rule, log, listed, times) }
+  }
+}
+
+proof fn fewer_weigh_less(
+  log: [Decision],
+  listed: [Size],
+  members: [Size],
+  times: [Int],
+  from: Int,
+  to: Int,
+) {
+  require are_members(listed, log),
+    are_members(members, log),
+    every at in listed { members.has(at) }
+  decreases members.size
+  claim admitted_weight(log, listed, times, from, to)
+    <= admitted_weight(log, members, times, from, to)
+
+  if listed.size > 0 {
+    prove members.has(listed[listed.size - 1])
+    last = members.size - 1
+    kept = if listed[listed.size - 1] == members[last] { listed.size - 1 } else { listed.size }
+    fewer_weigh_less(log, listed[..kept], members[..last], times, from, to)
   }
 }
 

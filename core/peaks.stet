@@ -1,10 +1,17 @@
 // The worst burst in each pool, which gives the tightest limits that the traffic obeyed.
 import ./decisions { Decision }
+import ./evidence { could_need, must_need, shows_its_need, the_pool_breaks_too }
+import ./meaning {
+  admits_any, always_break, are_members, is_always_obeyed, listed_weight, roomier_is_obeyed,
+}
 import ./readings { Reading, need_at_most }
 import ./rules { Rate, Rule, Weight }
 import ./scopes { KeyIndex, Scope }
 import ./tallies { TooHeavy }
-import ./traffic { Basis, Burst, Search, Traffic, are_complete }
+import ./traffic {
+  Basis, Burst, Search, Traffic, are_complete, are_exact, is_burst_of, lists_admissions,
+  obeys_its_bound,
+}
 
 // Wherever the times fall, the capacity that this pool needed is from `certain.needed` through
 // `possible.needed`. The two are equal if the times are exact.
@@ -28,26 +35,55 @@ pub data Allowance {
 }
 
 // Returns none if the pool admitted nothing.
-pub fn find_peak(pool: Str, traffic: Traffic, searches: [Search]) -> Peak? {
-  claim every rule: Rule {
-    if are_complete(searches, rule, traffic.charges) {
-      need_at_most(searches[searches.size - 1].readings, result?.possible.needed else 0)
-    }
-  }
+pub fn find_peak(pool: Str, rule: ProofOnly<Rule>, traffic: Traffic, searches: [Search]) -> Peak? {
+  proved require are_complete(searches, rule, traffic.charges)
+    and are_exact(searches, rule, traffic.charges)
+  claim measures_pool(result, pool, rule, traffic.log, traffic.members)
 
-  certain = try worst_burst(traffic, searches, basis => basis is not :overlapping)
-  possible = try worst_burst(traffic, searches, basis => basis is :overlapping)
-  Peak { pool, certain, possible }
+  certain = try worst_burst(rule, traffic, searches, basis => basis is not :overlapping)
+  possible = try worst_burst(rule, traffic, searches, basis => basis is :overlapping)
+  proof obeys_its_bound(
+    searches[searches.size - 1].readings,
+    rule,
+    traffic.charges,
+    traffic.log,
+    traffic.members,
+    possible.needed,
+  )
+  peak = Peak { pool, certain, possible }
+  proof brackets_the_need(peak, rule, traffic.log, traffic.members)
+  peak
 }
 
 // A tie goes to the earlier search, and then to the earlier reading.
-fn worst_burst(traffic: Traffic, searches: [Search], is_wanted: pure fn(Basis) -> Bool) -> Burst? {
+fn worst_burst(
+  rule: ProofOnly<Rule>,
+  traffic: Traffic,
+  searches: [Search],
+  is_wanted: pure fn(Basis) -> Bool,
+) -> Burst? {
+  proved require are_exact(searches, rule, traffic.charges)
+  claim (result is none) == every search in searches {
+    if is_wanted(search.basis) { search.readings.is_empty() }
+  }
+
+  claim if result is some(burst) {
+    any search in searches {
+      is_wanted(search.basis)
+        and is_burst_of(burst, search.basis, rule, traffic.log, traffic.members)
+    }
+  }
+
   claim every search in searches {
     if is_wanted(search.basis) { need_at_most(search.readings, result?.needed else -1) }
   }
 
   var worst: (Basis, Reading)? = none
   for done, search in searches {
+    invariant if worst is some((basis, best)) {
+      is_wanted(basis) and any each in searches { each.basis == basis and each.readings.has(best) }
+    }
+
     invariant every each in searches[..done] {
       if is_wanted(each.basis) {
         need_at_most(each.readings, if worst is some((_, best)) { best.needed } else { -1 })
@@ -65,6 +101,8 @@ fn worst_burst(traffic: Traffic, searches: [Search], is_wanted: pure fn(Basis) -
 }
 
 pub fn sort_heaviest_first(edit peaks: List<Peak>) {
+  claim is_permutation(peaks, old peaks) and are_heaviest_first(peaks)
+
   peaks.sort_by(peak => (-peak.possible.needed, -peak.certain.needed, peak.pool[..]))
 }
 
@@ -84,12 +122,21 @@ pub fn heaviest_windows(decisions: [Decision], scope: Scope, length: Duration) -
 // The search across several windows needs a limit to beat, and none was promised here. So each
 // answer becomes the next limit, until one can't be beaten.
 fn heaviest_window(pool: Str, traffic: Traffic, length: Duration) -> Peak? fails TooHeavy {
-  var peak = try find_peak(pool, traffic, traffic.search(Rule.per_window(0, length)))
+  proved require length > 0s
+  claim if fails {
+    listed_weight(traffic.log, traffic.members) > Int.max_value()
+  }
+
+  claim if succeeds {
+    measures_pool(result, pool, Rule.per_window(0, length), traffic.log, traffic.members)
+  }
+
+  var peak = try measure(pool, traffic, Rule.per_window(0, length))
   while peak.certain.needed < peak.possible.needed {
+    invariant measures_pool(peak, pool, Rule.per_window(0, length), traffic.log, traffic.members)
     decreases Int.max_value() - peak.certain.needed
 
-    next =
-      try find_peak(pool, traffic, traffic.search(Rule.per_window(peak.certain.needed, length)))
+    next = try measure(pool, traffic, Rule.per_window(peak.certain.needed, length))
     if next.certain.needed <= peak.certain.needed { break }
     peak = next
   }
@@ -97,14 +144,25 @@ fn heaviest_window(pool: Str, traffic: Traffic, length: Duration) -> Peak? fails
   peak
 }
 
+fn measure(pool: Str, traffic: Traffic, rule: Rule) -> Peak? fails TooHeavy {
+  claim fails == (listed_weight(traffic.log, traffic.members) > Int.max_value())
+  claim if succeeds {
+    measures_pool(result, pool, rule.with_capacity(0), traffic.log, traffic.members)
+  }
+
+  prove every capacity: Weight {
+    rule.with_capacity(0).with_capacity(capacity) == rule.with_capacity(capacity)
+  }
+
+  find_peak(pool, proof_only(rule), traffic, traffic.search(rule))
+}
+
 pub fn burst_allowances(decisions: [Decision], scope: Scope, rates: [Rate]) -> List<Allowance>
     fails TooHeavy {
   pools =
     KeyIndex(decisions).pools(scope).map((pool, members) => (pool, Traffic(decisions, members)))
   rates.map(rate => {
-    var peaks = pools.filter_map(
-      ((pool, traffic)) => find_peak(pool, traffic, traffic.search(:bucket(rate, 0)))
-    )
+    var peaks = pools.filter_map(((pool, traffic)) => measure(pool, traffic, :bucket(rate, 0)))
     sort_heaviest_first(edit peaks)
     at_least = peaks.map(peak => peak.certain.needed).max() else 0
     Allowance {
@@ -114,4 +172,69 @@ pub fn burst_allowances(decisions: [Decision], scope: Scope, rates: [Rate]) -> L
       worst: peaks.first(),
     }
   })
+}
+
+// The capacity that these members need is from `certain.needed` through `possible.needed`, and no
+// less than that is sure to do. Each burst lists some of their admissions that need that much.
+pub spec fn is_peak_of(peak: Peak, rule: Rule, log: [Decision], members: [Size]) -> Bool {
+  opaque
+  lists_admissions(peak.certain, log, members)
+    and lists_admissions(peak.possible, log, members)
+    and must_need(peak.certain, rule, log)
+    and could_need(peak.possible, rule, log)
+    and every capacity: Weight {
+      is_always_obeyed(rule.with_capacity(capacity), log, members)
+          == (capacity >= peak.possible.needed)
+        and if capacity < peak.certain.needed {
+          always_break(rule.with_capacity(capacity), log, members)
+        }
+    }
+}
+
+pub spec fn measures_pool(
+  found: Peak?,
+  pool: Str,
+  rule: Rule,
+  log: [Decision],
+  members: [Size],
+) -> Bool {
+  (found is not none) == admits_any(log, members)
+    and if found is some(peak) { peak.pool == pool and is_peak_of(peak, rule, log, members) }
+}
+
+spec fn are_heaviest_first(peaks: [Peak]) -> Bool {
+  every j in 0..peaks.size {
+    every i in 0..j { peaks[i].possible.needed >= peaks[j].possible.needed }
+  }
+}
+
+proof fn brackets_the_need(peak: Peak, rule: Rule, log: [Decision], members: [Size]) {
+  require log.size <= Size.max_items(), are_members(members, log)
+  require is_burst_of(peak.certain, :inside, rule, log, members)
+    or is_burst_of(peak.certain, :alone, rule, log, members)
+  require is_burst_of(peak.possible, :overlapping, rule, log, members)
+  require is_always_obeyed(rule.with_capacity(peak.possible.needed), log, members)
+  claim is_peak_of(peak, rule, log, members)
+
+  basis: Basis = if is_burst_of(peak.certain, :inside, rule, log, members) {
+    :inside
+  } else {
+    :alone
+  }
+
+  shows_its_need(peak.certain, basis, rule, log, members)
+  shows_its_need(peak.possible, :overlapping, rule, log, members)
+  prove every capacity: Weight {
+    is_always_obeyed(rule.with_capacity(capacity), log, members)
+        == (capacity >= peak.possible.needed)
+      and if capacity < peak.certain.needed {
+        always_break(rule.with_capacity(capacity), log, members)
+      }
+  } by {
+    the_pool_breaks_too(rule.with_capacity(capacity), log, peak.certain.admissions, members)
+    the_pool_breaks_too(rule.with_capacity(capacity), log, peak.possible.admissions, members)
+    if capacity >= peak.possible.needed {
+      roomier_is_obeyed(rule, peak.possible.needed, capacity, log, members)
+    }
+  }
 }

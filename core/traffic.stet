@@ -309,14 +309,15 @@ pub spec fn bound_every_period(readings: [Reading], rule: Rule, charges: [Charge
   }
 }
 
-// The last search is of what's possible, and it bounds every period. The second has a reading of
-// each charge.
+// The last search is of what's possible, and it bounds every period. It and the second have a
+// reading for each charge.
 pub spec fn are_complete(searches: [Search], rule: Rule, charges: [Charge]) -> Bool {
   searches.size > 2
     and searches[searches.size - 1].basis is :overlapping
     and bound_every_period(searches[searches.size - 1].readings, rule, charges)
     and searches[1].basis is :alone
-    and searches[1].readings.size == searches[searches.size - 1].readings.size
+    and searches[1].readings.size == charges.size
+    and searches[searches.size - 1].readings.size == charges.size
 }
 
 pub proof fn obeys_its_bound(

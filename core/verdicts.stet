@@ -1,7 +1,7 @@
 // Judges one pool against its rule.
 import ./decisions { Decision }
 import ./meaning { are_members, is_always_obeyed, is_refusal, surely_had_room }
-import ./peaks { Peak, find_peak }
+import ./peaks { Peak, find_peak, measures_pool }
 import ./refusals { Coverage, justifiable_refusals }
 import ./rules { Rule, Weight }
 import ./tallies { TooHeavy }
@@ -35,6 +35,7 @@ pub fn judge_pool(
     is_always_obeyed(rule.with_capacity(result.needed()), log, members)
   }
 
+  claim if succeeds { measures_pool(result.peak, pool, rule, log, members) }
   claim if succeeds {
     excuses_pool(result.justifiable_refusals, rule, log, members, coverage)
   }
@@ -43,12 +44,17 @@ pub fn judge_pool(
   searches = traffic.search(rule)
   verdict = Verdict {
     violations: find_violations(pool, rule, traffic, searches),
-    peak: find_peak(pool, traffic, searches),
+    peak: find_peak(pool, proof_only(rule), traffic, searches),
     justifiable_refusals: justifiable_refusals(log, members, rule, traffic.charges, coverage),
   }
 
   spec possible = searches[searches.size - 1].readings
-  proof obeys_its_bound(possible, rule, traffic.charges, log, members, verdict.needed())
+  prove is_always_obeyed(rule.with_capacity(verdict.needed()), log, members) by {
+    if verdict.peak is none {
+      obeys_its_bound(possible, rule, traffic.charges, log, members, 0)
+    }
+  }
+
   prove is_accused(pool, verdict.violations) or is_always_obeyed(rule, log, members) by {
     if verdict.violations.is_empty() {
       obeys_its_bound(possible, rule, traffic.charges, log, members, rule.capacity())
