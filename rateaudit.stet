@@ -6,6 +6,7 @@ pub module
 
 import ./core/audits
 import ./core/decisions
+import ./core/meaning
 import ./core/peaks
 import ./core/refusals
 import ./core/rules
@@ -45,6 +46,10 @@ pub fn audit(log: [Decision], limits: [Limit], coverage: Coverage) -> Report fai
 pub fn heaviest_windows(log: [Decision], scope: Scope, length: Duration) -> List<Peak>
     fails TooHeavy {
   require length > 0s
+  claim if fails { meaning.is_too_heavy(log, scope, 0) }
+  claim if succeeds {
+    peaks.are_peaks(result, Rule.per_window(0, length), log, scope)
+  }
 
   peaks.heaviest_windows(log, scope, length)
 }
@@ -53,5 +58,11 @@ pub fn heaviest_windows(log: [Decision], scope: Scope, length: Duration) -> List
 // sustained rates.
 pub fn burst_allowances(log: [Decision], scope: Scope, rates: [Rate]) -> List<Allowance>
     fails TooHeavy {
+  claim if fails { meaning.is_too_heavy(log, scope, 0) }
+  claim if succeeds { result.map(allowance => allowance.rate) == rates }
+  claim if succeeds {
+    every allowance in result { peaks.is_allowance(allowance, log, scope) }
+  }
+
   peaks.burst_allowances(log, scope, rates)
 }

@@ -71,6 +71,17 @@ pub spec fn pool_members(log: [Decision], scope: Scope, pool: Str, count: Int) -
   }
 }
 
+pub spec fn members_of(log: [Decision], scope: Scope, pool: Str) -> List<Size> {
+  pool_members(log, scope, pool, log.size)
+}
+
+// What one of the scope's pools admitted, with `extra` more, is too much for an Int.
+pub spec fn is_too_heavy(log: [Decision], scope: Scope, extra: Int) -> Bool {
+  any pool: Text {
+    listed_weight(log, members_of(log, scope, pool)) + extra > Int.max_value()
+  }
+}
+
 // The weight that the decisions at these positions admitted, at times `from` through `to`.
 pub spec fn admitted_weight(
   log: [Decision],
@@ -255,6 +266,27 @@ pub spec fn could_break(rule: Rule, log: [Decision], positions: [Size]) -> Bool 
   any times: List<Int> {
     is_placement(log, times) and not is_obeyed(rule, log, positions, times)
   }
+}
+
+// Every pool obeyed the rule with this capacity, wherever the times fall, and no less would do.
+pub spec fn is_tightest(least: Int, rule: Rule, log: [Decision], scope: Scope) -> Bool {
+  opaque
+  least >= 0 and every capacity: Weight {
+    if capacity >= least {
+      every pool: Text {
+        is_always_obeyed(rule.with_capacity(capacity), log, members_of(log, scope, pool))
+      }
+    } else {
+      any pool: Text {
+        not is_always_obeyed(rule.with_capacity(capacity), log, members_of(log, scope, pool))
+      }
+    }
+  }
+}
+
+pub proof fn idle_pools_obey(rule: Rule, log: [Decision], positions: [Size]) {
+  require not admits_any(log, positions)
+  claim is_always_obeyed(rule, log, positions) and listed_weight(log, positions) == 0
 }
 
 pub proof fn roomier_is_obeyed(

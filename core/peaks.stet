@@ -2,7 +2,8 @@
 import ./decisions { Decision }
 import ./evidence { could_need, must_need, shows_its_need, the_pool_breaks_too }
 import ./meaning {
-  admits_any, always_break, are_members, is_always_obeyed, listed_weight, roomier_is_obeyed,
+  admits_any, always_break, idle_pools_obey, is_tightest, is_too_heavy, members_of, are_members,
+  is_always_obeyed, listed_weight, roomier_is_obeyed,
 }
 import ./readings { Reading, need_at_most }
 import ./rules { Rate, Rule, Weight }
@@ -106,15 +107,29 @@ pub fn sort_heaviest_first(edit peaks: List<Peak>) {
   peaks.sort_by(peak => (-peak.possible.needed, -peak.certain.needed, peak.pool[..]))
 }
 
+// The capacity that the heaviest of these peaks could have needed.
+pub fn most_needed(peaks: [Peak]) -> Weight { peaks.first()?.possible.needed else 0 }
+
 pub fn heaviest_windows(decisions: [Decision], scope: Scope, length: Duration) -> List<Peak>
     fails TooHeavy {
   require length > 0s
+  claim if fails { is_too_heavy(decisions, scope, 0) }
+  claim if succeeds {
+    are_peaks(result, Rule.per_window(0, length), decisions, scope)
+  }
 
+  spec rule = Rule.per_window(0, length)
+  pools = KeyIndex(decisions).pools(scope)
   var peaks = List<Peak>()
-  for pool, members in KeyIndex(decisions).pools(scope) {
+  for pool, members in pools {
+    invariant are_some_peaks(peaks, rule, decisions, scope)
+      and every peak in peaks { not _rest.has(peak.pool) }
+    invariant every name, _ in pools { _rest.has(name) or has_peak(name, peaks, decisions, scope) }
+
     if heaviest_window(pool, Traffic(decisions, members), length) is some(peak) { peaks.push(peak) }
   }
 
+  prove every pool: Text { has_peak(pool, peaks, decisions, scope) }
   sort_heaviest_first(edit peaks)
   peaks
 }
@@ -159,19 +174,96 @@ fn measure(pool: Str, traffic: Traffic, rule: Rule) -> Peak? fails TooHeavy {
 
 pub fn burst_allowances(decisions: [Decision], scope: Scope, rates: [Rate]) -> List<Allowance>
     fails TooHeavy {
-  pools =
-    KeyIndex(decisions).pools(scope).map((pool, members) => (pool, Traffic(decisions, members)))
-  rates.map(rate => {
-    var peaks = pools.filter_map(((pool, traffic)) => measure(pool, traffic, :bucket(rate, 0)))
-    sort_heaviest_first(edit peaks)
-    at_least = peaks.map(peak => peak.certain.needed).max() else 0
-    Allowance {
-      rate,
-      at_least,
-      at_most: peaks.first()?.possible.needed else 0,
-      worst: peaks.first(),
+  claim if fails { is_too_heavy(decisions, scope, 0) }
+  claim if succeeds { result.map(allowance => allowance.rate) == rates }
+  claim if succeeds {
+    every allowance in result { is_allowance(allowance, decisions, scope) }
+  }
+
+  pools = KeyIndex(decisions).pools(scope)
+  var traffics = Map<Text, Traffic>()
+  for pool, members in pools {
+    invariant every name, traffic in traffics {
+      traffic.log == decisions and traffic.members == members_of(decisions, scope, name)
     }
-  })
+
+    invariant every name, _ in pools { _rest.has(name) or traffics.has(name) }
+
+    traffics[pool] = Traffic(decisions, members)
+  }
+
+  var allowances = List<Allowance>()
+  for done, rate in rates {
+    invariant allowances.size == done and every at, allowance in allowances {
+      allowance.rate == rates[at] and is_allowance(allowance, decisions, scope)
+    }
+
+    var peaks = List<Peak>()
+    for pool, traffic in traffics {
+      invariant are_some_peaks(peaks, :bucket(rate, 0), decisions, scope)
+        and every peak in peaks { not _rest.has(peak.pool) }
+      invariant every name, _ in traffics {
+        _rest.has(name) or has_peak(name, peaks, decisions, scope)
+      }
+
+      if measure(pool, traffic, :bucket(rate, 0)) is some(peak) { peaks.push(peak) }
+    }
+
+    prove every pool: Text { has_peak(pool, peaks, decisions, scope) }
+    sort_heaviest_first(edit peaks)
+    prove are_peaks(peaks, :bucket(rate, 0), decisions, scope)
+    proof first_is_tightest(peaks, :bucket(rate, 0), decisions, scope)
+    allowance = allowance_of(rate, peaks)
+    prove is_allowance(allowance, decisions, scope)
+    allowances.push(allowance)
+  }
+
+  allowances
+}
+
+fn allowance_of(rate: Rate, peaks: [Peak]) -> Allowance {
+  at_least = peaks.map(peak => peak.certain.needed).max() else 0
+  Allowance { rate, at_least, at_most: most_needed(peaks), worst: peaks.first() }
+}
+
+// There's one peak for each pool that admitted anything, heaviest first.
+pub spec fn are_peaks(peaks: [Peak], rule: Rule, log: [Decision], scope: Scope) -> Bool {
+  opaque
+  are_some_peaks(peaks, rule, log, scope)
+    and are_heaviest_first(peaks)
+    and every pool: Text { has_peak(pool, peaks, log, scope) }
+}
+
+pub spec fn are_some_peaks(peaks: [Peak], rule: Rule, log: [Decision], scope: Scope) -> Bool {
+  peaks.all_distinct(peak => peak.pool) and every peak in peaks {
+    members = members_of(log, scope, peak.pool)
+    admits_any(log, members) and is_peak_of(peak, rule, log, members)
+  }
+}
+
+pub spec fn has_peak(pool: Str, peaks: [Peak], log: [Decision], scope: Scope) -> Bool {
+  if admits_any(log, members_of(log, scope, pool)) {
+    any peak in peaks { peak.pool == pool }
+  }
+}
+
+pub spec fn is_allowance(allowance: Allowance, log: [Decision], scope: Scope) -> Bool {
+  opaque
+  rule: Rule = :bucket(allowance.rate, 0)
+  is_tightest(allowance.at_most, rule, log, scope)
+    and (every burst: Weight {
+      if burst < allowance.at_least {
+        any pool: Text {
+          always_break(rule.with_capacity(burst), log, members_of(log, scope, pool))
+        }
+      }
+    })
+    and if allowance.worst is some(peak) {
+      peak.possible.needed == allowance.at_most
+        and is_peak_of(peak, rule, log, members_of(log, scope, peak.pool))
+    } else {
+      every pool: Text { not admits_any(log, members_of(log, scope, pool)) }
+    }
 }
 
 // The capacity that these members need is from `certain.needed` through `possible.needed`, and no
@@ -236,5 +328,22 @@ proof fn brackets_the_need(peak: Peak, rule: Rule, log: [Decision], members: [Si
     if capacity >= peak.possible.needed {
       roomier_is_obeyed(rule, peak.possible.needed, capacity, log, members)
     }
+  }
+}
+
+pub proof fn first_is_tightest(peaks: [Peak], rule: Rule, log: [Decision], scope: Scope) {
+  require are_peaks(peaks, rule, log, scope)
+  claim is_tightest(most_needed(peaks), rule, log, scope)
+
+  prove every capacity: Weight {
+    every pool: Text {
+      if capacity >= most_needed(peaks) {
+        is_always_obeyed(rule.with_capacity(capacity), log, members_of(log, scope, pool))
+      }
+    }
+  } by {
+    members = members_of(log, scope, pool)
+    prove has_peak(pool, peaks, log, scope)
+    if not admits_any(log, members) { idle_pools_obey(rule.with_capacity(capacity), log, members) }
   }
 }
