@@ -38,6 +38,38 @@ pub type TooHeavy = tallies.TooHeavy
 // decision by its position in the log. `coverage` says whether the log has the limiter's whole
 // history, since a refusal near the edge of an excerpt may have a reason that it doesn't show.
 pub fn audit(log: [Decision], limits: [Limit], coverage: Coverage) -> Report fails TooHeavy {
+  claim if fails {
+    any limit in limits { audits.is_too_heavy_for(limit, log, coverage) }
+  }
+
+  claim if succeeds { result.findings.map(finding => finding.limit) == limits }
+
+  // Each violation lists admissions that weigh more than its limit allows, and that could break it.
+  // If it's definite, they break it wherever their times fall.
+  claim if succeeds {
+    every finding in result.findings { audits.accuses_rightly(finding, log) }
+  }
+
+  // A pool that has no violation obeyed the promised rule, wherever the times fall.
+  claim if succeeds {
+    every finding in result.findings { audits.misses_nothing(finding, log) }
+  }
+
+  // Every pool obeyed the tightest rule wherever the times fall, and no tighter one would do. The
+  // peaks are as for `heaviest_windows`.
+  claim if succeeds {
+    every finding in result.findings { audits.measures_rightly(finding, log) }
+  }
+
+  // A refusal is only called needless if every pool that it draws on, under every limit, had room
+  // for it wherever the times fall, and whatever an excerpt left out.
+  claim if succeeds {
+    every at in result.needless_refusals {
+      meaning.is_refusal(log, at)
+        and every limit in limits { audits.had_room_under(limit, log, at, coverage) }
+    }
+  }
+
   audits.audit(log, limits, coverage)
 }
 
@@ -47,6 +79,9 @@ pub fn heaviest_windows(log: [Decision], scope: Scope, length: Duration) -> List
     fails TooHeavy {
   require length > 0s
   claim if fails { meaning.is_too_heavy(log, scope, 0) }
+
+  // Each pool that admitted anything has one peak. Wherever the times fall, its fullest window held
+  // from `certain.needed` through `possible.needed`, and some times make it the latter.
   claim if succeeds {
     peaks.are_peaks(result, Rule.per_window(0, length), log, scope)
   }
@@ -60,6 +95,9 @@ pub fn burst_allowances(log: [Decision], scope: Scope, rates: [Rate]) -> List<Al
     fails TooHeavy {
   claim if fails { meaning.is_too_heavy(log, scope, 0) }
   claim if succeeds { result.map(allowance => allowance.rate) == rates }
+
+  // A burst of less than `at_least` was broken wherever the times fall, and `at_most` is the
+  // smallest that every pool is sure to have obeyed.
   claim if succeeds {
     every allowance in result { peaks.is_allowance(allowance, log, scope) }
   }

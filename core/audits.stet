@@ -1,11 +1,13 @@
 // Judges a log against all of its limits.
 import ./decisions { Decision }
 import ./meaning {
-  draws_on, is_always_obeyed, is_refusal, pool_members, roomier_is_obeyed, surely_had_room,
+  draws_on, is_always_obeyed, is_refusal, is_tightest, is_too_heavy, members_of, surely_had_room,
 }
-import ./peaks { Peak, sort_heaviest_first }
-import ./refusals { Coverage }
-import ./rules { Rule, Weight }
+import ./peaks {
+  Peak, are_peaks, are_some_peaks, first_is_tightest, has_peak, most_needed, sort_heaviest_first,
+}
+import ./refusals { Coverage, stand_in_weight }
+import ./rules { Rule }
 import ./scopes { KeyIndex, Scope, are_pools, sort_uniquely }
 import ./tallies { TooHeavy }
 import ./verdicts { excuses_pool, judge_pool }
@@ -38,22 +40,23 @@ pub data Report {
 }
 
 pub fn audit(log: [Decision], limits: [Limit], coverage: Coverage) -> Report fails TooHeavy {
-  claim if succeeds { result.findings.map(finding => finding.limit) == limits }
+  claim if fails {
+    any limit in limits { is_too_heavy_for(limit, log, coverage) }
+  }
 
-  // Each violation lists admissions that weigh more than its limit allows, and that could break it.
-  // If it's definite, they break it wherever their times fall.
+  claim if succeeds { result.findings.map(finding => finding.limit) == limits }
   claim if succeeds {
     every finding in result.findings { accuses_rightly(finding, log) }
   }
 
-  // Wherever the times fall, each pool obeyed the tightest rule, and one with no violation obeyed
-  // the promised rule.
   claim if succeeds {
     every finding in result.findings { misses_nothing(finding, log) }
   }
 
-  // A refusal is only called needless if every pool that it draws on, under every limit, had room
-  // for it wherever the times fall, and whatever an excerpt left out.
+  claim if succeeds {
+    every finding in result.findings { measures_rightly(finding, log) }
+  }
+
   claim if succeeds {
     every at in result.needless_refusals {
       is_refusal(log, at) and every limit in limits { had_room_under(limit, log, at, coverage) }
@@ -68,6 +71,7 @@ pub fn audit(log: [Decision], limits: [Limit], coverage: Coverage) -> Report fai
         and accuses_rightly(finding, log)
         and excuses_enough(finding, log, coverage)
         and misses_nothing(finding, log)
+        and measures_rightly(finding, log)
     }
 
     pools = index.pools(limit.scope)
@@ -104,37 +108,42 @@ fn needless_refusals(log: [Decision], findings: [Finding]) -> List<Size> {
 fn judge(log: [Decision], limit: Limit, pools: Map<Text, List<Size>>, coverage: Coverage) -> Finding
     fails TooHeavy {
   proved require are_pools(pools, log, limit.scope)
+  claim if fails { is_too_heavy_for(limit, log, coverage) }
   claim if succeeds { result.limit == limit and accuses_rightly(result, log) }
+  claim if succeeds { measures_rightly(result, log) }
   claim if succeeds {
     excuses_enough(result, log, coverage) and misses_nothing(result, log)
   }
 
   var violations = List<Violation>(), peaks = List<Peak>(), justifiable = List<Size>()
-  var needed: Weight = 0
   for pool, members in pools {
     invariant every violation in violations { is_true_of(violation, limit, log) }
+    invariant are_some_peaks(peaks, limit.rule, log, limit.scope)
+      and every peak in peaks { not _rest.has(peak.pool) }
+    invariant every name, _ in pools { _rest.has(name) or has_peak(name, peaks, log, limit.scope) }
     invariant every name, positions in pools {
-      if not _rest.has(name) {
-        excuses_pool(justifiable, limit.rule, log, positions, coverage)
-          and (is_accused(name, violations) or is_always_obeyed(limit.rule, log, positions))
-          and is_always_obeyed(limit.rule.with_capacity(needed), log, positions)
-      }
+      _rest.has(name) or excuses_pool(justifiable, limit.rule, log, positions, coverage)
+    }
+
+    invariant every name, positions in pools {
+      _rest.has(name)
+        or is_accused(name, violations)
+        or is_always_obeyed(limit.rule, log, positions)
     }
 
     verdict = judge_pool(log, pool, members, limit.rule, coverage)
-    most = max(needed, verdict.needed())
-    proof roomier_is_obeyed(limit.rule, verdict.needed(), most, log, members)
-    needed = most
     violations.append(verdict.violations)
     justifiable.append(verdict.justifiable_refusals)
     if verdict.peak is some(peak) { peaks.push(peak) }
   }
 
   violations.sort_by(violation => (violation.period.from, violation.pool[..]))
+  prove every pool: Text { has_peak(pool, peaks, log, limit.scope) }
   sort_heaviest_first(edit peaks)
+  prove are_peaks(peaks, limit.rule, log, limit.scope)
+  proof first_is_tightest(peaks, limit.rule, log, limit.scope)
   sort_uniquely(edit justifiable)
-  tightest = limit.rule.with_capacity(needed)
-  prove every pool: Text { accounts_for(pool, limit, violations, tightest, log) }
+  tightest = limit.rule.with_capacity(most_needed(peaks))
   Finding { limit, violations, peaks, tightest, justifiable_refusals: justifiable }
 }
 
@@ -149,31 +158,31 @@ fn positions_where(size: Size, is_wanted: pure fn(Size) -> Bool) -> List<Size> {
   positions
 }
 
-spec fn accuses_rightly(finding: Finding, log: [Decision]) -> Bool {
+pub spec fn accuses_rightly(finding: Finding, log: [Decision]) -> Bool {
   every violation in finding.violations { is_true_of(violation, finding.limit, log) }
 }
 
 spec fn is_true_of(violation: Violation, limit: Limit, log: [Decision]) -> Bool {
-  is_sound(violation, limit.rule, log, pool_members(log, limit.scope, violation.pool, log.size))
+  is_sound(violation, limit.rule, log, members_of(log, limit.scope, violation.pool))
 }
 
-spec fn misses_nothing(finding: Finding, log: [Decision]) -> Bool {
-  finding.tightest == finding.limit.rule.with_capacity(finding.tightest.capacity())
-    and every pool: Text {
-      accounts_for(pool, finding.limit, finding.violations, finding.tightest, log)
-    }
+// Each pool that has no violation obeyed the promised rule, wherever the times fall.
+pub spec fn misses_nothing(finding: Finding, log: [Decision]) -> Bool {
+  every pool: Text {
+    is_accused(pool, finding.violations)
+      or is_always_obeyed(finding.limit.rule, log, members_of(log, finding.limit.scope, pool))
+  }
 }
 
-spec fn accounts_for(
-  pool: Str,
-  limit: Limit,
-  violations: [Violation],
-  tightest: Rule,
-  log: [Decision],
-) -> Bool {
-  members = pool_members(log, limit.scope, pool, log.size)
-  is_always_obeyed(tightest, log, members)
-    and (is_accused(pool, violations) or is_always_obeyed(limit.rule, log, members))
+pub spec fn measures_rightly(finding: Finding, log: [Decision]) -> Bool {
+  Limit { scope, rule, .. } = finding.limit
+  finding.tightest == rule.with_capacity(finding.tightest.capacity())
+    and is_tightest(finding.tightest.capacity(), rule, log, scope)
+    and are_peaks(finding.peaks, rule, log, scope)
+}
+
+pub spec fn is_too_heavy_for(limit: Limit, log: [Decision], coverage: Coverage) -> Bool {
+  is_too_heavy(log, limit.scope, stand_in_weight(limit.rule, coverage))
 }
 
 spec fn excuses_enough(finding: Finding, log: [Decision], coverage: Coverage) -> Bool {
@@ -184,10 +193,10 @@ spec fn excuses_enough(finding: Finding, log: [Decision], coverage: Coverage) ->
   }
 }
 
-spec fn had_room_under(limit: Limit, log: [Decision], at: Int, coverage: Coverage) -> Bool {
+pub spec fn had_room_under(limit: Limit, log: [Decision], at: Int, coverage: Coverage) -> Bool {
   0 <= at < log.size and every pool: Text {
     if draws_on(log[at], limit.scope, pool) {
-      surely_had_room(limit.rule, log, pool_members(log, limit.scope, pool, log.size), at, coverage)
+      surely_had_room(limit.rule, log, members_of(log, limit.scope, pool), at, coverage)
     }
   }
 }

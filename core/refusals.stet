@@ -3,10 +3,10 @@ import ./decisions { Decision }
 import ./gauges { Gauge, room_lasts }
 import ./maxima { Maxima }
 import ./meaning {
-  Unlogged, admitted_weight, could_be_left_out, had_room, had_room_in_excerpt, is_during,
-  is_placement, permits, surely_had_room, unlogged_weight,
+  Unlogged, admitted_weight, are_members, is_refusal, could_be_left_out, had_room,
+  had_room_in_excerpt, is_during, is_placement, permits, surely_had_room, unlogged_weight,
 }
-import ./readings { Charge, overlapping_weight }
+import ./readings { Charge, overlapping_weight, total_weight }
 import ./rules { Rule, Weight }
 import ./spans { Span }
 import ./tallies { TooHeavy }
@@ -28,6 +28,15 @@ pub fn justifiable_refusals(
   coverage: Coverage,
 ) -> List<Size> fails TooHeavy {
   proved require charges_cover(charges, log, members)
+  proved require are_members(members, log)
+  claim if fails {
+    total_weight(charges) + stand_in_weight(rule, coverage) > Int.max_value()
+  }
+
+  claim if succeeds {
+    every at in result { members.has(at) and is_refusal(log, at) }
+  }
+
   claim if succeeds {
     every at in members {
       if at < log.size and log[at].outcome is :refused {
@@ -78,6 +87,10 @@ fn unrecorded(rule: Rule, coverage: Coverage) -> List<Charge> {
   ]
 }
 
+pub spec fn stand_in_weight(rule: Rule, coverage: Coverage) -> Int {
+  if coverage is :complete { 0 } else { 2 * rule.capacity() }
+}
+
 // A gauge, with the capacity that's in use at the start of each of its charges.
 type Usage { gauge: Gauge, at_starts: Maxima }
   claim @at_starts.size == @gauge.starts.times.size and every i, start in @gauge.starts.times {
@@ -85,6 +98,7 @@ type Usage { gauge: Gauge, at_starts: Maxima }
   }
 
 fn Usage.new(rule: Rule, charges: [Charge]) -> Usage fails TooHeavy {
+  claim if fails { total_weight(charges) > Int.max_value() }
   claim if succeeds { result.gauge.rule == rule and result.gauge.measures(charges) }
 
   gauge = Gauge(rule, charges)

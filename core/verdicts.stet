@@ -1,17 +1,14 @@
 // Judges one pool against its rule.
 import ./decisions { Decision }
-import ./meaning { are_members, is_always_obeyed, is_refusal, surely_had_room }
+import ./meaning { are_members, is_always_obeyed, is_refusal, listed_weight, surely_had_room }
 import ./peaks { Peak, find_peak, measures_pool }
-import ./refusals { Coverage, justifiable_refusals }
-import ./rules { Rule, Weight }
+import ./refusals { Coverage, justifiable_refusals, stand_in_weight }
+import ./rules { Rule }
 import ./tallies { TooHeavy }
 import ./traffic { Traffic, obeys_its_bound }
 import ./violations { Violation, find_violations, is_accused, is_sound }
 
 pub data Verdict { violations: List<Violation>, peak: Peak?, justifiable_refusals: List<Size> }
-
-// The least capacity that the pool obeyed wherever the times fall.
-pub fn Verdict.needed(self) -> Weight { @peak?.possible.needed else 0 }
 
 pub fn judge_pool(
   log: [Decision],
@@ -21,6 +18,14 @@ pub fn judge_pool(
   coverage: Coverage,
 ) -> Verdict fails TooHeavy {
   proved require are_members(members, log)
+  claim if fails {
+    listed_weight(log, members) + stand_in_weight(rule, coverage) > Int.max_value()
+  }
+
+  claim if succeeds {
+    every at in result.justifiable_refusals { is_refusal(log, at) }
+  }
+
   claim if succeeds {
     every violation in result.violations {
       violation.pool == pool and is_sound(violation, rule, log, members)
@@ -29,10 +34,6 @@ pub fn judge_pool(
 
   claim if succeeds {
     is_accused(pool, result.violations) or is_always_obeyed(rule, log, members)
-  }
-
-  claim if succeeds {
-    is_always_obeyed(rule.with_capacity(result.needed()), log, members)
   }
 
   claim if succeeds { measures_pool(result.peak, pool, rule, log, members) }
@@ -49,12 +50,6 @@ pub fn judge_pool(
   }
 
   spec possible = searches[searches.size - 1].readings
-  prove is_always_obeyed(rule.with_capacity(verdict.needed()), log, members) by {
-    if verdict.peak is none {
-      obeys_its_bound(possible, rule, traffic.charges, log, members, 0)
-    }
-  }
-
   prove is_accused(pool, verdict.violations) or is_always_obeyed(rule, log, members) by {
     if verdict.violations.is_empty() {
       obeys_its_bound(possible, rule, traffic.charges, log, members, rule.capacity())
