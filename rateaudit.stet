@@ -3,6 +3,7 @@
 // times are uncertain.
 
 pub module
+must not panic
 
 import ./core/audits
 import ./core/decisions

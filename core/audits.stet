@@ -72,6 +72,7 @@ pub fn audit(log: [Decision], limits: [Limit], coverage: Coverage) -> Report fai
         and excuses_enough(finding, log, coverage)
         and misses_nothing(finding, log)
         and measures_rightly(finding, log)
+        and are_refusals(finding.justifiable_refusals, log)
     }
 
     pools = index.pools(limit.scope)
@@ -89,6 +90,7 @@ pub fn audit(log: [Decision], limits: [Limit], coverage: Coverage) -> Report fai
 }
 
 fn needless_refusals(log: [Decision], findings: [Finding]) -> List<Size> {
+  proved require every finding in findings { are_refusals(finding.justifiable_refusals, log) }
   claim every at in result {
     is_refusal(log, at) and every finding in findings { not finding.justifiable_refusals.has(at) }
   }
@@ -111,12 +113,14 @@ fn judge(log: [Decision], limit: Limit, pools: Map<Text, List<Size>>, coverage: 
   claim if fails { is_too_heavy_for(limit, log, coverage) }
   claim if succeeds { result.limit == limit and accuses_rightly(result, log) }
   claim if succeeds { measures_rightly(result, log) }
+  claim if succeeds { are_refusals(result.justifiable_refusals, log) }
   claim if succeeds {
     excuses_enough(result, log, coverage) and misses_nothing(result, log)
   }
 
   var violations = List<Violation>(), peaks = List<Peak>(), justifiable = List<Size>()
   for pool, members in pools {
+    invariant are_refusals(justifiable, log)
     invariant every violation in violations { is_true_of(violation, limit, log) }
     invariant are_some_peaks(peaks, limit.rule, log, limit.scope)
       and every peak in peaks { not _rest.has(peak.pool) }
@@ -199,6 +203,10 @@ pub spec fn had_room_under(limit: Limit, log: [Decision], at: Int, coverage: Cov
       surely_had_room(limit.rule, log, members_of(log, limit.scope, pool), at, coverage)
     }
   }
+}
+
+spec fn are_refusals(positions: [Size], log: [Decision]) -> Bool {
+  every at in positions { is_refusal(log, at) }
 }
 
 spec fn are_marked(positions: [Size], marks: [Bool]) -> Bool {

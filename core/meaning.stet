@@ -49,14 +49,15 @@ pub spec fn is_in_branch(key: [u8], top: [u8]) -> Bool {
   top.is_prefix_of(key) and (key.size == top.size or key[top.size] == '/')
 }
 
-// The positions of the decisions that draw on a pool, among the first `count`.
+// The positions of the decisions that draw on a pool, among the first `count`. A proof's lists
+// have no limit, so this states the one that a real log has.
 pub spec fn pool_members(log: [Decision], scope: Scope, pool: Str, count: Int) -> List<Size> {
   decreases count
   claim every at in result {
     at < count and at < log.size and draws_on(log[at], scope, pool)
   }
 
-  claim every at in 0..min(count, log.size) {
+  claim every at in 0..min(count, min(log.size, Size.max_items())) {
     if draws_on(log[at], scope, pool) { result.has(at) }
   }
 
@@ -64,7 +65,7 @@ pub spec fn pool_members(log: [Decision], scope: Scope, pool: Str, count: Int) -
 
   if count <= 0 { return [] }
   earlier = pool_members(log, scope, pool, count - 1)
-  if count <= log.size and draws_on(log[count - 1], scope, pool) {
+  if count <= min(log.size, Size.max_items()) and draws_on(log[count - 1], scope, pool) {
     earlier + [count - 1]
   } else {
     earlier

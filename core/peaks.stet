@@ -332,7 +332,7 @@ proof fn brackets_the_need(peak: Peak, rule: Rule, log: [Decision], members: [Si
 }
 
 pub proof fn first_is_tightest(peaks: [Peak], rule: Rule, log: [Decision], scope: Scope) {
-  require are_peaks(peaks, rule, log, scope)
+  require peaks.size <= Size.max_items(), are_peaks(peaks, rule, log, scope)
   claim is_tightest(most_needed(peaks), rule, log, scope)
 
   prove every capacity: Weight {
