@@ -55,8 +55,6 @@ proof fn window_weight(
   claim ends.before(to.micros() + 1) - starts.totals[too_early]
     == inside_weight(charges, starts.times[too_early].micros(), to.micros())
 
-  prove too_early < starts.times.size and starts.times[too_early] <= to
-
   from = starts.times[too_early].micros()
   earliest = (to - (per - 1us)).micros()
   prove ends.before(to.micros() + 1) - starts.before(earliest)
@@ -66,7 +64,6 @@ proof fn window_weight(
   }
 
   prove inside_weight(narrow, earliest, to.micros()) == inside_weight(narrow, from, to.micros())
-  prove inside_weight(narrow, from, to.micros()) == inside_weight(charges, from, to.micros())
 }
 
 // For each charge, a reading of it alone. A request can't be split, so the rule needs room for all
@@ -85,20 +82,15 @@ pub fn sustained(rule: Rule, charges: [Charge]) -> List<Reading> {
   claim every reading in result { counts_inside(reading, rule, charges) }
 
   var by_end = List.filled_by(charges.size, at => at)
-  spec unsorted = by_end
   by_end.sort_by_int(at => charges[at].time.to.micros())
-  prove every at in 0..charges.size { unsorted[at] == at and by_end.has(at) }
 
   var tree = StartTree(rule.rate(), charges), readings = List<Reading>()
   for done, at in by_end {
-    invariant tree.charges == charges
     invariant every i in 0..charges.size { tree.is_added[i] == by_end[..done].has(i) }
-    invariant every reading in readings { counts_inside(reading, rule, charges) }
 
     worst = tree.add(at, charges[at])
     to = charges[at].time.to
     if by_end.get(done + 1) is some(next) and charges[next].time.to == to { continue }
-    prove every i in 0..charges.size { tree.is_added[i] == (charges[i].time.to <= to) }
     proof added_by_then(charges, tree.is_added, worst.from.micros(), to.micros())
     readings.push(Reading(rule, Span { from: worst.from, to }, worst.weight))
   }

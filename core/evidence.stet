@@ -58,7 +58,6 @@ pub proof fn shows_its_need(
   to = burst.span.to.micros()
   gathered =
     log.map(decision => min(max(from, decision.time.from.micros()), decision.time.to.micros()))
-  prove is_placement(log, gathered)
   prove admitted_weight(log, listed, gathered, from, to) == burst.weight
   prove every capacity: Weight {
     if capacity < burst.needed {
@@ -111,7 +110,6 @@ proof fn fewer_weigh_less(
     <= admitted_weight(log, members, times, from, to)
 
   if listed.size > 0 {
-    prove members.has(listed[listed.size - 1])
     last = members.size - 1
     kept = if listed[listed.size - 1] == members[last] { listed.size - 1 } else { listed.size }
     fewer_weigh_less(log, listed[..kept], members[..last], times, from, to)

@@ -80,15 +80,9 @@ fn worst_burst(
   }
 
   var worst: (Basis, Reading)? = none
-  for done, search in searches {
+  for search in searches {
     invariant if worst is some((basis, best)) {
       is_wanted(basis) and any each in searches { each.basis == basis and each.readings.has(best) }
-    }
-
-    invariant every each in searches[..done] {
-      if is_wanted(each.basis) {
-        need_at_most(each.readings, if worst is some((_, best)) { best.needed } else { -1 })
-      }
     }
 
     if not is_wanted(search.basis) { continue }
@@ -148,7 +142,6 @@ fn heaviest_window(pool: Str, traffic: Traffic, length: Duration) -> Peak? fails
 
   var peak = try measure(pool, traffic, Rule.per_window(0, length))
   while peak.certain.needed < peak.possible.needed {
-    invariant measures_pool(peak, pool, Rule.per_window(0, length), traffic.log, traffic.members)
     decreases Int.max_value() - peak.certain.needed
 
     next = try measure(pool, traffic, Rule.per_window(peak.certain.needed, length))
@@ -343,7 +336,6 @@ pub proof fn first_is_tightest(peaks: [Peak], rule: Rule, log: [Decision], scope
     }
   } by {
     members = members_of(log, scope, pool)
-    prove has_peak(pool, peaks, log, scope)
     if not admits_any(log, members) { idle_pools_obey(rule.with_capacity(capacity), log, members) }
   }
 }

@@ -50,7 +50,6 @@ pub fn justifiable_refusals(
 
   all_charges = charges + unrecorded(rule, coverage)
   usage = Usage(rule, all_charges)
-  prove if coverage is :during(recorded) { adds_stand_ins(all_charges, charges, rule, recorded) }
   var justifiable = List<Size>()
   for done, at in refusals {
     invariant every each in refusals[..done] {
@@ -215,8 +214,6 @@ proof fn fits_in_excerpt(
   } by {
     now = times[at]
     if from <= eve {
-      earlier =
-        admitted_weight(log, members, times, from, eve) + unlogged_weight(unlogged, from, eve)
       since = admitted_weight(log, members, times, eve + 1, now)
       prove unlogged_weight(unlogged, from, now) == unlogged_weight(unlogged, from, eve)
       prove admitted_weight(log, members, times, from, now)
@@ -224,9 +221,6 @@ proof fn fits_in_excerpt(
       prove since <= admitted_weight(log, members, times, eve, now)
       prove permits(rule, overlapping_weight(all, eve, now) + room, now - eve)
       prove permits(rule, rule.capacity() + since + log[at].weight, now - eve)
-      prove permits(rule, earlier, eve - from)
-    } else {
-      prove unlogged_weight(unlogged, from, now) == 0
     }
   }
 }

@@ -39,7 +39,6 @@ pub fn StartTree.new(rate: Rate, charges: [Charge]) -> StartTree {
 
   var leaves = 1
   while leaves < charges.size {
-    invariant is_power_of_two(leaves)
     decreases charges.size - leaves
 
     leaves *= 2
@@ -61,7 +60,6 @@ pub fn StartTree.add(edit self, leaf: Size, charge: Charge) -> Stretch {
   claim any i, each in @charges { @is_added[i] and each.time.from == result.from }
 
   spec leaves = @nodes.size / 2
-  spec was_added = @is_added
   @is_added = proof_only(@is_added.with_item_at(leaf, true))
   var node = @nodes.size / 2 + leaf
   var stretch = Stretch { total: charge.weight, from: charge.time.from, weight: charge.weight }
@@ -76,23 +74,10 @@ pub fn StartTree.add(edit self, leaf: Size, charge: Charge) -> Stretch {
         end_leaf(other, leaves),
       )
   } by {
-    if not is_under(node, other) {
-      leaves_are_under(other, leaves, leaf)
-      adding_elsewhere(
-        @nodes[other],
-        @rate,
-        @charges,
-        was_added,
-        first_leaf(other, leaves),
-        end_leaf(other, leaves),
-        leaf,
-      )
-    }
+    if not is_under(node, other) { leaves_are_under(other, leaves, leaf) }
   }
 
-  proof one_leaf(stretch, @rate, @charges, @is_added, leaf)
   while node > 1 {
-    invariant 1 <= node < @nodes.size and @nodes.size == 2 * leaves
     invariant describes(
       stretch,
       @rate,
@@ -122,7 +107,6 @@ pub fn StartTree.add(edit self, leaf: Size, charge: Charge) -> Stretch {
     spec high = end_leaf(left + 1, leaves)
     proof leaves_adjoin(left, leaves)
     proof has_leaves(left, leaves)
-    proof has_leaves(left + 1, leaves)
     prove node ^ 1 == if node % 2 == 0 { node + 1 } else { node - 1 } by bits
     prove not is_under(node, node ^ 1)
     proof halves_join(@nodes[left], @nodes[left + 1], @rate, @charges, @is_added, low, middle, high)

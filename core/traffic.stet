@@ -72,8 +72,6 @@ pub fn Traffic.new(decisions: [Decision], members: [Size]) -> Traffic {
         }
       }
     } by {
-      prove admitted_weight(decisions, members, times, from, to)
-        == admitted_weight(decisions, positions, times, from, to)
       placed_within(charges, decisions, positions, times, from, to)
     }
   }

@@ -47,10 +47,6 @@ pub fn find_violations(
 
   var violations = List<Violation>()
   for done, search in searches {
-    invariant every violation in violations {
-      violation.pool == pool and is_sound(violation, rule, traffic.log, traffic.members)
-    }
-
     invariant done == searches.size or are_in_turn(violations)
 
     certainty = certainty_of(search.basis)
@@ -73,7 +69,6 @@ pub fn find_violations(
       violations.push(violation_in(episode, pool, rule, traffic, search.basis))
     }
 
-    prove if certainty is :definite { are_apart(violations) }
     violations.sort_by_int(violation => violation.period.from.micros())
   }
 
@@ -162,22 +157,8 @@ fn episodes(take readings: List<Reading>, certainty: Certainty, traffic: Traffic
   readings.sort_by_int(reading => reading.span.from.micros())
   var found = List<Episode>()
   for done, reading in readings {
-    invariant every j in 0..found.size {
-      every i in 0..j { found[i].period.to < found[j].period.from }
-    }
-
     invariant every episode in found {
       readings[..done].has(episode.worst) and is_during(episode.worst.span, episode.period)
-    }
-
-    invariant if certainty is :definite {
-      every span: Span {
-        every episode in found {
-          if could_be_during(episode.period, span) {
-            any each in readings { could_be_during(each.span, span) }
-          }
-        }
-      }
     }
 
     to = match certainty {
@@ -223,13 +204,5 @@ pub spec fn is_accused(pool: Str, violations: [Violation]) -> Bool {
 spec fn are_in_turn(violations: [Violation]) -> Bool {
   every j in 0..violations.size {
     every i in 0..j { violations[i].period.to < violations[j].period.from }
-  }
-}
-
-spec fn are_apart(violations: [Violation]) -> Bool {
-  every i in 0..violations.size {
-    every j in 0..violations.size {
-      i == j or not could_be_during(violations[i].period, violations[j].period)
-    }
   }
 }

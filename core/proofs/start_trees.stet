@@ -71,20 +71,6 @@ proof fn beyond_the_charges(charges: [Charge], is_added: [Bool], high: Int, from
     == added_weight(charges, is_added, 0, charges.size, from)
 }
 
-proof fn weight_splits(
-  charges: [Charge],
-  is_added: [Bool],
-  low: Int,
-  middle: Int,
-  high: Int,
-  from: Int,
-) {
-  require low <= middle <= high
-  claim added_weight(charges, is_added, low, high, from)
-    == added_weight(charges, is_added, low, middle, from)
-      + added_weight(charges, is_added, middle, high, from)
-}
-
 // What a range weighs from a start that's before all of its charges, after all, or anywhere.
 proof fn weight_from(charges: [Charge], is_added: [Bool], low: Int, high: Int, from: Int) {
   decreases high - low
@@ -115,46 +101,6 @@ proof fn weight_fits(charges: [Charge], is_added: [Bool], low: Int, high: Int) {
   if high > 0 { weight_fits(charges, is_added, low, high - 1) }
 }
 
-proof fn same_weight(
-  charges: [Charge],
-  is_added: [Bool],
-  low: Int,
-  high: Int,
-  leaf: Int,
-  from: Int,
-) {
-  require 0 <= leaf < is_added.size, not low <= leaf < high
-  claim added_weight(charges, is_added.with_item_at(leaf, true), low, high, from)
-    == added_weight(charges, is_added, low, high, from)
-}
-
-proof fn adding_elsewhere(
-  stretch: Stretch?,
-  rate: Rate,
-  charges: [Charge],
-  is_added: [Bool],
-  low: Int,
-  high: Int,
-  leaf: Int,
-) {
-  require 0 <= leaf < is_added.size, not low <= leaf < high
-  require describes(stretch, rate, charges, is_added, low, high)
-  claim describes(stretch, rate, charges, is_added.with_item_at(leaf, true), low, high)
-
-  prove every from: Int {
-    added_weight(charges, is_added.with_item_at(leaf, true), low, high, from)
-      == added_weight(charges, is_added, low, high, from)
-  } by {
-    same_weight(charges, is_added, low, high, leaf, from)
-  }
-}
-
-proof fn one_leaf(stretch: Stretch, rate: Rate, charges: [Charge], is_added: [Bool], leaf: Int) {
-  require is_there(charges, is_added, leaf), stretch.from == charges[leaf].time.from
-  require stretch.total == charges[leaf].weight, stretch.weight == stretch.total
-  claim describes(stretch, rate, charges, is_added, leaf, leaf + 1)
-}
-
 // A node is described by its children's join, or by whichever of them isn't empty.
 proof fn halves_join(
   early: Stretch?,
@@ -183,8 +129,6 @@ proof fn halves_join(
     added_weight(charges, is_added, low, high, from)
       == added_weight(charges, is_added, low, middle, from)
         + added_weight(charges, is_added, middle, high, from)
-  } by {
-    weight_splits(charges, is_added, low, middle, high, from)
   }
 
   prove every from: Int {
@@ -192,7 +136,6 @@ proof fn halves_join(
       and (if late is none { added_weight(charges, is_added, middle, high, from) == 0 })
   } by {
     weight_from(charges, is_added, low, middle, from)
-    weight_from(charges, is_added, middle, high, from)
   }
 
   if early is some(a) and late is some(b) {
@@ -201,21 +144,12 @@ proof fn halves_join(
       if added_weight(charges, is_added, low, middle, from) > 0 or from == a.from.micros() {
         added_weight(charges, is_added, middle, high, from) == b.total and from <= b.from.micros()
       }
-    } by {
-      weight_from(charges, is_added, low, middle, from)
-      weight_from(charges, is_added, middle, high, from)
     }
 
     weight_fits(charges, is_added, low, high)
-    weight_from(charges, is_added, low, middle, a.from.micros())
-    prove a.total + b.total <= Int.max_value() and a.weight <= a.total
     joined = join(rate, a, b)
     prove lead(rate, joined.weight, joined.from.micros())
       == max(lead(rate, a.weight + b.total, a.from.micros()), lead(rate, b.weight, b.from.micros()))
     prove joined.weight == added_weight(charges, is_added, low, high, joined.from.micros())
-    prove every start: Int {
-      later = added_weight(charges, is_added, low, high, start)
-      later == 0 or lead(rate, later, start) <= lead(rate, joined.weight, joined.from.micros())
-    }
   }
 }
