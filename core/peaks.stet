@@ -10,8 +10,8 @@ import ./rules { Rate, Rule, Weight }
 import ./scopes { KeyIndex, Scope }
 import ./tallies { TooHeavy }
 import ./traffic {
-  Basis, Burst, Search, Traffic, are_complete, are_exact, is_burst_of, lists_admissions,
-  obeys_its_bound,
+  Basis, Burst, Search, Traffic, are_complete, are_exact, could_lie_in_span, is_burst_of,
+  lies_in_span, lists_admissions, obeys_its_bound,
 }
 
 // Wherever the times fall, the capacity that this pool needed is from `certain.needed` through
@@ -265,6 +265,8 @@ pub spec fn is_peak_of(peak: Peak, rule: Rule, log: [Decision], members: [Size])
   opaque
   lists_admissions(peak.certain, log, members)
     and lists_admissions(peak.possible, log, members)
+    and lies_in_span(peak.certain, log)
+    and could_lie_in_span(peak.possible, log)
     and must_need(peak.certain, rule, log)
     and could_need(peak.possible, rule, log)
     and every capacity: Weight {

@@ -243,6 +243,14 @@ pub spec fn lists_admissions(burst: Burst, log: [Decision], members: [Size]) -> 
     and listed_weight(log, burst.admissions) == burst.weight
 }
 
+pub spec fn lies_in_span(burst: Burst, log: [Decision]) -> Bool {
+  every at in burst.admissions { at < log.size and is_during(log[at].time, burst.span) }
+}
+
+pub spec fn could_lie_in_span(burst: Burst, log: [Decision]) -> Bool {
+  every at in burst.admissions { at < log.size and could_be_during(log[at].time, burst.span) }
+}
+
 pub spec fn is_burst_of(
   burst: Burst,
   basis: Basis,
@@ -252,10 +260,9 @@ pub spec fn is_burst_of(
 ) -> Bool {
   lists_admissions(burst, log, members)
     and (if basis is :overlapping {
-      is_one_period(burst.span, rule)
-        and every at in burst.admissions { could_be_during(log[at].time, burst.span) }
+      is_one_period(burst.span, rule) and could_lie_in_span(burst, log)
     } else {
-      every at in burst.admissions { is_during(log[at].time, burst.span) }
+      lies_in_span(burst, log)
     })
     and if basis is :alone {
       burst.admissions.size == 1 and burst.needed == burst.weight

@@ -4,11 +4,14 @@
 // quadratic space, so readings that run together make one violation, which lists the worst.
 import ./decisions { Decision }
 import ./evidence { shows_its_need }
-import ./meaning { always_break, could_break, could_be_during, is_during }
+import ./meaning { always_break, could_be_during, could_break, is_during }
 import ./readings { Reading, need_at_most }
 import ./rules { Rule, Weight }
 import ./spans { Span }
-import ./traffic { Basis, Burst, Search, Traffic, are_exact, counts, lists_admissions }
+import ./traffic {
+  Basis, Burst, Search, Traffic, are_exact, could_lie_in_span, counts, lies_in_span,
+  lists_admissions,
+}
 
 pub type Certainty =
   // The limit was broken wherever the times fall.
@@ -192,8 +195,11 @@ pub spec fn is_sound(violation: Violation, rule: Rule, log: [Decision], members:
     and is_during(burst.span, violation.period)
     and violation.allowed == allowance_for(rule, burst)
     and burst.weight > violation.allowed
+    and could_lie_in_span(burst, log)
     and could_break(rule, log, burst.admissions)
-    and if violation.certainty is :definite { always_break(rule, log, burst.admissions) }
+    and if violation.certainty is :definite {
+      lies_in_span(burst, log) and always_break(rule, log, burst.admissions)
+    }
 }
 
 pub spec fn is_accused(pool: Str, violations: [Violation]) -> Bool {
