@@ -27,6 +27,7 @@ pub fn single_windows(rate: Rate, charges: [Charge]) -> List<Reading> fails TooH
   })
 }
 
+// What has ended by `to`, less what started too early, is what lies inside the window.
 proof fn window_weight(
   charges: [Charge],
   narrow: [Charge],

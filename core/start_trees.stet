@@ -23,14 +23,7 @@ pub type StartTree {
     and is_power_of_two(@nodes.size / 2)
     and @charges.size <= @nodes.size / 2
   claim every node in 2..@nodes.size {
-    describes(
-      @nodes[node],
-      @rate,
-      @charges,
-      @is_added,
-      first_leaf(node, @nodes.size / 2),
-      end_leaf(node, @nodes.size / 2),
-    )
+    describes_node(@nodes[node], node, @nodes.size / 2, @rate, @charges, @is_added)
   }
 
 pub fn StartTree.new(rate: Rate, charges: [Charge]) -> StartTree {
@@ -63,39 +56,20 @@ pub fn StartTree.add(edit self, leaf: Size, charge: Charge) -> Stretch {
   @is_added = proof_only(@is_added.with_item_at(leaf, true))
   var node = @nodes.size / 2 + leaf
   var stretch = Stretch { total: charge.weight, from: charge.time.from, weight: charge.weight }
+
+  // Only the nodes above the leaf are out of date.
   prove every other in 2..2 * leaves {
     is_under(node, other)
-      or describes(
-        @nodes[other],
-        @rate,
-        @charges,
-        @is_added,
-        first_leaf(other, leaves),
-        end_leaf(other, leaves),
-      )
+      or describes_node(@nodes[other], other, leaves, @rate, @charges, @is_added)
   } by {
     if not is_under(node, other) { leaves_are_under(other, leaves, leaf) }
   }
 
   while node > 1 {
-    invariant describes(
-      stretch,
-      @rate,
-      @charges,
-      @is_added,
-      first_leaf(node, leaves),
-      end_leaf(node, leaves),
-    )
+    invariant describes_node(stretch, node, leaves, @rate, @charges, @is_added)
     invariant every other in 2..2 * leaves {
       is_under(node, other)
-        or describes(
-          @nodes[other],
-          @rate,
-          @charges,
-          @is_added,
-          first_leaf(other, leaves),
-          end_leaf(other, leaves),
-        )
+        or describes_node(@nodes[other], other, leaves, @rate, @charges, @is_added)
     }
 
     decreases node
@@ -190,6 +164,17 @@ spec fn describes(
       later = added_weight(charges, is_added, low, high, start)
       later == 0 or lead(rate, later, start) <= lead(rate, weight, from.micros())
     }
+}
+
+spec fn describes_node(
+  stretch: Stretch?,
+  node: Int,
+  leaves: Int,
+  rate: Rate,
+  charges: [Charge],
+  is_added: [Bool],
+) -> Bool {
+  describes(stretch, rate, charges, is_added, first_leaf(node, leaves), end_leaf(node, leaves))
 }
 
 // How far this weight from this start is ahead of the rate, give or take a constant.
