@@ -147,6 +147,20 @@ fn judge(log: [Decision], limit: Limit, pools: Map<Text, List<Size>>, coverage: 
   prove are_peaks(peaks, limit.rule, log, limit.scope)
   proof first_is_tightest(peaks, limit.rule, log, limit.scope)
   sort_uniquely(edit justifiable)
+
+  // Naming each refusal's pools here saves the prover a long search.
+  prove every at in 0..log.size {
+    every pool: Text {
+      if is_refusal(log, at) and not justifiable.has(at) and draws_on(log[at], limit.scope, pool) {
+        surely_had_room(limit.rule, log, members_of(log, limit.scope, pool), at, coverage)
+      }
+    }
+  } by {
+    prove pools.has(pool)
+      and pools[pool] == members_of(log, limit.scope, pool)
+      and pools[pool].has(at)
+  }
+
   tightest = limit.rule.with_capacity(most_needed(peaks))
   Finding { limit, violations, peaks, tightest, justifiable_refusals: justifiable }
 }

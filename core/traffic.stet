@@ -176,7 +176,29 @@ pub fn Traffic.burst(self, basis: Basis, reading: Reading) -> Burst {
     if is_counted { admissions.push(@positions[at]) }
   }
 
+  // Sorting changes neither which admissions are listed nor what they weigh.
+  spec unsorted = admissions
   admissions.sort()
+  prove listed_weight(@log, admissions) == listed_weight(@log, unsorted)
+  prove every each in admissions {
+    @members.has(each)
+      and is_admission(@log, each)
+      and if basis is :overlapping {
+        could_be_during(@log[each].time, span)
+      } else {
+        is_during(@log[each].time, span)
+      }
+  }
+
+  prove are_members(admissions, @log)
+  prove if basis is :inside {
+    listed_weight(@log, unsorted) == inside_weight(@charges, from, to)
+  }
+
+  prove if basis is :overlapping {
+    listed_weight(@log, unsorted) == overlapping_weight(@charges, from, to)
+  }
+
   Burst { span, admissions, weight, needed }
 }
 
