@@ -73,20 +73,29 @@ A **definite** violation holds wherever the times fall, and a **possible** one h
 
 Each call fails with `TooHeavy` if one pool's weights add up to more than an Int holds. Auditing a million decisions against four limits each took about 3 s and 360 MB, and ten million took 42 s and 3.3 GB.
 
+Adding the package proves that it can't panic, and a project's first release proves the claims that this rests on. Together they took about a minute.
+
 ## What's proved
-These hold of every report that `audit` returns. core/meaning.stet defines what it means to keep a limit.
-- A refusal is called needless only if every pool that it draws on, under every limit, had room for it after the log's admissions, wherever the times fall.
-- If the times could fall so that a pool broke its limit, the report has a violation for that pool and limit.
-- Every pool obeyed the rule that's reported as the tightest, wherever the times fall.
+The claims are on the three public calls, in rateaudit.stet. core/meaning.stet defines what it means to keep a limit, and which keys each pool has, without calling the code that's held to it.
+- **Violations are true.** Each lists admissions of its pool, none twice, that weigh more than its `allowed`, and whose times could fall so that they break the limit. If it's definite, they break the limit wherever their times fall.
+- **No pool gets away.** If the times could fall so that a pool broke its limit, the report has at least one violation for that pool and limit.
+- **A needless refusal had room.** Every pool that it draws on, under every limit, had room for it wherever the times fall. In an excerpt, that holds whatever was admitted outside the span, so long as the limit wasn't already overdrawn when the span began.
+- **The tightest rule is exact.** Every pool obeyed it wherever the times fall, and with any less capacity, some pool could have broken it. The same goes for each rate's `at_most`.
+- **Peaks bracket the truth.** Each pool that admitted anything has one peak, heaviest first. Wherever the times fall, it needed from `certain.needed` through `possible.needed`, and some times make it the latter. A burst of less than `at_least` was broken wherever the times fall.
+- **A call only fails if a pool's weights don't fit in an Int,** counting twice the limit's capacity as well for an excerpt.
+- **Nothing panics,** if memory lasts and you meet each `require`, such as that a window is longer than 0. No answer is checked at run time.
 
-The proofs take as given which pool a scope puts each key in, which is only tested.
-
-## What's checked on every call
-`audit` checks each violation against the log, and would panic if a bug had made a false one. It's proved that one which passes lists admissions of its pool, none twice, that weigh more than its `allowed`, and that if it's definite, they break the limit wherever their times fall.
+The proofs start from the spans and rules that you pass. They share a few short helpers with the code, such as `Rule.capacity`, `Rule.with_capacity` and the one that works out `allowed`. They assume std's claims, including an unproved one: that a sort only asks for the keys of its list's own items.
 
 ## What's only tested
-Most of this is compared with a model that tries every way that the times can fall in a small log.
-- Every needless refusal is found, each possible violation really is possible, and the tightest rule couldn't be tighter.
-- Which violations are definite, and how they're joined into periods. With exact times, all are definite.
-- The peaks, `heaviest_windows`, `burst_allowances`, and the allowance for traffic outside an excerpt.
-- The log's order changes no verdict, and a log from std's own limiters has no definite violation or needless refusal.
+The proofs would allow a report that called no refusal needless, called no violation definite, and gave 0 for each lower bound. These are compared with a model that tries every way that the times can fall, in logs of up to five decisions:
+- Every needless refusal is found, in a whole log or an excerpt. `justifiable_refusals` and `unlimited` are right.
+- `certain.needed` and `at_least` are as high as any one admission or period shows them to be.
+- With exact times, all violations are definite, and each moment of overload is in one of their periods.
+
+Other tests cover these:
+- In logs of up to about 150 admissions, violations are in order and apart, and they and the measurements agree with a plain limiter.
+- The log's order changes no verdict or measurement.
+- A log from std's own limiters has no definite violation or needless refusal, and an excerpt of one has no needless refusal.
+- The constructors of `Span` and `Rule`, and that weights which don't fit do fail.
+- test/large_log.stet audits a million decisions. slow/importer.sh, which `stet test` doesn't run, adds the package to a new project and releases it. Run that after changing a proof.
