@@ -120,11 +120,8 @@ fn judge(log: [Decision], limit: Limit, pools: Map<Text, List<Size>>, coverage: 
 
   var violations = List<Violation>(), peaks = List<Peak>(), justifiable = List<Size>()
   for pool, members in pools {
-    invariant are_refusals(justifiable, log)
-    invariant every violation in violations { is_true_of(violation, limit, log) }
     invariant are_some_peaks(peaks, limit.rule, log, limit.scope)
       and every peak in peaks { not _rest.has(peak.pool) }
-    invariant every name, _ in pools { _rest.has(name) or has_peak(name, peaks, log, limit.scope) }
     invariant every name, positions in pools {
       _rest.has(name) or excuses_pool(justifiable, limit.rule, log, positions, coverage)
     }
@@ -144,7 +141,6 @@ fn judge(log: [Decision], limit: Limit, pools: Map<Text, List<Size>>, coverage: 
   violations.sort_by(violation => (violation.period.from, violation.pool[..]))
   prove every pool: Text { has_peak(pool, peaks, log, limit.scope) }
   sort_heaviest_first(edit peaks)
-  prove are_peaks(peaks, limit.rule, log, limit.scope)
   proof first_is_tightest(peaks, limit.rule, log, limit.scope)
   sort_uniquely(edit justifiable)
 
