@@ -78,6 +78,38 @@ test "vague times don't list the same admissions over and over" {
   expect violations.map(violation => violation.certainty) == [:possible]
 }
 
+test "an early violation doesn't hide a possible one an hour later" {
+  // The steady traffic keeps the bucket from ever filling up again.
+  steady = List.filled_by(3550, n => admitted("ann", 50_000 + n * 1000))
+  log = List.filled(101, admitted("ann", 0))
+    + steady
+    + List.filled(150, admitted("ann", 3_700_000, 100s))
+  violations = judged(log, Rule.token_bucket(1, 1s, 100)).violations
+  expect violations.map(each => (each.certainty, each.period, each.burst.weight))
+    == [(:definite, during(0, 0), 101), (:possible, during(3_600_000, 3_800_000), 150)]
+}
+
+test "a violation doesn't hide vague traffic that starts within a window of it" {
+  log = List.filled(101, admitted("ann", 0)) + List.filled(500, admitted("ann", 359_000, 5m))
+  violations = judged(log, Rule.per_window(100, 1m)).violations
+  expect violations.map(each => (each.certainty, each.period, each.burst.weight))
+    == [(:definite, during(0, 0), 101), (:possible, during(59_000, 659_000), 500)]
+}
+
+test "an admission that's heavier than the limit is definite beside another violation" {
+  log = [admitted("ann", 0, 1h, weight: 1000), admitted("ann", 0, weight: 3), admitted("ann", 0)]
+  for rule in [Rule.per_window(3, 1s), Rule.token_bucket(1, 1s, 3)] {
+    expect verdicts(log, rule) == [(:definite, [0]), (:definite, [1, 2])]
+  }
+}
+
+test "a slow leak is still definite after a spike" {
+  log = List.filled_by(3000, n => admitted("ann", n * 950, 100ms)) + [admitted("ann", 0)]
+  violations = judged(log, Rule.per_window(1, 1s)).violations
+  expect violations.map(each => (each.certainty, each.period))
+    == [(:definite, during(-100, 100)), (:definite, during(850, 2_849_150))]
+}
+
 test "violations agree with every way that the times can fall" (
   small: SmallRule,
   charges: SmallCharges,
