@@ -47,8 +47,10 @@ fn usage(rule: Rule, admissions: [Admission], time_of: fn(Admission) -> Int) -> 
   in_use
 }
 
+fn nearest(admission: Admission, tick: Int) -> Int { min(max(tick, admission.from), admission.to) }
+
 fn usage_near(rule: Rule, admissions: [Admission], tick: Int) -> List<Int> {
-  usage(rule, admissions, each => min(max(tick, each.from), each.to))
+  usage(rule, admissions, each => nearest(each, tick))
 }
 
 // The capacity that's needed when the times gather at each tick, and when they fall at random.
@@ -106,6 +108,54 @@ test "violations are in order, and those of one kind are apart" (seed: u32) {
       }
     }
   }
+}
+
+test "what falls outside the violations keeps to the limit" (seed: u32) {
+  var rng = random.new(seed)
+  admissions = draw_admissions(edit rng)
+  rule = draw_rule(edit rng)
+  violations = violations_of(rule, admissions)
+  is_reported =
+    List.filled_by(last_tick, at => violations.any(each => each.period.contains(ticks(at, at))))
+  for tick in 0..last_tick {
+    outside = admissions.filter(each => not is_reported[nearest(each, tick)])
+    expect usage_near(rule, outside, tick).all(in_use => in_use <= rule.capacity())
+  }
+}
+
+// Whether one admission is too heavy, or some must share a window or outrun the bucket.
+fn plainly_breaks(rule: Rule, admissions: [Admission]) -> Bool {
+  if admissions.any(each => each.weight > rule.capacity()) { return true }
+  per = rule.rate().per.micros()
+  by_end = admissions.sorted_by(each => each.to)
+  for first in admissions {
+    var weight = 0
+    for last in by_end {
+      if last.from < first.from { continue }
+      weight += last.weight
+      length = last.to - first.from
+      is_over = match rule {
+        :window(rate) => length < per and weight > rate.weight
+        :bucket(rate, burst) => (weight - burst) * per > rate.weight * length
+      }
+
+      if is_over { return true }
+    }
+  }
+
+  false
+}
+
+test "no plain violation is left outside the definite ones" (seed: u32) {
+  var rng = random.new(seed)
+  admissions = draw_admissions(edit rng)
+  rule = draw_rule(edit rng)
+  definite = violations_of(rule, admissions).filter(each => each.certainty is :definite)
+  outside = admissions.filter(each => {
+    not definite.any(violation => violation.period.contains(ticks(each.from, each.to)))
+  })
+
+  expect not plainly_breaks(rule, outside)
 }
 
 test "the measurements of a long log bracket what its times need" (seed: u32) {

@@ -1,7 +1,7 @@
 // Judges a log against all of its limits.
 import ./decisions { Decision }
 import ./meaning {
-  draws_on, is_always_obeyed, is_refusal, is_tightest, is_too_heavy, members_of, surely_had_room,
+  draws_on, is_refusal, is_tightest, is_too_heavy, members_of, surely_had_room,
 }
 import ./peaks {
   Peak, are_peaks, are_some_peaks, first_is_tightest, has_peak, most_needed, sort_heaviest_first,
@@ -11,7 +11,7 @@ import ./rules { Rule }
 import ./scopes { KeyIndex, Scope, are_pools, sort_uniquely }
 import ./tallies { TooHeavy }
 import ./verdicts { excuses_pool, judge_pool }
-import ./violations { Violation, is_accused, is_sound }
+import ./violations { Violation, is_sound, report_every_period }
 
 // A promise that each of the scope's pools keeps to the rule. The name is only for the reader.
 pub data Limit { name: Text, scope: Scope, rule: Rule }
@@ -127,9 +127,7 @@ fn judge(log: [Decision], limit: Limit, pools: Map<Text, List<Size>>, coverage: 
     }
 
     invariant every name, positions in pools {
-      _rest.has(name)
-        or is_accused(name, violations)
-        or is_always_obeyed(limit.rule, log, positions)
+      _rest.has(name) or report_every_period(violations, name, limit.rule, log, positions)
     }
 
     verdict = judge_pool(log, pool, members, limit.rule, coverage)
@@ -180,11 +178,10 @@ spec fn is_true_of(violation: Violation, limit: Limit, log: [Decision]) -> Bool 
   is_sound(violation, limit.rule, log, members_of(log, limit.scope, violation.pool))
 }
 
-// Each pool that has no violation obeyed the promised rule, wherever the times fall.
 pub spec fn misses_nothing(finding: Finding, log: [Decision]) -> Bool {
+  Limit { scope, rule, .. } = finding.limit
   every pool: Text {
-    is_accused(pool, finding.violations)
-      or is_always_obeyed(finding.limit.rule, log, members_of(log, finding.limit.scope, pool))
+    report_every_period(finding.violations, pool, rule, log, members_of(log, scope, pool))
   }
 }
 

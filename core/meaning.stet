@@ -253,6 +253,21 @@ pub spec fn is_always_obeyed(rule: Rule, log: [Decision], positions: [Size]) -> 
   }
 }
 
+// They kept to the rule in the period `from` through `to`, wherever the times fall.
+pub spec fn is_kept_during(
+  rule: Rule,
+  log: [Decision],
+  positions: [Size],
+  from: Int,
+  to: Int,
+) -> Bool {
+  every times: List<Int> {
+    if is_placement(log, times) {
+      permits(rule, admitted_weight(log, positions, times, from, to), to - from)
+    }
+  }
+}
+
 // The admissions at these positions break the rule by themselves, wherever their times fall.
 pub spec fn always_break(rule: Rule, log: [Decision], positions: [Size]) -> Bool {
   opaque

@@ -1,12 +1,12 @@
 // Judges one pool against its rule.
 import ./decisions { Decision }
-import ./meaning { are_members, is_always_obeyed, is_refusal, listed_weight, surely_had_room }
+import ./meaning { are_members, is_refusal, listed_weight, surely_had_room }
 import ./peaks { Peak, find_peak, measures_pool }
 import ./refusals { Coverage, justifiable_refusals, stand_in_weight }
 import ./rules { Rule }
 import ./tallies { TooHeavy }
-import ./traffic { Traffic, obeys_its_bound }
-import ./violations { Violation, find_violations, is_accused, is_sound }
+import ./traffic { Traffic }
+import ./violations { Violation, find_violations, is_sound, report_every_period }
 
 pub data Verdict { violations: List<Violation>, peak: Peak?, justifiable_refusals: List<Size> }
 
@@ -33,7 +33,7 @@ pub fn judge_pool(
   }
 
   claim if succeeds {
-    is_accused(pool, result.violations) or is_always_obeyed(rule, log, members)
+    report_every_period(result.violations, pool, rule, log, members)
   }
 
   claim if succeeds { measures_pool(result.peak, pool, rule, log, members) }
@@ -43,22 +43,12 @@ pub fn judge_pool(
 
   traffic = Traffic(log, members)
   searches = traffic.search(rule)
-  verdict = Verdict {
+  Verdict {
     violations: find_violations(pool, rule, traffic, searches),
     peak: find_peak(pool, proof_only(rule), traffic, searches),
     justifiable_refusals: justifiable_refusals(log, members, rule, traffic.charges, coverage),
   }
 
-  spec possible = searches[searches.size - 1].readings
-  prove is_accused(pool, verdict.violations) or is_always_obeyed(rule, log, members) by {
-    if verdict.violations.is_empty() {
-      obeys_its_bound(possible, rule, traffic.charges, log, members, rule.capacity())
-    } else {
-      prove verdict.violations[0].pool == pool
-    }
-  }
-
-  verdict
 }
 
 // The pool had room for each of its refusals that isn't listed.

@@ -4,7 +4,7 @@
 // quadratic space, so readings that run together make one violation, which lists the worst.
 import ./decisions { Decision }
 import ./evidence { shows_its_need }
-import ./meaning { always_break, could_be_during, could_break, is_during }
+import ./meaning { always_break, could_be_during, could_break, is_during, is_kept_during }
 import ./readings { Reading, need_at_most }
 import ./rules { Rule, Weight }
 import ./spans { Span }
@@ -202,8 +202,30 @@ pub spec fn is_sound(violation: Violation, rule: Rule, log: [Decision], members:
     }
 }
 
-pub spec fn is_accused(pool: Str, violations: [Violation]) -> Bool {
-  any violation in violations { violation.pool == pool }
+// Every period in which these members could have broken the rule overlaps a violation by their pool.
+pub spec fn report_every_period(
+  violations: [Violation],
+  pool: Str,
+  rule: Rule,
+  log: [Decision],
+  members: [Size],
+) -> Bool {
+  opaque
+  every from: Int {
+    every to: Int {
+      if from <= to {
+        is_accused(pool, violations, from, to) or is_kept_during(rule, log, members, from, to)
+      }
+    }
+  }
+}
+
+spec fn is_accused(pool: Str, violations: [Violation], from: Int, to: Int) -> Bool {
+  any violation in violations {
+    violation.pool == pool
+      and violation.period.from.micros() <= to
+      and from <= violation.period.to.micros()
+  }
 }
 
 // Each period ends before the next one starts.
