@@ -10,7 +10,7 @@
 1. A violation is called definite only if the limit was broken wherever the times fall within their uncertainty.
 2. Each violation lists real admissions under that limit, none twice, whose weights add up to more than the limit allows.
 3. A refusal is never called needless when any limit on it, whether its own, a shared one or a parent's, could have been full. In an excerpt, that includes being filled by traffic that it left out.
-4. If the times could fall so that a limit was broken, the report has a violation of that limit.
+4. If the times could fall so that a pool broke its limit in some period, the report has a violation of that limit, by that pool, that overlaps the period.
 5. The traffic obeyed each limit that is reported as the tightest, wherever the times fall, and no smaller allowance would be sure to do.
 6. The order in which the decisions are passed changes no verdict.
 
@@ -21,7 +21,8 @@
 - A decision counts once in a pool, however many of its keys lead there. Keys are compared byte for byte, so "a//b" is under "a" and not under "a/b".
 - A parent may be written with its final slash. `:key("acme/")` then covers what's under acme, and not "acme" itself.
 - A weight or a limit may be 0. A refusal of weight 0 is only justified by a limit that's overdrawn.
-- A violation is definite when its admissions must share one window, or must outrun a bucket, or one of them is heavier than the whole limit, or they're found to be too heavy for all the windows that cover them.
-- Bursts that run together are one violation, which gives the whole period and lists the worst burst. A possible burst that overlaps a definite violation isn't reported again.
+- A violation is definite when its admissions must share one window or outrun a bucket, or one of them is heavier than the whole limit, or they're found to be too heavy for all the windows that cover them.
+- Bursts of one of those kinds that run together are one violation, which gives the whole period and lists the worst of them. So are possible bursts.
+- The kinds are looked for in that order, and possible bursts last. An admission whose time lies inside a definite violation isn't counted toward a later kind, except that one heavy admission doesn't excuse the lighter ones around it. A pool's violations may overlap in time, as when a slow leak has a spike in it, but they never list the same admission.
 - With `:during(span)`, each limit is taken to be used up just before and just after the span, but not overdrawn. That only affects refusals. It adds twice the limit's capacity to the total that has to fit in an Int.
 - When times are vague, a peak's `certain` burst may cover several windows. Its `needed` is then the least that the fullest of them held.

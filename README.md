@@ -78,7 +78,7 @@ Adding the package proves that it can't panic, and a project's first release pro
 ## What's proved
 The claims are on the three public calls, in rateaudit.stet. core/meaning.stet defines what it means to keep a limit, and which keys each pool has, without calling the code that's held to it.
 - **Violations are true.** Each lists admissions of its pool, none twice, that weigh more than its `allowed`, and whose times could fall so that they break the limit. If it's definite, they break the limit wherever their times fall.
-- **No pool gets away.** If the times could fall so that a pool broke its limit, the report has at least one violation for that pool and limit.
+- **No burst gets away.** If the times could fall so that a pool broke its limit in some period, one of that pool's violations overlaps the period.
 - **A needless refusal had room.** Every pool that it draws on, under every limit, had room for it wherever the times fall. In an excerpt, that holds whatever was admitted outside the span, so long as the limit wasn't already overdrawn when the span began.
 - **The tightest rule is exact.** Every pool obeyed it wherever the times fall, and with any less capacity, some pool could have broken it. The same goes for each rate's `at_most`.
 - **Peaks bracket the truth.** Each pool that admitted anything has one peak, heaviest first. Wherever the times fall, it needed from `certain.needed` through `possible.needed`, and some times make it the latter. A burst of less than `at_least` was broken wherever the times fall.
@@ -94,7 +94,7 @@ The proofs would allow a report that called no refusal needless, called no viola
 - With exact times, all violations are definite, and each moment of overload is in one of their periods.
 
 Other tests cover these:
-- In logs of up to about 150 admissions, violations are in order and apart, and they and the measurements agree with a plain limiter.
+- In logs of up to about 150 admissions, violations are in order and share no admission, and they and the measurements agree with a plain limiter. What lies outside the definite ones has no admission that's too heavy, and none that must overfill one window or outrun a bucket.
 - The log's order changes no verdict or measurement.
 - A log from std's own limiters has no definite violation or needless refusal, and an excerpt of one has no needless refusal.
 - The constructors of `Span` and `Rule`, and that weights which don't fit do fail.

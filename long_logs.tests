@@ -95,16 +95,25 @@ test "each violation in a long log is borne out by the admissions that it lists"
   }
 }
 
-test "violations are in order, and those of one kind are apart" (seed: u32) {
+// One heavy admission, or a leak over several windows, may have shorter violations in its period.
+fn may_surround_others(violation: Violation, rule: Rule) -> Bool {
+  violation.burst.admissions.size == 1
+    or (rule is :window(rate) and violation.burst.span.length() >= rate.per)
+}
+
+test "violations are in order, share no admission, and those of one kind are apart" (seed: u32) {
   var rng = random.new(seed)
   admissions = draw_admissions(edit rng)
   rule = draw_rule(edit rng)
   violations = violations_of(rule, admissions)
+  listed = violations.flat_map(violation => violation.burst.admissions)
+  expect Set.of(listed).size == listed.size
   for at, violation in violations {
     for earlier in violations[..at] {
       expect earlier.period.from <= violation.period.from
-      if earlier.certainty == violation.certainty {
-        expect earlier.period.to < violation.period.from
+      if earlier.certainty == violation.certainty and earlier.period.overlaps(violation.period) {
+        expect violation.certainty is :definite
+        expect may_surround_others(earlier, rule) or may_surround_others(violation, rule)
       }
     }
   }

@@ -51,7 +51,7 @@ pub fn audit(log: [Decision], limits: [Limit], coverage: Coverage) -> Report fai
     every finding in result.findings { audits.accuses_rightly(finding, log) }
   }
 
-  // Every period in which a pool could have broken the promised rule overlaps one of its violations.
+  // Every period in which a pool could have broken its limit overlaps one of its violations.
   claim if succeeds {
     every finding in result.findings { audits.misses_nothing(finding, log) }
   }

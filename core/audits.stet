@@ -1,8 +1,6 @@
 // Judges a log against all of its limits.
 import ./decisions { Decision }
-import ./meaning {
-  draws_on, is_refusal, is_tightest, is_too_heavy, members_of, surely_had_room,
-}
+import ./meaning { draws_on, is_refusal, is_tightest, is_too_heavy, members_of, surely_had_room }
 import ./peaks {
   Peak, are_peaks, are_some_peaks, first_is_tightest, has_peak, most_needed, sort_heaviest_first,
 }

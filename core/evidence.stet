@@ -94,7 +94,8 @@ pub proof fn the_pool_breaks_too(rule: Rule, log: [Decision], listed: [Size], me
   }
 }
 
-proof fn fewer_weigh_less(
+// Only the listed admissions that fall in the period have to be among the members.
+pub proof fn fewer_weigh_less(
   log: [Decision],
   listed: [Size],
   members: [Size],
@@ -102,17 +103,24 @@ proof fn fewer_weigh_less(
   from: Int,
   to: Int,
 ) {
-  require are_members(listed, log),
-    are_members(members, log),
-    every at in listed { members.has(at) }
-  decreases members.size
+  require are_members(listed, log), are_members(members, log)
+  require every at in listed {
+    if at < times.size and from <= times[at] <= to { members.has(at) }
+  }
+
+  decreases listed.size + members.size
   claim admitted_weight(log, listed, times, from, to)
     <= admitted_weight(log, members, times, from, to)
 
-  if listed.size > 0 {
-    last = members.size - 1
-    kept = if listed[listed.size - 1] == members[last] { listed.size - 1 } else { listed.size }
-    fewer_weigh_less(log, listed[..kept], members[..last], times, from, to)
+  if listed.size > 0 and members.size > 0 {
+    (i, j) = (listed.size - 1, members.size - 1)
+    if listed[i] > members[j] {
+      fewer_weigh_less(log, listed[..i], members, times, from, to)
+    } else if listed[i] < members[j] {
+      fewer_weigh_less(log, listed, members[..j], times, from, to)
+    } else {
+      fewer_weigh_less(log, listed[..i], members[..j], times, from, to)
+    }
   }
 }
 

@@ -5,8 +5,8 @@
 // has started by its end, less the weight that ended before its start.
 import ./meaning { permits }
 import ./readings {
-  Charge, Reading, counts_overlapping, is_one_period, need_at_most, overlapping_weight,
-  total_weight,
+  Charge, Reading, counts_overlapping, bears_on, is_enough_during, is_one_period,
+  overlapping_weight, total_weight,
 }
 import ./rules { Rate, Rule, Weight }
 import ./spans { Span }
@@ -28,6 +28,10 @@ pub fn Gauge.new(rule: Rule, charges: [Charge]) -> Gauge fails TooHeavy {
   claim if succeeds { result.rule == rule and result.measures(charges) }
   claim fails == (total_weight(charges) > Int.max_value())
   claim if succeeds { result.starts.times.size == charges.size }
+  claim if succeeds {
+    every charge in charges { result.starts.times.has(charge.time.from) }
+  }
+
   claim if succeeds {
     every time in result.starts.times {
       any charge in charges { charge.time.from == time }
@@ -118,18 +122,7 @@ fn Gauge.read_from(self, left_out: Size, time: Moment) -> Reading {
 pub fn Gauge.readings(self) -> List<Reading> {
   claim result.size == @starts.times.size
   claim every at, reading in result { @is_reading(reading, @starts.times[at]) }
-  claim every capacity: Weight {
-    every to: Int {
-      if need_at_most(result, capacity) { @has_room(@rule.capacity() - capacity, to) }
-    }
-  } by {
-    started = @starts.rank(to + 1)
-    extra = @rule.capacity() - capacity
-    if started > 0 {
-      start = @starts.times[started - 1].micros()
-      room_lasts(self, @rule.capacity() - result[started - 1].needed, start, extra, to)
-    }
-  }
+  claim @leave_room(result)
 
   @starts.times.map(time => @read(time))
 }
@@ -161,6 +154,14 @@ pub spec fn Gauge.is_reading(self, reading: Reading, time: Moment) -> Bool {
 pub spec fn Gauge.has_room(self, extra: Int, to: Int) -> Bool {
   every from: Int {
     if from <= to { @permits_from(extra, from, to) }
+  }
+}
+
+// At the start of each charge, there's room for all but what its reading needed.
+pub spec fn Gauge.leave_room(self, readings: [Reading]) -> Bool {
+  readings.size == @starts.times.size and every at, reading in readings {
+    reading.span.to == @starts.times[at]
+      and @has_room(@rule.capacity() - reading.needed, @starts.times[at].micros())
   }
 }
 
@@ -230,5 +231,37 @@ pub proof fn room_lasts(gauge: Gauge, room: Int, then: Int, extra: Int, now: Int
   } by {
     start = min(from, then)
     prove gauge.permits_from(room, start, then)
+  }
+}
+
+// If any charge could fall in a period, the last reading by its end bears on it, and bounds it.
+pub proof fn last_reading_is_enough(
+  gauge: Gauge,
+  readings: [Reading],
+  charges: [Charge],
+  capacity: Weight,
+  from: Int,
+  to: Int,
+) {
+  require gauge.measures(charges), gauge.leave_room(readings), from <= to < Int.max_value()
+  require every charge in charges { gauge.starts.times.has(charge.time.from) }
+  require is_enough_during(capacity, readings, charges, from, to)
+  claim permits(
+    gauge.rule.with_capacity(capacity),
+    overlapping_weight(charges, from, to),
+    to - from,
+  )
+
+  if any charge in charges {
+    charge.time.from.micros() <= to and from <= charge.time.to.micros()
+  } {
+    last = gauge.starts.rank(to + 1) - 1
+    prove last >= 0 and bears_on(readings[last], charges, from, to)
+    whole = gauge.rule.capacity()
+    start = gauge.starts.times[last].micros()
+    room_lasts(gauge, whole - readings[last].needed, start, whole - capacity, to)
+    prove gauge.permits_from(whole - capacity, from, to)
+  } else {
+    prove overlapping_weight(charges, from, to) == 0
   }
 }

@@ -66,6 +66,27 @@ pub spec fn need_at_most(readings: [Reading], capacity: Int) -> Bool {
   every reading in readings { reading.needed <= capacity }
 }
 
+// The reading ends by the microsecond `to`, when a charge had started that could fall at `from` or
+// later.
+pub spec fn bears_on(reading: Reading, charges: [Charge], from: Int, to: Int) -> Bool {
+  reading.span.to.micros() <= to and any charge in charges {
+    charge.time.from <= reading.span.to and from <= charge.time.to.micros()
+  }
+}
+
+// The capacity is enough for each reading that bears on the period.
+pub spec fn is_enough_during(
+  capacity: Int,
+  readings: [Reading],
+  charges: [Charge],
+  from: Int,
+  to: Int,
+) -> Bool {
+  every reading in readings {
+    if bears_on(reading, charges, from, to) { reading.needed <= capacity }
+  }
+}
+
 pub fn Reading.new(rule: Rule, span: Span, weight: Weight) -> Reading {
   Reading { span, weight, needed: rule.capacity_needed(weight, span) }
 }

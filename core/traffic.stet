@@ -1,14 +1,14 @@
 // The admissions in one pool, and the searches for bursts among them.
 import ./certain
 import ./decisions { Decision }
-import ./gauges { Gauge }
+import ./gauges { Gauge, last_reading_is_enough }
 import ./meaning {
   admits_any, admitted_weight, are_members, could_be_during, is_admission, is_during, listed_weight,
-  is_always_obeyed, is_placement, permits,
+  is_always_obeyed, is_kept_during, is_placement, permits,
 }
 import ./readings {
   Charge, Reading, are_in_order, counts_inside, counts_one, counts_overlapping, inside_weight,
-  is_one_period, need_at_most, overlapping_weight, total_weight,
+  is_enough_during, is_one_period, need_at_most, overlapping_weight, total_weight,
 }
 import ./rules { Rule, Weight }
 import ./spans { Span }
@@ -44,7 +44,8 @@ pub type Traffic {
   pub readonly charges: List<Charge>,
   reaches: List<Moment>,
 }
-  claim @log.size <= Size.max_items() and are_members(@members, @log)
+  claim @log.size <= Size.max_items() and @members.size <= Size.max_items()
+  claim are_members(@members, @log)
   claim are_charges(@charges, @positions, @log) and are_in_order(@charges)
   claim @positions.all_distinct(at => at) and every at in @positions { @members.has(at) }
   claim charges_cover(@charges, @log, @members)
@@ -100,11 +101,14 @@ pub fn Traffic.search(self, rule: Rule) -> List<Search> fails TooHeavy {
     prove every capacity: Weight {
       every from: Int {
         every to: Int {
-          if need_at_most(possible.readings, capacity) and from <= to < Int.max_value() {
+          if is_enough_during(capacity, possible.readings, @charges, from, to)
+              and from <= to < Int.max_value() {
             permits(rule.with_capacity(capacity), overlapping_weight(@charges, from, to), to - from)
           }
         }
       }
+    } by {
+      last_reading_is_enough(gauge, possible.readings, @charges, capacity, from, to)
     }
   }
 
@@ -323,12 +327,14 @@ proof fn placed_within(
   }
 }
 
-// A capacity that's enough for each of these readings is enough for every period.
+// A capacity is enough for a period if it's enough for each of these readings that bears on it.
 pub spec fn bound_every_period(readings: [Reading], rule: Rule, charges: [Charge]) -> Bool {
+  opaque
   every capacity: Weight {
     every from: Int {
       every to: Int {
-        if need_at_most(readings, capacity) and from <= to < Int.max_value() {
+        if is_enough_during(capacity, readings, charges, from, to)
+            and from <= to < Int.max_value() {
           permits(rule.with_capacity(capacity), overlapping_weight(charges, from, to), to - from)
         }
       }
@@ -339,7 +345,7 @@ pub spec fn bound_every_period(readings: [Reading], rule: Rule, charges: [Charge
 // The last search is of what's possible, and it bounds every period. It and the second have a
 // reading for each charge.
 pub spec fn are_complete(searches: [Search], rule: Rule, charges: [Charge]) -> Bool {
-  searches.size > 2
+  searches.size == (if rule is :window(_) { 4 } else { 3 })
     and searches[searches.size - 1].basis is :overlapping
     and bound_every_period(searches[searches.size - 1].readings, rule, charges)
     and searches[1].basis is :alone
@@ -359,20 +365,43 @@ pub proof fn obeys_its_bound(
   require need_at_most(readings, capacity)
   claim is_always_obeyed(rule.with_capacity(capacity), log, members)
 
+  prove every from: Int {
+    every to: Int {
+      if from <= to {
+        is_kept_during(rule.with_capacity(capacity), log, members, from, to)
+      }
+    }
+  } by {
+    keeps_its_bound(readings, rule, charges, log, members, capacity, from, to)
+  }
+}
+
+pub proof fn keeps_its_bound(
+  readings: [Reading],
+  rule: Rule,
+  charges: [Charge],
+  log: [Decision],
+  members: [Size],
+  capacity: Weight,
+  from: Int,
+  to: Int,
+) {
+  require bound_every_period(readings, rule, charges), charges_cover(charges, log, members)
+  require from <= to, is_enough_during(capacity, readings, charges, from, to)
+  claim is_kept_during(rule.with_capacity(capacity), log, members, from, to)
+
   bound = rule.with_capacity(capacity)
   prove every times: List<Int> {
-    every from: Int {
-      every to: Int {
-        if is_placement(log, times) and from <= to {
-          permits(bound, admitted_weight(log, members, times, from, to), to - from)
-        }
-      }
+    if is_placement(log, times) {
+      permits(bound, admitted_weight(log, members, times, from, to), to - from)
     }
   } by {
     // No Moment comes this late.
     end = min(to, 1 << 60)
-    start = min(from, end)
-    prove admitted_weight(log, members, times, start, end)
-      <= overlapping_weight(charges, start, end)
+    if from <= end {
+      prove is_enough_during(capacity, readings, charges, from, end)
+      prove admitted_weight(log, members, times, from, end)
+        <= overlapping_weight(charges, from, end)
+    }
   }
 }

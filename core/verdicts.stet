@@ -44,11 +44,10 @@ pub fn judge_pool(
   traffic = Traffic(log, members)
   searches = traffic.search(rule)
   Verdict {
-    violations: find_violations(pool, rule, traffic, searches),
     peak: find_peak(pool, proof_only(rule), traffic, searches),
     justifiable_refusals: justifiable_refusals(log, members, rule, traffic.charges, coverage),
+    violations: find_violations(log, pool, members, rule, traffic, searches),
   }
-
 }
 
 // The pool had room for each of its refusals that isn't listed.

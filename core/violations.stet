@@ -3,14 +3,18 @@
 // A long overload has a reading at each admission. Listing the admissions of them all would take
 // quadratic space, so readings that run together make one violation, which lists the worst.
 import ./decisions { Decision }
-import ./evidence { shows_its_need }
-import ./meaning { always_break, could_be_during, could_break, is_during, is_kept_during }
-import ./readings { Reading, need_at_most }
+import ./evidence { fewer_weigh_less, shows_its_need }
+import ./meaning {
+  admitted_weight, are_members, is_placement, always_break, could_break, is_during, is_kept_during,
+  listed_weight,
+}
+import ./readings { Charge, Reading, bears_on }
 import ./rules { Rule, Weight }
 import ./spans { Span }
+import ./tallies { TooHeavy }
 import ./traffic {
-  Basis, Burst, Search, Traffic, are_exact, could_lie_in_span, counts, lies_in_span,
-  lists_admissions,
+  Basis, Burst, Search, Traffic, are_complete, bound_every_period, charges_cover, keeps_its_bound,
+  are_exact, could_lie_in_span, counts, lies_in_span, lists_admissions,
 }
 
 pub type Certainty =
@@ -33,46 +37,99 @@ pub data Violation {
 
 data Episode { period: Span, worst: Reading }
 
-// Returns one pool's violations, in order of time. A reading is left out if an earlier search has
-// already reported a violation at that time.
+// Returns one pool's violations, given its traffic and the searches of that.
+//
+// A search gives only the worst period that ends at each moment, which may reach back into a
+// violation that's already reported, and stand for other bursts that don't. So the admissions
+// that a violation accounts for are set aside, and the later searches look at the rest.
 pub fn find_violations(
+  log: [Decision],
   pool: Str,
+  members: [Size],
   rule: Rule,
-  traffic: Traffic,
-  searches: [Search],
-) -> List<Violation> {
-  proved require are_exact(searches, rule, traffic.charges)
-  claim every violation in result { violation.pool == pool }
-  claim every violation in result { is_sound(violation, rule, traffic.log, traffic.members) }
-  claim if result.is_empty() {
-    every search in searches { need_at_most(search.readings, rule.capacity()) }
+  take traffic: Traffic,
+  take searches: List<Search>,
+) -> List<Violation> fails TooHeavy {
+  proved require traffic.log == log and traffic.members == members
+  proved require are_complete(searches, rule, traffic.charges)
+    and are_exact(searches, rule, traffic.charges)
+  claim if fails { listed_weight(log, members) > Int.max_value() }
+  claim if succeeds {
+    every violation in result {
+      violation.pool == pool and is_sound(violation, rule, log, members)
+    }
   }
 
+  claim if succeeds { report_every_period(result, pool, rule, log, members) }
+
+  var violations = List<Violation>(), rest = copy members
+  last = searches.size - 1
+  for turn in 0..last {
+    invariant traffic.log == log and traffic.members == rest and searches.size == last + 1
+    invariant are_complete(searches, rule, traffic.charges)
+      and are_exact(searches, rule, traffic.charges)
+    invariant listed_weight(log, rest) <= listed_weight(log, members)
+    invariant every at in rest { members.has(at) }
+    invariant every violation in violations {
+      violation.pool == pool and is_sound(violation, rule, log, members)
+    }
+
+    invariant every at in members { rest.has(at) or is_set_aside(log[at].time, violations) }
+
+    definite = violations_in(searches[turn], pool, rule, traffic)
+    if definite.is_empty() { continue }
+    rest = members_left(definite, searches[turn].basis, rule, log, rest)
+    violations.append(definite)
+    traffic = Traffic(log, rest)
+    searches = traffic.search(rule)
+  }
+
+  possible = violations_in(searches[last], pool, rule, traffic)
+  proof the_rest_is_enough(violations, possible, pool, rule, log, members, rest)
+  violations + possible
+}
+
+fn violations_in(search: Search, pool: Str, rule: Rule, traffic: Traffic) -> List<Violation> {
+  proved require every reading in search.readings {
+    counts(reading, search.basis, rule, traffic.charges)
+  }
+
+  claim are_in_turn(result)
+  claim every violation in result {
+    violation.pool == pool and is_sound(violation, rule, traffic.log, traffic.members)
+  }
+
+  claim if search.basis is :overlapping
+      and bound_every_period(search.readings, rule, traffic.charges) {
+    report_every_period(result, pool, rule, traffic.log, traffic.members)
+  }
+
+  excesses = search.readings.filter(reading => reading.needed > rule.capacity())
+  found = episodes(excesses, certainty_of(search.basis), traffic)
   var violations = List<Violation>()
-  for done, search in searches {
-    invariant done == searches.size or are_in_turn(violations)
+  for done, episode in found {
+    invariant violations.size == done and every at, violation in violations {
+      violation.period == found[at].period
+        and violation.pool == pool
+        and is_sound(violation, rule, traffic.log, traffic.members)
+    }
 
-    certainty = certainty_of(search.basis)
-    spec earlier = violations
-    found = episodes(new_excesses(search.readings, rule, violations), certainty, traffic)
-    prove if certainty is :definite {
-      every violation in earlier {
-        every episode in found { not could_be_during(episode.period, violation.period) }
+    violations.push(violation_in(episode, pool, rule, traffic, search.basis))
+  }
+
+  prove if search.basis is :overlapping
+      and bound_every_period(search.readings, rule, traffic.charges) {
+    report_every_period(violations, pool, rule, traffic.log, traffic.members)
+  } by {
+    prove every reading in search.readings {
+      if reading.needed > rule.capacity() {
+        any violation in violations { takes_in(violation.period, reading, traffic.charges) }
       }
     }
 
-    for at, episode in found {
-      invariant every violation in violations {
-        violation.pool == pool and is_sound(violation, rule, traffic.log, traffic.members)
-      }
-
-      invariant violations.size == earlier.size + at and violations[..earlier.size] == earlier
-      invariant every i in 0..at { violations[earlier.size + i].period == found[i].period }
-
-      violations.push(violation_in(episode, pool, rule, traffic, search.basis))
-    }
-
-    violations.sort_by_int(violation => violation.period.from.micros())
+    every_period_is_reported(
+      violations, search.readings, pool, rule, traffic.charges, traffic.log, traffic.members,
+    )
   }
 
   violations
@@ -102,31 +159,41 @@ fn violation_in(
   Violation { pool, certainty: certainty_of(basis), period: episode.period, burst, allowed }
 }
 
-fn new_excesses(readings: [Reading], rule: Rule, violations: [Violation]) -> List<Reading> {
-  proved require are_in_turn(violations)
-  claim if result.is_empty() and violations.is_empty() { need_at_most(readings, rule.capacity()) }
-  claim every reading in result {
-    readings.has(reading)
-      and reading.needed > rule.capacity()
-      and every violation in violations { not could_be_during(violation.period, reading.span) }
-  }
+// Leaves out the members that one search's violations account for.
+fn members_left(
+  violations: [Violation],
+  basis: Basis,
+  rule: Rule,
+  log: [Decision],
+  members: [Size],
+) -> List<Size> {
+  proved require are_in_turn(violations) and are_members(members, log)
+  claim are_members(result, log) and every at in result { members.has(at) }
+  claim listed_weight(log, result) <= listed_weight(log, members)
+  claim every at in members { result.has(at) or is_set_aside(log[at].time, violations) }
 
-  var excesses = List<Reading>()
-  for reading in readings {
-    if reading.needed > rule.capacity() and not is_reported(violations, reading.span) {
-      excesses.push(reading)
+  var left = List<Size>()
+  for done, at in members {
+    invariant are_members(left, log) and every each in left { members[..done].has(each) }
+    invariant listed_weight(log, left) <= listed_weight(log, members[..done])
+    invariant every each in members[..done] {
+      left.has(each) or is_set_aside(log[each].time, violations)
     }
+
+    // The period of one heavy admission is only its uncertainty, and says nothing of the others.
+    is_of_this_kind = basis is not :alone or log[at].weight > rule.capacity()
+    if not (is_of_this_kind and lies_in_any(log[at].time, violations)) { left.push(at) }
   }
 
-  excesses
+  left
 }
 
-fn is_reported(violations: [Violation], span: Span) -> Bool {
+fn lies_in_any(time: Span, violations: [Violation]) -> Bool {
   proved require are_in_turn(violations)
-  claim result == any violation in violations { could_be_during(violation.period, span) }
+  claim result == is_set_aside(time, violations)
 
-  next = violations.partition_point(violation => violation.period.to < span.from)
-  violations.get(next) is some(violation) and violation.period.overlaps(span)
+  next = violations.partition_point(violation => violation.period.to < time.to)
+  violations.get(next) is some(violation) and violation.period.contains(time)
 }
 
 // Joins the readings that could count the same admission.
@@ -137,7 +204,6 @@ fn episodes(take readings: List<Reading>, certainty: Certainty, traffic: Traffic
     }
   }
 
-  claim result.is_empty() == (old readings).is_empty()
   claim every j in 0..result.size {
     every i in 0..j { result[i].period.to < result[j].period.from }
   }
@@ -146,14 +212,9 @@ fn episodes(take readings: List<Reading>, certainty: Certainty, traffic: Traffic
     (old readings).has(episode.worst) and is_during(episode.worst.span, episode.period)
   }
 
-  // A definite episode takes up no time but its readings'.
-  claim if certainty is :definite {
-    every span: Span {
-      every episode in result {
-        if could_be_during(episode.period, span) {
-          any reading in old readings { could_be_during(reading.span, span) }
-        }
-      }
+  claim if certainty is :possible {
+    every reading in old readings {
+      any episode in result { takes_in(episode.period, reading, traffic.charges) }
     }
   }
 
@@ -162,6 +223,12 @@ fn episodes(take readings: List<Reading>, certainty: Certainty, traffic: Traffic
   for done, reading in readings {
     invariant every episode in found {
       readings[..done].has(episode.worst) and is_during(episode.worst.span, episode.period)
+    }
+
+    invariant if certainty is :possible {
+      every each in readings[..done] {
+        any episode in found { takes_in(episode.period, each, traffic.charges) }
+      }
     }
 
     to = match certainty {
@@ -202,7 +269,7 @@ pub spec fn is_sound(violation: Violation, rule: Rule, log: [Decision], members:
     }
 }
 
-// Every period in which these members could have broken the rule overlaps a violation by their pool.
+// Every period in which these members could have broken the rule overlaps a violation by the pool.
 pub spec fn report_every_period(
   violations: [Violation],
   pool: Str,
@@ -225,6 +292,83 @@ spec fn is_accused(pool: Str, violations: [Violation], from: Int, to: Int) -> Bo
     violation.pool == pool
       and violation.period.from.micros() <= to
       and from <= violation.period.to.micros()
+  }
+}
+
+spec fn is_set_aside(time: Span, violations: [Violation]) -> Bool {
+  any violation in violations { is_during(time, violation.period) }
+}
+
+// The period lasts until every charge that had started by the reading has ended.
+spec fn takes_in(period: Span, reading: Reading, charges: [Charge]) -> Bool {
+  period.from <= reading.span.from and every charge in charges {
+    if charge.time.from <= reading.span.to { charge.time.to <= period.to }
+  }
+}
+
+// No reading that's over the limit bears on a period that's clear of the violations.
+proof fn every_period_is_reported(
+  violations: [Violation],
+  readings: [Reading],
+  pool: Str,
+  rule: Rule,
+  charges: [Charge],
+  log: [Decision],
+  members: [Size],
+) {
+  require bound_every_period(readings, rule, charges), charges_cover(charges, log, members)
+  require every violation in violations { violation.pool == pool }
+  require every reading in readings {
+    if reading.needed > rule.capacity() {
+      any violation in violations { takes_in(violation.period, reading, charges) }
+    }
+  }
+
+  claim report_every_period(violations, pool, rule, log, members)
+
+  prove rule.with_capacity(rule.capacity()) == rule
+  prove every from: Int {
+    every to: Int {
+      if from <= to and not is_accused(pool, violations, from, to) {
+        is_kept_during(rule, log, members, from, to)
+      }
+    }
+  } by {
+    prove every reading in readings {
+      if bears_on(reading, charges, from, to) { reading.needed <= rule.capacity() }
+    }
+
+    keeps_its_bound(readings, rule, charges, log, members, rule.capacity(), from, to)
+  }
+}
+
+// An admission that was set aside can't fall in a period that's clear of the violations.
+proof fn the_rest_is_enough(
+  definite: [Violation],
+  possible: [Violation],
+  pool: Str,
+  rule: Rule,
+  log: [Decision],
+  members: [Size],
+  rest: [Size],
+) {
+  require are_members(members, log), are_members(rest, log)
+  require every violation in definite { violation.pool == pool }
+  require every at in members { rest.has(at) or is_set_aside(log[at].time, definite) }
+  require report_every_period(possible, pool, rule, log, rest)
+  claim report_every_period(definite + possible, pool, rule, log, members)
+
+  prove every from: Int {
+    every to: Int {
+      every times: List<Int> {
+        if is_placement(log, times) and not is_accused(pool, definite, from, to) {
+          admitted_weight(log, members, times, from, to)
+            <= admitted_weight(log, rest, times, from, to)
+        }
+      }
+    }
+  } by {
+    fewer_weigh_less(log, members, rest, times, from, to)
   }
 }
 

@@ -103,6 +103,13 @@ test "an admission that's heavier than the limit is definite beside another viol
   }
 }
 
+test "a heavy admission with a vague time doesn't hide the bursts around it" {
+  log = [admitted("ann", 0, 1h, weight: 2), admitted("ann", 0), admitted("ann", 1000, 1ms)]
+  for rule in [Rule.per_window(1, 1s), Rule.token_bucket(1, 1s, 1)] {
+    expect verdicts(log, rule) == [(:definite, [0]), (:possible, [1, 2])]
+  }
+}
+
 test "a slow leak is still definite after a spike" {
   log = List.filled_by(3000, n => admitted("ann", n * 950, 100ms)) + [admitted("ann", 0)]
   violations = judged(log, Rule.per_window(1, 1s)).violations
