@@ -1,0 +1,43 @@
+// Checks that an audit's time goes with the size of its input, however the limits divide up the
+// keys. Each way is timed against one plain limit on the same log, so a slow machine doesn't
+// matter.
+import rateaudit { Decision, Limit, Rule, Scope, Span }
+
+const customers = 60_000
+
+fn time_audit(log: [Decision], scopes: [Scope]) -> Duration {
+  limits = scopes.map(scope => Limit { name: "", scope, rule: Rule.per_window(5, 1s) })
+  start = Clock.monotonic()
+  report = rateaudit.audit(log, limits, :complete) catch e { panic("{e}") }
+  if not report.unlimited.is_empty() { panic("a customer was left out") }
+  Clock.monotonic() - start
+}
+
+fn main() -> u8 {
+  names = List.filled_by(customers, n => "region/customer{n}")
+  log = List.filled_by(customers, n => Decision {
+    keys: ["{names[n]}/user"],
+    time: Span.exactly(Moment.from_seconds(n)),
+    outcome: :admitted,
+  })
+
+  ways: List<(Text, List<Scope>)> = [
+    ("one pool", [:everyone]),
+    ("a limit on each customer", names.map(name => Scope.key(name))),
+    ("a limit on each customer's users", names.map(name => Scope.each_under(name))),
+    ("a group for each customer", names.map(name => Scope.group([name]))),
+    ("one group of them all", [:group(names)]),
+    ("a group that repeats their parent", [:group(List.filled_by(2000, _ => "region"))]),
+  ]
+
+  // Work that grows with the square of the customers takes several times this long.
+  allowed = time_audit(log, [:each_key]) * 10 + 2s
+  var code: u8 = 0
+  for (way, scopes) in ways {
+    taken = time_audit(log, scopes)
+    Console.print("{way}: {taken}, of {allowed}")
+    if taken > allowed { code = 1 }
+  }
+
+  code
+}
