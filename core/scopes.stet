@@ -66,10 +66,17 @@ pub proof fn longer_keys_share_the_pool(scope: Scope, key: [u8], more: [u8], poo
 }
 
 // The positions of each key's decisions. With this, a limit on one tenant of many only has to look
-// at the distinct keys, and not at every decision.
-pub type KeyIndex { pub readonly log: ProofOnly<List<Decision>>, positions: Map<Text, List<Size>> }
+// at the keys that start with its name, which are next to each other in `keys`.
+pub type KeyIndex {
+  pub readonly log: ProofOnly<List<Decision>>,
+  positions: Map<Text, List<Size>>,
+  keys: List<Text>,
+}
   claim @log.size <= Size.max_items()
   claim has_only_uses(@positions, @log) and has_all_uses(@positions, @log, @log.size)
+  claim are_in_order(@keys)
+  claim (every key in @keys { @positions.has(key) })
+    and every key, _ in @positions { @keys.has(key) }
 
 pub fn KeyIndex.new(decisions: [Decision]) -> KeyIndex {
   claim result.log == decisions
@@ -85,7 +92,7 @@ pub fn KeyIndex.new(decisions: [Decision]) -> KeyIndex {
     }
   }
 
-  KeyIndex { log: proof_only(decisions), positions }
+  KeyIndex { log: proof_only(decisions), keys: positions.keys().sorted(), positions }
 }
 
 // The positions of each pool's decisions, in increasing order. A decision counts once in a pool,
@@ -94,20 +101,24 @@ pub fn KeyIndex.pools(self, scope: Scope) -> Map<Text, List<Size>> {
   claim are_pools(result, @log, scope)
 
   var pools = Map<Text, List<Size>>()
-  for key, positions in @positions {
-    invariant every name: Text {
-      every at: Int {
-        if lists(pools, name, at) { 0 <= at < @log.size and draws_on(@log[at], scope, name) }
+  match scope {
+    :everyone | :each_key => @gather(edit pools, scope, "")
+    :key(parent) | :each_under(parent) => @gather(edit pools, scope, parent)
+    :group(parents) => {
+      distinct = Set.of(parents).keys()
+      for done, parent in distinct {
+        invariant every name: Text {
+          every at: Int {
+            lists(pools, name, at)
+              == (0 <= at < @log.size and name.is_empty() and any each in distinct[..done] {
+                any key in @log[at].keys { is_at_or_under(key, each) }
+              })
+          }
+        }
+
+        @gather(edit pools, :group([parent]), parent)
       }
     }
-
-    invariant every each, uses in @positions {
-      if not _rest.has(each) and scope.pool_of(each) is some(name) {
-        every at in uses { lists(pools, name, at) }
-      }
-    }
-
-    if scope.pool_of(key) is some(name) { add_positions(edit pools, name, positions) }
   }
 
   spec gathered = pools
@@ -130,6 +141,71 @@ pub fn KeyIndex.pools(self, scope: Scope) -> Map<Text, List<Size>> {
   }
 
   pools
+}
+
+// Adds each decision to the pools that it draws on, in a scope whose keys all start with `prefix`.
+fn KeyIndex.gather(self, edit pools: Map<Text, List<Size>>, scope: Scope, prefix: Str) {
+  proved require every key: Text {
+    every name: Text {
+      if is_in_pool(key, scope, name) { prefix.bytes.is_prefix_of(key) }
+    }
+  }
+
+  claim every name: Text {
+    every at: Int {
+      lists(pools, name, at)
+        == (lists(old pools, name, at) or (0 <= at < @log.size and draws_on(@log[at], scope, name)))
+    }
+  }
+
+  keys = starting_with(@keys, prefix)
+  for done, key in keys {
+    invariant every name: Text {
+      every at: Int {
+        lists(pools, name, at)
+          == (lists(old pools, name, at) or any each in keys[..done] {
+            is_in_pool(each, scope, name) and lists(@positions, each, at)
+          })
+      }
+    }
+
+    if scope.pool_of(key) is some(name) { add_positions(edit pools, name, @positions[key]) }
+  }
+}
+
+fn starting_with(keys: [Text], prefix: Str) -> [Text] {
+  proved require are_in_order(keys)
+  claim every key in result { keys.has(key) }
+  claim every key in keys {
+    if prefix.bytes.is_prefix_of(key) { result.has(key) }
+  }
+
+  prove every j in 0..keys.size {
+    every i in 0..j {
+      if keys[j] < prefix or prefix.bytes.is_prefix_of(keys[j]) {
+        keys[i] < prefix or prefix.bytes.is_prefix_of(keys[i])
+      }
+    }
+  } by {
+    prefixes_adjoin(prefix, keys[i], keys[j])
+  }
+
+  first = keys.partition_point(key => key < prefix)
+  end = keys.partition_point(key => key < prefix or key.starts_with(prefix))
+  keys[first..end]
+}
+
+// The keys that start with a prefix come straight after those that sort before it.
+proof fn prefixes_adjoin(prefix: [u8], early: [u8], late: [u8]) {
+  decreases prefix.size
+  claim if prefix.is_prefix_of(late) { not late.less(prefix) }
+  claim if prefix.is_prefix_of(late) and not late.less(early) {
+    early.less(prefix) or prefix.is_prefix_of(early)
+  }
+
+  if prefix.size > 0 and early.size > 0 and late.size > 0 {
+    prefixes_adjoin(prefix[1..], early[1..], late[1..])
+  }
 }
 
 pub fn sort_uniquely(edit positions: List<Size>) {
@@ -161,6 +237,12 @@ pub spec fn are_pools(pools: Map<Text, List<Size>>, log: [Decision], scope: Scop
         if draws_on(log[at], scope, name) { pools.has(name) }
       }
     }
+}
+
+spec fn are_in_order(keys: [Text]) -> Bool {
+  every j in 0..keys.size {
+    every i in 0..j { keys[i] <= keys[j] }
+  }
 }
 
 spec fn lists(groups: Map<Text, List<Size>>, name: Str, at: Int) -> Bool {

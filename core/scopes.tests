@@ -71,6 +71,21 @@ fn index_of(key_lists: [List<Text>]) -> KeyIndex {
   KeyIndex(key_lists.map(keys => Decision { keys, time, outcome: :admitted }))
 }
 
+test "the index finds every short key that a scope covers" {
+  keys = all_keys(4)
+  index = index_of(keys.map(key => [key]))
+  for parent in all_keys(2) {
+    for scope in [Scope.key(parent), :each_under(parent), :group([parent, "a/", parent])] {
+      var expected = Map<Text, List<Size>>()
+      for at, key in keys {
+        if scope.pool_of(key) is some(name) { expected.get_or_insert(name, []).push(at) }
+      }
+
+      expect index.pools(scope) == expected
+    }
+  }
+}
+
 test "a parent's pool has all of its children's decisions, in order" {
   index = index_of([["acme/alice"], ["zen/bob"], ["acme/carol"], ["acme/alice"]])
   pools = index.pools(:each_under(""))
