@@ -256,12 +256,8 @@ pub proof fn last_reading_is_enough(
     charge.time.from.micros() <= to and from <= charge.time.to.micros()
   } {
     last = gauge.starts.rank(to + 1) - 1
-    prove last >= 0 and bears_on(readings[last], charges, from, to)
     whole = gauge.rule.capacity()
     start = gauge.starts.times[last].micros()
     room_lasts(gauge, whole - readings[last].needed, start, whole - capacity, to)
-    prove gauge.permits_from(whole - capacity, from, to)
-  } else {
-    prove overlapping_weight(charges, from, to) == 0
   }
 }

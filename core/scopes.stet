@@ -180,32 +180,9 @@ fn starting_with(keys: [Text], prefix: Str) -> [Text] {
     if prefix.bytes.is_prefix_of(key) { result.has(key) }
   }
 
-  prove every j in 0..keys.size {
-    every i in 0..j {
-      if keys[j] < prefix or prefix.bytes.is_prefix_of(keys[j]) {
-        keys[i] < prefix or prefix.bytes.is_prefix_of(keys[i])
-      }
-    }
-  } by {
-    prefixes_adjoin(prefix, keys[i], keys[j])
-  }
-
   first = keys.partition_point(key => key < prefix)
   end = keys.partition_point(key => key < prefix or key.starts_with(prefix))
   keys[first..end]
-}
-
-// The keys that start with a prefix come straight after those that sort before it.
-proof fn prefixes_adjoin(prefix: [u8], early: [u8], late: [u8]) {
-  decreases prefix.size
-  claim if prefix.is_prefix_of(late) { not late.less(prefix) }
-  claim if prefix.is_prefix_of(late) and not late.less(early) {
-    early.less(prefix) or prefix.is_prefix_of(early)
-  }
-
-  if prefix.size > 0 and early.size > 0 and late.size > 0 {
-    prefixes_adjoin(prefix[1..], early[1..], late[1..])
-  }
 }
 
 pub fn sort_uniquely(edit positions: List<Size>) {

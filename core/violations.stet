@@ -74,6 +74,7 @@ pub fn find_violations(
       violation.pool == pool and is_sound(violation, rule, log, members)
     }
 
+    // This is why the last search only has to cover the rest.
     invariant every at in members { rest.has(at) or is_set_aside(log[at].time, violations) }
 
     definite = violations_in(searches[turn], pool, rule, traffic)
@@ -174,11 +175,7 @@ fn members_left(
 
   var left = List<Size>()
   for done, at in members {
-    invariant are_members(left, log) and every each in left { members[..done].has(each) }
     invariant listed_weight(log, left) <= listed_weight(log, members[..done])
-    invariant every each in members[..done] {
-      left.has(each) or is_set_aside(log[each].time, violations)
-    }
 
     // The period of one heavy admission is only its uncertainty, and says nothing of the others.
     is_of_this_kind = basis is not :alone or log[at].weight > rule.capacity()
@@ -326,7 +323,6 @@ proof fn every_period_is_reported(
 
   claim report_every_period(violations, pool, rule, log, members)
 
-  prove rule.with_capacity(rule.capacity()) == rule
   prove every from: Int {
     every to: Int {
       if from <= to and not is_accused(pool, violations, from, to) {
@@ -334,10 +330,6 @@ proof fn every_period_is_reported(
       }
     }
   } by {
-    prove every reading in readings {
-      if bears_on(reading, charges, from, to) { reading.needed <= rule.capacity() }
-    }
-
     keeps_its_bound(readings, rule, charges, log, members, rule.capacity(), from, to)
   }
 }
