@@ -235,6 +235,7 @@ pub proof fn room_lasts(gauge: Gauge, room: Int, then: Int, extra: Int, now: Int
 }
 
 // If any charge could fall in a period, the last reading by its end bears on it, and bounds it.
+// Pruning drops some of these steps, but a release in an importing project needs them.
 pub proof fn last_reading_is_enough(
   gauge: Gauge,
   readings: [Reading],
@@ -243,7 +244,8 @@ pub proof fn last_reading_is_enough(
   from: Int,
   to: Int,
 ) {
-  require gauge.measures(charges), gauge.leave_room(readings), from <= to < Int.max_value()
+  require gauge.measures(charges), gauge.leave_room(readings)
+  require Int.min_value() <= from <= to < Int.max_value()
   require every charge in charges { gauge.starts.times.has(charge.time.from) }
   require is_enough_during(capacity, readings, charges, from, to)
   claim permits(
@@ -256,8 +258,13 @@ pub proof fn last_reading_is_enough(
     charge.time.from.micros() <= to and from <= charge.time.to.micros()
   } {
     last = gauge.starts.rank(to + 1) - 1
+    prove last >= 0 and bears_on(readings[last], charges, from, to)
     whole = gauge.rule.capacity()
     start = gauge.starts.times[last].micros()
     room_lasts(gauge, whole - readings[last].needed, start, whole - capacity, to)
+    prove gauge.permits_from(whole - capacity, from, to)
+    prove gauge.could_hold(from, to) == overlapping_weight(charges, from, to)
+  } else {
+    prove overlapping_weight(charges, from, to) == 0
   }
 }

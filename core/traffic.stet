@@ -387,21 +387,33 @@ pub proof fn keeps_its_bound(
   to: Int,
 ) {
   require bound_every_period(readings, rule, charges), charges_cover(charges, log, members)
-  require from <= to, is_enough_during(capacity, readings, charges, from, to)
+  require Int.min_value() <= from <= to, is_enough_during(capacity, readings, charges, from, to)
   claim is_kept_during(rule.with_capacity(capacity), log, members, from, to)
 
+  // No Moment comes this late.
+  end = min(to, 1 << 60)
   bound = rule.with_capacity(capacity)
+  prove if from <= end { is_enough_during(capacity, readings, charges, from, end) }
+  prove if from <= end {
+    permits(bound, overlapping_weight(charges, from, end), end - from)
+  }
+
   prove every times: List<Int> {
     if is_placement(log, times) {
       permits(bound, admitted_weight(log, members, times, from, to), to - from)
     }
   } by {
-    // No Moment comes this late.
-    end = min(to, 1 << 60)
+    placed = admitted_weight(log, members, times, from, to)
+    prove placed == admitted_weight(log, members, times, from, end)
     if from <= end {
-      prove is_enough_during(capacity, readings, charges, from, end)
-      prove admitted_weight(log, members, times, from, end)
-        <= overlapping_weight(charges, from, end)
+      permits_less(bound, overlapping_weight(charges, from, end), end - from, placed, to - from)
+    } else {
+      prove placed == 0
     }
   }
+}
+
+proof fn permits_less(rule: Rule, weight: Int, length: Int, lighter: Int, longer: Int) {
+  require permits(rule, weight, length), lighter <= weight, length <= longer
+  claim permits(rule, lighter, longer)
 }
