@@ -46,7 +46,7 @@ needless: [4]
 demo/main.stet is a longer example, which `stet run demo/main.stet` runs.
 
 ## What you pass
-A **Decision** has one or more keys, a time, an outcome and a whole-number weight. The log can be in any order, and a report refers to decisions by their positions in it. A time is a `Span` of whole microseconds: `Span.exactly(t)`, `Span.around(t, 5ms)`, or `Span.truncated(t, 1s)` for a log that drops fractions of a second.
+A **Decision** has one or more keys, a time, an outcome and a whole-number weight. The log can be in any order, and a report refers to decisions by their positions in it. A time is a `Span` of whole microseconds: `Span.exactly(t)`, `Span.around(t, 5ms)`, or `Span.truncated(t, 1s)` for a log that drops fractions of a second. If the limiter itself counts nanoseconds, make each span 1 µs longer.
 
 A **Limit** has a rule and a scope. The rule is `Rule.per_window(100, 1m)`, for at most 100 in any minute, or `Rule.token_bucket(5, 1s, burst: 20)`. The scope sorts keys into *pools*, each of which gets the whole limit. A slash separates a key from its parent.
 
@@ -60,7 +60,7 @@ A **Limit** has a rule and a scope. The rule is `Rule.per_window(100, 1m)`, for 
 
 To limit by both user and address, give a decision `keys: ["user/ann", "ip/10.0.0.1"]`, and use `:each_under("user")` and `:each_under("ip")`.
 
-**Coverage** is `:complete` if the log goes back to when the limiter had its whole allowance. Otherwise it's `:during(span)`, and a refusal that traffic outside the span could justify isn't called needless.
+**Coverage** is `:complete` if the log goes back to when the limiter had its whole allowance. Otherwise it's `:during(span)`, and a refusal that traffic outside the span could justify isn't called needless. The log needs every admission that could really have come in the span. So if you cut it by its recorded times, narrow the span at each end by the clock's uncertainty.
 
 ## What you get
 | Call | Its answer |
@@ -71,7 +71,7 @@ To limit by both user and address, give a decision `keys: ["user/ann", "ip/10.0.
 
 A **definite** violation holds wherever the times fall, and a **possible** one holds for some choice of them. Each lists the admissions of its worst burst, with their weight and what was allowed. Measurements are ranges for the same reason: a peak needed at least `certain.needed`, and at most `possible.needed`.
 
-Each call fails with `TooHeavy` if one pool's weights add up to more than an Int holds. Auditing a million decisions against four limits each took about 3 s and 360 MB, and ten million took 42 s and 3.3 GB.
+Each call fails with `TooHeavy` if one pool's weights add up to more than an Int holds, counting twice the limit's capacity as well for an excerpt. Auditing a million decisions against four limits each took 3 to 4 s and 400 MB. A limit only costs time for the keys that start with its name, so each customer can have its own.
 
 Adding the package proves that it can't panic, and a project's first release proves the claims that this rests on. Together they took about a minute.
 
@@ -79,23 +79,24 @@ Adding the package proves that it can't panic, and a project's first release pro
 The claims are on the three public calls, in rateaudit.stet. core/meaning.stet defines what it means to keep a limit, and which keys each pool has, without calling the code that's held to it.
 - **Violations are true.** Each lists admissions of its pool, none twice, that weigh more than its `allowed`, and whose times could fall so that they break the limit. If it's definite, they break the limit wherever their times fall.
 - **No burst gets away.** If the times could fall so that a pool broke its limit in some period, one of that pool's violations overlaps the period.
-- **A needless refusal had room.** Every pool that it draws on, under every limit, had room for it wherever the times fall. In an excerpt, that holds whatever was admitted outside the span, so long as the limit wasn't already overdrawn when the span began.
+- **A needless refusal had room.** Every pool that it draws on, under every limit, had room for it wherever the times fall. In an excerpt, that holds whatever was admitted outside the span, so long as the limit wasn't already overdrawn when the span began. A refusal of weight 0 that falls outside the span is only judged by what's in the log.
 - **The tightest rule is exact.** Every pool obeyed it wherever the times fall, and with any less capacity, some pool could have broken it. The same goes for each rate's `at_most`.
 - **Peaks bracket the truth.** Each pool that admitted anything has one peak, heaviest first. Wherever the times fall, it needed from `certain.needed` through `possible.needed`, and some times make it the latter. A burst of less than `at_least` was broken wherever the times fall.
 - **A call only fails if a pool's weights don't fit in an Int,** counting twice the limit's capacity as well for an excerpt.
-- **Nothing panics,** if memory lasts and you meet each `require`, such as that a window is longer than 0. No answer is checked at run time.
+- **Nothing panics,** if memory lasts and you meet each `require` and `where`, such as that a window is longer than 0 and a decision has a key. No answer is checked at run time.
 
 The proofs start from the spans and rules that you pass. They share a few short helpers with the code, such as `Rule.capacity`, `Rule.with_capacity` and the one that works out `allowed`. They assume std's claims, including an unproved one: that a sort only asks for the keys of its list's own items.
 
 ## What's only tested
-The proofs would allow a report that called no refusal needless, called no violation definite, and gave 0 for each lower bound. These are compared with a model that tries every way that the times can fall, in logs of up to five decisions:
-- Every needless refusal is found, in a whole log or an excerpt. `justifiable_refusals` and `unlimited` are right.
-- `certain.needed` and `at_least` are as high as any one admission or period shows them to be.
+The proofs would allow a report that called no refusal needless, called no violation definite, made each violation's period far too long, and gave 0 for each lower bound. These are compared with a model that tries every way that the times can fall, in logs of up to five decisions:
+- Every needless refusal is found in a whole log, and in an excerpt whose admissions all lie inside its span. `justifiable_refusals` and `unlimited` are right.
+- `certain.needed` and `at_least` are as high as any one admission, any one window or, for a bucket, any period shows them to be. A period of several windows may show more than is reported.
 - With exact times, all violations are definite, and each moment of overload is in one of their periods.
 
 Other tests cover these:
+- Where a violation's period starts and ends, in a few logs that are written by hand.
 - In logs of up to about 150 admissions, violations are in order and share no admission, and they and the measurements agree with a plain limiter. What lies outside the definite ones has no admission that's too heavy, and none that must overfill one window or outrun a bucket.
 - The log's order changes no verdict or measurement.
 - A log from std's own limiters has no definite violation or needless refusal, and an excerpt of one has no needless refusal.
 - The constructors of `Span` and `Rule`, and that weights which don't fit do fail.
-- test/large_log.stet audits a million decisions. slow/importer.sh, which `stet test` doesn't run, adds the package to a new project and releases it. Run that after changing a proof.
+- test/large_log.stet audits a million decisions, and test/scaling.stet times 60,000 limits. slow/importer.sh, which `stet test` doesn't run, adds the package to a new project and releases it. Run that after changing a proof.
