@@ -1,13 +1,7 @@
 # Notes
 
 ## Open questions
-- **Which kinds of limit are promised?** The spec doesn't say. There are sliding windows and token buckets. "100 a minute" means any minute, so a limiter that resets on the clock's minute is reported when it lets 200 through across the reset. A quota for each calendar period can't be stated.
-- **Must every unavoidable violation be called definite?** The spec says "only if". Deciding it exactly for weighted admissions is as hard as bin packing, so a few violations that no choice of times avoids are reported as possible. Some simpler ones are too, since the search across several windows can miss a period that's over by less than one window's limit. Under 100 a second, 150 admissions somewhere from 1 s to 2 s and 90 from 0.01 s to 2 s are only called possible, though `heaviest_windows` shows that some second held 120.
-- **May a bucket be in debt when an excerpt begins?** Taken as no. So if a limiter admitted far more than its burst before the excerpt, a refusal that the whole log excuses can be called needless in the excerpt. Allowing for any debt would mean that no refusal under a bucket is ever needless in an excerpt.
-- **Do limiters keep time more finely than a microsecond?** Taken as no, so `Span.truncated(t, 1s)` ends 1 µs before the next second. A correct limiter that counts nanoseconds can then get a definite violation, for up to 1 µs of a bucket's refill, which is 1,000 at a billion a second. Ending the span on the next second would cure that, but a log of whole seconds could then never show that its admissions shared a one-second window.
-- **Can a huge limit stand for "unlimited"?** Not in an excerpt. There twice the limit's capacity is added to the total that has to fit in an Int, so a capacity of 2^62 or more fails with `TooHeavy` if the pool has a refusal. Such a limit has to be left out. The alternative is to count in wider numbers.
-- **Is a refusal needless if no limit applies to it?** Taken as yes, since every applicable limit had room. The report also lists such decisions, as they usually mean a mistyped key or a missing limit.
-- **What are the top-level keys when keys start with a slash?** An empty part is taken as a name like any other. So `:each_under("")` puts "/api/a" and "/web/b" in one pool, named "", and it takes `:each_under("/")` to give "/api" and "/web" one each.
+None.
 
 ## Rules that must always hold
 1. A violation is called definite only if the limit was broken wherever the times fall within their uncertainty.
@@ -16,17 +10,41 @@
 4. If the times could fall so that a pool broke its limit in some period, the report has a violation of that limit, by that pool, that overlaps the period.
 5. The traffic obeyed each limit that is reported as the tightest, wherever the times fall, and no smaller allowance would be sure to do.
 6. The order in which the decisions are passed changes no verdict.
+7. Under a quota, weight that was surely admitted before a reset never justifies a refusal that surely came after it.
+8. Wherever the times fall, each period's true use lies within the range that the statement gives.
+
+Rules 1 to 6 hold for windows, buckets and quotas alike.
 
 ## Other rules
+- Not every unavoidable violation is called definite, since deciding that for weighted admissions is as hard as bin packing. The search across several windows can also miss a period that's over by less than one window's limit. Under 100 a second, 150 admissions somewhere from 1 s to 2 s and 90 from 0.01 s to 2 s are only called possible, though `heaviest_windows` shows that some second held 120.
+- A bucket is never taken to be in debt when an excerpt begins. So an excerpt can call a refusal needless that the whole log excuses.
+- Limiters are taken to count whole microseconds, so `Span.truncated(t, 1s)` ends 1 µs before the next second. One that counts nanoseconds can get a definite violation for up to 1 µs of a bucket's refill.
+- A huge limit can't stand for "unlimited" in an excerpt. There a capacity of 2^62 or more fails with `TooHeavy` if the pool has a refusal.
+- A refusal that no limit applies to is needless. The report also lists it in `unlimited`.
+- An empty part of a key is a name like any other. So `:each_under("")` puts "/api/a" and "/web/b" in one pool, named "".
 - Two admissions that are exactly a window apart are in different windows.
 - A bucket starts full, and refills continuously. Weight that it admits beyond its burst is a debt, which can justify refusals until it's paid off.
 - An admission that could have come at the very moment of a refusal counts as coming first. A refusal uses up no allowance.
 - A decision counts once in a pool, however many of its keys lead there. Keys are compared byte for byte, so "a//b" is under "a" and not under "a/b".
 - A parent may be written with its final slash. `:key("acme/")` then covers what's under acme, and not "acme" itself.
 - A weight or a limit may be 0. A refusal of weight 0 is only justified by a limit that's overdrawn.
-- A violation is definite when its admissions must share one window or outrun a bucket, or one of them is heavier than the whole limit, or they're found to be too heavy for all the windows that cover them.
+- A violation is definite when its admissions must share one window or one of a quota's periods, or outrun a bucket, or one of them is heavier than the whole limit, or they're found to be too heavy for all the windows or periods that cover them.
 - Bursts of one of those kinds that run together are one violation, which gives the whole period and lists the worst of them. So are possible bursts.
 - The kinds are looked for in that order, and possible bursts last. An admission whose time lies inside a definite violation isn't counted toward a later kind, except that one heavy admission doesn't excuse the lighter ones around it. A pool's violations may overlap in time, as when a slow leak has a spike in it, but they never list the same admission.
 - With `:during(span)`, each limit's whole capacity is taken to be used just before and just after the span, on top of any admissions that the log has there. That only affects refusals.
 - Where two bursts are equally bad, which of them is listed may depend on the log's order.
-- When times are vague, a peak's `certain` burst may cover several windows. Its `needed` is then the least that the fullest of them held.
+- When times are vague, a peak's `certain` burst may cover several windows, or several of a quota's periods. Its `needed` is then the least that the fullest of them held.
+
+### Quotas
+- A quota admits at most its weight in each period, which runs from one reset to 1 µs before the next. Neither unused allowance nor debt carries over.
+- Resets come every fixed length of time before and after a given moment, at the start of each day in a zone, or at the start of a given day of each month in a zone. A month without that day resets on its last day.
+- A day starts when the zone's clocks first show it, even if they skip its midnight or later go back to the day before. A day that they skip altogether has no period, and no quota.
+- Daily and monthly resets only come in the years 1 to 9998. All earlier time is one period, and the last period never ends.
+- An admission whose time straddles a reset fell in just one period, and we don't know which.
+- A period that's overfilled by the admissions surely inside it is one definite violation, even if its neighbor is one too. It gives the whole period, and lists all those admissions.
+- A definite violation overlaps each admission that's heavier than the quota, and each run of periods whose sure admissions outweigh all their quotas together.
+- A quota justifies a refusal if what could have been admitted since the last reset, up to that moment, leaves too little room. One that straddles a reset is justified if either side could justify it.
+- In an excerpt, the quota may already be spent until the first reset at or after the excerpt's start.
+- A pool's peak is its fullest period, and the tightest rule is the smallest quota with the same resets that every pool surely kept.
+- A statement lists only the periods that hold the earliest or latest time of one of a pool's admissions, even one of weight 0. It's ordered by the pool's name, and then by time.
+- Time and memory don't grow with the number of periods that a log, or one vague time, spans.
