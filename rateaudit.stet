@@ -10,6 +10,7 @@ import ./core/decisions
 import ./core/meaning
 import ./core/peaks
 import ./core/refusals
+import ./core/resets
 import ./core/rules
 import ./core/scopes
 import ./core/spans
@@ -20,6 +21,7 @@ import ./core/violations
 pub type Span = spans.Span
 pub type Weight = rules.Weight
 pub type Rate = rules.Rate
+pub type Resets = resets.Resets
 pub type Rule = rules.Rule
 pub type Outcome = decisions.Outcome
 pub type Decision = decisions.Decision

@@ -2,6 +2,7 @@
 // Moments and lengths of time are in microseconds here.
 import ./decisions { Decision }
 import ./refusals { Coverage }
+import ./resets { Resets }
 import ./rules { Rule, Weight }
 import ./scopes { Scope }
 import ./spans { Span }
@@ -122,6 +123,28 @@ pub spec fn listed_weight(log: [Decision], positions: [Size]) -> Int {
 // A refusal admits no weight.
 pub spec fn weight_at(log: [Decision], at: Int) -> Int {
   if 0 <= at < log.size and log[at].outcome is :admitted { log[at].weight } else { 0 }
+}
+
+// When the resets come. This mustn't call the code that finds periods, since it's what that code is
+// held to.
+pub spec fn is_reset(time: Moment, resets: Resets) -> Bool {
+  opaque
+  match resets.schedule {
+    :interval(interval) =>
+      (time.micros() - interval.anchor.micros()).floor_mod(interval.length.micros()) == 0
+  }
+}
+
+// The span runs from one reset to just before the next, or else to an end of time.
+pub spec fn is_period(span: Span, resets: Resets) -> Bool {
+  (span.from.micros() == -(1 << 59) or is_reset(span.from, resets))
+    and (span.to.micros() == 1 << 59 or is_reset(span.to + 1us, resets))
+    and not is_reset_between(resets, span.from.micros(), span.to.micros())
+}
+
+// Whether the microseconds `from` and `to` are in different periods.
+pub spec fn is_reset_between(resets: Resets, from: Int, to: Int) -> Bool {
+  any time: Moment { from < time.micros() <= to and is_reset(time, resets) }
 }
 
 // Whether a rule lets this weight through between two moments that are `length` apart.

@@ -1,5 +1,6 @@
 // A slow model for the tests, and small worlds to try it on. It tries every way that the times can
 // fall, and plays each through a plain limiter. It uses the package's types and none of its logic.
+import time
 import ./decisions { Decision, Outcome }
 import ./readings { Charge }
 import ./rules { Rate, Rule, Weight }
@@ -109,3 +110,12 @@ pub fn admitted(key: Str, ms: Int, uncertainty: Duration = 0s, weight: Weight = 
 pub fn refused(key: Str, ms: Int, uncertainty: Duration = 0s, weight: Weight = 1) -> Decision {
   Decision { ..admitted(key, ms, uncertainty, weight), outcome: :refused }
 }
+
+// Reads a time in UTC, such as "2027-03-14T08:00:00", or "10:00:59" for one on 2027-01-08.
+pub fn utc(text: Str) -> Moment {
+  full = if text.contains("T") { "{text}Z" } else { "2027-01-08T{text}Z" }
+  time.parse(full) else panic("not a time")
+}
+
+// From one time to just before another.
+pub fn until(from: Str, next: Str) -> Span { Span { from: utc(from), to: utc(next) - 1us } }

@@ -1,0 +1,58 @@
+// When a quota is given back, which divides all time into periods.
+import ./meaning { is_period }
+import ./spans { Span }
+
+pub type Resets { internal schedule: Schedule }
+
+Resets is Equal
+
+internal type Schedule = interval(Interval)
+
+// A reset at `anchor`, and at every `length` before and after it.
+internal data Interval { length: Duration, anchor: Moment } where length > 0s
+
+// There are no more periods than Moments.
+internal type PeriodNumber = Int where -(1 << 59) <= it <= 1 << 59
+
+// From one reset to just before the next. Each period's number is one more than the last's, so
+// periods can be counted without visiting them.
+internal data Period { number: PeriodNumber, span: Span }
+
+// Resets at `anchor`, and at every `length` before and after it. With the default, a length of 1m
+// or 1h gives the minutes or the hours of UTC.
+pub fn Resets.fixed(length: Duration, anchor: Moment = Moment.epoch()) -> Resets {
+  require length > 0s
+
+  Resets { schedule: :interval(Interval { length, anchor }) }
+}
+
+internal fn Resets.period_at(self, time: Moment) -> Period {
+  claim result.span.from <= time <= result.span.to and is_period(result.span, self)
+
+  match @schedule {
+    :interval(interval) => interval.period_at(time)
+  }
+}
+
+// How many periods the span reaches into.
+internal fn Resets.periods_in(self, span: Span) -> Int {
+  @period_at(span.to).number - @period_at(span.from).number + 1
+}
+
+// The first and last periods are cut short at the ends of a Moment's range.
+fn Interval.period_at(self, time: Moment) -> Period {
+  length = @length.micros()
+  elapsed = (time - @anchor).micros().floor_mod(length)
+  Period {
+    number: (time.micros() - elapsed).floor_div(length),
+    span: Span { from: time - elapsed * 1us, to: time + (length - 1 - elapsed) * 1us },
+  }
+}
+
+Resets is Shown {
+  fn text(self) -> Text {
+    match @schedule {
+      :interval(interval) => "every {interval.length} from {interval.anchor}"
+    }
+  }
+}
