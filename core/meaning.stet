@@ -1,5 +1,7 @@
 // What it means to keep a limit. The claims are written in these terms, which are never compiled.
 // Moments and lengths of time are in microseconds here.
+import time { Date, days_in_month }
+import ./calendars { Cycle }
 import ./decisions { Decision }
 import ./refusals { Coverage }
 import ./resets { Resets }
@@ -132,7 +134,15 @@ pub spec fn is_reset(time: Moment, resets: Resets) -> Bool {
   match resets.schedule {
     :interval(interval) =>
       (time.micros() - interval.anchor.micros()).floor_mod(interval.length.micros()) == 0
+    :calendar(calendar) => any date: Date {
+      is_reset_day(date, calendar.cycle) and calendar.zone.start_of_day(date) == time
+    }
   }
+}
+
+pub spec fn is_reset_day(date: Date, cycle: Cycle) -> Bool {
+  1 <= date.year <= 9998
+    and if cycle is :monthly(day) { date.day == min(day, days_in_month(date.year, date.month)) }
 }
 
 // The span runs from one reset to just before the next, or else to an end of time.

@@ -1,6 +1,8 @@
 // A slow model for the tests, and small worlds to try it on. It tries every way that the times can
 // fall, and plays each through a plain limiter. It uses the package's types and none of its logic.
 import time
+import tzdata
+import zone { Zone }
 import ./decisions { Decision, Outcome }
 import ./readings { Charge }
 import ./rules { Rate, Rule, Weight }
@@ -119,3 +121,5 @@ pub fn utc(text: Str) -> Moment {
 
 // From one time to just before another.
 pub fn until(from: Str, next: Str) -> Span { Span { from: utc(from), to: utc(next) - 1us } }
+
+pub fn zone_named(name: Str) -> Zone { tzdata.load(name) else panic("no such zone") }

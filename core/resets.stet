@@ -1,4 +1,7 @@
 // When a quota is given back, which divides all time into periods.
+import time
+import zone { Zone }
+import ./calendars { Calendar }
 import ./meaning { is_period }
 import ./spans { Span }
 
@@ -6,7 +9,7 @@ pub type Resets { internal schedule: Schedule }
 
 Resets is Equal
 
-internal type Schedule = interval(Interval)
+internal type Schedule = interval(Interval) | calendar(Calendar)
 
 // A reset at `anchor`, and at every `length` before and after it.
 internal data Interval { length: Duration, anchor: Moment } where length > 0s
@@ -26,11 +29,23 @@ pub fn Resets.fixed(length: Duration, anchor: Moment = Moment.epoch()) -> Resets
   Resets { schedule: :interval(Interval { length, anchor }) }
 }
 
+// Resets at the start of each day in this zone, in the years 1 to 9998.
+pub fn Resets.daily(take zone: Zone) -> Resets {
+  Resets { schedule: :calendar(Calendar(zone, :daily)) }
+}
+
+// Resets at the start of this day of each month in this zone, in the years 1 to 9998. A month
+// without that day resets on its last.
+pub fn Resets.monthly(day: time.Day, take zone: Zone) -> Resets {
+  Resets { schedule: :calendar(Calendar(zone, :monthly(day))) }
+}
+
 internal fn Resets.period_at(self, time: Moment) -> Period {
   claim result.span.from <= time <= result.span.to and is_period(result.span, self)
 
   match @schedule {
     :interval(interval) => interval.period_at(time)
+    :calendar(calendar) => calendar.period_at(time)
   }
 }
 
@@ -53,6 +68,7 @@ Resets is Shown {
   fn text(self) -> Text {
     match @schedule {
       :interval(interval) => "every {interval.length} from {interval.anchor}"
+      :calendar(calendar) => "{calendar}"
     }
   }
 }

@@ -1,0 +1,130 @@
+// Resets that follow a time zone's days or months.
+import time { Date }
+import zone { Zone }
+import ./resets { Period }
+import ./spans { Span }
+
+internal type Cycle = daily | monthly(time.Day)
+
+// Each reset has an index, which counts days from 1970 or months from the year 0.
+internal type Calendar {
+  // Each customer may have a limit, and the report copies each limit, so they share the zone.
+  internal readonly zone: Frozen<Zone>,
+  internal readonly cycle: Cycle,
+  // The indexes of the days that the zone left out, as Samoa did 2011-12-30. They have no period.
+  skipped: List<Int>,
+}
+
+// A zone lists its clock changes, and then gives a yearly rule for all later ones. No real zone
+// lists this many, or has a rule that skips a day, and following a rule to 9999 takes 4 ms.
+const listed_changes = 500
+
+internal fn Calendar.new(take zone: Zone, cycle: Cycle) -> Calendar {
+  skipped = if cycle is :daily { skipped_days(zone, listed_changes) } else { [] }
+  Calendar { zone: Frozen.of(zone), cycle, skipped }
+}
+
+// The days that the zone's clocks jump over, in the first so many changes.
+fn skipped_days(zone: Zone, changes: Size) -> List<Int> {
+  var skipped = List<Int>(), change = Span.all_time().from
+  for _ in 0..changes {
+    change = zone.next_change(change) else break
+    first = max(zone.to_local(change - 1us).date.day_number() + 1, Cycle.daily.first())
+    end = min(zone.to_local(change).date.day_number(), Cycle.daily.last())
+    for day in first..end {
+      is_new = day > (skipped.last() else day - 1)
+      if is_new and reset_at(zone, :daily, day) == reset_at(zone, :daily, day + 1) {
+        skipped.push(day)
+      }
+    }
+  }
+
+  skipped
+}
+
+// The time before the first reset is one period, and so is the time after the last.
+internal fn Calendar.period_at(self, time: Moment) -> Period {
+  (first, last) = (@cycle.first(), @cycle.last())
+
+  // The date in UTC is only a first guess. So is the local date, since clocks can go back a day.
+  var index = @cycle.index_near(time).clamp(first - 1, last)
+  while index >= first and reset_at(@zone, @cycle, index) > time {
+    decreases index - first
+
+    index -= 1
+  }
+
+  while index < last and reset_at(@zone, @cycle, index + 1) <= time {
+    decreases last - index
+
+    index += 1
+  }
+
+  from = if index < first { Span.all_time().from } else { reset_at(@zone, @cycle, index) }
+  to = if index == last { Span.all_time().to } else { reset_at(@zone, @cycle, index + 1) - 1us }
+  Period { number: index - @skipped.partition_point(day => day < index), span: Span { from, to } }
+}
+
+fn reset_at(zone: Zone, cycle: Cycle, index: Int) -> Moment {
+  proved require cycle.first() <= index <= cycle.last()
+
+  zone.start_of_day(cycle.date_at(index))
+}
+
+// The index of the first reset in the year 1. Zones only know when days start from then to 9998.
+fn Cycle.first(self) -> Int {
+  if self is :daily { -719_162 } else { 12 }
+}
+
+// The index of the last reset in 9998.
+fn Cycle.last(self) -> Int {
+  if self is :daily { 2_932_531 } else { 9998 * 12 + 11 }
+}
+
+fn Cycle.date_at(self, index: Int) -> Date {
+  proved require @first() <= index <= @last()
+
+  match self {
+    :daily => Date.from_day_number(index)
+    :monthly(day) => Date { year: index / 12, month: index % 12 + 1, day: 1 }.with_day(day)
+  }
+}
+
+fn Cycle.index_near(self, moment: Moment) -> Int {
+  date = time.date(moment)
+  if self is :daily { date.day_number() } else { date.year * 12 + date.month - 1 }
+}
+
+// A Zone has no ==, and its name isn't checked, so this compares the clocks as well.
+Calendar is Equal {
+  fn equals(self, other: Calendar) -> Bool {
+    @cycle == other.cycle and @zone.name() == other.zone.name() and agree(@zone, other.zone)
+  }
+}
+
+fn agree(a: Zone, b: Zone) -> Bool {
+  var time = Span.all_time().from
+  while a.offset_at(time) == b.offset_at(time) and a.next_change(time) == b.next_change(time) {
+    decreases (1 << 59) - time.micros()
+
+    time = a.next_change(time) else return true
+  }
+
+  false
+}
+
+Calendar is Shown {
+  fn text(self) -> Text {
+    match @cycle {
+      :daily => "each day in {name_of(@zone)}"
+      :monthly(day) => "each month from day {day} in {name_of(@zone)}"
+    }
+  }
+}
+
+// A zone whose clocks never change, such as UTC, can go by its abbreviation.
+fn name_of(zone: Zone) -> Text {
+  if zone.name() is some(name) { return name }
+  dawn = Span.all_time().from
+  if zone.next_change(dawn) is none { zone.offset_at(dawn).name } else { "an unnamed zone" }
+}
