@@ -14,6 +14,7 @@ import ./core/resets
 import ./core/rules
 import ./core/scopes
 import ./core/spans
+import ./core/statements
 import ./core/tallies
 import ./core/traffic
 import ./core/violations
@@ -35,6 +36,7 @@ pub type Certainty = violations.Certainty
 pub type Burst = traffic.Burst
 pub type Peak = peaks.Peak
 pub type Allowance = peaks.Allowance
+pub type PeriodUse = statements.PeriodUse
 pub type TooHeavy = tallies.TooHeavy
 
 // Judges a log of decisions, in any order, against the promised limits. The report refers to each
@@ -106,4 +108,11 @@ pub fn burst_allowances(log: [Decision], scope: Scope, rates: [Rate]) -> List<Al
   }
 
   peaks.burst_allowances(log, scope, rates)
+}
+
+// States what each pool used in each period, in order of the pool's name and then of time. It only
+// lists the periods that hold the earliest or the latest time of one of the pool's admissions.
+pub fn statement_of_use(log: [Decision], scope: Scope, resets: Resets) -> List<PeriodUse>
+    fails TooHeavy {
+  statements.statement_of_use(log, scope, resets)
 }

@@ -3,7 +3,8 @@ import random
 import rate_limit
 import ./core/evidence { is_borne_out }
 import ./core/model {
-  SmallCharge, SmallRule, Event, Tick, admitted, during, placements, refused, ticks,
+  SmallCharge, SmallResets, SmallRule, Event, Tick, admitted, during, placements, refused, ticks,
+  weight_during,
 }
 
 type Who = ann | bob | cy | ann_and_cy
@@ -229,6 +230,30 @@ test "the allowance at each rate agrees with the model, over all the pools" (
   }
 }
 
+test "a statement gives the least and the most that any times put in each period" (
+  requests: Requests,
+  sharing: Sharing,
+  small: SmallResets,
+) {
+  var modeled = List<PeriodUse>()
+  for at, pool in pools_of(sharing) {
+    charges = admitted_to(pool, requests)
+    ends = charges.flat_map(charge => [Int(charge.from), charge.from + charge.slack])
+    for from in Set.of(ends.map(end => small.last_by(end))).keys().sorted() {
+      to = from + small.per - 1
+      used = placements(charges).map(events => weight_during(events, from, to))
+      modeled.push(PeriodUse {
+        pool: names_of(sharing)[at],
+        period: ticks(from, to),
+        at_least: used.min() else 0,
+        at_most: used.max() else 0,
+      })
+    }
+  }
+
+  expect statement_of_use(log_of(requests), scope_of(sharing), small.resets()) == modeled
+}
+
 test "one pool can set at_least, and another at_most" {
   log = List.filled(3, admitted("ann", 0)) + List.filled(5, admitted("bob", 0, 10s))
   allowance = burst_allowances(log, :each_key, [Rate { weight: 1, per: 1s }])[0]
@@ -349,6 +374,8 @@ test "weights that can't be added up are refused" {
   expect audit(log, [Limit { name: "", scope: :everyone, rule }], :complete) fails TooHeavy {}
   expect heaviest_windows(log, :everyone, 1s) fails TooHeavy {}
   expect burst_allowances(log, :everyone, [rule.rate()]) fails TooHeavy {}
+  expect statement_of_use(log, :each_key, Resets.fixed(1s)).size == 2
+  expect statement_of_use(log, :everyone, Resets.fixed(1s)) fails TooHeavy {}
 }
 
 test "any times, weights and limits give a report with sound arithmetic" (

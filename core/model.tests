@@ -5,6 +5,7 @@ import tzdata
 import zone { Zone }
 import ./decisions { Decision, Outcome }
 import ./readings { Charge }
+import ./resets { Resets }
 import ./rules { Rate, Rule, Weight }
 import ./spans { Span }
 
@@ -32,6 +33,18 @@ pub fn SmallRule.rule(self) -> Rule {
 
 pub fn SmallRule.capacity(self) -> Int {
   if @is_bucket { @burst } else { @weight }
+}
+
+// Resets at the tick `anchor`, and every `per` ticks before and after it.
+pub data SmallResets { per: Period, anchor: Tick }
+
+pub fn SmallResets.resets(self) -> Resets { Resets.fixed(@per * 1us, tick(@anchor)) }
+
+// The last reset at or before `now`.
+pub fn SmallResets.last_by(self, now: Int) -> Int {
+  var at = now
+  while (at - @anchor) % @per != 0 { at -= 1 }
+  at
 }
 
 pub data Event { at: Int, weight: Int }
@@ -90,7 +103,7 @@ pub fn SmallRule.plainly_needed(self, charges: [SmallCharge]) -> Int {
   most
 }
 
-fn weight_during(events: [Event], from: Int, to: Int) -> Int {
+pub fn weight_during(events: [Event], from: Int, to: Int) -> Int {
   events.sum(event => if from <= event.at <= to { event.weight } else { 0 })
 }
 
@@ -123,3 +136,22 @@ pub fn utc(text: Str) -> Moment {
 pub fn until(from: Str, next: Str) -> Span { Span { from: utc(from), to: utc(next) - 1us } }
 
 pub fn zone_named(name: Str) -> Zone { tzdata.load(name) else panic("no such zone") }
+
+// An admission at a time that `utc` reads, or else at some time from then through `latest`.
+pub fn admitted_at(
+  time: Str,
+  latest: Str? = none,
+  weight: Weight = 1,
+  key: Str = "ann",
+) -> Decision {
+  Decision {
+    keys: [key],
+    time: Span { from: utc(time), to: utc(latest else time) },
+    weight,
+    outcome: :admitted,
+  }
+}
+
+pub fn refused_at(time: Str, latest: Str? = none, key: Str = "ann") -> Decision {
+  Decision { ..admitted_at(time, latest, key: key), outcome: :refused }
+}
