@@ -65,7 +65,7 @@ pub proof fn shows_its_need(
     }
   } by {
     if basis is :overlapping {
-      prove not permits(rule.with_capacity(capacity), burst.weight, to - from)
+      prove not permits(rule.with_capacity(capacity), burst.weight, from, to)
     }
   }
 }
@@ -130,7 +130,7 @@ proof fn one_is_too_heavy(rule: Rule, log: [Decision], listed: [Size], times: [I
   claim not is_obeyed(rule, log, listed, times)
 
   time = times[listed[0]]
-  prove not permits(rule, admitted_weight(log, listed, times, time, time), time - time)
+  prove not permits(rule, admitted_weight(log, listed, times, time, time), time, time)
 }
 
 proof fn too_heavy_for_span(rule: Rule, log: [Decision], listed: [Size], times: [Int], span: Span) {
@@ -148,7 +148,7 @@ proof fn too_heavy_for_span(rule: Rule, log: [Decision], listed: [Size], times: 
     }
     :bucket(_, _) => {
       // For a bucket, the whole span is a period that's over the limit.
-      prove not permits(rule, admitted_weight(log, listed, times, from, to), to - from)
+      prove not permits(rule, admitted_weight(log, listed, times, from, to), from, to)
     }
   }
 }

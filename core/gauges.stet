@@ -166,7 +166,7 @@ pub spec fn Gauge.leave_room(self, readings: [Reading]) -> Bool {
 }
 
 spec fn Gauge.permits_from(self, extra: Int, from: Int, to: Int) -> Bool {
-  permits(@rule, @could_hold(from, to) + extra, to - from)
+  permits(@rule, @could_hold(from, to) + extra, from, to)
 }
 
 // Whether this capacity is enough for the period that `read_from` reads.
@@ -176,7 +176,8 @@ spec fn Gauge.covers(self, capacity: Int, left_out: Int, to: Int) -> Bool {
   permits(
     @rule,
     @starts.before(to + 1) - @ends.totals[left_out] + @rule.capacity() - capacity,
-    to - from,
+    from,
+    to,
   )
 }
 
@@ -248,11 +249,7 @@ pub proof fn last_reading_is_enough(
   require Int.min_value() <= from <= to < Int.max_value()
   require every charge in charges { gauge.starts.times.has(charge.time.from) }
   require is_enough_during(capacity, readings, charges, from, to)
-  claim permits(
-    gauge.rule.with_capacity(capacity),
-    overlapping_weight(charges, from, to),
-    to - from,
-  )
+  claim permits(gauge.rule.with_capacity(capacity), overlapping_weight(charges, from, to), from, to)
 
   if any charge in charges {
     charge.time.from.micros() <= to and from <= charge.time.to.micros()

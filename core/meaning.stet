@@ -157,8 +157,9 @@ pub spec fn is_reset_between(resets: Resets, from: Int, to: Int) -> Bool {
   any time: Moment { from < time.micros() <= to and is_reset(time, resets) }
 }
 
-// Whether a rule lets this weight through between two moments that are `length` apart.
-pub spec fn permits(rule: Rule, weight: Int, length: Int) -> Bool {
+// Whether a rule lets this weight through at the microseconds `from` through `to`.
+pub spec fn permits(rule: Rule, weight: Int, from: Int, to: Int) -> Bool {
+  length = to - from
   match rule {
     :window(rate) => length >= rate.per.micros() or weight <= rate.weight
     :bucket(rate, burst) => (weight - burst) * rate.per.micros() <= rate.weight * length
@@ -170,7 +171,7 @@ pub spec fn is_obeyed(rule: Rule, log: [Decision], positions: [Size], times: [In
   every from: Int {
     every to: Int {
       if from <= to {
-        permits(rule, admitted_weight(log, positions, times, from, to), to - from)
+        permits(rule, admitted_weight(log, positions, times, from, to), from, to)
       }
     }
   }
@@ -186,7 +187,8 @@ pub spec fn had_room(rule: Rule, log: [Decision], positions: [Size], at: Int) ->
         permits(
           rule,
           admitted_weight(log, positions, times, from, times[at]) + log[at].weight,
-          times[at] - from,
+          from,
+          times[at],
         )
       }
     }
@@ -244,7 +246,8 @@ pub spec fn could_be_left_out(
         permits(
           rule,
           admitted_weight(log, positions, times, from, eve) + unlogged_weight(unlogged, from, eve),
-          eve - from,
+          from,
+          eve,
         )
       }
     }
@@ -271,7 +274,8 @@ pub spec fn had_room_in_excerpt(
             admitted_weight(log, positions, times, from, times[at])
               + unlogged_weight(unlogged, from, times[at])
               + log[at].weight,
-            times[at] - from,
+            from,
+            times[at],
           )
         }
       }
@@ -296,7 +300,7 @@ pub spec fn is_kept_during(
 ) -> Bool {
   every times: List<Int> {
     if is_placement(log, times) {
-      permits(rule, admitted_weight(log, positions, times, from, to), to - from)
+      permits(rule, admitted_weight(log, positions, times, from, to), from, to)
     }
   }
 }

@@ -190,8 +190,8 @@ proof fn fits_in_excerpt(
   rule = gauge.rule
   first = log[at].time.from.micros()
   last = log[at].time.to.micros()
-  prove permits(rule, overlapping_weight(all, first, first) + room, 0)
-  prove permits(rule, overlapping_weight(all, last, last) + room, 0)
+  prove permits(rule, overlapping_weight(all, first, first) + room, first, first)
+  prove permits(rule, overlapping_weight(all, last, last) + room, last, last)
 
   eve = recorded.from.micros() - 1
   prove every times: List<Int> {
@@ -206,7 +206,8 @@ proof fn fits_in_excerpt(
             admitted_weight(log, members, times, from, times[at])
               + unlogged_weight(unlogged, from, times[at])
               + log[at].weight,
-            times[at] - from,
+            from,
+            times[at],
           )
         }
       }
@@ -219,8 +220,8 @@ proof fn fits_in_excerpt(
       prove admitted_weight(log, members, times, from, now)
         == admitted_weight(log, members, times, from, eve) + since
       prove since <= admitted_weight(log, members, times, eve, now)
-      prove permits(rule, overlapping_weight(all, eve, now) + room, now - eve)
-      prove permits(rule, rule.capacity() + since + log[at].weight, now - eve)
+      prove permits(rule, overlapping_weight(all, eve, now) + room, eve, now)
+      prove permits(rule, rule.capacity() + since + log[at].weight, eve, now)
     }
   }
 }

@@ -59,7 +59,7 @@ pub fn Rule.allowance(self, span: Span) -> i128 {
 
 // The least capacity with which this rule could admit `weight` during `span`.
 pub fn Rule.capacity_needed(self, weight: Weight, span: Span) -> Weight {
-  claim permits(self, weight + @capacity() - result, span.length().micros())
+  claim permits(self, weight + @capacity() - result, span.from.micros(), span.to.micros())
   claim every capacity: Weight {
     (capacity < result) == (weight > @with_capacity(capacity).allowance(span))
   }

@@ -103,7 +103,7 @@ pub fn Traffic.search(self, rule: Rule) -> List<Search> fails TooHeavy {
         every to: Int {
           if is_enough_during(capacity, possible.readings, @charges, from, to)
               and from <= to < Int.max_value() {
-            permits(rule.with_capacity(capacity), overlapping_weight(@charges, from, to), to - from)
+            permits(rule.with_capacity(capacity), overlapping_weight(@charges, from, to), from, to)
           }
         }
       }
@@ -335,7 +335,7 @@ pub spec fn bound_every_period(readings: [Reading], rule: Rule, charges: [Charge
       every to: Int {
         if is_enough_during(capacity, readings, charges, from, to)
             and from <= to < Int.max_value() {
-          permits(rule.with_capacity(capacity), overlapping_weight(charges, from, to), to - from)
+          permits(rule.with_capacity(capacity), overlapping_weight(charges, from, to), from, to)
         }
       }
     }
@@ -395,25 +395,25 @@ pub proof fn keeps_its_bound(
   bound = rule.with_capacity(capacity)
   prove if from <= end { is_enough_during(capacity, readings, charges, from, end) }
   prove if from <= end {
-    permits(bound, overlapping_weight(charges, from, end), end - from)
+    permits(bound, overlapping_weight(charges, from, end), from, end)
   }
 
   prove every times: List<Int> {
     if is_placement(log, times) {
-      permits(bound, admitted_weight(log, members, times, from, to), to - from)
+      permits(bound, admitted_weight(log, members, times, from, to), from, to)
     }
   } by {
     placed = admitted_weight(log, members, times, from, to)
     prove placed == admitted_weight(log, members, times, from, end)
     if from <= end {
-      permits_less(bound, overlapping_weight(charges, from, end), end - from, placed, to - from)
+      permits_less(bound, overlapping_weight(charges, from, end), from, end, placed, to)
     } else {
       prove placed == 0
     }
   }
 }
 
-proof fn permits_less(rule: Rule, weight: Int, length: Int, lighter: Int, longer: Int) {
-  require permits(rule, weight, length), lighter <= weight, length <= longer
-  claim permits(rule, lighter, longer)
+proof fn permits_less(rule: Rule, weight: Int, from: Int, to: Int, lighter: Int, later: Int) {
+  require permits(rule, weight, from, to), lighter <= weight, to <= later
+  claim permits(rule, lighter, from, later)
 }
