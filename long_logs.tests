@@ -41,6 +41,7 @@ fn usage(rule: Rule, admissions: [Admission], time_of: fn(Admission) -> Int) -> 
     in_use.push(match rule {
       :window(_) => arrived[max(now + 1 - per, 0)..now + 1].sum()
       :bucket(_, _) => missing.ceil_div(per)
+      :quota(_, _) => panic("no quota is drawn")
     })
   }
 
@@ -146,6 +147,7 @@ fn plainly_breaks(rule: Rule, admissions: [Admission]) -> Bool {
       is_over = match rule {
         :window(rate) => length < per and weight > rate.weight
         :bucket(rate, burst) => (weight - burst) * per > rate.weight * length
+        :quota(_, _) => panic("no quota is drawn")
       }
 
       if is_over { return true }
@@ -181,6 +183,7 @@ test "the measurements of a long log bracket what its times need" (seed: u32) {
   measured = match rule {
     :window(rate) => rateaudit.heaviest_windows(log, :everyone, rate.per).first()
     :bucket(rate, _) => rateaudit.burst_allowances(log, :everyone, [rate])[0].worst
+    :quota(_, _) => panic("no quota is drawn")
   }
 
   expect (measured is none) == log.is_empty()

@@ -317,6 +317,7 @@ fn limited_traffic(rule: Rule, skew: Duration, seed: u32) -> List<Decision> {
         weight,
       )
       :bucket(_, _) => bucket.try_take_many(refill, start + elapsed, weight)
+      :quota(_, _) => panic("std has no such limiter")
     }
 
     recorded = Moment.epoch() + elapsed + rng.below(2 * skew.micros() + 1) * 1us - skew

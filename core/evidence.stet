@@ -4,6 +4,7 @@ import ./meaning {
   admitted_weight, always_break, are_members, is_always_obeyed, could_break, is_during, is_obeyed,
   is_placement, listed_weight, permits,
 }
+import ./resets { Resets }
 import ./rules { Rule, Weight }
 import ./spans { Span }
 import ./traffic { Basis, Burst, is_burst_of }
@@ -150,6 +151,9 @@ proof fn too_heavy_for_span(rule: Rule, log: [Decision], listed: [Size], times: 
       // For a bucket, the whole span is a period that's over the limit.
       prove not permits(rule, admitted_weight(log, listed, times, from, to), from, to)
     }
+    :quota(quota, resets) => if is_obeyed(rule, log, listed, times) {
+      periods_add_up(quota, resets, log, listed, times, span)
+    }
   }
 }
 
@@ -174,5 +178,25 @@ proof fn windows_add_up(
     prove admitted_weight(log, listed, times, from, to)
       == admitted_weight(log, listed, times, from, from + per - 1)
         + admitted_weight(log, listed, times, from + per, to)
+  }
+}
+
+// A span holds no more than the periods that it reaches into do.
+proof fn periods_add_up(
+  quota: Weight,
+  resets: Resets,
+  log: [Decision],
+  listed: [Size],
+  times: [Int],
+  span: Span,
+) {
+  require is_obeyed(:quota(quota, resets), log, listed, times)
+  decreases span.to.micros() - span.from.micros()
+  claim admitted_weight(log, listed, times, span.from.micros(), span.to.micros())
+    <= quota * resets.periods_in(span)
+
+  end = resets.period_at(span.from).span.to
+  if end < span.to {
+    periods_add_up(quota, resets, log, listed, times, Span { from: end + 1us, to: span.to })
   }
 }

@@ -106,6 +106,7 @@ pub fn Gauge.read(self, time: Moment) -> Reading {
       longer = @read_from(@anchors[ended - 1], time)
       if longer.needed > instant.needed { longer } else { instant }
     }
+    :quota(_, resets) => @read_from(@ends.count_before(resets.period_at(time).span.from), time)
   }
 }
 

@@ -1,7 +1,9 @@
 // What each of a quota's periods held.
-import ./readings { Charge }
-import ./resets { Period, Resets }
-import ./rules { Weight }
+import ./certain
+import ./readings { Charge, Reading }
+import ./resets { Period, PeriodNumber, Resets }
+import ./rules { Rule, Weight }
+import ./spans { Span }
 import ./tallies { Step, Tally, TooHeavy }
 
 // The weight that must fall in a period, and the weight that could.
@@ -33,4 +35,32 @@ fn periods_holding(resets: Resets, take times: List<Moment>) -> List<Period> {
   }
 
   periods
+}
+
+// For each period in which a charge ends, a reading of the run of periods up to then that's
+// furthest over their quotas. If time is counted in periods, a quota is a window that's one tick
+// long, so this is the search across several windows.
+pub fn runs(quota: Weight, resets: Resets, charges: [Charge], entries: [Entry]) -> List<Reading> {
+  ticked = charges.map(charge => Charge { ..charge, time: in_ticks(resets, charge.time) })
+  certain.sustained(Rule.per_window(quota, 1us), ticked).map(run => {
+    span = Span {
+      from: period_of(run.span.from, entries).from,
+      to: period_of(run.span.to, entries).to,
+    }
+
+    Reading(:quota(quota, resets), span, run.weight)
+  })
+}
+
+fn in_ticks(resets: Resets, span: Span) -> Span {
+  Span {
+    from: tick_of(resets.period_at(span.from).number),
+    to: tick_of(resets.period_at(span.to).number),
+  }
+}
+
+fn tick_of(number: PeriodNumber) -> Moment { Moment.epoch() + number * 1us }
+
+fn period_of(tick: Moment, entries: [Entry]) -> Span {
+  entries[entries.partition_point(entry => entry.period.number < tick.micros())].period.span
 }

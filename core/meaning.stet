@@ -163,6 +163,7 @@ pub spec fn permits(rule: Rule, weight: Int, from: Int, to: Int) -> Bool {
   match rule {
     :window(rate) => length >= rate.per.micros() or weight <= rate.weight
     :bucket(rate, burst) => (weight - burst) * rate.per.micros() <= rate.weight * length
+    :quota(quota, resets) => is_reset_between(resets, from, to) or weight <= quota
   }
 }
 

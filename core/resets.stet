@@ -54,6 +54,14 @@ internal fn Resets.periods_in(self, span: Span) -> Int {
   @period_at(span.to).number - @period_at(span.from).number + 1
 }
 
+internal fn Resets.average_length(self) -> Duration {
+  match @schedule {
+    :interval(interval) => interval.length
+    // The calendar repeats every 400 years, which have 146,097 days.
+    :calendar(calendar) => if calendar.cycle is :daily { 24h } else { 146_097 * 24h / (400 * 12) }
+  }
+}
+
 // The first and last periods are cut short at the ends of a Moment's range.
 fn Interval.period_at(self, time: Moment) -> Period {
   length = @length.micros()

@@ -1,5 +1,6 @@
 // What a limit allows.
 import ./meaning { permits }
+import ./resets { Resets }
 import ./spans { Span }
 
 // What a request costs, in whatever unit its limits count.
@@ -13,6 +14,8 @@ pub type Rule =
   | window(Rate)
   // A token bucket that holds this burst allowance, and refills evenly at this sustained rate.
   | bucket(Rate, Weight)
+  // At most this weight from each reset to just before the next. Nothing carries over.
+  | quota(Weight, Resets)
 
 pub fn Rule.per_window(weight: Weight, per: Duration) -> Rule {
   require per > 0s
@@ -26,10 +29,11 @@ pub fn Rule.token_bucket(weight: Weight, per: Duration, burst: Weight) -> Rule {
   :bucket(Rate { weight, per }, burst)
 }
 
-// What the rule admits in the long run.
+// What the rule admits in the long run. For a quota, that's its weight in an average period.
 pub fn Rule.rate(self) -> Rate {
   match self {
     :window(rate) | :bucket(rate, _) => rate
+    :quota(weight, resets) => Rate { weight, per: resets.average_length() }
   }
 }
 
@@ -38,14 +42,16 @@ pub fn Rule.capacity(self) -> Weight {
   match self {
     :window(rate) => rate.weight
     :bucket(_, burst) => burst
+    :quota(weight, _) => weight
   }
 }
 
-// The same window length or sustained rate, with another capacity.
+// The same window length, sustained rate or resets, with another capacity.
 pub fn Rule.with_capacity(self, capacity: Weight) -> Rule {
   match self {
     :window(rate) => :window(Rate { ..rate, weight: capacity })
     :bucket(rate, _) => :bucket(rate, capacity)
+    :quota(_, resets) => :quota(capacity, resets)
   }
 }
 
@@ -54,6 +60,7 @@ pub fn Rule.allowance(self, span: Span) -> i128 {
   match self {
     :window(rate) => i128(rate.weight) * rate.windows_in(span)
     :bucket(rate, burst) => burst + rate.refill_during(span)
+    :quota(weight, resets) => i128(weight) * resets.periods_in(span)
   }
 }
 
@@ -70,6 +77,7 @@ pub fn Rule.capacity_needed(self, weight: Weight, span: Span) -> Weight {
       refill = rate.refill_during(span)
       if refill >= weight { 0 } else { weight - Int(refill) }
     }
+    :quota(_, resets) => weight.ceil_div(resets.periods_in(span))
   }
 }
 
@@ -90,6 +98,7 @@ Rule is Shown {
     match self {
       :window(rate) => "{rate.weight} in any {rate.per}"
       :bucket(rate, burst) => "{rate} with a burst of {burst}"
+      :quota(weight, resets) => "{weight} {resets}"
     }
   }
 }

@@ -1,3 +1,5 @@
+import ./model { zone_named }
+
 fn lasting(length: Duration) -> Span { Span { from: Moment.epoch(), to: Moment.epoch() + length } }
 
 test "a span needs a second window once its ends are a whole window apart" {
@@ -26,6 +28,13 @@ test "the largest rates, weights and spans don't overflow" {
 test "changing the capacity keeps the window's length or the bucket's rate" {
   expect "{Rule.per_window(100, 1m).with_capacity(7)}" == "7 in any 60s"
   expect "{Rule.token_bucket(3, 1s, 5).with_capacity(7)}" == "3 per 1s with a burst of 7"
+}
+
+test "a quota's text gives its weight and its resets, and its rate is for an average period" {
+  monthly = Rule.quota(10, Resets.monthly(31, zone_named("Asia/Tokyo")))
+  expect "{monthly.with_capacity(7)}" == "7 each month from day 31 in Asia/Tokyo"
+  expect monthly.rate() == Rate { weight: 10, per: 2_629_746s }
+  expect "{Rule.quota(0, Resets.fixed(1m))}" == "0 every 60s from 1970-01-01T00:00:00.000Z"
 }
 
 test "a weight is within the allowance just when the capacity that it needs is" (

@@ -2,6 +2,7 @@
 import ./certain
 import ./decisions { Decision }
 import ./gauges { Gauge, last_reading_is_enough }
+import ./ledgers
 import ./meaning {
   admits_any, admitted_weight, are_members, could_be_during, is_admission, is_during, listed_weight,
   is_always_obeyed, is_kept_during, is_placement, permits,
@@ -10,6 +11,7 @@ import ./readings {
   Charge, Reading, are_in_order, counts_inside, counts_one, counts_overlapping, inside_weight,
   is_enough_during, is_one_period, need_at_most, overlapping_weight, total_weight,
 }
+import ./resets { Resets }
 import ./rules { Rule, Weight }
 import ./spans { Span }
 import ./tallies { TooHeavy }
@@ -21,7 +23,8 @@ pub data Burst {
   admissions: List<Size>,
   // Their total weight.
   weight: Weight,
-  // The least capacity that admits them all, which is a window's limit or a bucket's burst.
+  // The least capacity that admits them all, which is a window's limit, a bucket's burst or a
+  // quota.
   needed: Weight,
 }
 
@@ -94,7 +97,33 @@ pub fn Traffic.search(self, rule: Rule) -> List<Search> fails TooHeavy {
     are_complete(result, rule, @charges) and are_exact(result, rule, @charges)
   }
 
-  // This comes first since it checks the total weight.
+  // The gauge or the ledger comes first, since it checks the total weight.
+  alone = Search { basis: :alone, readings: certain.single_charges(@charges) }
+  match rule {
+    :window(rate) => {
+      possible = @search_gauge(rule)
+      windows = Search { basis: :inside, readings: certain.single_windows(rate, @charges) }
+      [windows, alone, @search_sustained(rule), possible]
+    }
+    :bucket(_, _) => {
+      possible = @search_gauge(rule)
+      [@search_sustained(rule), alone, possible]
+    }
+    :quota(quota, resets) => {
+      entries = ledgers.ledger(resets, @charges)
+      periods = entries.map(entry => Reading(rule, entry.period.span, entry.inside))
+      possible = entries.map(entry => Reading(rule, entry.period.span, entry.overlapping))
+      [
+        Search { basis: :inside, readings: periods },
+        alone,
+        Search { basis: :inside, readings: ledgers.runs(quota, resets, @charges, entries) },
+        Search { basis: :overlapping, readings: possible },
+      ]
+    }
+  }
+}
+
+fn Traffic.search_gauge(self, rule: Rule) -> Search fails TooHeavy {
   gauge = Gauge(rule, @charges)
   possible = Search { basis: :overlapping, readings: gauge.readings() }
   prove bound_every_period(possible.readings, rule, @charges) by {
@@ -112,15 +141,11 @@ pub fn Traffic.search(self, rule: Rule) -> List<Search> fails TooHeavy {
     }
   }
 
-  sustained = Search { basis: :inside, readings: certain.sustained(rule, @charges) }
-  alone = Search { basis: :alone, readings: certain.single_charges(@charges) }
-  match rule {
-    :window(rate) => {
-      windows = Search { basis: :inside, readings: certain.single_windows(rate, @charges) }
-      [windows, alone, sustained, possible]
-    }
-    :bucket(_, _) => [sustained, alone, possible]
-  }
+  possible
+}
+
+fn Traffic.search_sustained(self, rule: Rule) -> Search {
+  Search { basis: :inside, readings: certain.sustained(rule, @charges) }
 }
 
 // Lists the admissions that a reading counted.

@@ -230,7 +230,7 @@ fn episodes(take readings: List<Reading>, certainty: Certainty, traffic: Traffic
 
     to = match certainty {
       :definite => reading.span.to
-      :possible => traffic.reach(reading.span.to)
+      :possible => max(reading.span.to, traffic.reach(reading.span.to))
     }
 
     if edit found.last() is some(last) and reading.span.from <= last.period.to {
