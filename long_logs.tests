@@ -2,7 +2,7 @@
 // try one way for each tick, in which every admission comes as near to that tick as it can. That
 // puts all that a period could hold inside it, so the harshest times are among them.
 import random
-import ./rateaudit { Decision, Limit, Rate, Rule, Violation }
+import ./rateaudit { Decision, Limit, Rate, Resets, Rule, Span, Violation }
 import ./core/model { ticks }
 
 const last_tick = 160
@@ -28,7 +28,11 @@ fn draw_admissions(edit rng: random.Rng) -> List<Admission> {
 
 fn draw_rule(edit rng: random.Rng) -> Rule {
   rate = Rate { weight: rng.below(25), per: (1 + rng.below(10)) * 1us }
-  if rng.below(2) == 0 { :window(rate) } else { :bucket(rate, rng.below(25)) }
+  match rng.below(3) {
+    0 => :window(rate)
+    1 => :bucket(rate, rng.below(25))
+    else => :quota(rate.weight, Resets.fixed(rate.per))
+  }
 }
 
 // Plays the admissions through a plain limiter, and says how much of it is in use at each tick.
@@ -41,7 +45,7 @@ fn usage(rule: Rule, admissions: [Admission], time_of: fn(Admission) -> Int) -> 
     in_use.push(match rule {
       :window(_) => arrived[max(now + 1 - per, 0)..now + 1].sum()
       :bucket(_, _) => missing.ceil_div(per)
-      :quota(_, _) => panic("no quota is drawn")
+      :quota(_, _) => arrived[now - now % per..now + 1].sum()
     })
   }
 
@@ -96,10 +100,11 @@ test "each violation in a long log is borne out by the admissions that it lists"
   }
 }
 
-// One heavy admission, or a leak over several windows, may have shorter violations in its period.
+// One heavy admission, or a leak over several windows or periods, may have shorter violations in
+// it.
 fn may_surround_others(violation: Violation, rule: Rule) -> Bool {
   violation.burst.admissions.size == 1
-    or (rule is :window(rate) and violation.burst.span.length() >= rate.per)
+    or (rule is not :bucket(_, _) and violation.burst.span.length() >= rule.rate().per)
 }
 
 test "violations are in order, share no admission, and those of one kind are apart" (seed: u32) {
@@ -133,7 +138,8 @@ test "what falls outside the violations keeps to the limit" (seed: u32) {
   }
 }
 
-// Whether one admission is too heavy, or some must share a window or outrun the bucket.
+// Whether one admission is too heavy, or some must share a window, outrun the bucket or overfill
+// a run of a quota's periods.
 fn plainly_breaks(rule: Rule, admissions: [Admission]) -> Bool {
   if admissions.any(each => each.weight > rule.capacity()) { return true }
   per = rule.rate().per.micros()
@@ -147,7 +153,7 @@ fn plainly_breaks(rule: Rule, admissions: [Admission]) -> Bool {
       is_over = match rule {
         :window(rate) => length < per and weight > rate.weight
         :bucket(rate, burst) => (weight - burst) * per > rate.weight * length
-        :quota(_, _) => panic("no quota is drawn")
+        :quota(quota, _) => weight > quota * (last.to / per - first.from / per + 1)
       }
 
       if is_over { return true }
@@ -183,12 +189,48 @@ test "the measurements of a long log bracket what its times need" (seed: u32) {
   measured = match rule {
     :window(rate) => rateaudit.heaviest_windows(log, :everyone, rate.per).first()
     :bucket(rate, _) => rateaudit.burst_allowances(log, :everyone, [rate])[0].worst
-    :quota(_, _) => panic("no quota is drawn")
+    :quota(_, _) => finding.peaks.first()
   }
 
   expect (measured is none) == log.is_empty()
   for peak in finding.peaks + [measured else return] {
     expect peak.possible.needed == found.max()
     expect found.all(needed => peak.certain.needed <= needed)
+  }
+}
+
+fn positions_inside(span: Span, log: [Decision]) -> List<Size> {
+  List.filled_by(log.size, at => Size(at)).filter(at => span.contains(log[at].time))
+}
+
+test "each overfilled period, overfilled run and heavy admission gets its definite violation" (
+  seed: u32,
+) {
+  var rng = random.new(seed)
+  admissions = draw_admissions(edit rng)
+  log = log_of(admissions)
+  (quota, per) = (rng.below(25), 1 + rng.below(10))
+  violations = violations_of(Rule.quota(quota, Resets.fixed(per * 1us)), admissions)
+  definite = violations.filter(each => each.certainty is :definite)
+  for decision in log.filter(each => each.weight > quota) {
+    expect definite.any(each => each.period.overlaps(decision.time))
+  }
+
+  periods = last_tick / per + 1
+  for first in 0..periods {
+    for count in 1..=periods - first {
+      run = ticks(first * per, (first + count) * per - 1)
+      if log.sum(each => if run.contains(each.time) { each.weight } else { 0 }) <= quota * count {
+        continue
+      }
+
+      expect definite.any(each => each.period.overlaps(run))
+      if count == 1 {
+        expect definite
+            .filter(each => each.period == run)
+            .map(each => (each.burst.admissions, each.allowed))
+          == [(positions_inside(run, log), quota)]
+      }
+    }
   }
 }

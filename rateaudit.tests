@@ -1,10 +1,11 @@
 // Tests of whole audits, with several limits and keys at once.
 import random
 import rate_limit
+import time { Day }
 import ./core/evidence { is_borne_out }
 import ./core/model {
-  SmallCharge, SmallResets, SmallRule, Event, Tick, admitted, during, placements, refused, ticks,
-  weight_during,
+  SmallCharge, SmallResets, SmallRule, Event, Kind, Tick, admitted, during, placements, refused,
+  ticks, weight_during, zone_named,
 }
 
 type Who = ann | bob | cy | ann_and_cy
@@ -186,13 +187,10 @@ test "a refusal at each tick in and around an excerpt agrees with the model" {
   }
 
   promises = [
-    Promise {
-      sharing: :each_user,
-      rule: SmallRule { is_bucket: false, weight: 2, per: 2, burst: 0 },
-    },
+    Promise { sharing: :each_user, rule: SmallRule { kind: :window, weight: 2, per: 2, burst: 0 } },
     Promise {
       sharing: :acme,
-      rule: SmallRule { is_bucket: each(false, true), weight: 2, per: 3, burst: 3 },
+      rule: SmallRule { kind: each(Kind.all), weight: 2, per: 3, burst: 3 },
     },
   ]
 
@@ -202,7 +200,7 @@ test "a refusal at each tick in and around an excerpt agrees with the model" {
 }
 
 test "every pool's heaviest window agrees with the model" (requests: Requests, promise: Promise) {
-  rule = SmallRule { ..promise.rule, is_bucket: false }
+  rule = SmallRule { ..promise.rule, kind: :window }
   peaks = heaviest_windows(log_of(requests), scope_of(promise.sharing), rule.per * 1us)
   expect_peaks(peaks, Promise { ..promise, rule }, requests)
 }
@@ -212,7 +210,7 @@ test "the allowance at each rate agrees with the model, over all the pools" (
   sharing: Sharing,
   drawn: List<SmallRule>,
 ) {
-  rules = drawn.map(rule => SmallRule { ..rule, is_bucket: true })
+  rules = drawn.map(rule => SmallRule { ..rule, kind: :bucket })
   rates = rules.map(rule => rule.rule().rate())
   allowances = burst_allowances(log_of(requests), scope_of(sharing), rates)
   expect allowances.map(allowance => allowance.rate) == rates
@@ -296,7 +294,8 @@ test "the log's order changes no measurement" (
   expect measured[0] == measured[1]
 }
 
-// Logs what std's own limiters decide about random traffic, by a clock that's off by up to `skew`.
+// Logs what std's own limiters, or a counter that's cleared at each reset, decide about random
+// traffic, by a clock that's off by up to `skew`.
 fn limited_traffic(rule: Rule, skew: Duration, seed: u32) -> List<Decision> {
   var rng = random.new(seed), elapsed = 0s, log = List<Decision>()
   start = Clock.monotonic()
@@ -307,29 +306,39 @@ fn limited_traffic(rule: Rule, skew: Duration, seed: u32) -> List<Decision> {
   }
 
   var bucket = rate_limit.Bucket.full(refill, start), window = rate_limit.Window.new()
+  var used = 0, next_reset = rule.rate().per
   for _ in 0..400 {
     elapsed += (1 + rng.below(100)) * 1ms
     weight = 1 + rng.below(3)
-    answer = match rule {
+    is_allowed = match rule {
       :window(rate) => window.try_take_many(
         rate_limit.WindowLimit { n: rate.weight, per: rate.per },
         start + elapsed,
         weight,
-      )
-      :bucket(_, _) => bucket.try_take_many(refill, start + elapsed, weight)
-      :quota(_, _) => panic("std has no such limiter")
+      ) is :allowed
+      :bucket(_, _) => bucket.try_take_many(refill, start + elapsed, weight) is :allowed
+      :quota(quota, _) => {
+        if elapsed >= next_reset { (used, next_reset) = (0, next_reset + rule.rate().per) }
+        fits = used + weight <= quota
+        if fits { used += weight }
+        fits
+      }
     }
 
     recorded = Moment.epoch() + elapsed + rng.below(2 * skew.micros() + 1) * 1us - skew
-    outcome: Outcome = if answer is :allowed { :admitted } else { :refused }
+    outcome: Outcome = if is_allowed { :admitted } else { :refused }
     log.push(Decision { keys: ["ann"], time: Span.around(recorded, skew), weight, outcome })
   }
 
   log
 }
 
+fn one_of_each_kind() -> List<Rule> {
+  [Rule.per_window(20, 1s), Rule.token_bucket(17, 1s, 8), Rule.quota(20, Resets.fixed(1s))]
+}
+
 test "a correct limiter is never accused, however bad its clock is" (seed: u32) {
-  for rule in [Rule.per_window(20, 1s), Rule.token_bucket(17, 1s, 8)] {
+  for rule in one_of_each_kind() {
     for skew in [0s, 20ms, 3s] {
       log = limited_traffic(rule, skew, seed)
       report = audit(log, [Limit { name: "", scope: :each_key, rule }], :complete)
@@ -342,7 +351,7 @@ test "a correct limiter is never accused, however bad its clock is" (seed: u32) 
 
 test "an excerpt doesn't make a correct limiter's refusals look needless" (seed: u32) {
   recorded = during(5000, 15_000)
-  for rule in [Rule.per_window(20, 1s), Rule.token_bucket(17, 1s, 8)] {
+  for rule in one_of_each_kind() {
     for skew in [0s, 20ms] {
       log = limited_traffic(rule, skew, seed).filter(decision => decision.time.overlaps(recorded))
       promised = Limit { name: "", scope: :each_key, rule }
@@ -352,7 +361,7 @@ test "an excerpt doesn't make a correct limiter's refusals look needless" (seed:
 }
 
 test "a limiter that's set too high or too low is caught" (seed: u32) {
-  for rule in [Rule.per_window(20, 1s), Rule.token_bucket(17, 1s, 8)] {
+  for rule in one_of_each_kind() {
     log = limited_traffic(rule, 1ms, seed)
     strict = Limit { name: "", scope: :each_key, rule: rule.with_capacity(rule.capacity() - 3) }
     expect audit(log, [strict], :complete).findings[0].violations
@@ -384,6 +393,22 @@ test "any times, weights and limits give a report with sound arithmetic" (
   limits: List<Limit>,
   coverage: Coverage,
 ) {
+  expect_sound_arithmetic(log, limits, coverage)
+}
+
+test "so do daily and monthly quotas" (
+  log: List<Decision>,
+  weight: Weight,
+  day: Day?,
+  coverage: Coverage,
+) {
+  zone = zone_named("Pacific/Apia")
+  resets = if day is some(monthly) { Resets.monthly(monthly, zone) } else { Resets.daily(zone) }
+  limit = Limit { name: "", scope: :everyone, rule: Rule.quota(weight, resets) }
+  expect_sound_arithmetic(log, [limit], coverage)
+}
+
+fn expect_sound_arithmetic(log: [Decision], limits: [Limit], coverage: Coverage) {
   report = audit(log, limits, coverage) catch _ {
     var total = i128(0)
     for decision in log { total += decision.weight }

@@ -1,3 +1,4 @@
+import ./ledgers
 import ./model { SmallCharges, SmallRule, placements, ticks }
 
 fn highest(readings: [Reading]) -> Int { readings.map(reading => reading.needed).max() else 0 }
@@ -26,6 +27,10 @@ test "no reading needs more than the kindest times do" (small: SmallRule, drawn:
   charges = drawn.map(charge => charge.charge()).sorted_by(charge => charge.time.from)
   var readings = sustained(rule, charges)
   if rule is :window(rate) { readings.append(single_windows(rate, charges)) }
+  if rule is :quota(quota, resets) {
+    readings.append(ledgers.runs(quota, resets, charges, ledgers.ledger(resets, charges)))
+  }
+
   expect readings.all(reading => reading.weight == weight_inside(charges, reading.span))
 
   readings.append(single_charges(charges))
@@ -40,18 +45,19 @@ test "the searches find the worst of all periods" (small: SmallRule, drawn: Smal
   for from in 0..15 {
     for to in from..15 {
       weight = weight_inside(charges, ticks(from, to))
-      if small.is_bucket {
+      if small.kind is :bucket {
         worst = max(worst, weight - small.weight * (to - from) / small.per)
-      } else if to - from < small.per {
+      } else if small.share_a_limit(from, to) {
         worst = max(worst, weight)
       }
     }
   }
 
-  found = if rule is :window(rate) {
-    single_windows(rate, charges)
-  } else {
-    sustained(rule, charges)
+  found = match rule {
+    :window(rate) => single_windows(rate, charges)
+    :bucket(_, _) => sustained(rule, charges)
+    :quota(_, resets) =>
+      ledgers.ledger(resets, charges).map(entry => Reading(rule, entry.period.span, entry.inside))
   }
 
   expect highest(found) == worst

@@ -15,7 +15,8 @@ pub type Small = Int where 0 <= it <= 3
 pub type Period = Int where 1 <= it <= 5
 
 pub data SmallCharge { from: Tick, slack: Small, weight: Small }
-pub data SmallRule { is_bucket: Bool, weight: Small, per: Period, burst: Small }
+pub type Kind = window | bucket | quota
+pub data SmallRule { kind: Kind, weight: Small, per: Period, burst: Small, anchor: Tick = 0 }
 pub type SmallCharges = List<SmallCharge> where it.size <= 5
 
 pub fn tick(n: Int) -> Moment { Moment.epoch() + n * 1us }
@@ -28,11 +29,17 @@ pub fn SmallCharge.charge(self) -> Charge {
 
 pub fn SmallRule.rule(self) -> Rule {
   rate = Rate { weight: @weight, per: @per * 1us }
-  if @is_bucket { :bucket(rate, @burst) } else { :window(rate) }
+  match @kind {
+    :window => :window(rate)
+    :bucket => :bucket(rate, @burst)
+    :quota => :quota(@weight, @schedule().resets())
+  }
 }
 
+pub fn SmallRule.schedule(self) -> SmallResets { SmallResets { per: @per, anchor: @anchor } }
+
 pub fn SmallRule.capacity(self) -> Int {
-  if @is_bucket { @burst } else { @weight }
+  if @kind is :bucket { @burst } else { @weight }
 }
 
 // Resets at the tick `anchor`, and every `per` ticks before and after it.
@@ -64,7 +71,8 @@ pub fn placements(charges: [SmallCharge]) -> List<List<Event>> {
 
 // How much of the limit is in use after the events at `now`.
 pub fn SmallRule.in_use(self, events: [Event], now: Int) -> Int {
-  if not @is_bucket { return weight_during(events, now - @per + 1, now) }
+  if @kind is :window { return weight_during(events, now - @per + 1, now) }
+  if @kind is :quota { return weight_during(events, @schedule().last_by(now), now) }
 
   // Tokens are counted in parts, of which `weight` come back at each tick.
   var missing = 0
@@ -92,15 +100,20 @@ pub fn SmallRule.plainly_needed(self, charges: [SmallCharge]) -> Int {
       })
 
       if length < 0 { continue }
-      if @is_bucket {
+      if @kind is :bucket {
         most = max(most, weight - @weight * length / @per)
-      } else if length < @per {
+      } else if @share_a_limit(first.from, first.from + length) {
         most = max(most, weight)
       }
     }
   }
 
   most
+}
+
+// Whether two ticks are in one window, or in one of a quota's periods.
+pub fn SmallRule.share_a_limit(self, from: Int, to: Int) -> Bool {
+  if @kind is :quota { @schedule().last_by(to) <= from } else { to - from < @per }
 }
 
 pub fn weight_during(events: [Event], from: Int, to: Int) -> Int {

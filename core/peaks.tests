@@ -51,10 +51,10 @@ test "no traffic needs no allowance" {
 test "a peak brackets what every choice of times needs" (small: SmallRule, charges: SmallCharges) {
   log = charges.map(charge => charge.decision("ann", :admitted))
   rate = small.rule().rate()
-  found = if small.is_bucket {
-    burst_allowances(log, :each_key, [rate])[0].worst
-  } else {
-    heaviest_windows(log, :each_key, rate.per).first()
+  found = match small.kind {
+    :window => heaviest_windows(log, :each_key, rate.per).first()
+    :bucket => burst_allowances(log, :each_key, [rate])[0].worst
+    :quota => measure("ann", Traffic(log, List.filled_by(log.size, at => at)), small.rule())
   }
 
   expect (found is none) == log.is_empty()
