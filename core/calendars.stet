@@ -19,9 +19,9 @@ internal type Calendar {
 // lists this many, or has a rule that skips a day, and following a rule to 9999 takes 4 ms.
 const listed_changes = 500
 
-internal fn Calendar.new(take zone: Zone, cycle: Cycle) -> Calendar {
+internal fn Calendar.new(zone: Zone, cycle: Cycle) -> Calendar {
   skipped = if cycle is :daily { skipped_days(zone, listed_changes) } else { [] }
-  Calendar { zone: Frozen.of(zone), cycle, skipped }
+  Calendar { zone: Frozen.of(copy zone), cycle, skipped }
 }
 
 // The days that the zone's clocks jump over, in the first so many changes.

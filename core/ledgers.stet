@@ -41,6 +41,7 @@ fn periods_holding(resets: Resets, take times: List<Moment>) -> List<Period> {
 // furthest over their quotas. If time is counted in periods, a quota is a window that's one tick
 // long, so this is the search across several windows.
 pub fn runs(quota: Weight, resets: Resets, charges: [Charge], entries: [Entry]) -> List<Reading> {
+  rule = Rule.quota(quota, resets)
   ticked = charges.map(charge => Charge { ..charge, time: in_ticks(resets, charge.time) })
   certain.sustained(Rule.per_window(quota, 1us), ticked).map(run => {
     span = Span {
@@ -48,7 +49,7 @@ pub fn runs(quota: Weight, resets: Resets, charges: [Charge], entries: [Entry]) 
       to: period_of(run.span.to, entries).to,
     }
 
-    Reading(:quota(quota, resets), span, run.weight)
+    Reading(rule, span, run.weight)
   })
 }
 

@@ -30,13 +30,11 @@ pub fn Resets.fixed(length: Duration, anchor: Moment = Moment.epoch()) -> Resets
 }
 
 // Resets at the start of each day in this zone, in the years 1 to 9998.
-pub fn Resets.daily(take zone: Zone) -> Resets {
-  Resets { schedule: :calendar(Calendar(zone, :daily)) }
-}
+pub fn Resets.daily(zone: Zone) -> Resets { Resets { schedule: :calendar(Calendar(zone, :daily)) } }
 
 // Resets at the start of this day of each month in this zone, in the years 1 to 9998. A month
 // without that day resets on its last.
-pub fn Resets.monthly(day: time.Day, take zone: Zone) -> Resets {
+pub fn Resets.monthly(day: time.Day, zone: Zone) -> Resets {
   Resets { schedule: :calendar(Calendar(zone, :monthly(day))) }
 }
 
@@ -51,7 +49,8 @@ internal fn Resets.period_at(self, time: Moment) -> Period {
 
 // How many periods the span reaches into.
 internal fn Resets.periods_in(self, span: Span) -> Int {
-  @period_at(span.to).number - @period_at(span.from).number + 1
+  first = @period_at(span.from)
+  if span.to <= first.span.to { 1 } else { @period_at(span.to).number - first.number + 1 }
 }
 
 internal fn Resets.average_length(self) -> Duration {

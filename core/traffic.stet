@@ -98,16 +98,15 @@ pub fn Traffic.search(self, rule: Rule) -> List<Search> fails TooHeavy {
   }
 
   // The gauge or the ledger comes first, since it checks the total weight.
-  alone = Search { basis: :alone, readings: certain.single_charges(@charges) }
   match rule {
     :window(rate) => {
       possible = @search_gauge(rule)
       windows = Search { basis: :inside, readings: certain.single_windows(rate, @charges) }
-      [windows, alone, @search_sustained(rule), possible]
+      [windows, @search_alone(), @search_sustained(rule), possible]
     }
     :bucket(_, _) => {
       possible = @search_gauge(rule)
-      [@search_sustained(rule), alone, possible]
+      [@search_sustained(rule), @search_alone(), possible]
     }
     :quota(quota, resets) => {
       entries = ledgers.ledger(resets, @charges)
@@ -115,7 +114,7 @@ pub fn Traffic.search(self, rule: Rule) -> List<Search> fails TooHeavy {
       possible = entries.map(entry => Reading(rule, entry.period.span, entry.overlapping))
       [
         Search { basis: :inside, readings: periods },
-        alone,
+        @search_alone(),
         Search { basis: :inside, readings: ledgers.runs(quota, resets, @charges, entries) },
         Search { basis: :overlapping, readings: possible },
       ]
@@ -142,6 +141,10 @@ fn Traffic.search_gauge(self, rule: Rule) -> Search fails TooHeavy {
   }
 
   possible
+}
+
+fn Traffic.search_alone(self) -> Search {
+  Search { basis: :alone, readings: certain.single_charges(@charges) }
 }
 
 fn Traffic.search_sustained(self, rule: Rule) -> Search {
