@@ -1,6 +1,9 @@
 // Resets that follow a time zone's days or months.
+part proofs/calendars
+
 import time { Date }
 import zone { Zone }
+import ./meaning { is_reset_day, starts_a_reset_day }
 import ./resets { Period }
 import ./spans { Span }
 
@@ -14,6 +17,7 @@ internal type Calendar {
   // The indexes of the days that the zone left out, as Samoa did 2011-12-30. They have no period.
   skipped: List<Int>,
 }
+  claim are_skipped(@skipped, @zone, @cycle)
 
 // A zone lists its clock changes, and then gives a yearly rule for all later ones. No real zone
 // lists this many, or has a rule that skips a day, and following a rule to 9999 takes 4 ms.
@@ -26,12 +30,18 @@ internal fn Calendar.new(zone: Zone, cycle: Cycle) -> Calendar {
 
 // The days that the zone's clocks jump over, in the first so many changes.
 fn skipped_days(zone: Zone, changes: Size) -> List<Int> {
+  claim are_skipped(result, zone, :daily)
+
   var skipped = List<Int>(), change = Span.all_time().from
   for _ in 0..changes {
+    invariant are_skipped(skipped, zone, :daily)
+
     change = zone.next_change(change) else break
     first = max(zone.to_local(change - 1us).date.day_number() + 1, Cycle.daily.first())
     end = min(zone.to_local(change).date.day_number(), Cycle.daily.last())
     for day in first..end {
+      invariant are_skipped(skipped, zone, :daily)
+
       is_new = day > (skipped.last() else day - 1)
       if is_new and reset_at(zone, :daily, day) == reset_at(zone, :daily, day + 1) {
         skipped.push(day)
@@ -44,25 +54,50 @@ fn skipped_days(zone: Zone, changes: Size) -> List<Int> {
 
 // The time before the first reset is one period, and so is the time after the last.
 internal fn Calendar.period_at(self, time: Moment) -> Period {
+  claim result.span.from <= time <= result.span.to
+  claim result.span.from.micros() == -(1 << 59) or starts_a_reset_day(result.span.from, self)
+  claim result.span.to.micros() == 1 << 59 or starts_a_reset_day(result.span.to + 1us, self)
+  claim every reset: Moment { if result.span.from < reset <= result.span.to { not starts_a_reset_day(reset, self) } }
+
+  index = @index_at(time)
+  always = Span.all_time()
+  from = if index < @cycle.first() { always.from } else { reset_at(@zone, @cycle, index) }
+  to = if index == @cycle.last() { always.to } else { reset_at(@zone, @cycle, index + 1) - 1us }
+  proof resets_have_indexes(self)
+  proof no_reset_is_passed(self, index)
+  Period { number: index - @skipped_before(index), span: Span { from, to } }
+}
+
+fn Calendar.skipped_before(self, index: Int) -> Size {
+  claim result <= @skipped.size and every at, day in @skipped { (at < result) == (day < index) }
+
+  @skipped.partition_point(day => day < index)
+}
+
+// The index of the last reset by this time, or one less than the first if there's been none.
+fn Calendar.index_at(self, moment: Moment) -> Int {
+  claim terminates
+  claim @cycle.first() - 1 <= result <= @cycle.last()
+  claim result < @cycle.first() or reset_at(@zone, @cycle, result) <= moment
+  claim result == @cycle.last() or moment < reset_at(@zone, @cycle, result + 1)
+
   (first, last) = (@cycle.first(), @cycle.last())
 
-  // The date in UTC is only a first guess. So is the local date, since clocks can go back a day.
-  var index = @cycle.index_near(time).clamp(first - 1, last)
-  while index >= first and reset_at(@zone, @cycle, index) > time {
+  // The date in UTC is a first guess. Even the local date could be wrong, where clocks go back.
+  var index = @cycle.index_of(time.date(moment)).clamp(first - 1, last)
+  while index >= first and reset_at(@zone, @cycle, index) > moment {
     decreases index - first
 
     index -= 1
   }
 
-  while index < last and reset_at(@zone, @cycle, index + 1) <= time {
+  while index < last and reset_at(@zone, @cycle, index + 1) <= moment {
     decreases last - index
 
     index += 1
   }
 
-  from = if index < first { Span.all_time().from } else { reset_at(@zone, @cycle, index) }
-  to = if index == last { Span.all_time().to } else { reset_at(@zone, @cycle, index + 1) - 1us }
-  Period { number: index - @skipped.partition_point(day => day < index), span: Span { from, to } }
+  index
 }
 
 fn reset_at(zone: Zone, cycle: Cycle, index: Int) -> Moment {
@@ -90,8 +125,7 @@ fn Cycle.date_at(self, index: Int) -> Date {
   }
 }
 
-fn Cycle.index_near(self, moment: Moment) -> Int {
-  date = time.date(moment)
+fn Cycle.index_of(self, date: Date) -> Int {
   if self is :daily { date.day_number() } else { date.year * 12 + date.month - 1 }
 }
 
@@ -127,4 +161,11 @@ fn name_of(zone: Zone) -> Text {
   if zone.name() is some(name) { return name }
   dawn = Span.all_time().from
   if zone.next_change(dawn) is none { zone.offset_at(dawn).name } else { "an unnamed zone" }
+}
+
+// They're in increasing order, and each starts at the same moment as the next day.
+spec fn are_skipped(days: [Int], zone: Zone, cycle: Cycle) -> Bool {
+  days.strictly_sorted((a, b) => a < b) and every day in days {
+    cycle.first() <= day < cycle.last() and reset_at(zone, cycle, day) == reset_at(zone, cycle, day + 1)
+  }
 }

@@ -1,7 +1,7 @@
 // What it means to keep a limit. The claims are written in these terms, which are never compiled.
 // Moments and lengths of time are in microseconds here.
 import time { Date, days_in_month }
-import ./calendars { Cycle }
+import ./calendars { Calendar, Cycle }
 import ./decisions { Decision }
 import ./refusals { Coverage }
 import ./resets { Resets }
@@ -134,10 +134,13 @@ pub spec fn is_reset(time: Moment, resets: Resets) -> Bool {
   match resets.schedule {
     :interval(interval) =>
       (time.micros() - interval.anchor.micros()).floor_mod(interval.length.micros()) == 0
-    :calendar(calendar) => any date: Date {
-      is_reset_day(date, calendar.cycle) and calendar.zone.start_of_day(date) == time
-    }
+    :calendar(calendar) => starts_a_reset_day(time, calendar)
   }
+}
+
+pub spec fn starts_a_reset_day(time: Moment, calendar: Calendar) -> Bool {
+  opaque
+  any date: Date { is_reset_day(date, calendar.cycle) and calendar.zone.start_of_day(date) == time }
 }
 
 pub spec fn is_reset_day(date: Date, cycle: Cycle) -> Bool {

@@ -1,8 +1,8 @@
 // When a quota is given back, which divides all time into periods.
 import time
 import zone { Zone }
-import ./calendars { Calendar }
-import ./meaning { is_period }
+import ./calendars { Calendar, numbers_rise }
+import ./meaning { is_period, is_reset, is_reset_between }
 import ./spans { Span }
 
 pub type Resets { internal schedule: Schedule }
@@ -49,11 +49,18 @@ internal fn Resets.period_at(self, time: Moment) -> Period {
 
 // How many periods the span reaches into.
 internal fn Resets.periods_in(self, span: Span) -> Int {
+  claim result >= 1
+  claim (result > 1) == is_reset_between(self, span.from.micros(), span.to.micros())
+  claim result == @period_at(span.to).number - @period_at(span.from).number + 1
+
+  proof periods_are_in_order(self, span.from, span.to)
   first = @period_at(span.from)
   if span.to <= first.span.to { 1 } else { @period_at(span.to).number - first.number + 1 }
 }
 
 internal fn Resets.average_length(self) -> Duration {
+  claim result > 0s
+
   match @schedule {
     :interval(interval) => interval.length
     // The calendar repeats every 400 years, which have 146,097 days.
@@ -77,5 +84,30 @@ Resets is Shown {
       :interval(interval) => "every {interval.length} from {interval.anchor}"
       :calendar(calendar) => "{calendar}"
     }
+  }
+}
+
+// Two moments are in the same period, or else the later one is in a later period.
+internal proof fn periods_are_in_order(resets: Resets, early: Moment, late: Moment) {
+  require early <= late
+  claim if late <= resets.period_at(early).span.to {
+    resets.period_at(early) == resets.period_at(late)
+  } else {
+    resets.period_at(early).number < resets.period_at(late).number
+      and resets.period_at(early).span.to < resets.period_at(late).span.from
+  }
+
+  match resets.schedule {
+    :interval(interval) => intervals_are_in_order(interval, early, late)
+    :calendar(calendar) => numbers_rise(calendar, early, late)
+  }
+}
+
+proof fn intervals_are_in_order(interval: Interval, early: Moment, late: Moment) {
+  require early <= late
+  claim if late <= interval.period_at(early).span.to {
+    interval.period_at(early) == interval.period_at(late)
+  } else {
+    interval.period_at(early).number < interval.period_at(late).number
   }
 }
