@@ -47,7 +47,9 @@ pub fn audit(log: [Decision], limits: [Limit], coverage: Coverage) -> Report fai
     any limit in limits { audits.is_too_heavy_for(limit, log, coverage) }
   }
 
-  claim if succeeds { result.findings.map(finding => finding.limit) == limits }
+  claim if succeeds {
+    identical(result.findings.map(finding => finding.limit), limits)
+  }
 
   // Each violation lists admissions that weigh more than its limit allows, and that could break it.
   // If it's definite, they break it wherever their times fall.

@@ -42,7 +42,10 @@ pub fn audit(log: [Decision], limits: [Limit], coverage: Coverage) -> Report fai
     any limit in limits { is_too_heavy_for(limit, log, coverage) }
   }
 
-  claim if succeeds { result.findings.map(finding => finding.limit) == limits }
+  claim if succeeds {
+    identical(result.findings.map(finding => finding.limit), limits)
+  }
+
   claim if succeeds {
     every finding in result.findings { accuses_rightly(finding, log) }
   }
@@ -65,7 +68,7 @@ pub fn audit(log: [Decision], limits: [Limit], coverage: Coverage) -> Report fai
   var findings = List<Finding>(), is_limited = List.filled(log.size, false)
   for done, limit in limits {
     invariant findings.size == done and every i, finding in findings {
-      finding.limit == limits[i]
+      identical(finding.limit, limits[i])
         and accuses_rightly(finding, log)
         and excuses_enough(finding, log, coverage)
         and misses_nothing(finding, log)
@@ -109,7 +112,10 @@ fn judge(log: [Decision], limit: Limit, pools: Map<Text, List<Size>>, coverage: 
     fails TooHeavy {
   proved require are_pools(pools, log, limit.scope)
   claim if fails { is_too_heavy_for(limit, log, coverage) }
-  claim if succeeds { result.limit == limit and accuses_rightly(result, log) }
+  claim if succeeds {
+    identical(result.limit, limit) and accuses_rightly(result, log)
+  }
+
   claim if succeeds { measures_rightly(result, log) }
   claim if succeeds { are_refusals(result.justifiable_refusals, log) }
   claim if succeeds {
@@ -185,7 +191,7 @@ pub spec fn misses_nothing(finding: Finding, log: [Decision]) -> Bool {
 
 pub spec fn measures_rightly(finding: Finding, log: [Decision]) -> Bool {
   Limit { scope, rule, .. } = finding.limit
-  finding.tightest == rule.with_capacity(finding.tightest.capacity())
+  identical(finding.tightest, rule.with_capacity(finding.tightest.capacity()))
     and is_tightest(finding.tightest.capacity(), rule, log, scope)
     and are_peaks(finding.peaks, rule, log, scope)
 }

@@ -57,7 +57,9 @@ internal fn Calendar.period_at(self, time: Moment) -> Period {
   claim result.span.from <= time <= result.span.to
   claim result.span.from.micros() == -(1 << 59) or starts_a_reset_day(result.span.from, self)
   claim result.span.to.micros() == 1 << 59 or starts_a_reset_day(result.span.to + 1us, self)
-  claim every reset: Moment { if result.span.from < reset <= result.span.to { not starts_a_reset_day(reset, self) } }
+  claim every reset: Moment {
+    if result.span.from < reset <= result.span.to { not starts_a_reset_day(reset, self) }
+  }
 
   index = @index_at(time)
   always = Span.all_time()
@@ -166,6 +168,7 @@ fn name_of(zone: Zone) -> Text {
 // They're in increasing order, and each starts at the same moment as the next day.
 spec fn are_skipped(days: [Int], zone: Zone, cycle: Cycle) -> Bool {
   days.strictly_sorted((a, b) => a < b) and every day in days {
-    cycle.first() <= day < cycle.last() and reset_at(zone, cycle, day) == reset_at(zone, cycle, day + 1)
+    cycle.first() <= day < cycle.last()
+      and reset_at(zone, cycle, day) == reset_at(zone, cycle, day + 1)
   }
 }

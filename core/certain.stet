@@ -81,6 +81,7 @@ pub fn single_charges(charges: [Charge]) -> List<Reading> {
 pub fn sustained(rule: Rule, charges: [Charge]) -> List<Reading> {
   proved require are_in_order(charges) and total_weight(charges) <= Int.max_value()
   claim every reading in result { counts_inside(reading, rule, charges) }
+  claim every reading in result { fits_charges(reading.span, charges) }
 
   var by_end = List.filled_by(charges.size, at => at)
   by_end.sort_by_int(at => charges[at].time.to.micros())
@@ -103,4 +104,10 @@ proof fn added_by_then(charges: [Charge], is_added: [Bool], from: Int, to: Int) 
   require is_added.size == charges.size
   require every i, charge in charges { is_added[i] == (charge.time.to.micros() <= to) }
   claim added_weight(charges, is_added, 0, charges.size, from) == inside_weight(charges, from, to)
+}
+
+// The span starts when one of the charges does, and ends when one does.
+pub spec fn fits_charges(span: Span, charges: [Charge]) -> Bool {
+  (any charge in charges { charge.time.from == span.from })
+    and any charge in charges { charge.time.to == span.to }
 }

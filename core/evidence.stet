@@ -2,9 +2,9 @@
 import ./decisions { Decision }
 import ./meaning {
   admitted_weight, always_break, are_members, is_always_obeyed, could_break, is_during, is_obeyed,
-  is_placement, listed_weight, permits,
+  is_placement, is_reset_between, listed_weight, permits,
 }
-import ./resets { Resets }
+import ./resets { Resets, periods_are_in_order }
 import ./rules { Rule, Weight }
 import ./spans { Span }
 import ./traffic { Basis, Burst, is_burst_of }
@@ -195,8 +195,18 @@ proof fn periods_add_up(
   claim admitted_weight(log, listed, times, span.from.micros(), span.to.micros())
     <= quota * resets.periods_in(span)
 
-  end = resets.period_at(span.from).span.to
+  end = min(resets.period_at(span.from).span.to, span.to)
+  (from, to) = (span.from.micros(), span.to.micros())
+  prove not is_reset_between(resets, from, end.micros())
+  prove admitted_weight(log, listed, times, from, end.micros()) <= quota
   if end < span.to {
-    periods_add_up(quota, resets, log, listed, times, Span { from: end + 1us, to: span.to })
+    rest = Span { from: end + 1us, to: span.to }
+    periods_add_up(quota, resets, log, listed, times, rest)
+    periods_are_in_order(resets, span.from, rest.from)
+    prove resets.periods_in(rest) + 1 <= resets.periods_in(span)
+    prove quota * resets.periods_in(rest) + quota <= quota * resets.periods_in(span)
+    prove admitted_weight(log, listed, times, from, to)
+      == admitted_weight(log, listed, times, from, end.micros())
+        + admitted_weight(log, listed, times, rest.from.micros(), to)
   }
 }

@@ -25,7 +25,7 @@ pub type Gauge {
   claim every micros: Int { @ends.before(micros) <= @starts.before(micros) }
 
 pub fn Gauge.new(rule: Rule, charges: [Charge]) -> Gauge fails TooHeavy {
-  claim if succeeds { result.rule == rule and result.measures(charges) }
+  claim if succeeds { identical(result.rule, rule) and result.measures(charges) }
   claim fails == (total_weight(charges) > Int.max_value())
   claim if succeeds { result.starts.times.size == charges.size }
   claim if succeeds {
@@ -195,7 +195,7 @@ spec fn are_anchors(anchors: [Size], ends: Tally, rate: Rate) -> Bool {
   }
 }
 
-proof fn started_less_ended(charges: [Charge], from: Int, to: Int) {
+pub proof fn started_less_ended(charges: [Charge], from: Int, to: Int) {
   require from <= to
   claim overlapping_weight(charges, from, to)
     == weight_of(

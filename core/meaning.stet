@@ -140,7 +140,9 @@ pub spec fn is_reset(time: Moment, resets: Resets) -> Bool {
 
 pub spec fn starts_a_reset_day(time: Moment, calendar: Calendar) -> Bool {
   opaque
-  any date: Date { is_reset_day(date, calendar.cycle) and calendar.zone.start_of_day(date) == time }
+  any date: Date {
+    is_reset_day(date, calendar.cycle) and calendar.zone.start_of_day(date) == time
+  }
 }
 
 pub spec fn is_reset_day(date: Date, cycle: Cycle) -> Bool {

@@ -159,7 +159,7 @@ fn measure(pool: Str, traffic: Traffic, rule: Rule) -> Peak? fails TooHeavy {
   }
 
   prove every capacity: Weight {
-    rule.with_capacity(0).with_capacity(capacity) == rule.with_capacity(capacity)
+    identical(rule.with_capacity(0).with_capacity(capacity), rule.with_capacity(capacity))
   }
 
   find_peak(pool, proof_only(rule), traffic, traffic.search(rule))

@@ -1,4 +1,5 @@
 // What the searches for heavy traffic take and return.
+import ./meaning { is_reset_between }
 import ./rules { Rule, Weight }
 import ./spans { Span }
 
@@ -49,27 +50,32 @@ pub spec fn counts_one(reading: Reading, charges: [Charge]) -> Bool {
   }
 }
 
-// Such a reading ends at the start of a charge, and is never of more than one window.
+// Such a reading ends after some charge has started, and is never of more than one window or
+// period.
 pub spec fn counts_overlapping(reading: Reading, rule: Rule, charges: [Charge]) -> Bool {
   reading.weight
       == overlapping_weight(charges, reading.span.from.micros(), reading.span.to.micros())
     and reading.needed == rule.capacity_needed(reading.weight, reading.span)
     and is_one_period(reading.span, rule)
-    and any charge in charges { charge.time.from == reading.span.to }
+    and any charge in charges { charge.time.from <= reading.span.to }
 }
 
 pub spec fn is_one_period(span: Span, rule: Rule) -> Bool {
-  if rule is :window(rate) { span.to.micros() - span.from.micros() < rate.per.micros() }
+  match rule {
+    :window(rate) => span.to.micros() - span.from.micros() < rate.per.micros()
+    :bucket(_, _) => true
+    :quota(_, resets) => not is_reset_between(resets, span.from.micros(), span.to.micros())
+  }
 }
 
 pub spec fn need_at_most(readings: [Reading], capacity: Int) -> Bool {
   every reading in readings { reading.needed <= capacity }
 }
 
-// The reading ends by the microsecond `to`, when a charge had started that could fall at `from` or
-// later.
+// The reading starts by the microsecond `to`, and by its end a charge had started that could fall
+// at `from` or later.
 pub spec fn bears_on(reading: Reading, charges: [Charge], from: Int, to: Int) -> Bool {
-  reading.span.to.micros() <= to and any charge in charges {
+  reading.span.from.micros() <= to and any charge in charges {
     charge.time.from <= reading.span.to and from <= charge.time.to.micros()
   }
 }

@@ -98,7 +98,9 @@ type Usage { gauge: Gauge, at_starts: Maxima }
 
 fn Usage.new(rule: Rule, charges: [Charge]) -> Usage fails TooHeavy {
   claim if fails { total_weight(charges) > Int.max_value() }
-  claim if succeeds { result.gauge.rule == rule and result.gauge.measures(charges) }
+  claim if succeeds {
+    identical(result.gauge.rule, rule) and result.gauge.measures(charges)
+  }
 
   gauge = Gauge(rule, charges)
   at_starts = Maxima(gauge.starts.times.map(time => gauge.read(time).needed))

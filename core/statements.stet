@@ -1,6 +1,7 @@
 // How much each pool used in each period.
 import ./decisions { Decision }
 import ./ledgers { ledger }
+import ./meaning { are_members }
 import ./resets { Resets }
 import ./rules { Weight }
 import ./scopes { KeyIndex, Scope }
@@ -29,6 +30,8 @@ pub fn statement_of_use(log: [Decision], scope: Scope, resets: Resets) -> List<P
 
 fn pool_use(log: [Decision], pool: Str, members: [Size], resets: Resets) -> List<PeriodUse>
     fails TooHeavy {
+  proved require are_members(members, log)
+
   ledger(resets, Traffic(log, members).charges).map(entry => PeriodUse {
     pool,
     period: entry.period.span,

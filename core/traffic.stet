@@ -2,7 +2,7 @@
 import ./certain
 import ./decisions { Decision }
 import ./gauges { Gauge, last_reading_is_enough }
-import ./ledgers
+import ./ledgers { Entry, is_ledger, last_entry_is_enough }
 import ./meaning {
   admits_any, admitted_weight, are_members, could_be_during, is_admission, is_during, listed_weight,
   is_always_obeyed, is_kept_during, is_placement, permits,
@@ -110,19 +110,53 @@ pub fn Traffic.search(self, rule: Rule) -> List<Search> fails TooHeavy {
     }
     :quota(quota, resets) => {
       entries = ledgers.ledger(resets, @charges)
-      periods = entries.map(entry => Reading(rule, entry.period.span, entry.inside))
-      possible = entries.map(entry => Reading(rule, entry.period.span, entry.overlapping))
-      [
-        Search { basis: :inside, readings: periods },
-        @search_alone(),
-        Search { basis: :inside, readings: ledgers.runs(quota, resets, @charges, entries) },
-        Search { basis: :overlapping, readings: possible },
-      ]
+      periods = @search_periods(rule, entries)
+      runs = Search { basis: :inside, readings: ledgers.runs(quota, resets, @charges, entries) }
+      [periods, @search_alone(), runs, @search_ledger(rule, entries)]
     }
   }
 }
 
+fn Traffic.search_periods(self, rule: Rule, entries: [Entry]) -> Search {
+  proved require rule is :quota(_, resets) and is_ledger(entries, resets, @charges)
+  claim result.basis is :inside and is_exact(result, rule, @charges)
+
+  readings = entries.map(entry => Reading(rule, entry.period.span, entry.inside))
+  Search { basis: :inside, readings }
+}
+
+fn Traffic.search_ledger(self, rule: Rule, entries: [Entry]) -> Search {
+  proved require rule is :quota(_, resets) and is_ledger(entries, resets, @charges)
+  claim bounds_the_traffic(result, rule, @charges) and is_exact(result, rule, @charges)
+
+  readings = entries.map(entry => Reading(rule, entry.period.span, entry.overlapping))
+  prove every entry in entries { is_one_period(entry.period.span, rule) }
+  prove every at, entry in entries { readings[at].needed == entry.overlapping }
+  prove bound_every_period(readings, rule, @charges) by {
+    prove every capacity: Weight {
+      every from: Int {
+        every to: Int {
+          if is_enough_during(capacity, readings, @charges, from, to) and from <= to {
+            permits(rule.with_capacity(capacity), overlapping_weight(@charges, from, to), from, to)
+          }
+        }
+      }
+    } by {
+      if rule is :quota(_, resets) {
+        last_entry_is_enough(entries, readings, resets, @charges, capacity, from, to)
+      }
+    }
+  }
+
+  Search { basis: :overlapping, readings }
+}
+
 fn Traffic.search_gauge(self, rule: Rule) -> Search fails TooHeavy {
+  claim fails == (listed_weight(@log, @members) > Int.max_value())
+  claim if succeeds {
+    bounds_the_traffic(result, rule, @charges) and is_exact(result, rule, @charges)
+  }
+
   gauge = Gauge(rule, @charges)
   possible = Search { basis: :overlapping, readings: gauge.readings() }
   prove bound_every_period(possible.readings, rule, @charges) by {
@@ -148,6 +182,8 @@ fn Traffic.search_alone(self) -> Search {
 }
 
 fn Traffic.search_sustained(self, rule: Rule) -> Search {
+  proved require total_weight(@charges) <= Int.max_value()
+
   Search { basis: :inside, readings: certain.sustained(rule, @charges) }
 }
 
@@ -285,9 +321,12 @@ pub spec fn counts(reading: Reading, basis: Basis, rule: Rule, charges: [Charge]
 // Each reading counts what its search's basis says, and only the last search is of what's possible.
 pub spec fn are_exact(searches: [Search], rule: Rule, charges: [Charge]) -> Bool {
   every at, search in searches {
-    (search.basis is :overlapping) == (at == searches.size - 1)
-      and every reading in search.readings { counts(reading, search.basis, rule, charges) }
+    (search.basis is :overlapping) == (at == searches.size - 1) and is_exact(search, rule, charges)
   }
+}
+
+spec fn is_exact(search: Search, rule: Rule, charges: [Charge]) -> Bool {
+  every reading in search.readings { counts(reading, search.basis, rule, charges) }
 }
 
 // The burst lists admissions of these members, none twice, and gives their weight.
@@ -370,15 +409,20 @@ pub spec fn bound_every_period(readings: [Reading], rule: Rule, charges: [Charge
   }
 }
 
-// The last search is of what's possible, and it bounds every period. It and the second have a
-// reading for each charge.
+// The second search has a reading for each charge, and the last bounds the traffic.
 pub spec fn are_complete(searches: [Search], rule: Rule, charges: [Charge]) -> Bool {
-  searches.size == (if rule is :window(_) { 4 } else { 3 })
-    and searches[searches.size - 1].basis is :overlapping
-    and bound_every_period(searches[searches.size - 1].readings, rule, charges)
+  searches.size == (if rule is :bucket(_, _) { 3 } else { 4 })
     and searches[1].basis is :alone
     and searches[1].readings.size == charges.size
-    and searches[searches.size - 1].readings.size == charges.size
+    and bounds_the_traffic(searches[searches.size - 1], rule, charges)
+}
+
+// The search is of what's possible, it bounds every period, and it has readings if there are
+// charges.
+spec fn bounds_the_traffic(search: Search, rule: Rule, charges: [Charge]) -> Bool {
+  search.basis is :overlapping
+    and bound_every_period(search.readings, rule, charges)
+    and search.readings.is_empty() == charges.is_empty()
 }
 
 pub proof fn obeys_its_bound(

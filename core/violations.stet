@@ -155,7 +155,7 @@ fn violation_in(
 
   burst = traffic.burst(basis, episode.worst)
   proof shows_its_need(burst, basis, rule, traffic.log, traffic.members)
-  prove rule.with_capacity(rule.capacity()) == rule
+  prove identical(rule.with_capacity(rule.capacity()), rule)
   allowed = Weight(allowance_for(rule, burst))
   Violation { pool, certainty: certainty_of(basis), period: episode.period, burst, allowed }
 }
@@ -197,7 +197,7 @@ fn lies_in_any(time: Span, violations: [Violation]) -> Bool {
 fn episodes(take readings: List<Reading>, certainty: Certainty, traffic: Traffic) -> List<Episode> {
   proved require if certainty is :possible {
     every reading in readings {
-      any charge in traffic.charges { charge.time.from == reading.span.to }
+      any charge in traffic.charges { charge.time.from <= reading.span.to }
     }
   }
 

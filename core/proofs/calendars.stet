@@ -57,7 +57,9 @@ proof fn resets_have_indexes(calendar: Calendar) {
 proof fn no_reset_is_passed(calendar: Calendar, index: Int) {
   spec zone = calendar.zone.value
   spec cycle = calendar.cycle
+
   require cycle.first() - 1 <= index <= cycle.last()
+
   claim every reset: Moment {
     if starts_a_reset_day(reset, calendar) {
       (index >= cycle.first() and reset <= reset_at(zone, cycle, index))
