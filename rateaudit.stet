@@ -116,5 +116,22 @@ pub fn burst_allowances(log: [Decision], scope: Scope, rates: [Rate]) -> List<Al
 // lists the periods that hold the earliest or the latest time of one of the pool's admissions.
 pub fn statement_of_use(log: [Decision], scope: Scope, resets: Resets) -> List<PeriodUse>
     fails TooHeavy {
+  claim if fails { meaning.is_too_heavy(log, scope, 0) }
+
+  // Each line is for one whole period. Wherever the times fall, the pool's use in it was from
+  // `at_least`, which must have fallen there, through `at_most`, which could have.
+  claim if succeeds {
+    every line in result {
+      statements.is_true_use(line, resets, log, meaning.members_of(log, scope, line.pool))
+    }
+  }
+
+  // No period that holds the earliest or the latest time of an admission is left out.
+  claim if succeeds {
+    every pool: Text {
+      statements.states_every_end(result, pool, log, meaning.members_of(log, scope, pool))
+    }
+  }
+
   statements.statement_of_use(log, scope, resets)
 }

@@ -101,6 +101,32 @@ pub spec fn admitted_weight(
   })
 }
 
+// The weight of those that must have come at times `from` through `to`.
+pub spec fn sure_weight(log: [Decision], positions: [Size], from: Int, to: Int) -> Int {
+  positions.sum(
+    at => if at < log.size
+        and from <= log[at].time.from.micros()
+        and log[at].time.to.micros() <= to {
+      weight_at(log, at)
+    } else {
+      0
+    }
+  )
+}
+
+// The weight of those that could have come then.
+pub spec fn possible_weight(log: [Decision], positions: [Size], from: Int, to: Int) -> Int {
+  positions.sum(
+    at => if at < log.size
+        and log[at].time.from.micros() <= to
+        and from <= log[at].time.to.micros() {
+      weight_at(log, at)
+    } else {
+      0
+    }
+  )
+}
+
 pub spec fn is_refusal(log: [Decision], at: Int) -> Bool {
   0 <= at < log.size and log[at].outcome is :refused
 }

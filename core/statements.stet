@@ -1,7 +1,10 @@
 // How much each pool used in each period.
 import ./decisions { Decision }
-import ./ledgers { ledger }
-import ./meaning { are_members }
+import ./ledgers { holds, ledger }
+import ./meaning {
+  admitted_weight, are_members, is_admission, is_period, is_placement, is_too_heavy, listed_weight,
+  members_of, possible_weight, sure_weight,
+}
 import ./resets { Resets }
 import ./rules { Weight }
 import ./scopes { KeyIndex, Scope }
@@ -22,20 +25,110 @@ pub data PeriodUse {
 
 pub fn statement_of_use(log: [Decision], scope: Scope, resets: Resets) -> List<PeriodUse>
     fails TooHeavy {
+  claim if fails { is_too_heavy(log, scope, 0) }
+  claim if succeeds {
+    every line in result {
+      is_true_use(line, resets, log, members_of(log, scope, line.pool))
+    }
+  }
+
+  claim if succeeds {
+    every pool: Text {
+      states_every_end(result, pool, log, members_of(log, scope, pool))
+    }
+  }
+
   pools = KeyIndex(log).pools(scope)
+  names = pools.keys().sorted()
+  prove (every name in names { pools.has(name) }) and every name, _ in pools { names.has(name) }
   var lines = List<PeriodUse>()
-  for pool in pools.keys().sorted() { lines.append(pool_use(log, pool, pools[pool], resets)) }
+  for done, pool in names {
+    invariant every line in lines {
+      is_true_use(line, resets, log, members_of(log, scope, line.pool))
+    }
+
+    invariant every name in names[..done] {
+      states_every_end(lines, name, log, members_of(log, scope, name))
+    }
+
+    lines.append(pool_use(log, pool, pools[pool], resets))
+  }
+
   lines
 }
 
 fn pool_use(log: [Decision], pool: Str, members: [Size], resets: Resets) -> List<PeriodUse>
     fails TooHeavy {
   proved require are_members(members, log)
+  claim if fails { listed_weight(log, members) > Int.max_value() }
+  claim if succeeds {
+    every line in result {
+      line.pool == pool and is_true_use(line, resets, log, members)
+    }
+  }
 
-  ledger(resets, Traffic(log, members).charges).map(entry => PeriodUse {
+  claim if succeeds { states_every_end(result, pool, log, members) }
+
+  traffic = Traffic(log, members)
+  entries = ledger(resets, traffic.charges)
+  lines = entries.map(entry => PeriodUse {
     pool,
     period: entry.period.span,
     at_least: entry.inside,
     at_most: entry.overlapping,
   })
+
+  prove every line in lines { is_true_use(line, resets, log, members) } by {
+    prove is_period(line.period, resets)
+    true_use_is_between(log, members, line.period.from.micros(), line.period.to.micros())
+  }
+
+  prove every entry in entries {
+    any line in lines { line.pool == pool and line.period == entry.period.span }
+  }
+
+  lines
+}
+
+// The line is for one whole period. It gives the weights that must and that could have fallen in
+// it, and wherever the times fall, the period's use is between them.
+pub spec fn is_true_use(line: PeriodUse, resets: Resets, log: [Decision], members: [Size]) -> Bool {
+  opaque
+  (from, to) = (line.period.from.micros(), line.period.to.micros())
+  is_period(line.period, resets)
+    and line.at_least == sure_weight(log, members, from, to)
+    and line.at_most == possible_weight(log, members, from, to)
+    and every times: List<Int> {
+      if is_placement(log, times) {
+        line.at_least <= admitted_weight(log, members, times, from, to) <= line.at_most
+      }
+    }
+}
+
+// The pool has a line for the earliest time of each of its admissions, and one for the latest.
+pub spec fn states_every_end(
+  lines: [PeriodUse],
+  pool: Str,
+  log: [Decision],
+  members: [Size],
+) -> Bool {
+  every at in members {
+    if is_admission(log, at) {
+      is_stated(log[at].time.from, pool, lines) and is_stated(log[at].time.to, pool, lines)
+    }
+  }
+}
+
+spec fn is_stated(time: Moment, pool: Str, lines: [PeriodUse]) -> Bool {
+  any line in lines { line.pool == pool and holds(line.period, time) }
+}
+
+proof fn true_use_is_between(log: [Decision], members: [Size], from: Int, to: Int) {
+  claim every times: List<Int> {
+    if is_placement(log, times) {
+      sure_weight(log, members, from, to)
+        <= admitted_weight(log, members, times, from, to)
+        <= possible_weight(log, members, from, to)
+    }
+  }
 }

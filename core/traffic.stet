@@ -5,7 +5,7 @@ import ./gauges { Gauge, last_reading_is_enough }
 import ./ledgers { Entry, is_ledger, last_entry_is_enough }
 import ./meaning {
   admits_any, admitted_weight, are_members, could_be_during, is_admission, is_during, listed_weight,
-  is_always_obeyed, is_kept_during, is_placement, permits,
+  is_always_obeyed, is_kept_during, is_placement, permits, possible_weight, sure_weight,
 }
 import ./readings {
   Charge, Reading, are_in_order, counts_inside, counts_one, counts_overlapping, inside_weight,
@@ -51,8 +51,9 @@ pub type Traffic {
   claim are_members(@members, @log)
   claim are_charges(@charges, @positions, @log) and are_in_order(@charges)
   claim @positions.all_distinct(at => at) and every at in @positions { @members.has(at) }
-  claim charges_cover(@charges, @log, @members)
+  claim charges_cover(@charges, @log, @members) and weigh_the_same(@charges, @log, @members)
   claim total_weight(@charges) == listed_weight(@log, @members)
+  claim have_the_times(@charges, @log, @members)
   claim @charges.is_empty() == not admits_any(@log, @members)
   claim @reaches.size == @charges.size and are_reaches(@reaches, @charges)
 
@@ -79,6 +80,27 @@ pub fn Traffic.new(decisions: [Decision], members: [Size]) -> Traffic {
       placed_within(charges, decisions, positions, times, from, to)
     }
   }
+
+  prove weigh_the_same(charges, decisions, members) by {
+    prove every from: Int {
+      every to: Int {
+        inside_weight(charges, from, to) == sure_weight(decisions, members, from, to)
+          and overlapping_weight(charges, from, to) == possible_weight(decisions, members, from, to)
+      }
+    } by {
+      weighed_as_logged(charges, decisions, positions, from, to)
+    }
+  }
+
+  prove every at in members {
+    if is_admission(decisions, at) { positions.has(at) }
+  }
+
+  prove every i, at in positions {
+    charges[i].time == decisions[at].time and charges.has(charges[i])
+  }
+
+  prove have_the_times(charges, decisions, members)
 
   var reaches = List<Moment>()
   for done, charge in charges {
@@ -374,6 +396,44 @@ pub spec fn charges_cover(charges: [Charge], log: [Decision], members: [Size]) -
         }
       }
     }
+  }
+}
+
+// Each of the members' admissions has a charge with its time.
+pub spec fn have_the_times(charges: [Charge], log: [Decision], members: [Size]) -> Bool {
+  opaque
+  every at in members {
+    if is_admission(log, at) {
+      any charge in charges { charge.time == log[at].time }
+    }
+  }
+}
+
+// In any period, the charges weigh what the members' admissions do.
+pub spec fn weigh_the_same(charges: [Charge], log: [Decision], members: [Size]) -> Bool {
+  opaque
+  every from: Int {
+    every to: Int {
+      inside_weight(charges, from, to) == sure_weight(log, members, from, to)
+        and overlapping_weight(charges, from, to) == possible_weight(log, members, from, to)
+    }
+  }
+}
+
+proof fn weighed_as_logged(
+  charges: [Charge],
+  log: [Decision],
+  positions: [Size],
+  from: Int,
+  to: Int,
+) {
+  require are_charges(charges, positions, log)
+  claim inside_weight(charges, from, to) == sure_weight(log, positions, from, to)
+  claim overlapping_weight(charges, from, to) == possible_weight(log, positions, from, to)
+
+  if positions.size > 0 {
+    last = positions.size - 1
+    weighed_as_logged(charges[..last], log, positions[..last], from, to)
   }
 }
 
