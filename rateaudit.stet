@@ -77,6 +77,12 @@ pub fn audit(log: [Decision], limits: [Limit], coverage: Coverage) -> Report fai
     }
   }
 
+  // Under a quota, weight that was surely admitted before a reset never justifies a refusal that
+  // surely came after it.
+  claim if succeeds {
+    every finding in result.findings { audits.honors_resets(finding, log, coverage) }
+  }
+
   audits.audit(log, limits, coverage)
 }
 

@@ -1,6 +1,8 @@
 // Judges a log against all of its limits.
 import ./decisions { Decision }
-import ./meaning { draws_on, is_refusal, is_tightest, is_too_heavy, members_of, surely_had_room }
+import ./meaning {
+  draws_on, is_refusal, is_tightest, is_too_heavy, members_of, needs_no_old_weight, surely_had_room,
+}
 import ./peaks {
   Peak, are_peaks, are_some_peaks, first_is_tightest, has_peak, most_needed, sort_heaviest_first,
 }
@@ -59,6 +61,10 @@ pub fn audit(log: [Decision], limits: [Limit], coverage: Coverage) -> Report fai
   }
 
   claim if succeeds {
+    every finding in result.findings { honors_resets(finding, log, coverage) }
+  }
+
+  claim if succeeds {
     every at in result.needless_refusals {
       is_refusal(log, at) and every limit in limits { had_room_under(limit, log, at, coverage) }
     }
@@ -71,6 +77,7 @@ pub fn audit(log: [Decision], limits: [Limit], coverage: Coverage) -> Report fai
       identical(finding.limit, limits[i])
         and accuses_rightly(finding, log)
         and excuses_enough(finding, log, coverage)
+        and honors_resets(finding, log, coverage)
         and misses_nothing(finding, log)
         and measures_rightly(finding, log)
         and are_refusals(finding.justifiable_refusals, log)
@@ -117,6 +124,7 @@ fn judge(log: [Decision], limit: Limit, pools: Map<Text, List<Size>>, coverage: 
   }
 
   claim if succeeds { measures_rightly(result, log) }
+  claim if succeeds { honors_resets(result, log, coverage) }
   claim if succeeds { are_refusals(result.justifiable_refusals, log) }
   claim if succeeds {
     excuses_enough(result, log, coverage) and misses_nothing(result, log)
@@ -134,7 +142,15 @@ fn judge(log: [Decision], limit: Limit, pools: Map<Text, List<Size>>, coverage: 
       _rest.has(name) or report_every_period(violations, name, limit.rule, log, positions)
     }
 
+    invariant every at in justifiable { has_fresh_excuse(limit, log, at, coverage) }
+
     verdict = judge_pool(log, pool, members, limit.rule, coverage)
+    prove every at in verdict.justifiable_refusals {
+      has_fresh_excuse(limit, log, at, coverage)
+    } by {
+      prove members == members_of(log, limit.scope, pool)
+    }
+
     violations.append(verdict.violations)
     justifiable.append(verdict.justifiable_refusals)
     if verdict.peak is some(peak) { peaks.push(peak) }
@@ -198,6 +214,18 @@ pub spec fn measures_rightly(finding: Finding, log: [Decision]) -> Bool {
 
 pub spec fn is_too_heavy_for(limit: Limit, log: [Decision], coverage: Coverage) -> Bool {
   is_too_heavy(log, limit.scope, stand_in_weight(limit.rule, coverage))
+}
+
+pub spec fn honors_resets(finding: Finding, log: [Decision], coverage: Coverage) -> Bool {
+  every at in finding.justifiable_refusals { has_fresh_excuse(finding.limit, log, at, coverage) }
+}
+
+spec fn has_fresh_excuse(limit: Limit, log: [Decision], at: Size, coverage: Coverage) -> Bool {
+  opaque
+  any pool: Text {
+    members = members_of(log, limit.scope, pool)
+    members.has(at) and needs_no_old_weight(limit.rule, log, members, at, coverage)
+  }
 }
 
 spec fn excuses_enough(finding: Finding, log: [Decision], coverage: Coverage) -> Bool {

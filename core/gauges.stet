@@ -3,7 +3,7 @@
 // Each charge's time can fall anywhere in its span, whatever the others do. So the most that a
 // period could hold is the weight of every charge whose span overlaps it, which is the weight that
 // has started by its end, less the weight that ended before its start.
-import ./meaning { permits }
+import ./meaning { is_reset, permits }
 import ./readings {
   Charge, Reading, counts_overlapping, bears_on, is_enough_during, is_one_period,
   overlapping_weight, total_weight,
@@ -85,6 +85,7 @@ fn headroom(ends: Tally, rate: Rate, at: Size) -> i128 {
 // Of the periods that end at `time`, the one that could need the most capacity.
 pub fn Gauge.read(self, time: Moment) -> Reading {
   claim @is_reading(result, time)
+  claim @counts_from_resets(result.needed, time, time)
   claim @has_room(@rule.capacity() - result.needed, time.micros()) by {
     prove every from: Int {
       if from <= time.micros() {
@@ -155,6 +156,17 @@ pub spec fn Gauge.is_reading(self, reading: Reading, time: Moment) -> Bool {
 pub spec fn Gauge.has_room(self, extra: Int, to: Int) -> Bool {
   every from: Int {
     if from <= to { @permits_from(extra, from, to) }
+  }
+}
+
+// Under a quota, `used` is no more than could have come between `to` and any reset by `from`.
+pub spec fn Gauge.counts_from_resets(self, used: Int, from: Moment, to: Moment) -> Bool {
+  if @rule is :quota(_, resets) {
+    every reset: Moment {
+      if is_reset(reset, resets) and reset <= from {
+        used <= @could_hold(reset.micros(), to.micros())
+      }
+    }
   }
 }
 

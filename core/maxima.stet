@@ -19,6 +19,9 @@ pub fn Maxima.new(weights: [Weight]) -> Maxima {
 pub fn Maxima.largest(self, from: Size, to: Size) -> Weight {
   require from <= @size and to <= @size
   claim every at in from..to { @at(at) <= result }
+  claim every bound: Weight {
+    if every at in from..to { @at(at) <= bound } { result <= bound }
+  }
 
   var low = @size + from, high = @size + to, largest: Weight = 0
   while low < high {
@@ -28,6 +31,13 @@ pub fn Maxima.largest(self, from: Size, to: Size) -> Weight {
     invariant every bound: Int {
       if largest <= bound and @are_at_most(low, high, bound) {
         @are_at_most(@size + from, @size + to, bound)
+      }
+    }
+
+    // And any bound on the whole range is a bound on those.
+    invariant every bound: Weight {
+      if @are_at_most(@size + from, @size + to, bound) {
+        largest <= bound and @are_at_most(low, high, bound)
       }
     }
 

@@ -246,6 +246,39 @@ pub spec fn surely_had_room(
     }
 }
 
+// Under a quota, the decision at `at` could have lacked room even without the weight that was
+// surely admitted before any reset that it surely followed. That's only asked where the log is
+// known to have every admission since the reset.
+pub spec fn needs_no_old_weight(
+  rule: Rule,
+  log: [Decision],
+  positions: [Size],
+  at: Int,
+  coverage: Coverage,
+) -> Bool {
+  opaque
+  0 <= at < log.size
+    and if rule is :quota(quota, resets) {
+      time = log[at].time
+      every reset: Moment {
+        if is_reset(reset, resets) and reset <= time.from and is_logged(reset, time.to, coverage) {
+          possible_weight(log, positions, reset.micros(), time.to.micros()) + log[at].weight > quota
+        }
+      }
+    }
+}
+
+// The log has every admission at `from` through `to`. An excerpt is never taken to have the very
+// first or last Moment.
+pub spec fn is_logged(from: Moment, to: Moment, coverage: Coverage) -> Bool {
+  if coverage is :during(recorded) {
+    recorded.from <= from
+      and to <= recorded.to
+      and -(1 << 59) < from.micros()
+      and to.micros() < 1 << 59
+  }
+}
+
 pub spec fn is_during(time: Span, period: Span) -> Bool {
   period.from <= time.from and time.to <= period.to
 }

@@ -4,13 +4,14 @@ import ./gauges { Gauge, room_lasts }
 import ./maxima { Maxima }
 import ./meaning {
   Unlogged, admitted_weight, are_members, is_refusal, could_be_left_out, had_room,
-  had_room_in_excerpt, is_during, is_placement, permits, surely_had_room, unlogged_weight,
+  had_room_in_excerpt, is_during, is_logged, is_placement, is_reset, needs_no_old_weight, permits,
+  possible_weight, surely_had_room, unlogged_weight,
 }
 import ./readings { Charge, overlapping_weight, total_weight }
 import ./rules { Rule, Weight }
 import ./spans { Span }
 import ./tallies { TooHeavy }
-import ./traffic { charges_cover }
+import ./traffic { charges_cover, weigh_the_same }
 
 // Which admissions a log is known to have. One that's missing could be the reason for a refusal.
 pub type Coverage =
@@ -27,7 +28,7 @@ pub fn justifiable_refusals(
   charges: [Charge],
   coverage: Coverage,
 ) -> List<Size> fails TooHeavy {
-  proved require charges_cover(charges, log, members)
+  proved require charges_cover(charges, log, members) and weigh_the_same(charges, log, members)
   proved require are_members(members, log)
   claim if fails {
     total_weight(charges) + stand_in_weight(rule, coverage) > Int.max_value()
@@ -45,6 +46,10 @@ pub fn justifiable_refusals(
     }
   }
 
+  claim if succeeds {
+    every at in result { needs_no_old_weight(rule, log, members, at, coverage) }
+  }
+
   refusals = members.filter(at => log[at].outcome is :refused)
   if refusals.is_empty() { return [] }
 
@@ -56,8 +61,12 @@ pub fn justifiable_refusals(
       justifiable.has(each) or surely_had_room(rule, log, members, each, coverage)
     }
 
-    room = rule.capacity() - usage.most_during(log[at].time)
+    invariant every each in justifiable { needs_no_old_weight(rule, log, members, each, coverage) }
+
+    used = usage.most_during(log[at].time)
+    room = rule.capacity() - used
     if log[at].weight > room {
+      proof old_weight_is_forgotten(usage.gauge, charges, log, members, at, used, coverage)
       justifiable.push(at)
     } else {
       proof fits_in_room(usage.gauge, all_charges, log, members, at, room)
@@ -95,6 +104,9 @@ type Usage { gauge: Gauge, at_starts: Maxima }
   claim @at_starts.size == @gauge.starts.times.size and every i, start in @gauge.starts.times {
     @gauge.has_room(@gauge.rule.capacity() - @at_starts.at(i), start.micros())
   }
+  claim every i, start in @gauge.starts.times {
+    @gauge.counts_from_resets(@at_starts.at(i), start, start)
+  }
 
 fn Usage.new(rule: Rule, charges: [Charge]) -> Usage fails TooHeavy {
   claim if fails { total_weight(charges) > Int.max_value() }
@@ -114,6 +126,8 @@ fn Usage.most_during(self, span: Span) -> Weight {
     @gauge.has_room(@gauge.rule.capacity() - result, micros)
   }
 
+  claim @gauge.counts_from_resets(result, span.from, span.to)
+
   first = @gauge.starts.count_through(span.from)
   last = @gauge.starts.count_through(span.to)
   at_first = @gauge.read(span.from).needed
@@ -132,7 +146,51 @@ fn Usage.most_during(self, span: Span) -> Weight {
     }
   }
 
+  prove every reset: Moment {
+    if @gauge.rule is :quota(_, resets) and is_reset(reset, resets) and reset <= span.from {
+      most <= @gauge.could_hold(reset.micros(), span.to.micros())
+    }
+  } by {
+    since = @gauge.could_hold(reset.micros(), span.to.micros())
+    prove 0 <= at_first <= since
+    prove every i in first..last { @at_starts.at(i) <= since } by {
+      prove span.from < @gauge.starts.times[i] <= span.to
+      prove @at_starts.at(i) <= @gauge.could_hold(reset.micros(), @gauge.starts.times[i].micros())
+    }
+  }
+
   most
+}
+
+// The stand-ins don't reach into the time that the log covers.
+proof fn old_weight_is_forgotten(
+  gauge: Gauge,
+  charges: [Charge],
+  log: [Decision],
+  members: [Size],
+  at: Int,
+  used: Int,
+  coverage: Coverage,
+) {
+  spec all = charges + unrecorded(gauge.rule, coverage)
+
+  require gauge.measures(all), weigh_the_same(charges, log, members)
+  require 0 <= at < log.size, used + log[at].weight > gauge.rule.capacity()
+  require gauge.counts_from_resets(used, log[at].time.from, log[at].time.to)
+
+  claim needs_no_old_weight(gauge.rule, log, members, at, coverage)
+
+  to = log[at].time.to
+  prove every reset: Moment {
+    if reset <= to and is_logged(reset, to, coverage) {
+      gauge.could_hold(reset.micros(), to.micros())
+        == possible_weight(log, members, reset.micros(), to.micros())
+    }
+  } by {
+    prove overlapping_weight(unrecorded(gauge.rule, coverage), reset.micros(), to.micros()) == 0
+    prove overlapping_weight(all, reset.micros(), to.micros())
+      == overlapping_weight(charges, reset.micros(), to.micros())
+  }
 }
 
 // Room in the gauge, throughout a decision's span, is room wherever the times fall.

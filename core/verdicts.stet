@@ -1,6 +1,6 @@
 // Judges one pool against its rule.
 import ./decisions { Decision }
-import ./meaning { are_members, is_refusal, listed_weight, surely_had_room }
+import ./meaning { are_members, is_refusal, listed_weight, needs_no_old_weight, surely_had_room }
 import ./peaks { Peak, find_peak, measures_pool }
 import ./refusals { Coverage, justifiable_refusals, stand_in_weight }
 import ./rules { Rule }
@@ -24,6 +24,12 @@ pub fn judge_pool(
 
   claim if succeeds {
     every at in result.justifiable_refusals { is_refusal(log, at) }
+  }
+
+  claim if succeeds {
+    every at in result.justifiable_refusals {
+      members.has(at) and needs_no_old_weight(rule, log, members, at, coverage)
+    }
   }
 
   claim if succeeds {
