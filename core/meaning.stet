@@ -295,7 +295,7 @@ pub spec fn unlogged_weight(unlogged: [Unlogged], from: Int, to: Int) -> Int {
 }
 
 // Whether an excerpt could have left out these admissions. They're all outside it, and the limit
-// wasn't already overdrawn when it began.
+// wasn't already overdrawn when it began, as a quota can't be if it resets just then.
 pub spec fn could_be_left_out(
   unlogged: [Unlogged],
   recorded: Span,
@@ -305,9 +305,10 @@ pub spec fn could_be_left_out(
   times: [Int],
 ) -> Bool {
   eve = recorded.from.micros() - 1
+  is_renewed = rule is :quota(_, resets) and is_reset(recorded.from, resets)
   (every each in unlogged { each.time < recorded.from or recorded.to < each.time })
     and every from: Int {
-      if from <= eve {
+      if from <= eve and not is_renewed {
         permits(
           rule,
           admitted_weight(log, positions, times, from, eve) + unlogged_weight(unlogged, from, eve),

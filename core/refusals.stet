@@ -274,7 +274,8 @@ proof fn fits_in_excerpt(
     }
   } by {
     now = times[at]
-    if from <= eve {
+    is_renewed = rule is :quota(_, resets) and is_reset(recorded.from, resets)
+    if from <= eve and not is_renewed {
       since = admitted_weight(log, members, times, eve + 1, now)
       prove unlogged_weight(unlogged, from, now) == unlogged_weight(unlogged, from, eve)
       prove admitted_weight(log, members, times, from, now)
