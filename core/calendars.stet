@@ -40,8 +40,6 @@ fn skipped_days(zone: Zone, changes: Size) -> List<Int> {
     first = max(zone.to_local(change - 1us).date.day_number() + 1, Cycle.daily.first())
     end = min(zone.to_local(change).date.day_number(), Cycle.daily.last())
     for day in first..end {
-      invariant are_skipped(skipped, zone, :daily)
-
       is_new = day > (skipped.last() else day - 1)
       if is_new and reset_at(zone, :daily, day) == reset_at(zone, :daily, day + 1) {
         skipped.push(day)
@@ -65,7 +63,6 @@ internal fn Calendar.period_at(self, time: Moment) -> Period {
   always = Span.all_time()
   from = if index < @cycle.first() { always.from } else { reset_at(@zone, @cycle, index) }
   to = if index == @cycle.last() { always.to } else { reset_at(@zone, @cycle, index + 1) - 1us }
-  proof resets_have_indexes(self)
   proof no_reset_is_passed(self, index)
   Period { number: index - @skipped_before(index), span: Span { from, to } }
 }

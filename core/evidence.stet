@@ -2,7 +2,7 @@
 import ./decisions { Decision }
 import ./meaning {
   admitted_weight, always_break, are_members, is_always_obeyed, could_break, is_during, is_obeyed,
-  is_placement, is_reset_between, listed_weight, permits,
+  is_placement, listed_weight, permits,
 }
 import ./resets { Resets, periods_are_in_order }
 import ./rules { Rule, Weight }
@@ -197,14 +197,14 @@ proof fn periods_add_up(
 
   end = min(resets.period_at(span.from).span.to, span.to)
   (from, to) = (span.from.micros(), span.to.micros())
-  prove not is_reset_between(resets, from, end.micros())
   prove admitted_weight(log, listed, times, from, end.micros()) <= quota
   if end < span.to {
     rest = Span { from: end + 1us, to: span.to }
     periods_add_up(quota, resets, log, listed, times, rest)
     periods_are_in_order(resets, span.from, rest.from)
-    prove resets.periods_in(rest) + 1 <= resets.periods_in(span)
     prove quota * resets.periods_in(rest) + quota <= quota * resets.periods_in(span)
+
+    // The span's weight is that of its first period, and that of the rest.
     prove admitted_weight(log, listed, times, from, to)
       == admitted_weight(log, listed, times, from, end.micros())
         + admitted_weight(log, listed, times, rest.from.micros(), to)

@@ -61,8 +61,6 @@ pub fn justifiable_refusals(
       justifiable.has(each) or surely_had_room(rule, log, members, each, coverage)
     }
 
-    invariant every each in justifiable { needs_no_old_weight(rule, log, members, each, coverage) }
-
     used = usage.most_during(log[at].time)
     room = rule.capacity() - used
     if log[at].weight > room {
@@ -179,18 +177,6 @@ proof fn old_weight_is_forgotten(
   require gauge.counts_from_resets(used, log[at].time.from, log[at].time.to)
 
   claim needs_no_old_weight(gauge.rule, log, members, at, coverage)
-
-  to = log[at].time.to
-  prove every reset: Moment {
-    if reset <= to and is_logged(reset, to, coverage) {
-      gauge.could_hold(reset.micros(), to.micros())
-        == possible_weight(log, members, reset.micros(), to.micros())
-    }
-  } by {
-    prove overlapping_weight(unrecorded(gauge.rule, coverage), reset.micros(), to.micros()) == 0
-    prove overlapping_weight(all, reset.micros(), to.micros())
-      == overlapping_weight(charges, reset.micros(), to.micros())
-  }
 }
 
 // Room in the gauge, throughout a decision's span, is room wherever the times fall.

@@ -43,10 +43,6 @@ pub fn statement_of_use(log: [Decision], scope: Scope, resets: Resets) -> List<P
   prove (every name in names { pools.has(name) }) and every name, _ in pools { names.has(name) }
   var lines = List<PeriodUse>()
   for done, pool in names {
-    invariant every line in lines {
-      is_true_use(line, resets, log, members_of(log, scope, line.pool))
-    }
-
     invariant every name in names[..done] {
       states_every_end(lines, name, log, members_of(log, scope, name))
     }

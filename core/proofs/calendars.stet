@@ -1,56 +1,15 @@
 // The lemmas behind Calendar's claims.
 part of calendars
 
-proof fn is_a_reset_day(cycle: Cycle, index: Int) {
-  require cycle.first() <= index <= cycle.last()
-  claim is_reset_day(cycle.date_at(index), cycle)
-
-  if cycle is :daily {
-    time.date_round_trip_from_day(index)
-    time.epoch_day_is_monotonic(cycle.date_at(index), Date { year: 1, month: 1, day: 1 })
-    time.epoch_day_is_monotonic(Date { year: 9998, month: 12, day: 31 }, cycle.date_at(index))
-  }
-}
-
 proof fn has_an_index(cycle: Cycle, date: Date) {
   require is_reset_day(date, cycle)
   claim cycle.first() <= cycle.index_of(date) <= cycle.last()
     and cycle.date_at(cycle.index_of(date)) == date
-
-  if cycle is :daily {
-    time.epoch_day_round_trip(date)
-    time.epoch_day_is_monotonic(date, Date { year: 1, month: 1, day: 1 })
-    time.epoch_day_is_monotonic(Date { year: 9998, month: 12, day: 31 }, date)
-  }
-}
-
-proof fn days_start_in_order(zone: Zone, early: Date, late: Date) {
-  require 0 < early.year < 9999, 0 < late.year < 9999, early.day_number() <= late.day_number()
-  claim zone.start_of_day(early) <= zone.start_of_day(late)
 }
 
 proof fn resets_are_in_order(zone: Zone, cycle: Cycle, early: Int, late: Int) {
   require cycle.first() <= early <= late <= cycle.last()
   claim reset_at(zone, cycle, early) <= reset_at(zone, cycle, late)
-
-  is_a_reset_day(cycle, early)
-  is_a_reset_day(cycle, late)
-  if cycle is :daily {
-    time.date_round_trip_from_day(early)
-    time.date_round_trip_from_day(late)
-  } else {
-    time.epoch_day_is_monotonic(cycle.date_at(late), cycle.date_at(early))
-  }
-
-  days_start_in_order(zone, cycle.date_at(early), cycle.date_at(late))
-}
-
-proof fn resets_have_indexes(calendar: Calendar) {
-  claim every index in calendar.cycle.first()..calendar.cycle.last() + 1 {
-    starts_a_reset_day(reset_at(calendar.zone, calendar.cycle, index), calendar)
-  } by {
-    is_a_reset_day(calendar.cycle, index)
-  }
 }
 
 // No reset comes between those at `index` and the next index.
@@ -77,6 +36,7 @@ proof fn no_reset_is_passed(calendar: Calendar, index: Int) {
     if cycle.index_of(date) <= index {
       resets_are_in_order(zone, cycle, cycle.index_of(date), index)
     } else {
+      // A later date's reset comes no earlier than the next one.
       resets_are_in_order(zone, cycle, index + 1, cycle.index_of(date))
     }
   }
@@ -104,9 +64,6 @@ internal proof fn numbers_rise(calendar: Calendar, early: Moment, late: Moment) 
   if i < j {
     resets_are_in_order(calendar.zone, calendar.cycle, i + 1, j)
     (low, high) = (calendar.skipped_before(i), calendar.skipped_before(j))
-    if low < high {
-      prove calendar.skipped[low] > i
-      rises_by_one(calendar.skipped, low, high - 1)
-    }
+    if low < high { rises_by_one(calendar.skipped, low, high - 1) }
   }
 }

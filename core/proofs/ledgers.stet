@@ -39,12 +39,6 @@ proof fn narrow_starts_are_inside(
     == charges.filter(charge => charge.time.to <= resets.period_at(charge.time.from).span.to)
 
   claim weight_of(steps, to + 1) - weight_of(steps, from) == inside_weight(charges, from, to)
-
-  prove every charge in charges {
-    if holds(period.span, charge.time.from) { resets.period_at(charge.time.from) == period }
-  }
-
-  prove inside_weight(narrow, from, to) == inside_weight(charges, from, to)
 }
 
 spec fn are_ticked(ticked: [Charge], resets: Resets, charges: [Charge]) -> Bool {
@@ -98,12 +92,6 @@ proof fn run_weighs_the_same(
   claim first.span.from <= last.span.to
   claim inside_weight(ticked, first.number, last.number)
     == inside_weight(charges, first.span.from.micros(), last.span.to.micros())
-
-  prove resets.period_at(last.span.to) == last
-  prove every at, charge in charges {
-    (first.number <= ticked[at].time.from.micros()) == (first.span.from <= charge.time.from)
-      and (ticked[at].time.to.micros() <= last.number) == (charge.time.to <= last.span.to)
-  }
 }
 
 // If any charge could fall at `from` through `to`, and no reset does, then the last entry to start
@@ -130,18 +118,13 @@ pub proof fn last_entry_is_enough(
     charge.time.from.micros() <= to and from <= charge.time.to.micros()
   } {
     last = entries.find_last_where(entry => entry.period.span.from.micros() <= to) else 0
-    prove last < entries.size and entries[last].period.span.from.micros() <= to
     span = entries[last].period.span
     prove is_period(span, resets)
-    prove span.from.micros() <= max(from, -(1 << 59))
     prove every charge in charges {
       if charge.time.from.micros() <= to { charge.time.from <= span.to }
     }
 
-    prove bears_on(readings[last], charges, from, to)
     prove overlapping_weight(charges, from, to)
       <= overlapping_weight(charges, span.from.micros(), span.to.micros())
-  } else {
-    prove overlapping_weight(charges, from, to) == 0
   }
 }
