@@ -38,7 +38,7 @@ Rules 1 to 6 hold for windows, buckets and quotas alike.
 ### Quotas
 - A quota admits at most its weight in each period, which runs from one reset to 1 µs before the next. Neither unused allowance nor debt carries over.
 - Resets come every fixed length of time before and after a given moment, at the start of each day in a zone, or at the start of a given day of each month in a zone. A month without that day resets on its last day.
-- A day starts when the zone's clocks first show it, even if they skip its midnight or later go back to the day before. A day that they skip altogether has no period, and no quota.
+- A day starts when the zone's clocks first show it, even if they skip its midnight or later go back to the day before. A day that they skip altogether has no period, and no quota. Such days are looked for in a zone's first 500 clock changes, which is enough for every real zone. A later one would add a quota to what a run across it is allowed.
 - Daily and monthly resets only come in the years 1 to 9998. All earlier time is one period, and the last period never ends.
 - An admission whose time straddles a reset fell in just one period, and we don't know which.
 - A period that's overfilled by the admissions surely inside it is one definite violation, even if its neighbor is one too. It gives the whole period, and lists all those admissions.
@@ -46,5 +46,7 @@ Rules 1 to 6 hold for windows, buckets and quotas alike.
 - A quota justifies a refusal if what could have been admitted since the last reset, up to that moment, leaves too little room. One that straddles a reset is justified if either side could justify it.
 - In an excerpt, the quota may already be spent until the first reset at or after the excerpt's start.
 - A pool's peak is its fullest period, and the tightest rule is the smallest quota with the same resets that every pool surely kept.
+- A possible violation starts at a reset, and lasts until that period and its admissions' times have ended. A definite one for a heavy admission that straddles a reset gives that admission's time.
+- A quota's `rate()` is its weight in an average period. Its text gives the zone's name. An unnamed zone goes by its abbreviation if its clocks never change, and is otherwise "an unnamed zone".
 - A statement lists only the periods that hold the earliest or latest time of one of a pool's admissions, even one of weight 0. It's ordered by the pool's name, and then by time.
 - Time and memory don't grow with the number of periods that a log, or one vague time, spans.

@@ -1,5 +1,5 @@
 # rateaudit
-A Stet package that judges a rate limiter's recorded admissions and refusals against the limits that were promised, even when the log's times are uncertain. It reports definite and possible violations, needless refusals, the heaviest windows, and the tightest limits that the traffic really obeyed.
+A Stet package that judges a rate limiter's recorded admissions and refusals against the limits that were promised, even when the log's times are uncertain. It reports definite and possible violations, needless refusals, the heaviest windows, each period's use, and the tightest limits that the traffic really obeyed.
 
 Add it to a project with `stet add PATH/TO/THIS/FOLDER ops/rateaudit`, and then:
 
@@ -48,7 +48,7 @@ demo/main.stet is a longer example, which `stet run demo/main.stet` runs.
 ## What you pass
 A **Decision** has one or more keys, a time, an outcome and a whole-number weight. The log can be in any order, and a report refers to decisions by their positions in it. A time is a `Span` of whole microseconds: `Span.exactly(t)`, `Span.around(t, 5ms)`, or `Span.truncated(t, 1s)` for a log that drops fractions of a second. If the limiter itself counts nanoseconds, make each span 1 µs longer.
 
-A **Limit** has a rule and a scope. The rule is `Rule.per_window(100, 1m)`, for at most 100 in any minute, or `Rule.token_bucket(5, 1s, burst: 20)`. The scope sorts keys into *pools*, each of which gets the whole limit. A slash separates a key from its parent.
+A **Limit** has a rule and a scope. The rule is `Rule.per_window(100, 1m)`, for at most 100 in any minute, `Rule.token_bucket(5, 1s, burst: 20)`, or a quota (below). A window that opens at a customer's first request can't be stated. The scope sorts keys into *pools*, each of which gets the whole limit. A slash separates a key from its parent.
 
 | Scope | Its pools |
 |-|-|
@@ -58,9 +58,53 @@ A **Limit** has a rule and a scope. The rule is `Rule.per_window(100, 1m)`, for 
 | `:group(["acme", "zen/cy"])` | One for these keys and all that's under them |
 | `:each_under("acme")` | One for each child of acme, with all that's under the child. `""` gives the top-level keys |
 
+Keys that start with a slash need "/" as their parent: `:each_under("/")` gives "/api" and "/web" a pool each, where `:each_under("")` puts them in one.
+
 To limit by both user and address, give a decision `keys: ["user/ann", "ip/10.0.0.1"]`, and use `:each_under("user")` and `:each_under("ip")`.
 
 **Coverage** is `:complete` if the log goes back to when the limiter had its whole allowance. Otherwise it's `:during(span)`, and a refusal that traffic outside the span could justify isn't called needless. The log needs every admission that could really have come in the span. So if you cut it by its recorded times, narrow the span at each end by the clock's uncertainty.
+
+## Quotas
+A quota gives its whole weight back at each reset, and nothing carries over. It works with any scope, and beside other rules.
+
+```stet
+import time
+import tzdata
+import ops/rateaudit { Decision, Limit, Resets, Rule, Span }
+
+fn admitted(at: Str, weight: Size) -> Decision {
+  moment = time.parse(at) else panic("not a time")
+  Decision { keys: ["acme"], time: Span.around(moment, 1s), outcome: :admitted, weight }
+}
+
+fn main() {
+  // The second of these came within a second of midnight in Los Angeles.
+  log = [admitted("2027-01-08T20:00:00Z", 9000), admitted("2027-01-09T08:00:00Z", 2000)]
+  days = Resets.daily(tzdata.load("America/Los_Angeles") else panic("no such zone"))
+  limit = Limit { name: "daily", scope: :each_key, rule: Rule.quota(10_000, days) }
+  finding = rateaudit.audit(log, [limit], :complete).findings[0]
+  Console.print("{finding.violations[0].certainty.name} violation, obeyed {finding.tightest}")
+  for line in rateaudit.statement_of_use(log, :each_key, days) {
+    Console.print("{line.pool} from {line.period.from}: {line.at_least} to {line.at_most}")
+  }
+}
+```
+```text
+possible violation, obeyed 11000 each day in America/Los_Angeles
+acme from 2027-01-08T08:00:00.000Z: 9000 to 11000
+acme from 2027-01-09T08:00:00.000Z: 0 to 2000
+```
+
+| Resets | When they come |
+|-|-|
+| `Resets.fixed(1m)` | On each minute of the clock |
+| `Resets.fixed(1h, moment)` | Every hour, before and after that moment |
+| `Resets.daily(zone)` | At the start of each day in that `zone.Zone`, following its clock changes |
+| `Resets.monthly(31, zone)` | At the start of that day of each month, or of the last day of a shorter month |
+
+Daily and monthly resets come in the years 1 to 9998. `Resets.daily` can take 0.2 ms, so make one for each zone and share it. `==` on two that have the same zone compares all of its clock changes, which can take 15 ms. Since a rule may hold a zone, it can't be the key of a Map or a Set.
+
+A period that's overfilled by the admissions surely inside it is one definite violation, which gives the whole period and lists them all. An admission that straddles a reset fell in just one period, so it can make a possible violation in either, or a definite one if neither had room. In an excerpt, the quota may already be spent until the first reset at or after the excerpt's start.
 
 ## What you get
 | Call | Its answer |
@@ -68,35 +112,41 @@ To limit by both user and address, give a decision `keys: ["user/ann", "ip/10.0.
 | `audit(log, limits, coverage)` | For each limit, its violations, each pool's worst burst, the tightest rule that was obeyed and the refusals that it could justify. Also the needless refusals, and the decisions that no limit covers |
 | `heaviest_windows(log, scope, 1m)` | Each pool's heaviest minute, heaviest first |
 | `burst_allowances(log, scope, rates)` | The burst that was needed at each sustained `Rate { weight, per }` |
+| `statement_of_use(log, scope, resets)` | For each pool and period, the weight that surely fell in it and the most that could have. It lists the periods that hold the earliest or latest time of one of the pool's admissions, by the pool's name and then by time |
 
 A **definite** violation holds wherever the times fall, and a **possible** one holds for some choice of them. Each lists the admissions of its worst burst, with their weight and what was allowed. Measurements are ranges for the same reason: a peak needed at least `certain.needed`, and at most `possible.needed`.
 
-Each call fails with `TooHeavy` if one pool's weights add up to more than an Int holds, counting twice the limit's capacity as well for an excerpt. Auditing a million decisions against four limits each took 3 to 4 s and 400 MB. A limit only costs time for the keys that start with its name, so each customer can have its own.
+Each call fails with `TooHeavy` if one pool's weights add up to more than an Int holds, counting twice the limit's capacity as well for an excerpt. Auditing a million decisions against four limits each took 3 to 4 s and 400 MB. Against one quota it took 1 to 4 s, however many periods they spanned. A limit only costs time for the keys that start with its name, so each customer can have its own.
 
-Adding the package proves that it can't panic, and a project's first release proves the claims that this rests on. Together they took about a minute.
+Adding the package proves that it can't panic, and a project's first release proves the claims that this rests on. Together they took about a minute and a half.
 
 ## What's proved
-The claims are on the three public calls, in rateaudit.stet. core/meaning.stet defines what it means to keep a limit, and which keys each pool has, without calling the code that's held to it.
+The claims are on the four public calls, in rateaudit.stet. core/meaning.stet defines what it means to keep a limit, when the resets come, and which keys each pool has, without calling the code that's held to it. The claims on an audit cover windows, buckets and quotas alike.
 - **Violations are true.** Each lists admissions of its pool, none twice, that weigh more than its `allowed`, and whose times could fall so that they break the limit. If it's definite, they break the limit wherever their times fall.
 - **No burst gets away.** If the times could fall so that a pool broke its limit in some period, one of that pool's violations overlaps the period.
 - **A needless refusal had room.** Every pool that it draws on, under every limit, had room for it wherever the times fall. In an excerpt, that holds whatever was admitted outside the span, so long as the limit wasn't already overdrawn when the span began. A refusal of weight 0 that falls outside the span is only judged by what's in the log.
+- **A reset wipes the slate.** A quota only justifies a refusal if what could have been admitted since the last reset before its earliest time, and by its latest, leaves too little room. In an excerpt, that's proved where the span has that reset and the refusal, unless one of them is at the very first or last Moment.
 - **The tightest rule is exact.** Every pool obeyed it wherever the times fall, and with any less capacity, some pool could have broken it. The same goes for each rate's `at_most`.
 - **Peaks bracket the truth.** Each pool that admitted anything has one peak, heaviest first. Wherever the times fall, it needed from `certain.needed` through `possible.needed`, and some times make it the latter. A burst of less than `at_least` was broken wherever the times fall.
+- **A statement brackets the truth.** Each line is for one whole period, and gives just the weight that must have fallen in it and the weight that could have. Wherever the times fall, the pool's use is in that range. No period that holds an admission's earliest or latest time is left out.
 - **A call only fails if a pool's weights don't fit in an Int,** counting twice the limit's capacity as well for an excerpt.
 - **Nothing panics,** if memory lasts and you meet each `require` and `where`, such as that a window is longer than 0 and a decision has a key. No answer is checked at run time.
 
-The proofs start from the spans and rules that you pass. They share a few short helpers with the code, such as `Rule.capacity`, `Rule.with_capacity` and the one that works out `allowed`. They assume std's claims, including an unproved one: that a sort only asks for the keys of its list's own items.
+The proofs start from the spans and rules that you pass. They share a few short helpers with the code, such as `Rule.capacity`, `Rule.with_capacity` and the one that works out `allowed`, with its count of a run's periods. They assume the claims of std and of its time zones, including an unproved one: that a sort only asks for the keys of its list's own items.
 
 ## What's only tested
 The proofs would allow a report that called no refusal needless, called no violation definite, made each violation's period far too long, and gave 0 for each lower bound. These are compared with a model that tries every way that the times can fall, in logs of up to five decisions:
 - Every needless refusal is found in a whole log, and in an excerpt whose admissions all lie inside its span. `justifiable_refusals` and `unlimited` are right.
-- `certain.needed` and `at_least` are as high as any one admission, any one window or, for a bucket, any period shows them to be. A period of several windows may show more than is reported.
+- A statement is in order, and has no other lines.
+- `certain.needed` and `at_least` are as high as any one admission, any one window, any one of a quota's periods or, for a bucket, any period shows them to be. A run of several windows or periods may show more than is reported.
 - With exact times, all violations are definite, and each moment of overload is in one of their periods.
 
 Other tests cover these:
 - Where a violation's period starts and ends, in a few logs that are written by hand.
 - In logs of up to about 150 admissions, violations are in order and share no admission, and they and the measurements agree with a plain limiter. What lies outside the definite ones has no admission that's too heavy, and none that must overfill one window or outrun a bucket.
+- In such logs, each overfilled period of a quota is one definite violation that lists all its admissions, and a definite violation overlaps each overfilled run of periods and each admission that's too heavy.
+- Daily and monthly periods, and the count of them, agree with watching a zone's clocks around some of the oddest changes. The tests above that use a model have fixed resets.
 - The log's order changes no verdict or measurement.
-- A log from std's own limiters has no definite violation or needless refusal, and an excerpt of one has no needless refusal.
-- The constructors of `Span` and `Rule`, and that weights which don't fit do fail.
-- test/large_log.stet audits a million decisions, and test/scaling.stet times 60,000 limits. slow/importer.sh, which `stet test` doesn't run, adds the package to a new project and releases it. Run that after changing a proof.
+- A log from std's own limiters, or from a counter that's cleared at each reset, has no definite violation or needless refusal, and an excerpt of one has no needless refusal.
+- The constructors of `Span`, `Rule` and `Resets`, their text, and that weights which don't fit do fail.
+- test/large_log.stet and test/large_quotas.stet audit a million decisions, and test/scaling.stet times 60,000 limits. slow/importer.sh, which `stet test` doesn't run, adds the package to a new project and releases it. Run that after changing a proof.
