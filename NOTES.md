@@ -1,7 +1,7 @@
 # Notes
 
 ## Open questions
-None.
+- The ticket on limits that start and end has only exact times. What about a decision whose uncertain time straddles a limit's start or end? It's taken to have fallen on either side, as rules 1, 3, 4 and 5 need (see "Limits that start and end"). So an admission that's too heavy for both the old plan and the new, and straddles the change, is a possible violation of each and a definite one of neither.
 
 ## Rules that must always hold
 1. A violation is called definite only if the limit was broken wherever the times fall within their uncertainty.
@@ -12,15 +12,18 @@ None.
 6. The order in which the decisions are passed changes no verdict.
 7. Under a quota, weight that was surely admitted before a reset never justifies a refusal that surely came after it.
 8. Wherever the times fall, each period's true use lies within the range that the statement gives.
+9. A limit only counts the admissions that were made while it was in force, and only justifies refusals that could have been made then.
+10. A limit with no span is always in force.
+11. Giving one limit a span never changes the finding for another.
 
-Rules 1 to 6 hold for windows, buckets and quotas alike.
+Rules 1 to 6 and 9 to 11 hold for windows, buckets and quotas alike, in every scope.
 
 ## Other rules
 - Not every unavoidable violation is called definite, since deciding that for weighted admissions is as hard as bin packing. The search across several windows can also miss a period that's over by less than one window's limit. Under 100 a second, 150 admissions somewhere from 1 s to 2 s and 90 from 0.01 s to 2 s are only called possible, though `heaviest_windows` shows that some second held 120.
 - A bucket is never taken to be in debt when an excerpt begins. So an excerpt can call a refusal needless that the whole log excuses.
 - Limiters are taken to count whole microseconds, so `Span.truncated(t, 1s)` ends 1 µs before the next second. One that counts nanoseconds can get a definite violation for up to 1 µs of a bucket's refill.
-- A huge limit can't stand for "unlimited" in an excerpt. There a capacity of 2^62 or more fails with `TooHeavy` if the pool has a refusal.
-- A refusal that no limit applies to is needless. The report also lists it in `unlimited`.
+- A huge limit can't stand for "unlimited" in an excerpt. There a capacity of 2^62 or more fails with `TooHeavy` if the pool has a refusal and the limit is in force on both sides of the excerpt.
+- A refusal that no limit applies to is needless. The report also lists it in `unlimited`, which has each decision that was surely made while no limit on its keys was in force.
 - An empty part of a key is a name like any other. So `:each_under("")` puts "/api/a" and "/web/b" in one pool, named "".
 - Two admissions that are exactly a window apart are in different windows.
 - A bucket starts full, and refills continuously. Weight that it admits beyond its burst is a debt, which can justify refusals until it's paid off.
@@ -31,7 +34,7 @@ Rules 1 to 6 hold for windows, buckets and quotas alike.
 - A violation is definite when its admissions must share one window or one of a quota's periods, or outrun a bucket, or one of them is heavier than the whole limit, or they're found to be too heavy for all the windows or periods that cover them.
 - Bursts of one of those kinds that run together are one violation, which gives the whole period and lists the worst of them. So are possible bursts.
 - The kinds are looked for in that order, and possible bursts last. An admission whose time lies inside a definite violation isn't counted toward a later kind, except that one heavy admission doesn't excuse the lighter ones around it. A pool's violations may overlap in time, as when a slow leak has a spike in it, but they never list the same admission.
-- With `:during(span)`, each limit's whole capacity is taken to be used just before and just after the span, on top of any admissions that the log has there. That only affects refusals.
+- With `:during(span)`, each limit's whole capacity is taken to be used just before and just after the span, if it's in force then, on top of any admissions that the log has there. That only affects refusals.
 - Where two bursts are equally bad, which of them is listed may depend on the log's order.
 - When times are vague, a peak's `certain` burst may cover several windows, or several of a quota's periods. Its `needed` is then the least that the fullest of them held.
 
@@ -44,9 +47,18 @@ Rules 1 to 6 hold for windows, buckets and quotas alike.
 - A period that's overfilled by the admissions surely inside it is one definite violation, even if its neighbor is one too. It gives the whole period, and lists all those admissions.
 - A definite violation overlaps each admission that's heavier than the quota, and each run of periods whose sure admissions outweigh all their quotas together.
 - A quota justifies a refusal if what could have been admitted since the last reset, up to that moment, leaves too little room. One that straddles a reset is justified if either side could justify it.
-- In an excerpt, the quota may already be spent until the first reset at or after the excerpt's start.
+- In an excerpt, a quota that came into force earlier may already be spent until the first reset at or after the excerpt's start.
 - A pool's peak is its fullest period, and the tightest rule is the smallest quota with the same resets that every pool surely kept.
 - A possible violation starts at a reset, and lasts until that period and its admissions' times have ended. A definite one for a heavy admission that straddles a reset gives that admission's time.
 - A quota's `rate()` is its weight in an average period. Its text gives the zone's name. An unnamed zone goes by its abbreviation if its clocks never change, and is otherwise "an unnamed zone".
 - A statement lists only the periods that hold the earliest or latest time of one of a pool's admissions, even one of weight 0. It's ordered by the pool's name, and then by time.
 - Time and memory don't grow with the number of periods that a log, or one vague time, spans.
+
+### Limits that start and end
+- A limit's span includes both of its ends, and either may be open. Limits may overlap in time, or leave gaps.
+- A limit starts with its whole allowance, and takes over nothing from an earlier one. In an excerpt, that's known if it comes into force at or after the excerpt's start. A start at the very first Moment is an open one.
+- A quota keeps its resets, and allows its whole weight in a period even if it's only in force for part of it. Its violations and peaks still give whole periods.
+- An admission whose time straddles the limit's start or end counts toward possible violations, `possible` peaks and the tightest rule, and can justify a refusal. It never counts toward a definite violation or a `certain` peak. Only the part of its time in which the limit was in force is looked at, and given in a violation's period.
+- A pool has a peak if it could have admitted anything while the limit was in force. If it isn't sure to have, the peak's `certain` burst is empty, and has the span of its `possible` one.
+- A refusal whose time straddles the start or end is justified if the limit could have been full at some moment of it while in force. No decision that straddles one is in `unlimited`.
+- Weight that was surely admitted while a limit wasn't in force doesn't count toward `TooHeavy`.
