@@ -23,11 +23,24 @@ pub fn Span.truncated(time: Moment, precision: Duration) -> Span {
 // Every Moment that there is. Arithmetic on a Moment stops at the ends of its range.
 pub fn Span.all_time() -> Span { Span.around(Moment.epoch(), 1us * Int.max_value()) }
 
+// This moment and every later one.
+pub fn Span.since(from: Moment) -> Span { Span { from, to: Span.all_time().to } }
+
+// This moment and every earlier one.
+pub fn Span.through(to: Moment) -> Span { Span { from: Span.all_time().from, to } }
+
 pub fn Span.length(self) -> Duration { @to - @from }
 
 pub fn Span.contains(self, other: Span) -> Bool { @from <= other.from and other.to <= @to }
 
 pub fn Span.overlaps(self, other: Span) -> Bool { @from <= other.to and other.from <= @to }
+
+// The moments that are in both spans.
+internal fn Span.cut_to(self, other: Span) -> Span {
+  require @overlaps(other)
+
+  Span { from: max(@from, other.from), to: min(@to, other.to) }
+}
 
 Span is Shown {
   fn text(self) -> Text {

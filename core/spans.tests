@@ -18,3 +18,19 @@ test "a span includes both of its ends" {
   expect span.overlaps(Span.around(at(15), 5ms))
   expect not span.contains(Span.around(at(10), 1us))
 }
+
+test "an open span has its one end, and all the time on one side of it" (
+  end: Moment,
+  time: Moment,
+) {
+  expect Span.since(end).contains(Span.exactly(time)) == (end <= time)
+  expect Span.through(end).contains(Span.exactly(time)) == (time <= end)
+  expect Span.since(end).cut_to(Span.through(end)) == Span.exactly(end)
+}
+
+test "a span is cut to what it shares with another" {
+  span = Span { from: at(0), to: at(10) }
+  expect span.cut_to(Span.all_time()) == span
+  expect span.cut_to(Span.since(at(4))) == Span { from: at(4), to: at(10) }
+  expect span.cut_to(Span.through(at(4))) == Span { from: at(0), to: at(4) }
+}
