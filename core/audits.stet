@@ -9,19 +9,27 @@ import ./peaks {
 import ./refusals { Coverage, stand_in_weight }
 import ./rules { Rule }
 import ./scopes { KeyIndex, Scope, are_pools, sort_uniquely }
+import ./spans { Span }
 import ./tallies { TooHeavy }
 import ./verdicts { excuses_pool, judge_pool }
 import ./violations { Violation, is_sound, report_every_period }
 
 // A promise that each of the scope's pools keeps to the rule. The name is only for the reader.
-pub data Limit { name: Text, scope: Scope, rule: Rule }
+pub data Limit {
+  name: Text,
+  scope: Scope,
+  rule: Rule,
+  // The limit only counts the decisions that were made in this span, and starts it with its whole
+  // allowance. `Span.since` and `Span.through` leave one end open.
+  in_force: Span = Span.all_time(),
+}
 
 // How the traffic measured up to one limit.
 pub data Finding {
   limit: Limit,
   // These are in order of time.
   violations: List<Violation>,
-  // The worst burst in each pool that admitted anything, heaviest first.
+  // The worst burst in each pool that the limit could count an admission of, heaviest first.
   peaks: List<Peak>,
   // The promised rule, with the least capacity that every pool obeyed wherever the times fall.
   tightest: Rule,
@@ -144,7 +152,7 @@ fn judge(log: [Decision], limit: Limit, pools: Map<Text, List<Size>>, coverage: 
 
     invariant every at in justifiable { has_fresh_excuse(limit, log, at, coverage) }
 
-    verdict = judge_pool(log, pool, members, limit.rule, coverage)
+    verdict = judge_pool(log, pool, members, limit.rule, limit.in_force, coverage)
     prove every at in verdict.justifiable_refusals {
       has_fresh_excuse(limit, log, at, coverage)
     } by {

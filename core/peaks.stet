@@ -8,6 +8,7 @@ import ./meaning {
 import ./readings { Reading, need_at_most }
 import ./rules { Rate, Rule, Weight }
 import ./scopes { KeyIndex, Scope }
+import ./spans { Span }
 import ./tallies { TooHeavy }
 import ./traffic {
   Basis, Burst, Search, Traffic, are_complete, are_exact, could_lie_in_span, is_burst_of,
@@ -18,7 +19,8 @@ import ./traffic {
 // `possible.needed`. The two are equal if the times are exact.
 pub data Peak {
   pool: Text,
-  // The worst burst that was found to lie inside its span.
+  // The worst burst that was found to lie inside its span. It's empty if no admission is sure to
+  // have come while the limit was in force.
   certain: Burst,
   // The worst burst that the times allow.
   possible: Burst,
@@ -41,8 +43,9 @@ pub fn find_peak(pool: Str, rule: ProofOnly<Rule>, traffic: Traffic, searches: [
     and are_exact(searches, rule, traffic.charges)
   claim measures_pool(result, pool, rule, traffic.log, traffic.members)
 
-  certain = try worst_burst(rule, traffic, searches, basis => basis is not :overlapping)
   possible = try worst_burst(rule, traffic, searches, basis => basis is :overlapping)
+  certain = worst_burst(rule, traffic, searches, basis => basis is not :overlapping)
+    else Burst { span: possible.span, admissions: [], weight: 0, needed: 0 }
   proof obeys_its_bound(
     searches[searches.size - 1].readings,
     rule,
@@ -120,7 +123,8 @@ pub fn heaviest_windows(decisions: [Decision], scope: Scope, length: Duration) -
       and every peak in peaks { not _rest.has(peak.pool) }
     invariant every name, _ in pools { _rest.has(name) or has_peak(name, peaks, decisions, scope) }
 
-    if heaviest_window(pool, Traffic(decisions, members), length) is some(peak) { peaks.push(peak) }
+    traffic = Traffic(decisions, members, Span.all_time())
+    if heaviest_window(pool, traffic, length) is some(peak) { peaks.push(peak) }
   }
 
   prove every pool: Text { has_peak(pool, peaks, decisions, scope) }
@@ -182,7 +186,7 @@ pub fn burst_allowances(decisions: [Decision], scope: Scope, rates: [Rate]) -> L
 
     invariant every name, _ in pools { _rest.has(name) or traffics.has(name) }
 
-    traffics[pool] = Traffic(decisions, members)
+    traffics[pool] = Traffic(decisions, members, Span.all_time())
   }
 
   var allowances = List<Allowance>()

@@ -4,7 +4,12 @@ import ./rules { Rule, Weight }
 import ./spans { Span }
 
 // A weight that counts against a limit from some moment in a span.
-pub data Charge { time: Span, weight: Weight }
+pub data Charge {
+  time: Span,
+  weight: Weight,
+  // This is false if it may have come outside that span instead, when the limit wasn't in force.
+  is_sure: Bool = true,
+}
 
 // Some weight during a span, and the capacity that a rule needs in order to admit it.
 pub data Reading { span: Span, weight: Weight, needed: Weight }

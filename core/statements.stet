@@ -65,7 +65,7 @@ fn pool_use(log: [Decision], pool: Str, members: [Size], resets: Resets) -> List
 
   claim if succeeds { states_every_end(result, pool, log, members) }
 
-  traffic = Traffic(log, members)
+  traffic = Traffic(log, members, Span.all_time())
   entries = ledger(resets, traffic.charges)
   lines = entries.map(entry => PeriodUse {
     pool,

@@ -57,14 +57,17 @@ pub type Traffic {
   claim @charges.is_empty() == not admits_any(@log, @members)
   claim @reaches.size == @charges.size and are_reaches(@reaches, @charges)
 
-// Collects the admissions among a pool's members.
-pub fn Traffic.new(decisions: [Decision], members: [Size]) -> Traffic {
+// Collects the admissions among a pool's members that could have come while a limit was in force.
+pub fn Traffic.new(decisions: [Decision], members: [Size], in_force: Span) -> Traffic {
   proved require are_members(members, decisions)
   claim result.log == decisions and result.members == members
 
-  var positions = members.filter(at => decisions[at].outcome is :admitted)
+  var positions = members.filter(at => {
+    decisions[at].outcome is :admitted and in_force.overlaps(decisions[at].time)
+  })
+
   positions.sort_by_int(at => decisions[at].time.from.micros())
-  charges = positions.map(at => Charge { time: decisions[at].time, weight: decisions[at].weight })
+  charges = positions.map(at => charge_for(decisions[at], in_force))
 
   prove charges_cover(charges, decisions, members) by {
     prove every times: List<Int> {
@@ -112,6 +115,16 @@ pub fn Traffic.new(decisions: [Decision], members: [Size]) -> Traffic {
   Traffic { log: proof_only(decisions), members: proof_only(members), positions, charges, reaches }
 }
 
+fn charge_for(admission: Decision, in_force: Span) -> Charge {
+  require in_force.overlaps(admission.time)
+
+  Charge {
+    time: admission.time.cut_to(in_force),
+    weight: admission.weight,
+    is_sure: in_force.contains(admission.time),
+  }
+}
+
 // Runs every search that applies to the rule. Those with the plainest evidence come first.
 pub fn Traffic.search(self, rule: Rule) -> List<Search> fails TooHeavy {
   claim fails == (listed_weight(@log, @members) > Int.max_value())
@@ -119,29 +132,34 @@ pub fn Traffic.search(self, rule: Rule) -> List<Search> fails TooHeavy {
     are_complete(result, rule, @charges) and are_exact(result, rule, @charges)
   }
 
+  // Only the last search counts the charges that may have come while the limit wasn't in force.
+  sure = @charges.filter(charge => charge.is_sure)
+
   // The gauge or the ledger comes first, since it checks the total weight.
   match rule {
     :window(rate) => {
       possible = @search_gauge(rule)
-      windows = Search { basis: :inside, readings: certain.single_windows(rate, @charges) }
-      [windows, @search_alone(), @search_sustained(rule), possible]
+      windows = Search { basis: :inside, readings: certain.single_windows(rate, sure) }
+      [windows, search_alone(sure), search_sustained(rule, sure), possible]
     }
     :bucket(_, _) => {
       possible = @search_gauge(rule)
-      [@search_sustained(rule), @search_alone(), possible]
+      [search_sustained(rule, sure), search_alone(sure), possible]
     }
     :quota(quota, resets) => {
       entries = ledgers.ledger(resets, @charges)
-      periods = @search_periods(rule, entries)
-      runs = Search { basis: :inside, readings: ledgers.runs(quota, resets, @charges, entries) }
-      [periods, @search_alone(), runs, @search_ledger(rule, entries)]
+      possible = @search_ledger(rule, entries)
+      sure_entries = if sure.size == @charges.size { entries } else { ledgers.ledger(resets, sure) }
+      periods = search_periods(rule, proof_only(sure), sure_entries)
+      runs = Search { basis: :inside, readings: ledgers.runs(quota, resets, sure, sure_entries) }
+      [periods, search_alone(sure), runs, possible]
     }
   }
 }
 
-fn Traffic.search_periods(self, rule: Rule, entries: [Entry]) -> Search {
-  proved require rule is :quota(_, resets) and is_ledger(entries, resets, @charges)
-  claim result.basis is :inside and is_exact(result, rule, @charges)
+fn search_periods(rule: Rule, sure: ProofOnly<List<Charge>>, entries: [Entry]) -> Search {
+  proved require rule is :quota(_, resets) and is_ledger(entries, resets, sure)
+  claim result.basis is :inside and is_exact(result, rule, sure)
 
   readings = entries.map(entry => Reading(rule, entry.period.span, entry.inside))
   Search { basis: :inside, readings }
@@ -199,14 +217,14 @@ fn Traffic.search_gauge(self, rule: Rule) -> Search fails TooHeavy {
   possible
 }
 
-fn Traffic.search_alone(self) -> Search {
-  Search { basis: :alone, readings: certain.single_charges(@charges) }
+fn search_alone(sure: [Charge]) -> Search {
+  Search { basis: :alone, readings: certain.single_charges(sure) }
 }
 
-fn Traffic.search_sustained(self, rule: Rule) -> Search {
-  proved require total_weight(@charges) <= Int.max_value()
+fn search_sustained(rule: Rule, sure: [Charge]) -> Search {
+  proved require are_in_order(sure) and total_weight(sure) <= Int.max_value()
 
-  Search { basis: :inside, readings: certain.sustained(rule, @charges) }
+  Search { basis: :inside, readings: certain.sustained(rule, sure) }
 }
 
 // Lists the admissions that a reading counted.
@@ -258,8 +276,8 @@ pub fn Traffic.burst(self, basis: Basis, reading: Reading) -> Burst {
 
     charge = @charges[at]
     is_counted = match basis {
-      :inside => span.contains(charge.time)
-      :alone => admissions.is_empty() and charge == Charge { time: span, weight }
+      :inside => charge.is_sure and span.contains(charge.time)
+      :alone => admissions.is_empty() and charge == Charge { time: span, weight, is_sure: true }
       :overlapping => span.overlaps(charge.time)
     }
 

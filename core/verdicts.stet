@@ -4,6 +4,7 @@ import ./meaning { are_members, is_refusal, listed_weight, needs_no_old_weight, 
 import ./peaks { Peak, find_peak, measures_pool }
 import ./refusals { Coverage, justifiable_refusals, stand_in_weight }
 import ./rules { Rule }
+import ./spans { Span }
 import ./tallies { TooHeavy }
 import ./traffic { Traffic }
 import ./violations { Violation, find_violations, is_sound, report_every_period }
@@ -15,6 +16,7 @@ pub fn judge_pool(
   pool: Str,
   members: [Size],
   rule: Rule,
+  in_force: Span,
   coverage: Coverage,
 ) -> Verdict fails TooHeavy {
   proved require are_members(members, log)
@@ -47,12 +49,12 @@ pub fn judge_pool(
     excuses_pool(result.justifiable_refusals, rule, log, members, coverage)
   }
 
-  traffic = Traffic(log, members)
+  traffic = Traffic(log, members, in_force)
   searches = traffic.search(rule)
   Verdict {
     peak: find_peak(pool, proof_only(rule), traffic, searches),
     justifiable_refusals: justifiable_refusals(log, members, rule, traffic.charges, coverage),
-    violations: find_violations(log, pool, members, rule, traffic, searches),
+    violations: find_violations(log, pool, members, rule, in_force, traffic, searches),
   }
 }
 

@@ -47,6 +47,7 @@ pub fn find_violations(
   pool: Str,
   members: [Size],
   rule: Rule,
+  in_force: Span,
   take traffic: Traffic,
   take searches: List<Search>,
 ) -> List<Violation> fails TooHeavy {
@@ -79,9 +80,9 @@ pub fn find_violations(
 
     definite = violations_in(searches[turn], pool, rule, traffic)
     if definite.is_empty() { continue }
-    rest = members_left(definite, searches[turn].basis, rule, log, rest)
+    rest = members_left(definite, searches[turn].basis, rule, in_force, log, rest)
     violations.append(definite)
-    traffic = Traffic(log, rest)
+    traffic = Traffic(log, rest, in_force)
     searches = traffic.search(rule)
   }
 
@@ -160,11 +161,13 @@ fn violation_in(
   Violation { pool, certainty: certainty_of(basis), period: episode.period, burst, allowed }
 }
 
-// Leaves out the members that one search's violations account for.
+// Leaves out the members that one search's violations account for, and those that the limit can't
+// count.
 fn members_left(
   violations: [Violation],
   basis: Basis,
   rule: Rule,
+  in_force: Span,
   log: [Decision],
   members: [Size],
 ) -> List<Size> {
@@ -177,9 +180,12 @@ fn members_left(
   for done, at in members {
     invariant listed_weight(log, left) <= listed_weight(log, members[..done])
 
+    if not in_force.overlaps(log[at].time) { continue }
+    time = log[at].time.cut_to(in_force)
+
     // The period of one heavy admission is only its uncertainty, and says nothing of the others.
     is_of_this_kind = basis is not :alone or log[at].weight > rule.capacity()
-    if not (is_of_this_kind and lies_in_any(log[at].time, violations)) { left.push(at) }
+    if not (is_of_this_kind and lies_in_any(time, violations)) { left.push(at) }
   }
 
   left

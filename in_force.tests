@@ -1,0 +1,110 @@
+// Audits under limits that start and end, from logs that are written by hand.
+import zone { Zone }
+import ./rateaudit { Certainty, Finding, Limit, Peak, Resets, Rule, Span, TooHeavy, Weight, audit }
+import ./core/model { admitted_at, until, utc }
+
+fn each_key(rule: Rule, in_force: Span) -> Limit {
+  Limit { name: "", scope: :each_key, rule, in_force }
+}
+
+fn morning() -> Span { Span.through(utc("11:59:59.999999")) }
+
+fn afternoon() -> Span { Span.since(utc("12:00:00")) }
+
+fn between(from: Str, to: Str) -> Span { Span { from: utc(from), to: utc(to) } }
+
+fn change_of_plan() -> List<Limit> {
+  [each_key(Rule.per_window(2, 1m), morning()), each_key(Rule.per_window(5, 1m), afternoon())]
+}
+
+fn each_day(weight: Weight) -> Rule { Rule.quota(weight, Resets.daily(Zone.new_utc())) }
+
+// Each of these admits 2 at once, and no more for a minute.
+fn one_of_each_kind() -> List<Rule> {
+  [Rule.per_window(2, 1m), Rule.token_bucket(1, 1m, 2), each_day(2)]
+}
+
+fn verdicts(finding: Finding) -> List<(Certainty, List<Size>)> {
+  finding.violations.map(each => (each.certainty, each.burst.admissions))
+}
+
+fn tightest(finding: Finding) -> Weight { finding.tightest.capacity() }
+
+fn range_of(peak: Peak) -> (Weight, Weight) { (peak.certain.needed, peak.possible.needed) }
+
+test "each plan only judges the traffic of its own time" {
+  log = List.filled(2, admitted_at("11:59:50")) + List.filled(5, admitted_at("12:00:00"))
+  report = audit(log, change_of_plan(), :complete)
+  expect report.findings.map(verdicts) == [[], []]
+  expect report.findings.map(tightest) == [2, 5]
+}
+
+test "a limit counts its last microsecond, and the next one takes over nothing" {
+  log = List.filled(2, admitted_at("11:59:50")) + [admitted_at("11:59:59.999999")]
+  report = audit(log, change_of_plan(), :complete)
+  expect report.findings.map(verdicts) == [[(:definite, [0, 1, 2])], []]
+  expect report.findings[1].peaks == [] and tightest(report.findings[1]) == 0
+}
+
+test "a bucket starts full, and ignores the traffic before and after it" {
+  log = List.filled(10, admitted_at("11:59:59"))
+    + List.filled(3, admitted_at("12:00:00"))
+    + List.filled(10, admitted_at("13:00:01"))
+  limit = each_key(Rule.token_bucket(1, 1m, 3), between("12:00:00", "13:00:00"))
+  report = audit(log, [limit], :complete)
+  expect verdicts(report.findings[0]) == [] and tightest(report.findings[0]) == 3
+}
+
+test "a quota that starts at noon allows its whole weight, and its violations give the whole day" {
+  log = [admitted_at("09:00:00", weight: 8), admitted_at("15:00:00", weight: 10)]
+  limits = [each_key(each_day(10), afternoon())]
+  expect audit(log, limits, :complete).findings[0].violations == []
+
+  finding = audit(log + [admitted_at("16:00:00")], limits, :complete).findings[0]
+  expect verdicts(finding) == [(:definite, [1, 2])]
+  violation = finding.violations[0]
+  expect (violation.burst.weight, violation.allowed) == (11, 10)
+  expect violation.period == until("00:00:00", "2027-01-09T00:00:00")
+}
+
+test "an admission that straddles a limit's start only makes a possible violation" {
+  straddler = admitted_at("11:59:59", "12:00:01")
+  limits = [each_key(each(one_of_each_kind()), afternoon())]
+  finding =
+    audit([straddler] + List.filled(2, admitted_at("12:00:01")), limits, :complete).findings[0]
+  expect verdicts(finding) == [(:possible, [0, 1, 2])]
+  expect finding.peaks.map(range_of) == [(2, 3)] and tightest(finding) == 3
+
+  // It isn't listed as evidence, even where a quota's period has all of its time.
+  over = audit([straddler] + List.filled(3, admitted_at("12:00:01")), limits, :complete).findings[0]
+  expect verdicts(over)[0] == (:definite, [1, 2, 3])
+  expect over.peaks.map(range_of) == [(3, 4)]
+}
+
+test "a heavy admission that straddles a change of plan could have broken either" {
+  report = audit([admitted_at("11:59:59", "12:00:01", 9)], change_of_plan(), :complete)
+  expect report.findings.map(verdicts) == [[(:possible, [0])], [(:possible, [0])]]
+  expect report.findings.map(finding => finding.violations[0].period)
+    == [until("11:59:59", "12:00:00"), between("12:00:00", "12:00:01")]
+  for finding in report.findings {
+    expect finding.peaks.map(range_of) == [(0, 9)]
+    expect finding.peaks[0].certain.admissions == []
+  }
+}
+
+test "a quota isn't accused for a period that ended before it came into force" {
+  log = [admitted_at("2027-01-07T23:59:59", "00:00:01", 3)]
+  limit = each_key(each_day(2), Span.since(utc("00:00:00")))
+  expect audit(log, [limit], :complete).findings[0].violations.map(each => each.period)
+    == [until("00:00:00", "2027-01-09T00:00:00")]
+}
+
+test "weight that a limit doesn't count can't be too heavy for it" {
+  log = [admitted_at("11:00:00", weight: Int.max_value()), admitted_at("13:00:00")]
+  expect audit(log, change_of_plan(), :complete).findings.map(tightest) == [Int.max_value(), 1]
+  expect audit(
+    log + [admitted_at("11:00:00", "13:00:00")],
+    change_of_plan(),
+    :complete,
+  ) fails TooHeavy {}
+}
