@@ -1,7 +1,9 @@
 // Audits under limits that start and end, from logs that are written by hand.
 import zone { Zone }
-import ./rateaudit { Certainty, Finding, Limit, Peak, Resets, Rule, Span, TooHeavy, Weight, audit }
-import ./core/model { admitted_at, until, utc }
+import ./rateaudit {
+  Certainty, Finding, Limit, Peak, Report, Resets, Rule, Span, TooHeavy, Weight, audit,
+}
+import ./core/model { admitted_at, refused_at, until, utc }
 
 fn each_key(rule: Rule, in_force: Span) -> Limit {
   Limit { name: "", scope: :each_key, rule, in_force }
@@ -28,31 +30,43 @@ fn verdicts(finding: Finding) -> List<(Certainty, List<Size>)> {
   finding.violations.map(each => (each.certainty, each.burst.admissions))
 }
 
+fn excuses(report: Report) -> List<List<Size>> {
+  report.findings.map(finding => finding.justifiable_refusals)
+}
+
 fn tightest(finding: Finding) -> Weight { finding.tightest.capacity() }
 
 fn range_of(peak: Peak) -> (Weight, Weight) { (peak.certain.needed, peak.possible.needed) }
 
 test "each plan only judges the traffic of its own time" {
-  log = List.filled(2, admitted_at("11:59:50")) + List.filled(5, admitted_at("12:00:00"))
+  log = List.filled(2, admitted_at("11:59:50"))
+    + List.filled(5, admitted_at("12:00:00"))
+    + [refused_at("11:59:55"), refused_at("12:00:10")]
   report = audit(log, change_of_plan(), :complete)
   expect report.findings.map(verdicts) == [[], []]
   expect report.findings.map(tightest) == [2, 5]
+  expect excuses(report) == [[7], [8]] and report.needless_refusals == []
 }
 
 test "a limit counts its last microsecond, and the next one takes over nothing" {
-  log = List.filled(2, admitted_at("11:59:50")) + [admitted_at("11:59:59.999999")]
+  log = List.filled(2, admitted_at("11:59:50"))
+    + [admitted_at("11:59:59.999999"), refused_at("12:00:10")]
   report = audit(log, change_of_plan(), :complete)
   expect report.findings.map(verdicts) == [[(:definite, [0, 1, 2])], []]
   expect report.findings[1].peaks == [] and tightest(report.findings[1]) == 0
+  expect report.needless_refusals == [3]
 }
 
 test "a bucket starts full, and ignores the traffic before and after it" {
   log = List.filled(10, admitted_at("11:59:59"))
     + List.filled(3, admitted_at("12:00:00"))
     + List.filled(10, admitted_at("13:00:01"))
+    + [refused_at("12:00:30"), refused_at("13:00:02")]
   limit = each_key(Rule.token_bucket(1, 1m, 3), between("12:00:00", "13:00:00"))
   report = audit(log, [limit], :complete)
   expect verdicts(report.findings[0]) == [] and tightest(report.findings[0]) == 3
+  expect excuses(report) == [[23]] and report.needless_refusals == [24]
+  expect report.unlimited == List.filled_by(10, n => n) + List.filled_by(10, n => 13 + n) + [24]
 }
 
 test "a quota that starts at noon allows its whole weight, and its violations give the whole day" {
@@ -65,6 +79,59 @@ test "a quota that starts at noon allows its whole weight, and its violations gi
   violation = finding.violations[0]
   expect (violation.burst.weight, violation.allowed) == (11, 10)
   expect violation.period == until("00:00:00", "2027-01-09T00:00:00")
+}
+
+test "a parent's limit goes on after its child's has ended" {
+  log = ["11:59:50", "11:59:50", "12:00:05"].map(time => admitted_at(time, key: "acme/ann"))
+    + ["acme/ann", "zen/cy"].map(key => refused_at("12:00:10", key: key))
+  limits = [
+    each_key(Rule.per_window(2, 1m), morning()),
+    Limit { name: "", scope: :each_under(""), rule: Rule.per_window(3, 1m) },
+  ]
+
+  report = audit(log, limits, :complete)
+  expect report.findings.map(verdicts) == [[], []]
+  expect excuses(report) == [[], [3]]
+  expect (report.needless_refusals, report.unlimited) == ([4], [])
+}
+
+fn is_needless_in_excerpt(refusal: Str, rule: Rule, in_force: Span) -> Bool {
+  excerpt = between("12:00:00", "13:00:00")
+  audit([refused_at(refusal)], [each_key(rule, in_force)], :during(excerpt)).needless_refusals
+    == [0]
+}
+
+test "in an excerpt, only a limit that came into force earlier may already be spent" {
+  rule = each(one_of_each_kind())
+  expect is_needless_in_excerpt("12:00:20", rule, Span.since(utc("12:00:00")))
+  expect is_needless_in_excerpt("12:00:20", rule, Span.since(utc("12:00:10")))
+  expect not is_needless_in_excerpt("12:00:20", rule, Span.since(utc("11:59:59")))
+  expect not is_needless_in_excerpt("12:00:20", rule, Span.since(utc("11:59:59.999999")))
+}
+
+test "what an excerpt left out only justifies a refusal while the limit is in force" {
+  rule = each(one_of_each_kind())
+  expect is_needless_in_excerpt("12:00:20", rule, morning())
+  expect is_needless_in_excerpt("11:59:59", rule, afternoon())
+  expect is_needless_in_excerpt("13:00:01", rule, between("12:00:00", "13:00:00"))
+
+  // Admissions that the log doesn't have could have spent it at the very moment that it started.
+  expect not is_needless_in_excerpt("14:00:00", rule, Span.since(utc("14:00:00")))
+}
+
+test "a refusal that straddles a limit's end is only justified by the time before it" {
+  limits = [each_key(each(one_of_each_kind()), morning())]
+  refusal = refused_at("11:59:59", "12:00:02")
+  full = audit([refusal, admitted_at("11:59:59.999999", weight: 2)], limits, :complete)
+  expect (full.needless_refusals, full.unlimited) == ([], [])
+
+  too_late = audit([refusal, admitted_at("12:00:00", weight: 2)], limits, :complete)
+  expect (too_late.needless_refusals, too_late.unlimited) == ([0], [1])
+}
+
+test "an admission that straddles a limit's start could have spent it" {
+  log = [admitted_at("11:00:00", "12:00:00", 2), refused_at("12:00:10")]
+  expect excuses(audit(log, [each_key(each(one_of_each_kind()), afternoon())], :complete)) == [[1]]
 }
 
 test "an admission that straddles a limit's start only makes a possible violation" {

@@ -43,7 +43,7 @@ pub data Report {
   // The positions of the refusals that were made while every limit on them had room, wherever the
   // times fall.
   needless_refusals: List<Size>,
-  // The positions of the decisions that no limit covers.
+  // The positions of the decisions that no limit covers, wherever their times fall.
   unlimited: List<Size>,
 }
 
@@ -94,7 +94,9 @@ pub fn audit(log: [Decision], limits: [Limit], coverage: Coverage) -> Report fai
     pools = index.pools(limit.scope)
     findings.push(judge(log, limit, pools, coverage))
     for _, members in pools {
-      for at in members { is_limited[at] = true }
+      for at in members {
+        if limit.in_force.overlaps(log[at].time) { is_limited[at] = true }
+      }
     }
   }
 

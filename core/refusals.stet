@@ -20,11 +20,13 @@ pub type Coverage =
   // It has every admission that was made in this span. Other traffic may have used up any limit.
   | during(Span)
 
-// Returns the positions of a pool's refusals that the rule could justify, given its admissions.
+// Returns the positions of a pool's refusals that the rule could justify while it was in force,
+// given its admissions.
 pub fn justifiable_refusals(
   log: [Decision],
   members: [Size],
   rule: Rule,
+  in_force: Span,
   charges: [Charge],
   coverage: Coverage,
 ) -> List<Size> fails TooHeavy {
@@ -50,10 +52,10 @@ pub fn justifiable_refusals(
     every at in result { needs_no_old_weight(rule, log, members, at, coverage) }
   }
 
-  refusals = members.filter(at => log[at].outcome is :refused)
+  refusals = members.filter(at => log[at].outcome is :refused and in_force.overlaps(log[at].time))
   if refusals.is_empty() { return [] }
 
-  all_charges = charges + unrecorded(rule, coverage)
+  all_charges = charges + unrecorded(rule, in_force, coverage)
   usage = Usage(rule, all_charges)
   var justifiable = List<Size>()
   for done, at in refusals {
@@ -61,10 +63,12 @@ pub fn justifiable_refusals(
       justifiable.has(each) or surely_had_room(rule, log, members, each, coverage)
     }
 
-    used = usage.most_during(log[at].time)
+    used = usage.most_during(log[at].time.cut_to(in_force))
     room = rule.capacity() - used
     if log[at].weight > room {
-      proof old_weight_is_forgotten(usage.gauge, charges, log, members, at, used, coverage)
+      proof old_weight_is_forgotten(
+        usage.gauge, charges, log, members, in_force, at, used, coverage,
+      )
       justifiable.push(at)
     } else {
       proof fits_in_room(usage.gauge, all_charges, log, members, at, room)
@@ -82,15 +86,17 @@ pub fn justifiable_refusals(
   justifiable
 }
 
-// Stands in for the traffic outside the log, with a charge on each side that fills the limit.
-fn unrecorded(rule: Rule, coverage: Coverage) -> List<Charge> {
+// Stands in for the traffic outside the log, with a charge that fills the limit on each side where
+// it was in force.
+fn unrecorded(rule: Rule, in_force: Span, coverage: Coverage) -> List<Charge> {
   :during(recorded) = coverage else return []
-  before = Span { from: Span.all_time().from, to: recorded.from - 1us }
-  after = Span { from: recorded.to + 1us, to: Span.all_time().to }
-  [
-    Charge { time: before, weight: rule.capacity() },
-    Charge { time: after, weight: rule.capacity() },
-  ]
+  stand_in(rule, in_force, Span.through(recorded.from - 1us))
+    + stand_in(rule, in_force, Span.since(recorded.to + 1us))
+}
+
+fn stand_in(rule: Rule, in_force: Span, side: Span) -> List<Charge> {
+  if not in_force.overlaps(side) { return [] }
+  [Charge { time: side.cut_to(in_force), weight: rule.capacity() }]
 }
 
 pub spec fn stand_in_weight(rule: Rule, coverage: Coverage) -> Int {
@@ -166,11 +172,12 @@ proof fn old_weight_is_forgotten(
   charges: [Charge],
   log: [Decision],
   members: [Size],
+  in_force: Span,
   at: Int,
   used: Int,
   coverage: Coverage,
 ) {
-  spec all = charges + unrecorded(gauge.rule, coverage)
+  spec all = charges + unrecorded(gauge.rule, in_force, coverage)
 
   require gauge.measures(all), weigh_the_same(charges, log, members)
   require 0 <= at < log.size, used + log[at].weight > gauge.rule.capacity()

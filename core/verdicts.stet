@@ -53,7 +53,9 @@ pub fn judge_pool(
   searches = traffic.search(rule)
   Verdict {
     peak: find_peak(pool, proof_only(rule), traffic, searches),
-    justifiable_refusals: justifiable_refusals(log, members, rule, traffic.charges, coverage),
+    justifiable_refusals: justifiable_refusals(
+      log, members, rule, in_force, traffic.charges, coverage,
+    ),
     violations: find_violations(log, pool, members, rule, in_force, traffic, searches),
   }
 }
