@@ -2,7 +2,7 @@
 // try one way for each tick, in which every admission comes as near to that tick as it can. That
 // puts all that a period could hold inside it, so the harshest times are among them.
 import random
-import ./rateaudit { Decision, Limit, Rate, Resets, Rule, Span, Violation }
+import ./rateaudit { Decision, Finding, Limit, Rate, Resets, Rule, Span, Violation }
 import ./core/model { ticks }
 
 const last_tick = 160
@@ -233,4 +233,58 @@ test "each overfilled period, overfilled run and heavy admission gets its defini
       }
     }
   }
+}
+
+fn finding_while(in_force: Span, rule: Rule, log: [Decision]) -> Finding {
+  limit = Limit { name: "", scope: :everyone, rule, in_force }
+  rateaudit.audit(log, [limit], :complete).findings[0]
+}
+
+test "a limit that starts and ends is held to just the admissions that fall in between" (
+  seed: u32,
+) {
+  var rng = random.new(seed)
+  admissions = draw_admissions(edit rng)
+  rule = draw_rule(edit rng)
+  first = rng.below(80)
+  last = first + rng.below(80)
+  finding = finding_while(ticks(first, last), rule, log_of(admissions))
+  listed = finding.violations.flat_map(violation => violation.burst.admissions)
+  expect Set.of(listed).size == listed.size
+
+  is_reported = List.filled_by(
+    last_tick,
+    at => finding.violations.any(each => each.period.contains(ticks(at, at))),
+  )
+
+  var most = 0
+  for tick in first..=last {
+    counted = admissions.filter(each => first <= nearest(each, tick) <= last)
+    most = max(most, usage_near(rule, counted, tick).max() else 0)
+    outside = counted.filter(each => not is_reported[nearest(each, tick)])
+    expect usage_near(rule, outside, tick).all(in_use => in_use <= rule.capacity())
+  }
+
+  expect finding.tightest.capacity() == most
+  expect finding.violations.is_empty() == (most <= rule.capacity())
+}
+
+// What's said to hold wherever the times fall, apart from the positions in the log.
+fn certainties(finding: Finding) -> Text {
+  definite = finding.violations.filter(each => each.certainty is :definite)
+  needed = finding.peaks.first()?.certain.needed else 0
+  "{definite.map(each => (each.period, each.burst.weight, each.allowed))} {needed}"
+}
+
+test "what's definite is what the admissions that are surely in force show by themselves" (
+  seed: u32,
+) {
+  var rng = random.new(seed)
+  log = log_of(draw_admissions(edit rng))
+  rule = draw_rule(edit rng)
+  first = rng.below(80)
+  in_force = ticks(first, first + rng.below(80))
+  sure = log.filter(each => in_force.contains(each.time))
+  expect certainties(finding_while(in_force, rule, log))
+    == certainties(finding_while(Span.all_time(), rule, sure))
 }

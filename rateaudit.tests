@@ -4,15 +4,15 @@ import rate_limit
 import time { Day }
 import ./core/evidence { is_borne_out }
 import ./core/model {
-  SmallCharge, SmallResets, SmallRule, Event, Kind, Tick, admitted, during, placements, refused,
-  ticks, weight_during, zone_named,
+  Small, SmallCharge, SmallResets, SmallRule, Event, Kind, Term, Tick, admitted, during, placements,
+  refused, ticks, weight_during, zone_named,
 }
 
 type Who = ann | bob | cy | ann_and_cy
 type Sharing = everyone | each_user | each_tenant | acme | bob_and_cy
 
 data Request { who: Who, charge: SmallCharge, outcome: Outcome }
-data Promise { sharing: Sharing, rule: SmallRule }
+data Promise { sharing: Sharing, rule: SmallRule, term: Term = Term {} }
 
 // The ticks that an excerpt covers. There's always an earlier one, for traffic that it left out.
 data Excerpt { from: Tick, to: Tick } where 1 <= from <= to
@@ -60,9 +60,16 @@ fn log_of(requests: [Request]) -> List<Decision> {
   })
 }
 
+fn without_span(promise: Promise) -> Promise { Promise { ..promise, term: Term {} } }
+
 fn audit_of(requests: [Request], promises: [Promise], excerpt: Excerpt? = none) -> Report {
-  limits =
-    promises.map(each => Limit { name: "", scope: scope_of(each.sharing), rule: each.rule.rule() })
+  limits = promises.map(each => Limit {
+    name: "",
+    scope: scope_of(each.sharing),
+    rule: each.rule.rule(),
+    in_force: each.term.span(),
+  })
+
   audit(
     log_of(requests),
     limits,
@@ -87,13 +94,12 @@ fn could_be_full(
   requests: [Request],
   excerpt: Excerpt?,
 ) -> Bool {
-  SmallCharge { from, slack, weight } = refusal.charge
   capacity = promise.rule.capacity()
   for pool in pools_of(promise.sharing).filter(pool => pool.has(refusal.who)) {
     for events in placements(admitted_to(pool, requests)) {
-      for now in from..=from + slack {
-        in_use = promise.rule.in_use(events + left_out(excerpt, capacity, now), now)
-        if in_use + weight > capacity { return true }
+      for now in refusal.charge.ticks().filter(at => promise.term.has(at)) {
+        counted = promise.term.counted(events + left_out(excerpt, capacity, now))
+        if promise.rule.in_use(counted, now) + refusal.charge.weight > capacity { return true }
       }
     }
   }
@@ -101,21 +107,33 @@ fn could_be_full(
   false
 }
 
-// The capacity that a pool needed, for its kindest and its harshest times.
+fn could_cover(promise: Promise, request: Request) -> Bool {
+  pools_of(promise.sharing).flatten().has(request.who)
+    and request.charge.ticks().any(at => promise.term.has(at))
+}
+
+// What the limit counts of these admissions, for each way that their times can fall.
+fn worlds_of(promise: Promise, charges: [SmallCharge]) -> List<List<Event>> {
+  placements(charges).map(events => promise.term.counted(events))
+}
+
+// The capacity that a pool needed, for its kindest and its harshest times, and the admissions that
+// the limit is sure to count.
 data Needs { pool: Text, least: Int, most: Int, charges: List<SmallCharge> }
 
-// Leaves out the pools that admitted nothing.
+// Leaves out the pools that admitted nothing while the limit was in force.
 fn needs_of(promise: Promise, requests: [Request]) -> List<Needs> {
   var all = List<Needs>()
   for at, pool in pools_of(promise.sharing) {
     charges = admitted_to(pool, requests)
-    if charges.is_empty() { continue }
-    needs = placements(charges).map(events => promise.rule.most_in_use(events))
+    worlds = worlds_of(promise, charges)
+    if worlds.all(events => events.is_empty()) { continue }
+    needs = worlds.map(events => promise.rule.most_in_use(events))
     all.push(Needs {
       pool: names_of(promise.sharing)[at],
       least: needs.min() else 0,
       most: needs.max() else 0,
-      charges,
+      charges: charges.filter(charge => charge.ticks().all(now => promise.term.has(now))),
     })
   }
 
@@ -135,9 +153,7 @@ fn expect_peaks(peaks: [Peak], promise: Promise, requests: [Request]) {
 }
 
 fn expect_borne_out(finding: Finding, log: [Decision]) {
-  for violation in finding.violations {
-    expect is_borne_out(violation, log, finding.limit.scope, finding.limit.rule)
-  }
+  for violation in finding.violations { expect is_borne_out(violation, log, finding.limit) }
 }
 
 fn expect_as_modeled(requests: [Request], promises: [Promise], excerpt: Excerpt?) {
@@ -150,17 +166,24 @@ fn expect_as_modeled(requests: [Request], promises: [Promise], excerpt: Excerpt?
     expect report.findings.map(finding => finding.justifiable_refusals.has(at)) == excuses
     expect report.needless_refusals.has(at)
       == (request.outcome is :refused and not excuses.has(true))
-    expect report.unlimited.has(at)
-      == promises.all(each => not pools_of(each.sharing).flatten().has(request.who))
+    expect report.unlimited.has(at) == not promises.any(each => could_cover(each, request))
   }
 
   for at, promise in promises {
-    worlds = pools_of(promise.sharing).flat_map(pool => placements(admitted_to(pool, requests)))
+    worlds =
+      pools_of(promise.sharing).flat_map(pool => worlds_of(promise, admitted_to(pool, requests)))
     most = worlds.map(events => promise.rule.most_in_use(events)).max() else 0
     expect report.findings[at].tightest.capacity() == most
     expect report.findings[at].violations.is_empty() == (most <= promise.rule.capacity())
     expect_peaks(report.findings[at].peaks, promise, requests)
     expect_borne_out(report.findings[at], log_of(requests))
+    for violation in report.findings[at].violations {
+      listed = violation.burst.admissions.map(each => requests[each].charge)
+      breaks = worlds_of(promise, listed)
+        .map(events => promise.rule.most_in_use(events) > promise.rule.capacity())
+      expect breaks.has(true)
+      if violation.certainty is :definite { expect not breaks.has(false) }
+    }
   }
 }
 
@@ -169,6 +192,7 @@ test "an audit agrees with the model under any mix of limits" (
   promises: Promises,
 ) {
   expect_as_modeled(requests, promises, none)
+  expect_as_modeled(requests, promises.map(without_span), none)
 }
 
 test "an audit of an excerpt agrees with the model" (
@@ -177,6 +201,7 @@ test "an audit of an excerpt agrees with the model" (
   excerpt: Excerpt,
 ) {
   expect_as_modeled(requests, promises, excerpt)
+  expect_as_modeled(requests, promises.map(without_span), excerpt)
 }
 
 test "a refusal at each tick in and around an excerpt agrees with the model" {
@@ -199,10 +224,44 @@ test "a refusal at each tick in and around an excerpt agrees with the model" {
   expect_as_modeled([admission, refusal], promises, Excerpt { from: 2, to: 10 })
 }
 
+test "a limit that starts or ends at each tick agrees with the model" {
+  requests = [
+    (2, 2, Outcome.admitted),
+    (4, 1, :admitted),
+    (5, 3, :admitted),
+    (3, 1, :refused),
+    (6, 3, :refused),
+  ].map(((from, slack, outcome)) => Request {
+    who: :ann,
+    charge: SmallCharge { from: Tick(from), slack: Small(slack), weight: 1 },
+    outcome,
+  })
+
+  edge = Tick(each(0..12))
+  promise = Promise {
+    sharing: :each_user,
+    rule: SmallRule { kind: each(Kind.all), weight: each(1, 2), per: 5, burst: 2 },
+    term: each(Term { first: edge }, Term { last: edge }, Term { first: edge, last: edge }),
+  }
+
+  expect_as_modeled(requests, [promise], none)
+  expect_as_modeled(requests, [promise], Excerpt { from: 3, to: 8 })
+}
+
+test "giving one limit a span never changes the finding for another" (
+  requests: List<Request>,
+  changed: Promise,
+  others: Promises,
+  excerpt: Excerpt?,
+) {
+  expect audit_of(requests, [changed] + others, excerpt).findings[1..]
+    == audit_of(requests, [without_span(changed)] + others, excerpt).findings[1..]
+}
+
 test "every pool's heaviest window agrees with the model" (requests: Requests, promise: Promise) {
   rule = SmallRule { ..promise.rule, kind: :window }
   peaks = heaviest_windows(log_of(requests), scope_of(promise.sharing), rule.per * 1us)
-  expect_peaks(peaks, Promise { ..promise, rule }, requests)
+  expect_peaks(peaks, Promise { sharing: promise.sharing, rule }, requests)
 }
 
 test "the allowance at each rate agrees with the model, over all the pools" (
@@ -269,10 +328,12 @@ fn verdicts(finding: Finding) -> Text {
 test "the log's order changes no verdict" (requests: List<Request>, promises: Promises, seed: u32) {
   var rng = random.new(seed), order = List.filled_by(requests.size, at => at)
   rng.shuffle(edit order)
-  report = audit_of(requests, promises)
-  shuffled = audit_of(order.map(at => requests[at]), promises)
-  expect shuffled.findings.map(verdicts) == report.findings.map(verdicts)
-  expect shuffled.needless_refusals.map(at => order[at]).sorted() == report.needless_refusals
+  for promised in [promises, promises.map(without_span)] {
+    report = audit_of(requests, promised)
+    shuffled = audit_of(order.map(at => requests[at]), promised)
+    expect shuffled.findings.map(verdicts) == report.findings.map(verdicts)
+    expect shuffled.needless_refusals.map(at => order[at]).sorted() == report.needless_refusals
+  }
 }
 
 test "the log's order changes no measurement" (
@@ -394,18 +455,21 @@ test "any times, weights and limits give a report with sound arithmetic" (
   coverage: Coverage,
 ) {
   expect_sound_arithmetic(log, limits, coverage)
+  always = limits.map(limit => Limit { ..limit, in_force: Span.all_time() })
+  expect_sound_arithmetic(log, always, coverage)
 }
 
 test "so do daily and monthly quotas" (
   log: List<Decision>,
   weight: Weight,
   day: Day?,
+  in_force: Span,
   coverage: Coverage,
 ) {
   zone = zone_named("Pacific/Apia")
   resets = if day is some(monthly) { Resets.monthly(monthly, zone) } else { Resets.daily(zone) }
   limit = Limit { name: "", scope: :everyone, rule: Rule.quota(weight, resets) }
-  expect_sound_arithmetic(log, [limit], coverage)
+  expect_sound_arithmetic(log, [limit, Limit { ..limit, in_force }], coverage)
 }
 
 fn expect_sound_arithmetic(log: [Decision], limits: [Limit], coverage: Coverage) {

@@ -1,17 +1,18 @@
+import ./audits { Limit }
 import ./model { admitted, during, refused }
-import ./scopes { Scope }
 import ./violations { Violation }
 
 // Checks a violation against the log itself, with no help from the searches that found it.
-pub fn is_borne_out(violation: Violation, log: [Decision], scope: Scope, rule: Rule) -> Bool {
+pub fn is_borne_out(violation: Violation, log: [Decision], limit: Limit) -> Bool {
+  Limit { scope, rule, in_force, .. } = limit
   burst = violation.burst
   listed = burst.admissions
   var weight = i128(0)
   for i, at in listed {
     decision = log.get(at) else return false
     is_in_span = match violation.certainty {
-      :definite => burst.span.contains(decision.time)
-      :possible => burst.span.overlaps(decision.time)
+      :definite => burst.span.contains(decision.time) and in_force.contains(decision.time)
+      :possible => burst.span.overlaps(decision.time) and in_force.overlaps(decision.time)
     }
 
     is_in_pool =
@@ -28,9 +29,14 @@ pub fn is_borne_out(violation: Violation, log: [Decision], scope: Scope, rule: R
   weight == burst.weight and weight > violation.allowed and violation.allowed == allowed
 }
 
-fn holds(violation: Violation) -> Bool {
+fn holds(violation: Violation, in_force: Span = Span.all_time()) -> Bool {
   log = [admitted("ann", 0), admitted("ann", 500, 10ms), admitted("bob", 0), refused("ann", 0)]
-  is_borne_out(violation, log, :each_key, Rule.per_window(1, 1s))
+  is_borne_out(violation, log, Limit {
+    name: "",
+    scope: :each_key,
+    rule: Rule.per_window(1, 1s),
+    in_force,
+  })
 }
 
 test "the check accepts a true violation, and rejects each way of getting one wrong" {
@@ -54,4 +60,8 @@ test "the check accepts a true violation, and rejects each way of getting one wr
   narrow = Violation { ..right, burst: Burst { ..burst, span: during(0, 500) } }
   expect not holds(narrow)
   expect holds(Violation { ..narrow, certainty: :possible })
+
+  expect not holds(right, during(0, 500))
+  expect holds(Violation { ..right, certainty: :possible }, during(0, 500))
+  expect not holds(Violation { ..right, certainty: :possible }, during(0, 489))
 }

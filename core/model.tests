@@ -54,6 +54,22 @@ pub fn SmallResets.last_by(self, now: Int) -> Int {
   at
 }
 
+// The ticks at which a limit is in force. An end that's none is open.
+pub data Term { first: Tick? = none, last: Tick? = none } where (first else 0) <= (last else 11)
+
+pub fn Term.has(self, at: Int) -> Bool { (@first else at) <= at <= (@last else at) }
+
+pub fn Term.counted(self, events: [Event]) -> List<Event> { events.filter(event => @has(event.at)) }
+
+pub fn Term.span(self) -> Span {
+  Span {
+    from: @first.map(at => tick(at)) else Span.all_time().from,
+    to: @last.map(at => tick(at)) else Span.all_time().to,
+  }
+}
+
+pub fn SmallCharge.ticks(self) -> List<Int> { List.filled_by(@slack + 1, late => @from + late) }
+
 pub data Event { at: Int, weight: Int }
 
 pub fn placements(charges: [SmallCharge]) -> List<List<Event>> {
