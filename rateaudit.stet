@@ -91,12 +91,12 @@ pub fn audit(log: [Decision], limits: [Limit], coverage: Coverage) -> Report fai
 pub fn heaviest_windows(log: [Decision], scope: Scope, length: Duration) -> List<Peak>
     fails TooHeavy {
   require length > 0s
-  claim if fails { meaning.is_too_heavy(log, scope, 0) }
+  claim if fails { meaning.is_too_heavy(log, scope, Span.all_time(), 0) }
 
   // Each pool that admitted anything has one peak. Wherever the times fall, its fullest window held
   // from `certain.needed` through `possible.needed`, and some times make it the latter.
   claim if succeeds {
-    peaks.are_peaks(result, Rule.per_window(0, length), log, scope)
+    peaks.are_peaks(result, Rule.per_window(0, length), Span.all_time(), log, scope)
   }
 
   peaks.heaviest_windows(log, scope, length)
@@ -106,7 +106,7 @@ pub fn heaviest_windows(log: [Decision], scope: Scope, length: Duration) -> List
 // sustained rates.
 pub fn burst_allowances(log: [Decision], scope: Scope, rates: [Rate]) -> List<Allowance>
     fails TooHeavy {
-  claim if fails { meaning.is_too_heavy(log, scope, 0) }
+  claim if fails { meaning.is_too_heavy(log, scope, Span.all_time(), 0) }
   claim if succeeds { result.map(allowance => allowance.rate) == rates }
 
   // A burst of less than `at_least` was broken wherever the times fall, and `at_most` is the
@@ -122,7 +122,7 @@ pub fn burst_allowances(log: [Decision], scope: Scope, rates: [Rate]) -> List<Al
 // lists the periods that hold the earliest or the latest time of one of the pool's admissions.
 pub fn statement_of_use(log: [Decision], scope: Scope, resets: Resets) -> List<PeriodUse>
     fails TooHeavy {
-  claim if fails { meaning.is_too_heavy(log, scope, 0) }
+  claim if fails { meaning.is_too_heavy(log, scope, Span.all_time(), 0) }
 
   // Each line is for one whole period. Wherever the times fall, the pool's use in it was from
   // `at_least`, which must have fallen there, through `at_most`, which could have.

@@ -142,14 +142,16 @@ fn judge(log: [Decision], limit: Limit, pools: Map<Text, List<Size>>, coverage: 
 
   var violations = List<Violation>(), peaks = List<Peak>(), justifiable = List<Size>()
   for pool, members in pools {
-    invariant are_some_peaks(peaks, limit.rule, log, limit.scope)
+    invariant are_some_peaks(peaks, limit.rule, limit.in_force, log, limit.scope)
       and every peak in peaks { not _rest.has(peak.pool) }
     invariant every name, positions in pools {
-      _rest.has(name) or excuses_pool(justifiable, limit.rule, log, positions, coverage)
+      _rest.has(name)
+        or excuses_pool(justifiable, limit.rule, limit.in_force, log, positions, coverage)
     }
 
     invariant every name, positions in pools {
-      _rest.has(name) or report_every_period(violations, name, limit.rule, log, positions)
+      _rest.has(name)
+        or report_every_period(violations, name, limit.rule, limit.in_force, log, positions)
     }
 
     invariant every at in justifiable { has_fresh_excuse(limit, log, at, coverage) }
@@ -167,16 +169,23 @@ fn judge(log: [Decision], limit: Limit, pools: Map<Text, List<Size>>, coverage: 
   }
 
   violations.sort_by(violation => (violation.period.from, violation.pool[..]))
-  prove every pool: Text { has_peak(pool, peaks, log, limit.scope) }
+  prove every pool: Text { has_peak(pool, peaks, log, limit.scope, limit.in_force) }
   sort_heaviest_first(edit peaks)
-  proof first_is_tightest(peaks, limit.rule, log, limit.scope)
+  proof first_is_tightest(peaks, limit.rule, limit.in_force, log, limit.scope)
   sort_uniquely(edit justifiable)
 
   // Naming each refusal's pools here saves the prover a long search.
   prove every at in 0..log.size {
     every pool: Text {
       if is_refusal(log, at) and not justifiable.has(at) and draws_on(log[at], limit.scope, pool) {
-        surely_had_room(limit.rule, log, members_of(log, limit.scope, pool), at, coverage)
+        surely_had_room(
+          limit.rule,
+          limit.in_force,
+          log,
+          members_of(log, limit.scope, pool),
+          at,
+          coverage,
+        )
       }
     }
   } by {
@@ -205,25 +214,25 @@ pub spec fn accuses_rightly(finding: Finding, log: [Decision]) -> Bool {
 }
 
 spec fn is_true_of(violation: Violation, limit: Limit, log: [Decision]) -> Bool {
-  is_sound(violation, limit.rule, log, members_of(log, limit.scope, violation.pool))
+  is_sound(violation, limit.rule, limit.in_force, log, members_of(log, limit.scope, violation.pool))
 }
 
 pub spec fn misses_nothing(finding: Finding, log: [Decision]) -> Bool {
-  Limit { scope, rule, .. } = finding.limit
+  Limit { scope, rule, in_force, .. } = finding.limit
   every pool: Text {
-    report_every_period(finding.violations, pool, rule, log, members_of(log, scope, pool))
+    report_every_period(finding.violations, pool, rule, in_force, log, members_of(log, scope, pool))
   }
 }
 
 pub spec fn measures_rightly(finding: Finding, log: [Decision]) -> Bool {
-  Limit { scope, rule, .. } = finding.limit
+  Limit { scope, rule, in_force, .. } = finding.limit
   identical(finding.tightest, rule.with_capacity(finding.tightest.capacity()))
-    and is_tightest(finding.tightest.capacity(), rule, log, scope)
-    and are_peaks(finding.peaks, rule, log, scope)
+    and is_tightest(finding.tightest.capacity(), rule, in_force, log, scope)
+    and are_peaks(finding.peaks, rule, in_force, log, scope)
 }
 
 pub spec fn is_too_heavy_for(limit: Limit, log: [Decision], coverage: Coverage) -> Bool {
-  is_too_heavy(log, limit.scope, stand_in_weight(limit.rule, coverage))
+  is_too_heavy(log, limit.scope, limit.in_force, stand_in_weight(limit.rule, coverage))
 }
 
 pub spec fn honors_resets(finding: Finding, log: [Decision], coverage: Coverage) -> Bool {
@@ -234,7 +243,7 @@ spec fn has_fresh_excuse(limit: Limit, log: [Decision], at: Size, coverage: Cove
   opaque
   any pool: Text {
     members = members_of(log, limit.scope, pool)
-    members.has(at) and needs_no_old_weight(limit.rule, log, members, at, coverage)
+    members.has(at) and needs_no_old_weight(limit.rule, limit.in_force, log, members, at, coverage)
   }
 }
 
@@ -249,7 +258,14 @@ spec fn excuses_enough(finding: Finding, log: [Decision], coverage: Coverage) ->
 pub spec fn had_room_under(limit: Limit, log: [Decision], at: Int, coverage: Coverage) -> Bool {
   0 <= at < log.size and every pool: Text {
     if draws_on(log[at], limit.scope, pool) {
-      surely_had_room(limit.rule, log, members_of(log, limit.scope, pool), at, coverage)
+      surely_had_room(
+        limit.rule,
+        limit.in_force,
+        log,
+        members_of(log, limit.scope, pool),
+        at,
+        coverage,
+      )
     }
   }
 }

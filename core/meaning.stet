@@ -1,5 +1,6 @@
 // What it means to keep a limit. The claims are written in these terms, which are never compiled.
-// Moments and lengths of time are in microseconds here.
+// Moments and lengths of time are in microseconds here. A limit only counts the admissions whose
+// times fall in its span, `in_force`.
 import time { Date, days_in_month }
 import ./calendars { Calendar, Cycle }
 import ./decisions { Decision }
@@ -79,26 +80,34 @@ pub spec fn members_of(log: [Decision], scope: Scope, pool: Str) -> List<Size> {
   pool_members(log, scope, pool, log.size)
 }
 
-// What one of the scope's pools admitted, with `extra` more, is too much for an Int.
-pub spec fn is_too_heavy(log: [Decision], scope: Scope, extra: Int) -> Bool {
+// What the limit could count of one of the pools, with `extra` more, is too much for an Int.
+pub spec fn is_too_heavy(log: [Decision], scope: Scope, in_force: Span, extra: Int) -> Bool {
   any pool: Text {
-    listed_weight(log, members_of(log, scope, pool)) + extra > Int.max_value()
+    countable_weight(log, members_of(log, scope, pool), in_force) + extra > Int.max_value()
   }
 }
 
-// The weight that the decisions at these positions admitted, at times `from` through `to`.
+// The weight that the decisions at these positions admitted, at times `from` through `to`, while
+// the limit was in force.
 pub spec fn admitted_weight(
   log: [Decision],
   positions: [Size],
+  in_force: Span,
   times: [Int],
   from: Int,
   to: Int,
 ) -> Int {
-  positions.sum(at => if at < times.size and from <= times[at] <= to {
-    weight_at(log, at)
-  } else {
-    0
-  })
+  positions.sum(
+    at => if at < times.size and from <= times[at] <= to and is_in_force(times[at], in_force) {
+      weight_at(log, at)
+    } else {
+      0
+    }
+  )
+}
+
+pub spec fn is_in_force(time: Int, in_force: Span) -> Bool {
+  in_force.from.micros() <= time <= in_force.to.micros()
 }
 
 // The weight of those that must have come at times `from` through `to`.
@@ -114,17 +123,33 @@ pub spec fn sure_weight(log: [Decision], positions: [Size], from: Int, to: Int) 
   )
 }
 
-// The weight of those that could have come then.
-pub spec fn possible_weight(log: [Decision], positions: [Size], from: Int, to: Int) -> Int {
+// The weight of those that could have come then, while the limit was in force.
+pub spec fn possible_weight(
+  log: [Decision],
+  positions: [Size],
+  in_force: Span,
+  from: Int,
+  to: Int,
+) -> Int {
   positions.sum(
     at => if at < log.size
-        and log[at].time.from.micros() <= to
-        and from <= log[at].time.to.micros() {
+        and could_be_during(log[at].time, in_force)
+        and max(log[at].time.from, in_force.from).micros() <= to
+        and from <= min(log[at].time.to, in_force.to).micros() {
       weight_at(log, at)
     } else {
       0
     }
   )
+}
+
+// The weight of those that could have come while the limit was in force.
+pub spec fn countable_weight(log: [Decision], positions: [Size], in_force: Span) -> Int {
+  positions.sum(at => if is_countable(log, at, in_force) { weight_at(log, at) } else { 0 })
+}
+
+pub spec fn is_countable(log: [Decision], at: Int, in_force: Span) -> Bool {
+  is_admission(log, at) and could_be_during(log[at].time, in_force)
 }
 
 pub spec fn is_refusal(log: [Decision], at: Int) -> Bool {
@@ -135,8 +160,8 @@ pub spec fn is_admission(log: [Decision], at: Int) -> Bool {
   0 <= at < log.size and log[at].outcome is :admitted
 }
 
-pub spec fn admits_any(log: [Decision], positions: [Size]) -> Bool {
-  any at in positions { is_admission(log, at) }
+pub spec fn admits_any(log: [Decision], positions: [Size], in_force: Span) -> Bool {
+  any at in positions { is_countable(log, at, in_force) }
 }
 
 // These are positions in the log, in increasing order.
@@ -199,26 +224,38 @@ pub spec fn permits(rule: Rule, weight: Int, from: Int, to: Int) -> Bool {
 }
 
 // Whether the decisions at these positions kept to the rule in every period.
-pub spec fn is_obeyed(rule: Rule, log: [Decision], positions: [Size], times: [Int]) -> Bool {
+pub spec fn is_obeyed(
+  rule: Rule,
+  in_force: Span,
+  log: [Decision],
+  positions: [Size],
+  times: [Int],
+) -> Bool {
   every from: Int {
     every to: Int {
       if from <= to {
-        permits(rule, admitted_weight(log, positions, times, from, to), from, to)
+        permits(rule, admitted_weight(log, positions, in_force, times, from, to), from, to)
       }
     }
   }
 }
 
 // Whether the rule had room for the decision at `at`, after what those at `positions` admitted,
-// wherever the times fall.
-pub spec fn had_room(rule: Rule, log: [Decision], positions: [Size], at: Int) -> Bool {
+// wherever the times fall. A limit that isn't in force has room for anything.
+pub spec fn had_room(
+  rule: Rule,
+  in_force: Span,
+  log: [Decision],
+  positions: [Size],
+  at: Int,
+) -> Bool {
   opaque
   0 <= at < log.size and every times: List<Int> {
     every from: Int {
-      if is_placement(log, times) and from <= times[at] {
+      if is_placement(log, times) and is_in_force(times[at], in_force) and from <= times[at] {
         permits(
           rule,
-          admitted_weight(log, positions, times, from, times[at]) + log[at].weight,
+          admitted_weight(log, positions, in_force, times, from, times[at]) + log[at].weight,
           from,
           times[at],
         )
@@ -229,9 +266,10 @@ pub spec fn had_room(rule: Rule, log: [Decision], positions: [Size], at: Int) ->
 
 // Whether the rule had room for the decision at `at`, even after any admissions that the log leaves
 // out. Nothing is known of the traffic outside an excerpt, so only a weight of 0 can have room
-// there.
+// there while the limit is in force.
 pub spec fn surely_had_room(
   rule: Rule,
+  in_force: Span,
   log: [Decision],
   positions: [Size],
   at: Int,
@@ -239,10 +277,10 @@ pub spec fn surely_had_room(
 ) -> Bool {
   opaque
   0 <= at < log.size
-    and had_room(rule, log, positions, at)
+    and had_room(rule, in_force, log, positions, at)
     and if coverage is :during(recorded) {
-      (log[at].weight == 0 or is_during(log[at].time, recorded))
-        and had_room_in_excerpt(rule, log, positions, at, recorded)
+      (log[at].weight == 0 or only_counts_during(log[at].time, recorded, in_force))
+        and had_room_in_excerpt(rule, in_force, log, positions, at, recorded)
     }
 }
 
@@ -251,6 +289,7 @@ pub spec fn surely_had_room(
 // known to have every admission since the reset.
 pub spec fn needs_no_old_weight(
   rule: Rule,
+  in_force: Span,
   log: [Decision],
   positions: [Size],
   at: Int,
@@ -262,7 +301,9 @@ pub spec fn needs_no_old_weight(
       time = log[at].time
       every reset: Moment {
         if is_reset(reset, resets) and reset <= time.from and is_logged(reset, time.to, coverage) {
-          possible_weight(log, positions, reset.micros(), time.to.micros()) + log[at].weight > quota
+          possible_weight(log, positions, in_force, reset.micros(), time.to.micros())
+              + log[at].weight
+            > quota
         }
       }
     }
@@ -287,11 +328,29 @@ pub spec fn could_be_during(time: Span, period: Span) -> Bool {
   period.from <= time.to and time.from <= period.to
 }
 
+// Some moment of `time` is in the period while the limit is in force.
+pub spec fn could_count_during(time: Span, period: Span, in_force: Span) -> Bool {
+  max(max(time.from, in_force.from), period.from) <= min(min(time.to, in_force.to), period.to)
+}
+
+// Each moment of `time` at which the limit is in force is in the period.
+pub spec fn only_counts_during(time: Span, period: Span, in_force: Span) -> Bool {
+  if could_be_during(time, in_force) {
+    period.from <= max(time.from, in_force.from) and min(time.to, in_force.to) <= period.to
+  }
+}
+
 // An admission that isn't in the log.
 pub data Unlogged { time: Moment, weight: Weight }
 
-pub spec fn unlogged_weight(unlogged: [Unlogged], from: Int, to: Int) -> Int {
-  unlogged.sum(each => if from <= each.time.micros() <= to { each.weight } else { 0 })
+pub spec fn unlogged_weight(unlogged: [Unlogged], in_force: Span, from: Int, to: Int) -> Int {
+  unlogged.sum(
+    each => if from <= each.time.micros() <= to and is_in_force(each.time.micros(), in_force) {
+      each.weight
+    } else {
+      0
+    }
+  )
 }
 
 // Whether an excerpt could have left out these admissions. They're all outside it, and the limit
@@ -300,6 +359,7 @@ pub spec fn could_be_left_out(
   unlogged: [Unlogged],
   recorded: Span,
   rule: Rule,
+  in_force: Span,
   log: [Decision],
   positions: [Size],
   times: [Int],
@@ -311,7 +371,8 @@ pub spec fn could_be_left_out(
       if from <= eve and not is_renewed {
         permits(
           rule,
-          admitted_weight(log, positions, times, from, eve) + unlogged_weight(unlogged, from, eve),
+          admitted_weight(log, positions, in_force, times, from, eve)
+            + unlogged_weight(unlogged, in_force, from, eve),
           from,
           eve,
         )
@@ -322,6 +383,7 @@ pub spec fn could_be_left_out(
 // If the decision at `at` came during the excerpt, it had room whatever the excerpt left out.
 pub spec fn had_room_in_excerpt(
   rule: Rule,
+  in_force: Span,
   log: [Decision],
   positions: [Size],
   at: Int,
@@ -332,13 +394,14 @@ pub spec fn had_room_in_excerpt(
     every unlogged: List<Unlogged> {
       every from: Int {
         if is_placement(log, times)
-            and could_be_left_out(unlogged, recorded, rule, log, positions, times)
+            and could_be_left_out(unlogged, recorded, rule, in_force, log, positions, times)
             and recorded.from.micros() <= times[at] <= recorded.to.micros()
+            and is_in_force(times[at], in_force)
             and from <= times[at] {
           permits(
             rule,
-            admitted_weight(log, positions, times, from, times[at])
-              + unlogged_weight(unlogged, from, times[at])
+            admitted_weight(log, positions, in_force, times, from, times[at])
+              + unlogged_weight(unlogged, in_force, from, times[at])
               + log[at].weight,
             from,
             times[at],
@@ -349,16 +412,22 @@ pub spec fn had_room_in_excerpt(
   }
 }
 
-pub spec fn is_always_obeyed(rule: Rule, log: [Decision], positions: [Size]) -> Bool {
+pub spec fn is_always_obeyed(
+  rule: Rule,
+  in_force: Span,
+  log: [Decision],
+  positions: [Size],
+) -> Bool {
   opaque
   every times: List<Int> {
-    if is_placement(log, times) { is_obeyed(rule, log, positions, times) }
+    if is_placement(log, times) { is_obeyed(rule, in_force, log, positions, times) }
   }
 }
 
 // They kept to the rule in the period `from` through `to`, wherever the times fall.
 pub spec fn is_kept_during(
   rule: Rule,
+  in_force: Span,
   log: [Decision],
   positions: [Size],
   from: Int,
@@ -366,55 +435,68 @@ pub spec fn is_kept_during(
 ) -> Bool {
   every times: List<Int> {
     if is_placement(log, times) {
-      permits(rule, admitted_weight(log, positions, times, from, to), from, to)
+      permits(rule, admitted_weight(log, positions, in_force, times, from, to), from, to)
     }
   }
 }
 
 // The admissions at these positions break the rule by themselves, wherever their times fall.
-pub spec fn always_break(rule: Rule, log: [Decision], positions: [Size]) -> Bool {
+pub spec fn always_break(rule: Rule, in_force: Span, log: [Decision], positions: [Size]) -> Bool {
   opaque
   every times: List<Int> {
-    if is_placement(log, times) { not is_obeyed(rule, log, positions, times) }
+    if is_placement(log, times) { not is_obeyed(rule, in_force, log, positions, times) }
   }
 }
 
 // Their times could fall so that they break it by themselves.
-pub spec fn could_break(rule: Rule, log: [Decision], positions: [Size]) -> Bool {
+pub spec fn could_break(rule: Rule, in_force: Span, log: [Decision], positions: [Size]) -> Bool {
   opaque
   any times: List<Int> {
-    is_placement(log, times) and not is_obeyed(rule, log, positions, times)
+    is_placement(log, times) and not is_obeyed(rule, in_force, log, positions, times)
   }
 }
 
 // Every pool obeyed the rule with this capacity, wherever the times fall, and no less would do.
-pub spec fn is_tightest(least: Int, rule: Rule, log: [Decision], scope: Scope) -> Bool {
+pub spec fn is_tightest(
+  least: Int,
+  rule: Rule,
+  in_force: Span,
+  log: [Decision],
+  scope: Scope,
+) -> Bool {
   opaque
   least >= 0 and every capacity: Weight {
     if capacity >= least {
       every pool: Text {
-        is_always_obeyed(rule.with_capacity(capacity), log, members_of(log, scope, pool))
+        is_always_obeyed(rule.with_capacity(capacity), in_force, log, members_of(log, scope, pool))
       }
     } else {
       any pool: Text {
-        not is_always_obeyed(rule.with_capacity(capacity), log, members_of(log, scope, pool))
+        not is_always_obeyed(
+          rule.with_capacity(capacity),
+          in_force,
+          log,
+          members_of(log, scope, pool),
+        )
       }
     }
   }
 }
 
-pub proof fn idle_pools_obey(rule: Rule, log: [Decision], positions: [Size]) {
-  require not admits_any(log, positions)
-  claim is_always_obeyed(rule, log, positions) and listed_weight(log, positions) == 0
+pub proof fn idle_pools_obey(rule: Rule, in_force: Span, log: [Decision], positions: [Size]) {
+  require not admits_any(log, positions, in_force)
+  claim is_always_obeyed(rule, in_force, log, positions)
+    and countable_weight(log, positions, in_force) == 0
 }
 
 pub proof fn roomier_is_obeyed(
   rule: Rule,
+  in_force: Span,
   small: Weight,
   large: Weight,
   log: [Decision],
   positions: [Size],
 ) {
-  require small <= large, is_always_obeyed(rule.with_capacity(small), log, positions)
-  claim is_always_obeyed(rule.with_capacity(large), log, positions)
+  require small <= large, is_always_obeyed(rule.with_capacity(small), in_force, log, positions)
+  claim is_always_obeyed(rule.with_capacity(large), in_force, log, positions)
 }

@@ -3,7 +3,7 @@ import ./decisions { Decision }
 import ./evidence { could_need, must_need, shows_its_need, the_pool_breaks_too }
 import ./meaning {
   admits_any, always_break, idle_pools_obey, is_tightest, is_too_heavy, members_of, are_members,
-  is_always_obeyed, listed_weight, roomier_is_obeyed,
+  is_always_obeyed, countable_weight, roomier_is_obeyed,
 }
 import ./readings { Reading, need_at_most }
 import ./rules { Rate, Rule, Weight }
@@ -41,7 +41,7 @@ pub data Allowance {
 pub fn find_peak(pool: Str, rule: ProofOnly<Rule>, traffic: Traffic, searches: [Search]) -> Peak? {
   proved require are_complete(searches, rule, traffic.charges)
     and are_exact(searches, rule, traffic.charges)
-  claim measures_pool(result, pool, rule, traffic.log, traffic.members)
+  claim measures_pool(result, pool, rule, traffic.in_force, traffic.log, traffic.members)
 
   possible = try worst_burst(rule, traffic, searches, basis => basis is :overlapping)
   certain = worst_burst(rule, traffic, searches, basis => basis is not :overlapping)
@@ -49,13 +49,14 @@ pub fn find_peak(pool: Str, rule: ProofOnly<Rule>, traffic: Traffic, searches: [
   proof obeys_its_bound(
     searches[searches.size - 1].readings,
     rule,
+    traffic.in_force,
     traffic.charges,
     traffic.log,
     traffic.members,
     possible.needed,
   )
   peak = Peak { pool, certain, possible }
-  proof brackets_the_need(peak, rule, traffic.log, traffic.members)
+  proof brackets_the_need(peak, rule, traffic.in_force, traffic.log, traffic.members)
   peak
 }
 
@@ -74,7 +75,7 @@ fn worst_burst(
   claim if result is some(burst) {
     any search in searches {
       is_wanted(search.basis)
-        and is_burst_of(burst, search.basis, rule, traffic.log, traffic.members)
+        and is_burst_of(burst, search.basis, rule, traffic.in_force, traffic.log, traffic.members)
     }
   }
 
@@ -110,24 +111,26 @@ pub fn most_needed(peaks: [Peak]) -> Weight { peaks.first()?.possible.needed els
 pub fn heaviest_windows(decisions: [Decision], scope: Scope, length: Duration) -> List<Peak>
     fails TooHeavy {
   require length > 0s
-  claim if fails { is_too_heavy(decisions, scope, 0) }
+  claim if fails { is_too_heavy(decisions, scope, Span.all_time(), 0) }
   claim if succeeds {
-    are_peaks(result, Rule.per_window(0, length), decisions, scope)
+    are_peaks(result, Rule.per_window(0, length), Span.all_time(), decisions, scope)
   }
 
   spec rule = Rule.per_window(0, length)
   pools = KeyIndex(decisions).pools(scope)
   var peaks = List<Peak>()
   for pool, members in pools {
-    invariant are_some_peaks(peaks, rule, decisions, scope)
+    invariant are_some_peaks(peaks, rule, Span.all_time(), decisions, scope)
       and every peak in peaks { not _rest.has(peak.pool) }
-    invariant every name, _ in pools { _rest.has(name) or has_peak(name, peaks, decisions, scope) }
+    invariant every name, _ in pools {
+      _rest.has(name) or has_peak(name, peaks, decisions, scope, Span.all_time())
+    }
 
     traffic = Traffic(decisions, members, Span.all_time())
     if heaviest_window(pool, traffic, length) is some(peak) { peaks.push(peak) }
   }
 
-  prove every pool: Text { has_peak(pool, peaks, decisions, scope) }
+  prove every pool: Text { has_peak(pool, peaks, decisions, scope, Span.all_time()) }
   sort_heaviest_first(edit peaks)
   peaks
 }
@@ -137,11 +140,18 @@ pub fn heaviest_windows(decisions: [Decision], scope: Scope, length: Duration) -
 fn heaviest_window(pool: Str, traffic: Traffic, length: Duration) -> Peak? fails TooHeavy {
   proved require length > 0s
   claim if fails {
-    listed_weight(traffic.log, traffic.members) > Int.max_value()
+    countable_weight(traffic.log, traffic.members, traffic.in_force) > Int.max_value()
   }
 
   claim if succeeds {
-    measures_pool(result, pool, Rule.per_window(0, length), traffic.log, traffic.members)
+    measures_pool(
+      result,
+      pool,
+      Rule.per_window(0, length),
+      traffic.in_force,
+      traffic.log,
+      traffic.members,
+    )
   }
 
   var peak = try measure(pool, traffic, Rule.per_window(0, length))
@@ -157,9 +167,17 @@ fn heaviest_window(pool: Str, traffic: Traffic, length: Duration) -> Peak? fails
 }
 
 fn measure(pool: Str, traffic: Traffic, rule: Rule) -> Peak? fails TooHeavy {
-  claim fails == (listed_weight(traffic.log, traffic.members) > Int.max_value())
+  claim fails
+    == (countable_weight(traffic.log, traffic.members, traffic.in_force) > Int.max_value())
   claim if succeeds {
-    measures_pool(result, pool, rule.with_capacity(0), traffic.log, traffic.members)
+    measures_pool(
+      result,
+      pool,
+      rule.with_capacity(0),
+      traffic.in_force,
+      traffic.log,
+      traffic.members,
+    )
   }
 
   prove every capacity: Weight {
@@ -171,7 +189,7 @@ fn measure(pool: Str, traffic: Traffic, rule: Rule) -> Peak? fails TooHeavy {
 
 pub fn burst_allowances(decisions: [Decision], scope: Scope, rates: [Rate]) -> List<Allowance>
     fails TooHeavy {
-  claim if fails { is_too_heavy(decisions, scope, 0) }
+  claim if fails { is_too_heavy(decisions, scope, Span.all_time(), 0) }
   claim if succeeds { result.map(allowance => allowance.rate) == rates }
   claim if succeeds {
     every allowance in result { is_allowance(allowance, decisions, scope) }
@@ -181,7 +199,9 @@ pub fn burst_allowances(decisions: [Decision], scope: Scope, rates: [Rate]) -> L
   var traffics = Map<Text, Traffic>()
   for pool, members in pools {
     invariant every name, traffic in traffics {
-      traffic.log == decisions and traffic.members == members_of(decisions, scope, name)
+      traffic.log == decisions
+        and traffic.in_force == Span.all_time()
+        and traffic.members == members_of(decisions, scope, name)
     }
 
     invariant every name, _ in pools { _rest.has(name) or traffics.has(name) }
@@ -197,19 +217,19 @@ pub fn burst_allowances(decisions: [Decision], scope: Scope, rates: [Rate]) -> L
 
     var peaks = List<Peak>()
     for pool, traffic in traffics {
-      invariant are_some_peaks(peaks, :bucket(rate, 0), decisions, scope)
+      invariant are_some_peaks(peaks, :bucket(rate, 0), Span.all_time(), decisions, scope)
         and every peak in peaks { not _rest.has(peak.pool) }
       invariant every name, _ in traffics {
-        _rest.has(name) or has_peak(name, peaks, decisions, scope)
+        _rest.has(name) or has_peak(name, peaks, decisions, scope, Span.all_time())
       }
 
       if measure(pool, traffic, :bucket(rate, 0)) is some(peak) { peaks.push(peak) }
     }
 
-    prove every pool: Text { has_peak(pool, peaks, decisions, scope) }
+    prove every pool: Text { has_peak(pool, peaks, decisions, scope, Span.all_time()) }
     sort_heaviest_first(edit peaks)
-    prove are_peaks(peaks, :bucket(rate, 0), decisions, scope)
-    proof first_is_tightest(peaks, :bucket(rate, 0), decisions, scope)
+    prove are_peaks(peaks, :bucket(rate, 0), Span.all_time(), decisions, scope)
+    proof first_is_tightest(peaks, :bucket(rate, 0), Span.all_time(), decisions, scope)
     allowance = allowance_of(rate, peaks)
     prove is_allowance(allowance, decisions, scope)
     allowances.push(allowance)
@@ -224,22 +244,40 @@ fn allowance_of(rate: Rate, peaks: [Peak]) -> Allowance {
 }
 
 // There's one peak for each pool that admitted anything, heaviest first.
-pub spec fn are_peaks(peaks: [Peak], rule: Rule, log: [Decision], scope: Scope) -> Bool {
+pub spec fn are_peaks(
+  peaks: [Peak],
+  rule: Rule,
+  in_force: Span,
+  log: [Decision],
+  scope: Scope,
+) -> Bool {
   opaque
-  are_some_peaks(peaks, rule, log, scope)
+  are_some_peaks(peaks, rule, in_force, log, scope)
     and are_heaviest_first(peaks)
-    and every pool: Text { has_peak(pool, peaks, log, scope) }
+    and every pool: Text { has_peak(pool, peaks, log, scope, in_force) }
 }
 
-pub spec fn are_some_peaks(peaks: [Peak], rule: Rule, log: [Decision], scope: Scope) -> Bool {
+pub spec fn are_some_peaks(
+  peaks: [Peak],
+  rule: Rule,
+  in_force: Span,
+  log: [Decision],
+  scope: Scope,
+) -> Bool {
   peaks.all_distinct(peak => peak.pool) and every peak in peaks {
     members = members_of(log, scope, peak.pool)
-    admits_any(log, members) and is_peak_of(peak, rule, log, members)
+    admits_any(log, members, in_force) and is_peak_of(peak, rule, in_force, log, members)
   }
 }
 
-pub spec fn has_peak(pool: Str, peaks: [Peak], log: [Decision], scope: Scope) -> Bool {
-  if admits_any(log, members_of(log, scope, pool)) {
+pub spec fn has_peak(
+  pool: Str,
+  peaks: [Peak],
+  log: [Decision],
+  scope: Scope,
+  in_force: Span,
+) -> Bool {
+  if admits_any(log, members_of(log, scope, pool), in_force) {
     any peak in peaks { peak.pool == pool }
   }
 }
@@ -247,37 +285,50 @@ pub spec fn has_peak(pool: Str, peaks: [Peak], log: [Decision], scope: Scope) ->
 pub spec fn is_allowance(allowance: Allowance, log: [Decision], scope: Scope) -> Bool {
   opaque
   rule: Rule = :bucket(allowance.rate, 0)
-  is_tightest(allowance.at_most, rule, log, scope)
+  is_tightest(allowance.at_most, rule, Span.all_time(), log, scope)
     and (every burst: Weight {
       if burst < allowance.at_least {
         any pool: Text {
-          always_break(rule.with_capacity(burst), log, members_of(log, scope, pool))
+          always_break(
+            rule.with_capacity(burst),
+            Span.all_time(),
+            log,
+            members_of(log, scope, pool),
+          )
         }
       }
     })
     and if allowance.worst is some(peak) {
       peak.possible.needed == allowance.at_most
-        and is_peak_of(peak, rule, log, members_of(log, scope, peak.pool))
+        and is_peak_of(peak, rule, Span.all_time(), log, members_of(log, scope, peak.pool))
     } else {
-      every pool: Text { not admits_any(log, members_of(log, scope, pool)) }
+      every pool: Text {
+        not admits_any(log, members_of(log, scope, pool), Span.all_time())
+      }
     }
 }
 
 // The capacity that these members need is from `certain.needed` through `possible.needed`, and no
 // less than that is sure to do. Each burst lists some of their admissions that need that much.
-pub spec fn is_peak_of(peak: Peak, rule: Rule, log: [Decision], members: [Size]) -> Bool {
+pub spec fn is_peak_of(
+  peak: Peak,
+  rule: Rule,
+  in_force: Span,
+  log: [Decision],
+  members: [Size],
+) -> Bool {
   opaque
   lists_admissions(peak.certain, log, members)
     and lists_admissions(peak.possible, log, members)
-    and lies_in_span(peak.certain, log)
-    and could_lie_in_span(peak.possible, log)
-    and must_need(peak.certain, rule, log)
-    and could_need(peak.possible, rule, log)
+    and lies_in_span(peak.certain, log, in_force)
+    and could_lie_in_span(peak.possible, log, in_force)
+    and must_need(peak.certain, rule, in_force, log)
+    and could_need(peak.possible, rule, in_force, log)
     and every capacity: Weight {
-      is_always_obeyed(rule.with_capacity(capacity), log, members)
+      is_always_obeyed(rule.with_capacity(capacity), in_force, log, members)
           == (capacity >= peak.possible.needed)
         and if capacity < peak.certain.needed {
-          always_break(rule.with_capacity(capacity), log, members)
+          always_break(rule.with_capacity(capacity), in_force, log, members)
         }
     }
 }
@@ -286,11 +337,14 @@ pub spec fn measures_pool(
   found: Peak?,
   pool: Str,
   rule: Rule,
+  in_force: Span,
   log: [Decision],
   members: [Size],
 ) -> Bool {
-  (found is not none) == admits_any(log, members)
-    and if found is some(peak) { peak.pool == pool and is_peak_of(peak, rule, log, members) }
+  (found is not none) == admits_any(log, members, in_force)
+    and if found is some(peak) {
+      peak.pool == pool and is_peak_of(peak, rule, in_force, log, members)
+    }
 }
 
 spec fn are_heaviest_first(peaks: [Peak]) -> Bool {
@@ -299,49 +353,81 @@ spec fn are_heaviest_first(peaks: [Peak]) -> Bool {
   }
 }
 
-proof fn brackets_the_need(peak: Peak, rule: Rule, log: [Decision], members: [Size]) {
+proof fn brackets_the_need(
+  peak: Peak,
+  rule: Rule,
+  in_force: Span,
+  log: [Decision],
+  members: [Size],
+) {
   require log.size <= Size.max_items(), are_members(members, log)
-  require is_burst_of(peak.certain, :inside, rule, log, members)
-    or is_burst_of(peak.certain, :alone, rule, log, members)
-  require is_burst_of(peak.possible, :overlapping, rule, log, members)
-  require is_always_obeyed(rule.with_capacity(peak.possible.needed), log, members)
-  claim is_peak_of(peak, rule, log, members)
+  require is_burst_of(peak.certain, :inside, rule, in_force, log, members)
+    or is_burst_of(peak.certain, :alone, rule, in_force, log, members)
+    or (peak.certain.admissions.is_empty()
+      and peak.certain.weight == 0
+      and peak.certain.needed == 0)
+  require is_burst_of(peak.possible, :overlapping, rule, in_force, log, members)
+  require is_always_obeyed(rule.with_capacity(peak.possible.needed), in_force, log, members)
+  claim is_peak_of(peak, rule, in_force, log, members)
 
-  basis: Basis = if is_burst_of(peak.certain, :inside, rule, log, members) {
+  basis: Basis = if is_burst_of(peak.certain, :inside, rule, in_force, log, members) {
     :inside
   } else {
     :alone
   }
 
-  shows_its_need(peak.certain, basis, rule, log, members)
-  shows_its_need(peak.possible, :overlapping, rule, log, members)
+  if is_burst_of(peak.certain, basis, rule, in_force, log, members) {
+    shows_its_need(peak.certain, basis, rule, in_force, log, members)
+  }
+
+  shows_its_need(peak.possible, :overlapping, rule, in_force, log, members)
   prove every capacity: Weight {
-    is_always_obeyed(rule.with_capacity(capacity), log, members)
+    is_always_obeyed(rule.with_capacity(capacity), in_force, log, members)
         == (capacity >= peak.possible.needed)
       and if capacity < peak.certain.needed {
-        always_break(rule.with_capacity(capacity), log, members)
+        always_break(rule.with_capacity(capacity), in_force, log, members)
       }
   } by {
-    the_pool_breaks_too(rule.with_capacity(capacity), log, peak.certain.admissions, members)
-    the_pool_breaks_too(rule.with_capacity(capacity), log, peak.possible.admissions, members)
+    the_pool_breaks_too(
+      rule.with_capacity(capacity),
+      in_force,
+      log,
+      peak.certain.admissions,
+      members,
+    )
+    the_pool_breaks_too(
+      rule.with_capacity(capacity),
+      in_force,
+      log,
+      peak.possible.admissions,
+      members,
+    )
     if capacity >= peak.possible.needed {
-      roomier_is_obeyed(rule, peak.possible.needed, capacity, log, members)
+      roomier_is_obeyed(rule, in_force, peak.possible.needed, capacity, log, members)
     }
   }
 }
 
-pub proof fn first_is_tightest(peaks: [Peak], rule: Rule, log: [Decision], scope: Scope) {
-  require peaks.size <= Size.max_items(), are_peaks(peaks, rule, log, scope)
-  claim is_tightest(most_needed(peaks), rule, log, scope)
+pub proof fn first_is_tightest(
+  peaks: [Peak],
+  rule: Rule,
+  in_force: Span,
+  log: [Decision],
+  scope: Scope,
+) {
+  require peaks.size <= Size.max_items(), are_peaks(peaks, rule, in_force, log, scope)
+  claim is_tightest(most_needed(peaks), rule, in_force, log, scope)
 
   prove every capacity: Weight {
     every pool: Text {
       if capacity >= most_needed(peaks) {
-        is_always_obeyed(rule.with_capacity(capacity), log, members_of(log, scope, pool))
+        is_always_obeyed(rule.with_capacity(capacity), in_force, log, members_of(log, scope, pool))
       }
     }
   } by {
     members = members_of(log, scope, pool)
-    if not admits_any(log, members) { idle_pools_obey(rule.with_capacity(capacity), log, members) }
+    if not admits_any(log, members, in_force) {
+      idle_pools_obey(rule.with_capacity(capacity), in_force, log, members)
+    }
   }
 }

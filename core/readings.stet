@@ -36,6 +36,10 @@ pub spec fn inside_weight(charges: [Charge], from: Int, to: Int) -> Int {
   })
 }
 
+pub spec fn sure_charges(charges: [Charge]) -> List<Charge> {
+  charges.filter(charge => charge.is_sure)
+}
+
 pub spec fn are_in_order(charges: [Charge]) -> Bool {
   every j in 0..charges.size {
     every i in 0..j { charges[i].time.from <= charges[j].time.from }

@@ -4,8 +4,8 @@ import ./gauges { Gauge, room_lasts }
 import ./maxima { Maxima }
 import ./meaning {
   Unlogged, admitted_weight, are_members, is_refusal, could_be_left_out, had_room,
-  had_room_in_excerpt, is_during, is_logged, is_placement, is_reset, needs_no_old_weight, permits,
-  possible_weight, surely_had_room, unlogged_weight,
+  had_room_in_excerpt, is_in_force, only_counts_during, is_logged, is_placement, is_reset,
+  needs_no_old_weight, permits, possible_weight, surely_had_room, unlogged_weight,
 }
 import ./readings { Charge, overlapping_weight, total_weight }
 import ./rules { Rule, Weight }
@@ -30,7 +30,8 @@ pub fn justifiable_refusals(
   charges: [Charge],
   coverage: Coverage,
 ) -> List<Size> fails TooHeavy {
-  proved require charges_cover(charges, log, members) and weigh_the_same(charges, log, members)
+  proved require charges_cover(charges, log, members, in_force)
+    and weigh_the_same(charges, log, members, in_force)
   proved require are_members(members, log)
   claim if fails {
     total_weight(charges) + stand_in_weight(rule, coverage) > Int.max_value()
@@ -43,16 +44,24 @@ pub fn justifiable_refusals(
   claim if succeeds {
     every at in members {
       if at < log.size and log[at].outcome is :refused {
-        result.has(at) or surely_had_room(rule, log, members, at, coverage)
+        result.has(at) or surely_had_room(rule, in_force, log, members, at, coverage)
       }
     }
   }
 
   claim if succeeds {
-    every at in result { needs_no_old_weight(rule, log, members, at, coverage) }
+    every at in result {
+      needs_no_old_weight(rule, in_force, log, members, at, coverage)
+    }
   }
 
   refusals = members.filter(at => log[at].outcome is :refused and in_force.overlaps(log[at].time))
+  prove every at in members {
+    if not in_force.overlaps(log[at].time) {
+      surely_had_room(rule, in_force, log, members, at, coverage)
+    }
+  }
+
   if refusals.is_empty() { return [] }
 
   all_charges = charges + unrecorded(rule, in_force, coverage)
@@ -60,7 +69,7 @@ pub fn justifiable_refusals(
   var justifiable = List<Size>()
   for done, at in refusals {
     invariant every each in refusals[..done] {
-      justifiable.has(each) or surely_had_room(rule, log, members, each, coverage)
+      justifiable.has(each) or surely_had_room(rule, in_force, log, members, each, coverage)
     }
 
     used = usage.most_during(log[at].time.cut_to(in_force))
@@ -71,13 +80,15 @@ pub fn justifiable_refusals(
       )
       justifiable.push(at)
     } else {
-      proof fits_in_room(usage.gauge, all_charges, log, members, at, room)
+      proof fits_in_room(usage.gauge, all_charges, log, members, in_force, at, room)
       prove if coverage is :during(recorded) {
-        (log[at].weight == 0 or is_during(log[at].time, recorded))
-          and had_room_in_excerpt(rule, log, members, at, recorded)
+        (log[at].weight == 0 or only_counts_during(log[at].time, recorded, in_force))
+          and had_room_in_excerpt(rule, in_force, log, members, at, recorded)
       } by {
         if coverage is :during(recorded) {
-          fits_in_excerpt(usage.gauge, charges, all_charges, log, members, at, room, recorded)
+          fits_in_excerpt(
+            usage.gauge, charges, all_charges, log, members, in_force, at, room, recorded,
+          )
         }
       }
     }
@@ -179,11 +190,16 @@ proof fn old_weight_is_forgotten(
 ) {
   spec all = charges + unrecorded(gauge.rule, in_force, coverage)
 
-  require gauge.measures(all), weigh_the_same(charges, log, members)
+  require gauge.measures(all), weigh_the_same(charges, log, members, in_force)
   require 0 <= at < log.size, used + log[at].weight > gauge.rule.capacity()
-  require gauge.counts_from_resets(used, log[at].time.from, log[at].time.to)
+  require in_force.overlaps(log[at].time)
+  require gauge.counts_from_resets(
+    used,
+    max(log[at].time.from, in_force.from),
+    min(log[at].time.to, in_force.to),
+  )
 
-  claim needs_no_old_weight(gauge.rule, log, members, at, coverage)
+  claim needs_no_old_weight(gauge.rule, in_force, log, members, at, coverage)
 }
 
 // Room in the gauge, throughout a decision's span, is room wherever the times fall.
@@ -192,26 +208,33 @@ proof fn fits_in_room(
   charges: [Charge],
   log: [Decision],
   members: [Size],
+  in_force: Span,
   at: Int,
   room: Int,
 ) {
-  require gauge.measures(charges), charges_cover(charges, log, members)
+  require gauge.measures(charges), charges_cover(charges, log, members, in_force)
   require 0 <= at < log.size, log[at].weight <= room
   require every micros in log[at].time.from.micros()..log[at].time.to.micros() + 1 {
-    gauge.has_room(room, micros)
+    if is_in_force(micros, in_force) { gauge.has_room(room, micros) }
   }
 
-  claim had_room(gauge.rule, log, members, at)
+  claim had_room(gauge.rule, in_force, log, members, at)
 }
 
 // Beside the log's own charges, there's the rule's whole capacity for any period that reaches
-// outside the excerpt.
-spec fn adds_stand_ins(all: [Charge], charges: [Charge], rule: Rule, recorded: Span) -> Bool {
+// outside the excerpt while the limit is in force.
+spec fn adds_stand_ins(
+  all: [Charge],
+  charges: [Charge],
+  rule: Rule,
+  in_force: Span,
+  recorded: Span,
+) -> Bool {
   every from: Int {
     every to: Int {
       if from <= to
-          and from <= 1 << 59
-          and -(1 << 59) <= to
+          and is_in_force(from, in_force)
+          and is_in_force(to, in_force)
           and (from < recorded.from.micros() or recorded.to.micros() < to) {
         overlapping_weight(all, from, to) >= overlapping_weight(charges, from, to) + rule.capacity()
       }
@@ -226,23 +249,27 @@ proof fn fits_in_excerpt(
   all: [Charge],
   log: [Decision],
   members: [Size],
+  in_force: Span,
   at: Int,
   room: Int,
   recorded: Span,
 ) {
-  require gauge.measures(all), charges_cover(charges, log, members)
-  require adds_stand_ins(all, charges, gauge.rule, recorded)
-  require 0 <= at < log.size, log[at].weight <= room, had_room(gauge.rule, log, members, at)
+  require gauge.measures(all), charges_cover(charges, log, members, in_force)
+  require adds_stand_ins(all, charges, gauge.rule, in_force, recorded),
+    in_force.overlaps(log[at].time)
+  require 0 <= at < log.size,
+    log[at].weight <= room,
+    had_room(gauge.rule, in_force, log, members, at)
   require every micros in log[at].time.from.micros()..log[at].time.to.micros() + 1 {
-    gauge.has_room(room, micros)
+    if is_in_force(micros, in_force) { gauge.has_room(room, micros) }
   }
 
-  claim log[at].weight == 0 or is_during(log[at].time, recorded)
-  claim had_room_in_excerpt(gauge.rule, log, members, at, recorded)
+  claim log[at].weight == 0 or only_counts_during(log[at].time, recorded, in_force)
+  claim had_room_in_excerpt(gauge.rule, in_force, log, members, at, recorded)
 
   rule = gauge.rule
-  first = log[at].time.from.micros()
-  last = log[at].time.to.micros()
+  first = max(log[at].time.from, in_force.from).micros()
+  last = min(log[at].time.to, in_force.to).micros()
   prove permits(rule, overlapping_weight(all, first, first) + room, first, first)
   prove permits(rule, overlapping_weight(all, last, last) + room, last, last)
 
@@ -251,13 +278,14 @@ proof fn fits_in_excerpt(
     every unlogged: List<Unlogged> {
       every from: Int {
         if is_placement(log, times)
-            and could_be_left_out(unlogged, recorded, rule, log, members, times)
+            and could_be_left_out(unlogged, recorded, rule, in_force, log, members, times)
             and recorded.from.micros() <= times[at] <= recorded.to.micros()
+            and is_in_force(times[at], in_force)
             and from <= times[at] {
           permits(
             rule,
-            admitted_weight(log, members, times, from, times[at])
-              + unlogged_weight(unlogged, from, times[at])
+            admitted_weight(log, members, in_force, times, from, times[at])
+              + unlogged_weight(unlogged, in_force, from, times[at])
               + log[at].weight,
             from,
             times[at],
@@ -268,12 +296,13 @@ proof fn fits_in_excerpt(
   } by {
     now = times[at]
     is_renewed = rule is :quota(_, resets) and is_reset(recorded.from, resets)
-    if from <= eve and not is_renewed {
-      since = admitted_weight(log, members, times, eve + 1, now)
-      prove unlogged_weight(unlogged, from, now) == unlogged_weight(unlogged, from, eve)
-      prove admitted_weight(log, members, times, from, now)
-        == admitted_weight(log, members, times, from, eve) + since
-      prove since <= admitted_weight(log, members, times, eve, now)
+    if from <= eve and in_force.from < recorded.from and not is_renewed {
+      since = admitted_weight(log, members, in_force, times, eve + 1, now)
+      prove unlogged_weight(unlogged, in_force, from, now)
+        == unlogged_weight(unlogged, in_force, from, eve)
+      prove admitted_weight(log, members, in_force, times, from, now)
+        == admitted_weight(log, members, in_force, times, from, eve) + since
+      prove since <= admitted_weight(log, members, in_force, times, eve, now)
       prove permits(rule, overlapping_weight(all, eve, now) + room, eve, now)
       prove permits(rule, rule.capacity() + since + log[at].weight, eve, now)
     }

@@ -2,8 +2,8 @@
 import ./decisions { Decision }
 import ./ledgers { holds, ledger }
 import ./meaning {
-  admitted_weight, are_members, is_admission, is_period, is_placement, is_too_heavy, listed_weight,
-  members_of, possible_weight, sure_weight,
+  admitted_weight, are_members, is_admission, is_period, is_placement, is_too_heavy,
+  countable_weight, members_of, possible_weight, sure_weight,
 }
 import ./resets { Resets }
 import ./rules { Weight }
@@ -25,7 +25,7 @@ pub data PeriodUse {
 
 pub fn statement_of_use(log: [Decision], scope: Scope, resets: Resets) -> List<PeriodUse>
     fails TooHeavy {
-  claim if fails { is_too_heavy(log, scope, 0) }
+  claim if fails { is_too_heavy(log, scope, Span.all_time(), 0) }
   claim if succeeds {
     every line in result {
       is_true_use(line, resets, log, members_of(log, scope, line.pool))
@@ -56,7 +56,10 @@ pub fn statement_of_use(log: [Decision], scope: Scope, resets: Resets) -> List<P
 fn pool_use(log: [Decision], pool: Str, members: [Size], resets: Resets) -> List<PeriodUse>
     fails TooHeavy {
   proved require are_members(members, log)
-  claim if fails { listed_weight(log, members) > Int.max_value() }
+  claim if fails {
+    countable_weight(log, members, Span.all_time()) > Int.max_value()
+  }
+
   claim if succeeds {
     every line in result {
       line.pool == pool and is_true_use(line, resets, log, members)
@@ -93,10 +96,12 @@ pub spec fn is_true_use(line: PeriodUse, resets: Resets, log: [Decision], member
   (from, to) = (line.period.from.micros(), line.period.to.micros())
   is_period(line.period, resets)
     and line.at_least == sure_weight(log, members, from, to)
-    and line.at_most == possible_weight(log, members, from, to)
+    and line.at_most == possible_weight(log, members, Span.all_time(), from, to)
     and every times: List<Int> {
       if is_placement(log, times) {
-        line.at_least <= admitted_weight(log, members, times, from, to) <= line.at_most
+        line.at_least
+          <= admitted_weight(log, members, Span.all_time(), times, from, to)
+          <= line.at_most
       }
     }
 }
@@ -123,8 +128,8 @@ proof fn true_use_is_between(log: [Decision], members: [Size], from: Int, to: In
   claim every times: List<Int> {
     if is_placement(log, times) {
       sure_weight(log, members, from, to)
-        <= admitted_weight(log, members, times, from, to)
-        <= possible_weight(log, members, from, to)
+        <= admitted_weight(log, members, Span.all_time(), times, from, to)
+        <= possible_weight(log, members, Span.all_time(), from, to)
     }
   }
 }

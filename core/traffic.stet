@@ -4,12 +4,13 @@ import ./decisions { Decision }
 import ./gauges { Gauge, last_reading_is_enough }
 import ./ledgers { Entry, is_ledger, last_entry_is_enough }
 import ./meaning {
-  admits_any, admitted_weight, are_members, could_be_during, is_admission, is_during, listed_weight,
-  is_always_obeyed, is_kept_during, is_placement, permits, possible_weight, sure_weight,
+  admits_any, admitted_weight, are_members, could_be_during, could_count_during, countable_weight,
+  is_admission, is_countable, is_during, listed_weight, is_always_obeyed, is_kept_during,
+  is_placement, permits, possible_weight, sure_weight,
 }
 import ./readings {
   Charge, Reading, are_in_order, counts_inside, counts_one, counts_overlapping, inside_weight,
-  is_enough_during, is_one_period, need_at_most, overlapping_weight, total_weight,
+  is_enough_during, is_one_period, need_at_most, overlapping_weight, sure_charges, total_weight,
 }
 import ./resets { Resets }
 import ./rules { Rule, Weight }
@@ -43,24 +44,26 @@ pub data Search { basis: Basis, readings: List<Reading> }
 pub type Traffic {
   pub readonly log: ProofOnly<List<Decision>>,
   pub readonly members: ProofOnly<List<Size>>,
+  pub readonly in_force: ProofOnly<Span>,
   positions: List<Size>,
   pub readonly charges: List<Charge>,
   reaches: List<Moment>,
 }
   claim @log.size <= Size.max_items() and @members.size <= Size.max_items()
   claim are_members(@members, @log)
-  claim are_charges(@charges, @positions, @log) and are_in_order(@charges)
+  claim are_charges(@charges, @positions, @log, @in_force) and are_in_order(@charges)
   claim @positions.all_distinct(at => at) and every at in @positions { @members.has(at) }
-  claim charges_cover(@charges, @log, @members) and weigh_the_same(@charges, @log, @members)
-  claim total_weight(@charges) == listed_weight(@log, @members)
-  claim have_the_times(@charges, @log, @members)
-  claim @charges.is_empty() == not admits_any(@log, @members)
+  claim charges_cover(@charges, @log, @members, @in_force)
+    and weigh_the_same(@charges, @log, @members, @in_force)
+  claim total_weight(@charges) == countable_weight(@log, @members, @in_force)
+  claim have_the_times(@charges, @log, @members, @in_force)
+  claim @charges.is_empty() == not admits_any(@log, @members, @in_force)
   claim @reaches.size == @charges.size and are_reaches(@reaches, @charges)
 
 // Collects the admissions among a pool's members that could have come while a limit was in force.
 pub fn Traffic.new(decisions: [Decision], members: [Size], in_force: Span) -> Traffic {
   proved require are_members(members, decisions)
-  claim result.log == decisions and result.members == members
+  claim result.log == decisions and result.members == members and result.in_force == in_force
 
   var positions = members.filter(at => {
     decisions[at].outcome is :admitted and in_force.overlaps(decisions[at].time)
@@ -69,41 +72,44 @@ pub fn Traffic.new(decisions: [Decision], members: [Size], in_force: Span) -> Tr
   positions.sort_by_int(at => decisions[at].time.from.micros())
   charges = positions.map(at => charge_for(decisions[at], in_force))
 
-  prove charges_cover(charges, decisions, members) by {
+  prove charges_cover(charges, decisions, members, in_force) by {
     prove every times: List<Int> {
       every from: Int {
         every to: Int {
           if is_placement(decisions, times) {
-            admitted_weight(decisions, members, times, from, to)
+            admitted_weight(decisions, members, in_force, times, from, to)
               <= overlapping_weight(charges, from, to)
           }
         }
       }
     } by {
-      placed_within(charges, decisions, positions, times, from, to)
+      placed_within(charges, decisions, positions, in_force, times, from, to)
     }
   }
 
-  prove weigh_the_same(charges, decisions, members) by {
+  prove weigh_the_same(charges, decisions, members, in_force) by {
     prove every from: Int {
       every to: Int {
-        inside_weight(charges, from, to) == sure_weight(decisions, members, from, to)
-          and overlapping_weight(charges, from, to) == possible_weight(decisions, members, from, to)
+        (if in_force == Span.all_time() {
+          inside_weight(charges, from, to) == sure_weight(decisions, members, from, to)
+        })
+          and overlapping_weight(charges, from, to)
+            == possible_weight(decisions, members, in_force, from, to)
       }
     } by {
-      weighed_as_logged(charges, decisions, positions, from, to)
+      weighed_as_logged(charges, decisions, positions, in_force, from, to)
     }
   }
 
   prove every at in members {
-    if is_admission(decisions, at) { positions.has(at) }
+    if is_countable(decisions, at, in_force) { positions.has(at) }
   }
 
   prove every i, at in positions {
-    charges[i].time == decisions[at].time and charges.has(charges[i])
+    charges[i].time == decisions[at].time.cut_to(in_force) and charges.has(charges[i])
   }
 
-  prove have_the_times(charges, decisions, members)
+  prove have_the_times(charges, decisions, members, in_force)
 
   var reaches = List<Moment>()
   for done, charge in charges {
@@ -112,7 +118,14 @@ pub fn Traffic.new(decisions: [Decision], members: [Size], in_force: Span) -> Tr
     reaches.push(max(charge.time.to, reaches.last() else charge.time.to))
   }
 
-  Traffic { log: proof_only(decisions), members: proof_only(members), positions, charges, reaches }
+  Traffic {
+    log: proof_only(decisions),
+    members: proof_only(members),
+    in_force: proof_only(in_force),
+    positions,
+    charges,
+    reaches,
+  }
 }
 
 fn charge_for(admission: Decision, in_force: Span) -> Charge {
@@ -127,7 +140,7 @@ fn charge_for(admission: Decision, in_force: Span) -> Charge {
 
 // Runs every search that applies to the rule. Those with the plainest evidence come first.
 pub fn Traffic.search(self, rule: Rule) -> List<Search> fails TooHeavy {
-  claim fails == (listed_weight(@log, @members) > Int.max_value())
+  claim fails == (countable_weight(@log, @members, @in_force) > Int.max_value())
   claim if succeeds {
     are_complete(result, rule, @charges) and are_exact(result, rule, @charges)
   }
@@ -159,7 +172,8 @@ pub fn Traffic.search(self, rule: Rule) -> List<Search> fails TooHeavy {
 
 fn search_periods(rule: Rule, sure: ProofOnly<List<Charge>>, entries: [Entry]) -> Search {
   proved require rule is :quota(_, resets) and is_ledger(entries, resets, sure)
-  claim result.basis is :inside and is_exact(result, rule, sure)
+  claim result.basis is :inside
+    and every reading in result.readings { counts_inside(reading, rule, sure) }
 
   readings = entries.map(entry => Reading(rule, entry.period.span, entry.inside))
   Search { basis: :inside, readings }
@@ -192,7 +206,7 @@ fn Traffic.search_ledger(self, rule: Rule, entries: [Entry]) -> Search {
 }
 
 fn Traffic.search_gauge(self, rule: Rule) -> Search fails TooHeavy {
-  claim fails == (listed_weight(@log, @members) > Int.max_value())
+  claim fails == (countable_weight(@log, @members, @in_force) > Int.max_value())
   claim if succeeds {
     bounds_the_traffic(result, rule, @charges) and is_exact(result, rule, @charges)
   }
@@ -231,7 +245,9 @@ fn search_sustained(rule: Rule, sure: [Charge]) -> Search {
 pub fn Traffic.burst(self, basis: Basis, reading: Reading) -> Burst {
   claim result.span == reading.span and result.needed == reading.needed
   claim every rule: Rule {
-    if counts(reading, basis, rule, @charges) { is_burst_of(result, basis, rule, @log, @members) }
+    if counts(reading, basis, rule, @charges) {
+      is_burst_of(result, basis, rule, @in_force, @log, @members)
+    }
   }
 
   Reading { span, weight, needed } = reading
@@ -257,7 +273,7 @@ pub fn Traffic.burst(self, basis: Basis, reading: Reading) -> Burst {
     }
 
     invariant if basis is :inside {
-      listed_weight(@log, admissions) == inside_weight(@charges[..at], from, to)
+      listed_weight(@log, admissions) == inside_weight(sure_charges(@charges[..at]), from, to)
     }
 
     invariant if basis is :overlapping {
@@ -267,7 +283,7 @@ pub fn Traffic.burst(self, basis: Basis, reading: Reading) -> Burst {
     invariant if basis is :alone {
       if admissions.is_empty() {
         every i in 0..at {
-          not (@charges[i].time == span and @charges[i].weight == weight)
+          not (@charges[i].is_sure and @charges[i].time == span and @charges[i].weight == weight)
         }
       } else {
         admissions.size == 1 and listed_weight(@log, admissions) == weight
@@ -292,15 +308,15 @@ pub fn Traffic.burst(self, basis: Basis, reading: Reading) -> Burst {
     @members.has(each)
       and is_admission(@log, each)
       and if basis is :overlapping {
-        could_be_during(@log[each].time, span)
+        could_count_during(@log[each].time, span, @in_force)
       } else {
-        is_during(@log[each].time, span)
+        is_during(@log[each].time, span) and is_during(@log[each].time, @in_force)
       }
   }
 
   prove are_members(admissions, @log)
   prove if basis is :inside {
-    listed_weight(@log, unsorted) == inside_weight(@charges, from, to)
+    listed_weight(@log, unsorted) == inside_weight(sure_charges(@charges), from, to)
   }
 
   prove if basis is :overlapping {
@@ -326,10 +342,11 @@ fn Traffic.count_started(self, time: Moment) -> Size {
   @charges.partition_point(charge => charge.time.from <= time)
 }
 
-spec fn are_charges(charges: [Charge], positions: [Size], log: [Decision]) -> Bool {
+spec fn are_charges(charges: [Charge], positions: [Size], log: [Decision], in_force: Span) -> Bool {
   charges.size == positions.size and every i, at in positions {
-    is_admission(log, at)
-      and charges[i].time == log[at].time
+    is_countable(log, at, in_force)
+      and charges[i].time == log[at].time.cut_to(in_force)
+      and charges[i].is_sure == is_during(log[at].time, in_force)
       and charges[i].weight == log[at].weight
   }
 }
@@ -346,14 +363,14 @@ spec fn is_covered(charge: Charge, basis: Basis, span: Span) -> Bool {
   if basis is :overlapping {
     could_be_during(charge.time, span)
   } else {
-    is_during(charge.time, span)
+    charge.is_sure and is_during(charge.time, span)
   }
 }
 
 pub spec fn counts(reading: Reading, basis: Basis, rule: Rule, charges: [Charge]) -> Bool {
   match basis {
-    :inside => counts_inside(reading, rule, charges)
-    :alone => counts_one(reading, charges)
+    :inside => counts_inside(reading, rule, sure_charges(charges))
+    :alone => counts_one(reading, sure_charges(charges))
     :overlapping => counts_overlapping(reading, rule, charges)
   }
 }
@@ -376,26 +393,31 @@ pub spec fn lists_admissions(burst: Burst, log: [Decision], members: [Size]) -> 
     and listed_weight(log, burst.admissions) == burst.weight
 }
 
-pub spec fn lies_in_span(burst: Burst, log: [Decision]) -> Bool {
-  every at in burst.admissions { at < log.size and is_during(log[at].time, burst.span) }
+pub spec fn lies_in_span(burst: Burst, log: [Decision], in_force: Span) -> Bool {
+  every at in burst.admissions {
+    at < log.size and is_during(log[at].time, burst.span) and is_during(log[at].time, in_force)
+  }
 }
 
-pub spec fn could_lie_in_span(burst: Burst, log: [Decision]) -> Bool {
-  every at in burst.admissions { at < log.size and could_be_during(log[at].time, burst.span) }
+pub spec fn could_lie_in_span(burst: Burst, log: [Decision], in_force: Span) -> Bool {
+  every at in burst.admissions {
+    at < log.size and could_count_during(log[at].time, burst.span, in_force)
+  }
 }
 
 pub spec fn is_burst_of(
   burst: Burst,
   basis: Basis,
   rule: Rule,
+  in_force: Span,
   log: [Decision],
   members: [Size],
 ) -> Bool {
   lists_admissions(burst, log, members)
     and (if basis is :overlapping {
-      is_one_period(burst.span, rule) and could_lie_in_span(burst, log)
+      is_one_period(burst.span, rule) and could_lie_in_span(burst, log, in_force)
     } else {
-      lies_in_span(burst, log)
+      lies_in_span(burst, log, in_force)
     })
     and if basis is :alone {
       burst.admissions.size == 1 and burst.needed == burst.weight
@@ -405,35 +427,55 @@ pub spec fn is_burst_of(
 }
 
 // Wherever the times fall, the members admit no more in a period than the charges could hold.
-pub spec fn charges_cover(charges: [Charge], log: [Decision], members: [Size]) -> Bool {
+pub spec fn charges_cover(
+  charges: [Charge],
+  log: [Decision],
+  members: [Size],
+  in_force: Span,
+) -> Bool {
   every times: List<Int> {
     every from: Int {
       every to: Int {
         if is_placement(log, times) {
-          admitted_weight(log, members, times, from, to) <= overlapping_weight(charges, from, to)
+          admitted_weight(log, members, in_force, times, from, to)
+            <= overlapping_weight(charges, from, to)
         }
       }
     }
   }
 }
 
-// Each of the members' admissions has a charge with its time.
-pub spec fn have_the_times(charges: [Charge], log: [Decision], members: [Size]) -> Bool {
+// Each of the members' admissions that the limit could count has a charge with that part of its
+// time.
+pub spec fn have_the_times(
+  charges: [Charge],
+  log: [Decision],
+  members: [Size],
+  in_force: Span,
+) -> Bool {
   opaque
   every at in members {
-    if is_admission(log, at) {
-      any charge in charges { charge.time == log[at].time }
+    if is_countable(log, at, in_force) {
+      any charge in charges { charge.time == log[at].time.cut_to(in_force) }
     }
   }
 }
 
 // In any period, the charges weigh what the members' admissions do.
-pub spec fn weigh_the_same(charges: [Charge], log: [Decision], members: [Size]) -> Bool {
+pub spec fn weigh_the_same(
+  charges: [Charge],
+  log: [Decision],
+  members: [Size],
+  in_force: Span,
+) -> Bool {
   opaque
   every from: Int {
     every to: Int {
-      inside_weight(charges, from, to) == sure_weight(log, members, from, to)
-        and overlapping_weight(charges, from, to) == possible_weight(log, members, from, to)
+      (if in_force == Span.all_time() {
+        inside_weight(charges, from, to) == sure_weight(log, members, from, to)
+      })
+        and overlapping_weight(charges, from, to)
+          == possible_weight(log, members, in_force, from, to)
     }
   }
 }
@@ -442,16 +484,20 @@ proof fn weighed_as_logged(
   charges: [Charge],
   log: [Decision],
   positions: [Size],
+  in_force: Span,
   from: Int,
   to: Int,
 ) {
-  require are_charges(charges, positions, log)
-  claim inside_weight(charges, from, to) == sure_weight(log, positions, from, to)
-  claim overlapping_weight(charges, from, to) == possible_weight(log, positions, from, to)
+  require are_charges(charges, positions, log, in_force)
+  claim if in_force == Span.all_time() {
+    inside_weight(charges, from, to) == sure_weight(log, positions, from, to)
+  }
+
+  claim overlapping_weight(charges, from, to) == possible_weight(log, positions, in_force, from, to)
 
   if positions.size > 0 {
     last = positions.size - 1
-    weighed_as_logged(charges[..last], log, positions[..last], from, to)
+    weighed_as_logged(charges[..last], log, positions[..last], in_force, from, to)
   }
 }
 
@@ -459,16 +505,18 @@ proof fn placed_within(
   charges: [Charge],
   log: [Decision],
   positions: [Size],
+  in_force: Span,
   times: [Int],
   from: Int,
   to: Int,
 ) {
-  require is_placement(log, times), are_charges(charges, positions, log)
-  claim admitted_weight(log, positions, times, from, to) <= overlapping_weight(charges, from, to)
+  require is_placement(log, times), are_charges(charges, positions, log, in_force)
+  claim admitted_weight(log, positions, in_force, times, from, to)
+    <= overlapping_weight(charges, from, to)
 
   if positions.size > 0 {
     last = positions.size - 1
-    placed_within(charges[..last], log, positions[..last], times, from, to)
+    placed_within(charges[..last], log, positions[..last], in_force, times, from, to)
   }
 }
 
@@ -487,11 +535,11 @@ pub spec fn bound_every_period(readings: [Reading], rule: Rule, charges: [Charge
   }
 }
 
-// The second search has a reading for each charge, and the last bounds the traffic.
+// The second search has a reading for each sure charge, and the last bounds the traffic.
 pub spec fn are_complete(searches: [Search], rule: Rule, charges: [Charge]) -> Bool {
   searches.size == (if rule is :bucket(_, _) { 3 } else { 4 })
     and searches[1].basis is :alone
-    and searches[1].readings.size == charges.size
+    and searches[1].readings.size == sure_charges(charges).size
     and bounds_the_traffic(searches[searches.size - 1], rule, charges)
 }
 
@@ -506,29 +554,32 @@ spec fn bounds_the_traffic(search: Search, rule: Rule, charges: [Charge]) -> Boo
 pub proof fn obeys_its_bound(
   readings: [Reading],
   rule: Rule,
+  in_force: Span,
   charges: [Charge],
   log: [Decision],
   members: [Size],
   capacity: Weight,
 ) {
-  require bound_every_period(readings, rule, charges), charges_cover(charges, log, members)
+  require bound_every_period(readings, rule, charges),
+    charges_cover(charges, log, members, in_force)
   require need_at_most(readings, capacity)
-  claim is_always_obeyed(rule.with_capacity(capacity), log, members)
+  claim is_always_obeyed(rule.with_capacity(capacity), in_force, log, members)
 
   prove every from: Int {
     every to: Int {
       if from <= to {
-        is_kept_during(rule.with_capacity(capacity), log, members, from, to)
+        is_kept_during(rule.with_capacity(capacity), in_force, log, members, from, to)
       }
     }
   } by {
-    keeps_its_bound(readings, rule, charges, log, members, capacity, from, to)
+    keeps_its_bound(readings, rule, in_force, charges, log, members, capacity, from, to)
   }
 }
 
 pub proof fn keeps_its_bound(
   readings: [Reading],
   rule: Rule,
+  in_force: Span,
   charges: [Charge],
   log: [Decision],
   members: [Size],
@@ -536,9 +587,10 @@ pub proof fn keeps_its_bound(
   from: Int,
   to: Int,
 ) {
-  require bound_every_period(readings, rule, charges), charges_cover(charges, log, members)
+  require bound_every_period(readings, rule, charges),
+    charges_cover(charges, log, members, in_force)
   require Int.min_value() <= from <= to, is_enough_during(capacity, readings, charges, from, to)
-  claim is_kept_during(rule.with_capacity(capacity), log, members, from, to)
+  claim is_kept_during(rule.with_capacity(capacity), in_force, log, members, from, to)
 
   // No Moment comes this late.
   end = min(to, 1 << 60)
@@ -550,11 +602,11 @@ pub proof fn keeps_its_bound(
 
   prove every times: List<Int> {
     if is_placement(log, times) {
-      permits(bound, admitted_weight(log, members, times, from, to), from, to)
+      permits(bound, admitted_weight(log, members, in_force, times, from, to), from, to)
     }
   } by {
-    placed = admitted_weight(log, members, times, from, to)
-    prove placed == admitted_weight(log, members, times, from, end)
+    placed = admitted_weight(log, members, in_force, times, from, to)
+    prove placed == admitted_weight(log, members, in_force, times, from, end)
     if from <= end {
       permits_less(bound, overlapping_weight(charges, from, end), from, end, placed, to)
     } else {

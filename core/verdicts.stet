@@ -1,6 +1,6 @@
 // Judges one pool against its rule.
 import ./decisions { Decision }
-import ./meaning { are_members, is_refusal, listed_weight, needs_no_old_weight, surely_had_room }
+import ./meaning { are_members, is_refusal, countable_weight, needs_no_old_weight, surely_had_room }
 import ./peaks { Peak, find_peak, measures_pool }
 import ./refusals { Coverage, justifiable_refusals, stand_in_weight }
 import ./rules { Rule }
@@ -21,7 +21,7 @@ pub fn judge_pool(
 ) -> Verdict fails TooHeavy {
   proved require are_members(members, log)
   claim if fails {
-    listed_weight(log, members) + stand_in_weight(rule, coverage) > Int.max_value()
+    countable_weight(log, members, in_force) + stand_in_weight(rule, coverage) > Int.max_value()
   }
 
   claim if succeeds {
@@ -30,23 +30,26 @@ pub fn judge_pool(
 
   claim if succeeds {
     every at in result.justifiable_refusals {
-      members.has(at) and needs_no_old_weight(rule, log, members, at, coverage)
+      members.has(at) and needs_no_old_weight(rule, in_force, log, members, at, coverage)
     }
   }
 
   claim if succeeds {
     every violation in result.violations {
-      violation.pool == pool and is_sound(violation, rule, log, members)
+      violation.pool == pool and is_sound(violation, rule, in_force, log, members)
     }
   }
 
   claim if succeeds {
-    report_every_period(result.violations, pool, rule, log, members)
+    report_every_period(result.violations, pool, rule, in_force, log, members)
   }
 
-  claim if succeeds { measures_pool(result.peak, pool, rule, log, members) }
   claim if succeeds {
-    excuses_pool(result.justifiable_refusals, rule, log, members, coverage)
+    measures_pool(result.peak, pool, rule, in_force, log, members)
+  }
+
+  claim if succeeds {
+    excuses_pool(result.justifiable_refusals, rule, in_force, log, members, coverage)
   }
 
   traffic = Traffic(log, members, in_force)
@@ -64,13 +67,14 @@ pub fn judge_pool(
 pub spec fn excuses_pool(
   listed: [Size],
   rule: Rule,
+  in_force: Span,
   log: [Decision],
   members: [Size],
   coverage: Coverage,
 ) -> Bool {
   every at in members {
     if is_refusal(log, at) {
-      listed.has(at) or surely_had_room(rule, log, members, at, coverage)
+      listed.has(at) or surely_had_room(rule, in_force, log, members, at, coverage)
     }
   }
 }

@@ -6,7 +6,7 @@ import ./decisions { Decision }
 import ./evidence { fewer_weigh_less, shows_its_need }
 import ./meaning {
   admitted_weight, are_members, is_placement, always_break, could_break, is_during, is_kept_during,
-  listed_weight,
+  could_be_during, countable_weight,
 }
 import ./readings { Charge, Reading, bears_on }
 import ./rules { Rule, Weight }
@@ -51,32 +51,39 @@ pub fn find_violations(
   take traffic: Traffic,
   take searches: List<Search>,
 ) -> List<Violation> fails TooHeavy {
-  proved require traffic.log == log and traffic.members == members
+  proved require traffic.log == log and traffic.members == members and traffic.in_force == in_force
   proved require are_complete(searches, rule, traffic.charges)
     and are_exact(searches, rule, traffic.charges)
-  claim if fails { listed_weight(log, members) > Int.max_value() }
+  claim if fails { countable_weight(log, members, in_force) > Int.max_value() }
   claim if succeeds {
     every violation in result {
-      violation.pool == pool and is_sound(violation, rule, log, members)
+      violation.pool == pool and is_sound(violation, rule, in_force, log, members)
     }
   }
 
-  claim if succeeds { report_every_period(result, pool, rule, log, members) }
+  claim if succeeds {
+    report_every_period(result, pool, rule, in_force, log, members)
+  }
 
   var violations = List<Violation>(), rest = copy members
   last = searches.size - 1
   for turn in 0..last {
-    invariant traffic.log == log and traffic.members == rest and searches.size == last + 1
+    invariant traffic.log == log
+      and traffic.members == rest
+      and traffic.in_force == in_force
+      and searches.size == last + 1
     invariant are_complete(searches, rule, traffic.charges)
       and are_exact(searches, rule, traffic.charges)
-    invariant listed_weight(log, rest) <= listed_weight(log, members)
+    invariant countable_weight(log, rest, in_force) <= countable_weight(log, members, in_force)
     invariant every at in rest { members.has(at) }
     invariant every violation in violations {
-      violation.pool == pool and is_sound(violation, rule, log, members)
+      violation.pool == pool and is_sound(violation, rule, in_force, log, members)
     }
 
     // This is why the last search only has to cover the rest.
-    invariant every at in members { rest.has(at) or is_set_aside(log[at].time, violations) }
+    invariant every at in members {
+      rest.has(at) or is_accounted_for(log[at].time, in_force, violations)
+    }
 
     definite = violations_in(searches[turn], pool, rule, traffic)
     if definite.is_empty() { continue }
@@ -87,7 +94,7 @@ pub fn find_violations(
   }
 
   possible = violations_in(searches[last], pool, rule, traffic)
-  proof the_rest_is_enough(violations, possible, pool, rule, log, members, rest)
+  proof the_rest_is_enough(violations, possible, pool, rule, in_force, log, members, rest)
   violations + possible
 }
 
@@ -98,12 +105,13 @@ fn violations_in(search: Search, pool: Str, rule: Rule, traffic: Traffic) -> Lis
 
   claim are_in_turn(result)
   claim every violation in result {
-    violation.pool == pool and is_sound(violation, rule, traffic.log, traffic.members)
+    violation.pool == pool
+      and is_sound(violation, rule, traffic.in_force, traffic.log, traffic.members)
   }
 
   claim if search.basis is :overlapping
       and bound_every_period(search.readings, rule, traffic.charges) {
-    report_every_period(result, pool, rule, traffic.log, traffic.members)
+    report_every_period(result, pool, rule, traffic.in_force, traffic.log, traffic.members)
   }
 
   excesses = search.readings.filter(reading => reading.needed > rule.capacity())
@@ -113,7 +121,7 @@ fn violations_in(search: Search, pool: Str, rule: Rule, traffic: Traffic) -> Lis
     invariant violations.size == done and every at, violation in violations {
       violation.period == found[at].period
         and violation.pool == pool
-        and is_sound(violation, rule, traffic.log, traffic.members)
+        and is_sound(violation, rule, traffic.in_force, traffic.log, traffic.members)
     }
 
     violations.push(violation_in(episode, pool, rule, traffic, search.basis))
@@ -121,7 +129,7 @@ fn violations_in(search: Search, pool: Str, rule: Rule, traffic: Traffic) -> Lis
 
   prove if search.basis is :overlapping
       and bound_every_period(search.readings, rule, traffic.charges) {
-    report_every_period(violations, pool, rule, traffic.log, traffic.members)
+    report_every_period(violations, pool, rule, traffic.in_force, traffic.log, traffic.members)
   } by {
     prove every reading in search.readings {
       if reading.needed > rule.capacity() {
@@ -130,7 +138,8 @@ fn violations_in(search: Search, pool: Str, rule: Rule, traffic: Traffic) -> Lis
     }
 
     every_period_is_reported(
-      violations, search.readings, pool, rule, traffic.charges, traffic.log, traffic.members,
+      violations, search.readings, pool, rule, traffic.in_force, traffic.charges, traffic.log,
+      traffic.members,
     )
   }
 
@@ -152,10 +161,10 @@ fn violation_in(
   proved require episode.worst.needed > rule.capacity()
     and is_during(episode.worst.span, episode.period)
   claim result.pool == pool and result.period == episode.period
-  claim is_sound(result, rule, traffic.log, traffic.members)
+  claim is_sound(result, rule, traffic.in_force, traffic.log, traffic.members)
 
   burst = traffic.burst(basis, episode.worst)
-  proof shows_its_need(burst, basis, rule, traffic.log, traffic.members)
+  proof shows_its_need(burst, basis, rule, traffic.in_force, traffic.log, traffic.members)
   prove identical(rule.with_capacity(rule.capacity()), rule)
   allowed = Weight(allowance_for(rule, burst))
   Violation { pool, certainty: certainty_of(basis), period: episode.period, burst, allowed }
@@ -173,12 +182,15 @@ fn members_left(
 ) -> List<Size> {
   proved require are_in_turn(violations) and are_members(members, log)
   claim are_members(result, log) and every at in result { members.has(at) }
-  claim listed_weight(log, result) <= listed_weight(log, members)
-  claim every at in members { result.has(at) or is_set_aside(log[at].time, violations) }
+  claim countable_weight(log, result, in_force) <= countable_weight(log, members, in_force)
+  claim every at in members {
+    result.has(at) or is_accounted_for(log[at].time, in_force, violations)
+  }
 
   var left = List<Size>()
   for done, at in members {
-    invariant listed_weight(log, left) <= listed_weight(log, members[..done])
+    invariant countable_weight(log, left, in_force)
+      <= countable_weight(log, members[..done], in_force)
 
     if not in_force.overlaps(log[at].time) { continue }
     time = log[at].time.cut_to(in_force)
@@ -258,17 +270,23 @@ fn allowance_for(rule: Rule, burst: Burst) -> i128 {
 // The violation lists admissions of these members that weigh more than it says is allowed. Their
 // times could fall so that they break the rule, and if it's definite, they break it however they
 // fall.
-pub spec fn is_sound(violation: Violation, rule: Rule, log: [Decision], members: [Size]) -> Bool {
+pub spec fn is_sound(
+  violation: Violation,
+  rule: Rule,
+  in_force: Span,
+  log: [Decision],
+  members: [Size],
+) -> Bool {
   opaque
   burst = violation.burst
   lists_admissions(burst, log, members)
     and is_during(burst.span, violation.period)
     and violation.allowed == allowance_for(rule, burst)
     and burst.weight > violation.allowed
-    and could_lie_in_span(burst, log)
-    and could_break(rule, log, burst.admissions)
+    and could_lie_in_span(burst, log, in_force)
+    and could_break(rule, in_force, log, burst.admissions)
     and if violation.certainty is :definite {
-      lies_in_span(burst, log) and always_break(rule, log, burst.admissions)
+      lies_in_span(burst, log, in_force) and always_break(rule, in_force, log, burst.admissions)
     }
 }
 
@@ -277,6 +295,7 @@ pub spec fn report_every_period(
   violations: [Violation],
   pool: Str,
   rule: Rule,
+  in_force: Span,
   log: [Decision],
   members: [Size],
 ) -> Bool {
@@ -284,7 +303,8 @@ pub spec fn report_every_period(
   every from: Int {
     every to: Int {
       if from <= to {
-        is_accused(pool, violations, from, to) or is_kept_during(rule, log, members, from, to)
+        is_accused(pool, violations, from, to)
+          or is_kept_during(rule, in_force, log, members, from, to)
       }
     }
   }
@@ -302,6 +322,10 @@ spec fn is_set_aside(time: Span, violations: [Violation]) -> Bool {
   any violation in violations { is_during(time, violation.period) }
 }
 
+spec fn is_accounted_for(time: Span, in_force: Span, violations: [Violation]) -> Bool {
+  if could_be_during(time, in_force) { is_set_aside(time.cut_to(in_force), violations) }
+}
+
 // The period lasts until every charge that had started by the reading has ended.
 spec fn takes_in(period: Span, reading: Reading, charges: [Charge]) -> Bool {
   period.from <= reading.span.from and every charge in charges {
@@ -315,11 +339,13 @@ proof fn every_period_is_reported(
   readings: [Reading],
   pool: Str,
   rule: Rule,
+  in_force: Span,
   charges: [Charge],
   log: [Decision],
   members: [Size],
 ) {
-  require bound_every_period(readings, rule, charges), charges_cover(charges, log, members)
+  require bound_every_period(readings, rule, charges),
+    charges_cover(charges, log, members, in_force)
   require every violation in violations { violation.pool == pool }
   require every reading in readings {
     if reading.needed > rule.capacity() {
@@ -327,16 +353,16 @@ proof fn every_period_is_reported(
     }
   }
 
-  claim report_every_period(violations, pool, rule, log, members)
+  claim report_every_period(violations, pool, rule, in_force, log, members)
 
   prove every from: Int {
     every to: Int {
       if from <= to and not is_accused(pool, violations, from, to) {
-        is_kept_during(rule, log, members, from, to)
+        is_kept_during(rule, in_force, log, members, from, to)
       }
     }
   } by {
-    keeps_its_bound(readings, rule, charges, log, members, rule.capacity(), from, to)
+    keeps_its_bound(readings, rule, in_force, charges, log, members, rule.capacity(), from, to)
   }
 }
 
@@ -346,27 +372,31 @@ proof fn the_rest_is_enough(
   possible: [Violation],
   pool: Str,
   rule: Rule,
+  in_force: Span,
   log: [Decision],
   members: [Size],
   rest: [Size],
 ) {
   require are_members(members, log), are_members(rest, log)
   require every violation in definite { violation.pool == pool }
-  require every at in members { rest.has(at) or is_set_aside(log[at].time, definite) }
-  require report_every_period(possible, pool, rule, log, rest)
-  claim report_every_period(definite + possible, pool, rule, log, members)
+  require every at in members {
+    rest.has(at) or is_accounted_for(log[at].time, in_force, definite)
+  }
+
+  require report_every_period(possible, pool, rule, in_force, log, rest)
+  claim report_every_period(definite + possible, pool, rule, in_force, log, members)
 
   prove every from: Int {
     every to: Int {
       every times: List<Int> {
         if is_placement(log, times) and not is_accused(pool, definite, from, to) {
-          admitted_weight(log, members, times, from, to)
-            <= admitted_weight(log, rest, times, from, to)
+          admitted_weight(log, members, in_force, times, from, to)
+            <= admitted_weight(log, rest, in_force, times, from, to)
         }
       }
     }
   } by {
-    fewer_weigh_less(log, members, rest, times, from, to)
+    fewer_weigh_less(log, members, rest, in_force, times, from, to)
   }
 }
 
