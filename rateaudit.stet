@@ -41,7 +41,8 @@ pub type TooHeavy = tallies.TooHeavy
 
 // Judges a log of decisions, in any order, against the promised limits. The report refers to each
 // decision by its position in the log. `coverage` says whether the log has the limiter's whole
-// history, since a refusal near the edge of an excerpt may have a reason that it doesn't show.
+// history, since a refusal near the edge of an excerpt may have a reason that it doesn't show. Each
+// limit only judges the decisions that were made while it was in force.
 pub fn audit(log: [Decision], limits: [Limit], coverage: Coverage) -> Report fails TooHeavy {
   claim if fails {
     any limit in limits { audits.is_too_heavy_for(limit, log, coverage) }
@@ -77,10 +78,11 @@ pub fn audit(log: [Decision], limits: [Limit], coverage: Coverage) -> Report fai
     }
   }
 
-  // Under a quota, weight that was surely admitted before a reset never justifies a refusal that
-  // surely came after it.
+  // A limit only justifies a refusal that could have come while it was in force, and never by
+  // weight from before it started. Under a quota, weight that was surely admitted before a reset
+  // never justifies a refusal that surely came after it.
   claim if succeeds {
-    every finding in result.findings { audits.honors_resets(finding, log, coverage) }
+    every finding in result.findings { audits.has_fresh_excuses(finding, log, coverage) }
   }
 
   audits.audit(log, limits, coverage)

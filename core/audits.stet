@@ -1,7 +1,8 @@
 // Judges a log against all of its limits.
 import ./decisions { Decision }
 import ./meaning {
-  draws_on, is_refusal, is_tightest, is_too_heavy, members_of, needs_no_old_weight, surely_had_room,
+  draws_on, is_refusal, is_tightest, is_too_heavy, members_of, needs_no_inherited_weight,
+  needs_no_old_weight, surely_had_room,
 }
 import ./peaks {
   Peak, are_peaks, are_some_peaks, first_is_tightest, has_peak, most_needed, sort_heaviest_first,
@@ -69,7 +70,7 @@ pub fn audit(log: [Decision], limits: [Limit], coverage: Coverage) -> Report fai
   }
 
   claim if succeeds {
-    every finding in result.findings { honors_resets(finding, log, coverage) }
+    every finding in result.findings { has_fresh_excuses(finding, log, coverage) }
   }
 
   claim if succeeds {
@@ -85,7 +86,7 @@ pub fn audit(log: [Decision], limits: [Limit], coverage: Coverage) -> Report fai
       identical(finding.limit, limits[i])
         and accuses_rightly(finding, log)
         and excuses_enough(finding, log, coverage)
-        and honors_resets(finding, log, coverage)
+        and has_fresh_excuses(finding, log, coverage)
         and misses_nothing(finding, log)
         and measures_rightly(finding, log)
         and are_refusals(finding.justifiable_refusals, log)
@@ -134,7 +135,7 @@ fn judge(log: [Decision], limit: Limit, pools: Map<Text, List<Size>>, coverage: 
   }
 
   claim if succeeds { measures_rightly(result, log) }
-  claim if succeeds { honors_resets(result, log, coverage) }
+  claim if succeeds { has_fresh_excuses(result, log, coverage) }
   claim if succeeds { are_refusals(result.justifiable_refusals, log) }
   claim if succeeds {
     excuses_enough(result, log, coverage) and misses_nothing(result, log)
@@ -235,7 +236,7 @@ pub spec fn is_too_heavy_for(limit: Limit, log: [Decision], coverage: Coverage) 
   is_too_heavy(log, limit.scope, limit.in_force, stand_in_weight(limit.rule, coverage))
 }
 
-pub spec fn honors_resets(finding: Finding, log: [Decision], coverage: Coverage) -> Bool {
+pub spec fn has_fresh_excuses(finding: Finding, log: [Decision], coverage: Coverage) -> Bool {
   every at in finding.justifiable_refusals { has_fresh_excuse(finding.limit, log, at, coverage) }
 }
 
@@ -243,7 +244,9 @@ spec fn has_fresh_excuse(limit: Limit, log: [Decision], at: Size, coverage: Cove
   opaque
   any pool: Text {
     members = members_of(log, limit.scope, pool)
-    members.has(at) and needs_no_old_weight(limit.rule, limit.in_force, log, members, at, coverage)
+    members.has(at)
+      and needs_no_old_weight(limit.rule, limit.in_force, log, members, at, coverage)
+      and needs_no_inherited_weight(limit.rule, limit.in_force, log, members, at, coverage)
   }
 }
 

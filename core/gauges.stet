@@ -159,15 +159,17 @@ pub spec fn Gauge.has_room(self, extra: Int, to: Int) -> Bool {
   }
 }
 
-// Under a quota, `used` is no more than could have come between `to` and any reset by `from`.
+// `used` is no more than could have come by `to`. Under a quota, it's no more than could have come
+// between `to` and any reset by `from`.
 pub spec fn Gauge.counts_from_resets(self, used: Int, from: Moment, to: Moment) -> Bool {
-  if @rule is :quota(_, resets) {
-    every reset: Moment {
-      if is_reset(reset, resets) and reset <= from {
-        used <= @could_hold(reset.micros(), to.micros())
+  used <= @starts.before(to.micros() + 1)
+    and if @rule is :quota(_, resets) {
+      every reset: Moment {
+        if is_reset(reset, resets) and reset <= from {
+          used <= @could_hold(reset.micros(), to.micros())
+        }
       }
     }
-  }
 }
 
 // At the start of each charge, there's room for all but what its reading needed.

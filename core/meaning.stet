@@ -309,6 +309,27 @@ pub spec fn needs_no_old_weight(
     }
 }
 
+// The decision at `at` could have come while the limit was in force, and could have lacked room
+// even if the limit started with its whole allowance. The latter is only asked where the log is
+// known to have every admission since that start.
+pub spec fn needs_no_inherited_weight(
+  rule: Rule,
+  in_force: Span,
+  log: [Decision],
+  positions: [Size],
+  at: Int,
+  coverage: Coverage,
+) -> Bool {
+  opaque
+  if not 0 <= at < log.size { return false }
+  latest = min(log[at].time.to, in_force.to)
+  since_start = possible_weight(log, positions, in_force, in_force.from.micros(), latest.micros())
+  could_be_during(log[at].time, in_force)
+    and if is_logged(in_force.from, latest, coverage) {
+      since_start + log[at].weight > rule.capacity()
+    }
+}
+
 // The log has every admission at `from` through `to`. An excerpt is never taken to have the very
 // first or last Moment.
 pub spec fn is_logged(from: Moment, to: Moment, coverage: Coverage) -> Bool {

@@ -5,7 +5,8 @@ import ./maxima { Maxima }
 import ./meaning {
   Unlogged, admitted_weight, are_members, is_refusal, could_be_left_out, had_room,
   had_room_in_excerpt, is_in_force, only_counts_during, is_logged, is_placement, is_reset,
-  needs_no_old_weight, permits, possible_weight, surely_had_room, unlogged_weight,
+  needs_no_inherited_weight, needs_no_old_weight, permits, possible_weight, surely_had_room,
+  unlogged_weight,
 }
 import ./readings { Charge, overlapping_weight, total_weight }
 import ./rules { Rule, Weight }
@@ -52,6 +53,7 @@ pub fn justifiable_refusals(
   claim if succeeds {
     every at in result {
       needs_no_old_weight(rule, in_force, log, members, at, coverage)
+        and needs_no_inherited_weight(rule, in_force, log, members, at, coverage)
     }
   }
 
@@ -200,6 +202,12 @@ proof fn old_weight_is_forgotten(
   )
 
   claim needs_no_old_weight(gauge.rule, in_force, log, members, at, coverage)
+  claim needs_no_inherited_weight(gauge.rule, in_force, log, members, at, coverage)
+
+  last = min(log[at].time.to, in_force.to).micros()
+  prove used <= gauge.could_hold(-(1 << 59), last)
+  prove possible_weight(log, members, in_force, -(1 << 59), last)
+    == possible_weight(log, members, in_force, in_force.from.micros(), last)
 }
 
 // Room in the gauge, throughout a decision's span, is room wherever the times fall.

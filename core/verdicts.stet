@@ -1,6 +1,9 @@
 // Judges one pool against its rule.
 import ./decisions { Decision }
-import ./meaning { are_members, is_refusal, countable_weight, needs_no_old_weight, surely_had_room }
+import ./meaning {
+  are_members, is_refusal, countable_weight, needs_no_inherited_weight, needs_no_old_weight,
+  surely_had_room,
+}
 import ./peaks { Peak, find_peak, measures_pool }
 import ./refusals { Coverage, justifiable_refusals, stand_in_weight }
 import ./rules { Rule }
@@ -30,7 +33,9 @@ pub fn judge_pool(
 
   claim if succeeds {
     every at in result.justifiable_refusals {
-      members.has(at) and needs_no_old_weight(rule, in_force, log, members, at, coverage)
+      members.has(at)
+        and needs_no_old_weight(rule, in_force, log, members, at, coverage)
+        and needs_no_inherited_weight(rule, in_force, log, members, at, coverage)
     }
   }
 
