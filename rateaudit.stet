@@ -85,6 +85,9 @@ pub fn audit(log: [Decision], limits: [Limit], coverage: Coverage) -> Report fai
     every finding in result.findings { audits.has_fresh_excuses(finding, log, coverage) }
   }
 
+  // A decision is listed as unlimited just if no limit on its keys could have been in force.
+  claim if succeeds { audits.lists_the_unlimited(result.unlimited, limits, log) }
+
   audits.audit(log, limits, coverage)
 }
 

@@ -1,8 +1,8 @@
 // Judges a log against all of its limits.
 import ./decisions { Decision }
 import ./meaning {
-  draws_on, is_refusal, is_tightest, is_too_heavy, members_of, needs_no_inherited_weight,
-  needs_no_old_weight, surely_had_room,
+  could_be_during, draws_on, is_refusal, is_tightest, is_too_heavy, members_of,
+  needs_no_inherited_weight, needs_no_old_weight, surely_had_room,
 }
 import ./peaks {
   Peak, are_peaks, are_some_peaks, first_is_tightest, has_peak, most_needed, sort_heaviest_first,
@@ -79,6 +79,8 @@ pub fn audit(log: [Decision], limits: [Limit], coverage: Coverage) -> Report fai
     }
   }
 
+  claim if succeeds { lists_the_unlimited(result.unlimited, limits, log) }
+
   index = KeyIndex(log)
   var findings = List<Finding>(), is_limited = List.filled(log.size, false)
   for done, limit in limits {
@@ -92,19 +94,51 @@ pub fn audit(log: [Decision], limits: [Limit], coverage: Coverage) -> Report fai
         and are_refusals(finding.justifiable_refusals, log)
     }
 
+    invariant is_limited.size == log.size and every at in 0..log.size {
+      is_limited[at] == any each in limits[..done] { could_cover(each, log[at]) }
+    }
+
     pools = index.pools(limit.scope)
     findings.push(judge(log, limit, pools, coverage))
-    for _, members in pools {
-      for at in members {
-        if limit.in_force.overlaps(log[at].time) { is_limited[at] = true }
-      }
-    }
+    mark_covered(edit is_limited, log, limit, pools)
   }
 
   Report {
     needless_refusals: needless_refusals(log, findings),
     findings,
     unlimited: positions_where(log.size, at => not is_limited[at]),
+  }
+}
+
+fn mark_covered(
+  edit marks: List<Bool>,
+  log: [Decision],
+  limit: Limit,
+  pools: Map<Text, List<Size>>,
+) {
+  proved require marks.size == log.size and are_pools(pools, log, limit.scope)
+  claim marks.size == log.size and every at in 0..log.size {
+    marks[at] == ((old marks)[at] or could_cover(limit, log[at]))
+  }
+
+  for _, members in pools {
+    invariant marks.size == log.size and every at in 0..log.size {
+      marks[at]
+        == ((old marks)[at]
+          or (limit.in_force.overlaps(log[at].time)
+            and any name, listed in pools { not _rest.has(name) and listed.has(at) }))
+    }
+
+    spec before = marks
+    for done, at in members {
+      invariant marks.size == log.size and every each in 0..log.size {
+        marks[each]
+          == (before[each]
+            or (limit.in_force.overlaps(log[each].time) and members[..done].has(each)))
+      }
+
+      if limit.in_force.overlaps(log[at].time) { marks[at] = true }
+    }
   }
 }
 
@@ -201,6 +235,9 @@ fn judge(log: [Decision], limit: Limit, pools: Map<Text, List<Size>>, coverage: 
 
 fn positions_where(size: Size, is_wanted: pure fn(Size) -> Bool) -> List<Size> {
   claim every at in result { at < size and is_wanted(at) }
+  claim every at in 0..size {
+    if is_wanted(at) { result.has(at) }
+  }
 
   var positions = List<Size>()
   for at in 0..size {
@@ -271,6 +308,18 @@ pub spec fn had_room_under(limit: Limit, log: [Decision], at: Int, coverage: Cov
       )
     }
   }
+}
+
+pub spec fn lists_the_unlimited(listed: [Size], limits: [Limit], log: [Decision]) -> Bool {
+  (every at in listed { at < log.size }) and every at in 0..log.size {
+    listed.has(at) == not any limit in limits { could_cover(limit, log[at]) }
+  }
+}
+
+spec fn could_cover(limit: Limit, decision: Decision) -> Bool {
+  opaque
+  could_be_during(decision.time, limit.in_force)
+    and any pool: Text { draws_on(decision, limit.scope, pool) }
 }
 
 spec fn are_refusals(positions: [Size], log: [Decision]) -> Bool {
