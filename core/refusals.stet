@@ -58,6 +58,8 @@ pub fn justifiable_refusals(
   }
 
   refusals = members.filter(at => log[at].outcome is :refused and in_force.overlaps(log[at].time))
+
+  // The others came while the limit wasn't in force, so it had no reason to refuse them.
   prove every at in members {
     if not in_force.overlaps(log[at].time) {
       surely_had_room(rule, in_force, log, members, at, coverage)
