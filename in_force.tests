@@ -1,7 +1,7 @@
 // Audits under limits that start and end, from logs that are written by hand.
 import zone { Zone }
 import ./rateaudit {
-  Certainty, Finding, Limit, Peak, Report, Resets, Rule, Span, TooHeavy, Weight, audit,
+  Certainty, Decision, Finding, Limit, Peak, Report, Resets, Rule, Span, TooHeavy, Weight, audit,
 }
 import ./core/model { admitted_at, refused_at, until, utc }
 
@@ -174,4 +174,13 @@ test "weight that a limit doesn't count can't be too heavy for it" {
     change_of_plan(),
     :complete,
   ) fails TooHeavy {}
+}
+
+test "a limit with no span is in force at every moment" (time: Span) {
+  limit = Limit { name: "", scope: :each_key, rule: Rule.per_window(0, 1m) }
+  ends = [Span.all_time().from, Span.all_time().to].map(end => Span.exactly(end))
+  for each_time in ends + [time] {
+    report = audit([Decision { ..admitted_at("12:00:00"), time: each_time }], [limit], :complete)
+    expect verdicts(report.findings[0]) == [(:definite, [0])] and report.unlimited == []
+  }
 }
