@@ -48,7 +48,7 @@ demo/main.stet is a longer example, which `stet run demo/main.stet` runs.
 ## What you pass
 A **Decision** has one or more keys, a time, an outcome and a whole-number weight. The log can be in any order, and a report refers to decisions by their positions in it. A time is a `Span` of whole microseconds: `Span.exactly(t)`, `Span.around(t, 5ms)`, or `Span.truncated(t, 1s)` for a log that drops fractions of a second. If the limiter itself counts nanoseconds, make each span 1 µs longer.
 
-A **Limit** has a rule and a scope. The rule is `Rule.per_window(100, 1m)`, for at most 100 in any minute, `Rule.token_bucket(5, 1s, burst: 20)`, or a quota (below). A window that opens at a customer's first request can't be stated. The scope sorts keys into *pools*, each of which gets the whole limit. A slash separates a key from its parent.
+A **Limit** has a rule and a scope, and may have a span in which it's in force (below). The rule is `Rule.per_window(100, 1m)`, for at most 100 in any minute, `Rule.token_bucket(5, 1s, burst: 20)`, or a quota (below). A window that opens at a customer's first request can't be stated. The scope sorts keys into *pools*, each of which gets the whole limit. A slash separates a key from its parent.
 
 | Scope | Its pools |
 |-|-|
@@ -104,7 +104,56 @@ acme from 2027-01-09T08:00:00.000Z: 0 to 2000
 
 Daily and monthly resets come in the years 1 to 9998. `Resets.daily` can take 0.2 ms, so make one for each zone and share it. `==` on two that have the same zone compares all of its clock changes, which can take 15 ms. Since a rule may hold a zone, it can't be the key of a Map or a Set.
 
-A period that's overfilled by the admissions surely inside it is one definite violation, which gives the whole period and lists them all. An admission that straddles a reset fell in just one period, so it can make a possible violation in either, or a definite one if neither had room. In an excerpt, the quota may already be spent until the first reset at or after the excerpt's start.
+A period that's overfilled by the admissions surely inside it is one definite violation, which gives the whole period and lists them all. An admission that straddles a reset fell in just one period, so it can make a possible violation in either, or a definite one if neither had room. In an excerpt, a quota that came into force earlier may already be spent until the first reset at or after the excerpt's start.
+
+## Limits that start and end
+A limit's `in_force` is a `Span`, with both ends included. `Span.since(t)` and `Span.through(t)` leave one end open, and a limit with no span is always in force. Limits may overlap in time, or leave gaps. Here a customer changes plan at noon:
+
+```stet
+import time
+import ops/rateaudit { Decision, Limit, Outcome, Rule, Span }
+
+fn at(clock: Str) -> Moment { time.parse("2027-01-08T{clock}Z") else panic("not a time") }
+
+fn logged(clock: Str, outcome: Outcome, weight: Size) -> Decision {
+  Decision { keys: ["acme"], time: Span.exactly(at(clock)), outcome, weight }
+}
+
+fn main() {
+  log = [
+    logged("11:59:50", :admitted, 100),
+    logged("11:59:55", :refused, 1),  // The old plan was full.
+    logged("12:00:00", :admitted, 600),
+    logged("12:00:10", :refused, 1),  // The new one wasn't.
+  ]
+
+  noon = at("12:00:00")
+  basic = Rule.per_window(100, 1m)
+  plus = Rule.per_window(1000, 1m)
+  limits = [
+    Limit { name: "basic", scope: :key("acme"), rule: basic, in_force: Span.through(noon - 1us) },
+    Limit { name: "plus", scope: :key("acme"), rule: plus, in_force: Span.since(noon) },
+  ]
+
+  report = rateaudit.audit(log, limits, :complete)
+  for finding in report.findings {
+    Console.print("{finding.limit.name} obeyed {finding.tightest}")
+  }
+
+  Console.print("needless: {report.needless_refusals}")
+}
+```
+```text
+basic obeyed 100 in any 60s
+plus obeyed 600 in any 60s
+needless: [3]
+```
+
+- **A limit starts with its whole allowance, and takes over nothing from an earlier one.** If your limiter carries its count across a change of plan, its refusals just after the change may be called needless.
+- A limit only counts the admissions made while it's in force, and only justifies the refusals made then. A decision made while no limit on its keys is in force is in `unlimited`, and if it's a refusal, it's needless.
+- A quota keeps its resets, and its violations still give whole periods. It allows its whole weight in a period, even if it's only in force for part of it.
+- In an excerpt, a limit that comes into force at or after the excerpt's start has its whole allowance then. One that came into force earlier may already be spent.
+- A time that straddles a limit's start or end could have fallen on either side. Such an admission can make a possible violation, raise the tightest rule or justify a refusal, but it's never part of a definite violation or a `certain` burst. Such a refusal is justified if the limit could have been full while in force.
 
 ## What you get
 | Call | Its answer |
@@ -116,18 +165,20 @@ A period that's overfilled by the admissions surely inside it is one definite vi
 
 A **definite** violation holds wherever the times fall, and a **possible** one holds for some choice of them. Each lists the admissions of its worst burst, with their weight and what was allowed. Measurements are ranges for the same reason: a peak needed at least `certain.needed`, and at most `possible.needed`.
 
-Each call fails with `TooHeavy` if one pool's weights add up to more than an Int holds, counting twice the limit's capacity as well for an excerpt. Auditing a million decisions against four limits each took 3 to 4 s and 400 MB. Against one quota it took 1 to 4 s, however many periods they spanned. A limit only costs time for the keys that start with its name, so each customer can have its own.
+Each call fails with `TooHeavy` if one pool's weights add up to more than an Int holds. An audit only adds up those that the limit could count, and for an excerpt, its capacity for each side on which it's in force. Auditing a million decisions against four limits each took 3 to 4 s and 400 MB. Against one quota it took 1 to 4 s, however many periods they spanned. A limit only costs time for the keys that start with its name, so each customer can have its own. However short its span, it still looks at each of those keys' decisions, which took about 50 ms for a million.
 
 Adding the package proves that it can't panic, and a project's first release proves the claims that this rests on. Together they took about a minute and a half.
 
 ## What's proved
-The claims are on the four public calls, in rateaudit.stet. core/meaning.stet defines what it means to keep a limit, when the resets come, and which keys each pool has, without calling the code that's held to it. The claims on an audit cover windows, buckets and quotas alike.
+The claims are on the four public calls, in rateaudit.stet. core/meaning.stet defines what it means to keep a limit, when the resets come, and which keys each pool has, without calling the code that's held to it. The claims on an audit cover windows, buckets and quotas alike. In them, a limit only counts the admissions whose times fall while it's in force, and has room for anything at other times.
 - **Violations are true.** Each lists admissions of its pool, none twice, that weigh more than its `allowed`, and whose times could fall so that they break the limit. If it's definite, they break the limit wherever their times fall.
 - **No burst gets away.** If the times could fall so that a pool broke its limit in some period, one of that pool's violations overlaps the period.
 - **A needless refusal had room.** Every pool that it draws on, under every limit, had room for it wherever the times fall. In an excerpt, that holds whatever was admitted outside the span, so long as the limit wasn't already overdrawn when the span began. A refusal of weight 0 that falls outside the span is only judged by what's in the log.
+- **A limit starts afresh, and excuses nothing outside its time.** It only justifies a refusal that could have come while it was in force, and only if what could have been admitted from its start to that refusal leaves too little of its capacity. In an excerpt, the latter is proved where the excerpt has that start and the refusal, unless one of them is at the very first or last Moment.
+- **`unlimited` is right.** It has just the decisions that no limit on their keys could have been in force for.
 - **A reset wipes the slate.** A quota only justifies a refusal if what could have been admitted since the last reset before its earliest time, and by its latest, leaves too little room. In an excerpt, that's proved where the span has that reset and the refusal, unless one of them is at the very first or last Moment.
 - **The tightest rule is exact.** Every pool obeyed it wherever the times fall, and with any less capacity, some pool could have broken it. The same goes for each rate's `at_most`.
-- **Peaks bracket the truth.** Each pool that admitted anything has one peak, heaviest first. Wherever the times fall, it needed from `certain.needed` through `possible.needed`, and some times make it the latter. A burst of less than `at_least` was broken wherever the times fall.
+- **Peaks bracket the truth.** Each pool that could have admitted anything while the limit was in force has one peak, heaviest first. Wherever the times fall, it needed from `certain.needed` through `possible.needed`, and some times make it the latter. A burst of less than `at_least` was broken wherever the times fall.
 - **A statement brackets the truth.** Each line is for one whole period, and gives just the weight that must have fallen in it and the weight that could have. Wherever the times fall, the pool's use is in that range. No period that holds an admission's earliest or latest time is left out.
 - **A call only fails if a pool's weights don't fit in an Int,** counting twice the limit's capacity as well for an excerpt.
 - **Nothing panics,** if memory lasts and you meet each `require` and `where`, such as that a window is longer than 0 and a decision has a key. No answer is checked at run time.
@@ -135,8 +186,8 @@ The claims are on the four public calls, in rateaudit.stet. core/meaning.stet de
 The proofs start from the spans and rules that you pass. They share a few short helpers with the code, such as `Rule.capacity`, `Rule.with_capacity` and the one that works out `allowed`, with its count of a run's periods. They assume the claims of std and of its time zones, including an unproved one: that a sort only asks for the keys of its list's own items.
 
 ## What's only tested
-The proofs would allow a report that called no refusal needless, called no violation definite, made each violation's period far too long, and gave 0 for each lower bound. These are compared with a model that tries every way that the times can fall, in logs of up to five decisions:
-- Every needless refusal is found in a whole log, and in an excerpt whose admissions all lie inside its span. `justifiable_refusals` and `unlimited` are right.
+The proofs would allow a report that called no refusal needless, called no violation definite, made each violation's period far too long, and gave 0 for each lower bound. These are compared with a model that tries every way that the times can fall, in logs of up to five decisions, under limits with and without spans:
+- Every needless refusal is found in a whole log, and in an excerpt whose admissions all lie inside its span. `justifiable_refusals` is right.
 - A statement is in order, and has no other lines.
 - `certain.needed` and `at_least` are as high as any one admission, any one window, any one of a quota's periods or, for a bucket, any period shows them to be. A run of several windows or periods may show more than is reported.
 - With exact times, all violations are definite, and each moment of overload is in one of their periods.
@@ -145,8 +196,10 @@ Other tests cover these:
 - Where a violation's period starts and ends, in a few logs that are written by hand.
 - In logs of up to about 150 admissions, violations are in order and share no admission, and they and the measurements agree with a plain limiter. What lies outside the definite ones has no admission that's too heavy, and none that must overfill one window or outrun a bucket.
 - In such logs, each overfilled period of a quota is one definite violation that lists all its admissions, and a definite violation overlaps each overfilled run of periods and each admission that's too heavy.
+- In such logs, a limit with a span has the definite violations that its sure admissions show by themselves.
 - Daily and monthly periods, and the count of them, agree with watching a zone's clocks around some of the oddest changes. The tests above that use a model have fixed resets.
+- Giving one limit a span changes no other's finding, and a limit that's given none is in force at all times.
 - The log's order changes no verdict or measurement.
 - A log from std's own limiters, or from a counter that's cleared at each reset, has no definite violation or needless refusal, and an excerpt of one has no needless refusal.
 - The constructors of `Span`, `Rule` and `Resets`, their text, and that weights which don't fit do fail.
-- test/large_log.stet and test/large_quotas.stet audit a million decisions, and test/scaling.stet times 60,000 limits. slow/importer.sh, which `stet test` doesn't run, adds the package to a new project and releases it. Run that after changing a proof.
+- test/large_log.stet, test/large_quotas.stet and test/large_plans.stet audit a million decisions, and test/scaling.stet times 60,000 limits. slow/importer.sh, which `stet test` doesn't run, adds the package to a new project and releases it. Run that after changing a proof.
