@@ -145,8 +145,17 @@ pub fn Traffic.search(self, rule: Rule) -> List<Search> fails TooHeavy {
     are_complete(result, rule, @charges) and are_exact(result, rule, @charges)
   }
 
-  // Only the last search counts the charges that may have come while the limit wasn't in force.
-  sure = @charges.filter(charge => charge.is_sure)
+  if @charges.all(charge => charge.is_sure) { return @search_with(rule, @charges) }
+  @search_with(rule, @charges.filter(charge => charge.is_sure))
+}
+
+// Only the last search counts the charges that aren't sure.
+fn Traffic.search_with(self, rule: Rule, sure: [Charge]) -> List<Search> fails TooHeavy {
+  proved require sure == sure_charges(@charges)
+  claim fails == (countable_weight(@log, @members, @in_force) > Int.max_value())
+  claim if succeeds {
+    are_complete(result, rule, @charges) and are_exact(result, rule, @charges)
+  }
 
   // The gauge or the ledger comes first, since it checks the total weight.
   match rule {
@@ -160,12 +169,11 @@ pub fn Traffic.search(self, rule: Rule) -> List<Search> fails TooHeavy {
       [search_sustained(rule, sure), search_alone(sure), possible]
     }
     :quota(quota, resets) => {
-      entries = ledgers.ledger(resets, @charges)
-      possible = @search_ledger(rule, entries)
-      sure_entries = if sure.size == @charges.size { entries } else { ledgers.ledger(resets, sure) }
-      periods = search_periods(rule, proof_only(sure), sure_entries)
-      runs = Search { basis: :inside, readings: ledgers.runs(quota, resets, sure, sure_entries) }
-      [periods, search_alone(sure), runs, possible]
+      var entries = ledgers.ledger(resets, sure)
+      periods = search_periods(rule, proof_only(sure), entries)
+      runs = Search { basis: :inside, readings: ledgers.runs(quota, resets, sure, entries) }
+      if sure.size < @charges.size { entries = ledgers.ledger(resets, @charges) }
+      [periods, search_alone(sure), runs, @search_ledger(rule, entries)]
     }
   }
 }
