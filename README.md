@@ -62,7 +62,7 @@ Keys that start with a slash need "/" as their parent: `:each_under("/")` gives 
 
 To limit by both user and address, give a decision `keys: ["user/ann", "ip/10.0.0.1"]`, and use `:each_under("user")` and `:each_under("ip")`.
 
-**Coverage** is `:complete` if the log goes back to when the limiter had its whole allowance. Otherwise it's `:during(span)`, and a refusal that traffic outside the span could justify isn't called needless. The log needs every admission that could really have come in the span. So if you cut it by its recorded times, narrow the span at each end by the clock's uncertainty.
+**Coverage** is `:complete` if the log goes back to when the limiter had its whole allowance. Otherwise it's `:during(span)`, and a refusal that traffic outside the span could justify isn't called needless, unless that traffic had already broken a bucket's limit and left it in debt. The log needs every admission that could really have come in the span. So if you cut it by its recorded times, narrow the span at each end by the clock's uncertainty.
 
 ## Quotas
 A quota gives its whole weight back at each reset, and nothing carries over. It works with any scope, and beside other rules.
@@ -104,7 +104,7 @@ acme from 2027-01-09T08:00:00.000Z: 0 to 2000
 
 Daily and monthly resets come in the years 1 to 9998. `Resets.daily` can take 0.2 ms, so make one for each zone and share it. `==` on two that have the same zone compares all of its clock changes, which can take 15 ms. Since a rule may hold a zone, it can't be the key of a Map or a Set.
 
-A period that's overfilled by the admissions surely inside it is one definite violation, which gives the whole period and lists them all. An admission that straddles a reset fell in just one period, so it can make a possible violation in either, or a definite one if neither had room. In an excerpt, a quota that came into force earlier may already be spent until the first reset at or after the excerpt's start.
+A period that's overfilled by the admissions surely inside it is one definite violation, which gives the whole period and lists them all. An admission that straddles a reset fell in just one period, so it can make a possible violation in either. That's definite if it's heavier than the quota, or if the periods together held more than all their quotas. Otherwise it may only be called possible, even if neither period had room for it. A violation with such an admission may start or end with that admission's time, and not at a reset. In an excerpt, a quota that came into force earlier may already be spent until the first reset at or after the excerpt's start.
 
 ## Limits that start and end
 A limit's `in_force` is a `Span`, with both ends included. `Span.since(t)` and `Span.through(t)` leave one end open, and a limit with no span is always in force. Limits may overlap in time, or leave gaps. Here a customer changes plan at noon:
@@ -151,7 +151,7 @@ needless: [3]
 
 - **A limit starts with its whole allowance, and takes over nothing from an earlier one.** If your limiter carries its count across a change of plan, its refusals just after the change may be called needless.
 - A limit only counts the admissions made while it's in force, and only justifies the refusals made then. A decision made while no limit on its keys is in force is in `unlimited`, and if it's a refusal, it's needless.
-- A quota keeps its resets, and its violations still give whole periods. It allows its whole weight in a period, even if it's only in force for part of it.
+- A quota keeps its resets, and its span doesn't cut short the periods that its violations give. It allows its whole weight in a period, even if it's only in force for part of it.
 - In an excerpt, a limit that comes into force at or after the excerpt's start has its whole allowance then. One that came into force earlier may already be spent.
 - A time that straddles a limit's start or end could have fallen on either side. Such an admission can make a possible violation, raise the tightest rule or justify a refusal, but it's never part of a definite violation or a `certain` burst. Such a refusal is justified if the limit could have been full while in force.
 
@@ -170,20 +170,33 @@ Each call fails with `TooHeavy` if one pool's weights add up to more than an Int
 Adding the package proves that it can't panic, and a project's first release proves the claims that this rests on. Together they took about a minute and a half.
 
 ## What's proved
-The claims are on the four public calls, in rateaudit.stet. core/meaning.stet defines what it means to keep a limit, when the resets come, and which keys each pool has, without calling the code that's held to it. The claims on an audit cover windows, buckets and quotas alike. In them, a limit only counts the admissions whose times fall while it's in force, and has room for anything at other times.
-- **Violations are true.** Each lists admissions of its pool, none twice, that weigh more than its `allowed`, and whose times could fall so that they break the limit. If it's definite, they break the limit wherever their times fall.
-- **No burst gets away.** If the times could fall so that a pool broke its limit in some period, one of that pool's violations overlaps the period.
-- **A needless refusal had room.** Every pool that it draws on, under every limit, had room for it wherever the times fall. In an excerpt, that holds whatever was admitted outside the span, so long as the limit wasn't already overdrawn when the span began. A refusal of weight 0 that falls outside the span is only judged by what's in the log.
-- **A limit starts afresh, and excuses nothing outside its time.** It only justifies a refusal that could have come while it was in force, and only if what could have been admitted from its start to that refusal leaves too little of its capacity. In an excerpt, the latter is proved where the excerpt has that start and the refusal, unless one of them is at the very first or last Moment.
-- **`unlimited` is right.** It has just the decisions that no limit on their keys could have been in force for.
-- **A reset wipes the slate.** A quota only justifies a refusal if what could have been admitted since the last reset before its earliest time, and by its latest, leaves too little room. In an excerpt, that's proved where the span has that reset and the refusal, unless one of them is at the very first or last Moment.
-- **The tightest rule is exact.** Every pool obeyed it wherever the times fall, and with any less capacity, some pool could have broken it. The same goes for each rate's `at_most`.
-- **Peaks bracket the truth.** Each pool that could have admitted anything while the limit was in force has one peak, heaviest first. Wherever the times fall, it needed from `certain.needed` through `possible.needed`, and some times make it the latter. A burst of less than `at_least` was broken wherever the times fall.
-- **A statement brackets the truth.** Each line is for one whole period, and gives just the weight that must have fallen in it and the weight that could have. Wherever the times fall, the pool's use is in that range. No period that holds an admission's earliest or latest time is left out.
-- **A call only fails if a pool's weights don't fit in an Int,** counting twice the limit's capacity as well for an excerpt.
-- **Nothing panics,** if memory lasts and you meet each `require` and `where`, such as that a window is longer than 0 and a decision has a key. No answer is checked at run time.
+These hold for windows, buckets and quotas, in every scope. A limit only counts the admissions made while it's in force, and has room for anything at other times.
 
-The proofs start from the spans and rules that you pass. They share a few short helpers with the code, such as `Rule.capacity`, `Rule.with_capacity` and the one that works out `allowed`, with its count of a run's periods. They assume the claims of std and of its time zones, including an unproved one: that a sort only asks for the keys of its list's own items.
+**Violations**
+- **Each one is true.** It lists admissions of its pool, none twice, that weigh more than its `allowed` and could have broken the limit. If it's definite, they broke it wherever their times fall.
+- **No burst gets away.** If a pool could have broken its limit in some stretch of time, one of its violations overlaps that stretch.
+
+**Refusals**
+- **A needless refusal had room** under every limit on its keys, wherever the times fall. In an excerpt, that holds whatever was admitted outside the excerpt, so long as no limit was already overdrawn when it began. A refusal of weight 0 outside the excerpt is only judged by what's in the log.
+- **A limit excuses nothing outside its time.** It only justifies a refusal that could have come while it was in force.
+- **A limit starts with its whole allowance.** It justifies no refusal until the refused weight, plus all that could have been admitted since the limit started, is more than its capacity. After that, it's only tested that nothing from before the start counts, such as a bucket's debt.
+- **A reset wipes the slate.** A quota justifies no refusal until the refused weight, plus all that could have been admitted since the last reset that surely came by then, is more than the quota.
+- **`unlimited` is right.** It has just the decisions that were surely made while no limit on their keys was in force.
+
+In an excerpt, the rules on a start and a reset are only proved where the excerpt covers all the time from that start or reset through the refusal. That leaves out the very first and last Moment, and so a limit with an open start.
+
+**Measurements**
+- **The tightest rule is exact.** Every pool obeyed it wherever the times fall, and with any less capacity, some pool could have broken it. The same goes for each `at_most` from `burst_allowances`. A bucket with a burst below its `at_least` was surely broken.
+- **Peaks bracket the truth.** Each pool that could have admitted anything under the limit has one peak, and the heaviest comes first. The capacity that the pool really needed is at least `certain.needed`. It's at most `possible.needed`, and could be just that.
+- **A statement brackets the truth.** Each line is for one whole period, and gives exactly the weight that must have fallen in it and the weight that could have. No period that holds an admission's earliest or latest time is left out.
+
+**Failures**
+- **A call only fails if a pool's weights don't fit in an Int.** For an excerpt, add twice the limit's capacity to them.
+- **Nothing panics,** if memory lasts and you meet each `require` and `where`, such as that a window is longer than 0 and a decision has a key.
+
+The claims are on the four public calls, in rateaudit.stet, and no answer is checked at run time. core/meaning.stet defines their terms apart from the code: what it means to keep a limit, when the resets come, and which keys each pool has.
+
+The proofs take the spans and rules that you pass as given. They share a few short helpers with the code, and might miss a mistake in one: `Span.all_time`, `Rule.capacity`, `Rule.with_capacity`, and the one that works out `allowed` and counts a quota's periods. They assume the claims of std and of its time zones, including an unproved one: that a sort only asks for the keys of its list's own items.
 
 ## What's only tested
 The proofs would allow a report that called no refusal needless, called no violation definite, made each violation's period far too long, and gave 0 for each lower bound. These are compared with a model that tries every way that the times can fall, in logs of up to five decisions, under limits with and without spans:
