@@ -3,7 +3,7 @@ import zone { Zone }
 import ./rateaudit {
   Certainty, Decision, Finding, Limit, Peak, Report, Resets, Rule, Span, TooHeavy, Weight, audit,
 }
-import ./core/model { admitted_at, refused_at, until, utc }
+import ./core/model { admitted_at, between, refused_at, until, utc }
 
 fn each_key(rule: Rule, in_force: Span) -> Limit {
   Limit { name: "", scope: :each_key, rule, in_force }
@@ -12,8 +12,6 @@ fn each_key(rule: Rule, in_force: Span) -> Limit {
 fn morning() -> Span { Span.through(utc("11:59:59.999999")) }
 
 fn afternoon() -> Span { Span.since(utc("12:00:00")) }
-
-fn between(from: Str, to: Str) -> Span { Span { from: utc(from), to: utc(to) } }
 
 fn change_of_plan() -> List<Limit> {
   [each_key(Rule.per_window(2, 1m), morning()), each_key(Rule.per_window(5, 1m), afternoon())]

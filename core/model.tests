@@ -181,6 +181,8 @@ pub fn admitted_at(
   }
 }
 
-pub fn refused_at(time: Str, latest: Str? = none, key: Str = "ann") -> Decision {
-  Decision { ..admitted_at(time, latest, key: key), outcome: :refused }
+pub fn refused_at(time: Str, latest: Str? = none, weight: Weight = 1, key: Str = "ann") -> Decision {
+  Decision { ..admitted_at(time, latest, weight, key), outcome: :refused }
 }
+
+pub fn between(from: Str, to: Str) -> Span { Span { from: utc(from), to: utc(to) } }

@@ -1,0 +1,48 @@
+// Audits under token buckets, from logs that are written by hand.
+import ./rateaudit { Certainty, Coverage, Decision, Finding, Limit, Rule, Weight, audit }
+import ./core/model { admitted_at, between, refused_at }
+
+fn judged(log: [Decision], rule: Rule, coverage: Coverage = :complete) -> Finding {
+  audit(log, [Limit { name: "", scope: :each_key, rule }], coverage).findings[0]
+}
+
+// Each violation's certainty, its weight and what was allowed.
+fn verdicts(finding: Finding) -> List<(Certainty, Weight, Weight)> {
+  finding.violations.map(each => (each.certainty, each.burst.weight, each.allowed))
+}
+
+test "an overrun only leaves a bucket empty, and is still a violation of its whole weight" {
+  log = [
+    admitted_at("12:00:00", weight: 1_000_000),
+    refused_at("12:00:00.5"),
+    refused_at("12:00:09", weight: 10),
+    refused_at("12:00:01"),
+    refused_at("12:00:10", weight: 10),
+    refused_at("2027-01-10T12:00:00"),
+    refused_at("12:00:00", weight: 0),
+  ]
+
+  finding = judged(log, Rule.token_bucket(1, 1s, 10))
+  expect finding.justifiable_refusals == [1, 2]
+  expect verdicts(finding) == [(:definite, 1_000_000, 10)]
+  expect finding.tightest.capacity() == 1_000_000
+}
+
+test "an excerpt and the whole log agree about a refusal that's long after an overrun" {
+  rule = Rule.token_bucket(1, 1m, 3)
+  log = [refused_at("12:10:00"), admitted_at("11:59:59", weight: 100)]
+  expect judged(log, rule).justifiable_refusals == []
+  expect judged(log[..1], rule, :during(between("12:00:00", "13:00:00"))).justifiable_refusals == []
+}
+
+test "before an excerpt a bucket is at worst empty, even if the log has admissions there" {
+  log = [admitted_at("11:59:59", weight: 3), refused_at("12:00:30"), refused_at("12:03:20")]
+  finding = judged(log, Rule.token_bucket(1, 1m, 3), :during(between("12:00:00", "13:00:00")))
+  expect finding.justifiable_refusals == [1]
+}
+
+test "an overrun at a vague time could have emptied the bucket at the end of that time" {
+  log = [admitted_at("12:00:00", "12:05:00", 100), admitted_at("12:06:00")]
+    + ["12:05:59", "12:06:30", "12:07:00"].map(time => refused_at(time))
+  expect judged(log, Rule.token_bucket(1, 1m, 3)).justifiable_refusals == [2, 3]
+}
