@@ -288,3 +288,54 @@ test "what's definite is what the admissions that are surely in force show by th
   expect certainties(finding_while(in_force, rule, log))
     == certainties(finding_while(Span.all_time(), rule, sure))
 }
+
+fn refused(requests: [Admission]) -> List<Decision> {
+  log_of(requests).map(each => Decision { ..each, outcome: :refused })
+}
+
+// Plays the admissions through a bucket that stops at empty, and says whether it then holds this
+// weight. Tokens are counted in parts, of which the rate's weight come back at each tick.
+fn bucket_holds(rate: Rate, burst: Int, admissions: [Admission], now: Int, weight: Int) -> Bool {
+  per = rate.per.micros()
+  var held = burst * per, last = 0
+  for admission in admissions.filter(each => each.from <= now).sorted_by(each => each.to) {
+    held = min(held + (nearest(admission, now) - last) * rate.weight, burst * per)
+    held -= min(admission.weight * per, held)
+    last = nearest(admission, now)
+  }
+
+  min(held + (now - last) * rate.weight, burst * per) >= weight * per
+}
+
+test "a bucket justifies just the refusals that it could have held too little for" (seed: u32) {
+  var rng = random.new(seed)
+  (admissions, refusals) = (draw_admissions(edit rng), draw_admissions(edit rng))
+  (rate, burst) = (draw_rule(edit rng).rate(), rng.below(25))
+  log = refused(refusals) + log_of(admissions)
+  justifiable = finding_while(Span.all_time(), :bucket(rate, burst), log).justifiable_refusals
+  for at, refusal in refusals {
+    held = List.filled_by(refusal.to - refusal.from + 1, late => {
+      bucket_holds(rate, burst, admissions, refusal.from + late, refusal.weight)
+    })
+
+    expect justifiable.has(at) == held.has(false)
+  }
+}
+
+test "an excerpt never calls a refusal of some weight needless if the whole log justifies it" (
+  seed: u32,
+) {
+  var rng = random.new(seed)
+  refusals = refused(draw_admissions(edit rng))
+  admissions = log_of(draw_admissions(edit rng))
+  (first, started) = (rng.below(80), rng.below(80))
+  recorded = ticks(first, first + rng.below(80))
+  kept = admissions.filter(each => recorded.overlaps(each.time) or rng.below(4) == 0)
+  for in_force in [Span.all_time(), ticks(started, started + rng.below(80))] {
+    limit = Limit { name: "", scope: :everyone, rule: draw_rule(edit rng), in_force }
+    needless = rateaudit.audit(refusals + admissions, [limit], :complete).needless_refusals
+    for at in rateaudit.audit(refusals + kept, [limit], :during(recorded)).needless_refusals {
+      expect needless.has(at) or refusals[at].weight == 0
+    }
+  }
+}

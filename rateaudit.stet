@@ -80,7 +80,8 @@ pub fn audit(log: [Decision], limits: [Limit], coverage: Coverage) -> Report fai
 
   // A limit only justifies a refusal that could have come while it was in force, and never by
   // weight from before it started. Under a quota, weight that was surely admitted before a reset
-  // never justifies a refusal that surely came after it.
+  // never justifies a refusal that surely came after it. Under a bucket, earlier weight never
+  // justifies more than an empty bucket would.
   claim if succeeds {
     every finding in result.findings { audits.has_fresh_excuses(finding, log, coverage) }
   }

@@ -99,7 +99,7 @@ fn could_be_full(
     for events in placements(admitted_to(pool, requests)) {
       for now in refusal.charge.ticks().filter(at => promise.term.has(at)) {
         counted = promise.term.counted(events + left_out(excerpt, capacity, now))
-        if promise.rule.in_use(counted, now) + refusal.charge.weight > capacity { return true }
+        if not promise.rule.has_room(counted, now, refusal.charge.weight) { return true }
       }
     }
   }

@@ -284,9 +284,9 @@ pub spec fn surely_had_room(
     }
 }
 
-// Under a quota, the decision at `at` could have lacked room even without the weight that was
-// surely admitted before any reset that it surely followed. That's only asked where the log is
-// known to have every admission since the reset.
+// The decision at `at` could have lacked room even without the weight from before an earlier
+// moment, if a quota reset then, or if that weight only left a bucket empty. That's only asked
+// where the log is known to have every admission since the moment.
 pub spec fn needs_no_old_weight(
   rule: Rule,
   in_force: Span,
@@ -296,17 +296,19 @@ pub spec fn needs_no_old_weight(
   coverage: Coverage,
 ) -> Bool {
   opaque
-  0 <= at < log.size
-    and if rule is :quota(quota, resets) {
-      time = log[at].time
-      every reset: Moment {
-        if is_reset(reset, resets) and reset <= time.from and is_logged(reset, time.to, coverage) {
-          possible_weight(log, positions, in_force, reset.micros(), time.to.micros())
-              + log[at].weight
-            > quota
-        }
+  if not 0 <= at < log.size { return false }
+  Decision { time, weight, .. } = log[at]
+  (if rule is :bucket(_, _) { weight > 0 }) and every since: Moment {
+    if since <= time.from and is_logged(since, time.to, coverage) {
+      wanted = possible_weight(log, positions, in_force, since.micros(), time.to.micros()) + weight
+      match rule {
+        :window(_) => true
+        :bucket(rate, burst) => wanted > burst
+          or wanted * rate.per.micros() > rate.weight * (time.from.micros() - since.micros())
+        :quota(quota, resets) => if is_reset(since, resets) { wanted > quota }
       }
     }
+  }
 }
 
 // The decision at `at` could have come while the limit was in force, and could have lacked room

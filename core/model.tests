@@ -99,6 +99,19 @@ pub fn SmallRule.in_use(self, events: [Event], now: Int) -> Int {
   missing.ceil_div(@per)
 }
 
+// Whether a limiter has room for this weight after the events at `now`. Its bucket stops at empty.
+pub fn SmallRule.has_room(self, events: [Event], now: Int, weight: Int) -> Bool {
+  if @kind is not :bucket { return @in_use(events, now) + weight <= @capacity() }
+
+  var held = @burst * @per
+  for at in 0..=now {
+    held = min(held + @weight, @burst * @per)
+    for event in events.filter(event => event.at == at) { held -= min(event.weight * @per, held) }
+  }
+
+  held >= weight * @per
+}
+
 pub fn SmallRule.most_in_use(self, events: [Event]) -> Int {
   events.map(event => @in_use(events, event.at)).max() else 0
 }
@@ -181,7 +194,12 @@ pub fn admitted_at(
   }
 }
 
-pub fn refused_at(time: Str, latest: Str? = none, weight: Weight = 1, key: Str = "ann") -> Decision {
+pub fn refused_at(
+  time: Str,
+  latest: Str? = none,
+  weight: Weight = 1,
+  key: Str = "ann",
+) -> Decision {
   Decision { ..admitted_at(time, latest, weight, key), outcome: :refused }
 }
 

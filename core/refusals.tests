@@ -78,9 +78,7 @@ test "a refusal is needless just when it would have fit wherever the times fall"
   log = [refusal.decision("ann", :refused)]
     + charges.map(charge => charge.decision("ann", :admitted))
   always_fits = placements(charges).all(events => {
-    List
-      .filled_by(refusal.slack + 1, late => small.in_use(events, refusal.from + late))
-      .all(in_use => in_use + refusal.weight <= small.capacity())
+    refusal.ticks().all(now => small.has_room(events, now, refusal.weight))
   })
 
   expect needless(log, [Limit { ..per_user, rule: small.rule() }])
