@@ -6,7 +6,7 @@
 ## Rules that must always hold
 1. A violation is called definite only if the limit was broken wherever the times fall within their uncertainty.
 2. Each violation lists real admissions under that limit, none twice, whose weights add up to more than the limit allows.
-3. A refusal is never called needless when any limit on it, whether its own, a shared one or a parent's, could have been full. In an excerpt, that includes being filled by traffic that it left out.
+3. A refusal is never called needless when any limit on it, whether its own, a shared one or a parent's, could have been full, wherever the times fall. In an excerpt, that includes being filled by traffic that it left out.
 4. If the times could fall so that a pool broke its limit in some period, the report has a violation of that limit, by that pool, that overlaps the period.
 5. The traffic obeyed each limit that is reported as the tightest, wherever the times fall, and no smaller allowance would be sure to do.
 6. The order in which the decisions are passed changes no verdict.
@@ -15,26 +15,26 @@
 9. A limit only counts the admissions that were made while it was in force, and only justifies refusals that could have been made then.
 10. A limit with no span is always in force.
 11. Giving one limit a span never changes the finding for another.
+12. An excerpt never calls a refusal of weight 1 or more needless if the whole log justifies it.
 
-Rules 1 to 6 and 9 to 11 hold for windows, buckets and quotas alike, in every scope.
+Rules 1 to 6 and 9 to 12 hold for windows, buckets and quotas alike, in every scope.
 
 ## Other rules
 - Not every unavoidable violation is called definite, since deciding that for weighted admissions is as hard as bin packing. The search across several windows can also miss a period that's over by less than one window's limit. Under 100 a second, 150 admissions somewhere from 1 s to 2 s and 90 from 0.01 s to 2 s are only called possible, though `heaviest_windows` shows that some second held 120.
-- A bucket is never taken to be in debt when an excerpt begins. So an excerpt can call a refusal needless that the whole log excuses.
 - Limiters are taken to count whole microseconds, so `Span.truncated(t, 1s)` ends 1 µs before the next second. One that counts nanoseconds can get a definite violation for up to 1 µs of a bucket's refill.
 - A huge limit can't stand for "unlimited" in an excerpt. There a capacity of 2^62 or more fails with `TooHeavy` if the pool has a refusal and the limit is in force on both sides of the excerpt.
 - A refusal that no limit applies to is needless. The report also lists it in `unlimited`, which has each decision that was surely made while no limit on its keys was in force.
 - An empty part of a key is a name like any other. So `:each_under("")` puts "/api/a" and "/web/b" in one pool, named "".
 - Two admissions that are exactly a window apart are in different windows.
-- A bucket starts full, and refills continuously. Weight that it admits beyond its burst is a debt, which can justify refusals until it's paid off.
+- A bucket starts full, and refills continuously. Violations, peaks, tightest rules and burst allowances count all of each admission's weight, even where the bucket held less.
 - An admission that could have come at the very moment of a refusal counts as coming first. A refusal uses up no allowance.
 - A decision counts once in a pool, however many of its keys lead there. Keys are compared byte for byte, so "a//b" is under "a" and not under "a/b".
 - A parent may be written with its final slash. `:key("acme/")` then covers what's under acme, and not "acme" itself.
-- A weight or a limit may be 0. A refusal of weight 0 is only justified by a limit that's overdrawn.
+- A weight or a limit may be 0. A refusal of weight 0 is only justified by a window or a quota that's overdrawn.
 - A violation is definite when its admissions must share one window or one of a quota's periods, or outrun a bucket, or one of them is heavier than the whole limit, or they're found to be too heavy for all the windows or periods that cover them.
 - Bursts of one of those kinds that run together are one violation, which gives the whole period and lists the worst of them. So are possible bursts.
 - The kinds are looked for in that order, and possible bursts last. An admission whose time lies inside a definite violation isn't counted toward a later kind, except that one heavy admission doesn't excuse the lighter ones around it. A pool's violations may overlap in time, as when a slow leak has a spike in it, but they never list the same admission.
-- With `:during(span)`, each limit's whole capacity is taken to be used just before and just after the span, if it's in force then, on top of any admissions that the log has there. That only affects refusals.
+- With `:during(span)`, each limit's whole capacity is taken to be used just before and just after the span, if it's in force then. For a window or a quota, that's on top of any admissions that the log has there. A bucket is just empty. That only affects refusals.
 - Where two bursts are equally bad, which of them is listed may depend on the log's order.
 - When times are vague, a peak's `certain` burst may cover several windows, or several of a quota's periods. Its `needed` is then the least that the fullest of them held.
 

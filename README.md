@@ -62,7 +62,11 @@ Keys that start with a slash need "/" as their parent: `:each_under("/")` gives 
 
 To limit by both user and address, give a decision `keys: ["user/ann", "ip/10.0.0.1"]`, and use `:each_under("user")` and `:each_under("ip")`.
 
-**Coverage** is `:complete` if the log goes back to when the limiter had its whole allowance. Otherwise it's `:during(span)`, and a refusal that traffic outside the span could justify isn't called needless, unless that traffic had already broken a bucket's limit and left it in debt. The log needs every admission that could really have come in the span. So if you cut it by its recorded times, narrow the span at each end by the clock's uncertainty.
+**Coverage** is `:complete` if the log goes back to when the limiter had its whole allowance. Otherwise it's `:during(span)`, and a refusal that traffic outside the span could justify isn't called needless. So an excerpt never calls a refusal of weight 1 or more needless if the whole log justifies it. The log needs every admission that could really have come in the span. So if you cut it by its recorded times, narrow the span at each end by the clock's uncertainty.
+
+## Token buckets
+- **When a refusal is judged, a bucket stops at empty.** An admission takes its weight or all that the bucket holds, whichever is less, and nothing is owed afterwards. The bucket justifies a refusal only if it could then have held less than the refused weight, so it never justifies a weight of 0. Before an excerpt it's at worst empty, even if the log has admissions there. If your limiter keeps a debt, its refusals after an overrun may be called needless.
+- **A violation counts all the weight that was admitted,** as do peaks, tightest rules and burst allowances. So in busy traffic, a bucket's violation can last long after the overrun, and take in later ones.
 
 ## Quotas
 A quota gives its whole weight back at each reset, and nothing carries over. It works with any scope, and beside other rules.

@@ -1,4 +1,5 @@
 // Whether a limit had room for a request that was refused.
+import ./buckets { BucketUsage }
 import ./decisions { Decision }
 import ./gauges { Gauge, room_lasts }
 import ./maxima { Maxima }
@@ -68,7 +69,16 @@ pub fn justifiable_refusals(
 
   if refusals.is_empty() { return [] }
 
-  all_charges = charges + unrecorded(rule, in_force, coverage)
+  gaps = Gaps(in_force, coverage)
+  if rule is :bucket(rate, burst) {
+    bucket = BucketUsage(rate, burst, charges, gaps.before?.to)
+    return refusals.filter(at => {
+      time = log[at].time.cut_to(in_force)
+      log[at].weight > if gaps.overlap(time) { 0 } else { bucket.least_held(time) }
+    })
+  }
+
+  all_charges = charges + stand_ins(rule, gaps)
   usage = Usage(rule, all_charges)
   var justifiable = List<Size>()
   for done, at in refusals {
@@ -101,17 +111,30 @@ pub fn justifiable_refusals(
   justifiable
 }
 
-// Stands in for the traffic outside the log, with a charge that fills the limit on each side where
-// it was in force.
-fn unrecorded(rule: Rule, in_force: Span, coverage: Coverage) -> List<Charge> {
-  :during(recorded) = coverage else return []
-  stand_in(rule, in_force, Span.through(recorded.from - 1us))
-    + stand_in(rule, in_force, Span.since(recorded.to + 1us))
+// The times before and after an excerpt at which a limit was in force. Traffic that the log doesn't
+// have could have used all of the limit at any of them.
+data Gaps { before: Span?, after: Span? }
+
+fn Gaps.new(in_force: Span, coverage: Coverage) -> Gaps {
+  :during(recorded) = coverage else return Gaps { before: none, after: none }
+  Gaps {
+    before: gap(in_force, Span.through(recorded.from - 1us)),
+    after: gap(in_force, Span.since(recorded.to + 1us)),
+  }
 }
 
-fn stand_in(rule: Rule, in_force: Span, side: Span) -> List<Charge> {
-  if not in_force.overlaps(side) { return [] }
-  [Charge { time: side.cut_to(in_force), weight: rule.capacity() }]
+fn gap(in_force: Span, side: Span) -> Span? {
+  if in_force.overlaps(side) { side.cut_to(in_force) } else { none }
+}
+
+fn Gaps.overlap(self, time: Span) -> Bool {
+  (@before is some(before) and before.overlaps(time))
+    or (@after is some(after) and after.overlaps(time))
+}
+
+// Stands in for the traffic outside the log, with a charge that fills the limit in each gap.
+fn stand_ins(rule: Rule, gaps: Gaps) -> List<Charge> {
+  [gaps.before, gaps.after].filter_map(gap => Charge { time: try gap, weight: rule.capacity() })
 }
 
 pub spec fn stand_in_weight(rule: Rule, coverage: Coverage) -> Int {
@@ -192,7 +215,7 @@ proof fn old_weight_is_forgotten(
   used: Int,
   coverage: Coverage,
 ) {
-  spec all = charges + unrecorded(gauge.rule, in_force, coverage)
+  spec all = charges + stand_ins(gauge.rule, Gaps(in_force, coverage))
 
   require gauge.measures(all), weigh_the_same(charges, log, members, in_force)
   require 0 <= at < log.size, used + log[at].weight > gauge.rule.capacity()
