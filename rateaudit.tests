@@ -14,8 +14,11 @@ type Sharing = everyone | each_user | each_tenant | acme | bob_and_cy
 data Request { who: Who, charge: SmallCharge, outcome: Outcome }
 data Promise { sharing: Sharing, rule: SmallRule, term: Term = Term {} }
 
-// The ticks that an excerpt covers. There's always an earlier one, for traffic that it left out.
-data Excerpt { from: Tick, to: Tick } where 1 <= from <= to
+// The ticks that an excerpt covers. An end that's none is open. Otherwise there's always a tick
+// beyond it, for traffic that it left out.
+data Excerpt { from: Tick?, to: Tick? } where 1 <= (from else 1) <= (to else 11)
+
+fn Excerpt.span(self) -> Span { Term { first: @from, last: @to }.span() }
 
 type Requests = List<Request> where it.size <= 5
 type Promises = List<Promise> where it.size <= 3
@@ -73,7 +76,7 @@ fn audit_of(requests: [Request], promises: [Promise], excerpt: Excerpt? = none) 
   audit(
     log_of(requests),
     limits,
-    if excerpt is some(part) { :during(ticks(part.from, part.to)) } else { :complete },
+    if excerpt is some(part) { :during(part.span()) } else { :complete },
   )
 }
 
@@ -85,7 +88,9 @@ fn admitted_to(pool: [Who], requests: [Request]) -> List<SmallCharge> {
 // late as it can on each side.
 fn left_out(excerpt: Excerpt?, capacity: Int, now: Int) -> List<Event> {
   part = excerpt else return []
-  [min(now, part.from - 1), max(now, part.to + 1)].map(at => Event { at, weight: capacity })
+  [part.from.map(from => min(now, from - 1)), part.to.map(to => max(now, to + 1))].filter_map(
+    at => Event { at: try at, weight: capacity }
+  )
 }
 
 fn could_be_full(
@@ -488,5 +493,21 @@ fn expect_sound_arithmetic(log: [Decision], limits: [Limit], coverage: Coverage)
       expect violation.burst.admissions.sum(at => Int(log[at].weight)) == violation.burst.weight
       expect violation.burst.weight > violation.allowed
     }
+  }
+}
+
+fn report_unless_too_heavy(log: [Decision], limits: [Limit], coverage: Coverage) -> Report? {
+  audit(log, limits, coverage) catch _ { none }
+}
+
+test "an excerpt of all time gives the same report as a complete log" (
+  log: List<Decision>,
+  limits: List<Limit>,
+) {
+  vague = log.map(decision => Decision { ..decision, time: Span.all_time() })
+  always = limits.map(limit => Limit { ..limit, in_force: Span.all_time() })
+  for (decisions, promised) in [(log, limits), (log, always), (vague, always)] {
+    expect report_unless_too_heavy(decisions, promised, :during(Span.all_time()))
+      == report_unless_too_heavy(decisions, promised, :complete)
   }
 }

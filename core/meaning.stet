@@ -332,15 +332,9 @@ pub spec fn needs_no_inherited_weight(
     }
 }
 
-// The log has every admission at `from` through `to`. An excerpt is never taken to have the very
-// first or last Moment.
+// The log has every admission at `from` through `to`.
 pub spec fn is_logged(from: Moment, to: Moment, coverage: Coverage) -> Bool {
-  if coverage is :during(recorded) {
-    recorded.from <= from
-      and to <= recorded.to
-      and -(1 << 59) < from.micros()
-      and to.micros() < 1 << 59
-  }
+  if coverage is :during(recorded) { recorded.from <= from and to <= recorded.to }
 }
 
 pub spec fn is_during(time: Span, period: Span) -> Bool {
