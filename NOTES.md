@@ -16,8 +16,9 @@
 10. A limit with no span is always in force.
 11. Giving one limit a span never changes the finding for another.
 12. An excerpt never calls a refusal of weight 1 or more needless if the whole log justifies it.
+13. An excerpt of all time gives the same report as a complete log.
 
-Rules 1 to 6 and 9 to 12 hold for windows, buckets and quotas alike, in every scope.
+Rules 1 to 6 and 9 to 13 hold for windows, buckets and quotas alike, in every scope.
 
 ## Other rules
 - Not every unavoidable violation is called definite, since deciding that for weighted admissions is as hard as bin packing. The search across several windows can also miss a period that's over by less than one window's limit. Under 100 a second, 150 admissions somewhere from 1 s to 2 s and 90 from 0.01 s to 2 s are only called possible, though `heaviest_windows` shows that some second held 120.
@@ -56,7 +57,7 @@ Rules 1 to 6 and 9 to 12 hold for windows, buckets and quotas alike, in every sc
 
 ### Limits that start and end
 - A limit's span includes both of its ends, and either may be open. Limits may overlap in time, or leave gaps.
-- A limit starts with its whole allowance, and takes over nothing from an earlier one. In an excerpt, that's known if it comes into force at or after the excerpt's start. A start at the very first Moment is an open one.
+- A limit starts with its whole allowance, and takes over nothing from an earlier one. In an excerpt, that's known if it comes into force at or after the excerpt's start, or if that start is open. A start at the very first Moment is an open one, and so is an end at the very last.
 - A quota keeps its resets, and allows its whole weight in a period even if it's only in force for part of it. Its violations and peaks still give whole periods.
 - An admission whose time straddles the limit's start or end counts toward possible violations, `possible` peaks and the tightest rule, and can justify a refusal. It never counts toward a definite violation or a `certain` peak. Only the part of its time in which the limit was in force is looked at, and given in a violation's period.
 - A pool has a peak if it could have admitted anything while the limit was in force. If it isn't sure to have, the peak's `certain` burst is empty, and has the span of its `possible` one.

@@ -62,7 +62,7 @@ Keys that start with a slash need "/" as their parent: `:each_under("/")` gives 
 
 To limit by both user and address, give a decision `keys: ["user/ann", "ip/10.0.0.1"]`, and use `:each_under("user")` and `:each_under("ip")`.
 
-**Coverage** is `:complete` if the log goes back to when the limiter had its whole allowance. Otherwise it's `:during(span)`, and a refusal that traffic outside the span could justify isn't called needless. So an excerpt never calls a refusal of weight 1 or more needless if the whole log justifies it. The log needs every admission that could really have come in the span. So if you cut it by its recorded times, narrow the span at each end by the clock's uncertainty.
+**Coverage** is `:complete` if the log goes back to when the limiter had its whole allowance. Otherwise it's `:during(span)`, and a refusal that traffic outside the span could justify isn't called needless. So an excerpt never calls a refusal of weight 1 or more needless if the whole log justifies it. Either end of the span may be open, and nothing comes before an open start or after an open end. The log needs every admission that could really have come in the span. So if you cut it by its recorded times, narrow the span at each end by the clock's uncertainty.
 
 ## Token buckets
 - **When a refusal is judged, a bucket stops at empty.** An admission takes its weight or all that the bucket holds, whichever is less, and nothing is owed afterwards. The bucket justifies a refusal only if it could then have held less than the refused weight, so it never justifies a weight of 0. Before an excerpt it's at worst empty, even if the log has admissions there. If your limiter keeps a debt, its refusals after an overrun may be called needless.
@@ -187,7 +187,7 @@ These hold for windows, buckets and quotas, in every scope. A limit only counts 
 - **A reset wipes the slate.** A quota justifies no refusal until the refused weight, plus all that could have been admitted since the last reset that surely came by then, is more than the quota.
 - **`unlimited` is right.** It has just the decisions that were surely made while no limit on their keys was in force.
 
-In an excerpt, the rules on a start and a reset are only proved where the excerpt covers all the time from that start or reset through the refusal. That leaves out the very first and last Moment, and so a limit with an open start.
+In an excerpt, the rules on a start and a reset are only proved where the excerpt covers all the time from that start or reset through the refusal.
 
 **Measurements**
 - **The tightest rule is exact.** Every pool obeyed it wherever the times fall, and with any less capacity, some pool could have broken it. The same goes for each `at_most` from `burst_allowances`. A bucket with a burst below its `at_least` was surely broken.

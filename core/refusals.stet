@@ -111,20 +111,16 @@ pub fn justifiable_refusals(
   justifiable
 }
 
-// The times before and after an excerpt at which a limit was in force. Traffic that the log doesn't
-// have could have used all of the limit at any of them.
+// The times before and after an excerpt, on each side where a limit was in force. Traffic that the
+// log doesn't have could have used all of the limit then. Nothing lies beyond an open end.
 data Gaps { before: Span?, after: Span? }
 
 fn Gaps.new(in_force: Span, coverage: Coverage) -> Gaps {
   :during(recorded) = coverage else return Gaps { before: none, after: none }
   Gaps {
-    before: gap(in_force, Span.through(recorded.from - 1us)),
-    after: gap(in_force, Span.since(recorded.to + 1us)),
+    before: if in_force.from < recorded.from { Span.through(recorded.from - 1us) } else { none },
+    after: if recorded.to < in_force.to { Span.since(recorded.to + 1us) } else { none },
   }
-}
-
-fn gap(in_force: Span, side: Span) -> Span? {
-  if in_force.overlaps(side) { side.cut_to(in_force) } else { none }
 }
 
 fn Gaps.overlap(self, time: Span) -> Bool {
