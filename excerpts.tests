@@ -1,9 +1,16 @@
 // Audits of excerpts, from logs that are written by hand.
-import ./rateaudit { Coverage, Decision, Limit, Rule, Span, audit }
-import ./core/model { admitted_at, between, refused_at, utc }
+import zone { Zone }
+import ./rateaudit { Decision, Limit, Resets, Rule, Span, TooHeavy, audit }
+import ./core/model { admitted_at, between, refused_at, until, utc }
 
-fn needless(log: [Decision], rule: Rule, recorded: Span) -> List<Size> {
-  audit(log, [Limit { name: "", scope: :each_key, rule }], :during(recorded)).needless_refusals
+fn needless(
+  log: [Decision],
+  rule: Rule,
+  recorded: Span,
+  in_force: Span = Span.all_time(),
+) -> List<Size> {
+  limit = Limit { name: "", scope: :each_key, rule, in_force }
+  audit(log, [limit], :during(recorded)).needless_refusals
 }
 
 test "nothing comes before an excerpt's open start" {
@@ -18,4 +25,17 @@ test "nothing comes after an excerpt's open end" {
   log = [Decision { ..refused_at("11:00:00"), time: Span.since(utc("11:00:00")) }]
   expect needless(log, Rule.per_window(100, 1m), Span.since(utc("09:00:00"))) == [0]
   expect needless(log, Rule.per_window(100, 1m), between("09:00:00", "12:00:00")) == []
+}
+
+test "a limit can be the largest weight that there is" {
+  (day, largest) = (until("00:00:00", "2027-01-09T00:00:00"), Int.max_value())
+  log = [admitted_at("13:00:00"), refused_at("14:00:00"), refused_at("00:00:30")]
+  each_minute = Rule.per_window(largest, 1m)
+  expect needless(log[..2], each_minute, day, Span.since(utc("12:00:00"))) == [1]
+  expect needless(log, each_minute, day) == [1]
+  expect needless(log, Rule.quota(largest, Resets.daily(Zone.new_utc())), day) == [1, 2]
+  expect needless(log, Rule.token_bucket(1, 1s, largest), day) == [1, 2]
+
+  heavy = List.filled(2, admitted_at("13:00:00", weight: largest))
+  expect needless(heavy + log[1..], each_minute, day) fails TooHeavy {}
 }
