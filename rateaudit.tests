@@ -481,8 +481,7 @@ fn expect_sound_arithmetic(log: [Decision], limits: [Limit], coverage: Coverage)
   report = audit(log, limits, coverage) catch _ {
     var total = i128(0)
     for decision in log { total += decision.weight }
-    heaviest = limits.map(limit => i128(limit.rule.capacity())).max() else 0
-    expect total + (if coverage is :complete { 0 } else { 2 * heaviest }) > Int.max_value()
+    expect total > Int.max_value()
     return
   }
 
@@ -509,5 +508,17 @@ test "an excerpt of all time gives the same report as a complete log" (
   for (decisions, promised) in [(log, limits), (log, always), (vague, always)] {
     expect report_unless_too_heavy(decisions, promised, :during(Span.all_time()))
       == report_unless_too_heavy(decisions, promised, :complete)
+  }
+}
+
+test "an excerpt fails just where a complete log would, however large its limits are" (
+  log: List<Decision>,
+  limits: List<Limit>,
+  recorded: Span,
+) {
+  largest = limits.map(limit => Limit { ..limit, rule: limit.rule.with_capacity(Int.max_value()) })
+  for promised in [limits, largest] {
+    expect (report_unless_too_heavy(log, promised, :during(recorded)) is none)
+      == (report_unless_too_heavy(log, limits, :complete) is none)
   }
 }

@@ -7,7 +7,7 @@ import ./meaning {
 import ./peaks {
   Peak, are_peaks, are_some_peaks, first_is_tightest, has_peak, most_needed, sort_heaviest_first,
 }
-import ./refusals { Coverage, stand_in_weight }
+import ./refusals { Coverage }
 import ./rules { Rule }
 import ./scopes { KeyIndex, Scope, are_pools, sort_uniquely }
 import ./spans { Span }
@@ -50,7 +50,7 @@ pub data Report {
 
 pub fn audit(log: [Decision], limits: [Limit], coverage: Coverage) -> Report fails TooHeavy {
   claim if fails {
-    any limit in limits { is_too_heavy_for(limit, log, coverage) }
+    any limit in limits { is_too_heavy(log, limit.scope, limit.in_force) }
   }
 
   claim if succeeds {
@@ -163,7 +163,7 @@ fn needless_refusals(log: [Decision], findings: [Finding]) -> List<Size> {
 fn judge(log: [Decision], limit: Limit, pools: Map<Text, List<Size>>, coverage: Coverage) -> Finding
     fails TooHeavy {
   proved require are_pools(pools, log, limit.scope)
-  claim if fails { is_too_heavy_for(limit, log, coverage) }
+  claim if fails { is_too_heavy(log, limit.scope, limit.in_force) }
   claim if succeeds {
     identical(result.limit, limit) and accuses_rightly(result, log)
   }
@@ -267,10 +267,6 @@ pub spec fn measures_rightly(finding: Finding, log: [Decision]) -> Bool {
   identical(finding.tightest, rule.with_capacity(finding.tightest.capacity()))
     and is_tightest(finding.tightest.capacity(), rule, in_force, log, scope)
     and are_peaks(finding.peaks, rule, in_force, log, scope)
-}
-
-pub spec fn is_too_heavy_for(limit: Limit, log: [Decision], coverage: Coverage) -> Bool {
-  is_too_heavy(log, limit.scope, limit.in_force, stand_in_weight(limit.rule, coverage))
 }
 
 pub spec fn has_fresh_excuses(finding: Finding, log: [Decision], coverage: Coverage) -> Bool {

@@ -80,10 +80,10 @@ pub spec fn members_of(log: [Decision], scope: Scope, pool: Str) -> List<Size> {
   pool_members(log, scope, pool, log.size)
 }
 
-// What the limit could count of one of the pools, with `extra` more, is too much for an Int.
-pub spec fn is_too_heavy(log: [Decision], scope: Scope, in_force: Span, extra: Int) -> Bool {
+// What the limit could count of one of the pools is too much for an Int.
+pub spec fn is_too_heavy(log: [Decision], scope: Scope, in_force: Span) -> Bool {
   any pool: Text {
-    countable_weight(log, members_of(log, scope, pool), in_force) + extra > Int.max_value()
+    countable_weight(log, members_of(log, scope, pool), in_force) > Int.max_value()
   }
 }
 

@@ -111,7 +111,7 @@ pub fn most_needed(peaks: [Peak]) -> Weight { peaks.first()?.possible.needed els
 pub fn heaviest_windows(decisions: [Decision], scope: Scope, length: Duration) -> List<Peak>
     fails TooHeavy {
   require length > 0s
-  claim if fails { is_too_heavy(decisions, scope, Span.all_time(), 0) }
+  claim if fails { is_too_heavy(decisions, scope, Span.all_time()) }
   claim if succeeds {
     are_peaks(result, Rule.per_window(0, length), Span.all_time(), decisions, scope)
   }
@@ -189,7 +189,7 @@ fn measure(pool: Str, traffic: Traffic, rule: Rule) -> Peak? fails TooHeavy {
 
 pub fn burst_allowances(decisions: [Decision], scope: Scope, rates: [Rate]) -> List<Allowance>
     fails TooHeavy {
-  claim if fails { is_too_heavy(decisions, scope, Span.all_time(), 0) }
+  claim if fails { is_too_heavy(decisions, scope, Span.all_time()) }
   claim if succeeds { result.map(allowance => allowance.rate) == rates }
   claim if succeeds {
     every allowance in result { is_allowance(allowance, decisions, scope) }

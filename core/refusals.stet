@@ -35,10 +35,7 @@ pub fn justifiable_refusals(
   proved require charges_cover(charges, log, members, in_force)
     and weigh_the_same(charges, log, members, in_force)
   proved require are_members(members, log)
-  claim if fails {
-    total_weight(charges) + stand_in_weight(rule, coverage) > Int.max_value()
-  }
-
+  claim if fails { total_weight(charges) > Int.max_value() }
   claim if succeeds {
     every at in result { members.has(at) and is_refusal(log, at) }
   }
@@ -131,10 +128,6 @@ fn Gaps.overlap(self, time: Span) -> Bool {
 // Stands in for the traffic outside the log, with a charge that fills the limit in each gap.
 fn stand_ins(rule: Rule, gaps: Gaps) -> List<Charge> {
   [gaps.before, gaps.after].filter_map(gap => Charge { time: try gap, weight: rule.capacity() })
-}
-
-pub spec fn stand_in_weight(rule: Rule, coverage: Coverage) -> Int {
-  if coverage is :complete { 0 } else { 2 * rule.capacity() }
 }
 
 // A gauge, with the capacity that's in use at the start of each of its charges.

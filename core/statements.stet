@@ -25,7 +25,7 @@ pub data PeriodUse {
 
 pub fn statement_of_use(log: [Decision], scope: Scope, resets: Resets) -> List<PeriodUse>
     fails TooHeavy {
-  claim if fails { is_too_heavy(log, scope, Span.all_time(), 0) }
+  claim if fails { is_too_heavy(log, scope, Span.all_time()) }
   claim if succeeds {
     every line in result {
       is_true_use(line, resets, log, members_of(log, scope, line.pool))

@@ -5,7 +5,7 @@ import ./meaning {
   surely_had_room,
 }
 import ./peaks { Peak, find_peak, measures_pool }
-import ./refusals { Coverage, justifiable_refusals, stand_in_weight }
+import ./refusals { Coverage, justifiable_refusals }
 import ./rules { Rule }
 import ./spans { Span }
 import ./tallies { TooHeavy }
@@ -23,10 +23,7 @@ pub fn judge_pool(
   coverage: Coverage,
 ) -> Verdict fails TooHeavy {
   proved require are_members(members, log)
-  claim if fails {
-    countable_weight(log, members, in_force) + stand_in_weight(rule, coverage) > Int.max_value()
-  }
-
+  claim if fails { countable_weight(log, members, in_force) > Int.max_value() }
   claim if succeeds {
     every at in result.justifiable_refusals { is_refusal(log, at) }
   }
