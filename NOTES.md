@@ -17,13 +17,13 @@
 11. Giving one limit a span never changes the finding for another.
 12. An excerpt never calls a refusal of weight 1 or more needless if the whole log justifies it.
 13. An excerpt of all time gives the same report as a complete log.
+14. A limit's size never makes an audit fail, and an excerpt only fails where a complete log would.
 
-Rules 1 to 6 and 9 to 13 hold for windows, buckets and quotas alike, in every scope.
+Rules 1 to 6 and 9 to 14 hold for windows, buckets and quotas alike, in every scope.
 
 ## Other rules
 - Not every unavoidable violation is called definite, since deciding that for weighted admissions is as hard as bin packing. The search across several windows can also miss a period that's over by less than one window's limit. Under 100 a second, 150 admissions somewhere from 1 s to 2 s and 90 from 0.01 s to 2 s are only called possible, though `heaviest_windows` shows that some second held 120.
 - Limiters are taken to count whole microseconds, so `Span.truncated(t, 1s)` ends 1 µs before the next second. One that counts nanoseconds can get a definite violation for up to 1 µs of a bucket's refill.
-- A huge limit can't stand for "unlimited" in an excerpt. There a capacity of 2^62 or more fails with `TooHeavy` if the pool has a refusal and the limit is in force on both sides of the excerpt.
 - A refusal that no limit applies to is needless. The report also lists it in `unlimited`, which has each decision that was surely made while no limit on its keys was in force.
 - An empty part of a key is a name like any other. So `:each_under("")` puts "/api/a" and "/web/b" in one pool, named "".
 - Two admissions that are exactly a window apart are in different windows.

@@ -169,7 +169,7 @@ needless: [3]
 
 A **definite** violation holds wherever the times fall, and a **possible** one holds for some choice of them. Each lists the admissions of its worst burst, with their weight and what was allowed. Measurements are ranges for the same reason: a peak needed at least `certain.needed`, and at most `possible.needed`.
 
-Each call fails with `TooHeavy` if one pool's weights add up to more than an Int holds. An audit only adds up those that the limit could count, and for an excerpt, its capacity for each side on which it's in force. Auditing a million decisions against four limits each took 3 to 4 s and 400 MB. Against one quota it took 1 to 4 s, however many periods they spanned. A limit only costs time for the keys that start with its name, so each customer can have its own. However short its span, it still looks at each of those keys' decisions, which took about 50 ms for a million.
+Each call fails with `TooHeavy` if one pool's weights add up to more than an Int holds. An audit only adds up those that the limit could count. A limit's own size never makes it fail, so `Int.max_value()` can stand for an unlimited plan. Auditing a million decisions against four limits each took 3 to 4 s and 400 MB. Against one quota it took 1 to 4 s, however many periods they spanned. A limit only costs time for the keys that start with its name, so each customer can have its own. However short its span, it still looks at each of those keys' decisions, which took about 50 ms for a million.
 
 Adding the package proves that it can't panic, and a project's first release proves the claims that this rests on. Together they took about a minute and a half.
 
@@ -195,7 +195,7 @@ In an excerpt, the rules on a start and a reset are only proved where the excerp
 - **A statement brackets the truth.** Each line is for one whole period, and gives exactly the weight that must have fallen in it and the weight that could have. No period that holds an admission's earliest or latest time is left out.
 
 **Failures**
-- **A call only fails if a pool's weights don't fit in an Int.** For an excerpt, add twice the limit's capacity to them.
+- **A call only fails if a pool's weights don't fit in an Int.**
 - **Nothing panics,** if memory lasts and you meet each `require` and `where`, such as that a window is longer than 0 and a decision has a key.
 
 The claims are on the four public calls, in rateaudit.stet, and no answer is checked at run time. core/meaning.stet defines their terms apart from the code: what it means to keep a limit, when the resets come, and which keys each pool has.

@@ -66,69 +66,50 @@ pub fn justifiable_refusals(
 
   if refusals.is_empty() { return [] }
 
-  gaps = Gaps(in_force, coverage)
+  spent = Spent(rule, in_force, coverage)
   if rule is :bucket(rate, burst) {
-    bucket = BucketUsage(rate, burst, charges, gaps.before?.to)
+    bucket = BucketUsage(rate, burst, charges, spent.before?.to)
     return refusals.filter(at => {
       time = log[at].time.cut_to(in_force)
-      log[at].weight > if gaps.overlap(time) { 0 } else { bucket.least_held(time) }
+      log[at].weight > if spent.overlaps(time) { 0 } else { bucket.least_held(time) }
     })
   }
 
-  all_charges = charges + stand_ins(rule, gaps)
-  usage = Usage(rule, all_charges)
-  var justifiable = List<Size>()
-  for done, at in refusals {
-    invariant every each in refusals[..done] {
-      justifiable.has(each) or surely_had_room(rule, in_force, log, members, each, coverage)
-    }
-
-    used = usage.most_during(log[at].time.cut_to(in_force))
-    room = rule.capacity() - used
-    if log[at].weight > room {
-      proof old_weight_is_forgotten(
-        usage.gauge, charges, log, members, in_force, at, used, coverage,
-      )
-      justifiable.push(at)
-    } else {
-      proof fits_in_room(usage.gauge, all_charges, log, members, in_force, at, room)
-      prove if coverage is :during(recorded) {
-        (log[at].weight == 0 or only_counts_during(log[at].time, recorded, in_force))
-          and had_room_in_excerpt(rule, in_force, log, members, at, recorded)
-      } by {
-        if coverage is :during(recorded) {
-          fits_in_excerpt(
-            usage.gauge, charges, all_charges, log, members, in_force, at, room, recorded,
-          )
-        }
-      }
-    }
-  }
-
-  justifiable
+  usage = Usage(rule, charges)
+  refusals.filter(at => usage.justifies(log[at].weight, log[at].time.cut_to(in_force), spent))
 }
 
-// The times before and after an excerpt, on each side where a limit was in force. Traffic that the
-// log doesn't have could have used all of the limit then. Nothing lies beyond an open end.
-data Gaps { before: Span?, after: Span? }
+// When the traffic that an excerpt left out could be using all of a limit, on each side where the
+// limit was in force. Nothing lies beyond an open end.
+data Spent { before: Span? = none, after: Span? = none }
 
-fn Gaps.new(in_force: Span, coverage: Coverage) -> Gaps {
-  :during(recorded) = coverage else return Gaps { before: none, after: none }
-  Gaps {
-    before: if in_force.from < recorded.from { Span.through(recorded.from - 1us) } else { none },
+fn Spent.new(rule: Rule, in_force: Span, coverage: Coverage) -> Spent {
+  :during(recorded) = coverage else return Spent {}
+  before = Span.through(last_full_moment(rule, recorded.from - 1us))
+  Spent {
+    before: if in_force.from < recorded.from { before } else { none },
     after: if recorded.to < in_force.to { Span.since(recorded.to + 1us) } else { none },
   }
 }
 
-fn Gaps.overlap(self, time: Span) -> Bool {
-  (@before is some(before) and before.overlaps(time))
-    or (@after is some(after) and after.overlaps(time))
+// A limit that's used up at `time` gets nothing back through this moment.
+fn last_full_moment(rule: Rule, time: Moment) -> Moment {
+  match rule {
+    :window(rate) => time + (rate.per - 1us)
+    :bucket(_, _) => time
+    :quota(_, resets) => resets.period_at(time).span.to
+  }
 }
 
-// Stands in for the traffic outside the log, with a charge that fills the limit in each gap.
-fn stand_ins(rule: Rule, gaps: Gaps) -> List<Charge> {
-  [gaps.before, gaps.after].filter_map(gap => Charge { time: try gap, weight: rule.capacity() })
+fn Spent.cut_to(self, time: Span) -> Spent {
+  Spent { before: shared_part(@before, time), after: shared_part(@after, time) }
 }
+
+fn shared_part(side: Span?, time: Span) -> Span? {
+  if side is some(span) and span.overlaps(time) { span.cut_to(time) } else { none }
+}
+
+fn Spent.overlaps(self, time: Span) -> Bool { @cut_to(time) != Spent {} }
 
 // A gauge, with the capacity that's in use at the start of each of its charges.
 type Usage { gauge: Gauge, at_starts: Maxima }
@@ -148,6 +129,20 @@ fn Usage.new(rule: Rule, charges: [Charge]) -> Usage fails TooHeavy {
   gauge = Gauge(rule, charges)
   at_starts = Maxima(gauge.starts.times.map(time => gauge.read(time).needed))
   Usage { gauge, at_starts }
+}
+
+// Whether a window or a quota could have lacked room for this weight at some moment of `time`. Its
+// whole capacity is `spent` at some times, on top of its charges.
+fn Usage.justifies(self, weight: Weight, time: Span, spent: Spent) -> Bool {
+  capacity = @gauge.rule.capacity()
+  if weight > capacity - @most_during(time) { return true }
+  if weight > 0 { return spent.overlaps(time) }
+
+  // A weight of 0 needs the limit to be overdrawn, by one side and a charge, or by both sides.
+  Spent { before, after } = spent.cut_to(time)
+  (before is some(span) and @most_during(span) > 0)
+    or (after is some(span) and @most_during(span) > 0)
+    or (capacity > 0 and before is some(early) and after is some(late) and early.overlaps(late))
 }
 
 // The most capacity that could have been in use at any moment of the span. An admission at the very
@@ -191,142 +186,4 @@ fn Usage.most_during(self, span: Span) -> Weight {
   }
 
   most
-}
-
-// The stand-ins don't reach into the time that the log covers.
-proof fn old_weight_is_forgotten(
-  gauge: Gauge,
-  charges: [Charge],
-  log: [Decision],
-  members: [Size],
-  in_force: Span,
-  at: Int,
-  used: Int,
-  coverage: Coverage,
-) {
-  spec all = charges + stand_ins(gauge.rule, Gaps(in_force, coverage))
-
-  require gauge.measures(all), weigh_the_same(charges, log, members, in_force)
-  require 0 <= at < log.size, used + log[at].weight > gauge.rule.capacity()
-  require in_force.overlaps(log[at].time)
-  require gauge.counts_from_resets(
-    used,
-    max(log[at].time.from, in_force.from),
-    min(log[at].time.to, in_force.to),
-  )
-
-  claim needs_no_old_weight(gauge.rule, in_force, log, members, at, coverage)
-  claim needs_no_inherited_weight(gauge.rule, in_force, log, members, at, coverage)
-
-  last = min(log[at].time.to, in_force.to).micros()
-  prove used <= gauge.could_hold(-(1 << 59), last)
-  prove possible_weight(log, members, in_force, -(1 << 59), last)
-    == possible_weight(log, members, in_force, in_force.from.micros(), last)
-}
-
-// Room in the gauge, throughout a decision's span, is room wherever the times fall.
-proof fn fits_in_room(
-  gauge: Gauge,
-  charges: [Charge],
-  log: [Decision],
-  members: [Size],
-  in_force: Span,
-  at: Int,
-  room: Int,
-) {
-  require gauge.measures(charges), charges_cover(charges, log, members, in_force)
-  require 0 <= at < log.size, log[at].weight <= room
-  require every micros in log[at].time.from.micros()..log[at].time.to.micros() + 1 {
-    if is_in_force(micros, in_force) { gauge.has_room(room, micros) }
-  }
-
-  claim had_room(gauge.rule, in_force, log, members, at)
-}
-
-// Beside the log's own charges, there's the rule's whole capacity for any period that reaches
-// outside the excerpt while the limit is in force.
-spec fn adds_stand_ins(
-  all: [Charge],
-  charges: [Charge],
-  rule: Rule,
-  in_force: Span,
-  recorded: Span,
-) -> Bool {
-  every from: Int {
-    every to: Int {
-      if from <= to
-          and is_in_force(from, in_force)
-          and is_in_force(to, in_force)
-          and (from < recorded.from.micros() or recorded.to.micros() < to) {
-        overlapping_weight(all, from, to) >= overlapping_weight(charges, from, to) + rule.capacity()
-      }
-    }
-  }
-}
-
-// The stand-in before an excerpt is as heavy as anything that it could have left out.
-proof fn fits_in_excerpt(
-  gauge: Gauge,
-  charges: [Charge],
-  all: [Charge],
-  log: [Decision],
-  members: [Size],
-  in_force: Span,
-  at: Int,
-  room: Int,
-  recorded: Span,
-) {
-  require gauge.measures(all), charges_cover(charges, log, members, in_force)
-  require adds_stand_ins(all, charges, gauge.rule, in_force, recorded),
-    in_force.overlaps(log[at].time)
-  require 0 <= at < log.size,
-    log[at].weight <= room,
-    had_room(gauge.rule, in_force, log, members, at)
-  require every micros in log[at].time.from.micros()..log[at].time.to.micros() + 1 {
-    if is_in_force(micros, in_force) { gauge.has_room(room, micros) }
-  }
-
-  claim log[at].weight == 0 or only_counts_during(log[at].time, recorded, in_force)
-  claim had_room_in_excerpt(gauge.rule, in_force, log, members, at, recorded)
-
-  rule = gauge.rule
-  first = max(log[at].time.from, in_force.from).micros()
-  last = min(log[at].time.to, in_force.to).micros()
-  prove permits(rule, overlapping_weight(all, first, first) + room, first, first)
-  prove permits(rule, overlapping_weight(all, last, last) + room, last, last)
-
-  eve = recorded.from.micros() - 1
-  prove every times: List<Int> {
-    every unlogged: List<Unlogged> {
-      every from: Int {
-        if is_placement(log, times)
-            and could_be_left_out(unlogged, recorded, rule, in_force, log, members, times)
-            and recorded.from.micros() <= times[at] <= recorded.to.micros()
-            and is_in_force(times[at], in_force)
-            and from <= times[at] {
-          permits(
-            rule,
-            admitted_weight(log, members, in_force, times, from, times[at])
-              + unlogged_weight(unlogged, in_force, from, times[at])
-              + log[at].weight,
-            from,
-            times[at],
-          )
-        }
-      }
-    }
-  } by {
-    now = times[at]
-    is_renewed = rule is :quota(_, resets) and is_reset(recorded.from, resets)
-    if from <= eve and in_force.from < recorded.from and not is_renewed {
-      since = admitted_weight(log, members, in_force, times, eve + 1, now)
-      prove unlogged_weight(unlogged, in_force, from, now)
-        == unlogged_weight(unlogged, in_force, from, eve)
-      prove admitted_weight(log, members, in_force, times, from, now)
-        == admitted_weight(log, members, in_force, times, from, eve) + since
-      prove since <= admitted_weight(log, members, in_force, times, eve, now)
-      prove permits(rule, overlapping_weight(all, eve, now) + room, eve, now)
-      prove permits(rule, rule.capacity() + since + log[at].weight, eve, now)
-    }
-  }
 }
