@@ -63,3 +63,4 @@ Rules 1 to 6 and 9 to 14 hold for windows, buckets and quotas alike, in every sc
 - A pool has a peak if it could have admitted anything while the limit was in force. If it isn't sure to have, the peak's `certain` burst is empty, and has the span of its `possible` one.
 - A refusal whose time straddles the start or end is justified if the limit could have been full at some moment of it while in force. No decision that straddles one is in `unlimited`.
 - Weight that was surely admitted while a limit wasn't in force doesn't count toward `TooHeavy`.
+- Limits that take turns together cost at most a few times what one with no span does, in every scope and for every rule. That's on top of reading the limits themselves, and judging a vague time once for each turn that it overlaps.

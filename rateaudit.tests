@@ -263,6 +263,20 @@ test "giving one limit a span never changes the finding for another" (
     == audit_of(requests, [without_span(changed)] + others, excerpt).findings[1..]
 }
 
+test "a limit has the same finding alone as among many others with spans" (
+  requests: List<Request>,
+  promises: Promises,
+  terms: [Term; 3],
+  excerpt: Excerpt?,
+) {
+  many = promises.flat_map(promise => terms.map(term => Promise { ..promise, term }))
+  report = audit_of(requests, many, excerpt)
+  expect report.findings == many.map(each => audit_of(requests, [each], excerpt).findings[0])
+  for at, request in requests {
+    expect report.unlimited.has(at) == not many.any(each => could_cover(each, request))
+  }
+}
+
 test "every pool's heaviest window agrees with the model" (requests: Requests, promise: Promise) {
   rule = SmallRule { ..promise.rule, kind: :window }
   peaks = heaviest_windows(log_of(requests), scope_of(promise.sharing), rule.per * 1us)

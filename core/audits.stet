@@ -81,7 +81,7 @@ pub fn audit(log: [Decision], limits: [Limit], coverage: Coverage) -> Report fai
 
   claim if succeeds { lists_the_unlimited(result.unlimited, limits, log) }
 
-  index = KeyIndex(log)
+  index = index_for(log, limits)
   var findings = List<Finding>(), is_limited = List.filled(log.size, false)
   for done, limit in limits {
     invariant findings.size == done and every i, finding in findings {
@@ -98,7 +98,7 @@ pub fn audit(log: [Decision], limits: [Limit], coverage: Coverage) -> Report fai
       is_limited[at] == any each in limits[..done] { could_cover(each, log[at]) }
     }
 
-    pools = index.pools(limit.scope)
+    pools = index.pools(limit.scope, limit.in_force)
     findings.push(judge(log, limit, pools, coverage))
     mark_covered(edit is_limited, log, limit, pools)
   }
@@ -108,6 +108,24 @@ pub fn audit(log: [Decision], limits: [Limit], coverage: Coverage) -> Report fai
     findings,
     unlimited: positions_where(log.size, at => not is_limited[at]),
   }
+}
+
+// Sorting a parent's decisions by time takes about as long as looking at them all twice, so it's
+// done where more limits with spans than that would look.
+fn index_for(log: [Decision], limits: [Limit]) -> KeyIndex {
+  claim result.log == log
+
+  var index = KeyIndex(log), looks = Map<Text, Int>()
+  for limit in limits {
+    if limit.in_force == Span.all_time() { continue }
+    for parent in limit.scope.parents() { looks.increment(parent) }
+  }
+
+  for parent, count in looks {
+    if count > 2 { index.add_branch(log, parent) }
+  }
+
+  index
 }
 
 fn mark_covered(

@@ -3,6 +3,8 @@ import ./decisions { Decision }
 import ./meaning {
   draws_on, is_at_or_under, is_child, is_in_branch, is_in_pool, pool_members, stem,
 }
+import ./spans { Span }
+import ./timelines { Timeline }
 
 // A scope divides keys into pools, and each pool gets the whole of the limit.
 pub type Scope =
@@ -30,6 +32,15 @@ pub fn Scope.pool_of(self, key: Str) -> Text? {
     :key(parent) => if is_within(key, parent) { parent } else { none }
     :group(parents) => if parents.any(parent => is_within(key, parent)) { "" } else { none }
     :each_under(parent) => child_toward(key, parent)
+  }
+}
+
+// Each key that the scope covers is at or under one of these.
+pub fn Scope.parents(self) -> List<Str> {
+  match self {
+    :everyone | :each_key => [""]
+    :key(parent) | :each_under(parent) => [parent]
+    :group(parents) => parents.map(parent => parent[..])
   }
 }
 
@@ -65,12 +76,20 @@ pub proof fn longer_keys_share_the_pool(scope: Scope, key: [u8], more: [u8], poo
   claim is_in_pool(key + ['/'] + more, scope, pool)
 }
 
+// The decision at position `at` has the key at position `key` in an index.
+data Use { key: Size, at: Size }
+
+// The uses of the keys at or under one parent, and their times.
+type Branch { uses: List<Use>, timeline: Timeline }
+
 // The positions of each key's decisions. With this, a limit on one tenant of many only has to look
 // at the keys that start with its name, which are next to each other in `keys`.
 pub type KeyIndex {
   pub readonly log: ProofOnly<List<Decision>>,
   positions: Map<Text, List<Size>>,
   keys: List<Text>,
+  // A limit on one of these parents only has to look at the decisions in its own span.
+  branches: Map<Text, Branch> = Map(),
 }
   claim @log.size <= Size.max_items()
   claim has_only_uses(@positions, @log) and has_all_uses(@positions, @log, @log.size)
@@ -95,15 +114,27 @@ pub fn KeyIndex.new(decisions: [Decision]) -> KeyIndex {
   KeyIndex { log: proof_only(decisions), keys: positions.keys().sorted(), positions }
 }
 
+// Sorts the decisions at or under `parent` by time.
+pub fn KeyIndex.add_branch(edit self, decisions: [Decision], parent: Str) {
+  var uses = List<Use>()
+  (first, end) = starting_with(@keys, parent)
+  for key in first..end {
+    if not is_within(@keys[key], parent) { continue }
+    for at in @positions[@keys[key]] { uses.push(Use { key, at }) }
+  }
+
+  @branches[parent] = Branch { timeline: Timeline(uses.map(use => decisions[use.at].time)), uses }
+}
+
 // The positions of each pool's decisions, in increasing order. A decision counts once in a pool,
-// however many of its keys lead there.
-pub fn KeyIndex.pools(self, scope: Scope) -> Map<Text, List<Size>> {
+// however many of its keys lead there. Those that can't have come in the span may be left out.
+pub fn KeyIndex.pools(self, scope: Scope, span: Span = Span.all_time()) -> Map<Text, List<Size>> {
   claim are_pools(result, @log, scope)
 
   var pools = Map<Text, List<Size>>()
   match scope {
-    :everyone | :each_key => @gather(edit pools, scope, "")
-    :key(parent) | :each_under(parent) => @gather(edit pools, scope, parent)
+    :everyone | :each_key => @gather(edit pools, scope, "", span)
+    :key(parent) | :each_under(parent) => @gather(edit pools, scope, parent, span)
     :group(parents) => {
       distinct = Set.of(parents).keys()
       for done, parent in distinct {
@@ -116,7 +147,7 @@ pub fn KeyIndex.pools(self, scope: Scope) -> Map<Text, List<Size>> {
           }
         }
 
-        @gather(edit pools, :group([parent]), parent)
+        @gather(edit pools, :group([parent]), parent, span)
       }
     }
   }
@@ -144,7 +175,7 @@ pub fn KeyIndex.pools(self, scope: Scope) -> Map<Text, List<Size>> {
 }
 
 // Adds each decision to the pools that it draws on, in a scope whose keys all start with `prefix`.
-fn KeyIndex.gather(self, edit pools: Map<Text, List<Size>>, scope: Scope, prefix: Str) {
+fn KeyIndex.gather(self, edit pools: Map<Text, List<Size>>, scope: Scope, prefix: Str, span: Span) {
   proved require every key: Text {
     every name: Text {
       if is_in_pool(key, scope, name) { prefix.bytes.is_prefix_of(key) }
@@ -158,7 +189,17 @@ fn KeyIndex.gather(self, edit pools: Map<Text, List<Size>>, scope: Scope, prefix
     }
   }
 
-  keys = starting_with(@keys, prefix)
+  if span != Span.all_time() and @branches.get(prefix) is some(branch) {
+    for found in branch.timeline.during(span) {
+      Use { key, at } = branch.uses[found]
+      if scope.pool_of(@keys[key]) is some(name) { add_positions(edit pools, name, [at]) }
+    }
+
+    return
+  }
+
+  (first, end) = starting_with(@keys, prefix)
+  keys = @keys[first..end]
   for done, key in keys {
     invariant every name: Text {
       every at: Int {
@@ -173,16 +214,16 @@ fn KeyIndex.gather(self, edit pools: Map<Text, List<Size>>, scope: Scope, prefix
   }
 }
 
-fn starting_with(keys: [Text], prefix: Str) -> [Text] {
+fn starting_with(keys: [Text], prefix: Str) -> (Size, Size) {
   proved require are_in_order(keys)
-  claim every key in result { keys.has(key) }
-  claim every key in keys {
-    if prefix.bytes.is_prefix_of(key) { result.has(key) }
+  claim result.0 <= result.1 <= keys.size
+  claim every at, key in keys {
+    if prefix.bytes.is_prefix_of(key) { result.0 <= at < result.1 }
   }
 
   first = keys.partition_point(key => key < prefix)
   end = keys.partition_point(key => key < prefix or key.starts_with(prefix))
-  keys[first..end]
+  (first, end)
 }
 
 pub fn sort_uniquely(edit positions: List<Size>) {

@@ -1,3 +1,4 @@
+import ./model { ticks }
 import ./spans { Span }
 
 test Scope.pool_of {
@@ -82,6 +83,33 @@ test "the index finds every short key that a scope covers" {
       }
 
       expect index.pools(scope) == expected
+    }
+  }
+}
+
+test "a branch gives a scope's pools just the decisions that could have come in a span" {
+  keys = all_keys(4)
+  log = List.filled_by(keys.size, at => Decision {
+    keys: [keys[at], keys[at / 2]],
+    time: ticks(at % 7, at % 7 + at % 3),
+    outcome: :admitted,
+  })
+
+  (whole, span) = (KeyIndex(log), ticks(3, 4))
+  var branched = KeyIndex(log)
+  for parent in all_keys(2) { branched.add_branch(log, parent) }
+  for parent in all_keys(2) {
+    for scope in [
+      Scope.everyone,
+      :each_key,
+      :key(parent),
+      :each_under(parent),
+      :group([parent, "a/"]),
+    ] {
+      var expected = whole.pools(scope)
+      for _, edit members in expected { members.retain(at => span.overlaps(log[at].time)) }
+      expected.retain((_, members) => not members.is_empty())
+      expect branched.pools(scope, span) == expected
     }
   }
 }
