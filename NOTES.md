@@ -27,7 +27,7 @@ Rules 1 to 6 and 9 to 14 hold for windows, buckets and quotas alike, in every sc
 - A refusal that no limit applies to is needless. The report also lists it in `unlimited`, which has each decision that was surely made while no limit on its keys was in force.
 - An empty part of a key is a name like any other. So `:each_under("")` puts "/api/a" and "/web/b" in one pool, named "".
 - Two admissions that are exactly a window apart are in different windows.
-- A bucket starts full, and refills continuously. Violations, peaks, tightest rules and burst allowances count all of each admission's weight, even where the bucket held less.
+- A bucket starts full.
 - An admission that could have come at the very moment of a refusal counts as coming first. A refusal uses up no allowance.
 - A decision counts once in a pool, however many of its keys lead there. Keys are compared byte for byte, so "a//b" is under "a" and not under "a/b".
 - A parent may be written with its final slash. `:key("acme/")` then covers what's under acme, and not "acme" itself.

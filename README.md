@@ -65,6 +65,7 @@ To limit by both user and address, give a decision `keys: ["user/ann", "ip/10.0.
 **Coverage** is `:complete` if the log goes back to when the limiter had its whole allowance. Otherwise it's `:during(span)`, and a refusal that traffic outside the span could justify isn't called needless. So an excerpt never calls a refusal of weight 1 or more needless if the whole log justifies it. Either end of the span may be open, and nothing comes before an open start or after an open end. The log needs every admission that could really have come in the span. So if you cut it by its recorded times, narrow the span at each end by the clock's uncertainty.
 
 ## Token buckets
+- **A bucket refills continuously,** so `Rule.token_bucket(100, 1m, burst: 100)` gets a token back every 0.6 s. If yours is filled right up on the clock, as on each minute, state it as a quota: `Rule.quota(100, Resets.fixed(1m))`. A bucket that refills in other steps can't be stated, and may be accused of definite violations that it didn't commit.
 - **When a refusal is judged, a bucket stops at empty.** An admission takes its weight or all that the bucket holds, whichever is less, and nothing is owed afterwards. The bucket justifies a refusal only if it could then have held less than the refused weight, so it never justifies a weight of 0. Before an excerpt it's at worst empty, even if the log has admissions there. If your limiter keeps a debt, its refusals after an overrun may be called needless.
 - **A violation counts all the weight that was admitted,** as do peaks, tightest rules and burst allowances. So in busy traffic, a bucket's violation can last long after the overrun, and take in later ones.
 

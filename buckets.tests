@@ -1,5 +1,5 @@
 // Audits under token buckets, from logs that are written by hand.
-import ./rateaudit { Certainty, Coverage, Decision, Finding, Limit, Rule, Weight, audit }
+import ./rateaudit { Certainty, Coverage, Decision, Finding, Limit, Resets, Rule, Weight, audit }
 import ./core/model { admitted_at, between, refused_at }
 
 fn judged(log: [Decision], rule: Rule, coverage: Coverage = :complete) -> Finding {
@@ -45,4 +45,10 @@ test "an overrun at a vague time could have emptied the bucket at the end of tha
   log = [admitted_at("12:00:00", "12:05:00", 100), admitted_at("12:06:00")]
     + ["12:05:59", "12:06:30", "12:07:00"].map(time => refused_at(time))
   expect judged(log, Rule.token_bucket(1, 1m, 3)).justifiable_refusals == [2, 3]
+}
+
+test "a bucket refills continuously, so one that's filled right up on the clock is a quota" {
+  log = ["12:00:59", "12:01:00"].map(time => admitted_at(time, weight: 100))
+  expect verdicts(judged(log, Rule.token_bucket(100, 1m, 100))) == [(:definite, 200, 101)]
+  expect verdicts(judged(log, Rule.quota(100, Resets.fixed(1m)))) == []
 }
