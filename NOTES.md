@@ -1,7 +1,7 @@
 # Notes
 
 ## Open questions
-- The ticket on limits that start and end has only exact times. What about a decision whose uncertain time straddles a limit's start or end? It's taken to have fallen on either side, as rules 1, 3, 4 and 5 need (see "Limits that start and end"). So an admission that's too heavy for both the old plan and the new, and straddles the change, is a possible violation of each and a definite one of neither.
+None.
 
 ## Rules that must always hold
 1. A violation is called definite only if the limit was broken wherever the times fall within their uncertainty.
@@ -57,6 +57,7 @@ Rules 1 to 6 and 9 to 14 hold for windows, buckets and quotas alike, in every sc
 
 ### Limits that start and end
 - A limit's span includes both of its ends, and either may be open. Limits may overlap in time, or leave gaps.
+- A time that straddles a limit's start or end may have fallen on either side. So an admission that's too heavy for both the old plan and the new, and straddles the change, is a possible violation of each and a definite one of neither.
 - A limit starts with its whole allowance, and takes over nothing from an earlier one. In an excerpt, that's known if it comes into force at or after the excerpt's start, or if that start is open. A start at the very first Moment is an open one, and so is an end at the very last.
 - A quota keeps its resets, and allows its whole weight in a period even if it's only in force for part of it. Its violations and peaks still give whole periods.
 - An admission whose time straddles the limit's start or end counts toward possible violations, `possible` peaks and the tightest rule, and can justify a refusal. It never counts toward a definite violation or a `certain` peak. Only the part of its time in which the limit was in force is looked at, and given in a violation's period.
