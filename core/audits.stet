@@ -1,7 +1,7 @@
 // Judges a log against all of its limits.
 import ./decisions { Decision }
 import ./meaning {
-  could_be_during, draws_on, is_refusal, is_tightest, is_too_heavy, members_of,
+  admits_any, could_be_during, draws_on, is_refusal, is_tightest, is_too_heavy, members_of,
   needs_no_inherited_weight, needs_no_old_weight, surely_had_room,
 }
 import ./peaks {
@@ -9,7 +9,7 @@ import ./peaks {
 }
 import ./refusals { Coverage }
 import ./rules { Rule }
-import ./scopes { KeyIndex, Scope, are_pools, sort_uniquely }
+import ./scopes { KeyIndex, Scope, are_pools_during, sort_uniquely }
 import ./spans { Span }
 import ./tallies { TooHeavy }
 import ./verdicts { excuses_pool, judge_pool }
@@ -122,6 +122,8 @@ fn index_for(log: [Decision], limits: [Limit]) -> KeyIndex {
   }
 
   for parent, count in looks {
+    invariant index.log == log
+
     if count > 2 { index.add_branch(log, parent) }
   }
 
@@ -134,7 +136,8 @@ fn mark_covered(
   limit: Limit,
   pools: Map<Text, List<Size>>,
 ) {
-  proved require marks.size == log.size and are_pools(pools, log, limit.scope)
+  proved require marks.size == log.size
+    and are_pools_during(pools, log, limit.scope, limit.in_force)
   claim marks.size == log.size and every at in 0..log.size {
     marks[at] == ((old marks)[at] or could_cover(limit, log[at]))
   }
@@ -180,7 +183,7 @@ fn needless_refusals(log: [Decision], findings: [Finding]) -> List<Size> {
 
 fn judge(log: [Decision], limit: Limit, pools: Map<Text, List<Size>>, coverage: Coverage) -> Finding
     fails TooHeavy {
-  proved require are_pools(pools, log, limit.scope)
+  proved require are_pools_during(pools, log, limit.scope, limit.in_force)
   claim if fails { is_too_heavy(log, limit.scope, limit.in_force) }
   claim if succeeds {
     identical(result.limit, limit) and accuses_rightly(result, log)
@@ -194,22 +197,38 @@ fn judge(log: [Decision], limit: Limit, pools: Map<Text, List<Size>>, coverage: 
   }
 
   var violations = List<Violation>(), peaks = List<Peak>(), justifiable = List<Size>()
-  for pool, members in pools {
+  for pool, present in pools {
     invariant are_some_peaks(peaks, limit.rule, limit.in_force, log, limit.scope)
       and every peak in peaks { not _rest.has(peak.pool) }
-    invariant every name, positions in pools {
+    invariant every name, _ in pools {
       _rest.has(name)
-        or excuses_pool(justifiable, limit.rule, limit.in_force, log, positions, coverage)
+        or excuses_pool(
+          justifiable,
+          limit.rule,
+          limit.in_force,
+          log,
+          members_of(log, limit.scope, name),
+          coverage,
+        )
     }
 
-    invariant every name, positions in pools {
+    invariant every name, _ in pools {
       _rest.has(name)
-        or report_every_period(violations, name, limit.rule, limit.in_force, log, positions)
+        or report_every_period(
+          violations,
+          name,
+          limit.rule,
+          limit.in_force,
+          log,
+          members_of(log, limit.scope, name),
+        )
     }
 
     invariant every at in justifiable { has_fresh_excuse(limit, log, at, coverage) }
 
-    verdict = judge_pool(log, pool, members, limit.rule, limit.in_force, coverage)
+    spec members = members_of(log, limit.scope, pool)
+    verdict =
+      judge_pool(log, pool, present, proof_only(members), limit.rule, limit.in_force, coverage)
     prove every at in verdict.justifiable_refusals {
       has_fresh_excuse(limit, log, at, coverage)
     } by {
@@ -219,6 +238,11 @@ fn judge(log: [Decision], limit: Limit, pools: Map<Text, List<Size>>, coverage: 
     violations.append(verdict.violations)
     justifiable.append(verdict.justifiable_refusals)
     if verdict.peak is some(peak) { peaks.push(peak) }
+  }
+
+  // The limit could count nothing in any other pool.
+  prove every pool: Text {
+    pools.has(pool) or not admits_any(log, members_of(log, limit.scope, pool), limit.in_force)
   }
 
   violations.sort_by(violation => (violation.period.from, violation.pool[..]))
@@ -242,9 +266,8 @@ fn judge(log: [Decision], limit: Limit, pools: Map<Text, List<Size>>, coverage: 
       }
     }
   } by {
-    prove pools.has(pool)
-      and pools[pool] == members_of(log, limit.scope, pool)
-      and pools[pool].has(at)
+    prove members_of(log, limit.scope, pool).has(at)
+    prove pools.has(pool) or not could_be_during(log[at].time, limit.in_force)
   }
 
   tightest = limit.rule.with_capacity(most_needed(peaks))

@@ -3,8 +3,12 @@
 //
 // The later that an admission comes, the less of it has been refilled. So the bucket is lowest at a
 // moment if each charge came at the end of its span, or else at that very moment.
+part proofs/buckets
+
+import ./gauges { started_less_ended }
 import ./maxima { Maxima }
-import ./readings { Charge, total_weight }
+import ./meaning { History }
+import ./readings { Charge, overlapping_weight, total_weight }
 import ./rules { Rate, Weight }
 import ./spans { Span }
 import ./tallies { Step, Tally, TooHeavy }
@@ -13,6 +17,8 @@ import ./tallies { Step, Tally, TooHeavy }
 data Level { time: Moment, missing: i128 } where 0 <= missing <= 1 << 123
 
 fn Level.missing_at(self, rate: Rate, time: Moment) -> i128 {
+  claim result == @missing_by(rate, time.micros())
+
   max(@missing - i128(rate.weight) * max(time - @time, 0s).micros(), 0)
 }
 
@@ -24,9 +30,14 @@ type Bucket {
   // levels[i] is where the first i ends leave it.
   levels: List<Level>,
 } where levels.size == ends.totals.size
+  claim are_levels(@levels, @rate, @burst, @ends)
+  claim every micros: Int { @ends.before(micros) <= @starts.before(micros) }
 
 fn Bucket.new(rate: Rate, burst: Weight, charges: [Charge], emptied: Moment?) -> Bucket
     fails TooHeavy {
+  claim if fails { total_weight(charges) > Int.max_value() }
+  claim if succeeds { result.is_made_of(rate, burst, charges, emptied) }
+
   starts = Tally(charges.map(charge => Step { time: charge.time.from, weight: charge.weight }))
   ends = Tally(charges.map(charge => Step { time: charge.time.to, weight: charge.weight }))
   per = i128(rate.per.micros())
@@ -37,18 +48,35 @@ fn Bucket.new(rate: Rate, burst: Weight, charges: [Charge], emptied: Moment?) ->
   }
 
   var levels: List<Level> = [level]
+  spec first = level
   for at, end in ends.times {
+    invariant levels.size == at + 1 and levels[0] == first and levels[at] == level
+    invariant are_levels(levels, rate, burst, ends)
+
     weight = ends.totals[at + 1] - ends.totals[at]
     missing = min(level.missing_at(rate, end) + weight * per, burst * per)
     level = Level { time: max(level.time, end), missing }
     levels.push(level)
   }
 
-  Bucket { rate, burst, starts, ends, levels }
+  bucket = Bucket { rate, burst, starts, ends, levels }
+  prove every from: Int {
+    every to: Int {
+      if from <= to < Int.max_value() {
+        bucket.could_take(from, to) == overlapping_weight(charges, from, to)
+      }
+    }
+  } by {
+    started_less_ended(charges, from, to)
+  }
+
+  bucket
 }
 
 // The most tokens that it could have lacked at `time`, counting part of one as a whole.
 fn Bucket.in_use(self, time: Moment) -> Weight {
+  claim @is_in_use(result, time.micros())
+
   ended = @ends.count_before(time)
   per = i128(@rate.per.micros())
   earlier = (@levels[ended].missing_at(@rate, time) + per - 1) / per
@@ -57,6 +85,9 @@ fn Bucket.in_use(self, time: Moment) -> Weight {
 
 // A bucket, with the tokens that are in use at the start of each of its charges.
 pub type BucketUsage { bucket: Bucket, at_starts: Maxima }
+  claim @at_starts.size == @bucket.starts.times.size and every i, start in @bucket.starts.times {
+    @bucket.is_in_use(@at_starts.at(i), start.micros())
+  }
 
 // The bucket starts full. If it was `emptied`, it's taken to have been empty through that moment.
 pub fn BucketUsage.new(
@@ -65,6 +96,9 @@ pub fn BucketUsage.new(
   charges: [Charge],
   emptied: Moment?,
 ) -> BucketUsage fails TooHeavy {
+  claim if fails { total_weight(charges) > Int.max_value() }
+  claim if succeeds { result.is_made_of(rate, burst, charges, emptied) }
+
   bucket = Bucket(rate, burst, charges, emptied)
   at_starts = Maxima(bucket.starts.times.map(time => bucket.in_use(time)))
   BucketUsage { bucket, at_starts }
@@ -73,7 +107,26 @@ pub fn BucketUsage.new(
 // The fewest whole tokens that the bucket could have held at any moment of the span. An admission
 // at the very moment of a refusal is counted, since it may have come first.
 pub fn BucketUsage.least_held(self, span: Span) -> Weight {
+  proved require @start() <= span.from.micros()
+  claim @is_least_held(result, span)
+
   first = @bucket.starts.count_through(span.from)
   last = @bucket.starts.count_through(span.to)
-  @bucket.burst - max(@bucket.in_use(span.from), @at_starts.largest(first, last))
+  at_first = @bucket.in_use(span.from)
+  most = max(at_first, @at_starts.largest(first, last))
+  prove most == at_first or any i in first..last { @at_starts.at(i) >= most }
+  prove every micros in span.from.micros()..span.to.micros() + 1 {
+    @bucket.lacks_at_most(most, micros)
+  } by {
+    started = @bucket.starts.rank(micros + 1)
+    prove first <= started <= last
+    if started == first {
+      only_refills(@bucket, at_first, span.from.micros(), most, micros)
+    } else {
+      start = @bucket.starts.times[started - 1].micros()
+      only_refills(@bucket, @at_starts.at(started - 1), start, most, micros)
+    }
+  }
+
+  @bucket.burst - most
 }

@@ -6,7 +6,7 @@ import ./calendars { Calendar, Cycle }
 import ./decisions { Decision }
 import ./refusals { Coverage }
 import ./resets { Resets }
-import ./rules { Rule, Weight }
+import ./rules { Rate, Rule, Weight }
 import ./scopes { Scope }
 import ./spans { Span }
 
@@ -78,6 +78,16 @@ pub spec fn pool_members(log: [Decision], scope: Scope, pool: Str, count: Int) -
 
 pub spec fn members_of(log: [Decision], scope: Scope, pool: Str) -> List<Size> {
   pool_members(log, scope, pool, log.size)
+}
+
+// These are some of a pool's members, and include all that could have come in the span.
+pub spec fn stand_for(some_members: [Size], members: [Size], log: [Decision], span: Span) -> Bool {
+  are_members(some_members, log)
+    and are_members(members, log)
+    and (every at in some_members { members.has(at) })
+    and every at in members {
+      if could_be_during(log[at].time, span) { some_members.has(at) }
+    }
 }
 
 // What the limit could count of one of the pools is too much for an Int.
@@ -240,8 +250,8 @@ pub spec fn is_obeyed(
   }
 }
 
-// Whether the rule had room for the decision at `at`, after what those at `positions` admitted,
-// wherever the times fall. A limit that isn't in force has room for anything.
+// Whether a window or a quota had room for the decision at `at`, after what those at `positions`
+// admitted, wherever the times fall. A limit that isn't in force has room for anything.
 pub spec fn had_room(
   rule: Rule,
   in_force: Span,
@@ -276,6 +286,10 @@ pub spec fn surely_had_room(
   coverage: Coverage,
 ) -> Bool {
   opaque
+  if rule is :bucket(rate, burst) {
+    return held_enough(rate, burst, in_force, log, positions, at, coverage)
+  }
+
   0 <= at < log.size
     and had_room(rule, in_force, log, positions, at)
     and if coverage is :during(recorded) {
@@ -370,34 +384,73 @@ pub spec fn unlogged_weight(unlogged: [Unlogged], in_force: Span, from: Int, to:
   )
 }
 
-// Whether an excerpt could have left out these admissions. They're all outside it, and the limit
-// wasn't already overdrawn when it began, as a quota can't be if it resets just then.
-pub spec fn could_be_left_out(
-  unlogged: [Unlogged],
-  recorded: Span,
-  rule: Rule,
+// Whether a log with this coverage could have left out these admissions.
+pub spec fn could_be_left_out(unlogged: [Unlogged], coverage: Coverage) -> Bool {
+  every each in unlogged { not is_logged(each.time, each.time, coverage) }
+}
+
+// One way that a pool's traffic could really have gone.
+pub spec data History {
+  in_force: Span,
+  log: List<Decision>,
+  positions: List<Size>,
+  times: List<Int>,
+  unlogged: List<Unlogged>,
+}
+
+// The weight that the limit counted at times `from` through `to`.
+pub spec fn History.weight(self, from: Int, to: Int) -> Int {
+  admitted_weight(@log, @positions, @in_force, @times, from, to)
+    + unlogged_weight(@unlogged, @in_force, from, to)
+}
+
+// What a bucket holds after the admissions at `now`, in parts of a token, of which `rate.weight`
+// come back each microsecond. It starts full, and stops at empty.
+pub spec fn History.parts_held(self, rate: Rate, burst: Weight, now: Int) -> Int {
+  decreases now + (1 << 59) + 1
+  claim 0 <= result <= burst * rate.per.micros()
+
+  full = burst * rate.per.micros()
+  if now < -(1 << 59) { return full }
+  refilled = min(@parts_held(rate, burst, now - 1) + rate.weight, full)
+  refilled - min(@weight(now, now) * rate.per.micros(), refilled)
+}
+
+// Whether a bucket held the weight of the decision at `at`, wherever the times fall, and whatever
+// the log leaves out.
+pub spec fn held_enough(
+  rate: Rate,
+  burst: Weight,
   in_force: Span,
   log: [Decision],
   positions: [Size],
-  times: [Int],
+  at: Int,
+  coverage: Coverage,
 ) -> Bool {
-  eve = recorded.from.micros() - 1
-  is_renewed = rule is :quota(_, resets) and is_reset(recorded.from, resets)
-  (every each in unlogged { each.time < recorded.from or recorded.to < each.time })
-    and every from: Int {
-      if from <= eve and not is_renewed {
-        permits(
-          rule,
-          admitted_weight(log, positions, in_force, times, from, eve)
-            + unlogged_weight(unlogged, in_force, from, eve),
-          from,
-          eve,
-        )
+  opaque
+  0 <= at < log.size and every times: List<Int> {
+    every unlogged: List<Unlogged> {
+      if is_placement(log, times)
+          and could_be_left_out(unlogged, coverage)
+          and is_in_force(times[at], in_force) {
+        history = History { in_force, log, positions, times, unlogged }
+        history.parts_held(rate, burst, times[at]) >= log[at].weight * rate.per.micros()
       }
     }
+  }
 }
 
-// If the decision at `at` came during the excerpt, it had room whatever the excerpt left out.
+// A window or a quota wasn't already overdrawn when an excerpt began, as a quota can't be if it
+// resets just then.
+pub spec fn History.starts_within(self, rule: Rule, recorded: Span) -> Bool {
+  eve = recorded.from.micros() - 1
+  (rule is :quota(_, resets) and is_reset(recorded.from, resets)) or every from: Int {
+    if from <= eve { permits(rule, @weight(from, eve), from, eve) }
+  }
+}
+
+// If the decision at `at` came during the excerpt, it had room whatever the excerpt left out. For a
+// weight of 0, that's only if the limit wasn't left overdrawn.
 pub spec fn had_room_in_excerpt(
   rule: Rule,
   in_force: Span,
@@ -410,19 +463,14 @@ pub spec fn had_room_in_excerpt(
   0 <= at < log.size and every times: List<Int> {
     every unlogged: List<Unlogged> {
       every from: Int {
+        history = History { in_force, log, positions, times, unlogged }
         if is_placement(log, times)
-            and could_be_left_out(unlogged, recorded, rule, in_force, log, positions, times)
+            and could_be_left_out(unlogged, :during(recorded))
+            and (log[at].weight > 0 or history.starts_within(rule, recorded))
             and recorded.from.micros() <= times[at] <= recorded.to.micros()
             and is_in_force(times[at], in_force)
             and from <= times[at] {
-          permits(
-            rule,
-            admitted_weight(log, positions, in_force, times, from, times[at])
-              + unlogged_weight(unlogged, in_force, from, times[at])
-              + log[at].weight,
-            from,
-            times[at],
-          )
+          permits(rule, history.weight(from, times[at]) + log[at].weight, from, times[at])
         }
       }
     }

@@ -1,13 +1,15 @@
 // Whether a limit had room for a request that was refused.
-import ./buckets { BucketUsage }
+part proofs/refusals
+
+import ./buckets { BucketUsage, holds_the_least, owes_nothing }
 import ./decisions { Decision }
 import ./gauges { Gauge, room_lasts }
 import ./maxima { Maxima }
 import ./meaning {
-  Unlogged, admitted_weight, are_members, is_refusal, could_be_left_out, had_room,
-  had_room_in_excerpt, is_in_force, only_counts_during, is_logged, is_placement, is_reset,
-  needs_no_inherited_weight, needs_no_old_weight, permits, possible_weight, surely_had_room,
-  unlogged_weight,
+  History, Unlogged, admitted_weight, are_members, is_refusal, could_be_left_out, had_room,
+  had_room_in_excerpt, held_enough, is_in_force, only_counts_during, is_logged, is_placement,
+  is_reset, needs_no_inherited_weight, needs_no_old_weight, permits, possible_weight,
+  surely_had_room, unlogged_weight,
 }
 import ./readings { Charge, overlapping_weight, total_weight }
 import ./rules { Rule, Weight }
@@ -67,16 +69,31 @@ pub fn justifiable_refusals(
   if refusals.is_empty() { return [] }
 
   spent = Spent(rule, in_force, coverage)
+  var justifiable = List<Size>()
   if rule is :bucket(rate, burst) {
     bucket = BucketUsage(rate, burst, charges, spent.before?.to)
-    return refusals.filter(at => {
+    for done, at in refusals {
+      invariant are_judged(refusals[..done], justifiable, rule, in_force, log, members, coverage)
+
       time = log[at].time.cut_to(in_force)
-      log[at].weight > if spent.overlaps(time) { 0 } else { bucket.least_held(time) }
-    })
+      held = if spent.overlaps(time) { 0 } else { bucket.least_held(time) }
+      proof bucket_judges_rightly(bucket, charges, log, members, rule, in_force, at, coverage, held)
+      if log[at].weight > held { justifiable.push(at) }
+    }
+  } else {
+    usage = Usage(rule, charges)
+    for done, at in refusals {
+      invariant are_judged(refusals[..done], justifiable, rule, in_force, log, members, coverage)
+
+      is_justified = usage.justifies(log[at].weight, log[at].time.cut_to(in_force), spent)
+      proof gauge_judges_rightly(
+        usage.gauge, charges, log, members, in_force, at, coverage, is_justified,
+      )
+      if is_justified { justifiable.push(at) }
+    }
   }
 
-  usage = Usage(rule, charges)
-  refusals.filter(at => usage.justifies(log[at].weight, log[at].time.cut_to(in_force), spent))
+  justifiable
 }
 
 // When the traffic that an excerpt left out could be using all of a limit, on each side where the
@@ -134,6 +151,12 @@ fn Usage.new(rule: Rule, charges: [Charge]) -> Usage fails TooHeavy {
 // Whether a window or a quota could have lacked room for this weight at some moment of `time`. Its
 // whole capacity is `spent` at some times, on top of its charges.
 fn Usage.justifies(self, weight: Weight, time: Span, spent: Spent) -> Bool {
+  claim if result {
+    could_lack_room(@gauge, weight, time, spent)
+  } else {
+    has_room_during(@gauge, weight, time, spent)
+  }
+
   capacity = @gauge.rule.capacity()
   if weight > capacity - @most_during(time) { return true }
   if weight > 0 { return spent.overlaps(time) }

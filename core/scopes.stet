@@ -1,7 +1,8 @@
 // Which decisions a limit covers, and which of them share one allowance.
 import ./decisions { Decision }
 import ./meaning {
-  draws_on, is_at_or_under, is_child, is_in_branch, is_in_pool, pool_members, stem,
+  could_be_during, draws_on, is_at_or_under, is_child, is_in_branch, is_in_pool, members_of,
+  pool_members, stand_for, stem,
 }
 import ./spans { Span }
 import ./timelines { Timeline }
@@ -96,6 +97,7 @@ pub type KeyIndex {
   claim are_in_order(@keys)
   claim (every key in @keys { @positions.has(key) })
     and every key, _ in @positions { @keys.has(key) }
+  claim every parent, branch in @branches { is_branch(branch, parent, @keys, @log) }
 
 pub fn KeyIndex.new(decisions: [Decision]) -> KeyIndex {
   claim result.log == decisions
@@ -116,11 +118,25 @@ pub fn KeyIndex.new(decisions: [Decision]) -> KeyIndex {
 
 // Sorts the decisions at or under `parent` by time.
 pub fn KeyIndex.add_branch(edit self, decisions: [Decision], parent: Str) {
+  proved require decisions == @log
+  claim @log == old @log
+
   var uses = List<Use>()
   (first, end) = starting_with(@keys, parent)
   for key in first..end {
+    invariant are_uses(uses, @keys, @log)
+    invariant every each in first..key {
+      if is_at_or_under(@keys[each], parent) {
+        every at in @positions[@keys[each]] { uses.has(Use { key: each, at }) }
+      }
+    }
+
     if not is_within(@keys[key], parent) { continue }
-    for at in @positions[@keys[key]] { uses.push(Use { key, at }) }
+    prove every at in @positions[@keys[key]] {
+      lists(@positions, @keys[key], at) and at < @log.size and @log[at].keys.has(@keys[key])
+    }
+
+    uses.append(@positions[@keys[key]].map(at => Use { key, at }))
   }
 
   @branches[parent] = Branch { timeline: Timeline(uses.map(use => decisions[use.at].time)), uses }
@@ -129,7 +145,12 @@ pub fn KeyIndex.add_branch(edit self, decisions: [Decision], parent: Str) {
 // The positions of each pool's decisions, in increasing order. A decision counts once in a pool,
 // however many of its keys lead there. Those that can't have come in the span may be left out.
 pub fn KeyIndex.pools(self, scope: Scope, span: Span = Span.all_time()) -> Map<Text, List<Size>> {
-  claim are_pools(result, @log, scope)
+  claim are_pools_during(result, @log, scope, span)
+  claim if span == Span.all_time() { are_pools(result, @log, scope) } by {
+    prove every name, members in result { members == members_of(@log, scope, name) } by {
+      same_members_sorted(members, members_of(@log, scope, name), (a, b) => a < b)
+    }
+  }
 
   var pools = Map<Text, List<Size>>()
   match scope {
@@ -140,10 +161,15 @@ pub fn KeyIndex.pools(self, scope: Scope, span: Span = Span.all_time()) -> Map<T
       for done, parent in distinct {
         invariant every name: Text {
           every at: Int {
-            lists(pools, name, at)
-              == (0 <= at < @log.size and name.is_empty() and any each in distinct[..done] {
-                any key in @log[at].keys { is_at_or_under(key, each) }
-              })
+            is_drawn = 0 <= at < @log.size and name.is_empty() and any each in distinct[..done] {
+              any key in @log[at].keys { is_at_or_under(key, each) }
+            }
+
+            if lists(pools, name, at) {
+              is_drawn
+            } else {
+              not (is_drawn and could_be_during(@log[at].time, span))
+            }
           }
         }
 
@@ -154,52 +180,84 @@ pub fn KeyIndex.pools(self, scope: Scope, span: Span = Span.all_time()) -> Map<T
 
   spec gathered = pools
   prove every name: Text {
-    every at in 0..@log.size { lists(gathered, name, at) == draws_on(@log[at], scope, name) }
+    every at: Int {
+      is_drawn = 0 <= at < @log.size and draws_on(@log[at], scope, name)
+      if lists(gathered, name, at) {
+        is_drawn
+      } else {
+        not (is_drawn and could_be_during(@log[at].time, span))
+      }
+    }
   }
 
   for name, edit members in pools {
     invariant every each: Text { pools.has(each) == gathered.has(each) }
     invariant every each, listed in pools {
-      listed
-        == if _rest.has(each) { gathered[each] } else { pool_members(@log, scope, each, @log.size) }
+      if _rest.has(each) {
+        listed == gathered[each]
+      } else {
+        stand_for(listed, members_of(@log, scope, each), @log, span)
+      }
     }
 
-    spec expected = pool_members(@log, scope, name, @log.size)
-    prove every at in members { lists(gathered, name, at) and expected.has(at) }
-    prove every at in expected { lists(gathered, name, at) and members.has(at) }
+    spec whole = members_of(@log, scope, name)
+    prove every at in members { lists(gathered, name, at) and whole.has(at) }
+    prove every at in whole {
+      if could_be_during(@log[at].time, span) { lists(gathered, name, at) and members.has(at) }
+    }
+
     sort_uniquely(edit members)
-    proof same_members_sorted(members, expected, (a, b) => a < b)
+    prove stand_for(members, whole, @log, span)
   }
 
   pools
 }
 
-// Adds each decision to the pools that it draws on, in a scope whose keys all start with `prefix`.
-fn KeyIndex.gather(self, edit pools: Map<Text, List<Size>>, scope: Scope, prefix: Str, span: Span) {
+// Adds each decision to the pools that it draws on, in a scope whose keys are all at or under
+// `parent`. Those that can't have come in the span may be left out.
+fn KeyIndex.gather(self, edit pools: Map<Text, List<Size>>, scope: Scope, parent: Str, span: Span) {
   proved require every key: Text {
     every name: Text {
-      if is_in_pool(key, scope, name) { prefix.bytes.is_prefix_of(key) }
+      if is_in_pool(key, scope, name) { is_at_or_under(key, parent) }
     }
   }
 
   claim every name: Text {
     every at: Int {
-      lists(pools, name, at)
-        == (lists(old pools, name, at) or (0 <= at < @log.size and draws_on(@log[at], scope, name)))
+      is_drawn = 0 <= at < @log.size and draws_on(@log[at], scope, name)
+      if lists(pools, name, at) {
+        lists(old pools, name, at) or is_drawn
+      } else {
+        not lists(old pools, name, at) and not (is_drawn and could_be_during(@log[at].time, span))
+      }
     }
   }
 
-  if span != Span.all_time() and @branches.get(prefix) is some(branch) {
-    for found in branch.timeline.during(span) {
-      Use { key, at } = branch.uses[found]
+  if span != Span.all_time() and @branches.get(parent) is some(branch) {
+    found = branch.timeline.during(span)
+    for done, position in found {
+      invariant every name: Text {
+        every at: Int {
+          lists(pools, name, at)
+            == (lists(old pools, name, at) or any each in found[..done] {
+              branch.uses[each].at == at and is_in_pool(@keys[branch.uses[each].key], scope, name)
+            })
+        }
+      }
+
+      Use { key, at } = branch.uses[position]
       if scope.pool_of(@keys[key]) is some(name) { add_positions(edit pools, name, [at]) }
     }
 
     return
   }
 
-  (first, end) = starting_with(@keys, prefix)
+  (first, end) = starting_with(@keys, parent)
   keys = @keys[first..end]
+  prove every key in @keys {
+    if is_at_or_under(key, parent) { keys.has(key) }
+  }
+
   for done, key in keys {
     invariant every name: Text {
       every at: Int {
@@ -253,6 +311,42 @@ pub spec fn are_pools(pools: Map<Text, List<Size>>, log: [Decision], scope: Scop
     and every name: Text {
       every at in 0..log.size {
         if draws_on(log[at], scope, name) { pools.has(name) }
+      }
+    }
+}
+
+// The same, but for the decisions that can't have come in the span, which may be left out.
+pub spec fn are_pools_during(
+  pools: Map<Text, List<Size>>,
+  log: [Decision],
+  scope: Scope,
+  span: Span,
+) -> Bool {
+  (every name, members in pools { stand_for(members, members_of(log, scope, name), log, span) })
+    and every name: Text {
+      every at in 0..log.size {
+        if draws_on(log[at], scope, name) and could_be_during(log[at].time, span) {
+          pools.has(name)
+        }
+      }
+    }
+}
+
+spec fn are_uses(uses: [Use], keys: [Text], log: [Decision]) -> Bool {
+  every use in uses {
+    use.key < keys.size and use.at < log.size and log[use.at].keys.has(keys[use.key])
+  }
+}
+
+spec fn is_branch(branch: Branch, parent: Str, keys: [Text], log: [Decision]) -> Bool {
+  are_uses(branch.uses, keys, log)
+    and branch.timeline.times.size == branch.uses.size
+    and (every i, use in branch.uses { branch.timeline.times[i] == log[use.at].time })
+    and every at in 0..log.size {
+      every key in log[at].keys {
+        if is_at_or_under(key, parent) {
+          any use in branch.uses { use.at == at and keys[use.key] == key }
+        }
       }
     }
 }

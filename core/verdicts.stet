@@ -1,12 +1,16 @@
 // Judges one pool against its rule.
+part proofs/verdicts
+
 import ./decisions { Decision }
 import ./meaning {
+  History, Unlogged, admits_any, admitted_weight, always_break, could_be_during, had_room,
+  had_room_in_excerpt, held_enough, is_always_obeyed, is_placement, possible_weight, stand_for,
   are_members, is_refusal, countable_weight, needs_no_inherited_weight, needs_no_old_weight,
   surely_had_room,
 }
 import ./peaks { Peak, find_peak, measures_pool }
 import ./refusals { Coverage, justifiable_refusals }
-import ./rules { Rule }
+import ./rules { Rate, Rule, Weight }
 import ./spans { Span }
 import ./tallies { TooHeavy }
 import ./traffic { Traffic }
@@ -14,15 +18,17 @@ import ./violations { Violation, find_violations, is_sound, report_every_period 
 
 pub data Verdict { violations: List<Violation>, peak: Peak?, justifiable_refusals: List<Size> }
 
+// Of the pool's members, it only needs those that could have come while the limit was in force.
 pub fn judge_pool(
   log: [Decision],
   pool: Str,
-  members: [Size],
+  present: [Size],
+  members: ProofOnly<List<Size>>,
   rule: Rule,
   in_force: Span,
   coverage: Coverage,
 ) -> Verdict fails TooHeavy {
-  proved require are_members(members, log)
+  proved require stand_for(present, members, log, in_force)
   claim if fails { countable_weight(log, members, in_force) > Int.max_value() }
   claim if succeeds {
     every at in result.justifiable_refusals { is_refusal(log, at) }
@@ -54,15 +60,21 @@ pub fn judge_pool(
     excuses_pool(result.justifiable_refusals, rule, in_force, log, members, coverage)
   }
 
-  traffic = Traffic(log, members, in_force)
+  traffic = Traffic(log, present, in_force)
+  proof absent_members_add_nothing(log, present, members, in_force)
   searches = traffic.search(rule)
-  Verdict {
+  verdict = Verdict {
     peak: find_peak(pool, proof_only(rule), traffic, searches),
     justifiable_refusals: justifiable_refusals(
-      log, members, rule, in_force, traffic.charges, coverage,
+      log, present, rule, in_force, traffic.charges, coverage,
     ),
-    violations: find_violations(log, pool, members, rule, in_force, traffic, searches),
+    violations: find_violations(log, pool, present, rule, in_force, traffic, searches),
   }
+
+  proof same_violations(verdict.violations, pool, rule, in_force, log, present, members)
+  proof same_peak(verdict.peak, pool, rule, in_force, log, present, members)
+  proof same_refusals(verdict.justifiable_refusals, rule, in_force, log, present, members, coverage)
+  verdict
 }
 
 // The pool had room for each of its refusals that isn't listed.

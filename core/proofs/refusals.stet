@@ -1,0 +1,294 @@
+// The lemmas behind the claims on refusals.
+part of refusals
+
+// A refusal that's justified needs no weight that the limit should have forgotten, and any other
+// had room.
+spec fn is_judged_rightly(
+  is_justified: Bool,
+  rule: Rule,
+  in_force: Span,
+  log: [Decision],
+  members: [Size],
+  at: Int,
+  coverage: Coverage,
+) -> Bool {
+  if is_justified {
+    needs_no_old_weight(rule, in_force, log, members, at, coverage)
+      and needs_no_inherited_weight(rule, in_force, log, members, at, coverage)
+  } else {
+    surely_had_room(rule, in_force, log, members, at, coverage)
+  }
+}
+
+spec fn are_judged(
+  refusals: [Size],
+  justified: [Size],
+  rule: Rule,
+  in_force: Span,
+  log: [Decision],
+  members: [Size],
+  coverage: Coverage,
+) -> Bool {
+  (every at in justified {
+    refusals.has(at) and is_judged_rightly(true, rule, in_force, log, members, at, coverage)
+  })
+    and every at in refusals {
+      justified.has(at) or is_judged_rightly(false, rule, in_force, log, members, at, coverage)
+    }
+}
+
+proof fn bucket_judges_rightly(
+  bucket: BucketUsage,
+  charges: [Charge],
+  log: [Decision],
+  members: [Size],
+  rule: Rule,
+  in_force: Span,
+  at: Int,
+  coverage: Coverage,
+  held: Weight,
+) {
+  spec spent = Spent(rule, in_force, coverage)
+  spec emptied = spent.before?.to
+
+  require rule is :bucket(rate, burst) and bucket.is_made_of(rate, burst, charges, emptied)
+  require charges_cover(charges, log, members, in_force),
+    weigh_the_same(charges, log, members, in_force)
+  require 0 <= at < log.size, in_force.overlaps(log[at].time)
+  require if spent.overlaps(log[at].time.cut_to(in_force)) {
+    held == 0
+  } else {
+    bucket.is_least_held(held, log[at].time.cut_to(in_force))
+  }
+
+  claim is_judged_rightly(log[at].weight > held, rule, in_force, log, members, at, coverage)
+
+  :bucket(rate, burst) = rule else return
+  time = log[at].time.cut_to(in_force)
+  if log[at].weight <= held {
+    prove every times: List<Int> {
+      every unlogged: List<Unlogged> {
+        if is_placement(log, times)
+            and could_be_left_out(unlogged, coverage)
+            and is_in_force(times[at], in_force) {
+          history = History { in_force, log, positions: members, times, unlogged }
+          history.parts_held(rate, burst, times[at]) >= log[at].weight * rate.per.micros()
+        }
+      }
+    } by {
+      if not spent.overlaps(time) {
+        history = History { in_force, log, positions: members, times, unlogged }
+        prove every from: Int {
+          if from <= times[at] and (if emptied is some(eve) { eve.micros() < from }) {
+            history.weight(from, times[at]) <= overlapping_weight(charges, from, times[at])
+          }
+        } by {
+          prove unlogged_weight(unlogged, in_force, from, times[at]) == 0
+        }
+
+        holds_the_least(bucket, rate, burst, charges, emptied, held, time, history, times[at])
+      }
+    }
+
+    prove held_enough(rate, burst, in_force, log, members, at, coverage)
+    return
+  }
+
+  (first, last) = (log[at].time.from.micros(), log[at].time.to.micros())
+  prove every since: Moment {
+    if since <= log[at].time.from and is_logged(since, log[at].time.to, coverage) {
+      wanted = possible_weight(log, members, in_force, since.micros(), last) + log[at].weight
+      wanted > burst or wanted * rate.per.micros() > rate.weight * (first - since.micros())
+    }
+  } by {
+    prove not spent.overlaps(time)
+    owes_nothing(bucket, rate, burst, charges, emptied, held, time, since.micros())
+    least = overlapping_weight(charges, since.micros(), time.to.micros()) + held + 1
+    most = possible_weight(log, members, in_force, since.micros(), last) + log[at].weight
+    prove least <= most
+    prove least * rate.per.micros() <= most * rate.per.micros()
+    prove rate.weight * (first - since.micros())
+      <= rate.weight * (time.from.micros() - since.micros())
+  }
+
+  prove needs_no_old_weight(rule, in_force, log, members, at, coverage)
+  if is_logged(in_force.from, time.to, coverage) {
+    owes_nothing(bucket, rate, burst, charges, emptied, held, time, -(1 << 59))
+    prove possible_weight(log, members, in_force, -(1 << 59), time.to.micros())
+      == possible_weight(log, members, in_force, in_force.from.micros(), time.to.micros())
+  }
+}
+
+spec fn could_lack_room(gauge: Gauge, weight: Weight, time: Span, spent: Spent) -> Bool {
+  spent.overlaps(time)
+    or gauge.counts_from_resets(gauge.rule.capacity() - weight + 1, time.from, time.to)
+}
+
+// Where the limit may be spent, only a weight of 0 has room, and only if nothing else is in use.
+spec fn has_room_during(gauge: Gauge, weight: Weight, time: Span, spent: Spent) -> Bool {
+  (weight == 0 or not spent.overlaps(time))
+    and every micros in time.from.micros()..time.to.micros() + 1 {
+      gauge.has_room(weight, micros)
+        and if spent.before is some(span) and is_in_force(micros, span) {
+          gauge.has_room(gauge.rule.capacity(), micros)
+        }
+    }
+}
+
+proof fn gauge_judges_rightly(
+  gauge: Gauge,
+  charges: [Charge],
+  log: [Decision],
+  members: [Size],
+  in_force: Span,
+  at: Int,
+  coverage: Coverage,
+  is_justified: Bool,
+) {
+  spec spent = Spent(gauge.rule, in_force, coverage)
+
+  require gauge.rule is not :bucket(_, _), gauge.measures(charges)
+  require charges_cover(charges, log, members, in_force),
+    weigh_the_same(charges, log, members, in_force)
+  require 0 <= at < log.size, in_force.overlaps(log[at].time)
+  require if is_justified {
+    could_lack_room(gauge, log[at].weight, log[at].time.cut_to(in_force), spent)
+  } else {
+    has_room_during(gauge, log[at].weight, log[at].time.cut_to(in_force), spent)
+  }
+
+  claim is_judged_rightly(is_justified, gauge.rule, in_force, log, members, at, coverage)
+
+  if is_justified {
+    old_weight_is_forgotten(gauge, charges, log, members, in_force, at, coverage)
+  } else {
+    fits_in_room(gauge, charges, log, members, in_force, at)
+    if coverage is :during(recorded) {
+      fits_in_excerpt(gauge, charges, log, members, in_force, at, recorded)
+    }
+  }
+}
+
+// What an excerpt left out doesn't reach past a reset or a start that the log covers.
+proof fn old_weight_is_forgotten(
+  gauge: Gauge,
+  charges: [Charge],
+  log: [Decision],
+  members: [Size],
+  in_force: Span,
+  at: Int,
+  coverage: Coverage,
+) {
+  require gauge.rule is not :bucket(_, _)
+  require gauge.measures(charges), weigh_the_same(charges, log, members, in_force)
+  require 0 <= at < log.size, in_force.overlaps(log[at].time)
+  require could_lack_room(
+    gauge,
+    log[at].weight,
+    log[at].time.cut_to(in_force),
+    Spent(gauge.rule, in_force, coverage),
+  )
+  claim needs_no_old_weight(gauge.rule, in_force, log, members, at, coverage)
+  claim needs_no_inherited_weight(gauge.rule, in_force, log, members, at, coverage)
+
+  time = log[at].time.cut_to(in_force)
+  last = time.to.micros()
+  if gauge.rule is :quota(quota, resets) {
+    prove every since: Moment {
+      if is_reset(since, resets)
+          and since <= log[at].time.from
+          and is_logged(since, log[at].time.to, coverage) {
+        possible_weight(log, members, in_force, since.micros(), log[at].time.to.micros())
+            + log[at].weight
+          > quota
+      }
+    } by {
+      prove not Spent(gauge.rule, in_force, coverage).overlaps(time)
+      prove gauge.could_hold(since.micros(), last) + log[at].weight > quota
+      prove gauge.could_hold(since.micros(), last)
+        <= overlapping_weight(charges, since.micros(), log[at].time.to.micros())
+    }
+  }
+
+  prove gauge.starts.before(last + 1) == gauge.could_hold(-(1 << 59), last)
+  prove possible_weight(log, members, in_force, -(1 << 59), last)
+    == possible_weight(log, members, in_force, in_force.from.micros(), last)
+}
+
+// Room in the gauge, throughout a decision's span, is room wherever the times fall.
+proof fn fits_in_room(
+  gauge: Gauge,
+  charges: [Charge],
+  log: [Decision],
+  members: [Size],
+  in_force: Span,
+  at: Int,
+) {
+  require gauge.measures(charges), charges_cover(charges, log, members, in_force)
+  require 0 <= at < log.size
+  require every micros in log[at].time.from.micros()..log[at].time.to.micros() + 1 {
+    if is_in_force(micros, in_force) { gauge.has_room(log[at].weight, micros) }
+  }
+
+  claim had_room(gauge.rule, in_force, log, members, at)
+}
+
+// What came before an excerpt only shares a window or a period with a moment that may be spent.
+proof fn fits_in_excerpt(
+  gauge: Gauge,
+  charges: [Charge],
+  log: [Decision],
+  members: [Size],
+  in_force: Span,
+  at: Int,
+  recorded: Span,
+) {
+  require gauge.rule is not :bucket(_, _)
+  require gauge.measures(charges), charges_cover(charges, log, members, in_force)
+  require 0 <= at < log.size, in_force.overlaps(log[at].time)
+  require had_room(gauge.rule, in_force, log, members, at)
+  require has_room_during(
+    gauge,
+    log[at].weight,
+    log[at].time.cut_to(in_force),
+    Spent(gauge.rule, in_force, :during(recorded)),
+  )
+  claim log[at].weight == 0 or only_counts_during(log[at].time, recorded, in_force)
+  claim had_room_in_excerpt(gauge.rule, in_force, log, members, at, recorded)
+
+  rule = gauge.rule
+  eve = recorded.from.micros() - 1
+  prove every times: List<Int> {
+    every unlogged: List<Unlogged> {
+      every from: Int {
+        history = History { in_force, log, positions: members, times, unlogged }
+        if is_placement(log, times)
+            and could_be_left_out(unlogged, :during(recorded))
+            and (log[at].weight > 0 or history.starts_within(rule, recorded))
+            and recorded.from.micros() <= times[at] <= recorded.to.micros()
+            and is_in_force(times[at], in_force)
+            and from <= times[at] {
+          permits(rule, history.weight(from, times[at]) + log[at].weight, from, times[at])
+        }
+      }
+    }
+  } by {
+    now = times[at]
+    if eve < from or recorded.from <= in_force.from {
+      prove unlogged_weight(unlogged, in_force, from, now) == 0
+    } else if now <= last_full_moment(rule, recorded.from - 1us).micros() {
+      prove log[at].weight == 0 and gauge.has_room(rule.capacity(), now)
+      prove not (rule is :quota(_, resets) and is_reset(recorded.from, resets))
+      prove permits(rule, gauge.could_hold(eve, now) + rule.capacity(), eve, now)
+      prove admitted_weight(log, members, in_force, times, eve, now) == 0
+      prove unlogged_weight(unlogged, in_force, from, now)
+        == unlogged_weight(unlogged, in_force, from, eve)
+      prove admitted_weight(log, members, in_force, times, from, now)
+        == admitted_weight(log, members, in_force, times, from, eve)
+    } else {
+      prove if rule is :quota(_, resets) {
+        is_reset(last_full_moment(rule, recorded.from - 1us) + 1us, resets)
+      }
+    }
+  }
+}
