@@ -122,8 +122,6 @@ fn index_for(log: [Decision], limits: [Limit]) -> KeyIndex {
   }
 
   for parent, count in looks {
-    invariant index.log == log
-
     if count > 2 { index.add_branch(log, parent) }
   }
 
@@ -229,11 +227,7 @@ fn judge(log: [Decision], limit: Limit, pools: Map<Text, List<Size>>, coverage: 
     spec members = members_of(log, limit.scope, pool)
     verdict =
       judge_pool(log, pool, present, proof_only(members), limit.rule, limit.in_force, coverage)
-    prove every at in verdict.justifiable_refusals {
-      has_fresh_excuse(limit, log, at, coverage)
-    } by {
-      prove members == members_of(log, limit.scope, pool)
-    }
+    prove every at in verdict.justifiable_refusals { has_fresh_excuse(limit, log, at, coverage) }
 
     violations.append(verdict.violations)
     justifiable.append(verdict.justifiable_refusals)

@@ -49,8 +49,6 @@ pub fn Timeline.during(self, span: Span) -> List<Size> {
   started = @starts.partition_point(start => start <= span.to)
   var found = List<Size>(), at: Size = 0, stride = started
   while at < started {
-    invariant at <= started and stride >= 1 or at == started
-    invariant every position in found { position < @times.size }
     invariant every i in 0..at {
       if @times[@positions[i]].to >= span.from { found.has(@positions[i]) }
     }

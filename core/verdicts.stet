@@ -3,10 +3,9 @@ part proofs/verdicts
 
 import ./decisions { Decision }
 import ./meaning {
-  History, Unlogged, admits_any, admitted_weight, always_break, could_be_during, had_room,
-  had_room_in_excerpt, held_enough, is_always_obeyed, is_placement, possible_weight, stand_for,
-  are_members, is_refusal, countable_weight, needs_no_inherited_weight, needs_no_old_weight,
-  surely_had_room,
+  History, Unlogged, admitted_weight, always_break, could_be_during, countable_weight,
+  had_room_in_excerpt, is_always_obeyed, is_placement, is_refusal, needs_no_inherited_weight,
+  needs_no_old_weight, possible_weight, stand_for, surely_had_room,
 }
 import ./peaks { Peak, find_peak, measures_pool }
 import ./refusals { Coverage, justifiable_refusals }

@@ -5,7 +5,7 @@ spec fn Level.missing_by(self, rate: Rate, micros: Int) -> Int {
   max(@missing - rate.weight * max(micros - @time.micros(), 0), 0)
 }
 
-// Each level follows from the last, and none is lower than the first until time has moved on.
+// Each level follows from the last, and nothing is refilled until after the first one's time.
 spec fn are_levels(levels: [Level], rate: Rate, burst: Weight, ends: Tally) -> Bool {
   per = rate.per.micros()
   1 <= levels.size <= ends.totals.size
@@ -124,7 +124,6 @@ proof fn refills_each_microsecond(bucket: Bucket, micros: Int) {
 
   count = bucket.ends.rank(micros + 1)
   ties_add_up(bucket, micros, count)
-  prove bucket.levels[count].time.micros() <= micros
 }
 
 // At worst, nothing that came since `then` has been refilled.
@@ -138,8 +137,6 @@ proof fn is_no_lower(bucket: Bucket, then: Int, now: Int) {
   if then < now {
     is_no_lower(bucket, then, now - 1)
     refills_each_microsecond(bucket, now - 1)
-    prove bucket.parts(bucket.ends.before(now - 1) - bucket.ends.before(then)) >= 0
-    prove bucket.parts(bucket.ends.before(now) - bucket.ends.before(now - 1)) >= 0
   }
 }
 
@@ -150,11 +147,10 @@ proof fn only_refills(bucket: Bucket, used: Int, then: Int, more: Int, now: Int)
   claim bucket.lacks_at_most(more, now)
 
   is_no_lower(bucket, then, now)
-  prove bucket.most_missing(now) <= bucket.most_missing(then)
 }
 
-// Traffic that comes no later than the charges could is never further behind than what's still to
-// come can make up, from the bucket's start through `now`.
+// Real traffic can only leave more missing at `then` than the charges do by weight that came early,
+// which the charges still have to take by `now`.
 proof fn later_is_lower(bucket: Bucket, history: History, then: Int, now: Int) {
   spec was_emptied = bucket.levels[0].missing == bucket.full()
 
@@ -172,6 +168,7 @@ proof fn later_is_lower(bucket: Bucket, history: History, then: Int, now: Int) {
     <= bucket.missing_after(then)
       + bucket.parts(bucket.could_take(then + 1, now) - history.weight(then + 1, now))
 
+  // Pruning drops some of these steps, but a release in an importing project needs them.
   prove history.weight(then, now) == history.weight(then, then) + history.weight(then + 1, now)
   prove history.weight(now + 1, now) == 0
   prove bucket.parts(bucket.could_take(then + 1, now) - history.weight(then + 1, now)) >= 0
@@ -248,8 +245,4 @@ pub proof fn owes_nothing(
     prove bucket.parts(bucket.could_take(since, now)) <= bucket.parts(taken)
     prove rate.weight * (span.from.micros() - since) <= rate.weight * (now - since)
   }
-
-  prove bucket.parts(burst - held - 1) < left + bucket.parts(taken)
-  prove bucket.left_missing(since) <= bucket.full()
-  prove if emptied is none and since == -(1 << 59) { left == 0 }
 }

@@ -203,16 +203,11 @@ proof fn old_weight_is_forgotten(
           > quota
       }
     } by {
-      prove not Spent(gauge.rule, in_force, coverage).overlaps(time)
       prove gauge.could_hold(since.micros(), last) + log[at].weight > quota
-      prove gauge.could_hold(since.micros(), last)
-        <= overlapping_weight(charges, since.micros(), log[at].time.to.micros())
     }
   }
 
   prove gauge.starts.before(last + 1) == gauge.could_hold(-(1 << 59), last)
-  prove possible_weight(log, members, in_force, -(1 << 59), last)
-    == possible_weight(log, members, in_force, in_force.from.micros(), last)
 }
 
 // Room in the gauge, throughout a decision's span, is room wherever the times fall.
@@ -274,21 +269,12 @@ proof fn fits_in_excerpt(
     }
   } by {
     now = times[at]
-    if eve < from or recorded.from <= in_force.from {
-      prove unlogged_weight(unlogged, in_force, from, now) == 0
-    } else if now <= last_full_moment(rule, recorded.from - 1us).micros() {
-      prove log[at].weight == 0 and gauge.has_room(rule.capacity(), now)
-      prove not (rule is :quota(_, resets) and is_reset(recorded.from, resets))
-      prove permits(rule, gauge.could_hold(eve, now) + rule.capacity(), eve, now)
-      prove admitted_weight(log, members, in_force, times, eve, now) == 0
-      prove unlogged_weight(unlogged, in_force, from, now)
-        == unlogged_weight(unlogged, in_force, from, eve)
+    if from <= eve
+        and in_force.from < recorded.from
+        and now <= last_full_moment(rule, recorded.from - 1us).micros() {
+      // Only a weight of 0 has room here, and only if nothing was admitted since the excerpt began.
       prove admitted_weight(log, members, in_force, times, from, now)
         == admitted_weight(log, members, in_force, times, from, eve)
-    } else {
-      prove if rule is :quota(_, resets) {
-        is_reset(last_full_moment(rule, recorded.from - 1us) + 1us, resets)
-      }
     }
   }
 }

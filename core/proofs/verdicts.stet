@@ -38,7 +38,6 @@ proof fn absent_members_add_nothing(
   if present.last() == members[last] {
     absent_members_add_nothing(log, present[..present.size - 1], members[..last], in_force)
   } else {
-    prove not present.has(members[last])
     absent_members_add_nothing(log, present, members[..last], in_force)
   }
 }
@@ -74,7 +73,6 @@ proof fn same_peak(
   require measures_pool(peak, pool, rule, in_force, log, present)
   claim measures_pool(peak, pool, rule, in_force, log, members)
 
-  prove admits_any(log, present, in_force) == admits_any(log, members, in_force)
   prove every other: Rule {
     is_always_obeyed(other, in_force, log, present)
       == is_always_obeyed(other, in_force, log, members)
@@ -134,37 +132,21 @@ proof fn same_room(
   claim surely_had_room(rule, in_force, log, members, at, coverage)
 
   if rule is :bucket(rate, burst) {
+    // A bucket is played one microsecond at a time, so this is an induction on time.
     prove every times: List<Int> {
       every unlogged: List<Unlogged> {
         if is_placement(log, times) {
-          History { in_force, log, positions: present, times, unlogged }.parts_held(
-            rate,
-            burst,
-            times[at],
-          )
-            == History { in_force, log, positions: members, times, unlogged }.parts_held(
-              rate,
-              burst,
-              times[at],
-            )
+          whole = History { in_force, log, positions: members, times, unlogged }
+          History { ..whole, positions: present }.parts_held(rate, burst, times[at])
+            == whole.parts_held(rate, burst, times[at])
         }
       }
     } by {
-      same_parts_held(
-        History { in_force, log, positions: present, times, unlogged },
-        History { in_force, log, positions: members, times, unlogged },
-        rate,
-        burst,
-        times[at],
-      )
+      whole = History { in_force, log, positions: members, times, unlogged }
+      same_parts_held(History { ..whole, positions: present }, whole, rate, burst, times[at])
     }
-
-    prove held_enough(rate, burst, in_force, log, members, at, coverage)
-  } else {
-    prove had_room(rule, in_force, log, members, at)
-    prove if coverage is :during(recorded) {
-      had_room_in_excerpt(rule, in_force, log, members, at, recorded)
-    }
+  } else if coverage is :during(recorded) {
+    prove had_room_in_excerpt(rule, in_force, log, members, at, recorded)
   }
 }
 
