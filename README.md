@@ -182,13 +182,14 @@ These hold for windows, buckets and quotas, in every scope. A limit only counts 
 - **No burst gets away.** If a pool could have broken its limit in some stretch of time, one of its violations overlaps that stretch.
 
 **Refusals**
-- **A needless refusal had room** under every limit on its keys, wherever the times fall. In an excerpt, that holds whatever was admitted outside the excerpt, so long as no limit was already overdrawn when it began. A refusal of weight 0 outside the excerpt is only judged by what's in the log.
+- **A needless refusal had room** under every limit on its keys, wherever the times fall, given that a bucket stops at empty. In an excerpt, that holds whatever was admitted outside the excerpt. Less is proved of a weight of 0 under a window or a quota: it had room so long as the limit wasn't already overdrawn when the excerpt began, and outside the excerpt it's only judged by what's in the log.
 - **A limit excuses nothing outside its time.** It only justifies a refusal that could have come while it was in force.
-- **A limit starts with its whole allowance.** It justifies no refusal until the refused weight, plus all that could have been admitted since the limit started, is more than its capacity. After that, it's only tested that nothing from before the start counts, such as a bucket's debt.
+- **A limit starts with its whole allowance.** It justifies no refusal until the refused weight, plus all that could have been admitted since the limit started, is more than its capacity. After that, it's only tested that nothing from before the start counts.
 - **A reset wipes the slate.** A quota justifies no refusal until the refused weight, plus all that could have been admitted since the last reset that surely came by then, is more than the quota.
+- **An overrun leaves no debt.** A bucket never justifies a weight of 0. Take any moment that surely came by the refusal. The bucket only justifies it if the refused weight, plus all that could have been admitted since that moment, is more than an empty bucket would have got back by the refusal's earliest time. That it justifies nothing that it had room for is only tested.
 - **`unlimited` is right.** It has just the decisions that were surely made while no limit on their keys was in force.
 
-In an excerpt, the rules on a start and a reset are only proved where the excerpt covers all the time from that start or reset through the refusal.
+In an excerpt, the rules on a start, a reset and an overrun are only proved where the excerpt covers all the time from that start, reset or moment through the refusal.
 
 **Measurements**
 - **The tightest rule is exact.** Every pool obeyed it wherever the times fall, and with any less capacity, some pool could have broken it. The same goes for each `at_most` from `burst_allowances`. A bucket with a burst below its `at_least` was surely broken.
@@ -215,8 +216,10 @@ Other tests cover these:
 - In logs of up to about 150 admissions, violations are in order and share no admission, and they and the measurements agree with a plain limiter. What lies outside the definite ones has no admission that's too heavy, and none that must overfill one window or outrun a bucket.
 - In such logs, each overfilled period of a quota is one definite violation that lists all its admissions, and a definite violation overlaps each overfilled run of periods and each admission that's too heavy.
 - In such logs, a limit with a span has the definite violations that its sure admissions show by themselves.
+- In such logs, a bucket justifies just the refusals that a plain one could have held too little for, and an excerpt calls no refusal of weight 1 or more needless that the whole log justifies.
+- An excerpt of all time gives the same report as a complete log, and any excerpt fails just where a complete log would.
 - Daily and monthly periods, and the count of them, agree with watching a zone's clocks around some of the oddest changes. The tests above that use a model have fixed resets.
-- Giving one limit a span changes no other's finding, and a limit that's given none is in force at all times.
+- Giving one limit a span changes no other's finding, and a limit that's given none is in force at all times. A limit has the same finding alone as among many with spans.
 - The log's order changes no verdict or measurement.
 - A log from std's own limiters, or from a counter that's cleared at each reset, has no definite violation or needless refusal, and an excerpt of one has no needless refusal.
 - The constructors of `Span`, `Rule` and `Resets`, their text, and that weights which don't fit do fail.

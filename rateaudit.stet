@@ -70,7 +70,7 @@ pub fn audit(log: [Decision], limits: [Limit], coverage: Coverage) -> Report fai
   }
 
   // A refusal is only called needless if every pool that it draws on, under every limit, had room
-  // for it wherever the times fall, and whatever an excerpt left out.
+  // for it wherever the times fall, and whatever an excerpt left out. A bucket stops at empty.
   claim if succeeds {
     every at in result.needless_refusals {
       meaning.is_refusal(log, at)

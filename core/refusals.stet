@@ -21,7 +21,8 @@ import ./traffic { charges_cover, weigh_the_same }
 pub type Coverage =
   // It has every admission since the limiter started with all of its allowance.
   | complete
-  // It has every admission that was made in this span. Other traffic may have used up any limit.
+  // It has every admission that was made in this span. Other traffic may have used up any limit,
+  // but there's none beyond an open end.
   | during(Span)
 
 // Returns the positions of a pool's refusals that the rule could justify while it was in force,

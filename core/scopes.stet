@@ -37,7 +37,7 @@ pub fn Scope.pool_of(self, key: Str) -> Text? {
 }
 
 // Each key that the scope covers is at or under one of these.
-pub fn Scope.parents(self) -> List<Str> {
+internal fn Scope.parents(self) -> List<Str> {
   match self {
     :everyone | :each_key => [""]
     :key(parent) | :each_under(parent) => [parent]
