@@ -110,19 +110,31 @@ pub fn audit(log: [Decision], limits: [Limit], coverage: Coverage) -> Report fai
   }
 }
 
-// Sorting a parent's decisions by time takes about as long as looking at them all twice, so it's
+// Sorting a scope's decisions by time takes about as long as looking at them all twice, so it's
 // done where more limits with spans than that would look.
 fn index_for(log: [Decision], limits: [Limit]) -> KeyIndex {
   claim result.log == log
 
-  var index = KeyIndex(log), looks = Map<Text, Int>()
+  var counts = Map<Scope, Int>(), looks = Map<Scope, Int>()
   for limit in limits {
-    if limit.in_force == Span.all_time() { continue }
-    for parent in limit.scope.parents() { looks.increment(parent) }
+    if limit.in_force != Span.all_time() { counts.increment(limit.scope) }
   }
 
-  for parent, count in looks {
-    if count > 2 { index.add_branch(log, parent) }
+  // Many groups may list one busy parent, so they share a roster for each parent. A group only has
+  // its own if looking up its parents for each limit would take longer than going through the log.
+  for scope, count in counts {
+    parts = if scope is :group(parents) and i128(parents.size) * count <= log.size {
+      parents.map(parent => Scope.group([parent]))
+    } else {
+      [scope]
+    }
+
+    for part in parts { looks[part] = count.saturating_add(looks.get(part) else 0) }
+  }
+
+  var index = KeyIndex(log)
+  for scope, count in looks {
+    if count > 2 { index.add_roster(log, scope) }
   }
 
   index

@@ -36,15 +36,6 @@ pub fn Scope.pool_of(self, key: Str) -> Text? {
   }
 }
 
-// Each key that the scope covers is at or under one of these.
-internal fn Scope.parents(self) -> List<Str> {
-  match self {
-    :everyone | :each_key => [""]
-    :key(parent) | :each_under(parent) => [parent]
-    :group(parents) => parents.map(parent => parent[..])
-  }
-}
-
 fn is_within(key: Str, parent: Str) -> Bool {
   claim result == is_at_or_under(key, parent)
 
@@ -77,11 +68,11 @@ pub proof fn longer_keys_share_the_pool(scope: Scope, key: [u8], more: [u8], poo
   claim is_in_pool(key + ['/'] + more, scope, pool)
 }
 
-// The decision at position `at` has the key at position `key` in an index.
-data Use { key: Size, at: Size }
+// The decision at position `at` draws on the pool whose name is at position `pool`.
+data Draw { pool: Size, at: Size }
 
-// The uses of the keys at or under one parent, and their times.
-type Branch { uses: List<Use>, timeline: Timeline }
+// All the draws on one scope's pools, and their times.
+type Roster { names: List<Text>, draws: List<Draw>, timeline: Timeline }
 
 // The positions of each key's decisions. With this, a limit on one tenant of many only has to look
 // at the keys that start with its name, which are next to each other in `keys`.
@@ -89,15 +80,15 @@ pub type KeyIndex {
   pub readonly log: ProofOnly<List<Decision>>,
   positions: Map<Text, List<Size>>,
   keys: List<Text>,
-  // A limit on one of these parents only has to look at the decisions in its own span.
-  branches: Map<Text, Branch> = Map(),
+  // A limit with one of these scopes only has to look at the decisions in its own span.
+  rosters: Map<Scope, Roster> = Map(),
 }
   claim @log.size <= Size.max_items()
   claim has_only_uses(@positions, @log) and has_all_uses(@positions, @log, @log.size)
   claim are_in_order(@keys)
   claim (every key in @keys { @positions.has(key) })
     and every key, _ in @positions { @keys.has(key) }
-  claim every parent, branch in @branches { is_branch(branch, parent, @keys, @log) }
+  claim every scope, roster in @rosters { is_roster(roster, scope, @log) }
 
 pub fn KeyIndex.new(decisions: [Decision]) -> KeyIndex {
   claim result.log == decisions
@@ -116,30 +107,37 @@ pub fn KeyIndex.new(decisions: [Decision]) -> KeyIndex {
   KeyIndex { log: proof_only(decisions), keys: positions.keys().sorted(), positions }
 }
 
-// Sorts the decisions at or under `parent` by time.
-pub fn KeyIndex.add_branch(edit self, decisions: [Decision], parent: Str) {
+// Sorts a scope's decisions by time. A group of one parent also serves each group that lists it.
+pub fn KeyIndex.add_roster(edit self, decisions: [Decision], scope: Scope) {
   proved require decisions == @log
   claim @log == old @log
 
-  var uses = List<Use>()
-  (first, end) = starting_with(@keys, parent)
-  for key in first..end {
-    invariant are_uses(uses, @keys, @log)
-    invariant every each in first..key {
-      if is_at_or_under(@keys[each], parent) {
-        every at in @positions[@keys[each]] { uses.has(Use { key: each, at }) }
-      }
+  pools = @pools(scope)
+  names = pools.keys()
+  var draws = List<Draw>()
+  for pool, name in names {
+    invariant are_draws(draws, names, scope, @log)
+    invariant every each in 0..pool {
+      every at in pools[names[each]] { draws.has(Draw { pool: each, at }) }
     }
 
-    if not is_within(@keys[key], parent) { continue }
-    prove every at in @positions[@keys[key]] {
-      lists(@positions, @keys[key], at) and at < @log.size and @log[at].keys.has(@keys[key])
-    }
-
-    uses.append(@positions[@keys[key]].map(at => Use { key, at }))
+    draws.append(pools[name].map(at => Draw { pool, at }))
   }
 
-  @branches[parent] = Branch { timeline: Timeline(uses.map(use => decisions[use.at].time)), uses }
+  timeline = Timeline(draws.map(draw => decisions[draw.at].time))
+  prove every name: Text {
+    every at in 0..@log.size {
+      if draws_on(@log[at], scope, name) {
+        any draw in draws { draw.at == at and names[draw.pool] == name }
+      }
+    }
+  } by {
+    prove pools.has(name) and pools[name].has(at) and names.has(name)
+  }
+
+  roster = Roster { names, draws, timeline }
+  prove is_roster(roster, scope, @log)
+  @rosters[scope] = roster
 }
 
 // The positions of each pool's decisions, in increasing order. A decision counts once in a pool,
@@ -156,7 +154,7 @@ pub fn KeyIndex.pools(self, scope: Scope, span: Span = Span.all_time()) -> Map<T
   match scope {
     :everyone | :each_key => @gather(edit pools, scope, "", span)
     :key(parent) | :each_under(parent) => @gather(edit pools, scope, parent, span)
-    :group(parents) => {
+    :group(parents) => if not @gather_by_time(edit pools, scope, span) {
       distinct = Set.of(parents).keys()
       for done, parent in distinct {
         invariant every name: Text {
@@ -179,17 +177,7 @@ pub fn KeyIndex.pools(self, scope: Scope, span: Span = Span.all_time()) -> Map<T
   }
 
   spec gathered = pools
-  prove every name: Text {
-    every at: Int {
-      is_drawn = 0 <= at < @log.size and draws_on(@log[at], scope, name)
-      if lists(gathered, name, at) {
-        is_drawn
-      } else {
-        not (is_drawn and could_be_during(@log[at].time, span))
-      }
-    }
-  }
-
+  prove adds_draws(gathered, Map(), @log, scope, span)
   for name, edit members in pools {
     invariant every each: Text { pools.has(each) == gathered.has(each) }
     invariant every each, listed in pools {
@@ -213,51 +201,19 @@ pub fn KeyIndex.pools(self, scope: Scope, span: Span = Span.all_time()) -> Map<T
   pools
 }
 
-// Adds each decision to the pools that it draws on, in a scope whose keys are all at or under
-// `parent`. Those that can't have come in the span may be left out.
-fn KeyIndex.gather(self, edit pools: Map<Text, List<Size>>, scope: Scope, parent: Str, span: Span) {
+// Adds each decision to the pools that it draws on, in a scope whose keys all start with `prefix`.
+// Those that can't have come in the span may be left out.
+fn KeyIndex.gather(self, edit pools: Map<Text, List<Size>>, scope: Scope, prefix: Str, span: Span) {
   proved require every key: Text {
     every name: Text {
-      if is_in_pool(key, scope, name) { is_at_or_under(key, parent) }
+      if is_in_pool(key, scope, name) { prefix.bytes.is_prefix_of(key) }
     }
   }
 
-  claim every name: Text {
-    every at: Int {
-      is_drawn = 0 <= at < @log.size and draws_on(@log[at], scope, name)
-      if lists(pools, name, at) {
-        lists(old pools, name, at) or is_drawn
-      } else {
-        not lists(old pools, name, at) and not (is_drawn and could_be_during(@log[at].time, span))
-      }
-    }
-  }
+  claim adds_draws(pools, old pools, @log, scope, span)
 
-  if span != Span.all_time() and @branches.get(parent) is some(branch) {
-    found = branch.timeline.during(span)
-    for done, position in found {
-      invariant every name: Text {
-        every at: Int {
-          lists(pools, name, at)
-            == (lists(old pools, name, at) or any each in found[..done] {
-              branch.uses[each].at == at and is_in_pool(@keys[branch.uses[each].key], scope, name)
-            })
-        }
-      }
-
-      Use { key, at } = branch.uses[position]
-      if scope.pool_of(@keys[key]) is some(name) { add_positions(edit pools, name, [at]) }
-    }
-
-    return
-  }
-
-  (first, end) = starting_with(@keys, parent)
-  keys = @keys[first..end]
-  prove every key in @keys {
-    if is_at_or_under(key, parent) { keys.has(key) }
-  }
-
+  if @gather_by_time(edit pools, scope, span) { return }
+  keys = starting_with(@keys, prefix)
   for done, key in keys {
     invariant every name: Text {
       every at: Int {
@@ -272,16 +228,50 @@ fn KeyIndex.gather(self, edit pools: Map<Text, List<Size>>, scope: Scope, parent
   }
 }
 
-fn starting_with(keys: [Text], prefix: Str) -> (Size, Size) {
+// Adds just the decisions that could have come in the span. Returns false, and adds none, if the
+// scope has no roster or there's nothing to leave out.
+fn KeyIndex.gather_by_time(
+  self,
+  edit pools: Map<Text, List<Size>>,
+  scope: Scope,
+  span: Span,
+) -> Bool {
+  claim if result {
+    adds_draws(pools, old pools, @log, scope, span)
+  } else {
+    identical(pools, old pools)
+  }
+
+  if span == Span.all_time() { return false }
+  roster = @rosters.get(scope) else return false
+  found = roster.timeline.during(span)
+  for done, position in found {
+    invariant every name: Text {
+      every at: Int {
+        lists(pools, name, at)
+          == (lists(old pools, name, at) or any each in found[..done] {
+            roster.draws[each].at == at and roster.names[roster.draws[each].pool] == name
+          })
+      }
+    }
+
+    Draw { pool, at } = roster.draws[position]
+    add_positions(edit pools, roster.names[pool], [at])
+  }
+
+  true
+}
+
+fn starting_with(keys: [Text], prefix: Str) -> [Text] {
   proved require are_in_order(keys)
-  claim result.0 <= result.1 <= keys.size
-  claim every at, key in keys {
-    if prefix.bytes.is_prefix_of(key) { result.0 <= at < result.1 }
+  claim every key in result { keys.has(key) }
+  claim every key in keys {
+    if prefix.bytes.is_prefix_of(key) { result.has(key) }
   }
 
   first = keys.partition_point(key => key < prefix)
   end = keys.partition_point(key => key < prefix or key.starts_with(prefix))
-  (first, end)
+  keys[first..end]
 }
 
 pub fn sort_uniquely(edit positions: List<Size>) {
@@ -332,20 +322,42 @@ pub spec fn are_pools_during(
     }
 }
 
-spec fn are_uses(uses: [Use], keys: [Text], log: [Decision]) -> Bool {
-  every use in uses {
-    use.key < keys.size and use.at < log.size and log[use.at].keys.has(keys[use.key])
+// The pools have gained only decisions that draw on them, and all that could have come in the span.
+spec fn adds_draws(
+  pools: Map<Text, List<Size>>,
+  before: Map<Text, List<Size>>,
+  log: [Decision],
+  scope: Scope,
+  span: Span,
+) -> Bool {
+  every name: Text {
+    every at: Int {
+      is_drawn = 0 <= at < log.size and draws_on(log[at], scope, name)
+      if lists(pools, name, at) {
+        lists(before, name, at) or is_drawn
+      } else {
+        not lists(before, name, at) and not (is_drawn and could_be_during(log[at].time, span))
+      }
+    }
   }
 }
 
-spec fn is_branch(branch: Branch, parent: Str, keys: [Text], log: [Decision]) -> Bool {
-  are_uses(branch.uses, keys, log)
-    and branch.timeline.times.size == branch.uses.size
-    and (every i, use in branch.uses { branch.timeline.times[i] == log[use.at].time })
-    and every at in 0..log.size {
-      every key in log[at].keys {
-        if is_at_or_under(key, parent) {
-          any use in branch.uses { use.at == at and keys[use.key] == key }
+spec fn are_draws(draws: [Draw], names: [Text], scope: Scope, log: [Decision]) -> Bool {
+  every draw in draws {
+    draw.pool < names.size
+      and draw.at < log.size
+      and draws_on(log[draw.at], scope, names[draw.pool])
+  }
+}
+
+spec fn is_roster(roster: Roster, scope: Scope, log: [Decision]) -> Bool {
+  are_draws(roster.draws, roster.names, scope, log)
+    and roster.timeline.times.size == roster.draws.size
+    and (every i, draw in roster.draws { roster.timeline.times[i] == log[draw.at].time })
+    and every name: Text {
+      every at in 0..log.size {
+        if draws_on(log[at], scope, name) {
+          any draw in roster.draws { draw.at == at and roster.names[draw.pool] == name }
         }
       }
     }

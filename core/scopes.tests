@@ -87,7 +87,7 @@ test "the index finds every short key that a scope covers" {
   }
 }
 
-test "a branch gives a scope's pools just the decisions that could have come in a span" {
+test "a roster gives a scope's pools just the decisions that could have come in a span" {
   keys = all_keys(4)
   log = List.filled_by(keys.size, at => Decision {
     keys: [keys[at], keys[at / 2]],
@@ -95,21 +95,19 @@ test "a branch gives a scope's pools just the decisions that could have come in 
     outcome: :admitted,
   })
 
-  (whole, span) = (KeyIndex(log), ticks(3, 4))
-  var branched = KeyIndex(log)
-  for parent in all_keys(2) { branched.add_branch(log, parent) }
+  span = ticks(3, 4)
   for parent in all_keys(2) {
-    for scope in [
-      Scope.everyone,
-      :each_key,
-      :key(parent),
-      :each_under(parent),
-      :group([parent, "a/"]),
-    ] {
-      var expected = whole.pools(scope)
+    group = Scope.group([parent, "a/"])
+    var ways = [Scope.everyone, :each_key, :key(parent), :each_under(parent), group].map(
+      scope => (scope, List.filled(1, scope))
+    )
+    ways.push((group, [:group([parent]), :group(["a/"])]))
+    for (scope, rostered) in ways {
+      var index = KeyIndex(log), expected = index.pools(scope)
       for _, edit members in expected { members.retain(at => span.overlaps(log[at].time)) }
       expected.retain((_, members) => not members.is_empty())
-      expect branched.pools(scope, span) == expected
+      for each in rostered { index.add_roster(log, each) }
+      expect index.pools(scope, span) == expected
     }
   }
 }

@@ -19,6 +19,11 @@ fn large_log() -> List<Decision> {
   })
 }
 
+// The faster of two runs, since other scripts run beside this one.
+fn best_time(log: [Decision], limits: [Limit]) -> Duration {
+  min(time_audit(log, limits), time_audit(log, limits))
+}
+
 fn time_audit(log: [Decision], limits: [Limit]) -> Duration {
   began = Clock.monotonic()
   report = rateaudit.audit(log, limits, :complete) catch e { panic("{e}") }
@@ -31,7 +36,7 @@ fn main() -> u8 {
   log = large_log()
   var code: u8 = 0
   for scope in [Scope.each_key, :everyone] {
-    always = time_audit(log, [Limit { name: "", scope, rule: Rule.per_window(100, 1m) }])
+    always = best_time(log, [Limit { name: "", scope, rule: Rule.per_window(100, 1m) }])
     limits = List.filled_by(turns, turn => Limit {
       name: "",
       scope,
@@ -39,7 +44,7 @@ fn main() -> u8 {
       in_force: Span.truncated(start + turn * 12h, 12h),
     })
 
-    in_turn = time_audit(log, limits)
+    in_turn = best_time(log, limits)
     Console.print("{scope}: {in_turn} for {turns} limits, and {always} for one")
     if in_turn > always * 4 { code = 1 }
   }

@@ -26,6 +26,7 @@ type Way =
   | one_parent
   | each_child
   | one_group
+  | long_group
   | changing_group
   | each_tenant_apart
 
@@ -37,6 +38,7 @@ fn Way.scopes(self, turn: Int) -> List<Scope> {
     :one_parent => [:key("region")]
     :each_child => [:each_under("region")]
     :one_group => [:group(names)]
+    :long_group => [:group(names + List.filled_by(500, n => "guest{n}"))]
     :changing_group => [:group(["region", "guest{turn}"])]
     :each_tenant_apart => names.map(name => Scope.key(name))
   }
