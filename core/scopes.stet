@@ -125,6 +125,8 @@ pub fn KeyIndex.add_roster(edit self, decisions: [Decision], scope: Scope) {
   }
 
   timeline = Timeline(draws.map(draw => decisions[draw.at].time))
+
+  // Naming each decision's pool here saves the prover a long search.
   prove every name: Text {
     every at in 0..@log.size {
       if draws_on(@log[at], scope, name) {
