@@ -170,7 +170,7 @@ needless: [3]
 
 A **definite** violation holds wherever the times fall, and a **possible** one holds for some choice of them. Each lists the admissions of its worst burst, with their weight and what was allowed. Measurements are ranges for the same reason: a peak needed at least `certain.needed`, and at most `possible.needed`.
 
-Each call fails with `TooHeavy` if one pool's weights add up to more than an Int holds. An audit only adds up those that the limit could count. A limit's own size never makes it fail, so `Int.max_value()` can stand for an unlimited plan. Auditing a million decisions against four limits each took 3 to 4 s and 400 MB. Against one quota it took 1 to 4 s, however many periods they spanned. A limit only costs time for the keys that start with its name, so each customer can have its own. Limits that take turns only look at the decisions of their own turns: on a million decisions from 200,000 keys, 730 half-day limits on each key took two to three times as long as one with no span. The report copies each limit, so a `:group` of many thousands of keys adds to the cost of each turn.
+Each call fails with `TooHeavy` if one pool's weights add up to more than an Int holds. An audit only adds up those that the limit could count. A limit's own size never makes it fail, so `Int.max_value()` can stand for an unlimited plan. Auditing a million decisions against four limits each took 3 to 4 s and 400 MB. Against one quota it took 1 to 4 s, however many periods they spanned. A limit only costs time for the keys that start with its name, so each customer can have its own. Limits that take turns only look at the decisions of their own turns: on a million decisions from 200,000 keys, 730 half-day limits on each key took about twice as long as one with no span. The report copies each limit, so a `:group` of many thousands of keys adds to the cost of each turn.
 
 Adding the package proves that it can't panic, and a project's first release proves the claims that this rests on. Together they took about a minute and a half.
 

@@ -99,8 +99,10 @@ pub fn audit(log: [Decision], limits: [Limit], coverage: Coverage) -> Report fai
     }
 
     pools = index.pools(limit.scope, limit.in_force)
-    findings.push(judge(log, limit, pools, coverage))
+
+    // Marking comes first, since its short loop brings the decisions into the cache sooner.
     mark_covered(edit is_limited, log, limit, pools)
+    findings.push(judge(log, limit, pools, coverage))
   }
 
   Report {

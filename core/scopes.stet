@@ -246,19 +246,20 @@ fn KeyIndex.gather_by_time(
 
   if span == Span.all_time() { return false }
   roster = @rosters.get(scope) else return false
-  found = roster.timeline.during(span)
-  for done, position in found {
+
+  // The draws are scattered, and short loops let the processor fetch many of them at once.
+  draws = roster.timeline.during(span).map(position => roster.draws[position])
+  names = draws.map(draw => roster.names[draw.pool])
+  for done, draw in draws {
     invariant every name: Text {
       every at: Int {
         lists(pools, name, at)
-          == (lists(old pools, name, at) or any each in found[..done] {
-            roster.draws[each].at == at and roster.names[roster.draws[each].pool] == name
-          })
+          == (lists(old pools, name, at)
+            or any i in 0..done { draws[i].at == at and names[i] == name })
       }
     }
 
-    Draw { pool, at } = roster.draws[position]
-    add_positions(edit pools, roster.names[pool], [at])
+    add_positions(edit pools, names[done], [draw.at])
   }
 
   true
