@@ -1,6 +1,6 @@
 // Audits under token buckets, from logs that are written by hand.
 import ./rateaudit { Certainty, Coverage, Decision, Finding, Limit, Resets, Rule, Weight, audit }
-import ./core/model { admitted_at, between, refused_at }
+import ./core/logs { admitted_at, between, refused_at }
 
 fn judged(log: [Decision], rule: Rule, coverage: Coverage = :complete) -> Finding {
   audit(log, [Limit { name: "", scope: :each_key, rule }], coverage).findings[0]

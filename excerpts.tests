@@ -1,7 +1,7 @@
 // Audits of excerpts, from logs that are written by hand.
 import zone { Zone }
 import ./rateaudit { Decision, Limit, Resets, Rule, Span, TooHeavy, audit }
-import ./core/model { admitted_at, between, refused_at, until, utc }
+import ./core/logs { admitted_at, between, refused_at, until, utc }
 
 fn needless(
   log: [Decision],

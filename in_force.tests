@@ -3,7 +3,7 @@ import zone { Zone }
 import ./rateaudit {
   Certainty, Decision, Finding, Limit, Peak, Report, Resets, Rule, Span, TooHeavy, Weight, audit,
 }
-import ./core/model { admitted_at, between, refused_at, until, utc }
+import ./core/logs { admitted_at, between, refused_at, until, utc }
 
 fn each_key(rule: Rule, in_force: Span) -> Limit {
   Limit { name: "", scope: :each_key, rule, in_force }

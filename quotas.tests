@@ -4,7 +4,7 @@ import ./rateaudit {
   Certainty, Coverage, Decision, Finding, Limit, Resets, Rule, Span, Weight, audit,
   statement_of_use,
 }
-import ./core/model { admitted_at, refused_at, until, utc, zone_named }
+import ./core/logs { admitted_at, refused_at, until, utc, zone_named }
 
 fn each_key(rule: Rule) -> Limit { Limit { name: "", scope: :each_key, rule } }
 

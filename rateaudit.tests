@@ -3,9 +3,10 @@ import random
 import rate_limit
 import time { Day }
 import ./core/evidence { is_borne_out }
+import ./core/logs { admitted, during, refused, zone_named }
 import ./core/model {
-  Small, SmallCharge, SmallResets, SmallRule, Event, Kind, Term, Tick, admitted, during, placements,
-  refused, ticks, weight_during, zone_named,
+  Small, SmallCharge, SmallResets, SmallRule, Event, Kind, Term, Tick, placements, ticks,
+  weight_during,
 }
 
 type Who = ann | bob | cy | ann_and_cy

@@ -1,5 +1,5 @@
 import tzdata
-import ./model { until, utc, zone_named }
+import ./logs { until, utc, zone_named }
 import ./resets { Resets }
 
 fn day_at(zone: Str, time: Str) -> Span { Resets.daily(zone_named(zone)).period_at(utc(time)).span }

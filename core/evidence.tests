@@ -1,5 +1,5 @@
 import ./audits { Limit }
-import ./model { admitted, during, refused }
+import ./logs { admitted, during, refused }
 import ./violations { Violation }
 
 // Checks a violation against the log itself, with no help from the searches that found it.

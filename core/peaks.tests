@@ -1,4 +1,5 @@
-import ./model { SmallCharges, SmallRule, admitted, during, placements, refused }
+import ./logs { admitted, during, refused }
+import ./model { SmallCharges, SmallRule, placements }
 
 test "each pool's heaviest window is listed, heaviest first" {
   log = [

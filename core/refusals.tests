@@ -1,5 +1,6 @@
 import ./audits { Limit, audit }
-import ./model { SmallCharge, SmallCharges, SmallRule, admitted, during, placements, refused }
+import ./logs { admitted, during, refused }
+import ./model { SmallCharge, SmallCharges, SmallRule, placements }
 
 const per_user = Limit { name: "user", scope: :each_key, rule: Rule.per_window(2, 1s) }
 const per_tenant = Limit { name: "tenant", scope: :each_under(""), rule: Rule.per_window(3, 1s) }

@@ -1,4 +1,4 @@
-import ./model { until, utc }
+import ./logs { until, utc }
 
 test "a reset is the first moment of its period" {
   minutes = Resets.fixed(1m)

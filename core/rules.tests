@@ -1,4 +1,4 @@
-import ./model { zone_named }
+import ./logs { zone_named }
 
 fn lasting(length: Duration) -> Span { Span { from: Moment.epoch(), to: Moment.epoch() + length } }
 

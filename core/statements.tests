@@ -1,4 +1,4 @@
-import ./model { admitted_at, refused_at, until }
+import ./logs { admitted_at, refused_at, until }
 
 test "a statement is in order of pool and then of time, and leaves out refusals" {
   log = [

@@ -1,6 +1,7 @@
 import ./audits { Finding, Limit, audit }
 import ./decisions { Decision }
-import ./model { SmallCharge, SmallCharges, SmallRule, admitted, during, placements, refused, tick }
+import ./logs { admitted, during, refused }
+import ./model { SmallCharge, SmallCharges, SmallRule, placements, tick }
 
 fn judged(log: [Decision], rule: Rule) -> Finding {
   audit(log, [Limit { name: "each key", scope: :each_key, rule }], :complete).findings[0]
