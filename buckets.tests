@@ -1,15 +1,7 @@
 // Audits under token buckets, from logs that are written by hand.
-import ./rateaudit { Certainty, Coverage, Decision, Finding, Limit, Resets, Rule, Weight, audit }
+import ./rateaudit { Resets, Rule }
 import ./core/logs { admitted_at, between, refused_at }
-
-fn judged(log: [Decision], rule: Rule, coverage: Coverage = :complete) -> Finding {
-  audit(log, [Limit { name: "", scope: :each_key, rule }], coverage).findings[0]
-}
-
-// Each violation's certainty, its weight and what was allowed.
-fn verdicts(finding: Finding) -> List<(Certainty, Weight, Weight)> {
-  finding.violations.map(each => (each.certainty, each.burst.weight, each.allowed))
-}
+import ./core/reports { excesses, judged }
 
 test "an overrun only leaves a bucket empty, and is still a violation of its whole weight" {
   log = [
@@ -24,7 +16,7 @@ test "an overrun only leaves a bucket empty, and is still a violation of its who
 
   finding = judged(log, Rule.token_bucket(1, 1s, 10))
   expect finding.justifiable_refusals == [1, 2]
-  expect verdicts(finding) == [(:definite, 1_000_000, 10)]
+  expect excesses(finding) == [(:definite, 1_000_000, 10)]
   expect finding.tightest.capacity() == 1_000_000
 }
 
@@ -49,6 +41,6 @@ test "an overrun at a vague time could have emptied the bucket at the end of tha
 
 test "a bucket refills continuously, so one that's filled right up on the clock is a quota" {
   log = ["12:00:59", "12:01:00"].map(time => admitted_at(time, weight: 100))
-  expect verdicts(judged(log, Rule.token_bucket(100, 1m, 100))) == [(:definite, 200, 101)]
-  expect verdicts(judged(log, Rule.quota(100, Resets.fixed(1m)))) == []
+  expect excesses(judged(log, Rule.token_bucket(100, 1m, 100))) == [(:definite, 200, 101)]
+  expect excesses(judged(log, Rule.quota(100, Resets.fixed(1m)))) == []
 }

@@ -1,13 +1,8 @@
 // Audits under limits that start and end, from logs that are written by hand.
 import zone { Zone }
-import ./rateaudit {
-  Certainty, Decision, Finding, Limit, Peak, Report, Resets, Rule, Span, TooHeavy, Weight, audit,
-}
+import ./rateaudit { Decision, Limit, Peak, Resets, Rule, Span, TooHeavy, Weight, audit }
 import ./core/logs { admitted_at, between, refused_at, until, utc }
-
-fn each_key(rule: Rule, in_force: Span) -> Limit {
-  Limit { name: "", scope: :each_key, rule, in_force }
-}
+import ./core/reports { accused, each_key, excuses, needless, tightest }
 
 fn morning() -> Span { Span.through(utc("11:59:59.999999")) }
 
@@ -24,16 +19,6 @@ fn one_of_each_kind() -> List<Rule> {
   [Rule.per_window(2, 1m), Rule.token_bucket(1, 1m, 2), each_day(2)]
 }
 
-fn verdicts(finding: Finding) -> List<(Certainty, List<Size>)> {
-  finding.violations.map(each => (each.certainty, each.burst.admissions))
-}
-
-fn excuses(report: Report) -> List<List<Size>> {
-  report.findings.map(finding => finding.justifiable_refusals)
-}
-
-fn tightest(finding: Finding) -> Weight { finding.tightest.capacity() }
-
 fn range_of(peak: Peak) -> (Weight, Weight) { (peak.certain.needed, peak.possible.needed) }
 
 test "each plan only judges the traffic of its own time" {
@@ -41,7 +26,7 @@ test "each plan only judges the traffic of its own time" {
     + List.filled(5, admitted_at("12:00:00"))
     + [refused_at("11:59:55"), refused_at("12:00:10")]
   report = audit(log, change_of_plan(), :complete)
-  expect report.findings.map(verdicts) == [[], []]
+  expect report.findings.map(accused) == [[], []]
   expect report.findings.map(tightest) == [2, 5]
   expect excuses(report) == [[7], [8]] and report.needless_refusals == []
 }
@@ -50,7 +35,7 @@ test "a limit counts its last microsecond, and the next one takes over nothing" 
   log = List.filled(2, admitted_at("11:59:50"))
     + [admitted_at("11:59:59.999999"), refused_at("12:00:10")]
   report = audit(log, change_of_plan(), :complete)
-  expect report.findings.map(verdicts) == [[(:definite, [0, 1, 2])], []]
+  expect report.findings.map(accused) == [[(:definite, [0, 1, 2])], []]
   expect report.findings[1].peaks == [] and tightest(report.findings[1]) == 0
   expect report.needless_refusals == [3]
 }
@@ -62,7 +47,7 @@ test "a bucket starts full, and ignores the traffic before and after it" {
     + [refused_at("12:00:30"), refused_at("13:00:02")]
   limit = each_key(Rule.token_bucket(1, 1m, 3), between("12:00:00", "13:00:00"))
   report = audit(log, [limit], :complete)
-  expect verdicts(report.findings[0]) == [] and tightest(report.findings[0]) == 3
+  expect accused(report.findings[0]) == [] and tightest(report.findings[0]) == 3
   expect excuses(report) == [[23]] and report.needless_refusals == [24]
   expect report.unlimited == List.filled_by(10, n => n) + List.filled_by(10, n => 13 + n) + [24]
 }
@@ -73,7 +58,7 @@ test "a quota that starts at noon allows its whole weight, and its violations gi
   expect audit(log, limits, :complete).findings[0].violations == []
 
   finding = audit(log + [admitted_at("16:00:00")], limits, :complete).findings[0]
-  expect verdicts(finding) == [(:definite, [1, 2])]
+  expect accused(finding) == [(:definite, [1, 2])]
   violation = finding.violations[0]
   expect (violation.burst.weight, violation.allowed) == (11, 10)
   expect violation.period == until("00:00:00", "2027-01-09T00:00:00")
@@ -88,15 +73,14 @@ test "a parent's limit goes on after its child's has ended" {
   ]
 
   report = audit(log, limits, :complete)
-  expect report.findings.map(verdicts) == [[], []]
+  expect report.findings.map(accused) == [[], []]
   expect excuses(report) == [[], [3]]
   expect (report.needless_refusals, report.unlimited) == ([4], [])
 }
 
 fn is_needless_in_excerpt(refusal: Str, rule: Rule, in_force: Span) -> Bool {
   excerpt = between("12:00:00", "13:00:00")
-  audit([refused_at(refusal)], [each_key(rule, in_force)], :during(excerpt)).needless_refusals
-    == [0]
+  needless([refused_at(refusal)], [each_key(rule, in_force)], :during(excerpt)) == [0]
 }
 
 test "in an excerpt, only a limit that came into force earlier may already be spent" {
@@ -137,18 +121,18 @@ test "an admission that straddles a limit's start only makes a possible violatio
   limits = [each_key(each(one_of_each_kind()), afternoon())]
   finding =
     audit([straddler] + List.filled(2, admitted_at("12:00:01")), limits, :complete).findings[0]
-  expect verdicts(finding) == [(:possible, [0, 1, 2])]
+  expect accused(finding) == [(:possible, [0, 1, 2])]
   expect finding.peaks.map(range_of) == [(2, 3)] and tightest(finding) == 3
 
   // It isn't listed as evidence, even where a quota's period has all of its time.
   over = audit([straddler] + List.filled(3, admitted_at("12:00:01")), limits, :complete).findings[0]
-  expect verdicts(over)[0] == (:definite, [1, 2, 3])
+  expect accused(over)[0] == (:definite, [1, 2, 3])
   expect over.peaks.map(range_of) == [(3, 4)]
 }
 
 test "a heavy admission that straddles a change of plan could have broken either" {
   report = audit([admitted_at("11:59:59", "12:00:01", 9)], change_of_plan(), :complete)
-  expect report.findings.map(verdicts) == [[(:possible, [0])], [(:possible, [0])]]
+  expect report.findings.map(accused) == [[(:possible, [0])], [(:possible, [0])]]
   expect report.findings.map(finding => finding.violations[0].period)
     == [until("11:59:59", "12:00:00"), between("12:00:00", "12:00:01")]
   for finding in report.findings {
@@ -179,6 +163,6 @@ test "a limit with no span is in force at every moment" (time: Span) {
   ends = [Span.all_time().from, Span.all_time().to].map(end => Span.exactly(end))
   for each_time in ends + [time] {
     report = audit([Decision { ..admitted_at("12:00:00"), time: each_time }], [limit], :complete)
-    expect verdicts(report.findings[0]) == [(:definite, [0])] and report.unlimited == []
+    expect accused(report.findings[0]) == [(:definite, [0])] and report.unlimited == []
   }
 }

@@ -338,7 +338,7 @@ test "one pool can set at_least, and another at_most" {
 }
 
 // What a finding says, apart from the positions in the log.
-fn verdicts(finding: Finding) -> Text {
+fn summary(finding: Finding) -> Text {
   violations =
     finding.violations.map(each => (each.pool, each.certainty, each.period, each.burst.weight))
   peaks = finding.peaks.map(peak => (peak.pool, peak.certain.needed, peak.possible.needed))
@@ -351,7 +351,7 @@ test "the log's order changes no verdict" (requests: List<Request>, promises: Pr
   for promised in [promises, promises.map(without_span)] {
     report = audit_of(requests, promised)
     shuffled = audit_of(order.map(at => requests[at]), promised)
-    expect shuffled.findings.map(verdicts) == report.findings.map(verdicts)
+    expect shuffled.findings.map(summary) == report.findings.map(summary)
     expect shuffled.needless_refusals.map(at => order[at]).sorted() == report.needless_refusals
   }
 }

@@ -1,13 +1,10 @@
 import ./audits { Limit, audit }
 import ./logs { admitted, during, refused }
 import ./model { SmallCharge, SmallCharges, SmallRule, placements }
+import ./reports { excuses, needless }
 
 const per_user = Limit { name: "user", scope: :each_key, rule: Rule.per_window(2, 1s) }
 const per_tenant = Limit { name: "tenant", scope: :each_under(""), rule: Rule.per_window(3, 1s) }
-
-fn needless(log: [Decision], limits: [Limit], coverage: Coverage = :complete) -> List<Size> {
-  audit(log, limits, coverage).needless_refusals
-}
 
 test "a refusal is needless only if its whole weight would have fit" {
   log = [admitted("ann", 0), refused("ann", 1), refused("ann", 2, weight: 2), refused("ann", 3)]
@@ -25,7 +22,7 @@ test "a full parent justifies refusing a child that has room" {
 
   report = audit(log, [per_user, per_tenant], :complete)
   expect report.needless_refusals == [3]
-  expect report.findings.map(finding => finding.justifiable_refusals) == [[], [2]]
+  expect excuses(report) == [[], [2]]
 }
 
 test "a limit that's shared by a group or through another key justifies a refusal" {

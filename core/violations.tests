@@ -1,15 +1,6 @@
-import ./audits { Finding, Limit, audit }
-import ./decisions { Decision }
 import ./logs { admitted, during, refused }
 import ./model { SmallCharge, SmallCharges, SmallRule, placements, tick }
-
-fn judged(log: [Decision], rule: Rule) -> Finding {
-  audit(log, [Limit { name: "each key", scope: :each_key, rule }], :complete).findings[0]
-}
-
-fn verdicts(log: [Decision], rule: Rule) -> List<(Certainty, List<Size>)> {
-  judged(log, rule).violations.map(violation => (violation.certainty, violation.burst.admissions))
-}
+import ./reports { accused, judged }
 
 test "a limiter that resets on the minute lets twice its limit through" {
   log = List.filled(100, admitted("ann", 59_000, 5ms))
@@ -24,21 +15,22 @@ test "a limiter that resets on the minute lets twice its limit through" {
 
 test "uncertainty decides whether a violation is definite, possible or absent" {
   rule = Rule.per_window(1, 1s)
-  expect verdicts([admitted("ann", 0), admitted("ann", 1000)], rule) == []
-  expect verdicts([admitted("ann", 0), admitted("ann", 1000, 1us)], rule) == [(:possible, [0, 1])]
-  expect verdicts([admitted("ann", 0), admitted("ann", 990, 10ms)], rule) == [(:possible, [0, 1])]
-  expect verdicts([admitted("ann", 0), admitted("ann", 990, 9999us)], rule) == [(:definite, [0, 1])]
+  first = admitted("ann", 0)
+  expect accused(judged([first, admitted("ann", 1000)], rule)) == []
+  expect accused(judged([first, admitted("ann", 1000, 1us)], rule)) == [(:possible, [0, 1])]
+  expect accused(judged([first, admitted("ann", 990, 10ms)], rule)) == [(:possible, [0, 1])]
+  expect accused(judged([first, admitted("ann", 990, 9999us)], rule)) == [(:definite, [0, 1])]
 }
 
 test "refusals and other pools don't count toward a violation" {
   log = [admitted("ann", 0), refused("ann", 1), admitted("bob", 2)]
-  expect verdicts(log, Rule.per_window(1, 1s)) == []
+  expect accused(judged(log, Rule.per_window(1, 1s))) == []
 }
 
 test "an admission that's heavier than the limit is a violation whenever it came" {
   for rule in [Rule.per_window(3, 1s), Rule.token_bucket(1, 1s, 3)] {
     log = [admitted("ann", 0, 1h, weight: 4), admitted("ann", 0, 1h, weight: 1)]
-    expect verdicts(log, rule) == [(:definite, [0])]
+    expect accused(judged(log, rule)) == [(:definite, [0])]
     expect judged(log, rule).violations[0].allowed == 3
   }
 }
@@ -54,7 +46,7 @@ test "a bucket allows its burst and then its rate" {
   rule = Rule.token_bucket(10, 1s, 3)
   steady =
     List.filled(3, admitted("ann", 0)) + List.filled_by(50, n => admitted("ann", 100 + n * 100))
-  expect verdicts(steady, rule) == []
+  expect accused(judged(steady, rule)) == []
 
   [violation] = judged(steady + [admitted("ann", 5050)], rule).violations else panic("expected one")
   expect (violation.certainty, violation.burst.weight, violation.allowed) == (:definite, 54, 53)
@@ -100,14 +92,14 @@ test "a violation doesn't hide vague traffic that starts within a window of it" 
 test "an admission that's heavier than the limit is definite beside another violation" {
   log = [admitted("ann", 0, 1h, weight: 1000), admitted("ann", 0, weight: 3), admitted("ann", 0)]
   for rule in [Rule.per_window(3, 1s), Rule.token_bucket(1, 1s, 3)] {
-    expect verdicts(log, rule) == [(:definite, [0]), (:definite, [1, 2])]
+    expect accused(judged(log, rule)) == [(:definite, [0]), (:definite, [1, 2])]
   }
 }
 
 test "a heavy admission with a vague time doesn't hide the bursts around it" {
   log = [admitted("ann", 0, 1h, weight: 2), admitted("ann", 0), admitted("ann", 1000, 1ms)]
   for rule in [Rule.per_window(1, 1s), Rule.token_bucket(1, 1s, 1)] {
-    expect verdicts(log, rule) == [(:definite, [0]), (:possible, [1, 2])]
+    expect accused(judged(log, rule)) == [(:definite, [0]), (:possible, [1, 2])]
   }
 }
 
