@@ -2,12 +2,12 @@
 import random
 import rate_limit
 import time { Day }
-import ./core/evidence { is_borne_out }
 import ./core/logs { admitted, during, refused, zone_named }
 import ./core/model {
   Small, SmallCharge, SmallResets, SmallRule, Event, Kind, Term, Tick, placements, ticks,
   weight_during,
 }
+import ./core/violation_check { is_borne_out }
 
 type Who = ann | bob | cy | ann_and_cy
 type Sharing = everyone | each_user | each_tenant | acme | bob_and_cy
