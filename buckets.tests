@@ -44,3 +44,15 @@ test "a bucket refills continuously, so one that's filled right up on the clock 
   expect excesses(judged(log, Rule.token_bucket(100, 1m, 100))) == [(:definite, 200, 101)]
   expect excesses(judged(log, Rule.quota(100, Resets.fixed(1m)))) == []
 }
+
+test "steady traffic makes two overruns one violation" {
+  rule = Rule.token_bucket(1, 1m, 3)
+  log = [admitted_at("12:00:00", weight: 5), admitted_at("13:00:00", weight: 4)]
+  expect excesses(judged(log, rule)) == [(:definite, 5, 3), (:definite, 4, 3)]
+
+  steady = List.filled_by(59, n => admitted_at("12:{(n + 1).zero_pad(2)}:00"))
+  finding = judged(log + steady, rule)
+  expect excesses(finding) == [(:definite, 68, 63)]
+  expect finding.violations[0].period == between("12:00:00", "13:00:00")
+  expect finding.tightest.capacity() == 8
+}

@@ -31,3 +31,10 @@ test "a limit can be the largest weight that there is" {
   heavy = List.filled(2, admitted_at("13:00:00", weight: largest))
   expect needless(heavy + log[1..], [each_key(each_minute)], day) fails TooHeavy {}
 }
+
+test "a refusal of weight 0 needs an admission on top of what an excerpt left out" {
+  log = ["12:00:10", "12:00:30", "12:01:00"].map(time => refused_at(time, weight: 0))
+    + [admitted_at("12:00:20")]
+  limits = [each_key(Rule.per_window(2, 1m))]
+  expect needless(log, limits, :during(between("12:00:00", "13:00:00"))) == [0, 2]
+}

@@ -1,8 +1,8 @@
 // Audits under limits that start and end, from logs that are written by hand.
 import zone { Zone }
-import ./rateaudit { Decision, Limit, Peak, Resets, Rule, Span, TooHeavy, Weight, audit }
+import ./rateaudit { Decision, Limit, Resets, Rule, Span, TooHeavy, Weight, audit }
 import ./core/logs { admitted_at, between, refused_at, until, utc }
-import ./core/reports { accused, each_key, excuses, needless, tightest }
+import ./core/reports { accused, each_key, excesses, excuses, needless, range_of, tightest }
 
 fn morning() -> Span { Span.through(utc("11:59:59.999999")) }
 
@@ -18,8 +18,6 @@ fn each_day(weight: Weight) -> Rule { Rule.quota(weight, Resets.daily(Zone.new_u
 fn one_of_each_kind() -> List<Rule> {
   [Rule.per_window(2, 1m), Rule.token_bucket(1, 1m, 2), each_day(2)]
 }
-
-fn range_of(peak: Peak) -> (Weight, Weight) { (peak.certain.needed, peak.possible.needed) }
 
 test "each plan only judges the traffic of its own time" {
   log = List.filled(2, admitted_at("11:59:50"))
@@ -76,6 +74,29 @@ test "a parent's limit goes on after its child's has ended" {
   expect report.findings.map(accused) == [[], []]
   expect excuses(report) == [[], [3]]
   expect (report.needless_refusals, report.unlimited) == ([4], [])
+}
+
+test "a group's limits take turns, and each counts a decision once" {
+  limits = List.filled_by(3, turn => Limit {
+    name: "",
+    scope: :group(["acme", "zen"]),
+    rule: Rule.per_window(2, 1m),
+    in_force: Span.truncated(utc("10:00:00") + turn * 1h, 1h),
+  })
+
+  log = [
+    Decision { ..admitted_at("10:30:00", weight: 2), keys: ["acme/ann", "zen"] },
+    admitted_at("11:30:00", weight: 3, key: "acme"),
+    admitted_at("11:30:00", key: "acmeco"),
+    refused_at("11:30:30", key: "zen/cy"),
+    refused_at("12:30:00", key: "zen"),
+    refused_at("13:00:00", key: "acme"),
+  ]
+
+  report = audit(log, limits, :complete)
+  expect report.findings.map(tightest) == [2, 3, 0]
+  expect report.findings.map(excesses) == [[], [(:definite, 3, 2)], []]
+  expect (report.needless_refusals, report.unlimited) == ([4, 5], [2, 5])
 }
 
 fn is_needless_in_excerpt(refusal: Str, rule: Rule, in_force: Span) -> Bool {

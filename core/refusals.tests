@@ -1,7 +1,8 @@
 import ./audits { Limit, audit }
-import ./logs { admitted, during, refused }
+import ./logs { admitted, admitted_at, during, refused, refused_at }
 import ./model { SmallCharge, SmallCharges, SmallRule, placements }
-import ./reports { excuses, needless }
+import ./reports { each_key, excuses, needless }
+import ./resets { Resets }
 
 const per_user = Limit { name: "user", scope: :each_key, rule: Rule.per_window(2, 1s) }
 const per_tenant = Limit { name: "tenant", scope: :each_under(""), rule: Rule.per_window(3, 1s) }
@@ -66,6 +67,21 @@ test "decisions that no limit covers are pointed out" {
   report = audit(log, [Limit { ..per_user, scope: :key("acme") }], :complete)
   expect report.unlimited == [1, 2]
   expect report.needless_refusals == [2]
+}
+
+test "with no limits, every decision is unlimited and every refusal is needless" {
+  report = audit([admitted_at("12:00:00"), refused_at("12:00:00")], [], :complete)
+  expect report.findings == []
+  expect (report.needless_refusals, report.unlimited) == ([1], [0, 1])
+}
+
+test "a refusal of weight 0 is only justified while a window or a quota is overdrawn" {
+  rules = [Rule.per_window(2, 1m), Rule.quota(2, Resets.fixed(1m)), Rule.token_bucket(2, 1m, 2)]
+  limits = rules.map(rule => each_key(rule))
+  refusals = ["12:00:40", "12:01:10", "12:01:30"].map(time => refused_at(time, weight: 0))
+  report = audit(refusals + [admitted_at("12:00:30", weight: 3)], limits, :complete)
+  expect excuses(report) == [[0, 1], [0], []] and report.needless_refusals == [2]
+  expect needless(refusals + [admitted_at("12:00:30", weight: 2)], limits) == [0, 1, 2]
 }
 
 test "a refusal is needless just when it would have fit wherever the times fall" (

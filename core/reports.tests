@@ -1,6 +1,7 @@
 // Shorthands for running an audit, and for the parts of its report that tests compare.
 import ./audits { Finding, Limit, Report, audit }
 import ./decisions { Decision }
+import ./peaks { Peak }
 import ./refusals { Coverage }
 import ./rules { Rule, Weight }
 import ./spans { Span }
@@ -35,3 +36,5 @@ pub fn accused(finding: Finding) -> List<(Certainty, List<Size>)> {
 }
 
 pub fn tightest(finding: Finding) -> Weight { finding.tightest.capacity() }
+
+pub fn range_of(peak: Peak) -> (Weight, Weight) { (peak.certain.needed, peak.possible.needed) }

@@ -1,6 +1,7 @@
-import ./logs { admitted, during, refused }
+import ./logs { admitted, admitted_at, between, during, refused }
 import ./model { SmallCharge, SmallCharges, SmallRule, placements, tick }
-import ./reports { accused, judged }
+import ./peaks { heaviest_windows }
+import ./reports { accused, excesses, judged, range_of }
 
 test "a limiter that resets on the minute lets twice its limit through" {
   log = List.filled(100, admitted("ann", 59_000, 5ms))
@@ -108,6 +109,40 @@ test "a slow leak is still definite after a spike" {
   violations = judged(log, Rule.per_window(1, 1s)).violations
   expect violations.map(each => (each.certainty, each.period))
     == [(:definite, during(-100, 100)), (:definite, during(850, 2_849_150))]
+}
+
+test "violations are in order of time and peaks of weight, and then both go by the pool's name" {
+  log = [
+    admitted_at("12:00:00", weight: 3, key: "zen"),
+    admitted_at("12:00:00", weight: 3, key: "bob"),
+    admitted_at("11:00:00", weight: 2, key: "cy"),
+    admitted_at("11:00:00", "13:00:00", key: "cy"),
+  ]
+
+  finding = judged(log, Rule.per_window(2, 1m))
+  expect finding.violations.map(each => (each.certainty, each.pool))
+    == [(:possible, "cy"), (:definite, "bob"), (:definite, "zen")]
+  expect finding.peaks.map(peak => peak.pool) == ["bob", "zen", "cy"]
+  expect finding.peaks.map(range_of) == [(3, 3), (3, 3), (2, 3)]
+}
+
+test "one very vague time joins separate possible violations" {
+  rule = Rule.per_window(100, 1m)
+  log = ["01:00:00", "09:00:00", "20:00:00"].map(time => admitted_at(time, weight: 100))
+  expect judged(log, rule).violations == []
+
+  finding = judged(log + [admitted_at("00:00:00", "23:00:00")], rule)
+  expect excesses(finding) == [(:possible, 101, 100)]
+  expect finding.violations[0].period == between("01:00:00", "23:00:00")
+}
+
+test "an audit can call a violation possible that the heaviest window shows to be unavoidable" {
+  log = List.filled(150, admitted_at("12:00:01", "12:00:02"))
+    + List.filled(90, admitted_at("12:00:00.01", "12:00:02"))
+  finding = judged(log, Rule.per_window(100, 1s))
+  expect excesses(finding) == [(:possible, 240, 100)]
+  expect finding.peaks.map(range_of) == [(75, 240)]
+  expect heaviest_windows(log, :each_key, 1s).map(range_of) == [(120, 240)]
 }
 
 test "violations agree with every way that the times can fall" (
