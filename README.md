@@ -223,4 +223,4 @@ Other tests cover these:
 - The log's order changes no verdict or measurement.
 - A log from std's own limiters, or from a counter that's cleared at each reset, has no definite violation or needless refusal, and an excerpt of one has no needless refusal.
 - The constructors of `Span`, `Rule` and `Resets`, their text, and that weights which don't fit do fail.
-- test/large_log.stet, test/large_quotas.stet, test/large_plans.stet and test/large_turns.stet audit a million decisions. test/scaling.stet times 60,000 limits, and test/taking_turns.stet times limits that take turns, in every scope and for every rule. slow/importer.sh, which `stet test` doesn't run, adds the package to a new project and releases it. Run that after changing a proof.
+- test/large_log.stet, test/large_quotas.stet, test/turns_with_violations.stet and test/turns_on_many_keys.stet audit a million decisions. test/scaling.stet times 60,000 limits, and test/turns_in_every_scope.stet times limits that take turns, in every scope and for every rule. slow/importer.sh, which `stet test` doesn't run, adds the package to a new project and releases it. Run that after changing a proof.

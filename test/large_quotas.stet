@@ -3,6 +3,7 @@
 import random
 import rateaudit { Decision, Limit, Outcome, Resets, Rule, Scope, Span }
 import tzdata
+import ./support/timing { time_audit }
 
 const decisions = 1_000_000
 
@@ -17,25 +18,21 @@ fn large_log() -> List<Decision> {
   })
 }
 
-fn time_audit(log: [Decision], scope: Scope, rule: Rule) -> Duration {
-  start = Clock.monotonic()
-  report = rateaudit.audit(log, [Limit { name: "", scope, rule }], :complete) catch e {
-    panic("{e}")
-  }
-
-  listed = report.findings[0].violations.sum(violation => violation.burst.admissions.size)
-  if not 0 < listed <= decisions { panic("the violations list {listed} admissions") }
-  Clock.monotonic() - start
+fn time_rule(log: [Decision], scope: Scope, rule: Rule) -> Duration {
+  time_audit(log, [Limit { name: "", scope, rule }], finding => {
+    listed = finding.violations.sum(violation => violation.burst.admissions.size)
+    0 < listed <= decisions
+  })
 }
 
 fn main() -> u8 {
   log = large_log()
   zone = tzdata.load("America/Los_Angeles") else panic("no such zone")
-  allowed = time_audit(log, :everyone, Rule.per_window(3, 1s)) * 10 + 2s
+  allowed = time_rule(log, :everyone, Rule.per_window(3, 1s)) * 10 + 2s
   var code: u8 = 0
   for resets in [Resets.fixed(1us), Resets.daily(zone), Resets.monthly(31, zone)] {
     for scope in [Scope.everyone, Scope.each_key] {
-      audited = time_audit(log, scope, Rule.quota(3, resets))
+      audited = time_rule(log, scope, Rule.quota(3, resets))
       start = Clock.monotonic()
       lines = rateaudit.statement_of_use(log, scope, resets)
       stated = Clock.monotonic() - start

@@ -2,16 +2,11 @@
 // keys. Each way is timed against one plain limit on the same log, so a slow machine doesn't
 // matter.
 import rateaudit { Decision, Limit, Rule, Scope, Span }
+import ./support/timing { time_audit }
 
 const customers = 60_000
 
-fn time_audit(log: [Decision], scopes: [Scope]) -> Duration {
-  limits = scopes.map(scope => Limit { name: "", scope, rule: Rule.per_window(5, 1s) })
-  start = Clock.monotonic()
-  report = rateaudit.audit(log, limits, :complete) catch e { panic("{e}") }
-  if not report.unlimited.is_empty() { panic("a customer was left out") }
-  Clock.monotonic() - start
-}
+fn limit_on(scope: Scope) -> Limit { Limit { name: "", scope, rule: Rule.per_window(5, 1s) } }
 
 fn main() -> u8 {
   names = List.filled_by(customers, n => "region/customer{n}")
@@ -31,10 +26,10 @@ fn main() -> u8 {
   ]
 
   // Work that grows with the square of the customers takes several times this long.
-  allowed = time_audit(log, [:each_key]) * 10 + 2s
+  allowed = time_audit(log, [limit_on(:each_key)], _ => true) * 10 + 2s
   var code: u8 = 0
   for (way, scopes) in ways {
-    taken = time_audit(log, scopes)
+    taken = time_audit(log, scopes.map(limit_on), _ => true)
     Console.print("{way}: {taken}, of {allowed}")
     if taken > allowed { code = 1 }
   }

@@ -3,6 +3,7 @@
 import random
 import rateaudit { Decision, Limit, Outcome, Resets, Rule, Scope, Span }
 import tzdata
+import ./support/timing { time_audit }
 
 const decisions = 100_000
 const tenants = 20
@@ -44,26 +45,20 @@ fn Way.scopes(self, turn: Int) -> List<Scope> {
   }
 }
 
-fn time_audit(log: [Decision], limits: [Limit]) -> Duration {
-  began = Clock.monotonic()
-  report = rateaudit.audit(log, limits, :complete) catch e { panic("{e}") }
-  if not report.unlimited.is_empty() { panic("a decision was left out") }
-  Clock.monotonic() - began
-}
-
 fn main() -> u8 {
   log = draw_log()
   days = Resets.daily(tzdata.load("America/Los_Angeles") else panic("no such zone"))
   for rule in [Rule.per_window(3, 1m), Rule.token_bucket(3, 1m, 3), Rule.quota(100, days)] {
     for way in Way.all {
-      always = time_audit(log, way.scopes(0).map(scope => Limit { name: "", scope, rule }))
+      with_no_span = way.scopes(0).map(scope => Limit { name: "", scope, rule })
+      always = time_audit(log, with_no_span, _ => true)
       var limits = List<Limit>()
       for turn in 0..turns {
         in_force = Span.truncated(start + turn * 1h, 1h)
         limits.append(way.scopes(turn).map(scope => Limit { name: "", scope, rule, in_force }))
       }
 
-      in_turn = time_audit(log, limits)
+      in_turn = time_audit(log, limits, _ => true)
       Console.print("{rule}, {way.name}: {in_turn} in turns, and {always} with no span")
 
       // Looking at every decision for each turn takes many times this long.

@@ -1,7 +1,8 @@
-// Audits a day of a million decisions under a plan that changes every hour. That's timed against
-// one limit that's always in force, so a slow machine doesn't matter.
+// Audits a day of a million decisions under a plan that changes its rule every hour, and is always
+// broken. That's timed against one limit that's always in force, so a slow machine doesn't matter.
 import random
-import rateaudit { Decision, Limit, Outcome, Resets, Rule, Scope, Span }
+import rateaudit { Decision, Finding, Limit, Outcome, Resets, Rule, Scope, Span }
+import ./support/timing { time_audit }
 
 const decisions = 1_000_000
 
@@ -16,20 +17,14 @@ fn large_log() -> List<Decision> {
   })
 }
 
-fn time_audit(log: [Decision], limits: [Limit]) -> Duration {
-  start = Clock.monotonic()
-  report = rateaudit.audit(log, limits, :complete) catch e { panic("{e}") }
-  if report.findings.any(finding => finding.violations.is_empty()) { panic("a limit was kept") }
-  if not report.unlimited.is_empty() { panic("a decision was left out") }
-  Clock.monotonic() - start
-}
+fn is_broken(finding: Finding) -> Bool { not finding.violations.is_empty() }
 
 fn main() -> u8 {
   log = large_log()
   rules = [Rule.per_window(3, 1m), Rule.token_bucket(3, 1m, 3), Rule.quota(3, Resets.fixed(1m))]
   var code: u8 = 0
   for scope in [Scope.everyone, Scope.each_key] {
-    always = time_audit(log, [Limit { name: "", scope, rule: rules[0] }])
+    always = time_audit(log, [Limit { name: "", scope, rule: rules[0] }], is_broken)
     plans = List.filled_by(24, hour => Limit {
       name: "",
       scope,
@@ -37,7 +32,7 @@ fn main() -> u8 {
       in_force: Span.truncated(Moment.epoch() + hour * 1h, 1h),
     })
 
-    hourly = time_audit(log, plans)
+    hourly = time_audit(log, plans, is_broken)
     Console.print("{scope}: {hourly} for 24 plans, and {always} for one")
     if hourly > always * 10 + 2s { code = 1 }
   }

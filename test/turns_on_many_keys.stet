@@ -1,7 +1,8 @@
 // Audits a year of a million decisions, from 200,000 keys, against 730 limits that take turns.
 // That's timed against one limit that's always in force, so a slow machine doesn't matter.
 import random
-import rateaudit { Decision, Limit, Outcome, Rule, Scope, Span }
+import rateaudit { Decision, Finding, Limit, Outcome, Rule, Scope, Span }
+import ./support/timing { time_audit }
 
 const decisions = 1_000_000
 const turns = 730
@@ -21,16 +22,10 @@ fn large_log() -> List<Decision> {
 
 // The faster of two runs, since other scripts run beside this one.
 fn best_time(log: [Decision], limits: [Limit]) -> Duration {
-  min(time_audit(log, limits), time_audit(log, limits))
+  min(time_audit(log, limits, had_traffic), time_audit(log, limits, had_traffic))
 }
 
-fn time_audit(log: [Decision], limits: [Limit]) -> Duration {
-  began = Clock.monotonic()
-  report = rateaudit.audit(log, limits, :complete) catch e { panic("{e}") }
-  if report.findings.any(finding => finding.peaks.is_empty()) { panic("a limit had no traffic") }
-  if not report.unlimited.is_empty() { panic("a decision was left out") }
-  Clock.monotonic() - began
-}
+fn had_traffic(finding: Finding) -> Bool { not finding.peaks.is_empty() }
 
 fn main() -> u8 {
   log = large_log()
