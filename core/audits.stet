@@ -2,7 +2,7 @@
 import ./decisions { Decision }
 import ./meaning {
   admits_any, could_be_during, draws_on, is_refusal, is_tightest, is_too_heavy, members_of,
-  needs_no_inherited_weight, needs_no_old_weight, surely_had_room,
+  outweighs_first_allowance, needs_no_debt, surely_had_room,
 }
 import ./peaks {
   Peak, are_peaks, are_some_peaks, first_is_tightest, has_peak, most_needed, sort_heaviest_first,
@@ -327,8 +327,8 @@ spec fn has_fresh_excuse(limit: Limit, log: [Decision], at: Size, coverage: Cove
   any pool: Text {
     members = members_of(log, limit.scope, pool)
     members.has(at)
-      and needs_no_old_weight(limit.rule, limit.in_force, log, members, at, coverage)
-      and needs_no_inherited_weight(limit.rule, limit.in_force, log, members, at, coverage)
+      and needs_no_debt(limit.rule, limit.in_force, log, members, at, coverage)
+      and outweighs_first_allowance(limit.rule, limit.in_force, log, members, at, coverage)
   }
 }
 

@@ -2,7 +2,7 @@
 import ./decisions { Decision }
 import ./meaning {
   admitted_weight, always_break, are_members, is_always_obeyed, could_break, is_during, is_obeyed,
-  is_in_force, is_placement, listed_weight, permits,
+  falls_in, is_placement, listed_weight, permits,
 }
 import ./resets { Resets, periods_are_in_order }
 import ./rules { Rule, Weight }
@@ -123,7 +123,7 @@ pub proof fn fewer_weigh_less(
 ) {
   require are_members(listed, log), are_members(members, log)
   require every at in listed {
-    if at < times.size and from <= times[at] <= to and is_in_force(times[at], in_force) {
+    if at < times.size and from <= times[at] <= to and falls_in(times[at], in_force) {
       members.has(at)
     }
   }

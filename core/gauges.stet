@@ -85,7 +85,7 @@ fn headroom(ends: Tally, rate: Rate, at: Size) -> i128 {
 // Of the periods that end at `time`, the one that could need the most capacity.
 pub fn Gauge.read(self, time: Moment) -> Reading {
   claim @is_reading(result, time)
-  claim @counts_from_resets(result.needed, time, time)
+  claim @accounts_for(result.needed, time, time)
   claim @has_room(@rule.capacity() - result.needed, time.micros()) by {
     prove every from: Int {
       if from <= time.micros() {
@@ -161,7 +161,7 @@ pub spec fn Gauge.has_room(self, extra: Int, to: Int) -> Bool {
 
 // `used` is no more than could have come by `to`. Under a quota, it's no more than could have come
 // between `to` and any reset by `from`.
-pub spec fn Gauge.counts_from_resets(self, used: Int, from: Moment, to: Moment) -> Bool {
+pub spec fn Gauge.accounts_for(self, used: Int, from: Moment, to: Moment) -> Bool {
   used <= @starts.before(to.micros() + 1)
     and if @rule is :quota(_, resets) {
       every reset: Moment {

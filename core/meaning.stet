@@ -108,7 +108,7 @@ pub spec fn admitted_weight(
   to: Int,
 ) -> Int {
   positions.sum(
-    at => if at < times.size and from <= times[at] <= to and is_in_force(times[at], in_force) {
+    at => if at < times.size and from <= times[at] <= to and falls_in(times[at], in_force) {
       weight_at(log, at)
     } else {
       0
@@ -116,8 +116,8 @@ pub spec fn admitted_weight(
   )
 }
 
-pub spec fn is_in_force(time: Int, in_force: Span) -> Bool {
-  in_force.from.micros() <= time <= in_force.to.micros()
+pub spec fn falls_in(time: Int, span: Span) -> Bool {
+  span.from.micros() <= time <= span.to.micros()
 }
 
 // The weight of those that must have come at times `from` through `to`.
@@ -252,7 +252,7 @@ pub spec fn is_obeyed(
 
 // Whether a window or a quota had room for the decision at `at`, after what those at `positions`
 // admitted, wherever the times fall. A limit that isn't in force has room for anything.
-pub spec fn had_room(
+pub spec fn fits_window_or_quota(
   rule: Rule,
   in_force: Span,
   log: [Decision],
@@ -262,7 +262,7 @@ pub spec fn had_room(
   opaque
   0 <= at < log.size and every times: List<Int> {
     every from: Int {
-      if is_placement(log, times) and is_in_force(times[at], in_force) and from <= times[at] {
+      if is_placement(log, times) and falls_in(times[at], in_force) and from <= times[at] {
         permits(
           rule,
           admitted_weight(log, positions, in_force, times, from, times[at]) + log[at].weight,
@@ -287,21 +287,21 @@ pub spec fn surely_had_room(
 ) -> Bool {
   opaque
   if rule is :bucket(rate, burst) {
-    return held_enough(rate, burst, in_force, log, positions, at, coverage)
+    return fits_bucket(rate, burst, in_force, log, positions, at, coverage)
   }
 
   0 <= at < log.size
-    and had_room(rule, in_force, log, positions, at)
+    and fits_window_or_quota(rule, in_force, log, positions, at)
     and if coverage is :during(recorded) {
       (log[at].weight == 0 or only_counts_during(log[at].time, recorded, in_force))
-        and had_room_in_excerpt(rule, in_force, log, positions, at, recorded)
+        and fits_window_or_quota_in_excerpt(rule, in_force, log, positions, at, recorded)
     }
 }
 
 // The decision at `at` could have lacked room even without the weight from before an earlier
 // moment, if a quota reset then, or if that weight only left a bucket empty. That's only asked
 // where the log is known to have every admission since the moment.
-pub spec fn needs_no_old_weight(
+pub spec fn needs_no_debt(
   rule: Rule,
   in_force: Span,
   log: [Decision],
@@ -328,7 +328,7 @@ pub spec fn needs_no_old_weight(
 // The decision at `at` could have come while the limit was in force, and could have lacked room
 // even if the limit started with its whole allowance. The latter is only asked where the log is
 // known to have every admission since that start.
-pub spec fn needs_no_inherited_weight(
+pub spec fn outweighs_first_allowance(
   rule: Rule,
   in_force: Span,
   log: [Decision],
@@ -376,7 +376,7 @@ pub data Unlogged { time: Moment, weight: Weight }
 
 pub spec fn unlogged_weight(unlogged: [Unlogged], in_force: Span, from: Int, to: Int) -> Int {
   unlogged.sum(
-    each => if from <= each.time.micros() <= to and is_in_force(each.time.micros(), in_force) {
+    each => if from <= each.time.micros() <= to and falls_in(each.time.micros(), in_force) {
       each.weight
     } else {
       0
@@ -418,7 +418,7 @@ pub spec fn History.parts_held(self, rate: Rate, burst: Weight, now: Int) -> Int
 
 // Whether a bucket held the weight of the decision at `at`, wherever the times fall, and whatever
 // the log leaves out.
-pub spec fn held_enough(
+pub spec fn fits_bucket(
   rate: Rate,
   burst: Weight,
   in_force: Span,
@@ -432,7 +432,7 @@ pub spec fn held_enough(
     every unlogged: List<Unlogged> {
       if is_placement(log, times)
           and could_be_left_out(unlogged, coverage)
-          and is_in_force(times[at], in_force) {
+          and falls_in(times[at], in_force) {
         history = History { in_force, log, positions, times, unlogged }
         history.parts_held(rate, burst, times[at]) >= log[at].weight * rate.per.micros()
       }
@@ -451,7 +451,7 @@ pub spec fn History.starts_within(self, rule: Rule, recorded: Span) -> Bool {
 
 // If the decision at `at` came during the excerpt, it had room whatever the excerpt left out. For a
 // weight of 0, that's only if the limit wasn't left overdrawn.
-pub spec fn had_room_in_excerpt(
+pub spec fn fits_window_or_quota_in_excerpt(
   rule: Rule,
   in_force: Span,
   log: [Decision],
@@ -468,7 +468,7 @@ pub spec fn had_room_in_excerpt(
             and could_be_left_out(unlogged, :during(recorded))
             and (log[at].weight > 0 or history.starts_within(rule, recorded))
             and recorded.from.micros() <= times[at] <= recorded.to.micros()
-            and is_in_force(times[at], in_force)
+            and falls_in(times[at], in_force)
             and from <= times[at] {
           permits(rule, history.weight(from, times[at]) + log[at].weight, from, times[at])
         }

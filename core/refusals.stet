@@ -6,10 +6,10 @@ import ./decisions { Decision }
 import ./gauges { Gauge, room_lasts }
 import ./maxima { Maxima }
 import ./meaning {
-  History, Unlogged, admitted_weight, are_members, is_refusal, could_be_left_out, had_room,
-  had_room_in_excerpt, held_enough, is_in_force, only_counts_during, is_logged, is_placement,
-  is_reset, needs_no_inherited_weight, needs_no_old_weight, permits, possible_weight,
-  surely_had_room, unlogged_weight,
+  History, Unlogged, admitted_weight, are_members, is_refusal, could_be_left_out,
+  fits_window_or_quota, fits_window_or_quota_in_excerpt, fits_bucket, falls_in, only_counts_during,
+  is_logged, is_placement, is_reset, outweighs_first_allowance, needs_no_debt, permits,
+  possible_weight, surely_had_room, unlogged_weight,
 }
 import ./readings { Charge, overlapping_weight, total_weight }
 import ./rules { Rule, Weight }
@@ -53,8 +53,8 @@ pub fn justifiable_refusals(
 
   claim if succeeds {
     every at in result {
-      needs_no_old_weight(rule, in_force, log, members, at, coverage)
-        and needs_no_inherited_weight(rule, in_force, log, members, at, coverage)
+      needs_no_debt(rule, in_force, log, members, at, coverage)
+        and outweighs_first_allowance(rule, in_force, log, members, at, coverage)
     }
   }
 
@@ -135,7 +135,7 @@ type Usage { gauge: Gauge, at_starts: Maxima }
     @gauge.has_room(@gauge.rule.capacity() - @at_starts.at(i), start.micros())
   }
   claim every i, start in @gauge.starts.times {
-    @gauge.counts_from_resets(@at_starts.at(i), start, start)
+    @gauge.accounts_for(@at_starts.at(i), start, start)
   }
 
 fn Usage.new(rule: Rule, charges: [Charge]) -> Usage fails TooHeavy {
@@ -176,7 +176,7 @@ fn Usage.most_during(self, span: Span) -> Weight {
     @gauge.has_room(@gauge.rule.capacity() - result, micros)
   }
 
-  claim @gauge.counts_from_resets(result, span.from, span.to)
+  claim @gauge.accounts_for(result, span.from, span.to)
 
   first = @gauge.starts.count_through(span.from)
   last = @gauge.starts.count_through(span.to)

@@ -4,8 +4,8 @@ part proofs/verdicts
 import ./decisions { Decision }
 import ./meaning {
   History, Unlogged, admitted_weight, always_break, could_be_during, countable_weight,
-  had_room_in_excerpt, is_always_obeyed, is_placement, is_refusal, needs_no_inherited_weight,
-  needs_no_old_weight, possible_weight, stand_for, surely_had_room,
+  fits_window_or_quota_in_excerpt, is_always_obeyed, is_placement, is_refusal,
+  outweighs_first_allowance, needs_no_debt, possible_weight, stand_for, surely_had_room,
 }
 import ./peaks { Peak, find_peak, measures_pool }
 import ./refusals { Coverage, justifiable_refusals }
@@ -36,8 +36,8 @@ pub fn judge_pool(
   claim if succeeds {
     every at in result.justifiable_refusals {
       members.has(at)
-        and needs_no_old_weight(rule, in_force, log, members, at, coverage)
-        and needs_no_inherited_weight(rule, in_force, log, members, at, coverage)
+        and needs_no_debt(rule, in_force, log, members, at, coverage)
+        and outweighs_first_allowance(rule, in_force, log, members, at, coverage)
     }
   }
 

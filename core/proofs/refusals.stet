@@ -13,8 +13,8 @@ spec fn is_judged_rightly(
   coverage: Coverage,
 ) -> Bool {
   if is_justified {
-    needs_no_old_weight(rule, in_force, log, members, at, coverage)
-      and needs_no_inherited_weight(rule, in_force, log, members, at, coverage)
+    needs_no_debt(rule, in_force, log, members, at, coverage)
+      and outweighs_first_allowance(rule, in_force, log, members, at, coverage)
   } else {
     surely_had_room(rule, in_force, log, members, at, coverage)
   }
@@ -70,7 +70,7 @@ proof fn bucket_judges_rightly(
       every unlogged: List<Unlogged> {
         if is_placement(log, times)
             and could_be_left_out(unlogged, coverage)
-            and is_in_force(times[at], in_force) {
+            and falls_in(times[at], in_force) {
           history = History { in_force, log, positions: members, times, unlogged }
           history.parts_held(rate, burst, times[at]) >= log[at].weight * rate.per.micros()
         }
@@ -90,7 +90,7 @@ proof fn bucket_judges_rightly(
       }
     }
 
-    prove held_enough(rate, burst, in_force, log, members, at, coverage)
+    prove fits_bucket(rate, burst, in_force, log, members, at, coverage)
     return
   }
 
@@ -111,7 +111,7 @@ proof fn bucket_judges_rightly(
       <= rate.weight * (time.from.micros() - since.micros())
   }
 
-  prove needs_no_old_weight(rule, in_force, log, members, at, coverage)
+  prove needs_no_debt(rule, in_force, log, members, at, coverage)
   if is_logged(in_force.from, time.to, coverage) {
     owes_nothing(bucket, rate, burst, charges, emptied, held, time, -(1 << 59))
     prove possible_weight(log, members, in_force, -(1 << 59), time.to.micros())
@@ -120,8 +120,7 @@ proof fn bucket_judges_rightly(
 }
 
 spec fn could_lack_room(gauge: Gauge, weight: Weight, time: Span, spent: Spent) -> Bool {
-  spent.overlaps(time)
-    or gauge.counts_from_resets(gauge.rule.capacity() - weight + 1, time.from, time.to)
+  spent.overlaps(time) or gauge.accounts_for(gauge.rule.capacity() - weight + 1, time.from, time.to)
 }
 
 // Where the limit may be spent, only a weight of 0 has room, and only if nothing else is in use.
@@ -129,7 +128,7 @@ spec fn has_room_during(gauge: Gauge, weight: Weight, time: Span, spent: Spent) 
   (weight == 0 or not spent.overlaps(time))
     and every micros in time.from.micros()..time.to.micros() + 1 {
       gauge.has_room(weight, micros)
-        and if spent.before is some(span) and is_in_force(micros, span) {
+        and if spent.before is some(span) and falls_in(micros, span) {
           gauge.has_room(gauge.rule.capacity(), micros)
         }
     }
@@ -188,8 +187,8 @@ proof fn old_weight_is_forgotten(
     log[at].time.cut_to(in_force),
     Spent(gauge.rule, in_force, coverage),
   )
-  claim needs_no_old_weight(gauge.rule, in_force, log, members, at, coverage)
-  claim needs_no_inherited_weight(gauge.rule, in_force, log, members, at, coverage)
+  claim needs_no_debt(gauge.rule, in_force, log, members, at, coverage)
+  claim outweighs_first_allowance(gauge.rule, in_force, log, members, at, coverage)
 
   time = log[at].time.cut_to(in_force)
   last = time.to.micros()
@@ -222,10 +221,10 @@ proof fn fits_in_room(
   require gauge.measures(charges), charges_cover(charges, log, members, in_force)
   require 0 <= at < log.size
   require every micros in log[at].time.from.micros()..log[at].time.to.micros() + 1 {
-    if is_in_force(micros, in_force) { gauge.has_room(log[at].weight, micros) }
+    if falls_in(micros, in_force) { gauge.has_room(log[at].weight, micros) }
   }
 
-  claim had_room(gauge.rule, in_force, log, members, at)
+  claim fits_window_or_quota(gauge.rule, in_force, log, members, at)
 }
 
 // What came before an excerpt only shares a window or a period with a moment that may be spent.
@@ -241,7 +240,7 @@ proof fn fits_in_excerpt(
   require gauge.rule is not :bucket(_, _)
   require gauge.measures(charges), charges_cover(charges, log, members, in_force)
   require 0 <= at < log.size, in_force.overlaps(log[at].time)
-  require had_room(gauge.rule, in_force, log, members, at)
+  require fits_window_or_quota(gauge.rule, in_force, log, members, at)
   require has_room_during(
     gauge,
     log[at].weight,
@@ -249,7 +248,7 @@ proof fn fits_in_excerpt(
     Spent(gauge.rule, in_force, :during(recorded)),
   )
   claim log[at].weight == 0 or only_counts_during(log[at].time, recorded, in_force)
-  claim had_room_in_excerpt(gauge.rule, in_force, log, members, at, recorded)
+  claim fits_window_or_quota_in_excerpt(gauge.rule, in_force, log, members, at, recorded)
 
   rule = gauge.rule
   eve = recorded.from.micros() - 1
@@ -261,7 +260,7 @@ proof fn fits_in_excerpt(
             and could_be_left_out(unlogged, :during(recorded))
             and (log[at].weight > 0 or history.starts_within(rule, recorded))
             and recorded.from.micros() <= times[at] <= recorded.to.micros()
-            and is_in_force(times[at], in_force)
+            and falls_in(times[at], in_force)
             and from <= times[at] {
           permits(rule, history.weight(from, times[at]) + log[at].weight, from, times[at])
         }

@@ -95,14 +95,14 @@ proof fn same_refusals(
   require stand_for(present, members, log, in_force)
   require excuses_pool(listed, rule, in_force, log, present, coverage)
   require every at in listed {
-    needs_no_old_weight(rule, in_force, log, present, at, coverage)
-      and needs_no_inherited_weight(rule, in_force, log, present, at, coverage)
+    needs_no_debt(rule, in_force, log, present, at, coverage)
+      and outweighs_first_allowance(rule, in_force, log, present, at, coverage)
   }
 
   claim excuses_pool(listed, rule, in_force, log, members, coverage)
   claim every at in listed {
-    needs_no_old_weight(rule, in_force, log, members, at, coverage)
-      and needs_no_inherited_weight(rule, in_force, log, members, at, coverage)
+    needs_no_debt(rule, in_force, log, members, at, coverage)
+      and outweighs_first_allowance(rule, in_force, log, members, at, coverage)
   }
 
   absent_members_add_nothing(log, present, members, in_force)
@@ -146,7 +146,7 @@ proof fn same_room(
       same_parts_held(History { ..whole, positions: present }, whole, rate, burst, times[at])
     }
   } else if coverage is :during(recorded) {
-    prove had_room_in_excerpt(rule, in_force, log, members, at, recorded)
+    prove fits_window_or_quota_in_excerpt(rule, in_force, log, members, at, recorded)
   }
 }
 
