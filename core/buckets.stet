@@ -10,7 +10,7 @@ import ./maxima { Maxima }
 import ./meaning { History }
 import ./readings { Charge, overlapping_weight, total_weight }
 import ./rules { Rate, Weight }
-import ./spans { Span }
+import ./spans { Span, first_micros }
 import ./tallies { Step, Tally, TooHeavy }
 
 // What a bucket lacks of its burst at a time, scaled by its rate's period.

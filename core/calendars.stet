@@ -5,7 +5,7 @@ import time { Date }
 import zone { Zone }
 import ./meaning { is_reset_day, starts_a_reset_day }
 import ./resets { Period }
-import ./spans { Span }
+import ./spans { Span, first_micros, last_micros }
 
 internal type Cycle = daily | monthly(time.Day)
 
@@ -53,8 +53,8 @@ fn skipped_days(zone: Zone, changes: Size) -> List<Int> {
 // The time before the first reset is one period, and so is the time after the last.
 internal fn Calendar.period_at(self, time: Moment) -> Period {
   claim result.span.from <= time <= result.span.to
-  claim result.span.from.micros() == -(1 << 59) or starts_a_reset_day(result.span.from, self)
-  claim result.span.to.micros() == 1 << 59 or starts_a_reset_day(result.span.to + 1us, self)
+  claim result.span.from.micros() == first_micros or starts_a_reset_day(result.span.from, self)
+  claim result.span.to.micros() == last_micros or starts_a_reset_day(result.span.to + 1us, self)
   claim every reset: Moment {
     if result.span.from < reset <= result.span.to { not starts_a_reset_day(reset, self) }
   }
@@ -138,7 +138,7 @@ Calendar is Equal {
 fn agree(a: Zone, b: Zone) -> Bool {
   var time = Span.all_time().from
   while a.offset_at(time) == b.offset_at(time) and a.next_change(time) == b.next_change(time) {
-    decreases (1 << 59) - time.micros()
+    decreases last_micros - time.micros()
 
     time = a.next_change(time) else return true
   }

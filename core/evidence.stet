@@ -6,7 +6,7 @@ import ./meaning {
 }
 import ./resets { Resets, periods_are_in_order }
 import ./rules { Rule, Weight }
-import ./spans { Span }
+import ./spans { Span, first_micros, last_micros }
 import ./traffic { Basis, Burst, is_burst_of }
 
 // With less capacity than the burst needed, its admissions break the rule wherever their times
@@ -204,7 +204,7 @@ proof fn windows_add_up(
   to: Int,
 ) {
   require rule is :window(_), is_obeyed(rule, in_force, log, listed, times)
-  require -(1 << 59) <= from <= to <= 1 << 59
+  require first_micros <= from <= to <= last_micros
   decreases to - from
   claim admitted_weight(log, listed, in_force, times, from, to)
     <= rule.rate().weight * ((to - from) / rule.rate().per.micros() + 1)

@@ -8,7 +8,7 @@ import ./refusals { Coverage }
 import ./resets { Resets }
 import ./rules { Rate, Rule, Weight }
 import ./scopes { Scope }
-import ./spans { Span }
+import ./spans { Span, first_micros, last_micros }
 
 // Whether `times` gives each decision a time within its uncertainty.
 pub spec fn is_placement(log: [Decision], times: [Int]) -> Bool {
@@ -213,8 +213,8 @@ pub spec fn is_reset_day(date: Date, cycle: Cycle) -> Bool {
 
 // The span runs from one reset to just before the next, or else to an end of time.
 pub spec fn is_period(span: Span, resets: Resets) -> Bool {
-  (span.from.micros() == -(1 << 59) or is_reset(span.from, resets))
-    and (span.to.micros() == 1 << 59 or is_reset(span.to + 1us, resets))
+  (span.from.micros() == first_micros or is_reset(span.from, resets))
+    and (span.to.micros() == last_micros or is_reset(span.to + 1us, resets))
     and not is_reset_between(resets, span.from.micros(), span.to.micros())
 }
 
@@ -407,11 +407,11 @@ pub spec fn History.weight(self, from: Int, to: Int) -> Int {
 // What a bucket holds after the admissions at `now`, in parts of a token, of which `rate.weight`
 // come back each microsecond. It starts full, and stops at empty.
 pub spec fn History.parts_held(self, rate: Rate, burst: Weight, now: Int) -> Int {
-  decreases now + (1 << 59) + 1
+  decreases now - first_micros + 1
   claim 0 <= result <= burst * rate.per.micros()
 
   full = burst * rate.per.micros()
-  if now < -(1 << 59) { return full }
+  if now < first_micros { return full }
   refilled = min(@parts_held(rate, burst, now - 1) + rate.weight, full)
   refilled - min(@weight(now, now) * rate.per.micros(), refilled)
 }

@@ -13,7 +13,7 @@ import ./meaning {
 }
 import ./readings { Charge, overlapping_weight, total_weight }
 import ./rules { Rule, Weight }
-import ./spans { Span }
+import ./spans { Span, first_micros }
 import ./tallies { TooHeavy }
 import ./traffic { charges_cover, weigh_the_same }
 

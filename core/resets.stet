@@ -3,7 +3,7 @@ import time
 import zone { Zone }
 import ./calendars { Calendar, numbers_rise }
 import ./meaning { is_period, is_reset, is_reset_between }
-import ./spans { Span }
+import ./spans { Span, first_micros, last_micros }
 
 pub type Resets { internal schedule: Schedule }
 
@@ -15,7 +15,7 @@ internal type Schedule = interval(Interval) | calendar(Calendar)
 internal data Interval { length: Duration, anchor: Moment } where length > 0s
 
 // There are no more periods than Moments.
-internal type PeriodNumber = Int where -(1 << 59) <= it <= 1 << 59
+internal type PeriodNumber = Int where first_micros <= it <= last_micros
 
 // From one reset to just before the next. Each period's number is one more than the last's, so
 // periods can be counted without visiting them.

@@ -1,5 +1,9 @@
 // Stretches of time, which stand both for an uncertain time and for a period of traffic.
 
+// The ends of time. A Moment is never further than this from 1970, in microseconds.
+internal const last_micros = 1 << 59
+internal const first_micros = -last_micros
+
 // Every microsecond from `from` through `to`, including both.
 pub data Span { from: Moment, to: Moment } where from <= to
 

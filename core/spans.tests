@@ -34,3 +34,8 @@ test "a span is cut to what it shares with another" {
   expect span.cut_to(Span.since(at(4))) == Span { from: at(4), to: at(10) }
   expect span.cut_to(Span.through(at(4))) == Span { from: at(0), to: at(4) }
 }
+
+test "the ends of time are those of a Moment's range" {
+  always = Span.all_time()
+  expect (always.from.micros(), always.to.micros()) == (first_micros, last_micros)
+}

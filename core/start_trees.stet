@@ -3,6 +3,7 @@ part proofs/start_trees
 
 import ./readings { Charge, are_in_order, total_weight }
 import ./rules { Rate, Weight }
+import ./spans { first_micros }
 
 // Describes some charges that are next to each other in order of their starts. Of their `total`,
 // `weight` starts at `from` or later, and no other start leaves the traffic further ahead.
@@ -139,9 +140,6 @@ spec fn is_there(charges: [Charge], is_added: [Bool], at: Int) -> Bool {
   0 <= at < charges.size and at < is_added.size and is_added[at]
 }
 
-// No Moment is earlier than this.
-const dawn = -(1 << 59)
-
 // Whether this is the Stretch of the added charges at low..high, or none if there are none.
 spec fn describes(
   stretch: Stretch?,
@@ -155,7 +153,7 @@ spec fn describes(
   Stretch { total, from, weight } = stretch
     else return every at in low..high { not is_there(charges, is_added, at) }
 
-  total == added_weight(charges, is_added, low, high, dawn)
+  total == added_weight(charges, is_added, low, high, first_micros)
     and weight == added_weight(charges, is_added, low, high, from.micros())
     and (any at in low..high {
       is_there(charges, is_added, at) and charges[at].time.from == from

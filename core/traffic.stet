@@ -14,7 +14,7 @@ import ./readings {
 }
 import ./resets { Resets }
 import ./rules { Rule, Weight }
-import ./spans { Span }
+import ./spans { Span, last_micros }
 import ./tallies { TooHeavy }
 
 // Some admissions that came close together.
@@ -600,8 +600,7 @@ pub proof fn keeps_its_bound(
   require Int.min_value() <= from <= to, is_enough_during(capacity, readings, charges, from, to)
   claim is_kept_during(rule.with_capacity(capacity), in_force, log, members, from, to)
 
-  // No Moment comes this late.
-  end = min(to, 1 << 60)
+  end = min(to, last_micros)
   bound = rule.with_capacity(capacity)
   prove if from <= end { is_enough_during(capacity, readings, charges, from, end) }
   prove if from <= end {

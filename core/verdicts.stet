@@ -10,7 +10,7 @@ import ./meaning {
 import ./peaks { Peak, find_peak, measures_pool }
 import ./refusals { Coverage, justifiable_refusals }
 import ./rules { Rate, Rule, Weight }
-import ./spans { Span }
+import ./spans { Span, first_micros }
 import ./tallies { TooHeavy }
 import ./traffic { Traffic }
 import ./violations { Violation, find_violations, is_sound, report_every_period }

@@ -67,7 +67,7 @@ spec fn Bucket.is_made_of(
     and (if emptied is some(time) {
       @start() == time.micros() and @levels[0].missing == @full()
     } else {
-      @start() == -(1 << 59) and @levels[0].missing == 0
+      @start() == first_micros and @levels[0].missing == 0
     })
     and every from: Int {
       every to: Int {
@@ -156,7 +156,7 @@ proof fn later_is_lower(bucket: Bucket, history: History, then: Int, now: Int) {
 
   require bucket.start() <= then <= now
   require was_emptied
-    or (bucket.start() == -(1 << 59)
+    or (bucket.start() == first_micros
       and history.weight(bucket.start(), now) <= bucket.could_take(bucket.start(), now))
   require every from in bucket.start() + 1..now + 1 {
     history.weight(from, now) <= bucket.could_take(from, now)
@@ -232,7 +232,7 @@ pub proof fn owes_nothing(
   require usage.start() <= since <= span.from.micros()
 
   claim wanted > burst or wanted * rate.per.micros() > rate.weight * (span.from.micros() - since)
-  claim if emptied is none and since == -(1 << 59) { wanted > burst }
+  claim if emptied is none and since == first_micros { wanted > burst }
 
   bucket = usage.bucket
   left = max(bucket.left_missing(since) - rate.weight * (span.from.micros() - since), 0)

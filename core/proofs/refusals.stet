@@ -113,8 +113,8 @@ proof fn bucket_judges_rightly(
 
   prove needs_no_debt(rule, in_force, log, members, at, coverage)
   if is_logged(in_force.from, time.to, coverage) {
-    owes_nothing(bucket, rate, burst, charges, emptied, held, time, -(1 << 59))
-    prove possible_weight(log, members, in_force, -(1 << 59), time.to.micros())
+    owes_nothing(bucket, rate, burst, charges, emptied, held, time, first_micros)
+    prove possible_weight(log, members, in_force, first_micros, time.to.micros())
       == possible_weight(log, members, in_force, in_force.from.micros(), time.to.micros())
   }
 }
@@ -206,7 +206,7 @@ proof fn old_weight_is_forgotten(
     }
   }
 
-  prove gauge.starts.before(last + 1) == gauge.could_hold(-(1 << 59), last)
+  prove gauge.starts.before(last + 1) == gauge.could_hold(first_micros, last)
 }
 
 // Room in the gauge, throughout a decision's span, is room wherever the times fall.

@@ -75,12 +75,12 @@ proof fn beyond_the_charges(charges: [Charge], is_added: [Bool], high: Int, from
 proof fn weight_from(charges: [Charge], is_added: [Bool], low: Int, high: Int, from: Int) {
   decreases high - low
   claim added_weight(charges, is_added, low, high, from)
-    <= added_weight(charges, is_added, low, high, dawn)
+    <= added_weight(charges, is_added, low, high, first_micros)
   claim if every at in low..high {
     if is_there(charges, is_added, at) { from <= charges[at].time.from.micros() }
   } {
     added_weight(charges, is_added, low, high, from)
-      == added_weight(charges, is_added, low, high, dawn)
+      == added_weight(charges, is_added, low, high, first_micros)
   }
 
   claim if added_weight(charges, is_added, low, high, from) > 0 {
@@ -95,7 +95,7 @@ proof fn weight_from(charges: [Charge], is_added: [Bool], low: Int, high: Int, f
 proof fn weight_fits(charges: [Charge], is_added: [Bool], low: Int, high: Int) {
   require 0 <= high
   decreases high
-  claim added_weight(charges, is_added, low, high, dawn)
+  claim added_weight(charges, is_added, low, high, first_micros)
     <= total_weight(charges[..min(high, charges.size)])
 
   if high > 0 { weight_fits(charges, is_added, low, high - 1) }

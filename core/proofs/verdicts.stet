@@ -152,8 +152,8 @@ proof fn same_room(
 
 proof fn same_parts_held(one: History, other: History, rate: Rate, burst: Weight, now: Int) {
   require every time: Int { one.weight(time, time) == other.weight(time, time) }
-  decreases now + (1 << 59) + 1
+  decreases now - first_micros + 1
   claim one.parts_held(rate, burst, now) == other.parts_held(rate, burst, now)
 
-  if now >= -(1 << 59) { same_parts_held(one, other, rate, burst, now - 1) }
+  if now >= first_micros { same_parts_held(one, other, rate, burst, now - 1) }
 }
