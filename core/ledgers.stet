@@ -5,8 +5,8 @@ import ./certain { fits_charges }
 import ./gauges { started_less_ended }
 import ./meaning { is_period, is_reset_between, permits }
 import ./readings {
-  Charge, Reading, are_in_order, bears_on, counts_inside, inside_weight, is_enough_during,
-  overlapping_weight, total_weight,
+  Charge, Reading, are_in_order, counts_inside, inside_weight, is_enough_during, overlapping_weight,
+  total_weight,
 }
 import ./resets { Period, PeriodNumber, Resets, periods_are_in_order }
 import ./rules { Rule, Weight }

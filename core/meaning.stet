@@ -547,21 +547,3 @@ pub spec fn is_tightest(
     }
   }
 }
-
-pub proof fn idle_pools_obey(rule: Rule, in_force: Span, log: [Decision], positions: [Size]) {
-  require not admits_any(log, positions, in_force)
-  claim is_always_obeyed(rule, in_force, log, positions)
-    and countable_weight(log, positions, in_force) == 0
-}
-
-pub proof fn roomier_is_obeyed(
-  rule: Rule,
-  in_force: Span,
-  small: Weight,
-  large: Weight,
-  log: [Decision],
-  positions: [Size],
-) {
-  require small <= large, is_always_obeyed(rule.with_capacity(small), in_force, log, positions)
-  claim is_always_obeyed(rule.with_capacity(large), in_force, log, positions)
-}

@@ -1,9 +1,11 @@
 // The worst burst in each pool, which gives the tightest limits that the traffic obeyed.
+part proofs/peaks
+
 import ./decisions { Decision }
 import ./evidence { could_need, must_need, shows_its_need, the_pool_breaks_too }
 import ./meaning {
-  admits_any, always_break, idle_pools_obey, is_tightest, is_too_heavy, members_of, are_members,
-  is_always_obeyed, countable_weight, roomier_is_obeyed,
+  admits_any, always_break, are_members, countable_weight, is_always_obeyed, is_tightest,
+  is_too_heavy, members_of,
 }
 import ./readings { Reading, need_at_most }
 import ./rules { Rate, Rule, Weight }
@@ -350,84 +352,5 @@ pub spec fn measures_pool(
 spec fn are_heaviest_first(peaks: [Peak]) -> Bool {
   every j in 0..peaks.size {
     every i in 0..j { peaks[i].possible.needed >= peaks[j].possible.needed }
-  }
-}
-
-proof fn brackets_the_need(
-  peak: Peak,
-  rule: Rule,
-  in_force: Span,
-  log: [Decision],
-  members: [Size],
-) {
-  require log.size <= Size.max_items(), are_members(members, log)
-  require is_burst_of(peak.certain, :inside, rule, in_force, log, members)
-    or is_burst_of(peak.certain, :alone, rule, in_force, log, members)
-    or (peak.certain.admissions.is_empty()
-      and peak.certain.weight == 0
-      and peak.certain.needed == 0)
-  require is_burst_of(peak.possible, :overlapping, rule, in_force, log, members)
-  require is_always_obeyed(rule.with_capacity(peak.possible.needed), in_force, log, members)
-  claim is_peak_of(peak, rule, in_force, log, members)
-
-  basis: Basis = if is_burst_of(peak.certain, :inside, rule, in_force, log, members) {
-    :inside
-  } else {
-    :alone
-  }
-
-  if is_burst_of(peak.certain, basis, rule, in_force, log, members) {
-    shows_its_need(peak.certain, basis, rule, in_force, log, members)
-  }
-
-  shows_its_need(peak.possible, :overlapping, rule, in_force, log, members)
-  prove every capacity: Weight {
-    is_always_obeyed(rule.with_capacity(capacity), in_force, log, members)
-        == (capacity >= peak.possible.needed)
-      and if capacity < peak.certain.needed {
-        always_break(rule.with_capacity(capacity), in_force, log, members)
-      }
-  } by {
-    the_pool_breaks_too(
-      rule.with_capacity(capacity),
-      in_force,
-      log,
-      peak.certain.admissions,
-      members,
-    )
-    the_pool_breaks_too(
-      rule.with_capacity(capacity),
-      in_force,
-      log,
-      peak.possible.admissions,
-      members,
-    )
-    if capacity >= peak.possible.needed {
-      roomier_is_obeyed(rule, in_force, peak.possible.needed, capacity, log, members)
-    }
-  }
-}
-
-pub proof fn first_is_tightest(
-  peaks: [Peak],
-  rule: Rule,
-  in_force: Span,
-  log: [Decision],
-  scope: Scope,
-) {
-  require peaks.size <= Size.max_items(), are_peaks(peaks, rule, in_force, log, scope)
-  claim is_tightest(most_needed(peaks), rule, in_force, log, scope)
-
-  prove every capacity: Weight {
-    every pool: Text {
-      if capacity >= most_needed(peaks) {
-        is_always_obeyed(rule.with_capacity(capacity), in_force, log, members_of(log, scope, pool))
-      }
-    }
-  } by {
-    members = members_of(log, scope, pool)
-    if not admits_any(log, members, in_force) {
-      idle_pools_obey(rule.with_capacity(capacity), in_force, log, members)
-    }
   }
 }

@@ -1,5 +1,4 @@
 import ./model { ticks }
-import ./spans { Span }
 
 test Scope.pool_of {
   :everyone, "acme/alice"                   => ""

@@ -1,4 +1,6 @@
 // How much each pool used in each period.
+part proofs/statements
+
 import ./decisions { Decision }
 import ./ledgers { holds, ledger }
 import ./meaning {
@@ -122,14 +124,4 @@ pub spec fn states_every_end(
 
 spec fn is_stated(time: Moment, pool: Str, lines: [PeriodUse]) -> Bool {
   any line in lines { line.pool == pool and holds(line.period, time) }
-}
-
-proof fn true_use_is_between(log: [Decision], members: [Size], from: Int, to: Int) {
-  claim every times: List<Int> {
-    if is_placement(log, times) {
-      sure_weight(log, members, from, to)
-        <= admitted_weight(log, members, Span.all_time(), times, from, to)
-        <= possible_weight(log, members, Span.all_time(), from, to)
-    }
-  }
 }

@@ -1,4 +1,6 @@
 // Running totals of weight over time.
+part proofs/tallies
+
 import ./rules { Weight }
 
 pub data Step { time: Moment, weight: Weight }
@@ -86,10 +88,4 @@ pub spec fn Tally.before(self, micros: Int) -> Int { @totals[@rank(micros)] }
 
 pub spec fn weight_of(steps: [Step], before: Int) -> Int {
   steps.sum(step => if step.time.micros() < before { step.weight } else { 0 })
-}
-
-proof fn earliest_steps(steps: [Step], count: Int, micros: Int) {
-  require 0 <= count <= steps.size
-  require every i in 0..steps.size { (i < count) == (steps[i].time.micros() < micros) }
-  claim weight_of(steps, micros) == steps[..count].sum(step => step.weight)
 }

@@ -1,4 +1,6 @@
 // The admissions in one pool, and the searches for bursts among them.
+part proofs/traffic
+
 import ./certain
 import ./decisions { Decision }
 import ./gauges { Gauge, last_reading_is_enough }
@@ -12,7 +14,6 @@ import ./readings {
   Charge, Reading, are_in_order, counts_inside, counts_one, counts_overlapping, inside_weight,
   is_enough_during, is_one_period, need_at_most, overlapping_weight, sure_charges, total_weight,
 }
-import ./resets { Resets }
 import ./rules { Rule, Weight }
 import ./spans { Span, last_micros }
 import ./tallies { TooHeavy }
@@ -488,46 +489,6 @@ pub spec fn weigh_the_same(
   }
 }
 
-proof fn weighed_as_logged(
-  charges: [Charge],
-  log: [Decision],
-  positions: [Size],
-  in_force: Span,
-  from: Int,
-  to: Int,
-) {
-  require are_charges(charges, positions, log, in_force)
-  claim if in_force == Span.all_time() {
-    inside_weight(charges, from, to) == sure_weight(log, positions, from, to)
-  }
-
-  claim overlapping_weight(charges, from, to) == possible_weight(log, positions, in_force, from, to)
-
-  if positions.size > 0 {
-    last = positions.size - 1
-    weighed_as_logged(charges[..last], log, positions[..last], in_force, from, to)
-  }
-}
-
-proof fn placed_within(
-  charges: [Charge],
-  log: [Decision],
-  positions: [Size],
-  in_force: Span,
-  times: [Int],
-  from: Int,
-  to: Int,
-) {
-  require is_placement(log, times), are_charges(charges, positions, log, in_force)
-  claim admitted_weight(log, positions, in_force, times, from, to)
-    <= overlapping_weight(charges, from, to)
-
-  if positions.size > 0 {
-    last = positions.size - 1
-    placed_within(charges[..last], log, positions[..last], in_force, times, from, to)
-  }
-}
-
 // A capacity is enough for a period if it's enough for each of these readings that bears on it.
 pub spec fn bound_every_period(readings: [Reading], rule: Rule, charges: [Charge]) -> Bool {
   opaque
@@ -557,72 +518,4 @@ spec fn bounds_the_traffic(search: Search, rule: Rule, charges: [Charge]) -> Boo
   search.basis is :overlapping
     and bound_every_period(search.readings, rule, charges)
     and search.readings.is_empty() == charges.is_empty()
-}
-
-pub proof fn obeys_its_bound(
-  readings: [Reading],
-  rule: Rule,
-  in_force: Span,
-  charges: [Charge],
-  log: [Decision],
-  members: [Size],
-  capacity: Weight,
-) {
-  require bound_every_period(readings, rule, charges),
-    charges_cover(charges, log, members, in_force)
-  require need_at_most(readings, capacity)
-  claim is_always_obeyed(rule.with_capacity(capacity), in_force, log, members)
-
-  prove every from: Int {
-    every to: Int {
-      if from <= to {
-        is_kept_during(rule.with_capacity(capacity), in_force, log, members, from, to)
-      }
-    }
-  } by {
-    keeps_its_bound(readings, rule, in_force, charges, log, members, capacity, from, to)
-  }
-}
-
-pub proof fn keeps_its_bound(
-  readings: [Reading],
-  rule: Rule,
-  in_force: Span,
-  charges: [Charge],
-  log: [Decision],
-  members: [Size],
-  capacity: Weight,
-  from: Int,
-  to: Int,
-) {
-  require bound_every_period(readings, rule, charges),
-    charges_cover(charges, log, members, in_force)
-  require Int.min_value() <= from <= to, is_enough_during(capacity, readings, charges, from, to)
-  claim is_kept_during(rule.with_capacity(capacity), in_force, log, members, from, to)
-
-  end = min(to, last_micros)
-  bound = rule.with_capacity(capacity)
-  prove if from <= end { is_enough_during(capacity, readings, charges, from, end) }
-  prove if from <= end {
-    permits(bound, overlapping_weight(charges, from, end), from, end)
-  }
-
-  prove every times: List<Int> {
-    if is_placement(log, times) {
-      permits(bound, admitted_weight(log, members, in_force, times, from, to), from, to)
-    }
-  } by {
-    placed = admitted_weight(log, members, in_force, times, from, to)
-    prove placed == admitted_weight(log, members, in_force, times, from, end)
-    if from <= end {
-      permits_less(bound, overlapping_weight(charges, from, end), from, end, placed, to)
-    } else {
-      prove placed == 0
-    }
-  }
-}
-
-proof fn permits_less(rule: Rule, weight: Int, from: Int, to: Int, lighter: Int, later: Int) {
-  require permits(rule, weight, from, to), lighter <= weight, to <= later
-  claim permits(rule, lighter, from, later)
 }
