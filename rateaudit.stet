@@ -6,6 +6,7 @@ pub module
 must not panic
 
 import ./core/audits
+import ./core/bursts
 import ./core/decisions
 import ./core/meaning
 import ./core/peaks
@@ -16,7 +17,6 @@ import ./core/scopes
 import ./core/spans
 import ./core/statements
 import ./core/tallies
-import ./core/traffic
 import ./core/violations
 
 pub type Span = spans.Span
@@ -33,7 +33,7 @@ pub type Report = audits.Report
 pub type Finding = audits.Finding
 pub type Violation = violations.Violation
 pub type Certainty = violations.Certainty
-pub type Burst = traffic.Burst
+pub type Burst = bursts.Burst
 pub type Peak = peaks.Peak
 pub type Allowance = peaks.Allowance
 pub type PeriodUse = statements.PeriodUse

@@ -1,8 +1,11 @@
 // The worst burst in each pool, which gives the tightest limits that the traffic obeyed.
 part proofs/peaks
 
+import ./bursts {
+  Basis, Burst, could_lie_in_span, could_need, is_burst_of, lies_in_span, list_burst,
+  lists_admissions, must_need, shows_its_need, the_pool_breaks_too,
+}
 import ./decisions { Decision }
-import ./evidence { could_need, must_need, shows_its_need, the_pool_breaks_too }
 import ./meaning {
   admits_any, always_break, are_members, countable_weight, is_always_obeyed, is_tightest,
   is_too_heavy, members_of,
@@ -12,10 +15,7 @@ import ./rules { Rate, Rule, Weight }
 import ./scopes { KeyIndex, Scope }
 import ./spans { Span }
 import ./tallies { TooHeavy }
-import ./traffic {
-  Basis, Burst, Search, Traffic, are_complete, are_exact, could_lie_in_span, is_burst_of,
-  lies_in_span, lists_admissions, obeys_its_bound,
-}
+import ./traffic { Search, Traffic, are_complete, are_exact, obeys_its_bound }
 
 // Wherever the times fall, the capacity that this pool needed is from `certain.needed` through
 // `possible.needed`. The two are equal if the times are exact.
@@ -98,7 +98,7 @@ fn worst_burst(
   }
 
   (basis, reading) = try worst
-  traffic.burst(basis, reading)
+  list_burst(traffic, basis, reading)
 }
 
 pub fn sort_heaviest_first(edit peaks: List<Peak>) {

@@ -1,43 +1,22 @@
-// The admissions in one pool, and the searches for bursts among them.
+// The admissions in one pool, and the searches among them.
 part proofs/traffic
 
+import ./bursts { Basis, counts }
 import ./certain
 import ./decisions { Decision }
 import ./gauges { Gauge, last_reading_is_enough }
 import ./ledgers { Entry, is_ledger, last_entry_is_enough }
 import ./meaning {
-  admits_any, admitted_weight, are_members, could_be_during, could_count_during, countable_weight,
-  is_admission, is_countable, is_during, listed_weight, is_always_obeyed, is_kept_during,
-  is_placement, permits, possible_weight, sure_weight,
+  admits_any, admitted_weight, are_members, countable_weight, is_always_obeyed, is_countable,
+  is_during, is_kept_during, is_placement, permits, possible_weight, sure_weight,
 }
 import ./readings {
-  Charge, Reading, are_in_order, counts_inside, counts_one, counts_overlapping, inside_weight,
-  is_enough_during, is_one_period, need_at_most, overlapping_weight, sure_charges, total_weight,
+  Charge, Reading, are_in_order, counts_inside, inside_weight, is_enough_during, is_one_period,
+  need_at_most, overlapping_weight, sure_charges, total_weight,
 }
 import ./rules { Rule, Weight }
 import ./spans { Span, last_micros }
 import ./tallies { TooHeavy }
-
-// Some admissions that came close together.
-pub data Burst {
-  span: Span,
-  // Their positions in the list of decisions, in increasing order.
-  admissions: List<Size>,
-  // Their total weight.
-  weight: Weight,
-  // The least capacity that admits them all, which is a window's limit, a bucket's burst or a
-  // quota.
-  needed: Weight,
-}
-
-// Which admissions a reading counted.
-pub type Basis =
-  // All that must fall in its span.
-  | inside
-  // One that fills its span.
-  | alone
-  // All that may fall in its span.
-  | overlapping
 
 pub data Search { basis: Basis, readings: List<Reading> }
 
@@ -46,9 +25,9 @@ pub type Traffic {
   pub readonly log: ProofOnly<List<Decision>>,
   pub readonly members: ProofOnly<List<Size>>,
   pub readonly in_force: ProofOnly<Span>,
-  positions: List<Size>,
+  pub readonly positions: List<Size>,
   pub readonly charges: List<Charge>,
-  reaches: List<Moment>,
+  pub readonly reaches: List<Moment>,
 }
   claim @log.size <= Size.max_items() and @members.size <= Size.max_items()
   claim are_members(@members, @log)
@@ -250,91 +229,6 @@ fn search_sustained(rule: Rule, sure: [Charge]) -> Search {
   Search { basis: :inside, readings: certain.sustained(rule, sure) }
 }
 
-// Lists the admissions that a reading counted.
-pub fn Traffic.burst(self, basis: Basis, reading: Reading) -> Burst {
-  claim result.span == reading.span and result.needed == reading.needed
-  claim every rule: Rule {
-    if counts(reading, basis, rule, @charges) {
-      is_burst_of(result, basis, rule, @in_force, @log, @members)
-    }
-  }
-
-  Reading { span, weight, needed } = reading
-  first = match basis {
-    :inside | :alone => @charges.partition_point(charge => charge.time.from < span.from)
-    :overlapping => @reaches.partition_point(reach => reach < span.from)
-  }
-
-  var admissions = List<Size>()
-  spec from = span.from.micros()
-  spec to = span.to.micros()
-  spec end = @count_started(span.to)
-  prove every at in 0..@charges.size {
-    if not first <= at < end { not is_covered(@charges[at], basis, span) }
-  }
-
-  for at in first..@count_started(span.to) {
-    invariant admissions.all_distinct(each => each)
-    invariant every each in admissions {
-      any i in 0..at {
-        @positions[i] == each and is_covered(@charges[i], basis, span)
-      }
-    }
-
-    invariant if basis is :inside {
-      listed_weight(@log, admissions) == inside_weight(sure_charges(@charges[..at]), from, to)
-    }
-
-    invariant if basis is :overlapping {
-      listed_weight(@log, admissions) == overlapping_weight(@charges[..at], from, to)
-    }
-
-    invariant if basis is :alone {
-      if admissions.is_empty() {
-        every i in 0..at {
-          not (@charges[i].is_sure and @charges[i].time == span and @charges[i].weight == weight)
-        }
-      } else {
-        admissions.size == 1 and listed_weight(@log, admissions) == weight
-      }
-    }
-
-    charge = @charges[at]
-    is_counted = match basis {
-      :inside => charge.is_sure and span.contains(charge.time)
-      :alone => admissions.is_empty() and charge == Charge { time: span, weight, is_sure: true }
-      :overlapping => span.overlaps(charge.time)
-    }
-
-    if is_counted { admissions.push(@positions[at]) }
-  }
-
-  // Sorting changes neither which admissions are listed nor what they weigh.
-  spec unsorted = admissions
-  admissions.sort()
-  prove listed_weight(@log, admissions) == listed_weight(@log, unsorted)
-  prove every each in admissions {
-    @members.has(each)
-      and is_admission(@log, each)
-      and if basis is :overlapping {
-        could_count_during(@log[each].time, span, @in_force)
-      } else {
-        is_during(@log[each].time, span) and is_during(@log[each].time, @in_force)
-      }
-  }
-
-  prove are_members(admissions, @log)
-  prove if basis is :inside {
-    listed_weight(@log, unsorted) == inside_weight(sure_charges(@charges), from, to)
-  }
-
-  prove if basis is :overlapping {
-    listed_weight(@log, unsorted) == overlapping_weight(@charges, from, to)
-  }
-
-  Burst { span, admissions, weight, needed }
-}
-
 // The latest moment at which an admission that may have come by `time` could have come.
 pub fn Traffic.reach(self, time: Moment) -> Moment {
   proved require any charge in @charges { charge.time.from <= time }
@@ -347,7 +241,7 @@ pub fn Traffic.reach(self, time: Moment) -> Moment {
   @reaches[@count_started(time) - 1]
 }
 
-fn Traffic.count_started(self, time: Moment) -> Size {
+pub fn Traffic.count_started(self, time: Moment) -> Size {
   @charges.partition_point(charge => charge.time.from <= time)
 }
 
@@ -368,22 +262,6 @@ spec fn are_reaches(reaches: [Moment], charges: [Charge]) -> Bool {
   }
 }
 
-spec fn is_covered(charge: Charge, basis: Basis, span: Span) -> Bool {
-  if basis is :overlapping {
-    could_be_during(charge.time, span)
-  } else {
-    charge.is_sure and is_during(charge.time, span)
-  }
-}
-
-pub spec fn counts(reading: Reading, basis: Basis, rule: Rule, charges: [Charge]) -> Bool {
-  match basis {
-    :inside => counts_inside(reading, rule, sure_charges(charges))
-    :alone => counts_one(reading, sure_charges(charges))
-    :overlapping => counts_overlapping(reading, rule, charges)
-  }
-}
-
 // Each reading counts what its search's basis says, and only the last search is of what's possible.
 pub spec fn are_exact(searches: [Search], rule: Rule, charges: [Charge]) -> Bool {
   every at, search in searches {
@@ -393,46 +271,6 @@ pub spec fn are_exact(searches: [Search], rule: Rule, charges: [Charge]) -> Bool
 
 spec fn is_exact(search: Search, rule: Rule, charges: [Charge]) -> Bool {
   every reading in search.readings { counts(reading, search.basis, rule, charges) }
-}
-
-// The burst lists admissions of these members, none twice, and gives their weight.
-pub spec fn lists_admissions(burst: Burst, log: [Decision], members: [Size]) -> Bool {
-  are_members(burst.admissions, log)
-    and (every at in burst.admissions { members.has(at) and is_admission(log, at) })
-    and listed_weight(log, burst.admissions) == burst.weight
-}
-
-pub spec fn lies_in_span(burst: Burst, log: [Decision], in_force: Span) -> Bool {
-  every at in burst.admissions {
-    at < log.size and is_during(log[at].time, burst.span) and is_during(log[at].time, in_force)
-  }
-}
-
-pub spec fn could_lie_in_span(burst: Burst, log: [Decision], in_force: Span) -> Bool {
-  every at in burst.admissions {
-    at < log.size and could_count_during(log[at].time, burst.span, in_force)
-  }
-}
-
-pub spec fn is_burst_of(
-  burst: Burst,
-  basis: Basis,
-  rule: Rule,
-  in_force: Span,
-  log: [Decision],
-  members: [Size],
-) -> Bool {
-  lists_admissions(burst, log, members)
-    and (if basis is :overlapping {
-      is_one_period(burst.span, rule) and could_lie_in_span(burst, log, in_force)
-    } else {
-      lies_in_span(burst, log, in_force)
-    })
-    and if basis is :alone {
-      burst.admissions.size == 1 and burst.needed == burst.weight
-    } else {
-      burst.needed == rule.capacity_needed(burst.weight, burst.span)
-    }
 }
 
 // Wherever the times fall, the members admit no more in a period than the charges could hold.

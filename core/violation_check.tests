@@ -1,10 +1,10 @@
 // The check that other tests hold each violation to, and a test of that check.
 import ./audits { Limit }
+import ./bursts { Burst }
 import ./decisions { Decision }
 import ./logs { admitted, during, refused }
 import ./rules { Rule }
 import ./spans { Span }
-import ./traffic { Burst }
 import ./violations { Violation }
 
 // Checks a violation against the log itself, with no help from the searches that found it.

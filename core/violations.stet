@@ -4,8 +4,11 @@
 // quadratic space, so readings that run together make one violation, which lists the worst.
 part proofs/violations
 
+import ./bursts {
+  Basis, Burst, could_lie_in_span, counts, fewer_weigh_less, lies_in_span, list_burst,
+  lists_admissions, shows_its_need,
+}
 import ./decisions { Decision }
-import ./evidence { fewer_weigh_less, shows_its_need }
 import ./meaning {
   admitted_weight, are_members, is_placement, always_break, could_break, is_during, is_kept_during,
   could_be_during, countable_weight,
@@ -15,8 +18,7 @@ import ./rules { Rule, Weight }
 import ./spans { Span }
 import ./tallies { TooHeavy }
 import ./traffic {
-  Basis, Burst, Search, Traffic, are_complete, bound_every_period, charges_cover, keeps_its_bound,
-  are_exact, could_lie_in_span, counts, lies_in_span, lists_admissions,
+  Search, Traffic, are_complete, are_exact, bound_every_period, charges_cover, keeps_its_bound,
 }
 
 pub type Certainty =
@@ -165,7 +167,7 @@ fn violation_in(
   claim result.pool == pool and result.period == episode.period
   claim is_sound(result, rule, traffic.in_force, traffic.log, traffic.members)
 
-  burst = traffic.burst(basis, episode.worst)
+  burst = list_burst(traffic, basis, episode.worst)
   proof shows_its_need(burst, basis, rule, traffic.in_force, traffic.log, traffic.members)
   prove identical(rule.with_capacity(rule.capacity()), rule)
   allowed = Weight(allowance_for(rule, burst))

@@ -1,32 +1,5 @@
-// What a burst shows about a rule. These are definitions and lemmas for the claims, with no code.
-import ./decisions { Decision }
-import ./meaning {
-  admitted_weight, always_break, are_members, is_always_obeyed, could_break, is_during, is_obeyed,
-  falls_in, is_placement, listed_weight, permits,
-}
-import ./resets { Resets, periods_are_in_order }
-import ./rules { Rule, Weight }
-import ./spans { Span, first_micros, last_micros }
-import ./traffic { Basis, Burst, is_burst_of }
-
-// With less capacity than the burst needed, its admissions break the rule wherever their times
-// fall.
-pub spec fn must_need(burst: Burst, rule: Rule, in_force: Span, log: [Decision]) -> Bool {
-  every capacity: Weight {
-    if capacity < burst.needed {
-      always_break(rule.with_capacity(capacity), in_force, log, burst.admissions)
-    }
-  }
-}
-
-// With less capacity than the burst needed, their times could fall so that they break the rule.
-pub spec fn could_need(burst: Burst, rule: Rule, in_force: Span, log: [Decision]) -> Bool {
-  every capacity: Weight {
-    if capacity < burst.needed {
-      could_break(rule.with_capacity(capacity), in_force, log, burst.admissions)
-    }
-  }
-}
+// The lemmas on what a burst shows about a rule.
+part of bursts
 
 pub proof fn shows_its_need(
   burst: Burst,
