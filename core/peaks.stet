@@ -13,9 +13,10 @@ import ./meaning {
 import ./readings { Reading, need_at_most }
 import ./rules { Rate, Rule, Weight }
 import ./scopes { KeyIndex, Scope }
+import ./searches { Search, are_complete, are_exact, obeys_its_bound, run_searches }
 import ./spans { Span }
 import ./tallies { TooHeavy }
-import ./traffic { Search, Traffic, are_complete, are_exact, obeys_its_bound }
+import ./traffic { Traffic }
 
 // Wherever the times fall, the capacity that this pool needed is from `certain.needed` through
 // `possible.needed`. The two are equal if the times are exact.
@@ -186,7 +187,7 @@ fn measure(pool: Str, traffic: Traffic, rule: Rule) -> Peak? fails TooHeavy {
     identical(rule.with_capacity(0).with_capacity(capacity), rule.with_capacity(capacity))
   }
 
-  find_peak(pool, proof_only(rule), traffic, traffic.search(rule))
+  find_peak(pool, proof_only(rule), traffic, run_searches(traffic, rule))
 }
 
 pub fn burst_allowances(decisions: [Decision], scope: Scope, rates: [Rate]) -> List<Allowance>

@@ -10,6 +10,7 @@ import ./meaning {
 import ./peaks { Peak, find_peak, measures_pool }
 import ./refusals { Coverage, justifiable_refusals }
 import ./rules { Rate, Rule, Weight }
+import ./searches { run_searches }
 import ./spans { Span, first_micros }
 import ./tallies { TooHeavy }
 import ./traffic { Traffic }
@@ -61,7 +62,7 @@ pub fn judge_pool(
 
   traffic = Traffic(log, present, in_force)
   proof absent_members_add_nothing(log, present, members, in_force)
-  searches = traffic.search(rule)
+  searches = run_searches(traffic, rule)
   verdict = Verdict {
     peak: find_peak(pool, proof_only(rule), traffic, searches),
     justifiable_refusals: justifiable_refusals(

@@ -15,11 +15,12 @@ import ./meaning {
 }
 import ./readings { Charge, Reading }
 import ./rules { Rule, Weight }
+import ./searches {
+  Search, are_complete, are_exact, bound_every_period, keeps_its_bound, run_searches,
+}
 import ./spans { Span }
 import ./tallies { TooHeavy }
-import ./traffic {
-  Search, Traffic, are_complete, are_exact, bound_every_period, charges_cover, keeps_its_bound,
-}
+import ./traffic { Traffic, charges_cover }
 
 pub type Certainty =
   // The limit was broken wherever the times fall.
@@ -94,7 +95,7 @@ pub fn find_violations(
     rest = members_left(definite, searches[turn].basis, rule, in_force, log, rest)
     violations.append(definite)
     traffic = Traffic(log, rest, in_force)
-    searches = traffic.search(rule)
+    searches = run_searches(traffic, rule)
   }
 
   possible = violations_in(searches[last], pool, rule, traffic)

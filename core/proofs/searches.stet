@@ -1,0 +1,70 @@
+// The lemmas on what the search for possible bursts rules out.
+part of searches
+
+pub proof fn obeys_its_bound(
+  readings: [Reading],
+  rule: Rule,
+  in_force: Span,
+  charges: [Charge],
+  log: [Decision],
+  members: [Size],
+  capacity: Weight,
+) {
+  require bound_every_period(readings, rule, charges),
+    charges_cover(charges, log, members, in_force)
+  require need_at_most(readings, capacity)
+  claim is_always_obeyed(rule.with_capacity(capacity), in_force, log, members)
+
+  prove every from: Int {
+    every to: Int {
+      if from <= to {
+        is_kept_during(rule.with_capacity(capacity), in_force, log, members, from, to)
+      }
+    }
+  } by {
+    keeps_its_bound(readings, rule, in_force, charges, log, members, capacity, from, to)
+  }
+}
+
+pub proof fn keeps_its_bound(
+  readings: [Reading],
+  rule: Rule,
+  in_force: Span,
+  charges: [Charge],
+  log: [Decision],
+  members: [Size],
+  capacity: Weight,
+  from: Int,
+  to: Int,
+) {
+  require bound_every_period(readings, rule, charges),
+    charges_cover(charges, log, members, in_force)
+  require Int.min_value() <= from <= to, is_enough_during(capacity, readings, charges, from, to)
+  claim is_kept_during(rule.with_capacity(capacity), in_force, log, members, from, to)
+
+  end = min(to, last_micros)
+  bound = rule.with_capacity(capacity)
+  prove if from <= end { is_enough_during(capacity, readings, charges, from, end) }
+  prove if from <= end {
+    permits(bound, overlapping_weight(charges, from, end), from, end)
+  }
+
+  prove every times: List<Int> {
+    if is_placement(log, times) {
+      permits(bound, admitted_weight(log, members, in_force, times, from, to), from, to)
+    }
+  } by {
+    placed = admitted_weight(log, members, in_force, times, from, to)
+    prove placed == admitted_weight(log, members, in_force, times, from, end)
+    if from <= end {
+      permits_less(bound, overlapping_weight(charges, from, end), from, end, placed, to)
+    } else {
+      prove placed == 0
+    }
+  }
+}
+
+proof fn permits_less(rule: Rule, weight: Int, from: Int, to: Int, lighter: Int, later: Int) {
+  require permits(rule, weight, from, to), lighter <= weight, to <= later
+  claim permits(rule, lighter, from, later)
+}
