@@ -13,7 +13,7 @@ import ./meaning {
 import ./readings { Reading, need_at_most }
 import ./rules { Rate, Rule, Weight }
 import ./scopes { KeyIndex, Scope }
-import ./searches { Search, are_complete, are_exact, obeys_its_bound, run_searches }
+import ./searches { Search, Survey, certain_searches, obeys_its_bound }
 import ./spans { Span }
 import ./tallies { TooHeavy }
 import ./traffic { Traffic }
@@ -41,21 +41,15 @@ pub data Allowance {
 }
 
 // Returns none if the pool admitted nothing.
-pub fn find_peak(pool: Str, rule: ProofOnly<Rule>, traffic: Traffic, searches: [Search]) -> Peak? {
-  proved require are_complete(searches, rule, traffic.charges)
-    and are_exact(searches, rule, traffic.charges)
+pub fn find_peak(pool: Str, rule: ProofOnly<Rule>, traffic: Traffic, survey: Survey) -> Peak? {
+  proved require survey.is_of(traffic.charges, rule)
   claim measures_pool(result, pool, rule, traffic.in_force, traffic.log, traffic.members)
 
-  possible = try worst_burst(rule, traffic, searches, basis => basis is :overlapping)
-  certain = worst_burst(rule, traffic, searches, basis => basis is not :overlapping)
+  possible = try worst_burst(rule, traffic, survey, [:possible])
+  certain = worst_burst(rule, traffic, survey, certain_searches)
     else Burst { span: possible.span, admissions: [], weight: 0, needed: 0 }
   proof obeys_its_bound(
-    searches[searches.size - 1].readings,
-    rule,
-    traffic.in_force,
-    traffic.charges,
-    traffic.log,
-    traffic.members,
+    survey.possible, rule, traffic.in_force, traffic.charges, traffic.log, traffic.members,
     possible.needed,
   )
   peak = Peak { pool, certain, possible }
@@ -67,39 +61,34 @@ pub fn find_peak(pool: Str, rule: ProofOnly<Rule>, traffic: Traffic, searches: [
 fn worst_burst(
   rule: ProofOnly<Rule>,
   traffic: Traffic,
+  survey: Survey,
   searches: [Search],
-  is_wanted: pure fn(Basis) -> Bool,
 ) -> Burst? {
-  proved require are_exact(searches, rule, traffic.charges)
-  claim (result is none) == every search in searches {
-    if is_wanted(search.basis) { search.readings.is_empty() }
-  }
-
+  proved require survey.is_of(traffic.charges, rule)
+  claim (result is none) == every search in searches { survey.readings(search).is_empty() }
   claim if result is some(burst) {
     any search in searches {
-      is_wanted(search.basis)
-        and is_burst_of(burst, search.basis, rule, traffic.in_force, traffic.log, traffic.members)
+      is_burst_of(burst, search.basis, rule, traffic.in_force, traffic.log, traffic.members)
     }
   }
 
   claim every search in searches {
-    if is_wanted(search.basis) { need_at_most(search.readings, result?.needed else -1) }
+    need_at_most(survey.readings(search), result?.needed else -1)
   }
 
-  var worst: (Basis, Reading)? = none
+  var worst: (Search, Reading)? = none
   for search in searches {
-    invariant if worst is some((basis, best)) {
-      is_wanted(basis) and any each in searches { each.basis == basis and each.readings.has(best) }
+    invariant if worst is some((finder, best)) {
+      searches.has(finder) and survey.readings(finder).has(best)
     }
 
-    if not is_wanted(search.basis) { continue }
-    reading = search.readings.max_by(reading => reading.needed) else continue
+    reading = survey.readings(search).max_by(reading => reading.needed) else continue
     if worst is some((_, best)) and best.needed >= reading.needed { continue }
-    worst = (search.basis, reading)
+    worst = (search, reading)
   }
 
-  (basis, reading) = try worst
-  list_burst(traffic, basis, reading)
+  (search, reading) = try worst
+  list_burst(traffic, search.basis, reading)
 }
 
 pub fn sort_heaviest_first(edit peaks: List<Peak>) {
@@ -187,7 +176,7 @@ fn measure(pool: Str, traffic: Traffic, rule: Rule) -> Peak? fails TooHeavy {
     identical(rule.with_capacity(0).with_capacity(capacity), rule.with_capacity(capacity))
   }
 
-  find_peak(pool, proof_only(rule), traffic, run_searches(traffic, rule))
+  find_peak(pool, proof_only(rule), traffic, Survey(traffic, rule))
 }
 
 pub fn burst_allowances(decisions: [Decision], scope: Scope, rates: [Rate]) -> List<Allowance>

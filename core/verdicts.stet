@@ -10,7 +10,7 @@ import ./meaning {
 import ./peaks { Peak, find_peak, measures_pool }
 import ./refusals { Coverage, justifiable_refusals }
 import ./rules { Rate, Rule, Weight }
-import ./searches { run_searches }
+import ./searches { Survey }
 import ./spans { Span, first_micros }
 import ./tallies { TooHeavy }
 import ./traffic { Traffic }
@@ -62,13 +62,13 @@ pub fn judge_pool(
 
   traffic = Traffic(log, present, in_force)
   proof absent_members_add_nothing(log, present, members, in_force)
-  searches = run_searches(traffic, rule)
+  survey = Survey(traffic, rule)
   verdict = Verdict {
-    peak: find_peak(pool, proof_only(rule), traffic, searches),
+    peak: find_peak(pool, proof_only(rule), traffic, survey),
     justifiable_refusals: justifiable_refusals(
       log, present, rule, in_force, traffic.charges, coverage,
     ),
-    violations: find_violations(log, pool, present, rule, in_force, traffic, searches),
+    violations: find_violations(log, pool, present, rule, in_force, traffic, survey),
   }
 
   proof same_violations(verdict.violations, pool, rule, in_force, log, present, members)

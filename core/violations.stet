@@ -15,9 +15,7 @@ import ./meaning {
 }
 import ./readings { Charge, Reading }
 import ./rules { Rule, Weight }
-import ./searches {
-  Search, are_complete, are_exact, bound_every_period, keeps_its_bound, run_searches,
-}
+import ./searches { Survey, bound_every_period, certain_searches, keeps_its_bound }
 import ./spans { Span }
 import ./tallies { TooHeavy }
 import ./traffic { Traffic, charges_cover }
@@ -42,7 +40,7 @@ pub data Violation {
 
 data Episode { period: Span, worst: Reading }
 
-// Returns one pool's violations, given its traffic and the searches of that.
+// Returns one pool's violations, given its traffic and the survey of that.
 //
 // A search gives only the worst period that ends at each moment, which may reach back into a
 // violation that's already reported, and stand for other bursts that don't. So the admissions
@@ -54,11 +52,10 @@ pub fn find_violations(
   rule: Rule,
   in_force: Span,
   take traffic: Traffic,
-  take searches: List<Search>,
+  take survey: Survey,
 ) -> List<Violation> fails TooHeavy {
   proved require traffic.log == log and traffic.members == members and traffic.in_force == in_force
-  proved require are_complete(searches, rule, traffic.charges)
-    and are_exact(searches, rule, traffic.charges)
+  proved require survey.is_of(traffic.charges, rule)
   claim if fails { countable_weight(log, members, in_force) > Int.max_value() }
   claim if succeeds {
     every violation in result {
@@ -71,14 +68,9 @@ pub fn find_violations(
   }
 
   var violations = List<Violation>(), rest = copy members
-  last = searches.size - 1
-  for turn in 0..last {
-    invariant traffic.log == log
-      and traffic.members == rest
-      and traffic.in_force == in_force
-      and searches.size == last + 1
-    invariant are_complete(searches, rule, traffic.charges)
-      and are_exact(searches, rule, traffic.charges)
+  for search in certain_searches {
+    invariant traffic.log == log and traffic.members == rest and traffic.in_force == in_force
+    invariant survey.is_of(traffic.charges, rule)
     invariant countable_weight(log, rest, in_force) <= countable_weight(log, members, in_force)
     invariant every at in rest { members.has(at) }
     invariant every violation in violations {
@@ -90,23 +82,27 @@ pub fn find_violations(
       rest.has(at) or is_accounted_for(log[at].time, in_force, violations)
     }
 
-    definite = violations_in(searches[turn], pool, rule, traffic)
+    definite = violations_in(survey.readings(search), search.basis, pool, rule, traffic)
     if definite.is_empty() { continue }
-    rest = members_left(definite, searches[turn].basis, rule, in_force, log, rest)
+    rest = members_left(definite, search.basis, rule, in_force, log, rest)
     violations.append(definite)
     traffic = Traffic(log, rest, in_force)
-    searches = run_searches(traffic, rule)
+    survey = Survey(traffic, rule)
   }
 
-  possible = violations_in(searches[last], pool, rule, traffic)
+  possible = violations_in(survey.possible, :overlapping, pool, rule, traffic)
   proof the_rest_is_enough(violations, possible, pool, rule, in_force, log, members, rest)
   violations + possible
 }
 
-fn violations_in(search: Search, pool: Str, rule: Rule, traffic: Traffic) -> List<Violation> {
-  proved require every reading in search.readings {
-    counts(reading, search.basis, rule, traffic.charges)
-  }
+fn violations_in(
+  readings: [Reading],
+  basis: Basis,
+  pool: Str,
+  rule: Rule,
+  traffic: Traffic,
+) -> List<Violation> {
+  proved require every reading in readings { counts(reading, basis, rule, traffic.charges) }
 
   claim are_in_turn(result)
   claim every violation in result {
@@ -114,13 +110,12 @@ fn violations_in(search: Search, pool: Str, rule: Rule, traffic: Traffic) -> Lis
       and is_sound(violation, rule, traffic.in_force, traffic.log, traffic.members)
   }
 
-  claim if search.basis is :overlapping
-      and bound_every_period(search.readings, rule, traffic.charges) {
+  claim if basis is :overlapping and bound_every_period(readings, rule, traffic.charges) {
     report_every_period(result, pool, rule, traffic.in_force, traffic.log, traffic.members)
   }
 
-  excesses = search.readings.filter(reading => reading.needed > rule.capacity())
-  found = episodes(excesses, certainty_of(search.basis), traffic)
+  excesses = readings.filter(reading => reading.needed > rule.capacity())
+  found = episodes(excesses, certainty_of(basis), traffic)
   var violations = List<Violation>()
   for done, episode in found {
     invariant violations.size == done and every at, violation in violations {
@@ -129,21 +124,20 @@ fn violations_in(search: Search, pool: Str, rule: Rule, traffic: Traffic) -> Lis
         and is_sound(violation, rule, traffic.in_force, traffic.log, traffic.members)
     }
 
-    violations.push(violation_in(episode, pool, rule, traffic, search.basis))
+    violations.push(violation_in(episode, pool, rule, traffic, basis))
   }
 
-  prove if search.basis is :overlapping
-      and bound_every_period(search.readings, rule, traffic.charges) {
+  prove if basis is :overlapping and bound_every_period(readings, rule, traffic.charges) {
     report_every_period(violations, pool, rule, traffic.in_force, traffic.log, traffic.members)
   } by {
-    prove every reading in search.readings {
+    prove every reading in readings {
       if reading.needed > rule.capacity() {
         any violation in violations { takes_in(violation.period, reading, traffic.charges) }
       }
     }
 
     every_period_is_reported(
-      violations, search.readings, pool, rule, traffic.in_force, traffic.charges, traffic.log,
+      violations, readings, pool, rule, traffic.in_force, traffic.charges, traffic.log,
       traffic.members,
     )
   }
