@@ -5,13 +5,13 @@
 // moment if each charge came at the end of its span, or else at that very moment.
 part proofs/buckets
 
-import ./gauges { started_less_ended }
+import ./loads { Load }
 import ./maxima { Maxima }
 import ./meaning { History }
 import ./readings { Charge, overlapping_weight, total_weight }
 import ./rules { Rate, Weight }
 import ./spans { Span, first_micros }
-import ./tallies { Step, Tally, TooHeavy }
+import ./tallies { Tally, TooHeavy }
 
 // What a bucket lacks of its burst at a time, scaled by its rate's period.
 data Level { time: Moment, missing: i128 } where 0 <= missing <= 1 << 123
@@ -25,21 +25,17 @@ fn Level.missing_at(self, rate: Rate, time: Moment) -> i128 {
 type Bucket {
   rate: Rate,
   burst: Weight,
-  starts: Tally,
-  ends: Tally,
+  load: Load,
   // levels[i] is where the first i ends leave it.
   levels: List<Level>,
-} where levels.size == ends.totals.size
-  claim are_levels(@levels, @rate, @burst, @ends)
-  claim every micros: Int { @ends.before(micros) <= @starts.before(micros) }
+} where levels.size == load.ends.totals.size
+  claim are_levels(@levels, @rate, @burst, @load.ends)
 
-fn Bucket.new(rate: Rate, burst: Weight, charges: [Charge], emptied: Moment?) -> Bucket
-    fails TooHeavy {
-  claim if fails { total_weight(charges) > Int.max_value() }
-  claim if succeeds { result.is_made_of(rate, burst, charges, emptied) }
+fn Bucket.new(rate: Rate, burst: Weight, take load: Load, emptied: Moment?) -> Bucket {
+  claim result.rate == rate and result.burst == burst and identical(result.load, old load)
+  claim result.was_emptied(emptied)
 
-  starts = Tally(charges.map(charge => Step { time: charge.time.from, weight: charge.weight }))
-  ends = Tally(charges.map(charge => Step { time: charge.time.to, weight: charge.weight }))
+  ends = load.ends
   per = i128(rate.per.micros())
   var level = if emptied is some(time) {
     Level { time, missing: burst * per }
@@ -59,35 +55,25 @@ fn Bucket.new(rate: Rate, burst: Weight, charges: [Charge], emptied: Moment?) ->
     levels.push(level)
   }
 
-  bucket = Bucket { rate, burst, starts, ends, levels }
-  prove every from: Int {
-    every to: Int {
-      if from <= to < Int.max_value() {
-        bucket.could_take(from, to) == overlapping_weight(charges, from, to)
-      }
-    }
-  } by {
-    started_less_ended(charges, from, to)
-  }
-
-  bucket
+  Bucket { rate, burst, load, levels }
 }
 
 // The most tokens that it could have lacked at `time`, counting part of one as a whole.
 fn Bucket.in_use(self, time: Moment) -> Weight {
   claim @is_in_use(result, time.micros())
 
-  ended = @ends.count_before(time)
+  ended = @load.ends.count_before(time)
   per = i128(@rate.per.micros())
   earlier = (@levels[ended].missing_at(@rate, time) + per - 1) / per
-  Weight(min(earlier + @starts.weight_through(time) - @ends.totals[ended], @burst))
+  Weight(min(earlier + @load.starts.weight_through(time) - @load.ends.totals[ended], @burst))
 }
 
 // A bucket, with the tokens that are in use at the start of each of its charges.
 pub type BucketUsage { bucket: Bucket, at_starts: Maxima }
-  claim @at_starts.size == @bucket.starts.times.size and every i, start in @bucket.starts.times {
-    @bucket.is_in_use(@at_starts.at(i), start.micros())
-  }
+  claim @at_starts.size == @bucket.load.starts.times.size
+    and every i, start in @bucket.load.starts.times {
+      @bucket.is_in_use(@at_starts.at(i), start.micros())
+    }
 
 // The bucket starts full. If it was `emptied`, it's taken to have been empty through that moment.
 pub fn BucketUsage.new(
@@ -99,8 +85,8 @@ pub fn BucketUsage.new(
   claim if fails { total_weight(charges) > Int.max_value() }
   claim if succeeds { result.is_made_of(rate, burst, charges, emptied) }
 
-  bucket = Bucket(rate, burst, charges, emptied)
-  at_starts = Maxima(bucket.starts.times.map(time => bucket.in_use(time)))
+  bucket = Bucket(rate, burst, Load(charges), emptied)
+  at_starts = Maxima(bucket.load.starts.times.map(time => bucket.in_use(time)))
   BucketUsage { bucket, at_starts }
 }
 
@@ -110,20 +96,20 @@ pub fn BucketUsage.least_held(self, span: Span) -> Weight {
   proved require @start() <= span.from.micros()
   claim @is_least_held(result, span)
 
-  first = @bucket.starts.count_through(span.from)
-  last = @bucket.starts.count_through(span.to)
+  first = @bucket.load.starts.count_through(span.from)
+  last = @bucket.load.starts.count_through(span.to)
   at_first = @bucket.in_use(span.from)
   most = max(at_first, @at_starts.largest(first, last))
   prove most == at_first or any i in first..last { @at_starts.at(i) >= most }
   prove every micros in span.from.micros()..span.to.micros() + 1 {
     @bucket.lacks_at_most(most, micros)
   } by {
-    started = @bucket.starts.rank(micros + 1)
+    started = @bucket.load.starts.rank(micros + 1)
     prove first <= started <= last
     if started == first {
       only_refills(@bucket, at_first, span.from.micros(), most, micros)
     } else {
-      start = @bucket.starts.times[started - 1].micros()
+      start = @bucket.load.starts.times[started - 1].micros()
       only_refills(@bucket, @at_starts.at(started - 1), start, most, micros)
     }
   }

@@ -2,13 +2,14 @@
 // whole spans lie inside its own.
 part proofs/certain
 
+import ./loads { Load }
 import ./readings {
   Charge, Reading, are_in_order, counts_inside, counts_one, inside_weight, total_weight,
 }
 import ./rules { Rate, Rule }
 import ./spans { Span }
 import ./start_trees { StartTree, added_weight }
-import ./tallies { Step, Tally, TooHeavy, weight_of }
+import ./tallies { TooHeavy }
 
 // For each charge that fits in one window, a reading of the window that ends with it.
 pub fn single_windows(rate: Rate, charges: [Charge]) -> List<Reading> fails TooHeavy {
@@ -18,12 +19,12 @@ pub fn single_windows(rate: Rate, charges: [Charge]) -> List<Reading> fails TooH
   }
 
   narrow = charges.filter(charge => charge.time.length() < rate.per)
-  starts = Tally(narrow.map(charge => Step { time: charge.time.from, weight: charge.weight }))
-  ends = Tally(narrow.map(charge => Step { time: charge.time.to, weight: charge.weight }))
+  load = Load(narrow)
+  Load { starts, ends } = load
   ends.times.map(to => {
     // A narrow charge that starts before the window also ends before the window does.
     too_early = starts.count_before(to - (rate.per - 1us))
-    proof window_weight(charges, narrow, starts, ends, rate.per, to, too_early)
+    proof window_weight(charges, narrow, load, rate.per, to, too_early)
     weight = ends.weight_through(to) - starts.totals[too_early]
     Reading(:window(rate), Span { from: starts.times[too_early], to }, weight)
   })

@@ -1,59 +1,28 @@
 // How full a limit could have been at any moment.
-//
-// Each charge's time can fall anywhere in its span, whatever the others do. So the most that a
-// period could hold is the weight of every charge whose span overlaps it, which is the weight that
-// has started by its end, less the weight that ended before its start.
 part proofs/gauges
 
+import ./loads { Load }
 import ./meaning { is_reset, permits }
-import ./readings {
-  Charge, Reading, bears_on, is_enough_during, is_one_period, overlapping_weight, total_weight,
-}
+import ./readings { Charge, Reading, bears_on, is_enough_during, is_one_period, overlapping_weight }
 import ./rules { Rate, Rule, Weight }
 import ./spans { Span }
-import ./tallies { Step, Tally, TooHeavy, weight_of }
+import ./tallies { Tally }
 
 pub type Gauge {
   pub readonly rule: Rule,
-  pub readonly starts: Tally,
-  ends: Tally,
+  pub readonly load: Load,
   // For a bucket, anchors[i] says which of the ends up to i begins the periods that drain it most.
   anchors: List<Size>,
 }
   claim if @rule is :bucket(rate, _) {
-    @anchors.size == @ends.times.size and are_anchors(@anchors, @ends, rate)
-  }
-  claim every micros: Int { @ends.before(micros) <= @starts.before(micros) }
-
-pub fn Gauge.new(rule: Rule, charges: [Charge]) -> Gauge fails TooHeavy {
-  claim if succeeds { identical(result.rule, rule) and result.measures(charges) }
-  claim fails == (total_weight(charges) > Int.max_value())
-  claim if succeeds { result.starts.times.size == charges.size }
-  claim if succeeds {
-    every charge in charges { result.starts.times.has(charge.time.from) }
+    @anchors.size == @load.ends.times.size and are_anchors(@anchors, @load.ends, rate)
   }
 
-  claim if succeeds {
-    every time in result.starts.times {
-      any charge in charges { charge.time.from == time }
-    }
-  }
+pub fn Gauge.new(rule: Rule, take load: Load) -> Gauge {
+  claim identical(result.rule, rule) and identical(result.load, old load)
 
-  starts = Tally(charges.map(charge => Step { time: charge.time.from, weight: charge.weight }))
-  ends = Tally(charges.map(charge => Step { time: charge.time.to, weight: charge.weight }))
-  anchors = if rule is :bucket(rate, _) { find_anchors(ends, rate) } else { [] }
-  gauge = Gauge { rule, starts, ends, anchors }
-  prove every from: Int {
-    every to: Int {
-      if from <= to < Int.max_value() {
-        gauge.could_hold(from, to) == overlapping_weight(charges, from, to)
-      }
-    }
-  } by {
-    started_less_ended(charges, from, to)
-  }
-
-  gauge
+  anchors = if rule is :bucket(rate, _) { find_anchors(load.ends, rate) } else { [] }
+  Gauge { rule, load, anchors }
 }
 
 // Which of two starts drains a bucket more doesn't depend on when the period ends, so one pass
@@ -100,56 +69,45 @@ pub fn Gauge.read(self, time: Moment) -> Reading {
   }
 
   match @rule {
-    :window(rate) => @read_from(@ends.count_before(time - (rate.per - 1us)), time)
+    :window(rate) => @read_from(@load.ends.count_before(time - (rate.per - 1us)), time)
     :bucket(_, _) => {
-      ended = @ends.count_before(time)
+      ended = @load.ends.count_before(time)
       instant = @read_from(ended, time)
       if ended == 0 { return instant }
       longer = @read_from(@anchors[ended - 1], time)
       if longer.needed > instant.needed { longer } else { instant }
     }
-    :quota(_, resets) => @read_from(@ends.count_before(resets.period_at(time).span.from), time)
+    :quota(_, resets) => @read_from(@load.ends.count_before(resets.period_at(time).span.from), time)
   }
 }
 
 // Leaves out the charges that end first, and reads the shortest period that reaches all the others.
 fn Gauge.read_from(self, left_out: Size, time: Moment) -> Reading {
-  proved require left_out <= @ends.rank(time.micros())
-  claim left_out < @ends.totals.size and @covers(result.needed, left_out, time.micros())
+  proved require left_out <= @load.ends.rank(time.micros())
+  claim left_out < @load.ends.totals.size and @covers(result.needed, left_out, time.micros())
 
-  from = if @ends.times.get(left_out) is some(end) { min(end, time) } else { time }
-  Reading(@rule, Span { from, to: time }, @starts.weight_through(time) - @ends.totals[left_out])
+  from = if @load.ends.times.get(left_out) is some(end) { min(end, time) } else { time }
+  Reading(
+    @rule,
+    Span { from, to: time },
+    @load.starts.weight_through(time) - @load.ends.totals[left_out],
+  )
 }
 
 // A reading at the start of each charge, in order. The gauge only rises at those moments.
 pub fn Gauge.readings(self) -> List<Reading> {
-  claim result.size == @starts.times.size
-  claim every at, reading in result { @is_reading(reading, @starts.times[at]) }
+  claim result.size == @load.starts.times.size
+  claim every at, reading in result { @is_reading(reading, @load.starts.times[at]) }
   claim @leave_room(result)
 
-  @starts.times.map(time => @read(time))
-}
-
-// The most weight that the microseconds `from` through `to` could hold.
-pub spec fn Gauge.could_hold(self, from: Int, to: Int) -> Int {
-  @starts.before(to + 1) - @ends.before(from)
-}
-
-pub spec fn Gauge.measures(self, charges: [Charge]) -> Bool {
-  every from: Int {
-    every to: Int {
-      if from <= to < Int.max_value() {
-        @could_hold(from, to) == overlapping_weight(charges, from, to)
-      }
-    }
-  }
+  @load.starts.times.map(time => @read(time))
 }
 
 // The reading ends at `time`, and counts all that its span could hold.
 pub spec fn Gauge.is_reading(self, reading: Reading, time: Moment) -> Bool {
   reading.span.to == time
     and is_one_period(reading.span, @rule)
-    and reading.weight == @could_hold(reading.span.from.micros(), time.micros())
+    and reading.weight == @load.could_hold(reading.span.from.micros(), time.micros())
     and reading.needed == @rule.capacity_needed(reading.weight, reading.span)
 }
 
@@ -163,11 +121,11 @@ pub spec fn Gauge.has_room(self, extra: Int, to: Int) -> Bool {
 // `used` is no more than could have come by `to`. Under a quota, it's no more than could have come
 // between `to` and any reset by `from`.
 pub spec fn Gauge.accounts_for(self, used: Int, from: Moment, to: Moment) -> Bool {
-  used <= @starts.before(to.micros() + 1)
+  used <= @load.starts.before(to.micros() + 1)
     and if @rule is :quota(_, resets) {
       every reset: Moment {
         if is_reset(reset, resets) and reset <= from {
-          used <= @could_hold(reset.micros(), to.micros())
+          used <= @load.could_hold(reset.micros(), to.micros())
         }
       }
     }
@@ -175,23 +133,28 @@ pub spec fn Gauge.accounts_for(self, used: Int, from: Moment, to: Moment) -> Boo
 
 // At the start of each charge, there's room for all but what its reading needed.
 pub spec fn Gauge.leave_room(self, readings: [Reading]) -> Bool {
-  readings.size == @starts.times.size and every at, reading in readings {
-    reading.span.to == @starts.times[at]
-      and @has_room(@rule.capacity() - reading.needed, @starts.times[at].micros())
+  readings.size == @load.starts.times.size and every at, reading in readings {
+    reading.span.to == @load.starts.times[at]
+      and @has_room(@rule.capacity() - reading.needed, @load.starts.times[at].micros())
   }
 }
 
 spec fn Gauge.permits_from(self, extra: Int, from: Int, to: Int) -> Bool {
-  permits(@rule, @could_hold(from, to) + extra, from, to)
+  permits(@rule, @load.could_hold(from, to) + extra, from, to)
 }
 
 // Whether this capacity is enough for the period that `read_from` reads.
 spec fn Gauge.covers(self, capacity: Int, left_out: Int, to: Int) -> Bool {
-  if not 0 <= left_out < @ends.totals.size { return false }
-  from = if left_out < @ends.times.size { min(@ends.times[left_out].micros(), to) } else { to }
+  if not 0 <= left_out < @load.ends.totals.size { return false }
+  from = if left_out < @load.ends.times.size {
+    min(@load.ends.times[left_out].micros(), to)
+  } else {
+    to
+  }
+
   permits(
     @rule,
-    @starts.before(to + 1) - @ends.totals[left_out] + @rule.capacity() - capacity,
+    @load.starts.before(to + 1) - @load.ends.totals[left_out] + @rule.capacity() - capacity,
     from,
     to,
   )

@@ -2,7 +2,7 @@
 part proofs/ledgers
 
 import ./certain { fits_charges }
-import ./gauges { started_less_ended }
+import ./loads { Load }
 import ./meaning { is_period, is_reset_between, permits }
 import ./readings {
   Charge, Reading, are_in_order, counts_inside, inside_weight, is_enough_during, overlapping_weight,
@@ -22,8 +22,8 @@ pub fn ledger(resets: Resets, charges: [Charge]) -> List<Entry> fails TooHeavy {
   claim fails == (total_weight(charges) > Int.max_value())
   claim if succeeds { is_ledger(result, resets, charges) }
 
-  starts = Tally(charges.map(charge => Step { time: charge.time.from, weight: charge.weight }))
-  ends = Tally(charges.map(charge => Step { time: charge.time.to, weight: charge.weight }))
+  load = Load(charges)
+  Load { starts, ends } = load
   narrow = charges.filter(charge => charge.time.to <= resets.period_at(charge.time.from).span.to)
   sure = Tally(narrow.map(charge => Step { time: charge.time.from, weight: charge.weight }))
   periods = periods_holding(resets, starts.times + ends.times)
@@ -40,7 +40,6 @@ pub fn ledger(resets: Resets, charges: [Charge]) -> List<Entry> fails TooHeavy {
 
     span = period.span
     proof narrow_starts_are_inside(resets, period, charges, narrow)
-    proof started_less_ended(charges, span.from.micros(), span.to.micros())
     entries.push(Entry {
       period,
       inside: sure.weight_through(span.to) - sure.weight_before(span.from),

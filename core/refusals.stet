@@ -4,6 +4,7 @@ part proofs/refusals
 import ./buckets { BucketUsage, holds_the_least, owes_nothing }
 import ./decisions { Decision }
 import ./gauges { Gauge, room_lasts }
+import ./loads { Load }
 import ./maxima { Maxima }
 import ./meaning {
   History, Unlogged, admitted_weight, are_members, is_refusal, could_be_left_out,
@@ -131,21 +132,22 @@ fn Spent.overlaps(self, time: Span) -> Bool { @cut_to(time) != Spent {} }
 
 // A gauge, with the capacity that's in use at the start of each of its charges.
 type Usage { gauge: Gauge, at_starts: Maxima }
-  claim @at_starts.size == @gauge.starts.times.size and every i, start in @gauge.starts.times {
-    @gauge.has_room(@gauge.rule.capacity() - @at_starts.at(i), start.micros())
-  }
-  claim every i, start in @gauge.starts.times {
+  claim @at_starts.size == @gauge.load.starts.times.size
+    and every i, start in @gauge.load.starts.times {
+      @gauge.has_room(@gauge.rule.capacity() - @at_starts.at(i), start.micros())
+    }
+  claim every i, start in @gauge.load.starts.times {
     @gauge.accounts_for(@at_starts.at(i), start, start)
   }
 
 fn Usage.new(rule: Rule, charges: [Charge]) -> Usage fails TooHeavy {
   claim if fails { total_weight(charges) > Int.max_value() }
   claim if succeeds {
-    identical(result.gauge.rule, rule) and result.gauge.measures(charges)
+    identical(result.gauge.rule, rule) and result.gauge.load.measures(charges)
   }
 
-  gauge = Gauge(rule, charges)
-  at_starts = Maxima(gauge.starts.times.map(time => gauge.read(time).needed))
+  gauge = Gauge(rule, Load(charges))
+  at_starts = Maxima(gauge.load.starts.times.map(time => gauge.read(time).needed))
   Usage { gauge, at_starts }
 }
 
@@ -178,34 +180,35 @@ fn Usage.most_during(self, span: Span) -> Weight {
 
   claim @gauge.accounts_for(result, span.from, span.to)
 
-  first = @gauge.starts.count_through(span.from)
-  last = @gauge.starts.count_through(span.to)
+  first = @gauge.load.starts.count_through(span.from)
+  last = @gauge.load.starts.count_through(span.to)
   at_first = @gauge.read(span.from).needed
   most = max(at_first, @at_starts.largest(first, last))
   spec capacity = @gauge.rule.capacity()
   prove every micros in span.from.micros()..span.to.micros() + 1 {
     @gauge.has_room(capacity - most, micros)
   } by {
-    started = @gauge.starts.rank(micros + 1)
+    started = @gauge.load.starts.rank(micros + 1)
     prove first <= started <= last
     if started == first {
       room_lasts(@gauge, capacity - at_first, span.from.micros(), capacity - most, micros)
     } else {
-      start = @gauge.starts.times[started - 1].micros()
+      start = @gauge.load.starts.times[started - 1].micros()
       room_lasts(@gauge, capacity - @at_starts.at(started - 1), start, capacity - most, micros)
     }
   }
 
   prove every reset: Moment {
     if @gauge.rule is :quota(_, resets) and is_reset(reset, resets) and reset <= span.from {
-      most <= @gauge.could_hold(reset.micros(), span.to.micros())
+      most <= @gauge.load.could_hold(reset.micros(), span.to.micros())
     }
   } by {
-    since = @gauge.could_hold(reset.micros(), span.to.micros())
+    since = @gauge.load.could_hold(reset.micros(), span.to.micros())
     prove 0 <= at_first <= since
     prove every i in first..last { @at_starts.at(i) <= since } by {
-      prove span.from < @gauge.starts.times[i] <= span.to
-      prove @at_starts.at(i) <= @gauge.could_hold(reset.micros(), @gauge.starts.times[i].micros())
+      prove span.from < @gauge.load.starts.times[i] <= span.to
+      prove @at_starts.at(i)
+        <= @gauge.load.could_hold(reset.micros(), @gauge.load.starts.times[i].micros())
     }
   }
 

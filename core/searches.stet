@@ -6,6 +6,7 @@ import ./certain
 import ./decisions { Decision }
 import ./gauges { Gauge, last_reading_is_enough }
 import ./ledgers { Entry, is_ledger, last_entry_is_enough }
+import ./loads { Load }
 import ./meaning { admitted_weight, is_always_obeyed, is_kept_during, is_placement, permits }
 import ./readings {
   Charge, Reading, are_in_order, counts_inside, counts_overlapping, is_enough_during, is_one_period,
@@ -132,7 +133,7 @@ fn search_gauge(rule: Rule, charges: [Charge]) -> List<Reading> fails TooHeavy {
     every reading in result { counts_overlapping(reading, rule, charges) }
   }
 
-  gauge = Gauge(rule, charges)
+  gauge = Gauge(rule, Load(charges))
   readings = gauge.readings()
   prove bound_every_period(readings, rule, charges) by {
     prove every capacity: Weight {

@@ -27,24 +27,22 @@ spec fn Bucket.full(self) -> Int { @parts(@burst) }
 
 spec fn Bucket.parts(self, weight: Int) -> Int { weight * @rate.per.micros() }
 
-// The most weight that could have come at the microseconds `from` through `to`.
-spec fn Bucket.could_take(self, from: Int, to: Int) -> Int {
-  @starts.before(to + 1) - @ends.before(from)
-}
-
 // What the charges that ended before this microsecond leave missing at it.
 spec fn Bucket.left_missing(self, micros: Int) -> Int {
-  @levels[@ends.rank(micros)].missing_by(@rate, micros)
+  @levels[@load.ends.rank(micros)].missing_by(@rate, micros)
 }
 
 // The same, with the charges that end just then.
 spec fn Bucket.missing_after(self, micros: Int) -> Int {
-  min(@left_missing(micros) + @parts(@ends.before(micros + 1) - @ends.before(micros)), @full())
+  min(
+    @left_missing(micros) + @parts(@load.ends.before(micros + 1) - @load.ends.before(micros)),
+    @full(),
+  )
 }
 
 // The same, with all that could have come just then, and with no stop at empty.
 spec fn Bucket.most_missing(self, micros: Int) -> Int {
-  @left_missing(micros) + @parts(@could_take(micros, micros))
+  @left_missing(micros) + @parts(@load.could_hold(micros, micros))
 }
 
 spec fn Bucket.lacks_at_most(self, tokens: Int, micros: Int) -> Bool {
@@ -55,6 +53,15 @@ spec fn Bucket.is_in_use(self, tokens: Int, micros: Int) -> Bool {
   tokens <= @burst and @lacks_at_most(tokens, micros) and @parts(tokens - 1) < @most_missing(micros)
 }
 
+// It was empty through this moment, or if there's none, it was full at the start of time.
+spec fn Bucket.was_emptied(self, emptied: Moment?) -> Bool {
+  if emptied is some(time) {
+    @start() == time.micros() and @levels[0].missing == @full()
+  } else {
+    @start() == first_micros and @levels[0].missing == 0
+  }
+}
+
 spec fn Bucket.is_made_of(
   self,
   rate: Rate,
@@ -62,20 +69,7 @@ spec fn Bucket.is_made_of(
   charges: [Charge],
   emptied: Moment?,
 ) -> Bool {
-  @rate == rate
-    and @burst == burst
-    and (if emptied is some(time) {
-      @start() == time.micros() and @levels[0].missing == @full()
-    } else {
-      @start() == first_micros and @levels[0].missing == 0
-    })
-    and every from: Int {
-      every to: Int {
-        if from <= to < Int.max_value() {
-          @could_take(from, to) == overlapping_weight(charges, from, to)
-        }
-      }
-    }
+  @rate == rate and @burst == burst and @was_emptied(emptied) and @load.measures(charges)
 }
 
 pub spec fn BucketUsage.is_made_of(
@@ -104,14 +98,14 @@ pub spec fn BucketUsage.is_least_held(self, held: Int, span: Span) -> Bool {
 
 // The charges that end at one microsecond take what they would as one.
 proof fn ties_add_up(bucket: Bucket, micros: Int, count: Int) {
-  spec first = bucket.ends.rank(micros)
+  spec first = bucket.load.ends.rank(micros)
 
-  require bucket.start() <= micros, first <= count <= bucket.ends.rank(micros + 1)
+  require bucket.start() <= micros, first <= count <= bucket.load.ends.rank(micros + 1)
   decreases count
 
   claim bucket.levels[count].missing_by(bucket.rate, micros) == min(
     bucket.left_missing(micros)
-      + bucket.parts(bucket.ends.totals[count] - bucket.ends.totals[first]),
+      + bucket.parts(bucket.load.ends.totals[count] - bucket.load.ends.totals[first]),
     bucket.full(),
   )
 
@@ -122,7 +116,7 @@ proof fn refills_each_microsecond(bucket: Bucket, micros: Int) {
   require bucket.start() <= micros
   claim bucket.left_missing(micros + 1) == max(bucket.missing_after(micros) - bucket.rate.weight, 0)
 
-  count = bucket.ends.rank(micros + 1)
+  count = bucket.load.ends.rank(micros + 1)
   ties_add_up(bucket, micros, count)
 }
 
@@ -132,7 +126,7 @@ proof fn is_no_lower(bucket: Bucket, then: Int, now: Int) {
   decreases now - then
   claim bucket.left_missing(now)
     <= max(bucket.left_missing(then) - bucket.rate.weight * (now - then), 0)
-      + bucket.parts(bucket.ends.before(now) - bucket.ends.before(then))
+      + bucket.parts(bucket.load.ends.before(now) - bucket.load.ends.before(then))
 
   if then < now {
     is_no_lower(bucket, then, now - 1)
@@ -143,7 +137,7 @@ proof fn is_no_lower(bucket: Bucket, then: Int, now: Int) {
 // It gets no lower while no charge starts.
 proof fn only_refills(bucket: Bucket, used: Int, then: Int, more: Int, now: Int) {
   require bucket.lacks_at_most(used, then), used <= more, bucket.start() <= then <= now
-  require bucket.starts.rank(then + 1) == bucket.starts.rank(now + 1)
+  require bucket.load.starts.rank(then + 1) == bucket.load.starts.rank(now + 1)
   claim bucket.lacks_at_most(more, now)
 
   is_no_lower(bucket, then, now)
@@ -157,26 +151,26 @@ proof fn later_is_lower(bucket: Bucket, history: History, then: Int, now: Int) {
   require bucket.start() <= then <= now
   require was_emptied
     or (bucket.start() == first_micros
-      and history.weight(bucket.start(), now) <= bucket.could_take(bucket.start(), now))
+      and history.weight(bucket.start(), now) <= bucket.load.could_hold(bucket.start(), now))
   require every from in bucket.start() + 1..now + 1 {
-    history.weight(from, now) <= bucket.could_take(from, now)
+    history.weight(from, now) <= bucket.load.could_hold(from, now)
   }
 
   decreases then - bucket.start()
 
   claim bucket.full() - history.parts_held(bucket.rate, bucket.burst, then)
     <= bucket.missing_after(then)
-      + bucket.parts(bucket.could_take(then + 1, now) - history.weight(then + 1, now))
+      + bucket.parts(bucket.load.could_hold(then + 1, now) - history.weight(then + 1, now))
 
   // Pruning drops some of these steps, but a release in an importing project needs them.
   prove history.weight(then, now) == history.weight(then, then) + history.weight(then + 1, now)
   prove history.weight(now + 1, now) == 0
-  prove bucket.parts(bucket.could_take(then + 1, now) - history.weight(then + 1, now)) >= 0
-  prove bucket.parts(bucket.ends.before(then + 1) - bucket.ends.before(then)) >= 0
+  prove bucket.parts(bucket.load.could_hold(then + 1, now) - history.weight(then + 1, now)) >= 0
+  prove bucket.parts(bucket.load.ends.before(then + 1) - bucket.load.ends.before(then)) >= 0
   if then > bucket.start() {
     later_is_lower(bucket, history, then - 1, now)
     refills_each_microsecond(bucket, then - 1)
-    prove bucket.parts(bucket.could_take(then, now) - history.weight(then, now)) >= 0
+    prove bucket.parts(bucket.load.could_hold(then, now) - history.weight(then, now)) >= 0
   } else if was_emptied {
     prove bucket.left_missing(then) == bucket.full()
   } else {
@@ -241,8 +235,8 @@ pub proof fn owes_nothing(
     bucket.most_missing(now) <= left + bucket.parts(taken)
   } by {
     is_no_lower(bucket, since, now)
-    prove bucket.could_take(since, now) <= taken
-    prove bucket.parts(bucket.could_take(since, now)) <= bucket.parts(taken)
+    prove bucket.load.could_hold(since, now) <= taken
+    prove bucket.parts(bucket.load.could_hold(since, now)) <= bucket.parts(taken)
     prove rate.weight * (span.from.micros() - since) <= rate.weight * (now - since)
   }
 }

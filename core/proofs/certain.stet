@@ -5,27 +5,19 @@ part of certain
 proof fn window_weight(
   charges: [Charge],
   narrow: [Charge],
-  starts: Tally,
-  ends: Tally,
+  load: Load,
   per: Duration,
   to: Moment,
   too_early: Int,
 ) {
+  spec starts = load.starts
+  spec ends = load.ends
+
   require per > 0s, narrow == charges.filter(charge => charge.time.length() < per)
   require any charge in narrow { charge.time.to == to }
-  require every charge in narrow { starts.times.has(charge.time.from) }
+  require load.has_the_times(narrow), load.has_the_weights(narrow)
   require too_early == starts.rank((to - (per - 1us)).micros())
-  require every micros: Int {
-    starts.before(micros) == weight_of(
-      narrow.map(charge => Step { time: charge.time.from, weight: charge.weight }),
-      micros,
-    )
-  }
 
-  require ends.before(to.micros() + 1) == weight_of(
-    narrow.map(charge => Step { time: charge.time.to, weight: charge.weight }),
-    to.micros() + 1,
-  )
   claim too_early < starts.times.size and starts.times[too_early] <= to
   claim ends.before(to.micros() + 1) - starts.totals[too_early]
     == inside_weight(charges, starts.times[too_early].micros(), to.micros())

@@ -146,7 +146,7 @@ proof fn gauge_judges_rightly(
 ) {
   spec spent = Spent(gauge.rule, in_force, coverage)
 
-  require gauge.rule is not :bucket(_, _), gauge.measures(charges)
+  require gauge.rule is not :bucket(_, _), gauge.load.measures(charges)
   require charges_cover(charges, log, members, in_force),
     weigh_the_same(charges, log, members, in_force)
   require 0 <= at < log.size, in_force.overlaps(log[at].time)
@@ -179,7 +179,7 @@ proof fn old_weight_is_forgotten(
   coverage: Coverage,
 ) {
   require gauge.rule is not :bucket(_, _)
-  require gauge.measures(charges), weigh_the_same(charges, log, members, in_force)
+  require gauge.load.measures(charges), weigh_the_same(charges, log, members, in_force)
   require 0 <= at < log.size, in_force.overlaps(log[at].time)
   require could_lack_room(
     gauge,
@@ -202,11 +202,11 @@ proof fn old_weight_is_forgotten(
           > quota
       }
     } by {
-      prove gauge.could_hold(since.micros(), last) + log[at].weight > quota
+      prove gauge.load.could_hold(since.micros(), last) + log[at].weight > quota
     }
   }
 
-  prove gauge.starts.before(last + 1) == gauge.could_hold(first_micros, last)
+  prove gauge.load.starts.before(last + 1) == gauge.load.could_hold(first_micros, last)
 }
 
 // Room in the gauge, throughout a decision's span, is room wherever the times fall.
@@ -218,7 +218,7 @@ proof fn fits_in_room(
   in_force: Span,
   at: Int,
 ) {
-  require gauge.measures(charges), charges_cover(charges, log, members, in_force)
+  require gauge.load.measures(charges), charges_cover(charges, log, members, in_force)
   require 0 <= at < log.size
   require every micros in log[at].time.from.micros()..log[at].time.to.micros() + 1 {
     if falls_in(micros, in_force) { gauge.has_room(log[at].weight, micros) }
@@ -238,7 +238,7 @@ proof fn fits_in_excerpt(
   recorded: Span,
 ) {
   require gauge.rule is not :bucket(_, _)
-  require gauge.measures(charges), charges_cover(charges, log, members, in_force)
+  require gauge.load.measures(charges), charges_cover(charges, log, members, in_force)
   require 0 <= at < log.size, in_force.overlaps(log[at].time)
   require fits_window_or_quota(gauge.rule, in_force, log, members, at)
   require has_room_during(
