@@ -55,7 +55,7 @@ fn headroom(ends: Tally, rate: Rate, at: Size) -> i128 {
 // Of the periods that end at `time`, the one that could need the most capacity.
 pub fn Gauge.read(self, time: Moment) -> Reading {
   claim @is_reading(result, time)
-  claim @accounts_for(result.needed, time, time)
+  claim @accounts_for(result.needed, time)
   claim @has_room(@rule.capacity() - result.needed, time.micros()) by {
     prove every from: Int {
       if from <= time.micros() {
@@ -118,14 +118,14 @@ pub spec fn Gauge.has_room(self, extra: Int, to: Int) -> Bool {
   }
 }
 
-// `used` is no more than could have come by `to`. Under a quota, it's no more than could have come
-// between `to` and any reset by `from`.
-pub spec fn Gauge.accounts_for(self, used: Int, from: Moment, to: Moment) -> Bool {
-  used <= @load.starts.before(to.micros() + 1)
+// `used` is no more than could have come by `time`. Under a quota, it's no more than could have
+// come since any reset by then.
+pub spec fn Gauge.accounts_for(self, used: Int, time: Moment) -> Bool {
+  used <= @load.starts.before(time.micros() + 1)
     and if @rule is :quota(_, resets) {
       every reset: Moment {
-        if is_reset(reset, resets) and reset <= from {
-          used <= @load.could_hold(reset.micros(), to.micros())
+        if is_reset(reset, resets) and reset <= time {
+          used <= @load.could_hold(reset.micros(), time.micros())
         }
       }
     }

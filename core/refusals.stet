@@ -1,11 +1,9 @@
 // Whether a limit had room for a request that was refused.
 part proofs/refusals
 
-import ./buckets { BucketUsage, holds_the_least, owes_nothing }
+import ./buckets { Bucket, holds_the_least, owes_nothing }
 import ./decisions { Decision }
-import ./gauges { Gauge, room_lasts }
-import ./loads { Load }
-import ./maxima { Maxima }
+import ./gauges { Gauge }
 import ./meaning {
   History, Unlogged, admitted_weight, are_members, is_refusal, could_be_left_out,
   fits_window_or_quota, fits_window_or_quota_in_excerpt, fits_bucket, falls_in, only_counts_during,
@@ -17,6 +15,7 @@ import ./rules { Rule, Weight }
 import ./spans { Span, first_micros }
 import ./tallies { TooHeavy }
 import ./traffic { charges_cover, weigh_the_same }
+import ./usages { Meter, Usage }
 
 // Which admissions a log is known to have. One that's missing could be the reason for a refusal.
 pub type Coverage =
@@ -71,28 +70,16 @@ pub fn justifiable_refusals(
   if refusals.is_empty() { return [] }
 
   spent = Spent(rule, in_force, coverage)
+  usage = Usage(rule, charges, emptied: spent.before?.to)
   var justifiable = List<Size>()
-  if rule is :bucket(rate, burst) {
-    bucket = BucketUsage(rate, burst, charges, spent.before?.to)
-    for done, at in refusals {
-      invariant are_judged(refusals[..done], justifiable, rule, in_force, log, members, coverage)
+  for done, at in refusals {
+    invariant are_judged(refusals[..done], justifiable, rule, in_force, log, members, coverage)
 
-      time = log[at].time.cut_to(in_force)
-      held = if spent.overlaps(time) { 0 } else { bucket.least_held(time) }
-      proof bucket_judges_rightly(bucket, charges, log, members, rule, in_force, at, coverage, held)
-      if log[at].weight > held { justifiable.push(at) }
-    }
-  } else {
-    usage = Usage(rule, charges)
-    for done, at in refusals {
-      invariant are_judged(refusals[..done], justifiable, rule, in_force, log, members, coverage)
-
-      is_justified = usage.justifies(log[at].weight, log[at].time.cut_to(in_force), spent)
-      proof gauge_judges_rightly(
-        usage.gauge, charges, log, members, in_force, at, coverage, is_justified,
-      )
-      if is_justified { justifiable.push(at) }
-    }
+    is_justified = justifies(usage, log[at].weight, log[at].time.cut_to(in_force), spent)
+    proof meter_judges_rightly(
+      usage.meter, charges, is_justified, rule, in_force, log, members, at, coverage,
+    )
+    if is_justified { justifiable.push(at) }
   }
 
   justifiable
@@ -130,87 +117,27 @@ fn shared_part(side: Span?, time: Span) -> Span? {
 
 fn Spent.overlaps(self, time: Span) -> Bool { @cut_to(time) != Spent {} }
 
-// A gauge, with the capacity that's in use at the start of each of its charges.
-type Usage { gauge: Gauge, at_starts: Maxima }
-  claim @at_starts.size == @gauge.load.starts.times.size
-    and every i, start in @gauge.load.starts.times {
-      @gauge.has_room(@gauge.rule.capacity() - @at_starts.at(i), start.micros())
-    }
-  claim every i, start in @gauge.load.starts.times {
-    @gauge.accounts_for(@at_starts.at(i), start, start)
-  }
-
-fn Usage.new(rule: Rule, charges: [Charge]) -> Usage fails TooHeavy {
-  claim if fails { total_weight(charges) > Int.max_value() }
-  claim if succeeds {
-    identical(result.gauge.rule, rule) and result.gauge.load.measures(charges)
-  }
-
-  gauge = Gauge(rule, Load(charges))
-  at_starts = Maxima(gauge.load.starts.times.map(time => gauge.read(time).needed))
-  Usage { gauge, at_starts }
-}
-
-// Whether a window or a quota could have lacked room for this weight at some moment of `time`. Its
-// whole capacity is `spent` at some times, on top of its charges.
-fn Usage.justifies(self, weight: Weight, time: Span, spent: Spent) -> Bool {
+// Whether a limit could have lacked room for this weight at some moment of `time`. Its whole
+// capacity is `spent` at some times, on top of its charges.
+fn justifies(usage: Usage, weight: Weight, time: Span, spent: Spent) -> Bool {
+  proved require spent.overlaps(time) or usage.meter.has_started(time.from.micros())
   claim if result {
-    could_lack_room(@gauge, weight, time, spent)
+    could_lack_room(usage.meter, weight, time, spent)
   } else {
-    has_room_during(@gauge, weight, time, spent)
+    has_room_during(usage.meter, weight, time, spent)
   }
 
-  capacity = @gauge.rule.capacity()
-  if weight > capacity - @most_during(time) { return true }
-  if weight > 0 { return spent.overlaps(time) }
+  capacity = usage.meter.capacity()
+  if weight > 0 {
+    return spent.overlaps(time) or weight > capacity - usage.most_during(time)
+  }
 
-  // A weight of 0 needs the limit to be overdrawn, by one side and a charge, or by both sides.
+  // A weight of 0 needs the limit to be overdrawn, which a bucket never is. Another limit can be
+  // overdrawn by its charges alone, by one side and a charge, or by both sides.
+  if usage.meter is :bucket(_) { return false }
   Spent { before, after } = spent.cut_to(time)
-  (before is some(span) and @most_during(span) > 0)
-    or (after is some(span) and @most_during(span) > 0)
+  usage.most_during(time) > capacity
+    or (before is some(span) and usage.most_during(span) > 0)
+    or (after is some(span) and usage.most_during(span) > 0)
     or (capacity > 0 and before is some(early) and after is some(late) and early.overlaps(late))
-}
-
-// The most capacity that could have been in use at any moment of the span. An admission at the very
-// moment of a refusal is counted, since it may have come first.
-fn Usage.most_during(self, span: Span) -> Weight {
-  claim every micros in span.from.micros()..span.to.micros() + 1 {
-    @gauge.has_room(@gauge.rule.capacity() - result, micros)
-  }
-
-  claim @gauge.accounts_for(result, span.from, span.to)
-
-  first = @gauge.load.starts.count_through(span.from)
-  last = @gauge.load.starts.count_through(span.to)
-  at_first = @gauge.read(span.from).needed
-  most = max(at_first, @at_starts.largest(first, last))
-  spec capacity = @gauge.rule.capacity()
-  prove every micros in span.from.micros()..span.to.micros() + 1 {
-    @gauge.has_room(capacity - most, micros)
-  } by {
-    started = @gauge.load.starts.rank(micros + 1)
-    prove first <= started <= last
-    if started == first {
-      room_lasts(@gauge, capacity - at_first, span.from.micros(), capacity - most, micros)
-    } else {
-      start = @gauge.load.starts.times[started - 1].micros()
-      room_lasts(@gauge, capacity - @at_starts.at(started - 1), start, capacity - most, micros)
-    }
-  }
-
-  prove every reset: Moment {
-    if @gauge.rule is :quota(_, resets) and is_reset(reset, resets) and reset <= span.from {
-      most <= @gauge.load.could_hold(reset.micros(), span.to.micros())
-    }
-  } by {
-    since = @gauge.load.could_hold(reset.micros(), span.to.micros())
-    prove 0 <= at_first <= since
-    prove every i in first..last { @at_starts.at(i) <= since } by {
-      prove span.from < @gauge.load.starts.times[i] <= span.to
-      prove @at_starts.at(i)
-        <= @gauge.load.could_hold(reset.micros(), @gauge.load.starts.times[i].micros())
-    }
-  }
-
-  most
 }

@@ -21,8 +21,6 @@ spec fn are_levels(levels: [Level], rate: Rate, burst: Weight, ends: Tally) -> B
     }
 }
 
-spec fn Bucket.start(self) -> Int { @levels[0].time.micros() }
-
 spec fn Bucket.full(self) -> Int { @parts(@burst) }
 
 spec fn Bucket.parts(self, weight: Int) -> Int { weight * @rate.per.micros() }
@@ -43,57 +41,6 @@ spec fn Bucket.missing_after(self, micros: Int) -> Int {
 // The same, with all that could have come just then, and with no stop at empty.
 spec fn Bucket.most_missing(self, micros: Int) -> Int {
   @left_missing(micros) + @parts(@load.could_hold(micros, micros))
-}
-
-spec fn Bucket.lacks_at_most(self, tokens: Int, micros: Int) -> Bool {
-  tokens >= @burst or @most_missing(micros) <= @parts(tokens)
-}
-
-spec fn Bucket.is_in_use(self, tokens: Int, micros: Int) -> Bool {
-  tokens <= @burst and @lacks_at_most(tokens, micros) and @parts(tokens - 1) < @most_missing(micros)
-}
-
-// It was empty through this moment, or if there's none, it was full at the start of time.
-spec fn Bucket.was_emptied(self, emptied: Moment?) -> Bool {
-  if emptied is some(time) {
-    @start() == time.micros() and @levels[0].missing == @full()
-  } else {
-    @start() == first_micros and @levels[0].missing == 0
-  }
-}
-
-spec fn Bucket.is_made_of(
-  self,
-  rate: Rate,
-  burst: Weight,
-  charges: [Charge],
-  emptied: Moment?,
-) -> Bool {
-  @rate == rate and @burst == burst and @was_emptied(emptied) and @load.measures(charges)
-}
-
-pub spec fn BucketUsage.is_made_of(
-  self,
-  rate: Rate,
-  burst: Weight,
-  charges: [Charge],
-  emptied: Moment?,
-) -> Bool {
-  @bucket.is_made_of(rate, burst, charges, emptied)
-}
-
-pub spec fn BucketUsage.start(self) -> Int { @bucket.start() }
-
-pub spec fn BucketUsage.is_least_held(self, held: Int, span: Span) -> Bool {
-  opaque
-  used = @bucket.burst - held
-  used >= 0
-    and (every micros in span.from.micros()..span.to.micros() + 1 {
-      @bucket.lacks_at_most(used, micros)
-    })
-    and any micros in span.from.micros()..span.to.micros() + 1 {
-      @bucket.parts(used - 1) < @bucket.most_missing(micros)
-    }
 }
 
 // The charges that end at one microsecond take what they would as one.
@@ -135,7 +82,7 @@ proof fn is_no_lower(bucket: Bucket, then: Int, now: Int) {
 }
 
 // It gets no lower while no charge starts.
-proof fn only_refills(bucket: Bucket, used: Int, then: Int, more: Int, now: Int) {
+pub proof fn only_refills(bucket: Bucket, used: Int, then: Int, more: Int, now: Int) {
   require bucket.lacks_at_most(used, then), used <= more, bucket.start() <= then <= now
   require bucket.load.starts.rank(then + 1) == bucket.load.starts.rank(now + 1)
   claim bucket.lacks_at_most(more, now)
@@ -178,65 +125,43 @@ proof fn later_is_lower(bucket: Bucket, history: History, then: Int, now: Int) {
   }
 }
 
-// No traffic that the charges cover leaves the bucket with less. What came by the time that it was
+// No traffic that the load covers leaves the bucket with less. What came by the time that it was
 // `emptied` doesn't matter.
 pub proof fn holds_the_least(
-  usage: BucketUsage,
-  rate: Rate,
-  burst: Weight,
-  charges: [Charge],
+  bucket: Bucket,
   emptied: Moment?,
   held: Weight,
-  span: Span,
   history: History,
   now: Int,
 ) {
-  require usage.is_made_of(rate, burst, charges, emptied), usage.is_least_held(held, span)
-  require usage.start() <= span.from.micros() <= now <= span.to.micros()
+  require bucket.was_emptied(emptied), bucket.start() <= now
+  require bucket.lacks_at_most(bucket.burst - held, now)
   require every from: Int {
     if from <= now and (if emptied is some(time) { time.micros() < from }) {
-      history.weight(from, now) <= overlapping_weight(charges, from, now)
+      history.weight(from, now) <= bucket.load.could_hold(from, now)
     }
   }
 
-  claim history.parts_held(rate, burst, now) >= held * rate.per.micros()
+  claim history.parts_held(bucket.rate, bucket.burst, now) >= held * bucket.rate.per.micros()
 
-  bucket = usage.bucket
   later_is_lower(bucket, history, now, now)
   prove history.weight(now + 1, now) == 0
-  prove bucket.lacks_at_most(burst - held, now)
-  prove bucket.full() - history.parts_held(rate, burst, now) <= bucket.most_missing(now)
+  prove bucket.full() - history.parts_held(bucket.rate, bucket.burst, now)
+    <= bucket.most_missing(now)
 }
 
-// The bucket holds no less than one that was empty at `since`, or than one that was full when it
-// started, after all that could have come from then on.
-pub proof fn owes_nothing(
-  usage: BucketUsage,
-  rate: Rate,
-  burst: Weight,
-  charges: [Charge],
-  emptied: Moment?,
-  held: Weight,
-  span: Span,
-  since: Int,
-) {
-  spec wanted = overlapping_weight(charges, since, span.to.micros()) + held + 1
+// The bucket only lacks room for a weight if one that was empty at `since` would, or one that was
+// full when it started, after all that could have come from then on.
+pub proof fn owes_nothing(bucket: Bucket, weight: Weight, since: Int, now: Int) {
+  spec wanted = bucket.load.could_hold(since, now) + weight
 
-  require usage.is_made_of(rate, burst, charges, emptied), usage.is_least_held(held, span)
-  require usage.start() <= since <= span.from.micros()
+  require bucket.start() <= since <= now, bucket.could_lack(bucket.burst - weight + 1, now)
 
-  claim wanted > burst or wanted * rate.per.micros() > rate.weight * (span.from.micros() - since)
-  claim if emptied is none and since == first_micros { wanted > burst }
+  claim wanted > bucket.burst
+    or wanted * bucket.rate.per.micros() > bucket.rate.weight * (now - since)
+  claim if bucket.was_emptied(none) and since == first_micros { wanted > bucket.burst }
 
-  bucket = usage.bucket
-  left = max(bucket.left_missing(since) - rate.weight * (span.from.micros() - since), 0)
-  taken = overlapping_weight(charges, since, span.to.micros())
-  prove every now in span.from.micros()..span.to.micros() + 1 {
-    bucket.most_missing(now) <= left + bucket.parts(taken)
-  } by {
-    is_no_lower(bucket, since, now)
-    prove bucket.load.could_hold(since, now) <= taken
-    prove bucket.parts(bucket.load.could_hold(since, now)) <= bucket.parts(taken)
-    prove rate.weight * (span.from.micros() - since) <= rate.weight * (now - since)
-  }
+  is_no_lower(bucket, since, now)
+  left = max(bucket.left_missing(since) - bucket.rate.weight * (now - since), 0)
+  prove bucket.most_missing(now) <= left + bucket.parts(bucket.load.could_hold(since, now))
 }

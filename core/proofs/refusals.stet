@@ -37,139 +37,174 @@ spec fn are_judged(
     }
 }
 
-proof fn bucket_judges_rightly(
-  bucket: BucketUsage,
+spec fn could_lack_room(meter: Meter, weight: Weight, time: Span, spent: Spent) -> Bool {
+  (weight > 0 or meter is :gauge(_))
+    and (spent.overlaps(time) or any now: Moment {
+      time.from <= now <= time.to and meter.could_use(meter.capacity() - weight + 1, now)
+    })
+}
+
+// Where the limit may be spent, only a weight of 0 has room. Under a window or a quota, that's only
+// if nothing else is in use.
+spec fn has_room_during(meter: Meter, weight: Weight, time: Span, spent: Spent) -> Bool {
+  (weight == 0 or not spent.overlaps(time))
+    and every micros in time.from.micros()..time.to.micros() + 1 {
+      meter.uses_at_most(meter.capacity() - weight, micros)
+        and if meter is :gauge(_) and spent.before is some(span) and falls_in(micros, span) {
+          meter.uses_at_most(0, micros)
+        }
+    }
+}
+
+proof fn meter_judges_rightly(
+  meter: Meter,
   charges: [Charge],
-  log: [Decision],
-  members: [Size],
+  is_justified: Bool,
   rule: Rule,
   in_force: Span,
+  log: [Decision],
+  members: [Size],
   at: Int,
   coverage: Coverage,
-  held: Weight,
 ) {
   spec spent = Spent(rule, in_force, coverage)
-  spec emptied = spent.before?.to
 
-  require rule is :bucket(rate, burst) and bucket.is_made_of(rate, burst, charges, emptied)
+  require meter.is_made_of(rule, charges, spent.before?.to)
   require charges_cover(charges, log, members, in_force),
     weigh_the_same(charges, log, members, in_force)
   require 0 <= at < log.size, in_force.overlaps(log[at].time)
-  require if spent.overlaps(log[at].time.cut_to(in_force)) {
-    held == 0
+  require if is_justified {
+    could_lack_room(meter, log[at].weight, log[at].time.cut_to(in_force), spent)
   } else {
-    bucket.is_least_held(held, log[at].time.cut_to(in_force))
+    has_room_during(meter, log[at].weight, log[at].time.cut_to(in_force), spent)
   }
 
-  claim is_judged_rightly(log[at].weight > held, rule, in_force, log, members, at, coverage)
+  claim is_judged_rightly(is_justified, rule, in_force, log, members, at, coverage)
 
-  :bucket(rate, burst) = rule else return
-  time = log[at].time.cut_to(in_force)
-  if log[at].weight <= held {
-    prove every times: List<Int> {
-      every unlogged: List<Unlogged> {
-        if is_placement(log, times)
-            and could_be_left_out(unlogged, coverage)
-            and falls_in(times[at], in_force) {
-          history = History { in_force, log, positions: members, times, unlogged }
-          history.parts_held(rate, burst, times[at]) >= log[at].weight * rate.per.micros()
-        }
-      }
-    } by {
-      if not spent.overlaps(time) {
-        history = History { in_force, log, positions: members, times, unlogged }
-        prove every from: Int {
-          if from <= times[at] and (if emptied is some(eve) { eve.micros() < from }) {
-            history.weight(from, times[at]) <= overlapping_weight(charges, from, times[at])
-          }
-        } by {
-          prove unlogged_weight(unlogged, in_force, from, times[at]) == 0
-        }
-
-        holds_the_least(bucket, rate, burst, charges, emptied, held, time, history, times[at])
+  match meter {
+    :gauge(gauge) => if is_justified {
+      gauge_forgets(gauge, charges, log, members, in_force, at, coverage)
+    } else {
+      fits_in_gauge(gauge, charges, log, members, in_force, at)
+      if coverage is :during(recorded) {
+        fits_in_excerpt(gauge, charges, log, members, in_force, at, recorded)
       }
     }
-
-    prove fits_bucket(rate, burst, in_force, log, members, at, coverage)
-    return
+    :bucket(bucket) => if is_justified {
+      bucket_forgets(bucket, charges, rule, in_force, log, members, at, coverage)
+    } else {
+      fits_in_bucket(bucket, charges, rule, in_force, log, members, at, coverage)
+    }
   }
+}
 
-  (first, last) = (log[at].time.from.micros(), log[at].time.to.micros())
-  prove every since: Moment {
-    if since <= log[at].time.from and is_logged(since, log[at].time.to, coverage) {
-      wanted = possible_weight(log, members, in_force, since.micros(), last) + log[at].weight
-      wanted > burst or wanted * rate.per.micros() > rate.weight * (first - since.micros())
+proof fn fits_in_bucket(
+  bucket: Bucket,
+  charges: [Charge],
+  rule: Rule,
+  in_force: Span,
+  log: [Decision],
+  members: [Size],
+  at: Int,
+  coverage: Coverage,
+) {
+  spec spent = Spent(rule, in_force, coverage)
+
+  require Meter.bucket(bucket).is_made_of(rule, charges, spent.before?.to)
+  require charges_cover(charges, log, members, in_force)
+  require 0 <= at < log.size, in_force.overlaps(log[at].time)
+  require has_room_during(:bucket(bucket), log[at].weight, log[at].time.cut_to(in_force), spent)
+
+  claim fits_bucket(bucket.rate, bucket.burst, in_force, log, members, at, coverage)
+
+  (rate, burst) = (bucket.rate, bucket.burst)
+  emptied = spent.before?.to
+  prove every times: List<Int> {
+    every unlogged: List<Unlogged> {
+      if is_placement(log, times)
+          and could_be_left_out(unlogged, coverage)
+          and falls_in(times[at], in_force) {
+        history = History { in_force, log, positions: members, times, unlogged }
+        history.parts_held(rate, burst, times[at]) >= log[at].weight * rate.per.micros()
+      }
     }
   } by {
-    prove not spent.overlaps(time)
-    owes_nothing(bucket, rate, burst, charges, emptied, held, time, since.micros())
-    least = overlapping_weight(charges, since.micros(), time.to.micros()) + held + 1
-    most = possible_weight(log, members, in_force, since.micros(), last) + log[at].weight
+    if not spent.overlaps(log[at].time.cut_to(in_force)) {
+      history = History { in_force, log, positions: members, times, unlogged }
+      prove every from: Int {
+        if from <= times[at] and (if emptied is some(eve) { eve.micros() < from }) {
+          history.weight(from, times[at]) <= bucket.load.could_hold(from, times[at])
+        }
+      } by {
+        prove unlogged_weight(unlogged, in_force, from, times[at]) == 0
+      }
+
+      holds_the_least(bucket, emptied, log[at].weight, history, times[at])
+    }
+  }
+}
+
+// Weight from before a moment that the log covers leaves a bucket no worse than empty then.
+proof fn bucket_forgets(
+  bucket: Bucket,
+  charges: [Charge],
+  rule: Rule,
+  in_force: Span,
+  log: [Decision],
+  members: [Size],
+  at: Int,
+  coverage: Coverage,
+) {
+  spec spent = Spent(rule, in_force, coverage)
+
+  require Meter.bucket(bucket).is_made_of(rule, charges, spent.before?.to)
+  require weigh_the_same(charges, log, members, in_force)
+  require 0 <= at < log.size, in_force.overlaps(log[at].time)
+  require could_lack_room(:bucket(bucket), log[at].weight, log[at].time.cut_to(in_force), spent)
+
+  claim needs_no_debt(rule, in_force, log, members, at, coverage)
+  claim outweighs_first_allowance(rule, in_force, log, members, at, coverage)
+
+  (rate, burst) = (bucket.rate, bucket.burst)
+  weight = log[at].weight
+  time = log[at].time.cut_to(in_force)
+  (first, last) = (log[at].time.from.micros(), log[at].time.to.micros())
+  prove every since: Moment {
+    every now: Moment {
+      if since <= log[at].time.from
+          and is_logged(since, log[at].time.to, coverage)
+          and time.from <= now <= time.to
+          and bucket.could_lack(burst - weight + 1, now.micros()) {
+        wanted = possible_weight(log, members, in_force, since.micros(), last) + weight
+        wanted > burst or wanted * rate.per.micros() > rate.weight * (first - since.micros())
+      }
+    }
+  } by {
+    owes_nothing(bucket, weight, since.micros(), now.micros())
+    least = overlapping_weight(charges, since.micros(), now.micros()) + weight
+    most = possible_weight(log, members, in_force, since.micros(), last) + weight
     prove least <= most
     prove least * rate.per.micros() <= most * rate.per.micros()
-    prove rate.weight * (first - since.micros())
-      <= rate.weight * (time.from.micros() - since.micros())
+    prove rate.weight * (first - since.micros()) <= rate.weight * (now.micros() - since.micros())
   }
 
   prove needs_no_debt(rule, in_force, log, members, at, coverage)
   if is_logged(in_force.from, time.to, coverage) {
-    owes_nothing(bucket, rate, burst, charges, emptied, held, time, first_micros)
+    prove every now: Moment {
+      if now <= time.to and bucket.could_lack(burst - weight + 1, now.micros()) {
+        overlapping_weight(charges, first_micros, time.to.micros()) + weight > burst
+      }
+    } by {
+      owes_nothing(bucket, weight, first_micros, now.micros())
+    }
+
     prove possible_weight(log, members, in_force, first_micros, time.to.micros())
       == possible_weight(log, members, in_force, in_force.from.micros(), time.to.micros())
   }
 }
 
-spec fn could_lack_room(gauge: Gauge, weight: Weight, time: Span, spent: Spent) -> Bool {
-  spent.overlaps(time) or gauge.accounts_for(gauge.rule.capacity() - weight + 1, time.from, time.to)
-}
-
-// Where the limit may be spent, only a weight of 0 has room, and only if nothing else is in use.
-spec fn has_room_during(gauge: Gauge, weight: Weight, time: Span, spent: Spent) -> Bool {
-  (weight == 0 or not spent.overlaps(time))
-    and every micros in time.from.micros()..time.to.micros() + 1 {
-      gauge.has_room(weight, micros)
-        and if spent.before is some(span) and falls_in(micros, span) {
-          gauge.has_room(gauge.rule.capacity(), micros)
-        }
-    }
-}
-
-proof fn gauge_judges_rightly(
-  gauge: Gauge,
-  charges: [Charge],
-  log: [Decision],
-  members: [Size],
-  in_force: Span,
-  at: Int,
-  coverage: Coverage,
-  is_justified: Bool,
-) {
-  spec spent = Spent(gauge.rule, in_force, coverage)
-
-  require gauge.rule is not :bucket(_, _), gauge.load.measures(charges)
-  require charges_cover(charges, log, members, in_force),
-    weigh_the_same(charges, log, members, in_force)
-  require 0 <= at < log.size, in_force.overlaps(log[at].time)
-  require if is_justified {
-    could_lack_room(gauge, log[at].weight, log[at].time.cut_to(in_force), spent)
-  } else {
-    has_room_during(gauge, log[at].weight, log[at].time.cut_to(in_force), spent)
-  }
-
-  claim is_judged_rightly(is_justified, gauge.rule, in_force, log, members, at, coverage)
-
-  if is_justified {
-    old_weight_is_forgotten(gauge, charges, log, members, in_force, at, coverage)
-  } else {
-    fits_in_room(gauge, charges, log, members, in_force, at)
-    if coverage is :during(recorded) {
-      fits_in_excerpt(gauge, charges, log, members, in_force, at, recorded)
-    }
-  }
-}
-
 // What an excerpt left out doesn't reach past a reset or a start that the log covers.
-proof fn old_weight_is_forgotten(
+proof fn gauge_forgets(
   gauge: Gauge,
   charges: [Charge],
   log: [Decision],
@@ -182,7 +217,7 @@ proof fn old_weight_is_forgotten(
   require gauge.load.measures(charges), weigh_the_same(charges, log, members, in_force)
   require 0 <= at < log.size, in_force.overlaps(log[at].time)
   require could_lack_room(
-    gauge,
+    :gauge(gauge),
     log[at].weight,
     log[at].time.cut_to(in_force),
     Spent(gauge.rule, in_force, coverage),
@@ -210,7 +245,7 @@ proof fn old_weight_is_forgotten(
 }
 
 // Room in the gauge, throughout a decision's span, is room wherever the times fall.
-proof fn fits_in_room(
+proof fn fits_in_gauge(
   gauge: Gauge,
   charges: [Charge],
   log: [Decision],
@@ -242,7 +277,7 @@ proof fn fits_in_excerpt(
   require 0 <= at < log.size, in_force.overlaps(log[at].time)
   require fits_window_or_quota(gauge.rule, in_force, log, members, at)
   require has_room_during(
-    gauge,
+    :gauge(gauge),
     log[at].weight,
     log[at].time.cut_to(in_force),
     Spent(gauge.rule, in_force, :during(recorded)),
