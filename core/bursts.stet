@@ -65,7 +65,7 @@ pub fn list_burst(traffic: Traffic, basis: Basis, reading: Reading) -> Burst {
     invariant admissions.all_distinct(each => each)
     invariant every each in admissions {
       any i in 0..at {
-        traffic.positions[i] == each and is_covered(charges[i], basis, span)
+        traffic.admissions[i] == each and is_covered(charges[i], basis, span)
       }
     }
 
@@ -94,7 +94,7 @@ pub fn list_burst(traffic: Traffic, basis: Basis, reading: Reading) -> Burst {
       :overlapping => span.overlaps(charge.time)
     }
 
-    if is_counted { admissions.push(traffic.positions[at]) }
+    if is_counted { admissions.push(traffic.admissions[at]) }
   }
 
   // Sorting changes neither which admissions are listed nor what they weigh.

@@ -41,26 +41,26 @@ pub data Allowance {
 }
 
 // Returns none if the pool admitted nothing.
-pub fn find_peak(pool: Str, rule: ProofOnly<Rule>, traffic: Traffic, survey: Survey) -> Peak? {
+pub fn find_peak(traffic: Traffic, rule: ProofOnly<Rule>, survey: Survey) -> Peak? {
   proved require survey.is_of(traffic.charges, rule)
-  claim measures_pool(result, pool, rule, traffic.in_force, traffic.log, traffic.members)
+  claim measures_pool(result, traffic.name, rule, traffic.in_force, traffic.log, traffic.members)
 
-  possible = try worst_burst(rule, traffic, survey, [:possible])
-  certain = worst_burst(rule, traffic, survey, certain_searches)
+  possible = try worst_burst(traffic, rule, survey, [:possible])
+  certain = worst_burst(traffic, rule, survey, certain_searches)
     else Burst { span: possible.span, admissions: [], weight: 0, needed: 0 }
   proof obeys_its_bound(
     survey.possible, rule, traffic.in_force, traffic.charges, traffic.log, traffic.members,
     possible.needed,
   )
-  peak = Peak { pool, certain, possible }
+  peak = Peak { pool: traffic.name, certain, possible }
   proof brackets_the_need(peak, rule, traffic.in_force, traffic.log, traffic.members)
   peak
 }
 
 // A tie goes to the earlier search, and then to the earlier reading.
 fn worst_burst(
-  rule: ProofOnly<Rule>,
   traffic: Traffic,
+  rule: ProofOnly<Rule>,
   survey: Survey,
   searches: [Search],
 ) -> Burst? {
@@ -100,36 +100,36 @@ pub fn sort_heaviest_first(edit peaks: List<Peak>) {
 // The capacity that the heaviest of these peaks could have needed.
 pub fn most_needed(peaks: [Peak]) -> Weight { peaks.first()?.possible.needed else 0 }
 
-pub fn heaviest_windows(decisions: [Decision], scope: Scope, length: Duration) -> List<Peak>
+pub fn heaviest_windows(log: [Decision], scope: Scope, length: Duration) -> List<Peak>
     fails TooHeavy {
   require length > 0s
-  claim if fails { is_too_heavy(decisions, scope, Span.all_time()) }
+  claim if fails { is_too_heavy(log, scope, Span.all_time()) }
   claim if succeeds {
-    are_peaks(result, Rule.per_window(0, length), Span.all_time(), decisions, scope)
+    are_peaks(result, Rule.per_window(0, length), Span.all_time(), log, scope)
   }
 
   spec rule = Rule.per_window(0, length)
-  pools = KeyIndex(decisions).pools(scope)
+  pools = KeyIndex(log).pools(scope)
   var peaks = List<Peak>()
   for pool, members in pools {
-    invariant are_some_peaks(peaks, rule, Span.all_time(), decisions, scope)
+    invariant are_some_peaks(peaks, rule, Span.all_time(), log, scope)
       and every peak in peaks { not _rest.has(peak.pool) }
     invariant every name, _ in pools {
-      _rest.has(name) or has_peak(name, peaks, decisions, scope, Span.all_time())
+      _rest.has(name) or has_peak(name, peaks, log, scope, Span.all_time())
     }
 
-    traffic = Traffic(decisions, members, Span.all_time())
-    if heaviest_window(pool, traffic, length) is some(peak) { peaks.push(peak) }
+    traffic = Traffic(pool, log, members, Span.all_time())
+    if heaviest_window(traffic, length) is some(peak) { peaks.push(peak) }
   }
 
-  prove every pool: Text { has_peak(pool, peaks, decisions, scope, Span.all_time()) }
+  prove every pool: Text { has_peak(pool, peaks, log, scope, Span.all_time()) }
   sort_heaviest_first(edit peaks)
   peaks
 }
 
 // The search across several windows needs a limit to beat, and none was promised here. So each
 // answer becomes the next limit, until one can't be beaten.
-fn heaviest_window(pool: Str, traffic: Traffic, length: Duration) -> Peak? fails TooHeavy {
+fn heaviest_window(traffic: Traffic, length: Duration) -> Peak? fails TooHeavy {
   proved require length > 0s
   claim if fails {
     countable_weight(traffic.log, traffic.members, traffic.in_force) > Int.max_value()
@@ -138,7 +138,7 @@ fn heaviest_window(pool: Str, traffic: Traffic, length: Duration) -> Peak? fails
   claim if succeeds {
     measures_pool(
       result,
-      pool,
+      traffic.name,
       Rule.per_window(0, length),
       traffic.in_force,
       traffic.log,
@@ -146,11 +146,11 @@ fn heaviest_window(pool: Str, traffic: Traffic, length: Duration) -> Peak? fails
     )
   }
 
-  var peak = try measure(pool, traffic, Rule.per_window(0, length))
+  var peak = try measure(traffic, Rule.per_window(0, length))
   while peak.certain.needed < peak.possible.needed {
     decreases Int.max_value() - peak.certain.needed
 
-    next = try measure(pool, traffic, Rule.per_window(peak.certain.needed, length))
+    next = try measure(traffic, Rule.per_window(peak.certain.needed, length))
     if next.certain.needed <= peak.certain.needed { break }
     peak = next
   }
@@ -158,13 +158,13 @@ fn heaviest_window(pool: Str, traffic: Traffic, length: Duration) -> Peak? fails
   peak
 }
 
-fn measure(pool: Str, traffic: Traffic, rule: Rule) -> Peak? fails TooHeavy {
+fn measure(traffic: Traffic, rule: Rule) -> Peak? fails TooHeavy {
   claim fails
     == (countable_weight(traffic.log, traffic.members, traffic.in_force) > Int.max_value())
   claim if succeeds {
     measures_pool(
       result,
-      pool,
+      traffic.name,
       rule.with_capacity(0),
       traffic.in_force,
       traffic.log,
@@ -176,54 +176,55 @@ fn measure(pool: Str, traffic: Traffic, rule: Rule) -> Peak? fails TooHeavy {
     identical(rule.with_capacity(0).with_capacity(capacity), rule.with_capacity(capacity))
   }
 
-  find_peak(pool, proof_only(rule), traffic, Survey(traffic, rule))
+  find_peak(traffic, proof_only(rule), Survey(traffic, rule))
 }
 
-pub fn burst_allowances(decisions: [Decision], scope: Scope, rates: [Rate]) -> List<Allowance>
+pub fn burst_allowances(log: [Decision], scope: Scope, rates: [Rate]) -> List<Allowance>
     fails TooHeavy {
-  claim if fails { is_too_heavy(decisions, scope, Span.all_time()) }
+  claim if fails { is_too_heavy(log, scope, Span.all_time()) }
   claim if succeeds { result.map(allowance => allowance.rate) == rates }
   claim if succeeds {
-    every allowance in result { is_allowance(allowance, decisions, scope) }
+    every allowance in result { is_allowance(allowance, log, scope) }
   }
 
-  pools = KeyIndex(decisions).pools(scope)
+  pools = KeyIndex(log).pools(scope)
   var traffics = Map<Text, Traffic>()
   for pool, members in pools {
     invariant every name, traffic in traffics {
-      traffic.log == decisions
+      traffic.name == name
+        and traffic.log == log
         and traffic.in_force == Span.all_time()
-        and traffic.members == members_of(decisions, scope, name)
+        and traffic.members == members_of(log, scope, name)
     }
 
     invariant every name, _ in pools { _rest.has(name) or traffics.has(name) }
 
-    traffics[pool] = Traffic(decisions, members, Span.all_time())
+    traffics[pool] = Traffic(pool, log, members, Span.all_time())
   }
 
   var allowances = List<Allowance>()
   for done, rate in rates {
     invariant allowances.size == done and every at, allowance in allowances {
-      allowance.rate == rates[at] and is_allowance(allowance, decisions, scope)
+      allowance.rate == rates[at] and is_allowance(allowance, log, scope)
     }
 
     var peaks = List<Peak>()
     for pool, traffic in traffics {
-      invariant are_some_peaks(peaks, :bucket(rate, 0), Span.all_time(), decisions, scope)
+      invariant are_some_peaks(peaks, :bucket(rate, 0), Span.all_time(), log, scope)
         and every peak in peaks { not _rest.has(peak.pool) }
       invariant every name, _ in traffics {
-        _rest.has(name) or has_peak(name, peaks, decisions, scope, Span.all_time())
+        _rest.has(name) or has_peak(name, peaks, log, scope, Span.all_time())
       }
 
-      if measure(pool, traffic, :bucket(rate, 0)) is some(peak) { peaks.push(peak) }
+      if measure(traffic, :bucket(rate, 0)) is some(peak) { peaks.push(peak) }
     }
 
-    prove every pool: Text { has_peak(pool, peaks, decisions, scope, Span.all_time()) }
+    prove every pool: Text { has_peak(pool, peaks, log, scope, Span.all_time()) }
     sort_heaviest_first(edit peaks)
-    prove are_peaks(peaks, :bucket(rate, 0), Span.all_time(), decisions, scope)
-    proof first_is_tightest(peaks, :bucket(rate, 0), Span.all_time(), decisions, scope)
+    prove are_peaks(peaks, :bucket(rate, 0), Span.all_time(), log, scope)
+    proof first_is_tightest(peaks, :bucket(rate, 0), Span.all_time(), log, scope)
     allowance = allowance_of(rate, peaks)
-    prove is_allowance(allowance, decisions, scope)
+    prove is_allowance(allowance, log, scope)
     allowances.push(allowance)
   }
 

@@ -56,8 +56,7 @@ test "a peak brackets what every choice of times needs" (small: SmallRule, charg
     :window => heaviest_windows(log, :each_key, rate.per).first()
     :bucket => burst_allowances(log, :each_key, [rate])[0].worst
     :quota => measure(
-      "ann",
-      Traffic(log, List.filled_by(log.size, at => at), Span.all_time()),
+      Traffic("ann", log, List.filled_by(log.size, at => at), Span.all_time()),
       small.rule(),
     )
   }

@@ -5,16 +5,16 @@ import ./buckets { Bucket, holds_the_least, owes_nothing }
 import ./decisions { Decision }
 import ./gauges { Gauge }
 import ./meaning {
-  History, Unlogged, admitted_weight, are_members, is_refusal, could_be_left_out,
-  fits_window_or_quota, fits_window_or_quota_in_excerpt, fits_bucket, falls_in, only_counts_during,
-  is_logged, is_placement, is_reset, outweighs_first_allowance, needs_no_debt, permits,
-  possible_weight, surely_had_room, unlogged_weight,
+  History, Unlogged, admitted_weight, could_be_left_out, falls_in, fits_bucket,
+  fits_window_or_quota, fits_window_or_quota_in_excerpt, is_logged, is_placement, is_refusal,
+  is_reset, needs_no_debt, only_counts_during, outweighs_first_allowance, permits, possible_weight,
+  surely_had_room, unlogged_weight,
 }
 import ./readings { Charge, overlapping_weight, total_weight }
 import ./rules { Rule, Weight }
 import ./spans { Span, first_micros }
 import ./tallies { TooHeavy }
-import ./traffic { charges_cover, weigh_the_same }
+import ./traffic { Traffic, charges_cover, weigh_the_same }
 import ./usages { Meter, Usage }
 
 // Which admissions a log is known to have. One that's missing could be the reason for a refusal.
@@ -25,39 +25,33 @@ pub type Coverage =
   // but there's none beyond an open end.
   | during(Span)
 
-// Returns the positions of a pool's refusals that the rule could justify while it was in force,
-// given its admissions.
-pub fn justifiable_refusals(
-  log: [Decision],
-  members: [Size],
-  rule: Rule,
-  in_force: Span,
-  charges: [Charge],
-  coverage: Coverage,
-) -> List<Size> fails TooHeavy {
-  proved require charges_cover(charges, log, members, in_force)
-    and weigh_the_same(charges, log, members, in_force)
-  proved require are_members(members, log)
-  claim if fails { total_weight(charges) > Int.max_value() }
+// Returns the positions of a pool's refusals that the rule could justify while it was in force.
+pub fn justifiable_refusals(traffic: Traffic, rule: Rule, coverage: Coverage) -> List<Size>
+    fails TooHeavy {
+  claim if fails { total_weight(traffic.charges) > Int.max_value() }
   claim if succeeds {
-    every at in result { members.has(at) and is_refusal(log, at) }
+    every at in result { traffic.members.has(at) and is_refusal(traffic.log, at) }
   }
 
   claim if succeeds {
-    every at in members {
-      if at < log.size and log[at].outcome is :refused {
-        result.has(at) or surely_had_room(rule, in_force, log, members, at, coverage)
+    every at in traffic.members {
+      if at < traffic.log.size and traffic.log[at].outcome is :refused {
+        result.has(at)
+          or surely_had_room(rule, traffic.in_force, traffic.log, traffic.members, at, coverage)
       }
     }
   }
 
   claim if succeeds {
     every at in result {
-      needs_no_debt(rule, in_force, log, members, at, coverage)
-        and outweighs_first_allowance(rule, in_force, log, members, at, coverage)
+      needs_no_debt(rule, traffic.in_force, traffic.log, traffic.members, at, coverage)
+        and outweighs_first_allowance(
+          rule, traffic.in_force, traffic.log, traffic.members, at, coverage,
+        )
     }
   }
 
+  Traffic { log, members, in_force, charges, .. } = traffic
   refusals = members.filter(at => log[at].outcome is :refused and in_force.overlaps(log[at].time))
 
   // The others came while the limit wasn't in force, so it had no reason to refuse them.

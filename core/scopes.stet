@@ -90,12 +90,12 @@ pub type KeyIndex {
     and every key, _ in @positions { @keys.has(key) }
   claim every scope, roster in @rosters { is_roster(roster, scope, @log) }
 
-pub fn KeyIndex.new(decisions: [Decision]) -> KeyIndex {
-  claim result.log == decisions
+pub fn KeyIndex.new(log: [Decision]) -> KeyIndex {
+  claim result.log == log
 
   var positions = Map<Text, List<Size>>()
-  for position, decision in decisions {
-    invariant has_only_uses(positions, decisions) and has_all_uses(positions, decisions, position)
+  for position, decision in log {
+    invariant has_only_uses(positions, log) and has_all_uses(positions, log, position)
 
     for done, key in decision.keys {
       invariant every each in decision.keys[..done] { lists(positions, each, position) }
@@ -104,12 +104,12 @@ pub fn KeyIndex.new(decisions: [Decision]) -> KeyIndex {
     }
   }
 
-  KeyIndex { log: proof_only(decisions), keys: positions.keys().sorted(), positions }
+  KeyIndex { log: proof_only(log), keys: positions.keys().sorted(), positions }
 }
 
 // Sorts a scope's decisions by time. A group of one parent also serves each group that lists it.
-pub fn KeyIndex.add_roster(edit self, decisions: [Decision], scope: Scope) {
-  proved require decisions == @log
+pub fn KeyIndex.add_roster(edit self, log: [Decision], scope: Scope) {
+  proved require log == @log
   claim @log == old @log
 
   pools = @pools(scope)
@@ -124,7 +124,7 @@ pub fn KeyIndex.add_roster(edit self, decisions: [Decision], scope: Scope) {
     draws.append(pools[name].map(at => Draw { pool, at }))
   }
 
-  timeline = Timeline(draws.map(draw => decisions[draw.at].time))
+  timeline = Timeline(draws.map(draw => log[draw.at].time))
 
   // Naming each decision's pool here saves the prover a long search.
   prove every name: Text {

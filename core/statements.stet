@@ -4,8 +4,8 @@ part proofs/statements
 import ./decisions { Decision }
 import ./ledgers { holds, ledger }
 import ./meaning {
-  admitted_weight, are_members, is_admission, is_period, is_placement, is_too_heavy,
-  countable_weight, members_of, possible_weight, sure_weight,
+  admitted_weight, countable_weight, is_admission, is_period, is_placement, is_too_heavy,
+  members_of, possible_weight, sure_weight,
 }
 import ./resets { Resets }
 import ./rules { Weight }
@@ -49,43 +49,50 @@ pub fn statement_of_use(log: [Decision], scope: Scope, resets: Resets) -> List<P
       states_every_end(lines, name, log, members_of(log, scope, name))
     }
 
-    lines.append(pool_use(log, pool, pools[pool], resets))
+    lines.append(pool_use(Traffic(pool, log, pools[pool], Span.all_time()), resets))
   }
 
   lines
 }
 
-fn pool_use(log: [Decision], pool: Str, members: [Size], resets: Resets) -> List<PeriodUse>
-    fails TooHeavy {
-  proved require are_members(members, log)
+fn pool_use(traffic: Traffic, resets: Resets) -> List<PeriodUse> fails TooHeavy {
+  proved require traffic.in_force == Span.all_time()
   claim if fails {
-    countable_weight(log, members, Span.all_time()) > Int.max_value()
+    countable_weight(traffic.log, traffic.members, Span.all_time()) > Int.max_value()
   }
 
   claim if succeeds {
     every line in result {
-      line.pool == pool and is_true_use(line, resets, log, members)
+      line.pool == traffic.name and is_true_use(line, resets, traffic.log, traffic.members)
     }
   }
 
-  claim if succeeds { states_every_end(result, pool, log, members) }
+  claim if succeeds {
+    states_every_end(result, traffic.name, traffic.log, traffic.members)
+  }
 
-  traffic = Traffic(log, members, Span.all_time())
   entries = ledger(resets, traffic.charges)
   lines = entries.map(entry => PeriodUse {
-    pool,
+    pool: traffic.name,
     period: entry.period.span,
     at_least: entry.inside,
     at_most: entry.overlapping,
   })
 
-  prove every line in lines { is_true_use(line, resets, log, members) } by {
+  prove every line in lines { is_true_use(line, resets, traffic.log, traffic.members) } by {
     prove is_period(line.period, resets)
-    true_use_is_between(log, members, line.period.from.micros(), line.period.to.micros())
+    true_use_is_between(
+      traffic.log,
+      traffic.members,
+      line.period.from.micros(),
+      line.period.to.micros(),
+    )
   }
 
   prove every entry in entries {
-    any line in lines { line.pool == pool and line.period == entry.period.span }
+    any line in lines {
+      line.pool == traffic.name and line.period == entry.period.span
+    }
   }
 
   lines

@@ -9,19 +9,22 @@ import ./meaning {
 import ./readings { Charge, are_in_order, inside_weight, overlapping_weight, total_weight }
 import ./spans { Span }
 
-// The lists are parallel, and in order of the charges' starts.
+// One pool's decisions, under a limit that's in force for some span.
 pub type Traffic {
-  pub readonly log: ProofOnly<List<Decision>>,
-  pub readonly members: ProofOnly<List<Size>>,
-  pub readonly in_force: ProofOnly<Span>,
-  pub readonly positions: List<Size>,
+  pub readonly name: Str,
+  pub readonly log: [Decision],
+  // The admissions of the pool's decisions in the log.
+  pub readonly members: [Size],
+  pub readonly in_force: Span,
+  // The other lists have an item for each admission that the limit could count, in order of the
+  // charges' starts.
+  pub readonly admissions: List<Size>,
   pub readonly charges: List<Charge>,
   pub readonly reaches: List<Moment>,
 }
-  claim @log.size <= Size.max_items() and @members.size <= Size.max_items()
   claim are_members(@members, @log)
-  claim are_charges(@charges, @positions, @log, @in_force) and are_in_order(@charges)
-  claim @positions.all_distinct(at => at) and every at in @positions { @members.has(at) }
+  claim are_charges(@charges, @admissions, @log, @in_force) and are_in_order(@charges)
+  claim @admissions.all_distinct(at => at) and every at in @admissions { @members.has(at) }
   claim charges_cover(@charges, @log, @members, @in_force)
     and weigh_the_same(@charges, @log, @members, @in_force)
   claim total_weight(@charges) == countable_weight(@log, @members, @in_force)
@@ -30,55 +33,58 @@ pub type Traffic {
   claim @reaches.size == @charges.size and are_reaches(@reaches, @charges)
 
 // Collects the admissions among a pool's members that could have come while a limit was in force.
-pub fn Traffic.new(decisions: [Decision], members: [Size], in_force: Span) -> Traffic {
-  proved require are_members(members, decisions)
-  claim result.log == decisions and result.members == members and result.in_force == in_force
+pub fn Traffic.new(name: Str, log: [Decision], members: [Size], in_force: Span) -> Traffic {
+  proved require are_members(members, log)
+  claim result.name == name
+    and result.log == log
+    and result.members == members
+    and result.in_force == in_force
 
-  var positions = members.filter(at => {
-    decisions[at].outcome is :admitted and in_force.overlaps(decisions[at].time)
+  var admissions = members.filter(at => {
+    log[at].outcome is :admitted and in_force.overlaps(log[at].time)
   })
 
-  positions.sort_by_int(at => decisions[at].time.from.micros())
-  charges = positions.map(at => charge_for(decisions[at], in_force))
+  admissions.sort_by_int(at => log[at].time.from.micros())
+  charges = admissions.map(at => charge_for(log[at], in_force))
 
-  prove charges_cover(charges, decisions, members, in_force) by {
+  prove charges_cover(charges, log, members, in_force) by {
     prove every times: List<Int> {
       every from: Int {
         every to: Int {
-          if is_placement(decisions, times) {
-            admitted_weight(decisions, members, in_force, times, from, to)
+          if is_placement(log, times) {
+            admitted_weight(log, members, in_force, times, from, to)
               <= overlapping_weight(charges, from, to)
           }
         }
       }
     } by {
-      placed_within(charges, decisions, positions, in_force, times, from, to)
+      placed_within(charges, log, admissions, in_force, times, from, to)
     }
   }
 
-  prove weigh_the_same(charges, decisions, members, in_force) by {
+  prove weigh_the_same(charges, log, members, in_force) by {
     prove every from: Int {
       every to: Int {
         (if in_force == Span.all_time() {
-          inside_weight(charges, from, to) == sure_weight(decisions, members, from, to)
+          inside_weight(charges, from, to) == sure_weight(log, members, from, to)
         })
           and overlapping_weight(charges, from, to)
-            == possible_weight(decisions, members, in_force, from, to)
+            == possible_weight(log, members, in_force, from, to)
       }
     } by {
-      weighed_as_logged(charges, decisions, positions, in_force, from, to)
+      weighed_as_logged(charges, log, admissions, in_force, from, to)
     }
   }
 
   prove every at in members {
-    if is_countable(decisions, at, in_force) { positions.has(at) }
+    if is_countable(log, at, in_force) { admissions.has(at) }
   }
 
-  prove every i, at in positions {
-    charges[i].time == decisions[at].time.cut_to(in_force) and charges.has(charges[i])
+  prove every i, at in admissions {
+    charges[i].time == log[at].time.cut_to(in_force) and charges.has(charges[i])
   }
 
-  prove have_the_times(charges, decisions, members, in_force)
+  prove have_the_times(charges, log, members, in_force)
 
   var reaches = List<Moment>()
   for done, charge in charges {
@@ -87,14 +93,7 @@ pub fn Traffic.new(decisions: [Decision], members: [Size], in_force: Span) -> Tr
     reaches.push(max(charge.time.to, reaches.last() else charge.time.to))
   }
 
-  Traffic {
-    log: proof_only(decisions),
-    members: proof_only(members),
-    in_force: proof_only(in_force),
-    positions,
-    charges,
-    reaches,
-  }
+  Traffic { name, log, members, in_force, admissions, charges, reaches }
 }
 
 fn charge_for(admission: Decision, in_force: Span) -> Charge {
@@ -123,8 +122,13 @@ pub fn Traffic.count_started(self, time: Moment) -> Size {
   @charges.partition_point(charge => charge.time.from <= time)
 }
 
-spec fn are_charges(charges: [Charge], positions: [Size], log: [Decision], in_force: Span) -> Bool {
-  charges.size == positions.size and every i, at in positions {
+spec fn are_charges(
+  charges: [Charge],
+  admissions: [Size],
+  log: [Decision],
+  in_force: Span,
+) -> Bool {
+  charges.size == admissions.size and every i, at in admissions {
     is_countable(log, at, in_force)
       and charges[i].time == log[at].time.cut_to(in_force)
       and charges[i].is_sure == is_during(log[at].time, in_force)

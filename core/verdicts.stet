@@ -60,15 +60,13 @@ pub fn judge_pool(
     excuses_pool(result.justifiable_refusals, rule, in_force, log, members, coverage)
   }
 
-  traffic = Traffic(log, present, in_force)
+  traffic = Traffic(pool, log, present, in_force)
   proof absent_members_add_nothing(log, present, members, in_force)
   survey = Survey(traffic, rule)
   verdict = Verdict {
-    peak: find_peak(pool, proof_only(rule), traffic, survey),
-    justifiable_refusals: justifiable_refusals(
-      log, present, rule, in_force, traffic.charges, coverage,
-    ),
-    violations: find_violations(log, pool, present, rule, in_force, traffic, survey),
+    peak: find_peak(traffic, proof_only(rule), survey),
+    justifiable_refusals: justifiable_refusals(traffic, rule, coverage),
+    violations: find_violations(traffic, rule, survey),
   }
 
   proof same_violations(verdict.violations, pool, rule, in_force, log, present, members)

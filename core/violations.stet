@@ -45,36 +45,38 @@ data Episode { period: Span, worst: Reading }
 // A search gives only the worst period that ends at each moment, which may reach back into a
 // violation that's already reported, and stand for other bursts that don't. So the admissions
 // that a violation accounts for are set aside, and the later searches look at the rest.
-pub fn find_violations(
-  log: [Decision],
-  pool: Str,
-  members: [Size],
-  rule: Rule,
-  in_force: Span,
-  take traffic: Traffic,
-  take survey: Survey,
-) -> List<Violation> fails TooHeavy {
-  proved require traffic.log == log and traffic.members == members and traffic.in_force == in_force
+pub fn find_violations(take traffic: Traffic, rule: Rule, take survey: Survey) -> List<Violation>
+    fails TooHeavy {
+  spec whole = old traffic
+
   proved require survey.is_of(traffic.charges, rule)
-  claim if fails { countable_weight(log, members, in_force) > Int.max_value() }
+  claim if fails {
+    countable_weight(whole.log, whole.members, whole.in_force) > Int.max_value()
+  }
+
   claim if succeeds {
     every violation in result {
-      violation.pool == pool and is_sound(violation, rule, in_force, log, members)
+      violation.pool == whole.name
+        and is_sound(violation, rule, whole.in_force, whole.log, whole.members)
     }
   }
 
   claim if succeeds {
-    report_every_period(result, pool, rule, in_force, log, members)
+    report_every_period(result, whole.name, rule, whole.in_force, whole.log, whole.members)
   }
 
+  Traffic { name, log, members, in_force, .. } = traffic
   var violations = List<Violation>(), rest = copy members
   for search in certain_searches {
-    invariant traffic.log == log and traffic.members == rest and traffic.in_force == in_force
+    invariant traffic.name == name
+      and traffic.log == log
+      and traffic.members == rest
+      and traffic.in_force == in_force
     invariant survey.is_of(traffic.charges, rule)
     invariant countable_weight(log, rest, in_force) <= countable_weight(log, members, in_force)
     invariant every at in rest { members.has(at) }
     invariant every violation in violations {
-      violation.pool == pool and is_sound(violation, rule, in_force, log, members)
+      violation.pool == name and is_sound(violation, rule, in_force, log, members)
     }
 
     // This is why the last search only has to cover the rest.
@@ -82,36 +84,35 @@ pub fn find_violations(
       rest.has(at) or is_accounted_for(log[at].time, in_force, violations)
     }
 
-    definite = violations_in(survey.readings(search), search.basis, pool, rule, traffic)
+    definite = violations_in(survey.readings(search), search.basis, traffic, rule)
     if definite.is_empty() { continue }
-    rest = members_left(definite, search.basis, rule, in_force, log, rest)
+    rest = members_left(definite, search.basis, traffic, rule)
     violations.append(definite)
-    traffic = Traffic(log, rest, in_force)
+    traffic = Traffic(name, log, rest, in_force)
     survey = Survey(traffic, rule)
   }
 
-  possible = violations_in(survey.possible, :overlapping, pool, rule, traffic)
-  proof the_rest_is_enough(violations, possible, pool, rule, in_force, log, members, rest)
+  possible = violations_in(survey.possible, :overlapping, traffic, rule)
+  proof the_rest_is_enough(violations, possible, name, rule, in_force, log, members, rest)
   violations + possible
 }
 
 fn violations_in(
   readings: [Reading],
   basis: Basis,
-  pool: Str,
-  rule: Rule,
   traffic: Traffic,
+  rule: Rule,
 ) -> List<Violation> {
   proved require every reading in readings { counts(reading, basis, rule, traffic.charges) }
 
   claim are_in_turn(result)
   claim every violation in result {
-    violation.pool == pool
+    violation.pool == traffic.name
       and is_sound(violation, rule, traffic.in_force, traffic.log, traffic.members)
   }
 
   claim if basis is :overlapping and bound_every_period(readings, rule, traffic.charges) {
-    report_every_period(result, pool, rule, traffic.in_force, traffic.log, traffic.members)
+    report_every_period(result, traffic.name, rule, traffic.in_force, traffic.log, traffic.members)
   }
 
   excesses = readings.filter(reading => reading.needed > rule.capacity())
@@ -120,15 +121,17 @@ fn violations_in(
   for done, episode in found {
     invariant violations.size == done and every at, violation in violations {
       violation.period == found[at].period
-        and violation.pool == pool
+        and violation.pool == traffic.name
         and is_sound(violation, rule, traffic.in_force, traffic.log, traffic.members)
     }
 
-    violations.push(violation_in(episode, pool, rule, traffic, basis))
+    violations.push(violation_in(episode, basis, traffic, rule))
   }
 
   prove if basis is :overlapping and bound_every_period(readings, rule, traffic.charges) {
-    report_every_period(violations, pool, rule, traffic.in_force, traffic.log, traffic.members)
+    report_every_period(
+      violations, traffic.name, rule, traffic.in_force, traffic.log, traffic.members,
+    )
   } by {
     prove every reading in readings {
       if reading.needed > rule.capacity() {
@@ -137,7 +140,7 @@ fn violations_in(
     }
 
     every_period_is_reported(
-      violations, readings, pool, rule, traffic.in_force, traffic.charges, traffic.log,
+      violations, readings, traffic.name, rule, traffic.in_force, traffic.charges, traffic.log,
       traffic.members,
     )
   }
@@ -149,43 +152,38 @@ fn certainty_of(basis: Basis) -> Certainty {
   if basis is :overlapping { :possible } else { :definite }
 }
 
-fn violation_in(
-  episode: Episode,
-  pool: Str,
-  rule: Rule,
-  traffic: Traffic,
-  basis: Basis,
-) -> Violation {
+fn violation_in(episode: Episode, basis: Basis, traffic: Traffic, rule: Rule) -> Violation {
   proved require counts(episode.worst, basis, rule, traffic.charges)
   proved require episode.worst.needed > rule.capacity()
     and is_during(episode.worst.span, episode.period)
-  claim result.pool == pool and result.period == episode.period
+  claim result.pool == traffic.name and result.period == episode.period
   claim is_sound(result, rule, traffic.in_force, traffic.log, traffic.members)
 
   burst = list_burst(traffic, basis, episode.worst)
   proof shows_its_need(burst, basis, rule, traffic.in_force, traffic.log, traffic.members)
   prove identical(rule.with_capacity(rule.capacity()), rule)
   allowed = Weight(allowance_for(rule, burst))
-  Violation { pool, certainty: certainty_of(basis), period: episode.period, burst, allowed }
+  Violation {
+    pool: traffic.name,
+    certainty: certainty_of(basis),
+    period: episode.period,
+    burst,
+    allowed,
+  }
 }
 
 // Leaves out the members that one search's violations account for, and those that the limit can't
 // count.
-fn members_left(
-  violations: [Violation],
-  basis: Basis,
-  rule: Rule,
-  in_force: Span,
-  log: [Decision],
-  members: [Size],
-) -> List<Size> {
-  proved require are_in_turn(violations) and are_members(members, log)
-  claim are_members(result, log) and every at in result { members.has(at) }
-  claim countable_weight(log, result, in_force) <= countable_weight(log, members, in_force)
-  claim every at in members {
-    result.has(at) or is_accounted_for(log[at].time, in_force, violations)
+fn members_left(violations: [Violation], basis: Basis, traffic: Traffic, rule: Rule) -> List<Size> {
+  proved require are_in_turn(violations)
+  claim are_members(result, traffic.log) and every at in result { traffic.members.has(at) }
+  claim countable_weight(traffic.log, result, traffic.in_force)
+    <= countable_weight(traffic.log, traffic.members, traffic.in_force)
+  claim every at in traffic.members {
+    result.has(at) or is_accounted_for(traffic.log[at].time, traffic.in_force, violations)
   }
 
+  Traffic { log, members, in_force, .. } = traffic
   var left = List<Size>()
   for done, at in members {
     invariant countable_weight(log, left, in_force)
