@@ -45,7 +45,7 @@ pub type TooHeavy = tallies.TooHeavy
 // limit only judges the decisions that were made while it was in force.
 pub fn audit(log: [Decision], limits: [Limit], coverage: Coverage) -> Report fails TooHeavy {
   claim if fails {
-    any limit in limits { meaning.is_too_heavy(log, limit.scope, limit.in_force) }
+    any limit in limits { meaning.is_too_heavy(audits.pools_under(limit, log)) }
   }
 
   claim if succeeds {
@@ -97,12 +97,12 @@ pub fn audit(log: [Decision], limits: [Limit], coverage: Coverage) -> Report fai
 pub fn heaviest_windows(log: [Decision], scope: Scope, length: Duration) -> List<Peak>
     fails TooHeavy {
   require length > 0s
-  claim if fails { meaning.is_too_heavy(log, scope, Span.all_time()) }
+  claim if fails { meaning.is_too_heavy(meaning.pools_in(log, scope)) }
 
   // Each pool that admitted anything has one peak. Wherever the times fall, its fullest window held
   // from `certain.needed` through `possible.needed`, and some times make it the latter.
   claim if succeeds {
-    peaks.are_peaks(result, Rule.per_window(0, length), Span.all_time(), log, scope)
+    peaks.are_peaks(result, meaning.pools_in(log, scope), Rule.per_window(0, length))
   }
 
   peaks.heaviest_windows(log, scope, length)
@@ -112,7 +112,7 @@ pub fn heaviest_windows(log: [Decision], scope: Scope, length: Duration) -> List
 // sustained rates.
 pub fn burst_allowances(log: [Decision], scope: Scope, rates: [Rate]) -> List<Allowance>
     fails TooHeavy {
-  claim if fails { meaning.is_too_heavy(log, scope, Span.all_time()) }
+  claim if fails { meaning.is_too_heavy(meaning.pools_in(log, scope)) }
   claim if succeeds { result.map(allowance => allowance.rate) == rates }
 
   // A burst of less than `at_least` was broken wherever the times fall, and `at_most` is the
@@ -128,20 +128,20 @@ pub fn burst_allowances(log: [Decision], scope: Scope, rates: [Rate]) -> List<Al
 // lists the periods that hold the earliest or the latest time of one of the pool's admissions.
 pub fn statement_of_use(log: [Decision], scope: Scope, resets: Resets) -> List<PeriodUse>
     fails TooHeavy {
-  claim if fails { meaning.is_too_heavy(log, scope, Span.all_time()) }
+  claim if fails { meaning.is_too_heavy(meaning.pools_in(log, scope)) }
 
   // Each line is for one whole period. Wherever the times fall, the pool's use in it was from
   // `at_least`, which must have fallen there, through `at_most`, which could have.
   claim if succeeds {
     every line in result {
-      statements.is_true_use(line, resets, log, meaning.members_of(log, scope, line.pool))
+      statements.is_true_use(line, meaning.pools_in(log, scope).named(line.pool), resets)
     }
   }
 
   // No period that holds the earliest or the latest time of an admission is left out.
   claim if succeeds {
-    every pool: Text {
-      statements.states_every_end(result, pool, log, meaning.members_of(log, scope, pool))
+    every name: Text {
+      statements.states_every_end(result, meaning.pools_in(log, scope).named(name))
     }
   }
 

@@ -1,18 +1,20 @@
 // Judges a log against all of its limits.
 import ./decisions { Decision }
 import ./meaning {
-  admits_any, could_be_during, draws_on, is_refusal, is_tightest, is_too_heavy, members_of,
-  outweighs_first_allowance, needs_no_debt, surely_had_room,
+  Pools, admits_any, could_be_during, draws_on, is_refusal, is_tightest, is_too_heavy,
+  needs_no_debt, outweighs_first_allowance, surely_had_room,
 }
 import ./peaks {
-  Peak, are_peaks, are_some_peaks, first_is_tightest, has_peak, most_needed, sort_heaviest_first,
+  Peak, are_peaks, are_some_peaks, first_is_tightest, has_peak, idle_pools_obey, most_needed,
+  sort_heaviest_first,
 }
 import ./refusals { Coverage }
 import ./rules { Rule }
 import ./scopes { KeyIndex, Scope, are_pools_during, sort_uniquely }
 import ./spans { Span }
 import ./tallies { TooHeavy }
-import ./verdicts { excuses_pool, judge_pool }
+import ./traffic { Traffic }
+import ./verdicts { absent_members_add_nothing, excuses_pool, judge_pool, same_verdict }
 import ./violations { Violation, is_sound, report_every_period }
 
 // A promise that each of the scope's pools keeps to the rule. The name is only for the reader.
@@ -23,6 +25,10 @@ pub data Limit {
   // The limit only counts the decisions that were made in this span, and starts it with its whole
   // allowance. `Span.since` and `Span.through` leave one end open.
   in_force: Span = Span.all_time(),
+}
+
+pub spec fn pools_under(limit: Limit, log: [Decision]) -> Pools {
+  Pools { log, scope: limit.scope, in_force: limit.in_force }
 }
 
 // How the traffic measured up to one limit.
@@ -50,7 +56,7 @@ pub data Report {
 
 pub fn audit(log: [Decision], limits: [Limit], coverage: Coverage) -> Report fails TooHeavy {
   claim if fails {
-    any limit in limits { is_too_heavy(log, limit.scope, limit.in_force) }
+    any limit in limits { is_too_heavy(pools_under(limit, log)) }
   }
 
   claim if succeeds {
@@ -98,11 +104,11 @@ pub fn audit(log: [Decision], limits: [Limit], coverage: Coverage) -> Report fai
       is_limited[at] == any each in limits[..done] { could_cover(each, log[at]) }
     }
 
-    pools = index.pools(limit.scope, limit.in_force)
+    by_pool = index.pools(limit.scope, limit.in_force)
 
     // Marking comes first, since its short loop brings the decisions into the cache sooner.
-    mark_covered(edit is_limited, log, limit, pools)
-    findings.push(judge(log, limit, pools, coverage))
+    mark_covered(edit is_limited, log, limit, by_pool)
+    findings.push(judge(log, limit, by_pool, coverage))
   }
 
   Report {
@@ -146,20 +152,20 @@ fn mark_covered(
   edit marks: List<Bool>,
   log: [Decision],
   limit: Limit,
-  pools: Map<Text, List<Size>>,
+  by_pool: Map<Text, List<Size>>,
 ) {
   proved require marks.size == log.size
-    and are_pools_during(pools, log, limit.scope, limit.in_force)
+    and are_pools_during(by_pool, log, limit.scope, limit.in_force)
   claim marks.size == log.size and every at in 0..log.size {
     marks[at] == ((old marks)[at] or could_cover(limit, log[at]))
   }
 
-  for _, members in pools {
+  for _, members in by_pool {
     invariant marks.size == log.size and every at in 0..log.size {
       marks[at]
         == ((old marks)[at]
           or (limit.in_force.overlaps(log[at].time)
-            and any name, listed in pools { not _rest.has(name) and listed.has(at) }))
+            and any name, listed in by_pool { not _rest.has(name) and listed.has(at) }))
     }
 
     spec before = marks
@@ -193,10 +199,16 @@ fn needless_refusals(log: [Decision], findings: [Finding]) -> List<Size> {
   positions_where(log.size, at => log[at].outcome is :refused and not is_justifiable[at])
 }
 
-fn judge(log: [Decision], limit: Limit, pools: Map<Text, List<Size>>, coverage: Coverage) -> Finding
-    fails TooHeavy {
-  proved require are_pools_during(pools, log, limit.scope, limit.in_force)
-  claim if fails { is_too_heavy(log, limit.scope, limit.in_force) }
+fn judge(
+  log: [Decision],
+  limit: Limit,
+  by_pool: Map<Text, List<Size>>,
+  coverage: Coverage,
+) -> Finding fails TooHeavy {
+  spec pools = pools_under(limit, log)
+
+  proved require are_pools_during(by_pool, log, limit.scope, limit.in_force)
+  claim if fails { is_too_heavy(pools) }
   claim if succeeds {
     identical(result.limit, limit) and accuses_rightly(result, log)
   }
@@ -209,38 +221,22 @@ fn judge(log: [Decision], limit: Limit, pools: Map<Text, List<Size>>, coverage: 
   }
 
   var violations = List<Violation>(), peaks = List<Peak>(), justifiable = List<Size>()
-  for pool, present in pools {
-    invariant are_some_peaks(peaks, limit.rule, limit.in_force, log, limit.scope)
+  for name, members in by_pool {
+    invariant are_some_peaks(peaks, pools, limit.rule)
       and every peak in peaks { not _rest.has(peak.pool) }
-    invariant every name, _ in pools {
-      _rest.has(name)
-        or excuses_pool(
-          justifiable,
-          limit.rule,
-          limit.in_force,
-          log,
-          members_of(log, limit.scope, name),
-          coverage,
-        )
+    invariant every each, _ in by_pool {
+      _rest.has(each) or excuses_pool(justifiable, pools.named(each), limit.rule, coverage)
     }
 
-    invariant every name, _ in pools {
-      _rest.has(name)
-        or report_every_period(
-          violations,
-          name,
-          limit.rule,
-          limit.in_force,
-          log,
-          members_of(log, limit.scope, name),
-        )
+    invariant every each, _ in by_pool {
+      _rest.has(each) or report_every_period(violations, pools.named(each), limit.rule)
     }
 
     invariant every at in justifiable { has_fresh_excuse(limit, log, at, coverage) }
 
-    spec members = members_of(log, limit.scope, pool)
-    verdict =
-      judge_pool(log, pool, present, proof_only(members), limit.rule, limit.in_force, coverage)
+    proof absent_members_add_nothing(members, pools.named(name))
+    verdict = judge_pool(Traffic(name, log, members, limit.in_force), limit.rule, coverage)
+    proof same_verdict(verdict, members, pools.named(name), limit.rule, coverage)
     prove every at in verdict.justifiable_refusals { has_fresh_excuse(limit, log, at, coverage) }
 
     violations.append(verdict.violations)
@@ -249,33 +245,30 @@ fn judge(log: [Decision], limit: Limit, pools: Map<Text, List<Size>>, coverage: 
   }
 
   // The limit could count nothing in any other pool.
-  prove every pool: Text {
-    pools.has(pool) or not admits_any(log, members_of(log, limit.scope, pool), limit.in_force)
-  }
+  prove every name: Text { by_pool.has(name) or not admits_any(pools.named(name)) }
 
   violations.sort_by(violation => (violation.period.from, violation.pool[..]))
-  prove every pool: Text { has_peak(pool, peaks, log, limit.scope, limit.in_force) }
+  prove every name: Text {
+    report_every_period(violations, pools.named(name), limit.rule)
+  } by {
+    if not by_pool.has(name) { idle_pools_obey(pools.named(name), limit.rule) }
+  }
+
+  prove every name: Text { has_peak(peaks, pools.named(name)) }
   sort_heaviest_first(edit peaks)
-  proof first_is_tightest(peaks, limit.rule, limit.in_force, log, limit.scope)
+  proof first_is_tightest(peaks, pools, limit.rule)
   sort_uniquely(edit justifiable)
 
   // Naming each refusal's pools here saves the prover a long search.
   prove every at in 0..log.size {
-    every pool: Text {
-      if is_refusal(log, at) and not justifiable.has(at) and draws_on(log[at], limit.scope, pool) {
-        surely_had_room(
-          limit.rule,
-          limit.in_force,
-          log,
-          members_of(log, limit.scope, pool),
-          at,
-          coverage,
-        )
+    every name: Text {
+      if is_refusal(log, at) and not justifiable.has(at) and draws_on(log[at], limit.scope, name) {
+        surely_had_room(pools.named(name), limit.rule, at, coverage)
       }
     }
   } by {
-    prove members_of(log, limit.scope, pool).has(at)
-    prove pools.has(pool) or not could_be_during(log[at].time, limit.in_force)
+    prove pools.named(name).members.has(at)
+    prove by_pool.has(name) or not could_be_during(log[at].time, limit.in_force)
   }
 
   tightest = limit.rule.with_capacity(most_needed(peaks))
@@ -301,21 +294,21 @@ pub spec fn accuses_rightly(finding: Finding, log: [Decision]) -> Bool {
 }
 
 spec fn is_true_of(violation: Violation, limit: Limit, log: [Decision]) -> Bool {
-  is_sound(violation, limit.rule, limit.in_force, log, members_of(log, limit.scope, violation.pool))
+  is_sound(violation, pools_under(limit, log).named(violation.pool), limit.rule)
 }
 
 pub spec fn misses_nothing(finding: Finding, log: [Decision]) -> Bool {
-  Limit { scope, rule, in_force, .. } = finding.limit
-  every pool: Text {
-    report_every_period(finding.violations, pool, rule, in_force, log, members_of(log, scope, pool))
+  (pools, rule) = (pools_under(finding.limit, log), finding.limit.rule)
+  every name: Text {
+    report_every_period(finding.violations, pools.named(name), rule)
   }
 }
 
 pub spec fn measures_rightly(finding: Finding, log: [Decision]) -> Bool {
-  Limit { scope, rule, in_force, .. } = finding.limit
+  (pools, rule) = (pools_under(finding.limit, log), finding.limit.rule)
   identical(finding.tightest, rule.with_capacity(finding.tightest.capacity()))
-    and is_tightest(finding.tightest.capacity(), rule, in_force, log, scope)
-    and are_peaks(finding.peaks, rule, in_force, log, scope)
+    and is_tightest(finding.tightest.capacity(), pools, rule)
+    and are_peaks(finding.peaks, pools, rule)
 }
 
 pub spec fn has_fresh_excuses(finding: Finding, log: [Decision], coverage: Coverage) -> Bool {
@@ -324,11 +317,11 @@ pub spec fn has_fresh_excuses(finding: Finding, log: [Decision], coverage: Cover
 
 spec fn has_fresh_excuse(limit: Limit, log: [Decision], at: Size, coverage: Coverage) -> Bool {
   opaque
-  any pool: Text {
-    members = members_of(log, limit.scope, pool)
-    members.has(at)
-      and needs_no_debt(limit.rule, limit.in_force, log, members, at, coverage)
-      and outweighs_first_allowance(limit.rule, limit.in_force, log, members, at, coverage)
+  any name: Text {
+    pool = pools_under(limit, log).named(name)
+    pool.members.has(at)
+      and needs_no_debt(pool, limit.rule, at, coverage)
+      and outweighs_first_allowance(pool, limit.rule, at, coverage)
   }
 }
 
@@ -341,16 +334,9 @@ spec fn excuses_enough(finding: Finding, log: [Decision], coverage: Coverage) ->
 }
 
 pub spec fn had_room_under(limit: Limit, log: [Decision], at: Int, coverage: Coverage) -> Bool {
-  0 <= at < log.size and every pool: Text {
-    if draws_on(log[at], limit.scope, pool) {
-      surely_had_room(
-        limit.rule,
-        limit.in_force,
-        log,
-        members_of(log, limit.scope, pool),
-        at,
-        coverage,
-      )
+  0 <= at < log.size and every name: Text {
+    if draws_on(log[at], limit.scope, name) {
+      surely_had_room(pools_under(limit, log).named(name), limit.rule, at, coverage)
     }
   }
 }
@@ -364,7 +350,7 @@ pub spec fn lists_the_unlimited(listed: [Size], limits: [Limit], log: [Decision]
 spec fn could_cover(limit: Limit, decision: Decision) -> Bool {
   opaque
   could_be_during(decision.time, limit.in_force)
-    and any pool: Text { draws_on(decision, limit.scope, pool) }
+    and any name: Text { draws_on(decision, limit.scope, name) }
 }
 
 spec fn are_refusals(positions: [Size], log: [Decision]) -> Bool {

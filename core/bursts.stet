@@ -1,11 +1,10 @@
 // Lists the admissions behind a reading, and says what such a burst shows about a rule.
 part proofs/bursts
 
-import ./decisions { Decision }
 import ./meaning {
-  admitted_weight, always_break, are_members, could_be_during, could_break, could_count_during,
-  falls_in, is_admission, is_always_obeyed, is_during, is_obeyed, is_placement, listed_weight,
-  permits,
+  Pool, admitted_weight, always_break, are_members, could_be_during, could_break,
+  could_count_during, falls_in, is_admission, is_always_obeyed, is_during, is_obeyed, is_placement,
+  listed_weight, permits,
 }
 import ./readings {
   Charge, Reading, counts_inside, counts_one, counts_overlapping, inside_weight, is_one_period,
@@ -42,7 +41,7 @@ pub fn list_burst(traffic: Traffic, basis: Basis, reading: Reading) -> Burst {
   claim result.span == reading.span and result.needed == reading.needed
   claim every rule: Rule {
     if counts(reading, basis, rule, traffic.charges) {
-      is_burst_of(result, basis, rule, traffic.in_force, traffic.log, traffic.members)
+      is_burst_of(result, basis, traffic.pool(), rule)
     }
   }
 
@@ -140,38 +139,33 @@ pub spec fn counts(reading: Reading, basis: Basis, rule: Rule, charges: [Charge]
   }
 }
 
-// The burst lists admissions of these members, none twice, and gives their weight.
-pub spec fn lists_admissions(burst: Burst, log: [Decision], members: [Size]) -> Bool {
-  are_members(burst.admissions, log)
-    and (every at in burst.admissions { members.has(at) and is_admission(log, at) })
-    and listed_weight(log, burst.admissions) == burst.weight
+// The burst lists admissions of the pool, none twice, and gives their weight.
+pub spec fn lists_admissions(burst: Burst, pool: Pool) -> Bool {
+  are_members(burst.admissions, pool.log)
+    and (every at in burst.admissions { pool.members.has(at) and is_admission(pool.log, at) })
+    and listed_weight(pool.log, burst.admissions) == burst.weight
 }
 
-pub spec fn lies_in_span(burst: Burst, log: [Decision], in_force: Span) -> Bool {
+pub spec fn lies_in_span(burst: Burst, pool: Pool) -> Bool {
   every at in burst.admissions {
-    at < log.size and is_during(log[at].time, burst.span) and is_during(log[at].time, in_force)
+    at < pool.log.size
+      and is_during(pool.log[at].time, burst.span)
+      and is_during(pool.log[at].time, pool.in_force)
   }
 }
 
-pub spec fn could_lie_in_span(burst: Burst, log: [Decision], in_force: Span) -> Bool {
+pub spec fn could_lie_in_span(burst: Burst, pool: Pool) -> Bool {
   every at in burst.admissions {
-    at < log.size and could_count_during(log[at].time, burst.span, in_force)
+    at < pool.log.size and could_count_during(pool.log[at].time, burst.span, pool.in_force)
   }
 }
 
-pub spec fn is_burst_of(
-  burst: Burst,
-  basis: Basis,
-  rule: Rule,
-  in_force: Span,
-  log: [Decision],
-  members: [Size],
-) -> Bool {
-  lists_admissions(burst, log, members)
+pub spec fn is_burst_of(burst: Burst, basis: Basis, pool: Pool, rule: Rule) -> Bool {
+  lists_admissions(burst, pool)
     and (if basis is :overlapping {
-      is_one_period(burst.span, rule) and could_lie_in_span(burst, log, in_force)
+      is_one_period(burst.span, rule) and could_lie_in_span(burst, pool)
     } else {
-      lies_in_span(burst, log, in_force)
+      lies_in_span(burst, pool)
     })
     and if basis is :alone {
       burst.admissions.size == 1 and burst.needed == burst.weight
@@ -182,19 +176,19 @@ pub spec fn is_burst_of(
 
 // With less capacity than the burst needed, its admissions break the rule wherever their times
 // fall.
-pub spec fn must_need(burst: Burst, rule: Rule, in_force: Span, log: [Decision]) -> Bool {
+pub spec fn must_need(burst: Burst, pool: Pool, rule: Rule) -> Bool {
   every capacity: Weight {
     if capacity < burst.needed {
-      always_break(rule.with_capacity(capacity), in_force, log, burst.admissions)
+      always_break(pool.only(burst.admissions), rule.with_capacity(capacity))
     }
   }
 }
 
 // With less capacity than the burst needed, their times could fall so that they break the rule.
-pub spec fn could_need(burst: Burst, rule: Rule, in_force: Span, log: [Decision]) -> Bool {
+pub spec fn could_need(burst: Burst, pool: Pool, rule: Rule) -> Bool {
   every capacity: Weight {
     if capacity < burst.needed {
-      could_break(rule.with_capacity(capacity), in_force, log, burst.admissions)
+      could_break(pool.only(burst.admissions), rule.with_capacity(capacity))
     }
   }
 }

@@ -80,34 +80,50 @@ pub spec fn members_of(log: [Decision], scope: Scope, pool: Str) -> List<Size> {
   pool_members(log, scope, pool, log.size)
 }
 
-// These are some of a pool's members, and include all that could have come in the span.
-pub spec fn stand_for(some_members: [Size], members: [Size], log: [Decision], span: Span) -> Bool {
-  are_members(some_members, log)
-    and are_members(members, log)
-    and (every at in some_members { members.has(at) })
-    and every at in members {
-      if could_be_during(log[at].time, span) { some_members.has(at) }
+// One pool under one limit, apart from the rule, since a pool is measured against many rules.
+pub spec data Pool {
+  name: Text,
+  log: List<Decision>,
+  // The positions of the pool's decisions in the log.
+  members: List<Size>,
+  in_force: Span,
+}
+
+// The pool as it would be with just these members.
+pub spec fn Pool.only(self, members: [Size]) -> Pool { Pool { ..self, members } }
+
+// All the pools under one limit.
+pub spec data Pools { log: List<Decision>, scope: Scope, in_force: Span }
+
+// A scope's pools, under a limit that's always in force.
+pub spec fn pools_in(log: [Decision], scope: Scope) -> Pools {
+  Pools { log, scope, in_force: Span.all_time() }
+}
+
+pub spec fn Pools.named(self, name: Str) -> Pool {
+  Pool { name, log: @log, members: members_of(@log, @scope, name), in_force: @in_force }
+}
+
+// These are some of a pool's members, and include all that could have come while its limit was in
+// force.
+pub spec fn stand_for(members: [Size], pool: Pool) -> Bool {
+  are_members(members, pool.log)
+    and are_members(pool.members, pool.log)
+    and (every at in members { pool.members.has(at) })
+    and every at in pool.members {
+      if could_be_during(pool.log[at].time, pool.in_force) { members.has(at) }
     }
 }
 
 // What the limit could count of one of the pools is too much for an Int.
-pub spec fn is_too_heavy(log: [Decision], scope: Scope, in_force: Span) -> Bool {
-  any pool: Text {
-    countable_weight(log, members_of(log, scope, pool), in_force) > Int.max_value()
-  }
+pub spec fn is_too_heavy(pools: Pools) -> Bool {
+  any name: Text { countable_weight(pools.named(name)) > Int.max_value() }
 }
 
-// The weight that the decisions at these positions admitted, at times `from` through `to`, while
-// the limit was in force.
-pub spec fn admitted_weight(
-  log: [Decision],
-  positions: [Size],
-  in_force: Span,
-  times: [Int],
-  from: Int,
-  to: Int,
-) -> Int {
-  positions.sum(
+// The weight that the pool admitted at times `from` through `to`, while the limit was in force.
+pub spec fn admitted_weight(pool: Pool, times: [Int], from: Int, to: Int) -> Int {
+  Pool { log, members, in_force, .. } = pool
+  members.sum(
     at => if at < times.size and from <= times[at] <= to and falls_in(times[at], in_force) {
       weight_at(log, at)
     } else {
@@ -120,9 +136,10 @@ pub spec fn falls_in(time: Int, span: Span) -> Bool {
   span.from.micros() <= time <= span.to.micros()
 }
 
-// The weight of those that must have come at times `from` through `to`.
-pub spec fn sure_weight(log: [Decision], positions: [Size], from: Int, to: Int) -> Int {
-  positions.sum(
+// The weight of its admissions that must have come at times `from` through `to`.
+pub spec fn sure_weight(pool: Pool, from: Int, to: Int) -> Int {
+  Pool { log, members, .. } = pool
+  members.sum(
     at => if at < log.size
         and from <= log[at].time.from.micros()
         and log[at].time.to.micros() <= to {
@@ -134,14 +151,9 @@ pub spec fn sure_weight(log: [Decision], positions: [Size], from: Int, to: Int) 
 }
 
 // The weight of those that could have come then, while the limit was in force.
-pub spec fn possible_weight(
-  log: [Decision],
-  positions: [Size],
-  in_force: Span,
-  from: Int,
-  to: Int,
-) -> Int {
-  positions.sum(
+pub spec fn possible_weight(pool: Pool, from: Int, to: Int) -> Int {
+  Pool { log, members, in_force, .. } = pool
+  members.sum(
     at => if at < log.size
         and could_be_during(log[at].time, in_force)
         and max(log[at].time.from, in_force.from).micros() <= to
@@ -154,8 +166,9 @@ pub spec fn possible_weight(
 }
 
 // The weight of those that could have come while the limit was in force.
-pub spec fn countable_weight(log: [Decision], positions: [Size], in_force: Span) -> Int {
-  positions.sum(at => if is_countable(log, at, in_force) { weight_at(log, at) } else { 0 })
+pub spec fn countable_weight(pool: Pool) -> Int {
+  Pool { log, members, in_force, .. } = pool
+  members.sum(at => if is_countable(log, at, in_force) { weight_at(log, at) } else { 0 })
 }
 
 pub spec fn is_countable(log: [Decision], at: Int, in_force: Span) -> Bool {
@@ -170,8 +183,8 @@ pub spec fn is_admission(log: [Decision], at: Int) -> Bool {
   0 <= at < log.size and log[at].outcome is :admitted
 }
 
-pub spec fn admits_any(log: [Decision], positions: [Size], in_force: Span) -> Bool {
-  any at in positions { is_countable(log, at, in_force) }
+pub spec fn admits_any(pool: Pool) -> Bool {
+  any at in pool.members { is_countable(pool.log, at, pool.in_force) }
 }
 
 // These are positions in the log, in increasing order.
@@ -233,39 +246,28 @@ pub spec fn permits(rule: Rule, weight: Int, from: Int, to: Int) -> Bool {
   }
 }
 
-// Whether the decisions at these positions kept to the rule in every period.
-pub spec fn is_obeyed(
-  rule: Rule,
-  in_force: Span,
-  log: [Decision],
-  positions: [Size],
-  times: [Int],
-) -> Bool {
+// Whether the pool kept to the rule in every period.
+pub spec fn is_obeyed(pool: Pool, rule: Rule, times: [Int]) -> Bool {
   every from: Int {
     every to: Int {
       if from <= to {
-        permits(rule, admitted_weight(log, positions, in_force, times, from, to), from, to)
+        permits(rule, admitted_weight(pool, times, from, to), from, to)
       }
     }
   }
 }
 
-// Whether a window or a quota had room for the decision at `at`, after what those at `positions`
-// admitted, wherever the times fall. A limit that isn't in force has room for anything.
-pub spec fn fits_window_or_quota(
-  rule: Rule,
-  in_force: Span,
-  log: [Decision],
-  positions: [Size],
-  at: Int,
-) -> Bool {
+// Whether a window or a quota had room for the decision at `at`, after what the pool admitted,
+// wherever the times fall. A limit that isn't in force has room for anything.
+pub spec fn fits_window_or_quota(pool: Pool, rule: Rule, at: Int) -> Bool {
   opaque
+  Pool { log, in_force, .. } = pool
   0 <= at < log.size and every times: List<Int> {
     every from: Int {
       if is_placement(log, times) and falls_in(times[at], in_force) and from <= times[at] {
         permits(
           rule,
-          admitted_weight(log, positions, in_force, times, from, times[at]) + log[at].weight,
+          admitted_weight(pool, times, from, times[at]) + log[at].weight,
           from,
           times[at],
         )
@@ -277,44 +279,28 @@ pub spec fn fits_window_or_quota(
 // Whether the rule had room for the decision at `at`, even after any admissions that the log leaves
 // out. Nothing is known of the traffic outside an excerpt, so only a weight of 0 can have room
 // there while the limit is in force.
-pub spec fn surely_had_room(
-  rule: Rule,
-  in_force: Span,
-  log: [Decision],
-  positions: [Size],
-  at: Int,
-  coverage: Coverage,
-) -> Bool {
+pub spec fn surely_had_room(pool: Pool, rule: Rule, at: Int, coverage: Coverage) -> Bool {
   opaque
-  if rule is :bucket(rate, burst) {
-    return fits_bucket(rate, burst, in_force, log, positions, at, coverage)
-  }
+  if rule is :bucket(rate, burst) { return fits_bucket(pool, rate, burst, at, coverage) }
 
-  0 <= at < log.size
-    and fits_window_or_quota(rule, in_force, log, positions, at)
+  0 <= at < pool.log.size
+    and fits_window_or_quota(pool, rule, at)
     and if coverage is :during(recorded) {
-      (log[at].weight == 0 or only_counts_during(log[at].time, recorded, in_force))
-        and fits_window_or_quota_in_excerpt(rule, in_force, log, positions, at, recorded)
+      (pool.log[at].weight == 0 or only_counts_during(pool.log[at].time, recorded, pool.in_force))
+        and fits_window_or_quota_in_excerpt(pool, rule, at, recorded)
     }
 }
 
 // The decision at `at` could have lacked room even without the weight from before an earlier
 // moment, if a quota reset then, or if that weight only left a bucket empty. That's only asked
 // where the log is known to have every admission since the moment.
-pub spec fn needs_no_debt(
-  rule: Rule,
-  in_force: Span,
-  log: [Decision],
-  positions: [Size],
-  at: Int,
-  coverage: Coverage,
-) -> Bool {
+pub spec fn needs_no_debt(pool: Pool, rule: Rule, at: Int, coverage: Coverage) -> Bool {
   opaque
-  if not 0 <= at < log.size { return false }
-  Decision { time, weight, .. } = log[at]
+  if not 0 <= at < pool.log.size { return false }
+  Decision { time, weight, .. } = pool.log[at]
   (if rule is :bucket(_, _) { weight > 0 }) and every since: Moment {
     if since <= time.from and is_logged(since, time.to, coverage) {
-      wanted = possible_weight(log, positions, in_force, since.micros(), time.to.micros()) + weight
+      wanted = possible_weight(pool, since.micros(), time.to.micros()) + weight
       match rule {
         :window(_) => true
         :bucket(rate, burst) => wanted > burst
@@ -328,18 +314,12 @@ pub spec fn needs_no_debt(
 // The decision at `at` could have come while the limit was in force, and could have lacked room
 // even if the limit started with its whole allowance. The latter is only asked where the log is
 // known to have every admission since that start.
-pub spec fn outweighs_first_allowance(
-  rule: Rule,
-  in_force: Span,
-  log: [Decision],
-  positions: [Size],
-  at: Int,
-  coverage: Coverage,
-) -> Bool {
+pub spec fn outweighs_first_allowance(pool: Pool, rule: Rule, at: Int, coverage: Coverage) -> Bool {
   opaque
+  Pool { log, in_force, .. } = pool
   if not 0 <= at < log.size { return false }
   latest = min(log[at].time.to, in_force.to)
-  since_start = possible_weight(log, positions, in_force, in_force.from.micros(), latest.micros())
+  since_start = possible_weight(pool, in_force.from.micros(), latest.micros())
   could_be_during(log[at].time, in_force)
     and if is_logged(in_force.from, latest, coverage) {
       since_start + log[at].weight > rule.capacity()
@@ -390,18 +370,11 @@ pub spec fn could_be_left_out(unlogged: [Unlogged], coverage: Coverage) -> Bool 
 }
 
 // One way that a pool's traffic could really have gone.
-pub spec data History {
-  in_force: Span,
-  log: List<Decision>,
-  positions: List<Size>,
-  times: List<Int>,
-  unlogged: List<Unlogged>,
-}
+pub spec data History { pool: Pool, times: List<Int>, unlogged: List<Unlogged> }
 
 // The weight that the limit counted at times `from` through `to`.
 pub spec fn History.weight(self, from: Int, to: Int) -> Int {
-  admitted_weight(@log, @positions, @in_force, @times, from, to)
-    + unlogged_weight(@unlogged, @in_force, from, to)
+  admitted_weight(@pool, @times, from, to) + unlogged_weight(@unlogged, @pool.in_force, from, to)
 }
 
 // What a bucket holds after the admissions at `now`, in parts of a token, of which `rate.weight`
@@ -419,22 +392,20 @@ pub spec fn History.parts_held(self, rate: Rate, burst: Weight, now: Int) -> Int
 // Whether a bucket held the weight of the decision at `at`, wherever the times fall, and whatever
 // the log leaves out.
 pub spec fn fits_bucket(
+  pool: Pool,
   rate: Rate,
   burst: Weight,
-  in_force: Span,
-  log: [Decision],
-  positions: [Size],
   at: Int,
   coverage: Coverage,
 ) -> Bool {
   opaque
-  0 <= at < log.size and every times: List<Int> {
+  0 <= at < pool.log.size and every times: List<Int> {
     every unlogged: List<Unlogged> {
-      if is_placement(log, times)
+      if is_placement(pool.log, times)
           and could_be_left_out(unlogged, coverage)
-          and falls_in(times[at], in_force) {
-        history = History { in_force, log, positions, times, unlogged }
-        history.parts_held(rate, burst, times[at]) >= log[at].weight * rate.per.micros()
+          and falls_in(times[at], pool.in_force) {
+        history = History { pool, times, unlogged }
+        history.parts_held(rate, burst, times[at]) >= pool.log[at].weight * rate.per.micros()
       }
     }
   }
@@ -452,97 +423,72 @@ pub spec fn History.starts_within(self, rule: Rule, recorded: Span) -> Bool {
 // If the decision at `at` came during the excerpt, it had room whatever the excerpt left out. For a
 // weight of 0, that's only if the limit wasn't left overdrawn.
 pub spec fn fits_window_or_quota_in_excerpt(
+  pool: Pool,
   rule: Rule,
-  in_force: Span,
-  log: [Decision],
-  positions: [Size],
   at: Int,
   recorded: Span,
 ) -> Bool {
   opaque
-  0 <= at < log.size and every times: List<Int> {
+  0 <= at < pool.log.size and every times: List<Int> {
     every unlogged: List<Unlogged> {
       every from: Int {
-        history = History { in_force, log, positions, times, unlogged }
-        if is_placement(log, times)
+        history = History { pool, times, unlogged }
+        if is_placement(pool.log, times)
             and could_be_left_out(unlogged, :during(recorded))
-            and (log[at].weight > 0 or history.starts_within(rule, recorded))
+            and (pool.log[at].weight > 0 or history.starts_within(rule, recorded))
             and recorded.from.micros() <= times[at] <= recorded.to.micros()
-            and falls_in(times[at], in_force)
+            and falls_in(times[at], pool.in_force)
             and from <= times[at] {
-          permits(rule, history.weight(from, times[at]) + log[at].weight, from, times[at])
+          permits(rule, history.weight(from, times[at]) + pool.log[at].weight, from, times[at])
         }
       }
     }
   }
 }
 
-pub spec fn is_always_obeyed(
-  rule: Rule,
-  in_force: Span,
-  log: [Decision],
-  positions: [Size],
-) -> Bool {
+pub spec fn is_always_obeyed(pool: Pool, rule: Rule) -> Bool {
   opaque
   every times: List<Int> {
-    if is_placement(log, times) { is_obeyed(rule, in_force, log, positions, times) }
+    if is_placement(pool.log, times) { is_obeyed(pool, rule, times) }
   }
 }
 
-// They kept to the rule in the period `from` through `to`, wherever the times fall.
-pub spec fn is_kept_during(
-  rule: Rule,
-  in_force: Span,
-  log: [Decision],
-  positions: [Size],
-  from: Int,
-  to: Int,
-) -> Bool {
+// The pool kept to the rule in the period `from` through `to`, wherever the times fall.
+pub spec fn is_kept_during(pool: Pool, rule: Rule, from: Int, to: Int) -> Bool {
   every times: List<Int> {
-    if is_placement(log, times) {
-      permits(rule, admitted_weight(log, positions, in_force, times, from, to), from, to)
+    if is_placement(pool.log, times) {
+      permits(rule, admitted_weight(pool, times, from, to), from, to)
     }
   }
 }
 
-// The admissions at these positions break the rule by themselves, wherever their times fall.
-pub spec fn always_break(rule: Rule, in_force: Span, log: [Decision], positions: [Size]) -> Bool {
+// The pool's admissions break the rule, wherever their times fall.
+pub spec fn always_break(pool: Pool, rule: Rule) -> Bool {
   opaque
   every times: List<Int> {
-    if is_placement(log, times) { not is_obeyed(rule, in_force, log, positions, times) }
+    if is_placement(pool.log, times) { not is_obeyed(pool, rule, times) }
   }
 }
 
-// Their times could fall so that they break it by themselves.
-pub spec fn could_break(rule: Rule, in_force: Span, log: [Decision], positions: [Size]) -> Bool {
+// Their times could fall so that they break it.
+pub spec fn could_break(pool: Pool, rule: Rule) -> Bool {
   opaque
   any times: List<Int> {
-    is_placement(log, times) and not is_obeyed(rule, in_force, log, positions, times)
+    is_placement(pool.log, times) and not is_obeyed(pool, rule, times)
   }
 }
 
 // Every pool obeyed the rule with this capacity, wherever the times fall, and no less would do.
-pub spec fn is_tightest(
-  least: Int,
-  rule: Rule,
-  in_force: Span,
-  log: [Decision],
-  scope: Scope,
-) -> Bool {
+pub spec fn is_tightest(least: Int, pools: Pools, rule: Rule) -> Bool {
   opaque
   least >= 0 and every capacity: Weight {
     if capacity >= least {
-      every pool: Text {
-        is_always_obeyed(rule.with_capacity(capacity), in_force, log, members_of(log, scope, pool))
+      every name: Text {
+        is_always_obeyed(pools.named(name), rule.with_capacity(capacity))
       }
     } else {
-      any pool: Text {
-        not is_always_obeyed(
-          rule.with_capacity(capacity),
-          in_force,
-          log,
-          members_of(log, scope, pool),
-        )
+      any name: Text {
+        not is_always_obeyed(pools.named(name), rule.with_capacity(capacity))
       }
     }
   }

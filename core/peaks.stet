@@ -7,8 +7,8 @@ import ./bursts {
 }
 import ./decisions { Decision }
 import ./meaning {
-  admits_any, always_break, are_members, countable_weight, is_always_obeyed, is_tightest,
-  is_too_heavy, members_of,
+  Pool, Pools, admits_any, always_break, are_members, countable_weight, is_always_obeyed,
+  is_tightest, is_too_heavy, members_of, pools_in,
 }
 import ./readings { Reading, need_at_most }
 import ./rules { Rate, Rule, Weight }
@@ -43,17 +43,14 @@ pub data Allowance {
 // Returns none if the pool admitted nothing.
 pub fn find_peak(traffic: Traffic, rule: ProofOnly<Rule>, survey: Survey) -> Peak? {
   proved require survey.is_of(traffic.charges, rule)
-  claim measures_pool(result, traffic.name, rule, traffic.in_force, traffic.log, traffic.members)
+  claim measures_pool(result, traffic.pool(), rule)
 
   possible = try worst_burst(traffic, rule, survey, [:possible])
   certain = worst_burst(traffic, rule, survey, certain_searches)
     else Burst { span: possible.span, admissions: [], weight: 0, needed: 0 }
-  proof obeys_its_bound(
-    survey.possible, rule, traffic.in_force, traffic.charges, traffic.log, traffic.members,
-    possible.needed,
-  )
+  proof obeys_its_bound(survey.possible, traffic.charges, traffic.pool(), rule, possible.needed)
   peak = Peak { pool: traffic.name, certain, possible }
-  proof brackets_the_need(peak, rule, traffic.in_force, traffic.log, traffic.members)
+  proof brackets_the_need(peak, traffic.pool(), rule)
   peak
 }
 
@@ -67,9 +64,7 @@ fn worst_burst(
   proved require survey.is_of(traffic.charges, rule)
   claim (result is none) == every search in searches { survey.readings(search).is_empty() }
   claim if result is some(burst) {
-    any search in searches {
-      is_burst_of(burst, search.basis, rule, traffic.in_force, traffic.log, traffic.members)
-    }
+    any search in searches { is_burst_of(burst, search.basis, traffic.pool(), rule) }
   }
 
   claim every search in searches {
@@ -102,27 +97,25 @@ pub fn most_needed(peaks: [Peak]) -> Weight { peaks.first()?.possible.needed els
 
 pub fn heaviest_windows(log: [Decision], scope: Scope, length: Duration) -> List<Peak>
     fails TooHeavy {
+  spec pools = pools_in(log, scope)
+
   require length > 0s
-  claim if fails { is_too_heavy(log, scope, Span.all_time()) }
-  claim if succeeds {
-    are_peaks(result, Rule.per_window(0, length), Span.all_time(), log, scope)
-  }
+  claim if fails { is_too_heavy(pools) }
+  claim if succeeds { are_peaks(result, pools, Rule.per_window(0, length)) }
 
   spec rule = Rule.per_window(0, length)
-  pools = KeyIndex(log).pools(scope)
+  by_pool = KeyIndex(log).pools(scope)
   var peaks = List<Peak>()
-  for pool, members in pools {
-    invariant are_some_peaks(peaks, rule, Span.all_time(), log, scope)
+  for name, members in by_pool {
+    invariant are_some_peaks(peaks, pools, rule)
       and every peak in peaks { not _rest.has(peak.pool) }
-    invariant every name, _ in pools {
-      _rest.has(name) or has_peak(name, peaks, log, scope, Span.all_time())
-    }
+    invariant every each, _ in by_pool { _rest.has(each) or has_peak(peaks, pools.named(each)) }
 
-    traffic = Traffic(pool, log, members, Span.all_time())
+    traffic = Traffic(name, log, members, Span.all_time())
     if heaviest_window(traffic, length) is some(peak) { peaks.push(peak) }
   }
 
-  prove every pool: Text { has_peak(pool, peaks, log, scope, Span.all_time()) }
+  prove every name: Text { has_peak(peaks, pools.named(name)) }
   sort_heaviest_first(edit peaks)
   peaks
 }
@@ -131,19 +124,9 @@ pub fn heaviest_windows(log: [Decision], scope: Scope, length: Duration) -> List
 // answer becomes the next limit, until one can't be beaten.
 fn heaviest_window(traffic: Traffic, length: Duration) -> Peak? fails TooHeavy {
   proved require length > 0s
-  claim if fails {
-    countable_weight(traffic.log, traffic.members, traffic.in_force) > Int.max_value()
-  }
-
+  claim if fails { countable_weight(traffic.pool()) > Int.max_value() }
   claim if succeeds {
-    measures_pool(
-      result,
-      traffic.name,
-      Rule.per_window(0, length),
-      traffic.in_force,
-      traffic.log,
-      traffic.members,
-    )
+    measures_pool(result, traffic.pool(), Rule.per_window(0, length))
   }
 
   var peak = try measure(traffic, Rule.per_window(0, length))
@@ -159,18 +142,8 @@ fn heaviest_window(traffic: Traffic, length: Duration) -> Peak? fails TooHeavy {
 }
 
 fn measure(traffic: Traffic, rule: Rule) -> Peak? fails TooHeavy {
-  claim fails
-    == (countable_weight(traffic.log, traffic.members, traffic.in_force) > Int.max_value())
-  claim if succeeds {
-    measures_pool(
-      result,
-      traffic.name,
-      rule.with_capacity(0),
-      traffic.in_force,
-      traffic.log,
-      traffic.members,
-    )
-  }
+  claim fails == (countable_weight(traffic.pool()) > Int.max_value())
+  claim if succeeds { measures_pool(result, traffic.pool(), rule.with_capacity(0)) }
 
   prove every capacity: Weight {
     identical(rule.with_capacity(0).with_capacity(capacity), rule.with_capacity(capacity))
@@ -181,25 +154,27 @@ fn measure(traffic: Traffic, rule: Rule) -> Peak? fails TooHeavy {
 
 pub fn burst_allowances(log: [Decision], scope: Scope, rates: [Rate]) -> List<Allowance>
     fails TooHeavy {
-  claim if fails { is_too_heavy(log, scope, Span.all_time()) }
+  spec pools = pools_in(log, scope)
+
+  claim if fails { is_too_heavy(pools) }
   claim if succeeds { result.map(allowance => allowance.rate) == rates }
   claim if succeeds {
     every allowance in result { is_allowance(allowance, log, scope) }
   }
 
-  pools = KeyIndex(log).pools(scope)
+  by_pool = KeyIndex(log).pools(scope)
   var traffics = Map<Text, Traffic>()
-  for pool, members in pools {
-    invariant every name, traffic in traffics {
-      traffic.name == name
+  for name, members in by_pool {
+    invariant every each, traffic in traffics {
+      traffic.name == each
         and traffic.log == log
         and traffic.in_force == Span.all_time()
-        and traffic.members == members_of(log, scope, name)
+        and traffic.members == members_of(log, scope, each)
     }
 
-    invariant every name, _ in pools { _rest.has(name) or traffics.has(name) }
+    invariant every each, _ in by_pool { _rest.has(each) or traffics.has(each) }
 
-    traffics[pool] = Traffic(pool, log, members, Span.all_time())
+    traffics[name] = Traffic(name, log, members, Span.all_time())
   }
 
   var allowances = List<Allowance>()
@@ -209,20 +184,18 @@ pub fn burst_allowances(log: [Decision], scope: Scope, rates: [Rate]) -> List<Al
     }
 
     var peaks = List<Peak>()
-    for pool, traffic in traffics {
-      invariant are_some_peaks(peaks, :bucket(rate, 0), Span.all_time(), log, scope)
+    for name, traffic in traffics {
+      invariant are_some_peaks(peaks, pools, :bucket(rate, 0))
         and every peak in peaks { not _rest.has(peak.pool) }
-      invariant every name, _ in traffics {
-        _rest.has(name) or has_peak(name, peaks, log, scope, Span.all_time())
-      }
+      invariant every each, _ in traffics { _rest.has(each) or has_peak(peaks, pools.named(each)) }
 
       if measure(traffic, :bucket(rate, 0)) is some(peak) { peaks.push(peak) }
     }
 
-    prove every pool: Text { has_peak(pool, peaks, log, scope, Span.all_time()) }
+    prove every name: Text { has_peak(peaks, pools.named(name)) }
     sort_heaviest_first(edit peaks)
-    prove are_peaks(peaks, :bucket(rate, 0), Span.all_time(), log, scope)
-    proof first_is_tightest(peaks, :bucket(rate, 0), Span.all_time(), log, scope)
+    prove are_peaks(peaks, pools, :bucket(rate, 0))
+    proof first_is_tightest(peaks, pools, :bucket(rate, 0))
     allowance = allowance_of(rate, peaks)
     prove is_allowance(allowance, log, scope)
     allowances.push(allowance)
@@ -237,107 +210,62 @@ fn allowance_of(rate: Rate, peaks: [Peak]) -> Allowance {
 }
 
 // There's one peak for each pool that admitted anything, heaviest first.
-pub spec fn are_peaks(
-  peaks: [Peak],
-  rule: Rule,
-  in_force: Span,
-  log: [Decision],
-  scope: Scope,
-) -> Bool {
+pub spec fn are_peaks(peaks: [Peak], pools: Pools, rule: Rule) -> Bool {
   opaque
-  are_some_peaks(peaks, rule, in_force, log, scope)
+  are_some_peaks(peaks, pools, rule)
     and are_heaviest_first(peaks)
-    and every pool: Text { has_peak(pool, peaks, log, scope, in_force) }
+    and every name: Text { has_peak(peaks, pools.named(name)) }
 }
 
-pub spec fn are_some_peaks(
-  peaks: [Peak],
-  rule: Rule,
-  in_force: Span,
-  log: [Decision],
-  scope: Scope,
-) -> Bool {
+pub spec fn are_some_peaks(peaks: [Peak], pools: Pools, rule: Rule) -> Bool {
   peaks.all_distinct(peak => peak.pool) and every peak in peaks {
-    members = members_of(log, scope, peak.pool)
-    admits_any(log, members, in_force) and is_peak_of(peak, rule, in_force, log, members)
+    pool = pools.named(peak.pool)
+    admits_any(pool) and is_peak_of(peak, pool, rule)
   }
 }
 
-pub spec fn has_peak(
-  pool: Str,
-  peaks: [Peak],
-  log: [Decision],
-  scope: Scope,
-  in_force: Span,
-) -> Bool {
-  if admits_any(log, members_of(log, scope, pool), in_force) {
-    any peak in peaks { peak.pool == pool }
+pub spec fn has_peak(peaks: [Peak], pool: Pool) -> Bool {
+  if admits_any(pool) {
+    any peak in peaks { peak.pool == pool.name }
   }
 }
 
 pub spec fn is_allowance(allowance: Allowance, log: [Decision], scope: Scope) -> Bool {
   opaque
+  pools = pools_in(log, scope)
   rule: Rule = :bucket(allowance.rate, 0)
-  is_tightest(allowance.at_most, rule, Span.all_time(), log, scope)
+  is_tightest(allowance.at_most, pools, rule)
     and (every burst: Weight {
       if burst < allowance.at_least {
-        any pool: Text {
-          always_break(
-            rule.with_capacity(burst),
-            Span.all_time(),
-            log,
-            members_of(log, scope, pool),
-          )
-        }
+        any name: Text { always_break(pools.named(name), rule.with_capacity(burst)) }
       }
     })
     and if allowance.worst is some(peak) {
-      peak.possible.needed == allowance.at_most
-        and is_peak_of(peak, rule, Span.all_time(), log, members_of(log, scope, peak.pool))
+      peak.possible.needed == allowance.at_most and is_peak_of(peak, pools.named(peak.pool), rule)
     } else {
-      every pool: Text {
-        not admits_any(log, members_of(log, scope, pool), Span.all_time())
-      }
+      every name: Text { not admits_any(pools.named(name)) }
     }
 }
 
-// The capacity that these members need is from `certain.needed` through `possible.needed`, and no
-// less than that is sure to do. Each burst lists some of their admissions that need that much.
-pub spec fn is_peak_of(
-  peak: Peak,
-  rule: Rule,
-  in_force: Span,
-  log: [Decision],
-  members: [Size],
-) -> Bool {
+// The capacity that the pool needs is from `certain.needed` through `possible.needed`, and no
+// less than that is sure to do. Each burst lists some of its admissions that need that much.
+pub spec fn is_peak_of(peak: Peak, pool: Pool, rule: Rule) -> Bool {
   opaque
-  lists_admissions(peak.certain, log, members)
-    and lists_admissions(peak.possible, log, members)
-    and lies_in_span(peak.certain, log, in_force)
-    and could_lie_in_span(peak.possible, log, in_force)
-    and must_need(peak.certain, rule, in_force, log)
-    and could_need(peak.possible, rule, in_force, log)
+  lists_admissions(peak.certain, pool)
+    and lists_admissions(peak.possible, pool)
+    and lies_in_span(peak.certain, pool)
+    and could_lie_in_span(peak.possible, pool)
+    and must_need(peak.certain, pool, rule)
+    and could_need(peak.possible, pool, rule)
     and every capacity: Weight {
-      is_always_obeyed(rule.with_capacity(capacity), in_force, log, members)
-          == (capacity >= peak.possible.needed)
-        and if capacity < peak.certain.needed {
-          always_break(rule.with_capacity(capacity), in_force, log, members)
-        }
+      is_always_obeyed(pool, rule.with_capacity(capacity)) == (capacity >= peak.possible.needed)
+        and if capacity < peak.certain.needed { always_break(pool, rule.with_capacity(capacity)) }
     }
 }
 
-pub spec fn measures_pool(
-  found: Peak?,
-  pool: Str,
-  rule: Rule,
-  in_force: Span,
-  log: [Decision],
-  members: [Size],
-) -> Bool {
-  (found is not none) == admits_any(log, members, in_force)
-    and if found is some(peak) {
-      peak.pool == pool and is_peak_of(peak, rule, in_force, log, members)
-    }
+pub spec fn measures_pool(found: Peak?, pool: Pool, rule: Rule) -> Bool {
+  (found is not none) == admits_any(pool)
+    and if found is some(peak) { peak.pool == pool.name and is_peak_of(peak, pool, rule) }
 }
 
 spec fn are_heaviest_first(peaks: [Peak]) -> Bool {

@@ -2,10 +2,9 @@
 part proofs/refusals
 
 import ./buckets { Bucket, holds_the_least, owes_nothing }
-import ./decisions { Decision }
 import ./gauges { Gauge }
 import ./meaning {
-  History, Unlogged, admitted_weight, could_be_left_out, falls_in, fits_bucket,
+  History, Pool, Unlogged, admitted_weight, could_be_left_out, falls_in, fits_bucket,
   fits_window_or_quota, fits_window_or_quota_in_excerpt, is_logged, is_placement, is_refusal,
   is_reset, needs_no_debt, only_counts_during, outweighs_first_allowance, permits, possible_weight,
   surely_had_room, unlogged_weight,
@@ -28,6 +27,8 @@ pub type Coverage =
 // Returns the positions of a pool's refusals that the rule could justify while it was in force.
 pub fn justifiable_refusals(traffic: Traffic, rule: Rule, coverage: Coverage) -> List<Size>
     fails TooHeavy {
+  spec pool = traffic.pool()
+
   claim if fails { total_weight(traffic.charges) > Int.max_value() }
   claim if succeeds {
     every at in result { traffic.members.has(at) and is_refusal(traffic.log, at) }
@@ -36,18 +37,15 @@ pub fn justifiable_refusals(traffic: Traffic, rule: Rule, coverage: Coverage) ->
   claim if succeeds {
     every at in traffic.members {
       if at < traffic.log.size and traffic.log[at].outcome is :refused {
-        result.has(at)
-          or surely_had_room(rule, traffic.in_force, traffic.log, traffic.members, at, coverage)
+        result.has(at) or surely_had_room(pool, rule, at, coverage)
       }
     }
   }
 
   claim if succeeds {
     every at in result {
-      needs_no_debt(rule, traffic.in_force, traffic.log, traffic.members, at, coverage)
-        and outweighs_first_allowance(
-          rule, traffic.in_force, traffic.log, traffic.members, at, coverage,
-        )
+      needs_no_debt(pool, rule, at, coverage)
+        and outweighs_first_allowance(pool, rule, at, coverage)
     }
   }
 
@@ -56,9 +54,7 @@ pub fn justifiable_refusals(traffic: Traffic, rule: Rule, coverage: Coverage) ->
 
   // The others came while the limit wasn't in force, so it had no reason to refuse them.
   prove every at in members {
-    if not in_force.overlaps(log[at].time) {
-      surely_had_room(rule, in_force, log, members, at, coverage)
-    }
+    if not in_force.overlaps(log[at].time) { surely_had_room(pool, rule, at, coverage) }
   }
 
   if refusals.is_empty() { return [] }
@@ -67,12 +63,10 @@ pub fn justifiable_refusals(traffic: Traffic, rule: Rule, coverage: Coverage) ->
   usage = Usage(rule, charges, emptied: spent.before?.to)
   var justifiable = List<Size>()
   for done, at in refusals {
-    invariant are_judged(refusals[..done], justifiable, rule, in_force, log, members, coverage)
+    invariant are_judged(refusals[..done], justifiable, pool, rule, coverage)
 
     is_justified = justifies(usage, log[at].weight, log[at].time.cut_to(in_force), spent)
-    proof meter_judges_rightly(
-      usage.meter, charges, is_justified, rule, in_force, log, members, at, coverage,
-    )
+    proof meter_judges_rightly(usage.meter, charges, is_justified, pool, rule, at, coverage)
     if is_justified { justifiable.push(at) }
   }
 

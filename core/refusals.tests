@@ -1,4 +1,5 @@
 import ./audits { Limit, audit }
+import ./decisions { Decision }
 import ./logs { admitted, admitted_at, during, refused, refused_at }
 import ./model { SmallCharge, SmallCharges, SmallRule, placements }
 import ./reports { each_key, excuses, needless }

@@ -1,7 +1,7 @@
 // Which decisions a limit covers, and which of them share one allowance.
 import ./decisions { Decision }
 import ./meaning {
-  could_be_during, draws_on, is_at_or_under, is_child, is_in_branch, is_in_pool, members_of,
+  Pools, could_be_during, draws_on, is_at_or_under, is_child, is_in_branch, is_in_pool, members_of,
   pool_members, stand_for, stem,
 }
 import ./spans { Span }
@@ -186,7 +186,7 @@ pub fn KeyIndex.pools(self, scope: Scope, span: Span = Span.all_time()) -> Map<T
       if _rest.has(each) {
         listed == gathered[each]
       } else {
-        stand_for(listed, members_of(@log, scope, each), @log, span)
+        stand_for(listed, Pools { log: @log, scope, in_force: span }.named(each))
       }
     }
 
@@ -197,7 +197,7 @@ pub fn KeyIndex.pools(self, scope: Scope, span: Span = Span.all_time()) -> Map<T
     }
 
     sort_uniquely(edit members)
-    prove stand_for(members, whole, @log, span)
+    prove stand_for(members, Pools { log: @log, scope, in_force: span }.named(name))
   }
 
   pools
@@ -315,7 +315,9 @@ pub spec fn are_pools_during(
   scope: Scope,
   span: Span,
 ) -> Bool {
-  (every name, members in pools { stand_for(members, members_of(log, scope, name), log, span) })
+  (every name, members in pools {
+    stand_for(members, Pools { log, scope, in_force: span }.named(name))
+  })
     and every name: Text {
       every at in 0..log.size {
         if draws_on(log[at], scope, name) and could_be_during(log[at].time, span) {

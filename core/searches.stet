@@ -3,17 +3,16 @@ part proofs/searches
 
 import ./bursts { Basis, counts }
 import ./certain
-import ./decisions { Decision }
 import ./gauges { Gauge, last_reading_is_enough }
 import ./ledgers { Entry, is_ledger, last_entry_is_enough }
 import ./loads { Load }
-import ./meaning { admitted_weight, is_always_obeyed, is_kept_during, is_placement, permits }
+import ./meaning { Pool, admitted_weight, is_always_obeyed, is_kept_during, is_placement, permits }
 import ./readings {
   Charge, Reading, are_in_order, counts_inside, counts_overlapping, is_enough_during, is_one_period,
   need_at_most, overlapping_weight, sure_charges, total_weight,
 }
 import ./rules { Rule, Weight }
-import ./spans { Span, last_micros }
+import ./spans { last_micros }
 import ./tallies { TooHeavy }
 import ./traffic { Traffic, charges_cover }
 

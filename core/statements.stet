@@ -4,8 +4,8 @@ part proofs/statements
 import ./decisions { Decision }
 import ./ledgers { holds, ledger }
 import ./meaning {
-  admitted_weight, countable_weight, is_admission, is_period, is_placement, is_too_heavy,
-  members_of, possible_weight, sure_weight,
+  Pool, admitted_weight, countable_weight, is_admission, is_period, is_placement, is_too_heavy,
+  pools_in, possible_weight, sure_weight,
 }
 import ./resets { Resets }
 import ./rules { Weight }
@@ -27,29 +27,25 @@ pub data PeriodUse {
 
 pub fn statement_of_use(log: [Decision], scope: Scope, resets: Resets) -> List<PeriodUse>
     fails TooHeavy {
-  claim if fails { is_too_heavy(log, scope, Span.all_time()) }
+  spec pools = pools_in(log, scope)
+
+  claim if fails { is_too_heavy(pools) }
   claim if succeeds {
-    every line in result {
-      is_true_use(line, resets, log, members_of(log, scope, line.pool))
-    }
+    every line in result { is_true_use(line, pools.named(line.pool), resets) }
   }
 
   claim if succeeds {
-    every pool: Text {
-      states_every_end(result, pool, log, members_of(log, scope, pool))
-    }
+    every name: Text { states_every_end(result, pools.named(name)) }
   }
 
-  pools = KeyIndex(log).pools(scope)
-  names = pools.keys().sorted()
-  prove (every name in names { pools.has(name) }) and every name, _ in pools { names.has(name) }
+  by_pool = KeyIndex(log).pools(scope)
+  names = by_pool.keys().sorted()
+  prove (every name in names { by_pool.has(name) }) and every name, _ in by_pool { names.has(name) }
   var lines = List<PeriodUse>()
-  for done, pool in names {
-    invariant every name in names[..done] {
-      states_every_end(lines, name, log, members_of(log, scope, name))
-    }
+  for done, name in names {
+    invariant every name in names[..done] { states_every_end(lines, pools.named(name)) }
 
-    lines.append(pool_use(Traffic(pool, log, pools[pool], Span.all_time()), resets))
+    lines.append(pool_use(Traffic(name, log, by_pool[name], Span.all_time()), resets))
   }
 
   lines
@@ -57,19 +53,15 @@ pub fn statement_of_use(log: [Decision], scope: Scope, resets: Resets) -> List<P
 
 fn pool_use(traffic: Traffic, resets: Resets) -> List<PeriodUse> fails TooHeavy {
   proved require traffic.in_force == Span.all_time()
-  claim if fails {
-    countable_weight(traffic.log, traffic.members, Span.all_time()) > Int.max_value()
-  }
+  claim if fails { countable_weight(traffic.pool()) > Int.max_value() }
 
   claim if succeeds {
     every line in result {
-      line.pool == traffic.name and is_true_use(line, resets, traffic.log, traffic.members)
+      line.pool == traffic.name and is_true_use(line, traffic.pool(), resets)
     }
   }
 
-  claim if succeeds {
-    states_every_end(result, traffic.name, traffic.log, traffic.members)
-  }
+  claim if succeeds { states_every_end(result, traffic.pool()) }
 
   entries = ledger(resets, traffic.charges)
   lines = entries.map(entry => PeriodUse {
@@ -79,14 +71,9 @@ fn pool_use(traffic: Traffic, resets: Resets) -> List<PeriodUse> fails TooHeavy 
     at_most: entry.overlapping,
   })
 
-  prove every line in lines { is_true_use(line, resets, traffic.log, traffic.members) } by {
+  prove every line in lines { is_true_use(line, traffic.pool(), resets) } by {
     prove is_period(line.period, resets)
-    true_use_is_between(
-      traffic.log,
-      traffic.members,
-      line.period.from.micros(),
-      line.period.to.micros(),
-    )
+    true_use_is_between(traffic.pool(), line.period.from.micros(), line.period.to.micros())
   }
 
   prove every entry in entries {
@@ -100,31 +87,25 @@ fn pool_use(traffic: Traffic, resets: Resets) -> List<PeriodUse> fails TooHeavy 
 
 // The line is for one whole period. It gives the weights that must and that could have fallen in
 // it, and wherever the times fall, the period's use is between them.
-pub spec fn is_true_use(line: PeriodUse, resets: Resets, log: [Decision], members: [Size]) -> Bool {
+pub spec fn is_true_use(line: PeriodUse, pool: Pool, resets: Resets) -> Bool {
   opaque
   (from, to) = (line.period.from.micros(), line.period.to.micros())
   is_period(line.period, resets)
-    and line.at_least == sure_weight(log, members, from, to)
-    and line.at_most == possible_weight(log, members, Span.all_time(), from, to)
+    and line.at_least == sure_weight(pool, from, to)
+    and line.at_most == possible_weight(pool, from, to)
     and every times: List<Int> {
-      if is_placement(log, times) {
-        line.at_least
-          <= admitted_weight(log, members, Span.all_time(), times, from, to)
-          <= line.at_most
+      if is_placement(pool.log, times) {
+        line.at_least <= admitted_weight(pool, times, from, to) <= line.at_most
       }
     }
 }
 
 // The pool has a line for the earliest time of each of its admissions, and one for the latest.
-pub spec fn states_every_end(
-  lines: [PeriodUse],
-  pool: Str,
-  log: [Decision],
-  members: [Size],
-) -> Bool {
-  every at in members {
-    if is_admission(log, at) {
-      is_stated(log[at].time.from, pool, lines) and is_stated(log[at].time.to, pool, lines)
+pub spec fn states_every_end(lines: [PeriodUse], pool: Pool) -> Bool {
+  every at in pool.members {
+    if is_admission(pool.log, at) {
+      is_stated(pool.log[at].time.from, pool.name, lines)
+        and is_stated(pool.log[at].time.to, pool.name, lines)
     }
   }
 }

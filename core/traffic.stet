@@ -3,8 +3,8 @@ part proofs/traffic
 
 import ./decisions { Decision }
 import ./meaning {
-  admits_any, admitted_weight, are_members, countable_weight, is_countable, is_during, is_placement,
-  possible_weight, sure_weight,
+  Pool, admits_any, admitted_weight, are_members, countable_weight, is_countable, is_during,
+  is_placement, possible_weight, sure_weight,
 }
 import ./readings { Charge, are_in_order, inside_weight, overlapping_weight, total_weight }
 import ./spans { Span }
@@ -13,7 +13,7 @@ import ./spans { Span }
 pub type Traffic {
   pub readonly name: Str,
   pub readonly log: [Decision],
-  // The admissions of the pool's decisions in the log.
+  // The positions of the pool's decisions in the log.
   pub readonly members: [Size],
   pub readonly in_force: Span,
   // The other lists have an item for each admission that the limit could count, in order of the
@@ -23,13 +23,12 @@ pub type Traffic {
   pub readonly reaches: List<Moment>,
 }
   claim are_members(@members, @log)
-  claim are_charges(@charges, @admissions, @log, @in_force) and are_in_order(@charges)
+  claim are_charges(@charges, @pool().only(@admissions)) and are_in_order(@charges)
   claim @admissions.all_distinct(at => at) and every at in @admissions { @members.has(at) }
-  claim charges_cover(@charges, @log, @members, @in_force)
-    and weigh_the_same(@charges, @log, @members, @in_force)
-  claim total_weight(@charges) == countable_weight(@log, @members, @in_force)
-  claim have_the_times(@charges, @log, @members, @in_force)
-  claim @charges.is_empty() == not admits_any(@log, @members, @in_force)
+  claim charges_cover(@charges, @pool()) and weigh_the_same(@charges, @pool())
+  claim total_weight(@charges) == countable_weight(@pool())
+  claim have_the_times(@charges, @pool())
+  claim @charges.is_empty() == not admits_any(@pool())
   claim @reaches.size == @charges.size and are_reaches(@reaches, @charges)
 
 // Collects the admissions among a pool's members that could have come while a limit was in force.
@@ -40,6 +39,7 @@ pub fn Traffic.new(name: Str, log: [Decision], members: [Size], in_force: Span) 
     and result.members == members
     and result.in_force == in_force
 
+  spec pool = Pool { name, log, members, in_force }
   var admissions = members.filter(at => {
     log[at].outcome is :admitted and in_force.overlaps(log[at].time)
   })
@@ -47,32 +47,32 @@ pub fn Traffic.new(name: Str, log: [Decision], members: [Size], in_force: Span) 
   admissions.sort_by_int(at => log[at].time.from.micros())
   charges = admissions.map(at => charge_for(log[at], in_force))
 
-  prove charges_cover(charges, log, members, in_force) by {
+  prove charges_cover(charges, pool) by {
     prove every times: List<Int> {
       every from: Int {
         every to: Int {
           if is_placement(log, times) {
-            admitted_weight(log, members, in_force, times, from, to)
-              <= overlapping_weight(charges, from, to)
+            admitted_weight(pool, times, from, to) <= overlapping_weight(charges, from, to)
           }
         }
       }
     } by {
-      placed_within(charges, log, admissions, in_force, times, from, to)
+      placed_within(charges, pool.only(admissions), times, from, to)
     }
   }
 
-  prove weigh_the_same(charges, log, members, in_force) by {
+  prove weigh_the_same(charges, pool) by {
     prove every from: Int {
       every to: Int {
         (if in_force == Span.all_time() {
-          inside_weight(charges, from, to) == sure_weight(log, members, from, to)
-        })
-          and overlapping_weight(charges, from, to)
-            == possible_weight(log, members, in_force, from, to)
+          inside_weight(charges, from, to) == sure_weight(pool, from, to)
+        }) and overlapping_weight(charges, from, to) == possible_weight(pool, from, to)
       }
     } by {
-      weighed_as_logged(charges, log, admissions, in_force, from, to)
+      weighed_as_logged(charges, pool.only(admissions), from, to)
+      prove if in_force == Span.all_time() {
+        sure_weight(pool.only(admissions), from, to) == sure_weight(pool, from, to)
+      }
     }
   }
 
@@ -84,7 +84,7 @@ pub fn Traffic.new(name: Str, log: [Decision], members: [Size], in_force: Span) 
     charges[i].time == log[at].time.cut_to(in_force) and charges.has(charges[i])
   }
 
-  prove have_the_times(charges, log, members, in_force)
+  prove have_the_times(charges, pool)
 
   var reaches = List<Moment>()
   for done, charge in charges {
@@ -122,17 +122,16 @@ pub fn Traffic.count_started(self, time: Moment) -> Size {
   @charges.partition_point(charge => charge.time.from <= time)
 }
 
-spec fn are_charges(
-  charges: [Charge],
-  admissions: [Size],
-  log: [Decision],
-  in_force: Span,
-) -> Bool {
-  charges.size == admissions.size and every i, at in admissions {
-    is_countable(log, at, in_force)
-      and charges[i].time == log[at].time.cut_to(in_force)
-      and charges[i].is_sure == is_during(log[at].time, in_force)
-      and charges[i].weight == log[at].weight
+pub spec fn Traffic.pool(self) -> Pool {
+  Pool { name: @name, log: @log, members: @members, in_force: @in_force }
+}
+
+spec fn are_charges(charges: [Charge], pool: Pool) -> Bool {
+  charges.size == pool.members.size and every i, at in pool.members {
+    is_countable(pool.log, at, pool.in_force)
+      and charges[i].time == pool.log[at].time.cut_to(pool.in_force)
+      and charges[i].is_sure == is_during(pool.log[at].time, pool.in_force)
+      and charges[i].weight == pool.log[at].weight
   }
 }
 
@@ -145,18 +144,12 @@ spec fn are_reaches(reaches: [Moment], charges: [Charge]) -> Bool {
 }
 
 // Wherever the times fall, the members admit no more in a period than the charges could hold.
-pub spec fn charges_cover(
-  charges: [Charge],
-  log: [Decision],
-  members: [Size],
-  in_force: Span,
-) -> Bool {
+pub spec fn charges_cover(charges: [Charge], pool: Pool) -> Bool {
   every times: List<Int> {
     every from: Int {
       every to: Int {
-        if is_placement(log, times) {
-          admitted_weight(log, members, in_force, times, from, to)
-            <= overlapping_weight(charges, from, to)
+        if is_placement(pool.log, times) {
+          admitted_weight(pool, times, from, to) <= overlapping_weight(charges, from, to)
         }
       }
     }
@@ -165,35 +158,23 @@ pub spec fn charges_cover(
 
 // Each of the members' admissions that the limit could count has a charge with that part of its
 // time.
-pub spec fn have_the_times(
-  charges: [Charge],
-  log: [Decision],
-  members: [Size],
-  in_force: Span,
-) -> Bool {
+pub spec fn have_the_times(charges: [Charge], pool: Pool) -> Bool {
   opaque
-  every at in members {
-    if is_countable(log, at, in_force) {
-      any charge in charges { charge.time == log[at].time.cut_to(in_force) }
+  every at in pool.members {
+    if is_countable(pool.log, at, pool.in_force) {
+      any charge in charges { charge.time == pool.log[at].time.cut_to(pool.in_force) }
     }
   }
 }
 
 // In any period, the charges weigh what the members' admissions do.
-pub spec fn weigh_the_same(
-  charges: [Charge],
-  log: [Decision],
-  members: [Size],
-  in_force: Span,
-) -> Bool {
+pub spec fn weigh_the_same(charges: [Charge], pool: Pool) -> Bool {
   opaque
   every from: Int {
     every to: Int {
-      (if in_force == Span.all_time() {
-        inside_weight(charges, from, to) == sure_weight(log, members, from, to)
-      })
-        and overlapping_weight(charges, from, to)
-          == possible_weight(log, members, in_force, from, to)
+      (if pool.in_force == Span.all_time() {
+        inside_weight(charges, from, to) == sure_weight(pool, from, to)
+      }) and overlapping_weight(charges, from, to) == possible_weight(pool, from, to)
     }
   }
 }

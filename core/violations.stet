@@ -8,10 +8,9 @@ import ./bursts {
   Basis, Burst, could_lie_in_span, counts, fewer_weigh_less, lies_in_span, list_burst,
   lists_admissions, shows_its_need,
 }
-import ./decisions { Decision }
 import ./meaning {
-  admitted_weight, are_members, is_placement, always_break, could_break, is_during, is_kept_during,
-  could_be_during, countable_weight,
+  Pool, admitted_weight, always_break, are_members, could_be_during, could_break, countable_weight,
+  is_during, is_kept_during, is_placement,
 }
 import ./readings { Charge, Reading }
 import ./rules { Rule, Weight }
@@ -47,23 +46,18 @@ data Episode { period: Span, worst: Reading }
 // that a violation accounts for are set aside, and the later searches look at the rest.
 pub fn find_violations(take traffic: Traffic, rule: Rule, take survey: Survey) -> List<Violation>
     fails TooHeavy {
-  spec whole = old traffic
+  spec pool = (old traffic).pool()
 
   proved require survey.is_of(traffic.charges, rule)
-  claim if fails {
-    countable_weight(whole.log, whole.members, whole.in_force) > Int.max_value()
-  }
+  claim if fails { countable_weight(pool) > Int.max_value() }
 
   claim if succeeds {
     every violation in result {
-      violation.pool == whole.name
-        and is_sound(violation, rule, whole.in_force, whole.log, whole.members)
+      violation.pool == pool.name and is_sound(violation, pool, rule)
     }
   }
 
-  claim if succeeds {
-    report_every_period(result, whole.name, rule, whole.in_force, whole.log, whole.members)
-  }
+  claim if succeeds { report_every_period(result, pool, rule) }
 
   Traffic { name, log, members, in_force, .. } = traffic
   var violations = List<Violation>(), rest = copy members
@@ -73,10 +67,10 @@ pub fn find_violations(take traffic: Traffic, rule: Rule, take survey: Survey) -
       and traffic.members == rest
       and traffic.in_force == in_force
     invariant survey.is_of(traffic.charges, rule)
-    invariant countable_weight(log, rest, in_force) <= countable_weight(log, members, in_force)
+    invariant countable_weight(pool.only(rest)) <= countable_weight(pool)
     invariant every at in rest { members.has(at) }
     invariant every violation in violations {
-      violation.pool == name and is_sound(violation, rule, in_force, log, members)
+      violation.pool == name and is_sound(violation, pool, rule)
     }
 
     // This is why the last search only has to cover the rest.
@@ -93,7 +87,7 @@ pub fn find_violations(take traffic: Traffic, rule: Rule, take survey: Survey) -
   }
 
   possible = violations_in(survey.possible, :overlapping, traffic, rule)
-  proof the_rest_is_enough(violations, possible, name, rule, in_force, log, members, rest)
+  proof the_rest_is_enough(violations, possible, rest, pool, rule)
   violations + possible
 }
 
@@ -103,16 +97,17 @@ fn violations_in(
   traffic: Traffic,
   rule: Rule,
 ) -> List<Violation> {
+  spec pool = traffic.pool()
+
   proved require every reading in readings { counts(reading, basis, rule, traffic.charges) }
 
   claim are_in_turn(result)
   claim every violation in result {
-    violation.pool == traffic.name
-      and is_sound(violation, rule, traffic.in_force, traffic.log, traffic.members)
+    violation.pool == pool.name and is_sound(violation, pool, rule)
   }
 
   claim if basis is :overlapping and bound_every_period(readings, rule, traffic.charges) {
-    report_every_period(result, traffic.name, rule, traffic.in_force, traffic.log, traffic.members)
+    report_every_period(result, pool, rule)
   }
 
   excesses = readings.filter(reading => reading.needed > rule.capacity())
@@ -121,17 +116,15 @@ fn violations_in(
   for done, episode in found {
     invariant violations.size == done and every at, violation in violations {
       violation.period == found[at].period
-        and violation.pool == traffic.name
-        and is_sound(violation, rule, traffic.in_force, traffic.log, traffic.members)
+        and violation.pool == pool.name
+        and is_sound(violation, pool, rule)
     }
 
     violations.push(violation_in(episode, basis, traffic, rule))
   }
 
   prove if basis is :overlapping and bound_every_period(readings, rule, traffic.charges) {
-    report_every_period(
-      violations, traffic.name, rule, traffic.in_force, traffic.log, traffic.members,
-    )
+    report_every_period(violations, pool, rule)
   } by {
     prove every reading in readings {
       if reading.needed > rule.capacity() {
@@ -139,10 +132,7 @@ fn violations_in(
       }
     }
 
-    every_period_is_reported(
-      violations, readings, traffic.name, rule, traffic.in_force, traffic.charges, traffic.log,
-      traffic.members,
-    )
+    every_period_is_reported(violations, readings, traffic.charges, pool, rule)
   }
 
   violations
@@ -157,10 +147,10 @@ fn violation_in(episode: Episode, basis: Basis, traffic: Traffic, rule: Rule) ->
   proved require episode.worst.needed > rule.capacity()
     and is_during(episode.worst.span, episode.period)
   claim result.pool == traffic.name and result.period == episode.period
-  claim is_sound(result, rule, traffic.in_force, traffic.log, traffic.members)
+  claim is_sound(result, traffic.pool(), rule)
 
   burst = list_burst(traffic, basis, episode.worst)
-  proof shows_its_need(burst, basis, rule, traffic.in_force, traffic.log, traffic.members)
+  proof shows_its_need(burst, basis, traffic.pool(), rule)
   prove identical(rule.with_capacity(rule.capacity()), rule)
   allowed = Weight(allowance_for(rule, burst))
   Violation {
@@ -175,19 +165,19 @@ fn violation_in(episode: Episode, basis: Basis, traffic: Traffic, rule: Rule) ->
 // Leaves out the members that one search's violations account for, and those that the limit can't
 // count.
 fn members_left(violations: [Violation], basis: Basis, traffic: Traffic, rule: Rule) -> List<Size> {
+  spec pool = traffic.pool()
+
   proved require are_in_turn(violations)
-  claim are_members(result, traffic.log) and every at in result { traffic.members.has(at) }
-  claim countable_weight(traffic.log, result, traffic.in_force)
-    <= countable_weight(traffic.log, traffic.members, traffic.in_force)
-  claim every at in traffic.members {
-    result.has(at) or is_accounted_for(traffic.log[at].time, traffic.in_force, violations)
+  claim are_members(result, pool.log) and every at in result { pool.members.has(at) }
+  claim countable_weight(pool.only(result)) <= countable_weight(pool)
+  claim every at in pool.members {
+    result.has(at) or is_accounted_for(pool.log[at].time, pool.in_force, violations)
   }
 
   Traffic { log, members, in_force, .. } = traffic
   var left = List<Size>()
   for done, at in members {
-    invariant countable_weight(log, left, in_force)
-      <= countable_weight(log, members[..done], in_force)
+    invariant countable_weight(pool.only(left)) <= countable_weight(pool.only(members[..done]))
 
     if not in_force.overlaps(log[at].time) { continue }
     time = log[at].time.cut_to(in_force)
@@ -264,44 +254,30 @@ fn allowance_for(rule: Rule, burst: Burst) -> i128 {
   if burst.admissions.size == 1 { rule.capacity() } else { rule.allowance(burst.span) }
 }
 
-// The violation lists admissions of these members that weigh more than it says is allowed. Their
+// The violation lists admissions of the pool that weigh more than it says is allowed. Their
 // times could fall so that they break the rule, and if it's definite, they break it however they
 // fall.
-pub spec fn is_sound(
-  violation: Violation,
-  rule: Rule,
-  in_force: Span,
-  log: [Decision],
-  members: [Size],
-) -> Bool {
+pub spec fn is_sound(violation: Violation, pool: Pool, rule: Rule) -> Bool {
   opaque
   burst = violation.burst
-  lists_admissions(burst, log, members)
+  lists_admissions(burst, pool)
     and is_during(burst.span, violation.period)
     and violation.allowed == allowance_for(rule, burst)
     and burst.weight > violation.allowed
-    and could_lie_in_span(burst, log, in_force)
-    and could_break(rule, in_force, log, burst.admissions)
+    and could_lie_in_span(burst, pool)
+    and could_break(pool.only(burst.admissions), rule)
     and if violation.certainty is :definite {
-      lies_in_span(burst, log, in_force) and always_break(rule, in_force, log, burst.admissions)
+      lies_in_span(burst, pool) and always_break(pool.only(burst.admissions), rule)
     }
 }
 
-// Every period in which these members could have broken the rule overlaps a violation by the pool.
-pub spec fn report_every_period(
-  violations: [Violation],
-  pool: Str,
-  rule: Rule,
-  in_force: Span,
-  log: [Decision],
-  members: [Size],
-) -> Bool {
+// Every period in which the pool could have broken the rule overlaps one of its violations.
+pub spec fn report_every_period(violations: [Violation], pool: Pool, rule: Rule) -> Bool {
   opaque
   every from: Int {
     every to: Int {
       if from <= to {
-        is_accused(pool, violations, from, to)
-          or is_kept_during(rule, in_force, log, members, from, to)
+        is_accused(pool.name, violations, from, to) or is_kept_during(pool, rule, from, to)
       }
     }
   }

@@ -1,99 +1,58 @@
 // The lemmas behind the claims on peaks.
 part of peaks
 
-proof fn brackets_the_need(
-  peak: Peak,
-  rule: Rule,
-  in_force: Span,
-  log: [Decision],
-  members: [Size],
-) {
-  require log.size <= Size.max_items(), are_members(members, log)
-  require is_burst_of(peak.certain, :inside, rule, in_force, log, members)
-    or is_burst_of(peak.certain, :alone, rule, in_force, log, members)
+proof fn brackets_the_need(peak: Peak, pool: Pool, rule: Rule) {
+  require pool.log.size <= Size.max_items(), are_members(pool.members, pool.log)
+  require is_burst_of(peak.certain, :inside, pool, rule)
+    or is_burst_of(peak.certain, :alone, pool, rule)
     or (peak.certain.admissions.is_empty()
       and peak.certain.weight == 0
       and peak.certain.needed == 0)
-  require is_burst_of(peak.possible, :overlapping, rule, in_force, log, members)
-  require is_always_obeyed(rule.with_capacity(peak.possible.needed), in_force, log, members)
-  claim is_peak_of(peak, rule, in_force, log, members)
+  require is_burst_of(peak.possible, :overlapping, pool, rule)
+  require is_always_obeyed(pool, rule.with_capacity(peak.possible.needed))
+  claim is_peak_of(peak, pool, rule)
 
-  basis: Basis = if is_burst_of(peak.certain, :inside, rule, in_force, log, members) {
-    :inside
-  } else {
-    :alone
+  basis: Basis = if is_burst_of(peak.certain, :inside, pool, rule) { :inside } else { :alone }
+
+  if is_burst_of(peak.certain, basis, pool, rule) {
+    shows_its_need(peak.certain, basis, pool, rule)
   }
 
-  if is_burst_of(peak.certain, basis, rule, in_force, log, members) {
-    shows_its_need(peak.certain, basis, rule, in_force, log, members)
-  }
-
-  shows_its_need(peak.possible, :overlapping, rule, in_force, log, members)
+  shows_its_need(peak.possible, :overlapping, pool, rule)
   prove every capacity: Weight {
-    is_always_obeyed(rule.with_capacity(capacity), in_force, log, members)
-        == (capacity >= peak.possible.needed)
-      and if capacity < peak.certain.needed {
-        always_break(rule.with_capacity(capacity), in_force, log, members)
-      }
+    is_always_obeyed(pool, rule.with_capacity(capacity)) == (capacity >= peak.possible.needed)
+      and if capacity < peak.certain.needed { always_break(pool, rule.with_capacity(capacity)) }
   } by {
-    the_pool_breaks_too(
-      rule.with_capacity(capacity),
-      in_force,
-      log,
-      peak.certain.admissions,
-      members,
-    )
-    the_pool_breaks_too(
-      rule.with_capacity(capacity),
-      in_force,
-      log,
-      peak.possible.admissions,
-      members,
-    )
+    the_pool_breaks_too(peak.certain.admissions, pool, rule.with_capacity(capacity))
+    the_pool_breaks_too(peak.possible.admissions, pool, rule.with_capacity(capacity))
     if capacity >= peak.possible.needed {
-      roomier_is_obeyed(rule, in_force, peak.possible.needed, capacity, log, members)
+      roomier_is_obeyed(pool, rule, peak.possible.needed, capacity)
     }
   }
 }
 
-pub proof fn first_is_tightest(
-  peaks: [Peak],
-  rule: Rule,
-  in_force: Span,
-  log: [Decision],
-  scope: Scope,
-) {
-  require peaks.size <= Size.max_items(), are_peaks(peaks, rule, in_force, log, scope)
-  claim is_tightest(most_needed(peaks), rule, in_force, log, scope)
+pub proof fn first_is_tightest(peaks: [Peak], pools: Pools, rule: Rule) {
+  require peaks.size <= Size.max_items(), are_peaks(peaks, pools, rule)
+  claim is_tightest(most_needed(peaks), pools, rule)
 
   prove every capacity: Weight {
-    every pool: Text {
+    every name: Text {
       if capacity >= most_needed(peaks) {
-        is_always_obeyed(rule.with_capacity(capacity), in_force, log, members_of(log, scope, pool))
+        is_always_obeyed(pools.named(name), rule.with_capacity(capacity))
       }
     }
   } by {
-    members = members_of(log, scope, pool)
-    if not admits_any(log, members, in_force) {
-      idle_pools_obey(rule.with_capacity(capacity), in_force, log, members)
-    }
+    pool = pools.named(name)
+    if not admits_any(pool) { idle_pools_obey(pool, rule.with_capacity(capacity)) }
   }
 }
 
-proof fn idle_pools_obey(rule: Rule, in_force: Span, log: [Decision], positions: [Size]) {
-  require not admits_any(log, positions, in_force)
-  claim is_always_obeyed(rule, in_force, log, positions)
-    and countable_weight(log, positions, in_force) == 0
+pub proof fn idle_pools_obey(pool: Pool, rule: Rule) {
+  require not admits_any(pool)
+  claim is_always_obeyed(pool, rule) and countable_weight(pool) == 0
 }
 
-proof fn roomier_is_obeyed(
-  rule: Rule,
-  in_force: Span,
-  small: Weight,
-  large: Weight,
-  log: [Decision],
-  positions: [Size],
-) {
-  require small <= large, is_always_obeyed(rule.with_capacity(small), in_force, log, positions)
-  claim is_always_obeyed(rule.with_capacity(large), in_force, log, positions)
+proof fn roomier_is_obeyed(pool: Pool, rule: Rule, small: Weight, large: Weight) {
+  require small <= large, is_always_obeyed(pool, rule.with_capacity(small))
+  claim is_always_obeyed(pool, rule.with_capacity(large))
 }

@@ -3,44 +3,36 @@ part of searches
 
 pub proof fn obeys_its_bound(
   readings: [Reading],
-  rule: Rule,
-  in_force: Span,
   charges: [Charge],
-  log: [Decision],
-  members: [Size],
+  pool: Pool,
+  rule: Rule,
   capacity: Weight,
 ) {
-  require bound_every_period(readings, rule, charges),
-    charges_cover(charges, log, members, in_force)
+  require bound_every_period(readings, rule, charges), charges_cover(charges, pool)
   require need_at_most(readings, capacity)
-  claim is_always_obeyed(rule.with_capacity(capacity), in_force, log, members)
+  claim is_always_obeyed(pool, rule.with_capacity(capacity))
 
   prove every from: Int {
     every to: Int {
-      if from <= to {
-        is_kept_during(rule.with_capacity(capacity), in_force, log, members, from, to)
-      }
+      if from <= to { is_kept_during(pool, rule.with_capacity(capacity), from, to) }
     }
   } by {
-    keeps_its_bound(readings, rule, in_force, charges, log, members, capacity, from, to)
+    keeps_its_bound(readings, charges, pool, rule, capacity, from, to)
   }
 }
 
 pub proof fn keeps_its_bound(
   readings: [Reading],
-  rule: Rule,
-  in_force: Span,
   charges: [Charge],
-  log: [Decision],
-  members: [Size],
+  pool: Pool,
+  rule: Rule,
   capacity: Weight,
   from: Int,
   to: Int,
 ) {
-  require bound_every_period(readings, rule, charges),
-    charges_cover(charges, log, members, in_force)
+  require bound_every_period(readings, rule, charges), charges_cover(charges, pool)
   require Int.min_value() <= from <= to, is_enough_during(capacity, readings, charges, from, to)
-  claim is_kept_during(rule.with_capacity(capacity), in_force, log, members, from, to)
+  claim is_kept_during(pool, rule.with_capacity(capacity), from, to)
 
   end = min(to, last_micros)
   bound = rule.with_capacity(capacity)
@@ -50,12 +42,12 @@ pub proof fn keeps_its_bound(
   }
 
   prove every times: List<Int> {
-    if is_placement(log, times) {
-      permits(bound, admitted_weight(log, members, in_force, times, from, to), from, to)
+    if is_placement(pool.log, times) {
+      permits(bound, admitted_weight(pool, times, from, to), from, to)
     }
   } by {
-    placed = admitted_weight(log, members, in_force, times, from, to)
-    prove placed == admitted_weight(log, members, in_force, times, from, end)
+    placed = admitted_weight(pool, times, from, to)
+    prove placed == admitted_weight(pool, times, from, end)
     if from <= end {
       permits_less(bound, overlapping_weight(charges, from, end), from, end, placed, to)
     } else {

@@ -1,12 +1,13 @@
 // The lemma behind a statement's claims.
 part of statements
 
-proof fn true_use_is_between(log: [Decision], members: [Size], from: Int, to: Int) {
+proof fn true_use_is_between(pool: Pool, from: Int, to: Int) {
+  require pool.in_force == Span.all_time()
   claim every times: List<Int> {
-    if is_placement(log, times) {
-      sure_weight(log, members, from, to)
-        <= admitted_weight(log, members, Span.all_time(), times, from, to)
-        <= possible_weight(log, members, Span.all_time(), from, to)
+    if is_placement(pool.log, times) {
+      sure_weight(pool, from, to)
+        <= admitted_weight(pool, times, from, to)
+        <= possible_weight(pool, from, to)
     }
   }
 }

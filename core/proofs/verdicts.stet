@@ -2,151 +2,130 @@
 // pool.
 part of verdicts
 
-// In any period, wherever the times fall, the limit counts the same weight of each list.
-spec fn count_the_same(log: [Decision], present: [Size], members: [Size], in_force: Span) -> Bool {
+pub proof fn same_verdict(
+  verdict: Verdict,
+  members: [Size],
+  pool: Pool,
+  rule: Rule,
+  coverage: Coverage,
+) {
+  require stand_for(members, pool), is_verdict_on(verdict, pool.only(members), rule, coverage)
+  claim is_verdict_on(verdict, pool, rule, coverage)
+
+  absent_members_add_nothing(members, pool)
+  same_violations(verdict.violations, members, pool, rule)
+  same_peak(verdict.peak, members, pool, rule)
+  same_refusals(verdict.justifiable_refusals, members, pool, rule, coverage)
+}
+
+// In any period, wherever the times fall, the limit counts as much of these members as of them all.
+spec fn count_the_same(members: [Size], pool: Pool) -> Bool {
   every times: List<Int> {
     every from: Int {
       every to: Int {
-        if is_placement(log, times) {
-          admitted_weight(log, present, in_force, times, from, to)
-            == admitted_weight(log, members, in_force, times, from, to)
+        if is_placement(pool.log, times) {
+          admitted_weight(pool.only(members), times, from, to)
+            == admitted_weight(pool, times, from, to)
         }
       }
     }
   }
 }
 
-proof fn absent_members_add_nothing(
-  log: [Decision],
-  present: [Size],
-  members: [Size],
-  in_force: Span,
-) {
-  require stand_for(present, members, log, in_force)
-  decreases members.size
-  claim countable_weight(log, present, in_force) == countable_weight(log, members, in_force)
-  claim count_the_same(log, present, members, in_force)
+pub proof fn absent_members_add_nothing(members: [Size], pool: Pool) {
+  require stand_for(members, pool)
+  decreases pool.members.size
+  claim countable_weight(pool.only(members)) == countable_weight(pool)
+  claim count_the_same(members, pool)
   claim every from: Int {
     every to: Int {
-      possible_weight(log, present, in_force, from, to)
-        == possible_weight(log, members, in_force, from, to)
+      possible_weight(pool.only(members), from, to) == possible_weight(pool, from, to)
     }
   }
 
-  if members.is_empty() { return }
-  last = members.size - 1
-  if present.last() == members[last] {
-    absent_members_add_nothing(log, present[..present.size - 1], members[..last], in_force)
+  if pool.members.is_empty() { return }
+  last = pool.members.size - 1
+  earlier = pool.only(pool.members[..last])
+  if members.last() == pool.members[last] {
+    absent_members_add_nothing(members[..members.size - 1], earlier)
   } else {
-    absent_members_add_nothing(log, present, members[..last], in_force)
+    absent_members_add_nothing(members, earlier)
   }
 }
 
-proof fn same_violations(
-  violations: [Violation],
-  pool: Str,
-  rule: Rule,
-  in_force: Span,
-  log: [Decision],
-  present: [Size],
-  members: [Size],
-) {
-  require stand_for(present, members, log, in_force),
-    count_the_same(log, present, members, in_force)
-  require every violation in violations { is_sound(violation, rule, in_force, log, present) }
-  require report_every_period(violations, pool, rule, in_force, log, present)
-  claim every violation in violations { is_sound(violation, rule, in_force, log, members) }
-  claim report_every_period(violations, pool, rule, in_force, log, members)
+proof fn same_violations(violations: [Violation], members: [Size], pool: Pool, rule: Rule) {
+  require stand_for(members, pool), count_the_same(members, pool)
+  require every violation in violations { is_sound(violation, pool.only(members), rule) }
+  require report_every_period(violations, pool.only(members), rule)
+  claim every violation in violations { is_sound(violation, pool, rule) }
+  claim report_every_period(violations, pool, rule)
 }
 
-proof fn same_peak(
-  peak: Peak?,
-  pool: Str,
-  rule: Rule,
-  in_force: Span,
-  log: [Decision],
-  present: [Size],
-  members: [Size],
-) {
-  require stand_for(present, members, log, in_force),
-    count_the_same(log, present, members, in_force)
-  require measures_pool(peak, pool, rule, in_force, log, present)
-  claim measures_pool(peak, pool, rule, in_force, log, members)
+proof fn same_peak(peak: Peak?, members: [Size], pool: Pool, rule: Rule) {
+  require stand_for(members, pool), count_the_same(members, pool)
+  require measures_pool(peak, pool.only(members), rule)
+  claim measures_pool(peak, pool, rule)
 
   prove every other: Rule {
-    is_always_obeyed(other, in_force, log, present)
-      == is_always_obeyed(other, in_force, log, members)
+    is_always_obeyed(pool.only(members), other) == is_always_obeyed(pool, other)
   }
 
   prove every other: Rule {
-    always_break(other, in_force, log, present) == always_break(other, in_force, log, members)
+    always_break(pool.only(members), other) == always_break(pool, other)
   }
 }
 
 proof fn same_refusals(
   listed: [Size],
-  rule: Rule,
-  in_force: Span,
-  log: [Decision],
-  present: [Size],
   members: [Size],
+  pool: Pool,
+  rule: Rule,
   coverage: Coverage,
 ) {
-  require stand_for(present, members, log, in_force)
-  require excuses_pool(listed, rule, in_force, log, present, coverage)
+  require stand_for(members, pool), excuses_pool(listed, pool.only(members), rule, coverage)
   require every at in listed {
-    needs_no_debt(rule, in_force, log, present, at, coverage)
-      and outweighs_first_allowance(rule, in_force, log, present, at, coverage)
+    needs_no_debt(pool.only(members), rule, at, coverage)
+      and outweighs_first_allowance(pool.only(members), rule, at, coverage)
   }
 
-  claim excuses_pool(listed, rule, in_force, log, members, coverage)
+  claim excuses_pool(listed, pool, rule, coverage)
   claim every at in listed {
-    needs_no_debt(rule, in_force, log, members, at, coverage)
-      and outweighs_first_allowance(rule, in_force, log, members, at, coverage)
+    needs_no_debt(pool, rule, at, coverage) and outweighs_first_allowance(pool, rule, at, coverage)
   }
 
-  absent_members_add_nothing(log, present, members, in_force)
-  prove every at in members {
-    if surely_had_room(rule, in_force, log, present, at, coverage)
-        or not could_be_during(log[at].time, in_force) {
-      surely_had_room(rule, in_force, log, members, at, coverage)
+  absent_members_add_nothing(members, pool)
+  prove every at in pool.members {
+    if surely_had_room(pool.only(members), rule, at, coverage)
+        or not could_be_during(pool.log[at].time, pool.in_force) {
+      surely_had_room(pool, rule, at, coverage)
     }
   } by {
-    if could_be_during(log[at].time, in_force) {
-      same_room(rule, in_force, log, present, members, at, coverage)
+    if could_be_during(pool.log[at].time, pool.in_force) {
+      same_room(members, pool, rule, at, coverage)
     }
   }
 }
 
-proof fn same_room(
-  rule: Rule,
-  in_force: Span,
-  log: [Decision],
-  present: [Size],
-  members: [Size],
-  at: Int,
-  coverage: Coverage,
-) {
-  require count_the_same(log, present, members, in_force)
-  require surely_had_room(rule, in_force, log, present, at, coverage)
-  claim surely_had_room(rule, in_force, log, members, at, coverage)
+proof fn same_room(members: [Size], pool: Pool, rule: Rule, at: Int, coverage: Coverage) {
+  require count_the_same(members, pool), surely_had_room(pool.only(members), rule, at, coverage)
+  claim surely_had_room(pool, rule, at, coverage)
 
   if rule is :bucket(rate, burst) {
     // A bucket is played one microsecond at a time, so this is an induction on time.
     prove every times: List<Int> {
       every unlogged: List<Unlogged> {
-        if is_placement(log, times) {
-          whole = History { in_force, log, positions: members, times, unlogged }
-          History { ..whole, positions: present }.parts_held(rate, burst, times[at])
+        if is_placement(pool.log, times) {
+          whole = History { pool, times, unlogged }
+          History { ..whole, pool: pool.only(members) }.parts_held(rate, burst, times[at])
             == whole.parts_held(rate, burst, times[at])
         }
       }
     } by {
-      whole = History { in_force, log, positions: members, times, unlogged }
-      same_parts_held(History { ..whole, positions: present }, whole, rate, burst, times[at])
+      whole = History { pool, times, unlogged }
+      same_parts_held(History { ..whole, pool: pool.only(members) }, whole, rate, burst, times[at])
     }
   } else if coverage is :during(recorded) {
-    prove fits_window_or_quota_in_excerpt(rule, in_force, log, members, at, recorded)
+    prove fits_window_or_quota_in_excerpt(pool, rule, at, recorded)
   }
 }
 
