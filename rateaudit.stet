@@ -10,6 +10,7 @@ import ./core/bursts
 import ./core/decisions
 import ./core/meaning
 import ./core/peaks
+import ./core/promises
 import ./core/refusals
 import ./core/resets
 import ./core/rules
@@ -27,7 +28,7 @@ pub type Rule = rules.Rule
 pub type Outcome = decisions.Outcome
 pub type Decision = decisions.Decision
 pub type Scope = scopes.Scope
-pub type Limit = audits.Limit
+pub type Limit = promises.Limit
 pub type Coverage = refusals.Coverage
 pub type Report = audits.Report
 pub type Finding = audits.Finding
@@ -45,7 +46,7 @@ pub type TooHeavy = tallies.TooHeavy
 // limit only judges the decisions that were made while it was in force.
 pub fn audit(log: [Decision], limits: [Limit], coverage: Coverage) -> Report fails TooHeavy {
   claim if fails {
-    any limit in limits { meaning.is_too_heavy(audits.pools_under(limit, log)) }
+    any limit in limits { meaning.is_too_heavy(promises.pools_under(limit, log)) }
   }
 
   claim if succeeds {

@@ -1,35 +1,22 @@
 // Judges a log against all of its limits.
 import ./decisions { Decision }
+import ./listings { Listing, are_pools, sort_uniquely }
 import ./meaning {
-  Pools, admits_any, could_be_during, draws_on, is_refusal, is_tightest, is_too_heavy,
-  needs_no_debt, outweighs_first_allowance, surely_had_room,
+  admits_any, could_be_during, draws_on, is_refusal, is_tightest, is_too_heavy, needs_no_debt,
+  outweighs_first_allowance, surely_had_room,
 }
 import ./peaks {
   Peak, are_peaks, are_some_peaks, first_is_tightest, has_peak, idle_pools_obey, most_needed,
   sort_heaviest_first,
 }
+import ./pool_indexes { PoolIndex }
+import ./promises { Limit, pools_under }
 import ./refusals { Coverage }
 import ./rules { Rule }
-import ./scopes { KeyIndex, Scope, are_pools_during, sort_uniquely }
-import ./spans { Span }
 import ./tallies { TooHeavy }
 import ./traffic { Traffic }
 import ./verdicts { absent_members_add_nothing, excuses_pool, judge_pool, same_verdict }
 import ./violations { Violation, is_sound, report_every_period }
-
-// A promise that each of the scope's pools keeps to the rule. The name is only for the reader.
-pub data Limit {
-  name: Text,
-  scope: Scope,
-  rule: Rule,
-  // The limit only counts the decisions that were made in this span, and starts it with its whole
-  // allowance. `Span.since` and `Span.through` leave one end open.
-  in_force: Span = Span.all_time(),
-}
-
-pub spec fn pools_under(limit: Limit, log: [Decision]) -> Pools {
-  Pools { log, scope: limit.scope, in_force: limit.in_force }
-}
 
 // How the traffic measured up to one limit.
 pub data Finding {
@@ -87,7 +74,7 @@ pub fn audit(log: [Decision], limits: [Limit], coverage: Coverage) -> Report fai
 
   claim if succeeds { lists_the_unlimited(result.unlimited, limits, log) }
 
-  index = index_for(log, limits)
+  index = PoolIndex(log, limits)
   var findings = List<Finding>(), is_limited = List.filled(log.size, false)
   for done, limit in limits {
     invariant findings.size == done and every i, finding in findings {
@@ -105,9 +92,11 @@ pub fn audit(log: [Decision], limits: [Limit], coverage: Coverage) -> Report fai
     }
 
     by_pool = index.pools(limit.scope, limit.in_force)
+    prove every at in 0..log.size {
+      could_cover(limit, log[at]) == any _, members in by_pool { members.has(at) }
+    }
 
-    // Marking comes first, since its short loop brings the decisions into the cache sooner.
-    mark_covered(edit is_limited, log, limit, by_pool)
+    mark_members(edit is_limited, by_pool)
     findings.push(judge(log, limit, by_pool, coverage))
   }
 
@@ -118,65 +107,29 @@ pub fn audit(log: [Decision], limits: [Limit], coverage: Coverage) -> Report fai
   }
 }
 
-// Sorting a scope's decisions by time takes about as long as looking at them all twice, so it's
-// done where more limits with spans than that would look.
-fn index_for(log: [Decision], limits: [Limit]) -> KeyIndex {
-  claim result.log == log
-
-  var counts = Map<Scope, Int>(), looks = Map<Scope, Int>()
-  for limit in limits {
-    if limit.in_force != Span.all_time() { counts.increment(limit.scope) }
+fn mark_members(edit marks: List<Bool>, by_pool: Listing) {
+  proved require every _, members in by_pool {
+    every at in members { at < marks.size }
   }
 
-  // Many groups may list one busy parent, so they share a roster for each parent. A group only has
-  // its own if looking up its parents for each limit would take longer than going through the log.
-  for scope, count in counts {
-    parts = if scope is :group(parents) and i128(parents.size) * count <= log.size {
-      parents.map(parent => Scope.group([parent]))
-    } else {
-      [scope]
-    }
-
-    for part in parts { looks[part] = count.saturating_add(looks.get(part) else 0) }
-  }
-
-  var index = KeyIndex(log)
-  for scope, count in looks {
-    if count > 2 { index.add_roster(log, scope) }
-  }
-
-  index
-}
-
-fn mark_covered(
-  edit marks: List<Bool>,
-  log: [Decision],
-  limit: Limit,
-  by_pool: Map<Text, List<Size>>,
-) {
-  proved require marks.size == log.size
-    and are_pools_during(by_pool, log, limit.scope, limit.in_force)
-  claim marks.size == log.size and every at in 0..log.size {
-    marks[at] == ((old marks)[at] or could_cover(limit, log[at]))
+  claim marks.size == old marks.size and every at in 0..marks.size {
+    marks[at] == ((old marks)[at] or any _, members in by_pool { members.has(at) })
   }
 
   for _, members in by_pool {
-    invariant marks.size == log.size and every at in 0..log.size {
+    invariant marks.size == old marks.size and every at in 0..marks.size {
       marks[at]
         == ((old marks)[at]
-          or (limit.in_force.overlaps(log[at].time)
-            and any name, listed in by_pool { not _rest.has(name) and listed.has(at) }))
+          or any name, listed in by_pool { not _rest.has(name) and listed.has(at) })
     }
 
     spec before = marks
     for done, at in members {
-      invariant marks.size == log.size and every each in 0..log.size {
-        marks[each]
-          == (before[each]
-            or (limit.in_force.overlaps(log[each].time) and members[..done].has(each)))
+      invariant marks.size == before.size and every each in 0..marks.size {
+        marks[each] == (before[each] or members[..done].has(each))
       }
 
-      if limit.in_force.overlaps(log[at].time) { marks[at] = true }
+      marks[at] = true
     }
   }
 }
@@ -199,15 +152,11 @@ fn needless_refusals(log: [Decision], findings: [Finding]) -> List<Size> {
   positions_where(log.size, at => log[at].outcome is :refused and not is_justifiable[at])
 }
 
-fn judge(
-  log: [Decision],
-  limit: Limit,
-  by_pool: Map<Text, List<Size>>,
-  coverage: Coverage,
-) -> Finding fails TooHeavy {
+fn judge(log: [Decision], limit: Limit, by_pool: Listing, coverage: Coverage) -> Finding
+    fails TooHeavy {
   spec pools = pools_under(limit, log)
 
-  proved require are_pools_during(by_pool, log, limit.scope, limit.in_force)
+  proved require are_pools(by_pool, pools)
   claim if fails { is_too_heavy(pools) }
   claim if succeeds {
     identical(result.limit, limit) and accuses_rightly(result, log)

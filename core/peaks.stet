@@ -10,9 +10,10 @@ import ./meaning {
   Pool, Pools, admits_any, always_break, are_members, countable_weight, is_always_obeyed,
   is_tightest, is_too_heavy, members_of, pools_in,
 }
+import ./pool_indexes { members_by_pool }
 import ./readings { Reading, need_at_most }
 import ./rules { Rate, Rule, Weight }
-import ./scopes { KeyIndex, Scope }
+import ./scopes { Scope }
 import ./searches { Search, Survey, certain_searches, obeys_its_bound }
 import ./spans { Span }
 import ./tallies { TooHeavy }
@@ -104,7 +105,7 @@ pub fn heaviest_windows(log: [Decision], scope: Scope, length: Duration) -> List
   claim if succeeds { are_peaks(result, pools, Rule.per_window(0, length)) }
 
   spec rule = Rule.per_window(0, length)
-  by_pool = KeyIndex(log).pools(scope)
+  by_pool = members_by_pool(log, scope)
   var peaks = List<Peak>()
   for name, members in by_pool {
     invariant are_some_peaks(peaks, pools, rule)
@@ -162,7 +163,7 @@ pub fn burst_allowances(log: [Decision], scope: Scope, rates: [Rate]) -> List<Al
     every allowance in result { is_allowance(allowance, log, scope) }
   }
 
-  by_pool = KeyIndex(log).pools(scope)
+  by_pool = members_by_pool(log, scope)
   var traffics = Map<Text, Traffic>()
   for name, members in by_pool {
     invariant every each, traffic in traffics {

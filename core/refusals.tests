@@ -1,7 +1,8 @@
-import ./audits { Limit, audit }
+import ./audits { audit }
 import ./decisions { Decision }
 import ./logs { admitted, admitted_at, during, refused, refused_at }
 import ./model { SmallCharge, SmallCharges, SmallRule, placements }
+import ./promises { Limit }
 import ./reports { each_key, excuses, needless }
 import ./resets { Resets }
 

@@ -1,7 +1,8 @@
 // Shorthands for running an audit, and for the parts of its report that tests compare.
-import ./audits { Finding, Limit, Report, audit }
+import ./audits { Finding, Report, audit }
 import ./decisions { Decision }
 import ./peaks { Peak }
+import ./promises { Limit }
 import ./refusals { Coverage }
 import ./rules { Rule, Weight }
 import ./spans { Span }

@@ -1,5 +1,3 @@
-import ./model { ticks }
-
 test Scope.pool_of {
   :everyone, "acme/alice"                   => ""
   :each_key, "acme/alice"                   => "acme/alice"
@@ -39,7 +37,7 @@ test "an empty part of a key is a name like any other" {
   expect Scope.each_key.pool_of("") == ""
 }
 
-fn all_keys(most_characters: Size) -> List<Text> {
+pub fn all_keys(most_characters: Size) -> List<Text> {
   var keys: List<Text> = [""]
   for _ in 0..most_characters {
     keys = keys.flat_map(key => ["a{key}", "ë{key}", "/{key}"]) + [""]
@@ -64,64 +62,4 @@ test "every short key is in the pool that its parts say" {
         == if is_under { parts[..=above.size].join("/") } else { none }
     }
   }
-}
-
-fn index_of(key_lists: [List<Text>]) -> KeyIndex {
-  time = Span.exactly(Moment.epoch())
-  KeyIndex(key_lists.map(keys => Decision { keys, time, outcome: :admitted }))
-}
-
-test "the index finds every short key that a scope covers" {
-  keys = all_keys(4)
-  index = index_of(keys.map(key => [key]))
-  for parent in all_keys(2) {
-    for scope in [Scope.key(parent), :each_under(parent), :group([parent, "a/", parent])] {
-      var expected = Map<Text, List<Size>>()
-      for at, key in keys {
-        if scope.pool_of(key) is some(name) { expected.get_or_insert(name, []).push(at) }
-      }
-
-      expect index.pools(scope) == expected
-    }
-  }
-}
-
-test "a roster gives a scope's pools just the decisions that could have come in a span" {
-  keys = all_keys(4)
-  log = List.filled_by(keys.size, at => Decision {
-    keys: [keys[at], keys[at / 2]],
-    time: ticks(at % 7, at % 7 + at % 3),
-    outcome: :admitted,
-  })
-
-  span = ticks(3, 4)
-  for parent in all_keys(2) {
-    group = Scope.group([parent, "a/"])
-    var ways = [Scope.everyone, :each_key, :key(parent), :each_under(parent), group].map(
-      scope => (scope, List.filled(1, scope))
-    )
-    ways.push((group, [:group([parent]), :group(["a/"])]))
-    for (scope, rostered) in ways {
-      var index = KeyIndex(log), expected = index.pools(scope)
-      for _, edit members in expected { members.retain(at => span.overlaps(log[at].time)) }
-      expected.retain((_, members) => not members.is_empty())
-      for each in rostered { index.add_roster(log, each) }
-      expect index.pools(scope, span) == expected
-    }
-  }
-}
-
-test "a parent's pool has all of its children's decisions, in order" {
-  index = index_of([["acme/alice"], ["zen/bob"], ["acme/carol"], ["acme/alice"]])
-  pools = index.pools(:each_under(""))
-  expect pools.size == 2
-  expect pools["acme"] == [0, 2, 3] and pools["zen"] == [1]
-}
-
-test "a decision with several keys counts once in each of their pools" {
-  index = index_of([["acme/alice", "acme/bob", "ip/10.0.0.1", "acme/alice"]])
-  expect index.pools(:everyone)[""] == [0]
-  expect index.pools(:key("acme"))["acme"] == [0]
-  expect index.pools(:each_key).values() == [[0], [0], [0]]
-  expect index.pools(:each_under("ip")).keys() == ["ip/10.0.0.1"]
 }

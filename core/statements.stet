@@ -7,9 +7,10 @@ import ./meaning {
   Pool, admitted_weight, countable_weight, is_admission, is_period, is_placement, is_too_heavy,
   pools_in, possible_weight, sure_weight,
 }
+import ./pool_indexes { members_by_pool }
 import ./resets { Resets }
 import ./rules { Weight }
-import ./scopes { KeyIndex, Scope }
+import ./scopes { Scope }
 import ./spans { Span }
 import ./tallies { TooHeavy }
 import ./traffic { Traffic }
@@ -38,7 +39,7 @@ pub fn statement_of_use(log: [Decision], scope: Scope, resets: Resets) -> List<P
     every name: Text { states_every_end(result, pools.named(name)) }
   }
 
-  by_pool = KeyIndex(log).pools(scope)
+  by_pool = members_by_pool(log, scope)
   names = by_pool.keys().sorted()
   prove (every name in names { by_pool.has(name) }) and every name, _ in by_pool { names.has(name) }
   var lines = List<PeriodUse>()

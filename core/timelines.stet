@@ -41,7 +41,7 @@ fn since_the_first(time: Moment) -> Weight { (time - Span.all_time().from).micro
 // The positions of the times that overlap the span, in increasing order. Those that ended before it
 // are skipped in ever longer strides, so a few vague times don't make it visit what lies between.
 pub fn Timeline.during(self, span: Span) -> List<Size> {
-  claim every at in result { at < @times.size }
+  claim every at in result { at < @times.size and could_be_during(@times[at], span) }
   claim every at, time in @times {
     if could_be_during(time, span) { result.has(at) }
   }
@@ -49,6 +49,7 @@ pub fn Timeline.during(self, span: Span) -> List<Size> {
   started = @starts.partition_point(start => start <= span.to)
   var found = List<Size>(), at: Size = 0, stride = started
   while at < started {
+    invariant every each in found { each < @times.size and could_be_during(@times[each], span) }
     invariant every i in 0..at {
       if @times[@positions[i]].to >= span.from { found.has(@positions[i]) }
     }

@@ -1,8 +1,8 @@
 // The check that other tests hold each violation to, and a test of that check.
-import ./audits { Limit }
 import ./bursts { Burst }
 import ./decisions { Decision }
 import ./logs { admitted, during, refused }
+import ./promises { Limit }
 import ./rules { Rule }
 import ./spans { Span }
 import ./violations { Violation }
