@@ -34,6 +34,25 @@ pub fn KeyIndex.new(log: [Decision]) -> KeyIndex {
 pub fn KeyIndex.gather(self, edit by_pool: Listing, scope: Scope, span: Span) {
   claim adds_draws(by_pool, old by_pool, Pools { log: @log, scope, in_force: span })
 
+  // Going through the whole map is quicker than looking up every key in it.
+  if scope.prefix().is_empty() {
+    for key, positions in @positions {
+      invariant every name: Text {
+        every at: Int {
+          lists(by_pool, name, at)
+            == (lists(old by_pool, name, at) or any each, _ in @positions {
+              not _rest.has(each) and is_in_pool(each, scope, name) and @is_use(each, at, span)
+            })
+        }
+      }
+
+      name = scope.pool_of(key) else continue
+      @add_uses(edit by_pool, name, proof_only(key), positions, span)
+    }
+
+    return
+  }
+
   keys = starting_with(@keys, scope.prefix())
   for done, key in keys {
     invariant every name: Text {
@@ -46,12 +65,19 @@ pub fn KeyIndex.gather(self, edit by_pool: Listing, scope: Scope, span: Span) {
     }
 
     name = scope.pool_of(key) else continue
-    @add_uses(edit by_pool, name, key, span)
+    @add_uses(edit by_pool, name, proof_only(key), @positions[key], span)
   }
 }
 
-fn KeyIndex.add_uses(self, edit by_pool: Listing, name: Str, key: Str, span: Span) {
-  proved require @positions.has(key)
+fn KeyIndex.add_uses(
+  self,
+  edit by_pool: Listing,
+  name: Str,
+  key: ProofOnly<Text>,
+  positions: [Size],
+  span: Span,
+) {
+  proved require @positions.has(key) and positions == @positions[key]
   claim every each: Text {
     every at: Int {
       lists(by_pool, each, at)
@@ -61,12 +87,12 @@ fn KeyIndex.add_uses(self, edit by_pool: Listing, name: Str, key: Str, span: Spa
 
   // With nothing to leave out, there's no need to fetch the decisions.
   if span == Span.all_time() {
-    add_positions(edit by_pool, name, @positions[key])
+    add_positions(edit by_pool, name, positions)
     return
   }
 
-  prove every at in @positions[key] { lists(@positions, key, at) and at < @log.size }
-  during = @positions[key].filter(at => span.overlaps(@log[at].time))
+  prove every at in positions { lists(@positions, key, at) and at < @log.size }
+  during = positions.filter(at => span.overlaps(@log[at].time))
   if not during.is_empty() { add_positions(edit by_pool, name, during) }
 }
 
